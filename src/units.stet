@@ -1,0 +1,16 @@
+// The names and amounts that clients send. Each one's range is part of its type, so it's checked
+// once, where it's read from a request or from the disk.
+
+const max_name_size = 128
+
+const name_bytes =
+  ascii_set_where(c => c is 'a'..='z' | 'A'..='Z' | '0'..='9' | '_' | '-' | '.' | '/' | ':' | '+')
+
+pub type Name = Text where is_name(it)
+
+pub fn is_name(text: Str) -> Bool {
+  1 <= text.size <= max_name_size and text.bytes.all(c => name_bytes.has(c))
+}
+
+// A compile time or an allowance, in microseconds. It's an hour at most.
+pub type Micros = Int where 0 <= it <= 3_600_000_000
