@@ -3,8 +3,29 @@ import server/scenarios { checkpoint, power_loss, send_sigterm, set_disk_fault, 
 
 with scenarios
 
+const tester_token = "tester-token-0123456789"
+const programmer_token = "programmer-token-0123456789"
+
+// Starts the server, with a programmer signed in on the connection "ann".
 fn with_server(scenario: fn()) {
-  scenarios.run(main, settings: ["--listen", "127.0.0.1:8090"], scenario)
+  settings: List<Text> = [
+    "TESTERS=lab:{tester_token}",
+    "PROGRAMMERS=ann:{programmer_token}",
+    "--listen",
+    "127.0.0.1:8090",
+  ]
+  scenarios.run(main, settings: settings.map(setting => setting[..]), () => {
+    sign_in_programmer("ann")
+    scenario()
+  })
+}
+
+fn sign_in_programmer(connection: Str) {
+  expect send(connection, "AUTH {programmer_token}") == "OK programmer"
+}
+
+fn sign_in_tester(connection: Str) {
+  expect send(connection, "AUTH {tester_token}") == "OK tester"
 }
 
 // Sends a request on the named connection, which stays open. Returns the reply, which is empty if
@@ -22,22 +43,24 @@ fn expect_goodbye(connection: Str, request: Str, goodbye: Str) {
 
 test "a screen's latest allowance survives a power failure" {
   with_server(() => {
-    expect send("before", "SCREEN cave 900") == "OK"
-    expect send("before", "SCREEN cave 500") == "OK"
+    expect send("ann", "SCREEN cave 900") == "OK"
+    expect send("ann", "SCREEN cave 500") == "OK"
 
     power_loss()
     start([])
+    sign_in_programmer("after")
     expect send("after", "STATUS") == "OK 1\nscreen cave allowance=500"
   })
 }
 
 test "a bad argument leaves the connection open, and a line that isn't a command closes it" {
   with_server(() => {
+    for connection in ["first", "second"] { sign_in_programmer(connection) }
     expect send("first", "SCREEN cave -1") == "ERR bad"
     expect send("first", "SCREEN cave") == "ERR args"
     expect_goodbye("first", "HELLO\nSCREEN cave 1", "ERR unknown")
     expect_goodbye("second", "SCREEN {"x".repeat(9_000)} 1", "ERR too_long")
-    expect send("third", "STATUS") == "OK 0"
+    expect send("ann", "STATUS") == "OK 0"
   })
 }
 
@@ -59,5 +82,21 @@ test "a shutdown doesn't wait for an idle client" {
     send_sigterm()
     expect since.exit_codes() == [0]
     expect checkpoint().at - since.at < 1000
+  })
+}
+
+test "a client without a known token is turned away before anything runs" {
+  with_server(() => {
+    greeting = each("STATUS", "AUTH", "AUTH wrong", "AUTH ann", "")
+    expect_goodbye("stranger", "{greeting}\nSCREEN cave 1", "ERR token")
+    expect send("ann", "STATUS") == "OK 0"
+  })
+}
+
+test "a test machine can't do what's for programmers" {
+  with_server(() => {
+    sign_in_tester("rig")
+    for request in ["SCREEN cave 1", "STATUS"] { expect send("rig", request) == "ERR forbidden" }
+    expect send("ann", "STATUS") == "OK 0"
   })
 }

@@ -4,6 +4,7 @@ import error
 import net
 import server/listener
 import server/rules
+import ./access { Caller }
 import ./commands
 import ./protocol { Request }
 import ./rejection { Rejection }
@@ -18,11 +19,18 @@ pub const options: listener.Options = listener.Options {
   files_per_connection: 0,
 }
 
-pub fn handle_connection(edit connection: listener.Connection) {
+pub fn handle_connection(edit connection: listener.Connection, tokens: access.Tokens) {
+  connection.mark_idle()
+  greeting = connection.read_line(max_line_size)
+  caller = tokens.sign_in(connection.socket, protocol.parse_sign_in(greeting)) catch reason {
+    return connection.send("ERR {reason.name}\n")
+  }
+
+  connection.send("OK {caller.role.name}\n")
   loop {
     connection.mark_idle()  // A shutdown doesn't wait for a connection that is between requests.
     line = connection.read_line(max_line_size)
-    reply = respond(protocol.parse(line)) catch e {
+    reply = respond(caller, protocol.parse(line)) catch e {
       match e {
         // The client may be speaking another protocol, so its later lines mustn't run as commands.
         Rejection(:unknown) => return connection.send("ERR unknown\n")
@@ -43,7 +51,8 @@ fn is_out_of_room(failure: error.Error) -> Bool {
   failure.status == 507 and failure.had_no_effect()
 }
 
-fn respond(request: Request) -> Text {
+fn respond(caller: Caller, request: Request) -> Text {
+  if not caller.role.may_send(request) { fail Rejection.forbidden }
   match request {
     :declare(declaration) => {
       database.change(rules.no_caller(), (state, _) => commands.declare(edit state, declaration))
