@@ -14,6 +14,10 @@ pub fn status(state: State) -> Text {
     lines.push("screen {row.key()} allowance={row.value().allowance}")
   }
 
+  for (build, hardware), count in state.playtests.session_counts() {
+    lines.push("reports {build} {hardware} sessions={count}")
+  }
+
   listing(lines)
 }
 

@@ -1,4 +1,5 @@
 // These tests run the real main on a simulated network, disk and clock.
+import tasks
 import server/scenarios { checkpoint, power_loss, send_sigterm, set_disk_fault, start, write_bytes }
 
 with scenarios
@@ -98,5 +99,18 @@ test "a test machine can't do what's for programmers" {
     sign_in_tester("rig")
     for request in ["SCREEN cave 1", "STATUS"] { expect send("rig", request) == "ERR forbidden" }
     expect send("ann", "STATUS") == "OK 0"
+  })
+}
+
+test "machines that start sessions at once are each counted, and a repeat isn't" {
+  with_server(() => {
+    for i in 0..3 { sign_in_tester("rig-{i}") }
+    replies = simulate(
+      only: [],
+      () => tasks.map_index(3, i => send("rig-{i}", "ENTER b1 low s{i % 2} 1 hub")),
+    )
+    expect replies == ["OK", "OK", "OK"]
+    expect send("rig-0", "ENTER b1 low s0 3 cave") == "ERR gap"
+    expect send("ann", "STATUS") == "OK 1\nreports b1 low sessions=2"
   })
 }

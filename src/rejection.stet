@@ -5,4 +5,6 @@ pub type Rejection =
   | bad        // An argument is malformed or out of range.
   | token      // The first line wasn't AUTH with a known token.
   | forbidden  // Only a graphics programmer may ask for that.
+  | gap        // The session's previous step hasn't been reported.
+  | conflict   // That step was already reported, with another level.
   | full       // A quota, the memory or the disk is used up.

@@ -1,6 +1,7 @@
 // The stored data.
 import server/saved_state
 import server/store
+import ./playtests { Playtests }
 import ./units { Micros, Name }
 
 pub data Screen { allowance: Micros }
@@ -8,6 +9,7 @@ pub data Screen { allowance: Micros }
 pub type State {
   // The loading screens, by the level that each one loads.
   pub screens: store.Table<Name, Screen> = store.Table(max_rows: 10_000),
+  pub playtests: Playtests = Playtests(),
 }
 
 pub State is store.Tables

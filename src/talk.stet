@@ -54,6 +54,10 @@ fn is_out_of_room(failure: error.Error) -> Bool {
 fn respond(caller: Caller, request: Request) -> Text {
   if not caller.role.may_send(request) { fail Rejection.forbidden }
   match request {
+    :report(report) => {
+      database.change(rules.no_caller(), (state, _) => state.playtests.record(caller.name, report))
+      "OK"
+    }
     :declare(declaration) => {
       database.change(rules.no_caller(), (state, _) => commands.declare(edit state, declaration))
       "OK"
