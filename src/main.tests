@@ -60,7 +60,7 @@ test "a bad argument leaves the connection open, and a line that isn't a command
     expect send("first", "SCREEN cave -1") == "ERR bad"
     expect send("first", "SCREEN cave") == "ERR args"
     expect_goodbye("first", "HELLO\nSCREEN cave 1", "ERR unknown")
-    expect_goodbye("second", "SCREEN {"x".repeat(9_000)} 1", "ERR too_long")
+    expect_goodbye("second", "SCREEN {"x".repeat(17_000)} 1", "ERR too_long")
     expect send("ann", "STATUS") == "OK 0"
   })
 }

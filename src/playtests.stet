@@ -3,12 +3,15 @@
 import bitset { BitSet }
 import server/store
 import ./rejection { Rejection }
-import ./units { Name }
+import ./units { Micros, Name }
+import ./variants { Variant }
 
 // The sessions of one build on one hardware class are numbered from 0, so that a set of them takes
 // a bit for each.
 const max_sessions = 10_000
 type SessionNumber = Int where 0 <= it < max_sessions
+
+pub const max_pieces = 64  // of one variant
 
 // A position in a session's route, counting from 1.
 pub type Step = Int where it >= 1
@@ -16,12 +19,22 @@ pub type Step = Int where it >= 1
 // One run of the game, from its start with nothing compiled. The client chooses `name`.
 pub data Session { build: Name, hardware: Name, name: Name }
 
-pub type Event = enter(step: Step, level: Name)
+// A part that variants can share, such as a vertex stage, and how long it took to compile.
+pub data Piece { name: Name, time: Micros }
+
+// `own_time` is what the variant took besides its pieces.
+pub data FirstUse { level: Name, variant: Variant, own_time: Micros, pieces: List<Piece> }
+
+pub type Event = enter(step: Step, level: Name) | first_use(FirstUse)
 pub data Report { session: Session, event: Event }
 
 data Progress { number: SessionNumber, steps: Size = 0 }
 data Visit { level: Name }
 data Sessions { numbers: BitSet }
+data Timing { slowest: Micros }
+
+// The slowest own time that was reported for a variant, and every piece that it was reported with.
+pub data Measured { variant: Variant, own_time: Micros = 0, pieces: List<Name> = [] }
 
 pub type Playtests {
   // By build, hardware class, and the names of the sender and the session.
@@ -30,6 +43,12 @@ pub type Playtests {
   visits: store.Table<(Name, Name, SessionNumber, Step), Visit> = store.Table(max_rows: 2_000_000),
   // Who has entered a level, by build, hardware class and level.
   visitors: store.Table<(Name, Name, Name), Sessions> = store.Table(),
+  // By build, hardware class and the variant's text.
+  variants: store.Table<(Name, Name, Text), Measured> = store.Table(max_rows: 1_000_000),
+  // By build, hardware class and name.
+  pieces: store.Table<(Name, Name, Name), Timing> = store.Table(max_rows: 2_000_000),
+  // Who first used a variant in a level, by build, hardware class, level and the variant's text.
+  first_users: store.Table<(Name, Name, Name, Text), Sessions> = store.Table(max_rows: 4_000_000),
 }
 
 pub Playtests is store.Tables
@@ -42,6 +61,7 @@ pub fn Playtests.new() -> Playtests { Playtests {} }
 pub fn Playtests.record(edit self, sender: Str, report: Report) {
   match report.event {
     :enter(step, level) => @enter(sender, report.session, step, level)
+    :first_use(first_use) => @add_first_use(sender, report.session, first_use)
   }
 }
 
@@ -69,7 +89,57 @@ fn Playtests.next_session(self, build: Name, hardware: Name) -> Progress {
   Progress { number }
 }
 
+fn Playtests.add_first_use(edit self, sender: Str, session: Session, first_use: FirstUse) {
+  Session { build, hardware, name } = session
+  FirstUse { level, variant, own_time, pieces } = first_use
+  number = @sessions.get((build, hardware, sender, name))?.number else fail Rejection.not_entered
+  if not @visitors_of(build, hardware, level).has(number) { fail Rejection.not_entered }
+
+  text = variant.text()
+  known = @variants.get((build, hardware, text))
+  var measured = known else Measured { variant }
+  measured.own_time = max(measured.own_time, own_time)
+  for piece in pieces { _ = measured.pieces.push_unique(piece.name) }
+  if measured.pieces.size > max_pieces { fail Rejection.full }
+
+  // Most reports repeat what's known, so a row is only written if it changes.
+  if known != measured { @variants.put((build, hardware, text), measured) }
+  for piece in pieces {
+    if @piece_time(build, hardware, piece.name) is some(time) and time >= piece.time { continue }
+    @pieces.put((build, hardware, piece.name), Timing { slowest: piece.time })
+  }
+
+  var numbers = @first_users.get((build, hardware, level, text))?.numbers else BitSet()
+  if numbers.add(number) {
+    @first_users.put((build, hardware, level, text), Sessions { numbers })
+  }
+}
+
 // ## Reading
+
+// Returns each variant that was reported, in the order of their texts.
+pub fn Playtests.variants_of(self, build: Name, hardware: Name) -> List<Measured> {
+  @variants.all().under((build, hardware)).values()
+}
+
+// Returns the slowest time that was reported for a piece.
+pub fn Playtests.piece_time(self, build: Name, hardware: Name, piece: Name) -> Micros? {
+  @pieces.get((build, hardware, piece))?.slowest
+}
+
+// Visits the text of each variant that was first used in a level, with the sessions that did so.
+pub fn Playtests.each_first_use(
+  self,
+  build: Name,
+  hardware: Name,
+  level: Name,
+  visit: fn(Str, BitSet),
+) {
+  for row in @first_users.all().under((build, hardware, level)) {
+    (_, _, _, text) = row.key()
+    visit(text, row.value().numbers)
+  }
+}
 
 pub fn Playtests.visitors_of(self, build: Name, hardware: Name, level: Name) -> BitSet {
   @visitors.get((build, hardware, level))?.numbers else BitSet()

@@ -1,3 +1,5 @@
+import ./protocol
+
 fn enter(edit playtests: Playtests, sender: Str, session: Name, step: Step, level: Name) {
   playtests.record(sender, Report {
     session: Session { build: "b1", hardware: "low", name: session },
@@ -43,4 +45,55 @@ test "once a hardware class has all its sessions, those go on and new ones are r
 
   expect enter(edit playtests, "lab", "late", 1, "hub") fails :full
   expect enter(edit playtests, "lab", "s7", 2, "cave") succeeds
+}
+
+fn report(edit playtests: Playtests, line: Str) {
+  :report(parsed) = protocol.parse(line) else panic("that isn't a report")
+  playtests.record("lab", parsed)
+}
+
+fn playtests_after(lines: [Str]) -> Playtests {
+  var playtests = Playtests()
+  for line in lines { report(edit playtests, line) }
+  playtests
+}
+
+fn first_uses(playtests: Playtests, level: Name) -> List<Text> {
+  var found = List<Text>()
+  playtests.each_first_use(
+    "b1",
+    "low",
+    level,
+    (text, users) => found.push("{text} by {users.list()}"),
+  )
+  found
+}
+
+test "a variant keeps its slowest times and all its pieces, and each session counts once" {
+  playtests = playtests_after([
+    "ENTER b1 low s1 1 hub",
+    "ENTER b1 low s2 1 hub",
+    "USE b1 low s1 hub water fog=1,rain=0 50 vs=30",
+    "USE b1 low s1 hub water fog=1,rain=0 50 vs=30",
+    "USE b1 low s2 hub water rain=0,fog=1 40 vs=0,fs=7",
+  ])
+  [water] = playtests.variants_of("b1", "low")[..] else panic("there should be one variant")
+  expect water.own_time == 50 and water.pieces == ["vs", "fs"]
+  expect playtests.piece_time("b1", "low", "vs") == 30
+  expect first_uses(playtests, "hub") == ["water fog=1,rain=0 by [0, 1]"]
+  expect playtests.variants_of("b1", "high").is_empty()
+}
+
+test "a first use has to be in a level that its own session entered" {
+  var playtests = playtests_after(["ENTER b1 low s1 1 hub", "ENTER b1 low s2 1 cave"])
+  place = each("b1 low s1 cave", "b1 low s3 hub", "b2 low s1 hub", "b1 high s1 hub")
+  expect report(edit playtests, "USE {place} water - 5 -") fails :not_entered
+}
+
+test "a report that would give a variant too many pieces changes nothing" {
+  pieces = List.filled_by(max_pieces, i => "p{i}=1").join(",")
+  var playtests = playtests_after(["ENTER b1 low s1 1 hub", "USE b1 low s1 hub water - 5 {pieces}"])
+  expect report(edit playtests, "USE b1 low s1 hub water - 9 p0=9,more=1") fails :full
+  expect playtests.variants_of("b1", "low")[0].own_time == 5
+  expect playtests.piece_time("b1", "low", "p0") == 1
 }

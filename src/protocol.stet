@@ -1,7 +1,10 @@
 // Parses a line into a request. README.md lists the commands.
-import ./playtests { Report, Session, Step }
+import ./playtests { FirstUse, Piece, Report, Session, Step }
 import ./rejection { Rejection }
 import ./units { Micros, Name }
+import ./variants { Setting, Variant }
+
+const max_settings_size = 4_096  // in bytes, so that a variant's text fits in a table's key
 
 pub type Request = report(Report) | declare(Declaration) | status
 
@@ -22,6 +25,15 @@ pub fn parse(line: [u8]) -> Request {
       session: parse_session(build, hardware, session),
       event: :enter(parse_step(step), parse_name(level)),
     })
+    ["USE", build, hardware, session, level, shader, settings, own_time, pieces] => :report(Report {
+      session: parse_session(build, hardware, session),
+      event: :first_use(FirstUse {
+        level: parse_name(level),
+        variant: parse_variant(shader, settings),
+        own_time: parse_micros(own_time),
+        pieces: parse_pieces(pieces),
+      }),
+    })
     ["SCREEN", level, allowance] => :declare(:screen(parse_name(level), parse_micros(allowance)))
     ["STATUS"] => :status
     [word, ..] if is_command(word) => fail Rejection.args
@@ -29,10 +41,31 @@ pub fn parse(line: [u8]) -> Request {
   }
 }
 
-fn is_command(word: Str) -> Bool { word is "ENTER" | "SCREEN" | "STATUS" }
+fn is_command(word: Str) -> Bool { word is "ENTER" | "USE" | "SCREEN" | "STATUS" }
 
 fn parse_session(build: Str, hardware: Str, name: Str) -> Session {
   Session { build: parse_name(build), hardware: parse_name(hardware), name: parse_name(name) }
+}
+
+fn parse_variant(shader: Str, word: Str) -> Variant {
+  if word.size > max_settings_size { fail Rejection.bad }
+  settings = parse_pairs(word).map(((name, value)) => Setting { name, value: parse_name(value) })
+  variants.variant_of(parse_name(shader), settings) else fail Rejection.bad
+}
+
+fn parse_pieces(word: Str) -> List<Piece> {
+  pieces = parse_pairs(word).map(((name, time)) => Piece { name, time: parse_micros(time) })
+  if pieces.size > playtests.max_pieces { fail Rejection.bad }
+  pieces
+}
+
+// Reads "a=1,b=2", or "-" for no pairs.
+fn parse_pairs(word: Str) -> List<(Name, Str)> {
+  if word == "-" { return [] }
+  word.split(',').map(pair => {
+    (name, value) = pair.cut('=')
+    (parse_name(name), value else fail Rejection.bad)
+  })
 }
 
 fn parse_name(word: Str) -> Name { Name.of(word) else fail Rejection.bad }

@@ -10,7 +10,7 @@ import ./protocol { Request }
 import ./rejection { Rejection }
 import ./state { database }
 
-const max_line_size = 8_192
+const max_line_size = 16_384
 
 pub const options: listener.Options = listener.Options {
   idle_timeout: 1h,  // A player can go a long time without needing a new shader.

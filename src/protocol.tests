@@ -1,0 +1,30 @@
+test "the order of settings doesn't matter" {
+  expect parse("USE b1 low s1 hub water fog=1,rain=0 50 vs=30,fs=2")
+    == parse("USE b1 low s1 hub water rain=0,fog=1 50 vs=30,fs=2")
+}
+
+test "a malformed or oversized argument is refused" {
+  many_settings = List.filled_by(600, i => "option{i}=1").join(",")
+  many_pieces = List.filled_by(65, i => "p{i}=1").join(",")
+  lines: List<Text> = [
+    "ENTER b1 low s1 0 hub",
+    "ENTER b1 low s1 99999999999999999999 hub",
+    "ENTER b1 low s1 1 {"x".repeat(129)}",
+    "ENTER b1 lów s1 1 hub",
+    "USE b1 low s1 hub water fog 5 -",
+    "USE b1 low s1 hub water fog= 5 -",
+    "USE b1 low s1 hub water fog=1, 5 -",
+    "USE b1 low s1 hub water fog=1=2 5 -",
+    "USE b1 low s1 hub water fog=1,rain=0,fog=2 5 -",
+    "USE b1 low s1 hub water {many_settings} 5 -",
+    "USE b1 low s1 hub water - -5 -",
+    "USE b1 low s1 hub water - 3600000001 -",
+    "USE b1 low s1 hub water - 5 vs=fast",
+    "USE b1 low s1 hub water - 5 {many_pieces}",
+  ]
+  for line in lines { expect parse(line) fails :bad }
+}
+
+expect parse("USE b1 low s1 hub water - 3600000000 -") succeeds
+expect parse("USE b1 low s1 hub water - 5") fails :args
+expect parse("use b1 low s1 hub water - 5 -") fails :unknown
