@@ -97,7 +97,10 @@ test "a client without a known token is turned away before anything runs" {
 test "a test machine can't do what's for programmers" {
   with_server(() => {
     sign_in_tester("rig")
-    for request in ["SCREEN cave 1", "STATUS"] { expect send("rig", request) == "ERR forbidden" }
+    for request in ["BUILD b1", "SCREEN cave 1", "IGNORE * fog", "HEED * fog", "STATUS"] {
+      expect send("rig", request) == "ERR forbidden"
+    }
+
     expect send("ann", "STATUS") == "OK 0"
   })
 }

@@ -1,4 +1,5 @@
 // Parses a line into a request. README.md lists the commands.
+import ./merging { Scope }
 import ./playtests { FirstUse, Piece, Report, Session, Step }
 import ./rejection { Rejection }
 import ./units { Micros, Name }
@@ -9,7 +10,11 @@ const max_settings_size = 4_096  // in bytes, so that a variant's text fits in a
 pub type Request = report(Report) | declare(Declaration) | status
 
 // What a graphics programmer tells the server.
-pub type Declaration = screen(level: Name, allowance: Micros)
+pub type Declaration =
+  | build(Name)
+  | screen(level: Name, allowance: Micros)
+  | ignore(scope: Scope, setting: Name)
+  | heed(scope: Scope, setting: Name)
 
 // Returns the token in a connection's first line.
 pub fn parse_sign_in(line: [u8]) -> Text {
@@ -34,14 +39,19 @@ pub fn parse(line: [u8]) -> Request {
         pieces: parse_pieces(pieces),
       }),
     })
+    ["BUILD", build] => :declare(:build(parse_name(build)))
     ["SCREEN", level, allowance] => :declare(:screen(parse_name(level), parse_micros(allowance)))
+    ["IGNORE", scope, setting] => :declare(:ignore(parse_scope(scope), parse_name(setting)))
+    ["HEED", scope, setting] => :declare(:heed(parse_scope(scope), parse_name(setting)))
     ["STATUS"] => :status
     [word, ..] if is_command(word) => fail Rejection.args
     else => fail Rejection.unknown
   }
 }
 
-fn is_command(word: Str) -> Bool { word is "ENTER" | "USE" | "SCREEN" | "STATUS" }
+fn is_command(word: Str) -> Bool {
+  word is "ENTER" | "USE" | "BUILD" | "SCREEN" | "IGNORE" | "HEED" | "STATUS"
+}
 
 fn parse_session(build: Str, hardware: Str, name: Str) -> Session {
   Session { build: parse_name(build), hardware: parse_name(hardware), name: parse_name(name) }
@@ -69,6 +79,8 @@ fn parse_pairs(word: Str) -> List<(Name, Str)> {
 }
 
 fn parse_name(word: Str) -> Name { Name.of(word) else fail Rejection.bad }
+
+fn parse_scope(word: Str) -> Scope { Scope.of(word) else fail Rejection.bad }
 
 fn parse_number(word: Str) -> Int { word.parse_digits(10) else fail Rejection.bad }
 

@@ -1,11 +1,12 @@
 // Why a request was rejected. The client gets "ERR" and the case's name, and nothing has changed.
 pub type Rejection =
-  | unknown      // There's no such command.
-  | args         // It has the wrong number of arguments.
-  | bad          // An argument is malformed or out of range.
-  | token        // The first line wasn't AUTH with a known token.
-  | forbidden    // Only a graphics programmer may ask for that.
-  | gap          // The session's previous step hasn't been reported.
-  | conflict     // That step was already reported, with another level.
-  | not_entered  // The session hasn't entered that level.
-  | full         // A quota, the memory or the disk is used up.
+  | unknown             // There's no such command.
+  | args                // It has the wrong number of arguments.
+  | bad                 // An argument is malformed or out of range.
+  | token               // The first line wasn't AUTH with a known token.
+  | forbidden           // Only a graphics programmer may ask for that.
+  | gap                 // The session's previous step hasn't been reported.
+  | conflict            // That step was already reported, with another level.
+  | not_entered         // The session hasn't entered that level.
+  | ignored_everywhere  // The setting is irrelevant for all shaders, so one can't heed it.
+  | full                // A quota, the memory or the disk is used up.

@@ -1,14 +1,20 @@
 // The stored data.
 import server/saved_state
 import server/store
+import ./merging { Scope }
 import ./playtests { Playtests }
 import ./units { Micros, Name }
 
 pub data Screen { allowance: Micros }
+pub data Ignored {}
 
 pub type State {
+  // The current build. All the others are outdated.
+  pub build: Name? = none,
   // The loading screens, by the level that each one loads.
   pub screens: store.Table<Name, Screen> = store.Table(max_rows: 10_000),
+  // The irrelevant settings. Reports keep all of theirs, so a declaration can be taken back.
+  pub ignored: store.Table<(Scope, Name), Ignored> = store.Table(max_rows: 100_000),
   pub playtests: Playtests = Playtests(),
 }
 
