@@ -1,0 +1,135 @@
+// A loading screen's list, and what it costs. Other modules can't write its fields, so however a
+// list is chosen, it fits its allowance.
+import ./units { Micros }
+
+// What there is to compile. Variants and pieces are known by their positions: `times` has each
+// piece's compile time, and `needs` has each variant's pieces.
+pub data Workload { times: List<Micros>, needs: List<List<Size>> }
+  where every pieces in needs { is_set_below(pieces, times.size) }
+
+fn is_set_below(pieces: [Size], limit: Int) -> Bool {
+  (every i in 1..pieces.size { pieces[i - 1] < pieces[i] }) and pieces.all(piece => piece < limit)
+}
+
+// `charge` is the time for those of the variant's pieces that no earlier one in the list needs.
+pub data Choice { variant: Size, charge: Int }
+
+spec fn is_needed(work: Workload, chosen: [Choice], piece: Int) -> Bool {
+  any choice in chosen {
+    work.needs.get(choice.variant) is some(pieces) and any each in pieces { each == piece }
+  }
+}
+
+// How long a list takes. Each piece counts once if anything in the list needs it.
+pub spec fn loading_time(work: Workload, chosen: [Choice]) -> Int {
+  range_list(0, work.times.size)
+    .sum(piece => if is_needed(work, chosen, piece) { work.times[piece] } else { 0 })
+}
+
+pub type Preparation {
+  pub readonly work: Frozen<Workload>,
+  pub readonly allowance: Micros,
+  pub readonly chosen: List<Choice> = [],
+  pub readonly spent: Int = 0,
+  pub readonly is_paid: List<Bool>,  // for each piece
+}
+  // **Allowance.** No list exceeds its allowance.
+  claim 0 <= @spent <= @allowance
+
+  // **Shared pieces.** The charges add up to the time of the list's pieces, each counted once.
+  claim @spent == loading_time(@work, @chosen)
+  claim @spent == @chosen.sum(choice => choice.charge)
+
+  claim @is_paid.size == @work.times.size
+  claim every piece in 0..@is_paid.size { @is_paid[piece] == is_needed(@work, @chosen, piece) }
+  claim every choice in @chosen { choice.variant < @work.needs.size }
+
+pub fn Preparation.new(work: Frozen<Workload>, allowance: Micros) -> Preparation {
+  proof sum_bounds(
+    range_list(0, work.times.size),
+    piece => if is_needed(work, [], piece) { work.times[piece] } else { 0 },
+    0,
+    0,
+  )
+  Preparation { work, allowance, is_paid: List.filled(work.times.size, false) }
+}
+
+// The time that a variant would still take after this list.
+pub fn Preparation.time_left_for(self, variant: Size) -> Int {
+  @work.needs[variant].sum(piece => if @is_paid[piece] { 0 } else { @work.times[piece] })
+}
+
+// Adds a variant to the end of the list, or returns false if it doesn't fit.
+pub fn Preparation.add(edit self, variant: Size) -> Bool {
+  require variant < @work.needs.size
+  claim result == (old @spent + (old self).time_left_for(variant) <= @allowance)
+  claim if result {
+    @chosen.size == old @chosen.size + 1 and @chosen.last()?.variant == variant
+  } else {
+    identical(self, old self)
+  }
+
+  charge = @time_left_for(variant)
+  if charge > @allowance - @spent { return false }
+
+  proof paid_time_is_loading_time(@work, @chosen, @is_paid)
+  pay_for(@work.times, @work.needs[variant], edit @is_paid)
+  @chosen.push(Choice { variant, charge })
+  @spent += charge
+  proof paid_time_is_loading_time(@work, @chosen, @is_paid)
+  true
+}
+
+fn pay_for(times: [Micros], pieces: [Size], edit is_paid: List<Bool>) {
+  proved require is_paid.size == times.size and is_set_below(pieces, times.size)
+  claim is_paid.size == times.size
+  claim every piece in 0..times.size {
+    is_paid[piece] == ((old is_paid)[piece] or any each in pieces { each == piece })
+  }
+
+  claim paid_time(times, is_paid)
+    == paid_time(times, old is_paid)
+      + pieces.sum(piece => if (old is_paid)[piece] { 0 } else { times[piece] })
+
+  for at, piece in pieces {
+    invariant is_paid.size == times.size
+    invariant every other in 0..times.size {
+      is_paid[other] == ((old is_paid)[other] or any each in pieces[..at] { each == other })
+    }
+
+    invariant paid_time(times, is_paid)
+      == paid_time(times, old is_paid)
+        + pieces[..at].sum(each => if (old is_paid)[each] { 0 } else { times[each] })
+
+    spec before = is_paid
+    is_paid[piece] = true
+    proof sum_differs_at(
+      range_list(0, times.size),
+      piece,
+      other => time_if_paid(times, before, other),
+      other => time_if_paid(times, is_paid, other),
+    )
+  }
+}
+
+// ## Terms and lemmas for the proofs
+
+spec fn time_if_paid(times: [Micros], is_paid: [Bool], piece: Int) -> Int {
+  if is_paid.get(piece) == true { times.get(piece) else 0 } else { 0 }
+}
+
+spec fn paid_time(times: [Micros], is_paid: [Bool]) -> Int {
+  range_list(0, times.size).sum(piece => time_if_paid(times, is_paid, piece))
+}
+
+proof fn paid_time_is_loading_time(work: Workload, chosen: [Choice], is_paid: [Bool]) {
+  require is_paid.size == work.times.size
+  require every piece in 0..is_paid.size { is_paid[piece] == is_needed(work, chosen, piece) }
+  claim paid_time(work.times, is_paid) == loading_time(work, chosen)
+
+  sum_same(
+    range_list(0, work.times.size),
+    piece => time_if_paid(work.times, is_paid, piece),
+    piece => if is_needed(work, chosen, piece) { work.times[piece] } else { 0 },
+  )
+}

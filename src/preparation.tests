@@ -1,0 +1,19 @@
+// Three variants share piece 0, and the last has nothing else.
+fn sample(allowance: Micros) -> Preparation {
+  work = Workload { times: [50, 20, 30], needs: [[0, 1], [0, 2], [0]] }
+  Preparation(Frozen.of(work), allowance)
+}
+
+test "a shared piece is charged to the first variant that needs it" {
+  var list = sample(100)
+  expect list.add(1) and list.add(0) and list.add(2)
+  expect list.chosen.map(choice => choice.charge) == [80, 20, 0]
+  expect list.spent == 100
+}
+
+test "a variant that's a microsecond over is left out, and pays for nothing" {
+  var list = sample(99)
+  expect list.add(0)
+  expect not list.add(1)
+  expect list.spent == 70 and list.time_left_for(1) == 30
+}
