@@ -14,3 +14,7 @@ pub fn is_name(text: Str) -> Bool {
 
 // A compile time or an allowance, in microseconds. It's an hour at most.
 pub type Micros = Int where 0 <= it <= 3_600_000_000
+
+// A probability, in millionths.
+pub const certain = 1_000_000
+pub type Chance = Int where 0 <= it <= certain
