@@ -18,3 +18,10 @@ pub type Micros = Int where 0 <= it <= 3_600_000_000
 // A probability, in millionths.
 pub const certain = 1_000_000
 pub type Chance = Int where 0 <= it <= certain
+
+// This rounds up, so that nothing that was seen to happen gets a chance of 0.
+pub fn chance_of(count: Size, total: Size) -> Chance {
+  require 0 < total and count <= total
+
+  (count * certain).ceil_div(total)
+}
