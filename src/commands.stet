@@ -1,7 +1,9 @@
 // Carries out requests on a State, and words the replies. Nothing here waits.
-import ./protocol { Declaration }
+import ./plans { Entry, Plan }
+import ./protocol { Declaration, Query }
 import ./rejection { Rejection }
 import ./state { Ignored, Screen, State }
+import ./units { Chance }
 
 pub fn declare(edit state: State, declaration: Declaration) {
   match declaration {
@@ -15,7 +17,14 @@ pub fn declare(edit state: State, declaration: Declaration) {
   }
 }
 
-pub fn status(state: State) -> Text {
+pub fn answer(state: State, query: Query) -> Text {
+  match query {
+    :status => status(state)
+    :plan(screen, hardware) => describe_plan(plans.plan(state, screen, hardware))
+  }
+}
+
+fn status(state: State) -> Text {
   var lines = List<Text>()
   if state.build is some(build) { lines.push("build {build}") }
   for row in state.screens.all() {
@@ -29,6 +38,32 @@ pub fn status(state: State) -> Text {
 
   listing(lines)
 }
+
+fn describe_plan(plan: Plan) -> Text {
+  var lines: List<Text> = [
+    "list build={plan.build} allowance={plan.allowance} time={plan.loading_time}"
+      + " stutter_before={plan.stutter_before} stutter_after={plan.stutter_after}",
+  ]
+  for covered in plan.levels {
+    reach = covered.reach
+    lines.push("level {reach.level} chance={percent(reach.chance)} sessions={covered.sessions}")
+  }
+
+  for next in plan.next_screens {
+    lines.push("next {next.level} chance={percent(next.chance)}")
+  }
+
+  for entry in plan.prepare { lines.push("prepare {describe_entry(entry)}") }
+  for entry in plan.stutters { lines.push("stutter {describe_entry(entry)}") }
+  listing(lines)
+}
+
+fn describe_entry(entry: Entry) -> Text {
+  Entry { variant, merged, time, chance, level } = entry
+  "{variant.text()} time={time} chance={percent(chance)} level={level} merged={merged}"
+}
+
+fn percent(chance: Chance) -> Text { "{(F64(chance) / 10_000.0).to_fixed(2)}%" }
 
 fn listing(lines: [Text]) -> Text {
   var reply = "OK {lines.size}"

@@ -9,7 +9,7 @@ fn respond(edit state: State, line: Str) -> Text {
   match protocol.parse(line) {
     :report(report) => state.playtests.record("lab", report)
     :declare(declaration) => declare(edit state, declaration)
-    :status => return status(state)
+    :query(query) => return answer(state, query)
   }
 
   "OK"
@@ -48,4 +48,90 @@ test "one shader can't heed a setting that all of them ignore" {
   expect send(edit state, "HEED water label") == "ERR ignored_everywhere"
   expect send(edit state, "HEED * label") == "OK"
   expect status(state) == "OK 0"
+}
+
+// The yard is streamed in after the hub, and one of the two players goes there.
+fn two_sessions() -> State {
+  state_after([
+    "BUILD b1",
+    "SCREEN hub 200",
+    "ENTER b1 low s1 1 hub",
+    "USE b1 low s1 hub rock - 20 vs=100",
+    "USE b1 low s1 hub water debug=0,fog=1 60 vs=0",
+    "ENTER b1 low s1 2 yard",
+    "USE b1 low s1 yard fire - 300 vs=0",
+    "ENTER b1 low s2 1 hub",
+    "USE b1 low s2 hub rock - 20 vs=100",
+    "USE b1 low s2 hub water debug=1,fog=1 50 vs=0",
+  ])
+}
+
+test "a plan has the list, and the stutters that would remain" {
+  expect answer(two_sessions(), :plan("hub", "low")) == """
+    OK 7
+    list build=b1 allowance=200 time=180 stutter_before=325 stutter_after=175
+    level hub chance=100.00% sessions=2
+    level yard chance=50.00% sessions=1
+    prepare rock - time=120 chance=100.00% level=hub merged=1
+    prepare water debug=0,fog=1 time=60 chance=50.00% level=hub merged=1
+    stutter fire - time=300 chance=50.00% level=yard merged=1
+    stutter water debug=1,fog=1 time=50 chance=50.00% level=hub merged=1
+    """
+}
+
+test "declaring a setting irrelevant merges earlier reports, and heeding it parts them again" {
+  var state = two_sessions()
+  apart = send(edit state, "PLAN hub low")
+  expect send(edit state, "IGNORE water debug") == "OK"
+  merged = send(edit state, "PLAN hub low")
+  expect merged.contains("prepare water fog=1 time=160 chance=100.00% level=hub merged=2")
+  expect not merged.contains("debug")
+
+  expect send(edit state, "HEED water debug") == "OK"
+  expect send(edit state, "PLAN hub low") == apart
+}
+
+test "a plan has nothing of any other build, whether that was reported earlier or later" {
+  var state = two_sessions()
+  first = send(edit state, "PLAN hub low")
+  for line in ["ENTER b10 low s1 1 hub", "USE b10 low s1 hub rock - 5 vs=7"] {
+    expect send(edit state, line) == "OK"
+  }
+
+  expect send(edit state, "PLAN hub low") == first
+  for line in ["BUILD b10", "USE b1 low s2 hub rock - 20 vs=100"] {
+    expect send(edit state, line) == "OK"
+  }
+
+  expect send(edit state, "PLAN hub low") == """
+    OK 3
+    list build=b10 allowance=200 time=12 stutter_before=12 stutter_after=0
+    level hub chance=100.00% sessions=1
+    prepare rock - time=12 chance=100.00% level=hub merged=1
+    """
+
+  expect send(edit state, "BUILD b1") == "OK"
+  expect send(edit state, "PLAN hub low") == first
+}
+
+test "routes are learned from all hardware, and a level that this class hasn't played is shown" {
+  var state = two_sessions()
+  expect send(edit state, "ENTER b1 high s1 1 hub") == "OK"
+  expect send(edit state, "PLAN hub high") == """
+    OK 3
+    list build=b1 allowance=200 time=0 stutter_before=0 stutter_after=0
+    level hub chance=100.00% sessions=1
+    level yard chance=33.33% sessions=0
+    """
+}
+
+test "a plan that can't be made says what's missing" {
+  var state = State {}
+  expect send(edit state, "PLAN hub low") == "ERR no_build"
+
+  state = two_sessions()
+  expect send(edit state, "PLAN yard low") == "ERR no_screen"
+  expect send(edit state, "PLAN hub high") == "ERR no_reports"
+  expect send(edit state, "BUILD b2") == "OK"
+  expect send(edit state, "PLAN hub low") == "ERR no_reports"
 }

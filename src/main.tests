@@ -97,7 +97,9 @@ test "a client without a known token is turned away before anything runs" {
 test "a test machine can't do what's for programmers" {
   with_server(() => {
     sign_in_tester("rig")
-    for request in ["BUILD b1", "SCREEN cave 1", "IGNORE * fog", "HEED * fog", "STATUS"] {
+    for request in [
+      "BUILD b1", "SCREEN cave 1", "IGNORE * fog", "HEED * fog", "STATUS", "PLAN cave low",
+    ] {
       expect send("rig", request) == "ERR forbidden"
     }
 
@@ -115,5 +117,50 @@ test "machines that start sessions at once are each counted, and a repeat isn't"
     expect replies == ["OK", "OK", "OK"]
     expect send("rig-0", "ENTER b1 low s0 3 cave") == "ERR gap"
     expect send("ann", "STATUS") == "OK 1\nreports b1 low sessions=2"
+  })
+}
+
+// Signs in "rig", which starts two sessions of the current build in the hub.
+fn begin_playtest() {
+  sign_in_tester("rig")
+  expect send("ann", "BUILD b1\nSCREEN hub 100") == "OK\nOK"
+  expect send("rig", "ENTER b1 low s1 1 hub\nENTER b1 low s2 1 hub") == "OK\nOK"
+}
+
+// This runs many times, with a crash, a power loss or a bad disk at each step inside `simulate`.
+test "whatever fails, a confirmed report is kept, and one that's sent again counts once" {
+  with_server(() => {
+    begin_playtest()
+    report = "USE b1 low s1 hub rock - 20 vs=30"
+    reply = simulate(() => send("rig", report))
+
+    sign_in_programmer("reader")
+    expected = "prepare rock - time=50 chance=50.00% level=hub merged=1"
+    plan = send("reader", "PLAN hub low")
+    expect plan.ends_with(expected) or (reply != "OK" and plan.ends_with("sessions=2"))
+
+    sign_in_tester("retry")
+    expect send("retry", report) == "OK"
+    expect send("reader", "PLAN hub low").ends_with(expected)
+  })
+}
+
+test "a plan that races with a new build and a late report is all of one build" {
+  with_server(() => {
+    begin_playtest()
+    sign_in_programmer("bo")
+    expect send("rig", "ENTER b2 low s1 1 hub\nUSE b2 low s1 hub new - 5 -") == "OK\nOK"
+    (plan, _, _) = simulate(
+      only: [],
+      () => tasks.all(
+        () => send("ann", "PLAN hub low"),
+        () => { expect send("bo", "BUILD b2") == "OK" },
+        () => { expect send("rig", "USE b1 low s1 hub old - 5 -") == "OK" },
+      ),
+    )
+    is_new = plan.contains("build=b2") and plan.contains(" new ") and not plan.contains(" old ")
+    expect is_new or (plan.contains("build=b1") and not plan.contains(" new "))
+    expect send("ann", "PLAN hub low")
+      .ends_with("sessions=1\nprepare new - time=5 chance=100.00% level=hub merged=1")
   })
 }

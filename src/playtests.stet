@@ -157,6 +157,10 @@ pub fn Playtests.routes(self, build: Name) -> List<List<Name>> {
   routes
 }
 
+pub fn Playtests.has_sessions(self, build: Name, hardware: Name) -> Bool {
+  @sessions.count_under((build, hardware)) > 0
+}
+
 // Counts the sessions of each build and hardware class that has any.
 pub fn Playtests.session_counts(self) -> Map<(Name, Name), Int> {
   var counts = Map<(Name, Name), Int>()

@@ -7,7 +7,9 @@ import ./variants { Setting, Variant }
 
 const max_settings_size = 4_096  // in bytes, so that a variant's text fits in a table's key
 
-pub type Request = report(Report) | declare(Declaration) | status
+pub type Request = report(Report) | declare(Declaration) | query(Query)
+
+pub type Query = status | plan(screen: Name, hardware: Name)
 
 // What a graphics programmer tells the server.
 pub type Declaration =
@@ -43,14 +45,15 @@ pub fn parse(line: [u8]) -> Request {
     ["SCREEN", level, allowance] => :declare(:screen(parse_name(level), parse_micros(allowance)))
     ["IGNORE", scope, setting] => :declare(:ignore(parse_scope(scope), parse_name(setting)))
     ["HEED", scope, setting] => :declare(:heed(parse_scope(scope), parse_name(setting)))
-    ["STATUS"] => :status
+    ["STATUS"] => :query(:status)
+    ["PLAN", screen, hardware] => :query(:plan(parse_name(screen), parse_name(hardware)))
     [word, ..] if is_command(word) => fail Rejection.args
     else => fail Rejection.unknown
   }
 }
 
 fn is_command(word: Str) -> Bool {
-  word is "ENTER" | "USE" | "BUILD" | "SCREEN" | "IGNORE" | "HEED" | "STATUS"
+  word is "ENTER" | "USE" | "BUILD" | "SCREEN" | "IGNORE" | "HEED" | "STATUS" | "PLAN"
 }
 
 fn parse_session(build: Str, hardware: Str, name: Str) -> Session {

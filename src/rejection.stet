@@ -9,4 +9,10 @@ pub type Rejection =
   | conflict            // That step was already reported, with another level.
   | not_entered         // The session hasn't entered that level.
   | ignored_everywhere  // The setting is irrelevant for all shaders, so one can't heed it.
+  | no_build            // No build has been declared current.
+  | no_screen           // That level has no loading screen.
+  | no_reports          // The current build hasn't been played on that hardware class.
+  | busy                // The server has too much other work.
+  | too_slow            // The answer would take too long to work out.
+  | bug                 // The server panicked, and its log says where.
   | full                // A quota, the memory or the disk is used up.

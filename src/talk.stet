@@ -1,16 +1,23 @@
 // Handles one connection. A write gets its reply only once it's safely on disk, and a read sees
 // only what's on disk.
+import cores
 import error
 import net
+import tasks
 import server/listener
 import server/rules
+import server/slots
 import ./access { Caller }
 import ./commands
-import ./protocol { Request }
+import ./protocol { Query, Request }
 import ./rejection { Rejection }
 import ./state { database }
 
 const max_line_size = 16_384
+
+// A plan holds a whole build's variants in memory, so only a few are worked out at once.
+const max_queries_at_once = 2
+const query_limits = tasks.Limits { cpu: :total(2m) }
 
 pub const options: listener.Options = listener.Options {
   idle_timeout: 1h,  // A player can go a long time without needing a new shader.
@@ -62,8 +69,32 @@ fn respond(caller: Caller, request: Request) -> Text {
       database.change(rules.no_caller(), (state, _) => commands.declare(edit state, declaration))
       "OK"
     }
-    :status => commands.status(database.state())
+    :query(query) => {
+      slots.run_when_free("queries", () => max_queries_at_once, 1m, () => answer(query))
+        else fail Rejection.busy
+    }
   }
+}
+
+// The answer comes from one snapshot of the state, and reports go on being saved meanwhile.
+fn answer(query: Query) -> Text {
+  snapshot = database.state()
+  reply = tasks.isolated(
+    limits: query_limits,
+    () => cores.compute(() => commands.answer(snapshot, query)),
+  ) catch tasks.StopReport(stop) {
+    Log.line("a query was stopped: {stop}")
+    fail rejection_for(stop.reason)
+  }
+
+  reply else fail Rejection.busy
+}
+
+table rejection_for(reason: tasks.StopReason) -> Rejection {
+  :cpu                   => :too_slow
+  :memory                => :full
+  :canceled or :shutdown => :busy
+  :panic                 => :bug
 }
 
 pub fn send_goodbye(socket: net.Conn, reason: listener.EndReason) {

@@ -1,0 +1,45 @@
+// Adds up what several levels will need, each weighted by the chance that a player gets there.
+import ./chooser { Demand }
+import ./units { certain, Chance, Name }
+
+// The level where a variant is likeliest to be first used, and the chance of that.
+data Place { level: Name, chance: Chance }
+
+pub type Forecast { pub readonly demand: Demand = Demand {}, places: Map<Size, Place> = Map() }
+
+pub fn Forecast.new() -> Forecast { Forecast {} }
+
+pub fn of_level(level: Name, take demand: Demand) -> Forecast {
+  var places = Map<Size, Place>()
+  for variant, chance in demand.variants { places[variant] = Place { level, chance } }
+  Forecast { demand, places }
+}
+
+// Adds a forecast for somewhere that a player gets to with the chance `reach`.
+pub fn Forecast.add(edit self, other: Forecast, reach: Chance) {
+  add_chances(edit @demand.variants, other.demand.variants, reach)
+  add_chances(edit @demand.pieces, other.demand.pieces, reach)
+  for variant, place in other.places {
+    chance = both(reach, place.chance)
+    if @places.get(variant) is some(best) and best.chance >= chance { continue }
+    @places[variant] = Place { level: place.level, chance }
+  }
+}
+
+// A first use happens in only one level, so the chances add. They're estimates from different sets
+// of sessions, though, and their sum can pass certainty.
+fn add_chances(edit totals: Map<Size, Chance>, chances: Map<Size, Chance>, reach: Chance) {
+  for key, chance in chances {
+    edit total = totals.get_or_insert(key, 0)
+    total = min(total + both(reach, chance), certain)
+  }
+}
+
+fn both(a: Chance, b: Chance) -> Chance { (a * b).ceil_div(certain) }
+
+// Returns how likely a variant of this forecast is to be needed, and the likeliest level for that.
+pub fn Forecast.need_for(self, variant: Size) -> (Chance, Name) {
+  chance = @demand.variants.get(variant) else panic("the variant is in the forecast")
+  place = @places.get(variant) else panic("each variant in demand has a place")
+  (chance, place.level)
+}
