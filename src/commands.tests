@@ -135,3 +135,48 @@ test "a plan that can't be made says what's missing" {
   expect send(edit state, "BUILD b2") == "OK"
   expect send(edit state, "PLAN hub low") == "ERR no_reports"
 }
+
+// All three players leave the hub, two for the cave and one for the boss.
+fn forked_routes() -> State {
+  var state = state_after(["BUILD b1", "SCREEN hub 100", "SCREEN cave 60", "SCREEN boss 0"])
+  for (session, level, shaders) in [
+    ("s1", "cave", "bat moss"),
+    ("s2", "cave", "bat moss"),
+    ("s3", "boss", "fire"),
+  ] {
+    var lines: List<Text> = [
+      "ENTER b1 low {session} 1 hub",
+      "USE b1 low {session} hub rock - 40 -",
+      "ENTER b1 low {session} 2 {level}",
+    ]
+    for shader in shaders.words() { lines.push("USE b1 low {session} {level} {shader} - 60 -") }
+    for line in lines { expect send(edit state, line) == "OK" }
+  }
+
+  state
+}
+
+test "spare time goes to what the likeliest next screen can't fit" {
+  var state = forked_routes()
+  expect send(edit state, "PLAN cave low").contains("prepare bat")
+  expect send(edit state, "PLAN hub low") == """
+    OK 6
+    list build=b1 allowance=100 time=100 stutter_before=40 stutter_after=0
+    level hub chance=100.00% sessions=3
+    next cave chance=66.67%
+    next boss chance=33.33%
+    prepare rock - time=40 chance=100.00% level=hub merged=1
+    prepare moss - time=60 chance=66.67% level=cave merged=1
+    """
+
+  expect send(edit state, "SCREEN cave 120") == "OK"
+  expect send(edit state, "PLAN hub low")
+    .ends_with("prepare fire - time=60 chance=33.33% level=boss merged=1")
+}
+
+test "a screen's own levels come before a longer stutter behind the next screen" {
+  var state = forked_routes()
+  for line in ["SCREEN hub 99", "SCREEN cave 0"] { expect send(edit state, line) == "OK" }
+  expect send(edit state, "PLAN hub low")
+    .ends_with("%\nprepare rock - time=40 chance=100.00% level=hub merged=1")
+}

@@ -1,5 +1,6 @@
 // Adds up what several levels will need, each weighted by the chance that a player gets there.
 import ./chooser { Demand }
+import ./preparation { Preparation }
 import ./units { certain, Chance, Name }
 
 // The level where a variant is likeliest to be first used, and the chance of that.
@@ -36,6 +37,15 @@ fn add_chances(edit totals: Map<Size, Chance>, chances: Map<Size, Chance>, reach
 }
 
 fn both(a: Chance, b: Chance) -> Chance { (a * b).ceil_div(certain) }
+
+// Drops what a list takes care of.
+pub fn Forecast.remove_prepared(edit self, list: Preparation) {
+  @demand.pieces.retain((piece, _) => not list.is_paid[piece])
+  for choice in list.chosen {
+    @demand.variants.swap_remove(choice.variant)
+    @places.swap_remove(choice.variant)
+  }
+}
 
 // Returns how likely a variant of this forecast is to be needed, and the likeliest level for that.
 pub fn Forecast.need_for(self, variant: Size) -> (Chance, Name) {

@@ -36,18 +36,36 @@ pub data Plan {
   stutters: List<Entry>,  // the worst first
 }
 
+// A screen's own levels come first, and any time that's left goes to what the next screens can't
+// fit. In that order, each screen's list is sure to have what an earlier one counted on it for.
 pub fn plan(state: State, screen: Name, hardware: Name) -> Plan {
   build = state.build else fail Rejection.no_build
   allowance = state.screens.get(screen)?.allowance else fail Rejection.no_screen
   if not state.playtests.has_sessions(build, hardware) { fail Rejection.no_reports }
 
   catalog = Catalog(state.playtests, build, hardware, irrelevant_settings(state))
-  outlook =
-    routes.learn(state.playtests.routes(build), Set.of(state.screens.all().keys())).outlook(screen)
-  own = forecast_for(outlook, catalog, state.playtests)
+  learned = routes.learn(state.playtests.routes(build), Set.of(state.screens.all().keys()))
+  outlook = learned.outlook(screen)
+  var by_level = Map<Name, Forecast>()
+  own = forecast_for(outlook, catalog, state.playtests, edit by_level)
+
+  var ahead = Forecast()
+  for next in outlook.next_screens {
+    next_allowance = state.screens.get(next.level)?.allowance else panic("it's one of the screens")
+    var left = forecast_for(learned.outlook(next.level), catalog, state.playtests, edit by_level)
+    left.remove_prepared(chooser.fill(Preparation(catalog.work, next_allowance), left.demand))
+    ahead.add(left, next.chance)
+  }
 
   empty = Preparation(catalog.work, allowance)
-  list = chooser.fill(empty, own.demand)
+  own_list = chooser.fill(empty, own.demand)
+  list = chooser.fill(own_list, ahead.demand)
+  var prepare = List<Entry>()
+  for i, choice in list.chosen {
+    needs = if i < own_list.chosen.size { own } else { ahead }
+    prepare.push(entry_for(catalog, needs, choice.variant, choice.charge))
+  }
+
   Plan {
     build,
     allowance,
@@ -59,7 +77,7 @@ pub fn plan(state: State, screen: Name, hardware: Name) -> Plan {
       sessions: state.playtests.visitors_of(build, hardware, reach.level).count(),
     }),
     next_screens: outlook.next_screens,
-    prepare: list.chosen.map(choice => entry_for(catalog, own, choice.variant, choice.charge)),
+    prepare,
     stutters: stutters_after(list, catalog, own),
   }
 }
@@ -70,14 +88,21 @@ fn irrelevant_settings(state: State) -> Irrelevant {
   Irrelevant { declared }
 }
 
-// What players will need from a screen until the next one.
-fn forecast_for(outlook: Outlook, catalog: Catalog, playtests: Playtests) -> Forecast {
+// What players will need from a screen until the next one. A streamed level can follow several
+// screens, so `by_level` keeps each level's forecast for the next call.
+fn forecast_for(
+  outlook: Outlook,
+  catalog: Catalog,
+  playtests: Playtests,
+  edit by_level: Map<Name, Forecast>,
+) -> Forecast {
   var total = Forecast()
   for reach in outlook.levels {
-    total.add(
-      forecast.of_level(reach.level, catalog.demand_in(playtests, reach.level)),
-      reach.chance,
-    )
+    in_level = by_level.get_or_insert_by(reach.level, () => {
+      forecast.of_level(reach.level, catalog.demand_in(playtests, reach.level))
+    })
+
+    total.add(in_level, reach.chance)
   }
 
   total
