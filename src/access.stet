@@ -36,6 +36,6 @@ pub fn Tokens.sign_in(self, socket: net.Conn, token: Str) -> Caller {
 pub fn Role.may_send(self, request: Request) -> Bool {
   match request {
     :report(_) => true
-    :declare(_) | :query(_) => self is :programmer
+    :declare(_) | :forget(_) | :query(_) => self is :programmer
   }
 }

@@ -3,11 +3,14 @@ import ./plans { Entry, Plan }
 import ./protocol { Declaration, Query }
 import ./rejection { Rejection }
 import ./state { Ignored, Screen, State }
-import ./units { Chance }
+import ./units { Chance, Name }
 
 pub fn declare(edit state: State, declaration: Declaration) {
   match declaration {
-    :build(build) => state.build = build
+    :build(build) => {
+      if state.playtests.is_forgetting(build) { fail Rejection.forgetting }
+      state.build = build
+    }
     :screen(level, allowance) => state.screens.put(level, Screen { allowance })
     :ignore(scope, setting) => state.ignored.put((scope, setting), Ignored {})
     :heed(scope, setting) => {
@@ -15,6 +18,11 @@ pub fn declare(edit state: State, declaration: Declaration) {
       state.ignored.remove((scope, setting))
     }
   }
+}
+
+pub fn start_forgetting(edit state: State, build: Name) {
+  if state.build == build { fail Rejection.current }
+  state.playtests.start_forgetting(build)
 }
 
 pub fn answer(state: State, query: Query) -> Text {
@@ -36,6 +44,7 @@ fn status(state: State) -> Text {
     lines.push("reports {build} {hardware} sessions={count}")
   }
 
+  for build in state.playtests.builds_being_forgotten() { lines.push("forgetting {build}") }
   listing(lines)
 }
 

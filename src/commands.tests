@@ -9,6 +9,10 @@ fn respond(edit state: State, line: Str) -> Text {
   match protocol.parse(line) {
     :report(report) => state.playtests.record("lab", report)
     :declare(declaration) => declare(edit state, declaration)
+    :forget(build) => {
+      start_forgetting(edit state, build)
+      while not state.playtests.forget_some(build, 2) {}
+    }
     :query(query) => return answer(state, query)
   }
 
@@ -179,4 +183,38 @@ test "a screen's own levels come before a longer stutter behind the next screen"
   for line in ["SCREEN hub 99", "SCREEN cave 0"] { expect send(edit state, line) == "OK" }
   expect send(edit state, "PLAN hub low")
     .ends_with("%\nprepare rock - time=40 chance=100.00% level=hub merged=1")
+}
+
+test "a build that's partly forgotten can't be reported to or made current" {
+  var state = two_sessions()
+  expect send(edit state, "FORGET b1") == "ERR current"
+  expect send(edit state, "BUILD b2") == "OK"
+  start_forgetting(edit state, "b1")
+  expect not state.playtests.forget_some("b1", 3)
+
+  expect send(edit state, "BUILD b1") == "ERR forgetting"
+  expect send(edit state, "ENTER b1 low s3 1 hub") == "ERR forgetting"
+  expect status(state).ends_with("forgetting b1")
+}
+
+test "a forgotten build leaves nothing behind, and other builds are kept" {
+  var state = two_sessions()
+  for line in ["BUILD b10", "ENTER b10 low s1 1 hub", "FORGET b1", "FORGET b1"] {
+    expect send(edit state, line) == "OK"
+  }
+
+  expect status(state) == "OK 3\nbuild b10\nscreen hub allowance=200\nreports b10 low sessions=1"
+
+  for line in ["BUILD b1", "ENTER b1 low s2 1 hub", "USE b1 low s2 hub rock - 1 vs=2"] {
+    expect send(edit state, line) == "OK"
+  }
+
+  // This is a second client's FORGET, which was overtaken.
+  expect state.playtests.forget_some("b1", 100)
+  expect send(edit state, "PLAN hub low") == """
+    OK 3
+    list build=b1 allowance=200 time=3 stutter_before=3 stutter_after=0
+    level hub chance=100.00% sessions=1
+    prepare rock - time=3 chance=100.00% level=hub merged=1
+    """
 }

@@ -98,7 +98,8 @@ test "a test machine can't do what's for programmers" {
   with_server(() => {
     sign_in_tester("rig")
     for request in [
-      "BUILD b1", "SCREEN cave 1", "IGNORE * fog", "HEED * fog", "STATUS", "PLAN cave low",
+      "BUILD b1", "SCREEN cave 1", "IGNORE * fog", "HEED * fog", "FORGET b1", "STATUS",
+      "PLAN cave low",
     ] {
       expect send("rig", request) == "ERR forbidden"
     }
@@ -162,5 +163,32 @@ test "a plan that races with a new build and a late report is all of one build" 
     expect is_new or (plan.contains("build=b1") and not plan.contains(" new "))
     expect send("ann", "PLAN hub low")
       .ends_with("sessions=1\nprepare new - time=5 chance=100.00% level=hub merged=1")
+  })
+}
+
+test "of forgetting a build and making it current at once, it's either whole or gone" {
+  with_server(() => {
+    begin_playtest()
+    sign_in_programmer("bo")
+    expect send("ann", "BUILD b2") == "OK"
+    (forgot, restored) = simulate(
+      only: [],
+      () => tasks.all(() => send("ann", "FORGET b1"), () => send("bo", "BUILD b1")),
+    )
+    expect (forgot, restored) is ("OK", "OK") | ("OK", "ERR forgetting") | ("ERR current", "OK")
+    expect send("ann", "STATUS")
+      .ends_with(if forgot == "OK" { "allowance=100" } else { "b1 low sessions=2" })
+  })
+}
+
+test "whatever fails, sending FORGET again finishes the job" {
+  with_server(() => {
+    begin_playtest()
+    expect send("ann", "BUILD b2") == "OK"
+    _ = simulate(() => send("ann", "FORGET b1"))
+
+    sign_in_programmer("retry")
+    expect send("retry", "FORGET b1") == "OK"
+    expect send("retry", "STATUS") == "OK 2\nbuild b2\nscreen hub allowance=100"
   })
 }

@@ -31,6 +31,7 @@ pub data Report { session: Session, event: Event }
 data Progress { number: SessionNumber, steps: Size = 0 }
 data Visit { level: Name }
 data Sessions { numbers: BitSet }
+data Mark {}
 data Timing { slowest: Micros }
 
 // The slowest own time that was reported for a variant, and every piece that it was reported with.
@@ -49,6 +50,8 @@ pub type Playtests {
   pieces: store.Table<(Name, Name, Name), Timing> = store.Table(max_rows: 2_000_000),
   // Who first used a variant in a level, by build, hardware class, level and the variant's text.
   first_users: store.Table<(Name, Name, Name, Text), Sessions> = store.Table(max_rows: 4_000_000),
+  // The builds that are being removed. What's left of their rows may not agree with each other.
+  forgetting: store.Table<Name, Mark> = store.Table(),
 }
 
 pub Playtests is store.Tables
@@ -59,6 +62,7 @@ pub fn Playtests.new() -> Playtests { Playtests {} }
 
 // A report that's sent again changes nothing. Each sender has its own names for sessions.
 pub fn Playtests.record(edit self, sender: Str, report: Report) {
+  if @is_forgetting(report.session.build) { fail Rejection.forgetting }
   match report.event {
     :enter(step, level) => @enter(sender, report.session, step, level)
     :first_use(first_use) => @add_first_use(sender, report.session, first_use)
@@ -113,6 +117,32 @@ fn Playtests.add_first_use(edit self, sender: Str, session: Session, first_use: 
   if numbers.add(number) {
     @first_users.put((build, hardware, level, text), Sessions { numbers })
   }
+}
+
+// ## Forgetting
+
+pub fn Playtests.is_forgetting(self, build: Name) -> Bool { @forgetting.has(build) }
+
+pub fn Playtests.builds_being_forgotten(self) -> List<Name> { @forgetting.all().keys() }
+
+pub fn Playtests.start_forgetting(edit self, build: Name) { @forgetting.put(build, Mark {}) }
+
+// Removes up to `limit` of a build's rows, and returns true if the job is done.
+pub fn Playtests.forget_some(edit self, build: Name, limit: Size) -> Bool {
+  // Another client may have finished the job, and then any rows are new ones.
+  if not @is_forgetting(build) { return true }
+
+  var left = Int(limit)
+  left -= @first_users.remove_range(:under(build), left).size
+  left -= @variants.remove_range(:under(build), left).size
+  left -= @pieces.remove_range(:under(build), left).size
+  left -= @visitors.remove_range(:under(build), left).size
+  left -= @visits.remove_range(:under(build), left).size
+  left -= @sessions.remove_range(:under(build), left).size
+  if left == 0 { return false }
+
+  @forgetting.remove(build)
+  true
 }
 
 // ## Reading

@@ -7,7 +7,7 @@ import ./variants { Setting, Variant }
 
 const max_settings_size = 4_096  // in bytes, so that a variant's text fits in a table's key
 
-pub type Request = report(Report) | declare(Declaration) | query(Query)
+pub type Request = report(Report) | declare(Declaration) | forget(build: Name) | query(Query)
 
 pub type Query = status | plan(screen: Name, hardware: Name)
 
@@ -45,6 +45,7 @@ pub fn parse(line: [u8]) -> Request {
     ["SCREEN", level, allowance] => :declare(:screen(parse_name(level), parse_micros(allowance)))
     ["IGNORE", scope, setting] => :declare(:ignore(parse_scope(scope), parse_name(setting)))
     ["HEED", scope, setting] => :declare(:heed(parse_scope(scope), parse_name(setting)))
+    ["FORGET", build] => :forget(parse_name(build))
     ["STATUS"] => :query(:status)
     ["PLAN", screen, hardware] => :query(:plan(parse_name(screen), parse_name(hardware)))
     [word, ..] if is_command(word) => fail Rejection.args
@@ -53,7 +54,7 @@ pub fn parse(line: [u8]) -> Request {
 }
 
 fn is_command(word: Str) -> Bool {
-  word is "ENTER" | "USE" | "BUILD" | "SCREEN" | "IGNORE" | "HEED" | "STATUS" | "PLAN"
+  word is "ENTER" | "USE" | "BUILD" | "SCREEN" | "IGNORE" | "HEED" | "FORGET" | "STATUS" | "PLAN"
 }
 
 fn parse_session(build: Str, hardware: Str, name: Str) -> Session {

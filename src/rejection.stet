@@ -9,6 +9,8 @@ pub type Rejection =
   | conflict            // That step was already reported, with another level.
   | not_entered         // The session hasn't entered that level.
   | ignored_everywhere  // The setting is irrelevant for all shaders, so one can't heed it.
+  | current             // The current build can't be forgotten.
+  | forgetting          // That build's reports are being removed.
   | no_build            // No build has been declared current.
   | no_screen           // That level has no loading screen.
   | no_reports          // The current build hasn't been played on that hardware class.

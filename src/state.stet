@@ -21,7 +21,11 @@ pub type State {
 pub State is store.Tables
 
 pub State is saved_state.Stored {
-  fn rules(_before: State, _after: State, edit _tx: saved_state.Tx) {}
+  // This runs after every change, and nothing is saved if a rule is broken.
+  fn rules(_before: State, after: State, edit tx: saved_state.Tx) {
+    is_forgetting_current = after.build is some(build) and after.playtests.is_forgetting(build)
+    tx.guard_rule("the current build isn't being forgotten", not is_forgetting_current)
+  }
 }
 
 pub const database = saved_state.Database<State>.new()

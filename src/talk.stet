@@ -12,8 +12,10 @@ import ./commands
 import ./protocol { Query, Request }
 import ./rejection { Rejection }
 import ./state { database }
+import ./units { Name }
 
 const max_line_size = 16_384
+const rows_per_removal = 5_000  // Reports wait for each of these changes.
 
 // A plan holds a whole build's variants in memory, so only a few are worked out at once.
 const max_queries_at_once = 2
@@ -69,10 +71,31 @@ fn respond(caller: Caller, request: Request) -> Text {
       database.change(rules.no_caller(), (state, _) => commands.declare(edit state, declaration))
       "OK"
     }
+    :forget(build) => {
+      forget(build)
+      "OK"
+    }
     :query(query) => {
       slots.run_when_free("queries", () => max_queries_at_once, 1m, () => answer(query))
         else fail Rejection.busy
     }
+  }
+}
+
+// If this is cut short, the build stays out of use until another FORGET finishes the job.
+fn forget(build: Name) {
+  database.change(rules.no_caller(), (state, tx) => {
+    tx.allow_when_full()
+    commands.start_forgetting(edit state, build)
+  })
+
+  loop {
+    is_done = database.change(rules.no_caller(), (state, tx) => {
+      tx.allow_when_full()
+      state.playtests.forget_some(build, rows_per_removal)
+    })
+
+    if is_done { return }
   }
 }
 
