@@ -1,22 +1,133 @@
 #!/usr/bin/env python3
-"""Runs the built server on real sockets."""
+"""Runs a playtest against the built server, with many machines at once, and checks every list.
+
+    run.py [SESSIONS LEVELS VARIANTS_PER_LEVEL]
+"""
 import os
+import random
 import secrets
 import socket
 import subprocess
+import sys
+import threading
+import time
+from concurrent.futures import ThreadPoolExecutor
 
-port = int(os.environ["PORT"])
-tester, programmer = secrets.token_hex(16), secrets.token_hex(16)
-server = subprocess.Popen(
-    [os.environ["PROGRAM"], "--listen", f"127.0.0.1:{port}"],
-    env={**os.environ, "TESTERS": f"lab:{tester}", "PROGRAMMERS": f"ann:{programmer}"},
-    stdout=subprocess.PIPE,
-)
-try:
+SESSIONS, LEVELS, PER_LEVEL = map(int, sys.argv[1:] or (16, 12, 400))
+ALLOWANCE = PER_LEVEL * 8_000
+PORT = int(os.environ["PORT"])
+TESTER, PROGRAMMER = secrets.token_hex(16), secrets.token_hex(16)
+
+
+def start_server():
+    server = subprocess.Popen(
+        [os.environ["PROGRAM"], "--listen", f"127.0.0.1:{PORT}"],
+        env={**os.environ, "TESTERS": f"lab:{TESTER}", "PROGRAMMERS": f"ann:{PROGRAMMER}"},
+        stdout=subprocess.PIPE,
+    )
     assert server.stdout.readline().startswith(b"listening on")
-    with socket.create_connection(("127.0.0.1", port), timeout=30) as client:
-        client.sendall(f"AUTH {programmer}\n".encode())
-        assert client.makefile().readline() == "OK programmer\n"
+    return server
+
+
+def exchange(token, lines):
+    """Sends the lines without waiting, and returns the lines of all the replies."""
+    with socket.create_connection(("127.0.0.1", PORT), timeout=300) as client:
+
+        def write():
+            client.sendall("".join(f"{line}\n" for line in [f"AUTH {token}", *lines]).encode())
+            client.shutdown(socket.SHUT_WR)
+
+        writer = threading.Thread(target=write)
+        writer.start()
+        replies = client.makefile().read().splitlines()
+        writer.join()
+    assert replies[0].startswith("OK"), replies[0]
+    return replies[1:]
+
+
+def send_all(token, lines):
+    replies = exchange(token, lines)
+    assert replies == ["OK"] * len(lines), set(replies)
+
+
+def pieces_of(variant):
+    """Each vertex stage is shared across the game, and each fragment stage by four variants."""
+    vertex, fragment = variant % 97, variant // 4
+    return {f"vs{vertex}": 5_000 + vertex * 100, f"fs{fragment}": 1_000 + fragment * 7_919 % 60_000}
+
+
+def own_time_of(variant):
+    return 500 + variant * 104_729 % 9_000
+
+
+def play(session):
+    """Wanders through the levels. Neighbors have half their variants in common."""
+    rng, seen, lines, level = random.Random(session), set(), [], session % LEVELS
+    for step in range(1, 7):
+        lines.append(f"ENTER b2 low s{session} {step} level{level}")
+        for i in range(PER_LEVEL):
+            variant = level * PER_LEVEL // 2 + i
+            if variant in seen or rng.random() > (i % 10 + 1) / 10:
+                continue
+            seen.add(variant)
+            pieces = ",".join(f"{name}={micros}" for name, micros in pieces_of(variant).items())
+            lines.append(
+                f"USE b2 low s{session} level{level} lit id={variant},debug={rng.randrange(2)}"
+                f" {own_time_of(variant)} {pieces}"
+            )
+        level = (level + rng.choice([1, 1, 1, 2, -1])) % LEVELS
+    return lines
+
+
+def check_plan(lines):
+    assert lines[0] == f"OK {len(lines) - 1}", lines[0]
+    summary = dict(field.split("=") for field in lines[1].split()[1:])
+    listed = [line.split() for line in lines if line.startswith("prepare ")]
+    assert listed and all(words[1] == "lit" for words in listed)
+
+    variants = [int(words[2].removeprefix("id=")) for words in listed]
+    pieces = {name: micros for variant in variants for name, micros in pieces_of(variant).items()}
+    total = sum(map(own_time_of, variants)) + sum(pieces.values())
+    assert len(set(variants)) == len(variants)
+    assert total == int(summary["time"]) <= ALLOWANCE, (total, summary)
+    assert int(summary["stutter_after"]) < int(summary["stutter_before"])
+
+
+def timed(title, work):
+    start = time.monotonic()
+    result = work()
+    print(f"{title}: {time.monotonic() - start:.2f} s", flush=True)
+    return result
+
+
+def fetch_plans():
+    return [exchange(PROGRAMMER, [f"PLAN {screen} low"]) for screen in screens]
+
+
+screens = [f"level{level}" for level in range(0, LEVELS, 2)]
+sessions = [play(session) for session in range(SESSIONS)]
+server = start_server()
+try:
+    send_all(PROGRAMMER, ["BUILD b2", "IGNORE * debug", *(f"SCREEN {s} {ALLOWANCE}" for s in screens)])
+    send_all(TESTER, ["ENTER b1 low s0 1 level0", "USE b1 low s0 level0 outdated - 1 -"])
+    with ThreadPoolExecutor(16) as machines:
+        timed(
+            f"{sum(map(len, sessions))} reports",
+            lambda: list(machines.map(lambda lines: send_all(TESTER, lines), sessions)),
+        )
+
+    plans = timed(f"{len(screens)} plans", fetch_plans)
+    for plan in plans:
+        check_plan(plan)
+
+    # Neither a crash nor a whole session that's sent again changes any plan.
+    server.kill()
+    server.wait()
+    server = timed("restart", start_server)
+    timed(f"{len(sessions[0])} reports again", lambda: send_all(TESTER, sessions[0]))
+    assert fetch_plans() == plans
+
+    timed("forgetting", lambda: send_all(PROGRAMMER, ["BUILD b3", "FORGET b2"]))
 finally:
     server.terminate()
 assert server.wait(30) == 0
