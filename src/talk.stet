@@ -52,8 +52,14 @@ pub fn handle_connection(edit connection: listener.Connection, tokens: access.To
       }
     }
 
-    connection.send("{reply}\n")
+    send_line(edit connection, reply)
   }
+}
+
+// A plan can be very long, and copying it all at once would hold up the other connections.
+fn send_line(edit connection: listener.Connection, take line: Text) {
+  line.push('\n')
+  for chunk in line.bytes.chunks(1 << 20) { connection.send(chunk) }
 }
 
 fn is_out_of_room(failure: error.Error) -> Bool {
