@@ -16,10 +16,48 @@ pub fn Irrelevant.has(self, shader: Name, setting: Name) -> Bool {
 // matter, and `members` has their positions in the list that was merged.
 pub data Group { variant: Variant, members: List<Size> }
 
+// Whether `merged` is `variant` with all of its irrelevant settings left out, and no others.
+pub spec fn stands_for(merged: Variant, variant: Variant, irrelevant: Irrelevant) -> Bool {
+  merged.shader == variant.shader
+    and (every setting in merged.settings {
+      variant.settings.has(setting) and not is_declared(irrelevant, variant.shader, setting.name)
+    })
+    and (every setting in variant.settings {
+      merged.settings.has(setting) or is_declared(irrelevant, variant.shader, setting.name)
+    })
+}
+
+spec fn is_declared(irrelevant: Irrelevant, shader: Name, setting: Name) -> Bool {
+  irrelevant.declared.has((shader, setting)) or irrelevant.declared.has(("*", setting))
+}
+
+// **Merging.** Two variants of a group are of one shader, and agree on every other setting than
+// those that were declared irrelevant.
+pub proof fn members_agree(merged: Variant, a: Variant, b: Variant, irrelevant: Irrelevant) {
+  require stands_for(merged, a, irrelevant), stands_for(merged, b, irrelevant)
+  claim a.shader == b.shader
+  claim every setting in a.settings {
+    b.settings.has(setting) or is_declared(irrelevant, a.shader, setting.name)
+  }
+}
+
+pub spec fn is_group_of(group: Group, reported: [Variant], irrelevant: Irrelevant) -> Bool {
+  group.members.size > 0 and every member in group.members {
+    member < reported.size and stands_for(group.variant, reported[member], irrelevant)
+  }
+}
+
 // The groups are in the order of their first members.
 pub fn merge(reported: [Variant], irrelevant: Irrelevant) -> List<Group> {
+  claim every group in result { is_group_of(group, reported, irrelevant) }
+
   var groups = List<Group>(), positions = Map<Variant, Size>()
   for member, variant in reported {
+    invariant every group in groups { is_group_of(group, reported, irrelevant) }
+    invariant every key, position in positions {
+      position < groups.size and groups[position].variant == key
+    }
+
     merged = without_irrelevant(variant, irrelevant)
     if positions.get(merged) is some(position) {
       groups[position].members.push(member)
@@ -33,6 +71,8 @@ pub fn merge(reported: [Variant], irrelevant: Irrelevant) -> List<Group> {
 }
 
 fn without_irrelevant(variant: Variant, irrelevant: Irrelevant) -> Variant {
+  claim stands_for(result, variant, irrelevant)
+
   settings = variant.settings.filter(setting => not irrelevant.has(variant.shader, setting.name))
   Variant { shader: variant.shader, settings }
 }
