@@ -5,6 +5,7 @@ import ./merging { Group, Irrelevant }
 import ./playtests { Measured, Playtests }
 import ./preparation { Workload }
 import ./units { Micros, Name }
+import ./variants { Variant }
 
 pub type Catalog {
   pub readonly build: Name,
@@ -14,12 +15,30 @@ pub type Catalog {
   positions: Map<Text, Size>,  // each reported variant's group, by its text
 }
 
+// Whether a merged variant stands for one that was reported for this build and hardware class.
+pub spec fn is_from_build(
+  merged: Variant,
+  playtests: Playtests,
+  build: Name,
+  hardware: Name,
+  irrelevant: Irrelevant,
+) -> Bool {
+  any text: Text {
+    playtests.recorded(build, hardware, text) is some(variant)
+      and merging.stands_for(merged, variant, irrelevant)
+  }
+}
+
 pub fn Catalog.new(
   playtests: Playtests,
   build: Name,
   hardware: Name,
   irrelevant: Irrelevant,
 ) -> Catalog {
+  claim every group in result.groups {
+    is_from_build(group.variant, playtests, build, hardware, irrelevant)
+  }
+
   reported = playtests.variants_of(build, hardware)
   groups = merging.merge(reported.map(measured => measured.variant), irrelevant)
 

@@ -40,6 +40,8 @@ fn is_better(a: Bid, b: Bid) -> Bool {
 
 // Adds variants that are in demand to the end of a list, until no other fits.
 pub fn fill(take start: Preparation, demand: Demand) -> Preparation {
+  claim result.allowance == old start.allowance
+
   offers = offers_for(start, demand)
   by_rate = fill_by_rate(start, demand)
 
@@ -73,6 +75,8 @@ fn offers_for(list: Preparation, demand: Demand) -> Map<Size, Offer> {
 }
 
 fn fill_by_rate(take list: Preparation, demand: Demand) -> Preparation {
+  claim result.allowance == old list.allowance
+
   var offers = offers_for(list, demand), users = Map<Size, List<Size>>()
   for variant, _ in offers {
     for piece in list.work.needs[variant] { users.get_or_insert(piece, []).push(variant) }

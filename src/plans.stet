@@ -1,5 +1,5 @@
 // Puts together the plan for one loading screen on one hardware class.
-import ./catalog { Catalog }
+import ./catalog { Catalog, is_from_build }
 import ./chooser
 import ./forecast { Forecast }
 import ./merging { Irrelevant }
@@ -39,6 +39,29 @@ pub data Plan {
 // A screen's own levels come first, and any time that's left goes to what the next screens can't
 // fit. In that order, each screen's list is sure to have what an earlier one counted on it for.
 pub fn plan(state: State, screen: Name, hardware: Name) -> Plan {
+  // **Allowance.** The times in the list add up to no more than this screen's allowance.
+  claim if succeeds {
+    state.screens.row(screen) is some(declared)
+      and result.prepare.sum(entry => entry.time) <= declared.allowance
+  }
+
+  claim if succeeds {
+    result.loading_time == result.prepare.sum(entry => entry.time)
+  }
+
+  // **Builds.** All that's in the list was reported for the current build, on this hardware class.
+  claim if succeeds {
+    state.build == result.build and every entry in result.prepare {
+      is_from_build(
+        entry.variant,
+        state.playtests,
+        result.build,
+        hardware,
+        irrelevant_settings(state),
+      )
+    }
+  }
+
   build = state.build else fail Rejection.no_build
   allowance = state.screens.get(screen)?.allowance else fail Rejection.no_screen
   if not state.playtests.has_sessions(build, hardware) { fail Rejection.no_reports }
@@ -58,14 +81,7 @@ pub fn plan(state: State, screen: Name, hardware: Name) -> Plan {
   }
 
   empty = Preparation(catalog.work, allowance)
-  own_list = chooser.fill(empty, own.demand)
-  list = chooser.fill(own_list, ahead.demand)
-  var prepare = List<Entry>()
-  for i, choice in list.chosen {
-    needs = if i < own_list.chosen.size { own } else { ahead }
-    prepare.push(entry_for(catalog, needs, choice.variant, choice.charge))
-  }
-
+  list = chooser.fill(chooser.fill(empty, own.demand), ahead.demand)
   Plan {
     build,
     allowance,
@@ -77,7 +93,7 @@ pub fn plan(state: State, screen: Name, hardware: Name) -> Plan {
       sessions: state.playtests.visitors_of(build, hardware, reach.level).count(),
     }),
     next_screens: outlook.next_screens,
-    prepare,
+    prepare: entries_of(list, catalog, own, ahead),
     stutters: stutters_after(list, catalog, own),
   }
 }
@@ -106,6 +122,21 @@ fn forecast_for(
   }
 
   total
+}
+
+fn entries_of(list: Preparation, catalog: Catalog, own: Forecast, ahead: Forecast) -> List<Entry> {
+  claim result.sum(entry => entry.time) == list.spent
+  claim every entry in result {
+    any group in catalog.groups { group.variant == entry.variant }
+  }
+
+  var entries = List<Entry>()
+  for choice in list.chosen {
+    needs = if own.demand.variants.has(choice.variant) { own } else { ahead }
+    entries.push(entry_for(catalog, needs, choice.variant, choice.charge))
+  }
+
+  entries
 }
 
 fn stutters_after(list: Preparation, catalog: Catalog, own: Forecast) -> List<Entry> {

@@ -147,9 +147,28 @@ pub fn Playtests.forget_some(edit self, build: Name, limit: Size) -> Bool {
 
 // ## Reading
 
+// The variant that's recorded under this text, for this build and hardware class.
+pub spec fn Playtests.recorded(self, build: Name, hardware: Name, text: Text) -> Variant? {
+  @variants.row((build, hardware, text))?.variant
+}
+
 // Returns each variant that was reported, in the order of their texts.
 pub fn Playtests.variants_of(self, build: Name, hardware: Name) -> List<Measured> {
-  @variants.all().under((build, hardware)).values()
+  claim every measured in result {
+    any text: Text { @recorded(build, hardware, text) == measured.variant }
+  }
+
+  var found = List<Measured>()
+  for row in @variants.all().under((build, hardware)) {
+    invariant every measured in found {
+      any text: Text { @recorded(build, hardware, text) == measured.variant }
+    }
+
+    prove @recorded(build, hardware, row.key().2) == row.value().variant
+    found.push(row.value())
+  }
+
+  found
 }
 
 // Returns the slowest time that was reported for a piece.
