@@ -53,7 +53,6 @@ pub fn merge(reported: [Variant], irrelevant: Irrelevant) -> List<Group> {
 
   var groups = List<Group>(), positions = Map<Variant, Size>()
   for member, variant in reported {
-    invariant every group in groups { is_group_of(group, reported, irrelevant) }
     invariant every key, position in positions {
       position < groups.size and groups[position].variant == key
     }

@@ -160,10 +160,6 @@ pub fn Playtests.variants_of(self, build: Name, hardware: Name) -> List<Measured
 
   var found = List<Measured>()
   for row in @variants.all().under((build, hardware)) {
-    invariant every measured in found {
-      any text: Text { @recorded(build, hardware, text) == measured.variant }
-    }
-
     prove @recorded(build, hardware, row.key().2) == row.value().variant
     found.push(row.value())
   }

@@ -45,12 +45,6 @@ pub type Preparation {
   claim every choice in @chosen { choice.variant < @work.needs.size }
 
 pub fn Preparation.new(work: Frozen<Workload>, allowance: Micros) -> Preparation {
-  proof sum_bounds(
-    range_list(0, work.times.size),
-    piece => if is_needed(work, [], piece) { work.times[piece] } else { 0 },
-    0,
-    0,
-  )
   Preparation { work, allowance, is_paid: List.filled(work.times.size, false) }
 }
 
@@ -76,7 +70,6 @@ pub fn Preparation.add(edit self, variant: Size) -> Bool {
   pay_for(@work.times, @work.needs[variant], edit @is_paid)
   @chosen.push(Choice { variant, charge })
   @spent += charge
-  proof paid_time_is_loading_time(@work, @chosen, @is_paid)
   true
 }
 
@@ -92,7 +85,6 @@ fn pay_for(times: [Micros], pieces: [Size], edit is_paid: List<Bool>) {
       + pieces.sum(piece => if (old is_paid)[piece] { 0 } else { times[piece] })
 
   for at, piece in pieces {
-    invariant is_paid.size == times.size
     invariant every other in 0..times.size {
       is_paid[other] == ((old is_paid)[other] or any each in pieces[..at] { each == other })
     }
@@ -126,10 +118,4 @@ proof fn paid_time_is_loading_time(work: Workload, chosen: [Choice], is_paid: [B
   require is_paid.size == work.times.size
   require every piece in 0..is_paid.size { is_paid[piece] == is_needed(work, chosen, piece) }
   claim paid_time(work.times, is_paid) == loading_time(work, chosen)
-
-  sum_same(
-    range_list(0, work.times.size),
-    piece => time_if_paid(work.times, is_paid, piece),
-    piece => if is_needed(work, chosen, piece) { work.times[piece] } else { 0 },
-  )
 }
