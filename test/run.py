@@ -3,51 +3,14 @@
 
     run.py [SESSIONS LEVELS VARIANTS_PER_LEVEL]
 """
-import os
 import random
-import secrets
-import socket
-import subprocess
 import sys
-import threading
-import time
 from concurrent.futures import ThreadPoolExecutor
+
+from client import PROGRAMMER, TESTER, exchange, send_all, start_server, timed
 
 SESSIONS, LEVELS, PER_LEVEL = map(int, sys.argv[1:] or (16, 12, 400))
 ALLOWANCE = PER_LEVEL * 8_000
-PORT = int(os.environ["PORT"])
-TESTER, PROGRAMMER = secrets.token_hex(16), secrets.token_hex(16)
-
-
-def start_server():
-    server = subprocess.Popen(
-        [os.environ["PROGRAM"], "--listen", f"127.0.0.1:{PORT}"],
-        env={**os.environ, "TESTERS": f"lab:{TESTER}", "PROGRAMMERS": f"ann:{PROGRAMMER}"},
-        stdout=subprocess.PIPE,
-    )
-    assert server.stdout.readline().startswith(b"listening on")
-    return server
-
-
-def exchange(token, lines):
-    """Sends the lines without waiting, and returns the lines of all the replies."""
-    with socket.create_connection(("127.0.0.1", PORT), timeout=300) as client:
-
-        def write():
-            client.sendall("".join(f"{line}\n" for line in [f"AUTH {token}", *lines]).encode())
-            client.shutdown(socket.SHUT_WR)
-
-        writer = threading.Thread(target=write)
-        writer.start()
-        replies = client.makefile().read().splitlines()
-        writer.join()
-    assert replies[0].startswith("OK"), replies[0]
-    return replies[1:]
-
-
-def send_all(token, lines):
-    replies = exchange(token, lines)
-    assert replies == ["OK"] * len(lines), set(replies)
 
 
 def pieces_of(variant):
@@ -93,11 +56,17 @@ def check_plan(lines):
     assert int(summary["stutter_after"]) < int(summary["stutter_before"])
 
 
-def timed(title, work):
-    start = time.monotonic()
-    result = work()
-    print(f"{title}: {time.monotonic() - start:.2f} s", flush=True)
-    return result
+def check_largest_report():
+    """Every name, list and time is at its limit."""
+    name, hour = "n" * 128, 3_600_000_000
+    settings = ",".join(f"{i:0119}={'v' * 120}" for i in range(17))
+    pieces = ",".join(f"{i:0128}={hour}" for i in range(64))
+    assert len(settings) == 4096
+    session = f"{name} {name} {name}"
+    send_all(TESTER, [f"ENTER {session} 1 {name}", f"USE {session} {name} {name} {settings} {hour} {pieces}"])
+    send_all(PROGRAMMER, [f"BUILD {name}", f"SCREEN {name} {hour}"])
+    plan = exchange(PROGRAMMER, [f"PLAN {name} {name}"])
+    assert plan[-1].startswith(f"stutter {name} {settings} time={65 * hour} "), plan
 
 
 def fetch_plans():
@@ -127,7 +96,8 @@ try:
     timed(f"{len(sessions[0])} reports again", lambda: send_all(TESTER, sessions[0]))
     assert fetch_plans() == plans
 
-    timed("forgetting", lambda: send_all(PROGRAMMER, ["BUILD b3", "FORGET b2"]))
+    check_largest_report()
+    timed("forgetting", lambda: send_all(PROGRAMMER, ["FORGET b2"]))
 finally:
     server.terminate()
 assert server.wait(30) == 0
