@@ -16,3 +16,15 @@ SPEC.md is a short brief. These are the guesses that the owner is likeliest to w
 5. No stutter is hidden: what a screen's levels were seen to use is either in its list or among the stutters that remain.
 6. A report that got `OK` is never lost, and one that's sent again never counts twice.
 7. Only a graphics programmer can read a list, or change the build, an allowance or what's irrelevant.
+
+## Other rules
+- Reports are accepted for any build, so one can be played before it's made current, or after.
+- Routes come from the current build's sessions on all hardware. Compile times and first uses come only from the hardware class that's asked about.
+- Screens and irrelevant settings carry over from build to build, and a screen has one allowance for all hardware. A screen can't be removed, but its allowance can be 0.
+- A merged variant costs the slowest own time of its members, plus every piece that any of them was reported with.
+- A chance is a share of sessions, so a player who returns to a level counts once, and one who's still playing counts as having stopped there.
+- A plan looks only one screen ahead. Its `stutter` lines are for its own levels, and take no credit for what an earlier screen may have prepared.
+- A plan is made from the data as it was when work on it began, and names that build.
+- Two queries are worked on at once. Another waits up to a minute, and then gets `ERR busy`.
+- If a FORGET is cut short, STATUS shows the build as `forgetting`, and it can't be reported to or made current until another FORGET finishes.
+- A connection that's silent for an hour is closed.

@@ -1,3 +1,100 @@
 # Shaders to Prepare in Advance
 
-A TCP server that collects first-use reports from playtests, and chooses which shaders each loading screen should prepare within its time allowance.
+A game stutters when it first needs a shader that hasn't been compiled. This TCP server collects first-use reports from playtests, merges equivalent variants and learns the routes that players take. For each loading screen and hardware class, it then gives a list to prepare within the screen's allowance, and the stutters that would remain.
+
+## Running it
+    stet build
+    export TESTERS=lab:$(openssl rand -hex 16) PROGRAMMERS=ann:$(openssl rand -hex 16)
+    tmp/main --listen 127.0.0.1:7400 --data data &
+
+TESTERS and PROGRAMMERS each hold `name:token` pairs, with commas between. Connections aren't encrypted, so use a network that you trust, or a tunnel.
+
+In this bash session, two players start in a hub, and one goes on to a cave whose loading screen is too short for its shader. All times are in microseconds.
+
+    exec 3<>/dev/tcp/127.0.0.1/7400
+    cat >&3 <<END
+    AUTH ${PROGRAMMERS#*:}
+    BUILD 412
+    SCREEN hub 250000
+    SCREEN cave 50000
+    IGNORE * debug
+    ENTER 412 laptop run1 1 hub
+    USE 412 laptop run1 hub rock - 20000 world.vs=70000
+    USE 412 laptop run1 hub water fog=1,debug=0 60000 world.vs=0
+    USE 412 laptop run1 hub fire - 300000 -
+    ENTER 412 laptop run2 1 hub
+    USE 412 laptop run2 hub water fog=1,debug=1 55000 world.vs=68000
+    ENTER 412 laptop run2 2 cave
+    USE 412 laptop run2 cave moss - 80000 world.vs=0
+    PLAN hub laptop
+    END
+    head -n 21 <&3
+
+After an `OK` for each of the other lines, the plan is:
+
+    OK 7
+    list build=412 allowance=250000 time=230000 stutter_before=290000 stutter_after=150000
+    level hub chance=100.00% sessions=2
+    next cave chance=50.00%
+    prepare water fog=1 time=130000 chance=100.00% level=hub merged=2
+    prepare rock - time=20000 chance=50.00% level=hub merged=1
+    prepare moss - time=80000 chance=50.00% level=cave merged=1
+    stutter fire - time=300000 chance=50.00% level=hub merged=1
+
+## The protocol
+A request is one line of words, and a client may send many without waiting. The reply is `OK`, `OK n` followed by n lines, or `ERR word`. A write gets its `OK` once it's on disk.
+
+| Request | From | What it does |
+|-|-|-|
+| `AUTH token` | anyone | Signs in, and has to come first. The reply is `OK tester` or `OK programmer`. |
+| `ENTER build hardware session step level` | either | Reports that a session entered a level. Steps count from 1. |
+| `USE build hardware session level shader settings time pieces` | either | Reports a first use, in a level that the session has entered. |
+| `BUILD build` | programmer | Makes a build current, and all others outdated. |
+| `SCREEN level allowance` | programmer | Gives a level a loading screen, or changes its allowance. |
+| `IGNORE shader setting` | programmer | Declares a setting irrelevant, for one shader or for `*`. |
+| `HEED shader setting` | programmer | Takes that back. Both also apply to earlier reports. |
+| `PLAN level hardware` | programmer | Gives the plan for a level's screen. |
+| `STATUS` | programmer | Lists what's declared, and the sessions of each build and hardware class. |
+| `FORGET build` | programmer | Removes an outdated build's reports, to make room. |
+
+A *session* is one run of the game, under a name that the sender doesn't use again for that build and hardware class. It should report each variant the first time that it's drawn, even if a loading screen had prepared it. `settings` is `name=value,…`. `pieces` is `name=time,…`, for the parts that variants can share, such as a vertex stage, and a piece that was already compiled can have a time of 0. Either list is `-` if it's empty. `time` is what the variant took besides its pieces.
+
+[src/rejection.stet](src/rejection.stet) explains each `ERR` word but `down` and `too_long`. After `ERR down` or no reply, a write may or may not have been saved, so send it again: a repeat never counts twice. The server hangs up after `token`, `unknown`, `too_long` and `down`.
+
+### Reading a plan
+| Line | Meaning |
+|-|-|
+| `list` | How long the list takes, and the stutter that a player can expect before the next screen, without the list and with it. |
+| `level` | A level that this screen answers for: its own, or one with no screen that players go on to. If `sessions` is 0, it hasn't been played on this hardware, so its stutters are unknown. |
+| `next` | A screen that players see next. |
+| `prepare` | A variant to compile, in this order, with its irrelevant settings left out. `time` leaves out the pieces that earlier lines paid for. |
+| `stutter` | A variant that didn't fit, worst first. `time` is the stall that's left once the list's pieces are compiled. |
+
+On the last two, `chance` is how likely a player is to need the variant, `level` is where that's likeliest, and `merged` is how many reported variants it stands for.
+
+Variants are chosen by the expected stutter that they save for each microsecond of loading. The screen's own levels come first, and spare time goes to what the next screens can't fit. The choice is greedy, so a list isn't always the best possible.
+
+### Limits
+A name has up to 128 letters, digits and `_-./:+`, and a time is an hour at most. A variant has up to 4,096 bytes of settings and 64 pieces, and a line up to 16,384 bytes. A build has up to 10,000 sessions on each hardware class. In all, there's room for 10,000 screens, 100,000 irrelevant settings, 200,000 sessions, 2 million steps, a million variants, 2 million pieces and 4 million pairs of a level and a variant. Past those, or when memory or the disk runs short, the reply is `ERR full`.
+
+On a small machine, a plan for a build of 250,000 variants took about a second. One with a million in a single level took 12 seconds and 1.7 GB. A plan is given up after two minutes of work.
+
+## What's proved, and what's tested
+Proved:
+- The times in a plan's list add up to no more than its screen's allowance.
+- A list's time is the sum of the pieces that its variants need, each counted once. Working out each merged variant's pieces and times from the reports is only tested, and so is copying the list into the plan.
+- Variants that merge are of one shader, and differ only in settings that are in the set of irrelevant ones. Reading that set from the declarations is only tested, and so is that all such variants do merge.
+- Each variant in a list stands for one that's stored under the current build and the hardware class that was asked for. Storing a report under its own build is only tested.
+
+Checked on every write: the current build is never one that's being forgotten.
+
+The rest is only tested. Generated playtests compare plans with a plain model, which also checks that no stutter is hidden and that nothing more would fit. Simulations cover crashes, a bad disk, repeats and clients that race. Examples cover the chances, the routes, who may do what and the wording of replies. test/run.py runs a playtest on the built server, and slow/quotas.py fills it with variants, steps and screens.
+
+## The code
+| In src/ | |
+|-|-|
+| main, talk, access, protocol, commands | Connections, sign-in, and the requests and their replies |
+| state, playtests | What's saved |
+| variants, merging, catalog | Merging variants, and working out their costs and chances |
+| routes, forecast | Where players go after a screen, and what they'll need there |
+| preparation, chooser, plans | A list's accounts, choosing what goes in it, and the whole plan |
