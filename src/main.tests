@@ -5,12 +5,13 @@ import server/scenarios { checkpoint, power_loss, send_sigterm, set_disk_fault, 
 with scenarios
 
 const tester_token = "tester-token-0123456789"
+const other_tester_token = "other-tester-token-0123456789"
 const programmer_token = "programmer-token-0123456789"
 
 // Starts the server, with a programmer signed in on the connection "ann".
 fn with_server(scenario: fn()) {
   settings: List<Text> = [
-    "TESTERS=lab:{tester_token}",
+    "TESTERS=lab:{tester_token},home:{other_tester_token}",
     "PROGRAMMERS=ann:{programmer_token}",
     "--listen",
     "127.0.0.1:8090",
@@ -121,6 +122,33 @@ test "machines that start sessions at once are each counted, and a repeat isn't"
   })
 }
 
+test "senders that use one name for a session at once each get their own" {
+  with_server(() => {
+    sign_in_tester("lab")
+    expect send("home", "AUTH {other_tester_token}") == "OK tester"
+    expect send("ann", "BUILD b1\nSCREEN hub 100") == "OK\nOK"
+    replies = simulate(
+      only: [],
+      () => tasks.map(
+        [("lab", "yard"), ("home", "well"), ("ann", "yard")],
+        ((sender, level)) => send(sender, "ENTER b1 low s1 1 hub\nENTER b1 low s1 2 {level}"),
+      ),
+    )
+    expect replies.all(reply => reply == "OK\nOK")
+
+    expect send("lab", "USE b1 low s1 well moss - 30 -") == "ERR not_entered"
+    expect send("home", "USE b1 low s1 well moss - 30 -") == "OK"
+    expect send("ann", "PLAN hub low") == """
+      OK 5
+      list build=b1 allowance=100 time=30 stutter_before=10 stutter_after=0
+      level hub chance=100.00% sessions=3
+      level yard chance=66.67% sessions=2
+      level well chance=33.33% sessions=1
+      prepare moss - time=30 chance=33.33% level=well merged=1
+      """
+  })
+}
+
 // Signs in "rig", which starts two sessions of the current build in the hub.
 fn begin_playtest() {
   sign_in_tester("rig")
@@ -190,5 +218,77 @@ test "whatever fails, sending FORGET again finishes the job" {
     sign_in_programmer("retry")
     expect send("retry", "FORGET b1") == "OK"
     expect send("retry", "STATUS") == "OK 2\nbuild b2\nscreen hub allowance=100"
+  })
+}
+
+// Leaves b1 outdated, with 66 rows for each shader. A FORGET removes 5,000 in each batch.
+fn outdate_large_build(shaders: Size) {
+  begin_playtest()
+  for shader in 0..shaders {
+    pieces = List.filled_by(64, i => "p{shader}.{i}=9").join(",")
+    expect send("rig", "USE b1 low s1 hub shader{shader} - 9 {pieces}") == "OK"
+  }
+
+  expect send("ann", "BUILD b2") == "OK"
+}
+
+test "FORGET replies only when the last batch is gone from the disk" {
+  with_server(() => {
+    outdate_large_build(160)
+    expect send("ann", "FORGET b1") == "OK"
+
+    power_loss()
+    start([])
+    sign_in_programmer("after")
+    expect send("after", "STATUS") == "OK 2\nbuild b2\nscreen hub allowance=100"
+
+    // The last of the pieces would take 9 if its old row were left.
+    expect send("after", "BUILD b1\nENTER b1 low s1 1 hub") == "OK\nOK"
+    expect send("after", "USE b1 low s1 hub shader99 - 1 p99.9=2") == "OK"
+    expect send("after", "PLAN hub low")
+      .ends_with("sessions=1\nprepare shader99 - time=3 chance=100.00% level=hub merged=1")
+  })
+}
+
+test "two FORGETs of a large build at once both finish it, and another build's report is kept" {
+  with_server(() => {
+    outdate_large_build(76)
+    sign_in_programmer("bo")
+    forget = "FORGET b1\nSTATUS"
+    (first, second, reported) = simulate(
+      only: [],
+      () => tasks.all(
+        () => send("ann", forget),
+        () => send("bo", forget),
+        () => send("rig", "ENTER b10 low s1 1 hub"),
+      ),
+    )
+    for reply in [first, second] {
+      expect reply.starts_with("OK\nOK") and not reply.contains("b1 ")
+    }
+
+    expect reported == "OK"
+    expect send("ann", "STATUS")
+      == "OK 3\nbuild b2\nscreen hub allowance=100\nreports b10 low sessions=1"
+  })
+}
+
+test "whatever fails between its batches, a build is whole, marked as forgetting, or gone" {
+  with_server(() => {
+    outdate_large_build(76)
+    reply = simulate(() => send("ann", "FORGET b1"))
+
+    sign_in_programmer("retry")
+    status = send("retry", "STATUS")
+    if status.ends_with("forgetting b1") {
+      expect reply != "OK"
+      expect send("retry", "BUILD b1") == "ERR forgetting"
+    } else if status.contains("b1") {
+      expect reply != "OK"
+      expect send("retry", "SCREEN hub 99999\nBUILD b1") == "OK\nOK"
+      expect send("retry", "PLAN hub low").count("\nprepare ") == 76
+    } else {
+      expect status == "OK 2\nbuild b2\nscreen hub allowance=100"
+    }
   })
 }
