@@ -185,6 +185,88 @@ test "a screen's own levels come before a longer stutter behind the next screen"
     .ends_with("%\nprepare rock - time=40 chance=100.00% level=hub merged=1")
 }
 
+// Plays build b1 on low-end hardware. A session is its stays, such as "hub: rock, yard:", and each
+// shader is the rest of a USE line.
+fn state_after_playing(screens: [Str], shaders: [Str], sessions: [Str]) -> State {
+  var lines: List<Text> = ["BUILD b1"]
+  for screen in screens { lines.push("SCREEN {screen}") }
+  for number, session in sessions {
+    for step, stay in session.split(',').list() {
+      (level, used) = stay.trim().cut(':')
+      lines.push("ENTER b1 low s{number} {step + 1} {level}")
+      for name in (used else "").words() {
+        shader = shaders.first_where(shader => shader.starts_with("{name} "))
+          else panic("it isn't one of the shaders")
+        lines.push("USE b1 low s{number} {level} {shader}")
+      }
+    }
+  }
+
+  state_after(lines.map(line => line[..]))
+}
+
+test "the chances of a first use in two levels add up, and the likelier level is named" {
+  state = state_after_playing(
+    ["hub 0"],
+    ["fire - 100 vs=100", "moss - 40 -"],
+    ["hub: fire, yard: moss", "hub: moss, yard: fire", "hub: moss, yard: fire", "hub:"],
+  )
+  expect answer(state, :plan("hub", "low")) == """
+    OK 5
+    list build=b1 allowance=0 time=0 stutter_before=180 stutter_after=180
+    level hub chance=100.00% sessions=4
+    level yard chance=75.00% sessions=3
+    stutter fire - time=200 chance=75.00% level=yard merged=1
+    stutter moss - time=40 chance=75.00% level=hub merged=1
+    """
+}
+
+test "a sure thing in a level that few reach isn't the likeliest, and no chance passes certainty" {
+  state = state_after_playing(
+    ["hub 0"],
+    ["fire - 100 -"],
+    ["hub: fire, yard: fire", "hub: fire", "hub: fire", "hub:, well:", "well: fire"],
+  )
+  expect answer(state, :plan("hub", "low"))
+    .ends_with("stutter fire - time=100 chance=100.00% level=hub merged=1")
+}
+
+test "the worst stutter is the one with the most time to expect, and not the longest or likeliest" {
+  shaders = ["long - 100 -", "likely - 10 -", "worst - 60 -"]
+  state = state_after_playing(["hub 0"], shaders, [
+    "hub: long likely worst",
+    "hub: likely worst",
+    "hub: likely",
+    "hub: likely",
+  ])
+  expect answer(state, :plan("hub", "low")).lines()[3..] == [
+    "stutter worst - time=60 chance=50.00% level=hub merged=1",
+    "stutter long - time=100 chance=25.00% level=hub merged=1",
+    "stutter likely - time=10 chance=100.00% level=hub merged=1",
+  ]
+}
+
+test "spare time goes to a streamed level behind the next screen" {
+  sessions = ["hub:, cave:, lake: fish", "hub:, cave:"]
+  state = state_after_playing(["hub 50", "cave 0"], ["fish - 50 -"], sessions)
+  expect answer(state, :plan("hub", "low")) == """
+    OK 4
+    list build=b1 allowance=50 time=50 stutter_before=0 stutter_after=0
+    level hub chance=100.00% sessions=2
+    next cave chance=100.00%
+    prepare fish - time=50 chance=50.00% level=lake merged=1
+    """
+}
+
+// The cave's list is bat, which pays for vs. So moss would save only its own 10, and fire 60.
+test "spare time gets no credit for a piece that the next screen's list pays for" {
+  shaders = ["bat - 5 vs=90", "moss - 10 vs=90", "fire - 60 -"]
+  state = state_after_playing(["hub 100", "cave 95"], shaders, ["hub:, cave: bat moss fire"])
+  expect answer(state, :plan("cave", "low")).contains("\nprepare bat ")
+  expect answer(state, :plan("hub", "low"))
+    .ends_with("%\nprepare fire - time=60 chance=100.00% level=cave merged=1")
+}
+
 test "a build that's partly forgotten can't be reported to or made current" {
   var state = two_sessions()
   expect send(edit state, "FORGET b1") == "ERR current"
