@@ -4,7 +4,7 @@ import ./protocol
 
 // There are few of everything, so that reports often overlap.
 type Build = b1 | b2
-type Level = hub | yard | cave
+type Level = hub | yard | cave | boss
 type Shader = rock | water
 type Time = Int where 0 <= it <= 30
 type Allowance = Int where 0 <= it <= 120
@@ -15,7 +15,22 @@ data Stay { level: Level, first_uses: List<Use> }
 data Run { build: Build, is_low_end: Bool, stays: List<Stay> }
 
 // The hub always has a screen, and the yard never does.
-data World { runs: List<Run>, hub: Allowance, cave: Allowance?, ignores_water_debug: Bool }
+data World {
+  runs: List<Run>,
+  hub: Allowance,
+  cave: Allowance?,
+  boss: Allowance?,
+  ignores_water_debug: Bool,
+}
+
+fn World.allowance(self, level: Level) -> Allowance? {
+  match level {
+    :hub => @hub
+    :yard => none
+    :cave => @cave
+    :boss => @boss
+  }
+}
 
 fn run_line(edit state: State, line: Str) {
   match protocol.parse(line) {
@@ -27,9 +42,11 @@ fn run_line(edit state: State, line: Str) {
 
 fn World.state(self) -> State {
   var state = State {}
-  for line in ["BUILD b2", "ENTER b2 low idle 1 cave"] { run_line(edit state, line) }
-  run_line(edit state, "SCREEN hub {@hub}")
-  if @cave is some(allowance) { run_line(edit state, "SCREEN cave {allowance}") }
+  run_line(edit state, "BUILD b2")
+  for level in Level.all {
+    if @allowance(level) is some(allowance) { run_line(edit state, "SCREEN {level} {allowance}") }
+  }
+
   if @ignores_water_debug { run_line(edit state, "IGNORE water debug") }
 
   for number, run in @runs {
@@ -65,61 +82,197 @@ fn World.uses_in(self, levels: [Level]) -> List<Use> {
     .flat_map(stay => copy stay.first_uses)
 }
 
-// The levels that any player of the current build got to from the hub, before another screen.
-fn World.levels_from_hub(self) -> List<Level> {
-  var levels: List<Level> = [:hub]
-  for run in @runs.filter(run => run.build is :b2) {
-    var is_after_hub = false
-    for stay in run.stays {
-      if stay.level is :hub { is_after_hub = true }
-      if stay.level is :cave and @cave is not none { is_after_hub = false }
-      if is_after_hub { _ = levels.push_unique(stay.level) }
+// ## Chances
+
+// A fraction in millionths, rounded up.
+fn share(count: Int, total: Int) -> Int { (count * 1_000_000 + total - 1) / total }
+
+fn both(a: Int, b: Int) -> Int { (a * b + 999_999) / 1_000_000 }
+
+// Whether a run entered `level` after `screen`, with no other screen between them.
+fn World.goes_on(self, run: Run, screen: Level, level: Level) -> Bool {
+  any to in 0..run.stays.size {
+    run.stays[to].level == level and any from in 0..to {
+      run.stays[from].level == screen
+        and run.stays[from + 1..to].all(stay => @allowance(stay.level) is none)
+    }
+  }
+}
+
+// The chance of getting to a level from a screen, on any hardware.
+fn World.reach(self, screen: Level, level: Level) -> Int {
+  if level == screen { return 1_000_000 }
+  saw = @runs.filter(run => run.build is :b2 and run.stays.any(stay => stay.level == screen))
+  if saw.is_empty() {
+    0
+  } else {
+    share(saw.count(run => @goes_on(run, screen, level)), saw.size)
+  }
+}
+
+fn World.levels_from(self, screen: Level) -> List<Level> {
+  Level.all.filter(level => {
+    level == screen or (@allowance(level) is none and @reach(screen, level) > 0)
+  })
+}
+
+fn World.screens_after(self, screen: Level) -> List<Level> {
+  Level.all.filter(level => {
+    level != screen and @allowance(level) is not none and @reach(screen, level) > 0
+  })
+}
+
+fn World.visitors(self, level: Level) -> List<Run> {
+  @runs.filter(run => {
+    run.build is :b2 and run.is_low_end and run.stays.any(stay => stay.level == level)
+  })
+}
+
+// The chance that a player at a screen goes on to use any of these merged variants in a level.
+fn World.chance_in(self, screen: Level, level: Level, names: [Text]) -> Int {
+  visitors = @visitors(level)
+  users = visitors.count(run => run.stays.any(stay => {
+    stay.level == level and stay.first_uses.any(used => names.has(@name_of(used)))
+  }))
+
+  if users == 0 { 0 } else { both(@reach(screen, level), share(users, visitors.size)) }
+}
+
+fn World.chance(self, screen: Level, names: [Text]) -> Int {
+  min(@levels_from(screen).sum(level => @chance_in(screen, level, names)), 1_000_000)
+}
+
+// ## Times
+
+// Something to compile, and the merged variants that need it.
+data Job { slowest: Int, users: List<Text> }
+
+// There's a job for each merged variant's own time, and one for each shared piece.
+fn World.jobs(self) -> List<Job> {
+  var jobs = Map<Text, Job>()
+  for used in @uses_in(Level.all) {
+    name = @name_of(used)
+    for (key, time) in [
+      (name, some(used.own_time)),
+      ("p0", used.pieces[0]),
+      ("p1", used.pieces[1]),
+    ] {
+      micros = time else continue
+      edit job = jobs.get_or_insert(key, Job { slowest: 0, users: [] })
+      job.slowest = max(job.slowest, micros)
+      _ = job.users.push_unique(name)
     }
   }
 
-  levels
+  jobs.values()
 }
 
 // How long it takes to compile these merged variants, at the slowest times that were seen.
-fn World.time_for(self, names: [Text]) -> Int {
-  all = @uses_in(Level.all)
-  var total = 0
-  for name in names {
-    total += all.filter(used => @name_of(used) == name).map(used => used.own_time).max()
-      else panic("it isn't in the current build")
-  }
-
-  for i in 0..2 {
-    if all.any(used => names.has(@name_of(used)) and used.pieces[i] is not none) {
-      total += all.filter_map(used => used.pieces[i]).max() else panic("it was just found")
-    }
-  }
-
-  total
+fn time_for(jobs: [Job], names: [Text]) -> Int {
+  jobs.sum(job => if job.users.any(user => names.has(user)) { job.slowest } else { 0 })
 }
 
-fn check_plan(world: World) {
-  made = plan(world.state(), "hub", "low")
-  listed = made.prepare.map(entry => entry.variant.text())
-  left = made.stutters.map(entry => entry.variant.text())
+fn World.stutter_after(self, screen: Level, listed: [Text]) -> Int {
+  unpaid = @jobs().filter(job => not job.users.any(user => listed.has(user)))
+  (unpaid.sum(job => job.slowest * @chance(screen, job.users)) + 500_000) / 1_000_000
+}
+
+// ## Checks
+
+fn names_of(entries: [Entry]) -> List<Text> { entries.map(entry => entry.variant.text()) }
+
+fn World.needed_from(self, screen: Level) -> Set<Text> {
+  Set.of(@uses_in(@levels_from(screen)).map(used => @name_of(used)))
+}
+
+fn World.check_times(self, screen: Level, made: Plan) {
+  (listed, left, jobs) = (names_of(made.prepare), names_of(made.stutters), @jobs())
   expect Set.of(listed + left).size == listed.size + left.size
+  expect listed.all(name => jobs.any(job => job.users.has(name)))
 
-  expect made.loading_time == world.time_for(listed) and made.loading_time <= world.hub
+  expect made.allowance == @allowance(screen)
+  expect made.loading_time == time_for(jobs, listed) and made.loading_time <= made.allowance
   expect made.prepare.sum(entry => entry.time) == made.loading_time
+  for at, entry in made.prepare {
+    expect entry.time == time_for(jobs, listed[..at + 1]) - time_for(jobs, listed[..at])
+  }
 
-  needed = world.uses_in(world.levels_from_hub()).map(used => world.name_of(used))
-  expect Set.of(left) == Set.of(needed).difference(Set.of(listed))
+  expect Set.of(left) == @needed_from(screen).difference(Set.of(listed))
   for entry in made.stutters {
-    with_it = world.time_for(listed + [entry.variant.text()])
-    expect entry.time == with_it - made.loading_time and with_it > world.hub
+    with_it = time_for(jobs, listed + [entry.variant.text()])
+    expect entry.time == with_it - made.loading_time and with_it > made.allowance
   }
 
   expect 0 <= made.stutter_after <= made.stutter_before
   expect if left.is_empty() { made.stutter_after == 0 } else { true }
 }
 
-test "a plan fits, is of the current build, hides no stutter and wastes no room" (world: World) {
-  check_plan(world)
+fn World.check_routes(self, screen: Level, made: Plan) {
+  expect made.levels.map(it => "{it.reach.level} {it.reach.chance} {it.sessions}").sorted()
+    == @levels_from(screen).map(it => "{it} {@reach(screen, it)} {@visitors(it).size}").sorted()
+  expect made.next_screens.map(it => "{it.level} {it.chance}").sorted()
+    == @screens_after(screen).map(it => "{it} {@reach(screen, it)}").sorted()
+  expect made.next_screens.map(it => -it.chance).is_sorted()
+}
+
+fn World.check_chances(self, screen: Level, made: Plan) {
+  needed = @needed_from(screen)
+  for entry in made.prepare + made.stutters {
+    name = entry.variant.text()
+    if not needed.has(name) { continue }
+
+    expect entry.chance == @chance(screen, [name])
+    named = Level.from_name(entry.level) else panic("it isn't a level")
+    expect @levels_from(screen).has(named)
+    expect @levels_from(screen).map(level => @chance_in(screen, level, [name])).max()
+      == @chance_in(screen, named, [name])
+  }
+
+  expect made.stutters.map(entry => -entry.time * entry.chance).is_sorted()
+  expect made.stutter_before == @stutter_after(screen, [])
+  expect made.stutter_after == @stutter_after(screen, names_of(made.prepare))
+}
+
+// What isn't for a screen's own levels comes last, and would stutter in a next screen's plan. No
+// other such stutter would fit.
+fn World.check_spare_time(self, screen: Level, made: Plan, state: State) {
+  var ahead = Map<Text, Int>()
+  for next in @screens_after(screen) {
+    for entry in plan(state, next.name, "low").stutters {
+      ahead.get_or_insert(entry.variant.text(), 0) += both(@reach(screen, next), entry.chance)
+    }
+  }
+
+  (listed, needed) = (names_of(made.prepare), @needed_from(screen))
+  for entry in made.prepare[listed.count(name => needed.has(name))..] {
+    expect not needed.has(entry.variant.text())
+    expect ahead.get(entry.variant.text()).map(chance => min(chance, 1_000_000)) == entry.chance
+  }
+
+  for name, _ in ahead {
+    expect listed.has(name) or time_for(@jobs(), listed + [name]) > made.allowance
+  }
+}
+
+fn check_plans(take world: World) {
+  // There's no plan without a session.
+  idle = Stay { level: :cave, first_uses: [] }
+  world.runs.push(Run { build: :b2, is_low_end: true, stays: [idle] })
+
+  state = world.state()
+  for screen in Level.all.filter(level => world.allowance(level) is not none) {
+    made = plan(state, screen.name, "low")
+    world.check_times(screen, made)
+    world.check_routes(screen, made)
+    world.check_chances(screen, made)
+    world.check_spare_time(screen, made, state)
+  }
+}
+
+test "each screen's plan has the times, routes, chances and stutters of a plain model" (
+  world: World,
+) {
+  check_plans(world)
 
   // Generated runs are mostly on other builds or hardware, or never see the hub.
   var busy = copy world
@@ -128,5 +281,5 @@ test "a plan fits, is of the current build, hides no stutter and wastes no room"
     run.stays.insert(0, Stay { level: :hub, first_uses: [] })
   }
 
-  check_plan(busy)
+  check_plans(busy)
 }
