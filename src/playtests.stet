@@ -1,5 +1,7 @@
 // What the test machines have reported. Every key begins with the build, so one build's reports
 // never mix with another's.
+part playtests_terms
+
 import bitset { BitSet }
 import server/store
 import ./rejection { Rejection }
@@ -33,6 +35,7 @@ data Visit { level: Name }
 data Sessions { numbers: BitSet }
 data Mark {}
 data Timing { slowest: Micros }
+type Timings = store.Table<(Name, Name, Name), Timing>
 
 // The slowest own time that was reported for a variant, and every piece that it was reported with.
 pub data Measured { variant: Variant, own_time: Micros = 0, pieces: List<Name> = [] }
@@ -62,6 +65,24 @@ pub fn Playtests.new() -> Playtests { Playtests {} }
 
 // A report that's sent again changes nothing. Each sender has its own names for sessions.
 pub fn Playtests.record(edit self, sender: Str, report: Report) {
+  // **Reports.** One that's accepted is stored, under its own sender, build and hardware class.
+  claim if succeeds { @holds(sender, report) }
+  claim every build: Name, hardware: Name {
+    (build == report.session.build and hardware == report.session.hardware)
+      or @has_same_rows(old self, build, hardware)
+  }
+
+  // It takes nothing away from earlier reports, and brings in no time or piece but its own.
+  claim every build: Name { @keeps_rows(old self, build) }
+  claim @has_only_costs_of(old self, report)
+
+  // **Repeats.** One that's already stored is accepted, and changes nothing.
+  claim if (old self).holds(sender, report) and not (old self).is_forgetting(report.session.build) {
+    succeeds and identical(self, old self)
+  }
+
+  claim if fails { identical(self, old self) }
+
   if @is_forgetting(report.session.build) { fail Rejection.forgetting }
   match report.event {
     :enter(step, level) => @enter(sender, report.session, step, level)
@@ -102,20 +123,45 @@ fn Playtests.add_first_use(edit self, sender: Str, session: Session, first_use: 
   text = variant.text()
   known = @variants.get((build, hardware, text))
   var measured = known else Measured { variant }
+  if measured.variant != variant { panic("different variants have different texts") }
   measured.own_time = max(measured.own_time, own_time)
-  for piece in pieces { _ = measured.pieces.push_unique(piece.name) }
+  add_names(edit measured.pieces, pieces)
   if measured.pieces.size > max_pieces { fail Rejection.full }
 
   // Most reports repeat what's known, so a row is only written if it changes.
   if known != measured { @variants.put((build, hardware, text), measured) }
-  for piece in pieces {
-    if @piece_time(build, hardware, piece.name) is some(time) and time >= piece.time { continue }
-    @pieces.put((build, hardware, piece.name), Timing { slowest: piece.time })
-  }
+  keep_slowest(edit @pieces, build, hardware, pieces)
 
   var numbers = @first_users.get((build, hardware, level, text))?.numbers else BitSet()
   if numbers.add(number) {
     @first_users.put((build, hardware, level, text), Sessions { numbers })
+  }
+}
+
+fn add_names(edit names: List<Name>, pieces: [Piece]) {
+  claim every name: Name {
+    names.has(name) == ((old names).has(name) or any piece in pieces { piece.name == name })
+  }
+
+  claim if every piece in pieces { (old names).has(piece.name) } { names == old names }
+
+  for piece in pieces { _ = names.push_unique(piece.name) }
+}
+
+fn keep_slowest(edit timings: Timings, build: Name, hardware: Name, pieces: [Piece]) {
+  claim every piece in pieces { has_time(timings, build, hardware, piece) }
+  claim is_raised_by(timings, old timings, build, hardware, pieces)
+  claim if every piece in pieces { has_time(old timings, build, hardware, piece) } {
+    identical(timings, old timings)
+  }
+
+  for at, piece in pieces {
+    invariant every earlier in pieces[..at] { has_time(timings, build, hardware, earlier) }
+    invariant is_raised_by(timings, old timings, build, hardware, pieces)
+
+    key = (build, hardware, piece.name)
+    if timings.get(key) is some(timing) and timing.slowest >= piece.time { continue }
+    timings.put(key, Timing { slowest: piece.time })
   }
 }
 

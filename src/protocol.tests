@@ -3,6 +3,17 @@ test "the order of settings doesn't matter" {
     == parse("USE b1 low s1 hub water rain=0,fog=1 50 vs=30,fs=2")
 }
 
+// Rows are keyed by that text, so two variants with the same one would be merged.
+test "a variant's text reads back as that variant, so no other has it" (
+  shader: Name,
+  settings: List<Setting>,
+) {
+  variant = variants.variant_of(shader, settings.first_items(15)) else return
+  expect parse("USE b1 low s1 hub {variant.text()} 5 -")
+      is :report(Report { event: :first_use(first_use), .. })
+    and first_use.variant == variant
+}
+
 test "a malformed or oversized argument is refused" {
   many_settings = List.filled_by(600, i => "option{i}=1").join(",")
   many_pieces = List.filled_by(65, i => "p{i}=1").join(",")

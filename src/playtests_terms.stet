@@ -1,0 +1,155 @@
+// What the claims in playtests.stet and state.stet mean. None of this runs.
+part of playtests
+
+// Whether all that a report says is in the tables.
+pub spec fn Playtests.holds(self, sender: Str, report: Report) -> Bool {
+  Session { build, hardware, name } = report.session
+  progress = @sessions.row((build, hardware, sender, name)) else return false
+  match report.event {
+    :enter(step, level) => step <= progress.steps
+      and @visits.row((build, hardware, progress.number, step))?.level == level
+    :first_use(first_use) =>
+      @holds_first_use(build, hardware, progress.number, first_use, first_use.variant.text())
+  }
+}
+
+spec fn Playtests.holds_first_use(
+  self,
+  build: Name,
+  hardware: Name,
+  number: SessionNumber,
+  first_use: FirstUse,
+  text: Text,
+) -> Bool {
+  has_session(@visitors.row((build, hardware, first_use.level)), number)
+    and has_session(@first_users.row((build, hardware, first_use.level, text)), number)
+    and @variants.row((build, hardware, text)) is some(measured)
+    and measured.variant == first_use.variant
+    and measured.own_time >= first_use.own_time
+    and measured.pieces.size <= max_pieces
+    and every piece in first_use.pieces {
+      measured.pieces.has(piece.name) and has_time(@pieces, build, hardware, piece)
+    }
+}
+
+spec fn has_session(row: Sessions?, number: Int) -> Bool {
+  row is some(sessions) and sessions.numbers.has(number)
+}
+
+// Whether every table is as in `was`, for one build and hardware class.
+spec fn Playtests.has_same_rows(self, was: Playtests, build: Name, hardware: Name) -> Bool {
+  (every sender: Text, name: Name {
+    @sessions.row((build, hardware, sender, name))
+      == was.sessions.row((build, hardware, sender, name))
+  })
+    and (every number: SessionNumber, step: Step {
+      @visits.row((build, hardware, number, step))
+        == was.visits.row((build, hardware, number, step))
+    })
+    and (every name: Name {
+      identical(@visitors.row((build, hardware, name)), was.visitors.row((build, hardware, name)))
+        and @pieces.row((build, hardware, name)) == was.pieces.row((build, hardware, name))
+    })
+    and (every text: Text {
+      @variants.row((build, hardware, text)) == was.variants.row((build, hardware, text))
+    })
+    and (every level: Name, text: Text {
+      identical(
+        @first_users.row((build, hardware, level, text)),
+        was.first_users.row((build, hardware, level, text)),
+      )
+    })
+}
+
+spec fn has_time(timings: Timings, build: Name, hardware: Name, piece: Piece) -> Bool {
+  timings.row((build, hardware, piece.name)) is some(timing) and timing.slowest >= piece.time
+}
+
+// Whether each row is as it was, or else has a slower time that's given in `pieces`.
+spec fn is_raised_by(
+  timings: Timings,
+  was: Timings,
+  build: Name,
+  hardware: Name,
+  pieces: [Piece],
+) -> Bool {
+  every key: (Name, Name, Name) {
+    timings.row(key) == was.row(key) or any piece in pieces {
+      key == (build, hardware, piece.name)
+        and timings.row(key)?.slowest == piece.time
+        and not has_time(was, build, hardware, piece)
+    }
+  }
+}
+
+// Whether every time and piece in the tables is from `was` or from this report.
+spec fn Playtests.has_only_costs_of(self, was: Playtests, report: Report) -> Bool {
+  Session { build, hardware, .. } = report.session
+  :first_use(first_use) =
+    report.event else return identical(@variants, was.variants) and identical(@pieces, was.pieces)
+
+  is_raised_by(@pieces, was.pieces, build, hardware, first_use.pieces)
+    and every key: (Name, Name, Text) {
+      earlier = was.variants.row(key)
+      @variants.row(key) == earlier
+        or (@variants.row(key) is some(measured)
+          and measured.variant == first_use.variant
+          and measured.own_time == max(earlier?.own_time else 0, first_use.own_time)
+          and every name in measured.pieces {
+            (earlier is some(known) and known.pieces.has(name))
+              or any piece in first_use.pieces { piece.name == name }
+          })
+    }
+}
+
+// Whether each of a build's rows in `was` is still there, and says at least as much.
+pub spec fn Playtests.keeps_rows(self, was: Playtests, build: Name) -> Bool {
+  (every hardware: Name, sender: Text, name: Name {
+    key = (build, hardware, sender, name)
+    if was.sessions.row(key) is some(earlier) {
+      @sessions.row(key) is some(now)
+        and now.number == earlier.number
+        and now.steps >= earlier.steps
+    }
+  })
+    and (every hardware: Name, number: SessionNumber, step: Step {
+      key = (build, hardware, number, step)
+      was.visits.row(key) is none or @visits.row(key) == was.visits.row(key)
+    })
+    and (every hardware: Name, level: Name {
+      key = (build, hardware, level)
+      keeps_sessions(@visitors.row(key), was.visitors.row(key))
+    })
+    and (every hardware: Name, level: Name, text: Text {
+      key = (build, hardware, level, text)
+      keeps_sessions(@first_users.row(key), was.first_users.row(key))
+    })
+    and (every hardware: Name, text: Text {
+      key = (build, hardware, text)
+      if was.variants.row(key) is some(earlier) {
+        @variants.row(key) is some(now)
+          and now.variant == earlier.variant
+          and now.own_time >= earlier.own_time
+          and now.pieces.size <= max(earlier.pieces.size, max_pieces)
+          and every name in earlier.pieces { now.pieces.has(name) }
+      }
+    })
+    and (every hardware: Name, name: Name {
+      key = (build, hardware, name)
+      if was.pieces.row(key) is some(earlier) {
+        @pieces.row(key) is some(now) and now.slowest >= earlier.slowest
+      }
+    })
+}
+
+spec fn keeps_sessions(now: Sessions?, was: Sessions?) -> Bool {
+  every number: Int {
+    if has_session(was, number) { has_session(now, number) }
+  }
+}
+
+// A report that was stored still is, wherever its build's rows are kept.
+pub proof fn kept_rows_hold_report(now: Playtests, was: Playtests, sender: Str, report: Report) {
+  require now.keeps_rows(was, report.session.build), was.holds(sender, report)
+  claim now.holds(sender, report)
+}
