@@ -175,6 +175,14 @@ pub fn Playtests.start_forgetting(edit self, build: Name) { @forgetting.put(buil
 
 // Removes up to `limit` of a build's rows, and returns true if the job is done.
 pub fn Playtests.forget_some(edit self, build: Name, limit: Size) -> Bool {
+  // **Forgetting.** It's done only when none of the build's rows is left, and it touches no others.
+  claim result == not @is_forgetting(build)
+  claim if result and (old self).is_forgetting(build) { @has_no_rows(build) }
+  claim every other: Name {
+    (other == build and (old self).is_forgetting(build))
+      or (@keeps_rows(old self, other) and @is_forgetting(other) == (old self).is_forgetting(other))
+  }
+
   // Another client may have finished the job, and then any rows are new ones.
   if not @is_forgetting(build) { return true }
 
@@ -185,7 +193,7 @@ pub fn Playtests.forget_some(edit self, build: Name, limit: Size) -> Bool {
   left -= @visitors.remove_range(:under(build), left).size
   left -= @visits.remove_range(:under(build), left).size
   left -= @sessions.remove_range(:under(build), left).size
-  if left == 0 { return false }
+  if left <= 0 { return false }
 
   @forgetting.remove(build)
   true

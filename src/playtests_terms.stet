@@ -148,6 +148,20 @@ spec fn keeps_sessions(now: Sessions?, was: Sessions?) -> Bool {
   }
 }
 
+// `is_forgetting`, for a rule that can't call code.
+pub spec fn Playtests.is_marked(self, build: Name) -> Bool { @forgetting.row(build) is not none }
+
+spec fn Playtests.has_no_rows(self, build: Name) -> Bool {
+  every hardware: Name, name: Name, text: Text, number: SessionNumber, step: Step {
+    @sessions.row((build, hardware, text, name)) is none
+      and @visits.row((build, hardware, number, step)) is none
+      and @visitors.row((build, hardware, name)) is none
+      and @variants.row((build, hardware, text)) is none
+      and @pieces.row((build, hardware, name)) is none
+      and @first_users.row((build, hardware, name, text)) is none
+  }
+}
+
 // A report that was stored still is, wherever its build's rows are kept.
 pub proof fn kept_rows_hold_report(now: Playtests, was: Playtests, sender: Str, report: Report) {
   require now.keeps_rows(was, report.session.build), was.holds(sender, report)

@@ -22,10 +22,26 @@ pub State is store.Tables
 
 pub State is saved_state.Stored {
   // This runs after every change, and nothing is saved if a rule is broken.
-  fn rules(_before: State, after: State, edit tx: saved_state.Tx) {
+  fn rules(before: State, after: State, edit tx: saved_state.Tx) {
     is_forgetting_current = after.build is some(build) and after.playtests.is_forgetting(build)
     tx.guard_rule("the current build isn't being forgotten", not is_forgetting_current)
+
+    // These are proved for every change, including any that's added later.
+    if not tx.skips_proof {
+      proved require if before.keeps_current() { after.keeps_current() }
+
+      // **Reports.** No change loses one, unless its build was already being forgotten.
+      proved require every build: Name {
+        before.playtests.is_marked(build) or after.playtests.keeps_rows(before.playtests, build)
+      }
+    }
   }
 }
+
+spec fn State.keeps_current(self) -> Bool {
+  if @build is some(build) { not @playtests.is_marked(build) }
+}
+
+pub proof fn new_state_keeps_current() { claim State {}.keeps_current() }
 
 pub const database = saved_state.Database<State>.new()
