@@ -23,6 +23,15 @@ pub fn tokens_from_env() -> Tokens {
 }
 
 pub fn Tokens.sign_in(self, socket: net.Conn, token: Str) -> Caller {
+  // **Access.** A caller's name and role come from the list that has its token.
+  claim if succeeds {
+    any auth_throttle.verify_token_text(_, given, list) returned :valid(name) {
+      given == token
+        and name == result.name
+        and identical(list, if result.role is :programmer { @programmers } else { @testers })
+    }
+  }
+
   if auth_throttle.verify_token_text(socket, token, @testers) is :valid(name) {
     return Caller { name, role: :tester }
   }

@@ -1,4 +1,5 @@
 // Carries out requests on a State, and words the replies. Nothing here waits.
+import ./merging { Scope }
 import ./plans { Entry, Plan }
 import ./protocol { Declaration, Query }
 import ./rejection { Rejection }
@@ -6,6 +7,31 @@ import ./state { Ignored, Screen, State }
 import ./units { Chance, Name }
 
 pub fn declare(edit state: State, declaration: Declaration) {
+  // Each of these is changed just as it was declared, and by nothing else.
+  claim if succeeds and declaration is :build(build) {
+    state.build == build
+  } else {
+    state.build == old state.build
+  }
+
+  claim every level: Name {
+    if succeeds and declaration is :screen(declared, allowance) and declared == level {
+      state.screens.row(level)?.allowance == allowance
+    } else {
+      state.screens.row(level) == (old state).screens.row(level)
+    }
+  }
+
+  claim every scope: Scope, setting: Name {
+    if succeeds and declaration == :ignore(scope, setting) {
+      state.ignored.row((scope, setting)) is not none
+    } else if succeeds and declaration == :heed(scope, setting) {
+      state.ignored.row((scope, setting)) is none and state.ignored.row(("*", setting)) is none
+    } else {
+      state.ignored.row((scope, setting)) == (old state).ignored.row((scope, setting))
+    }
+  }
+
   match declaration {
     :build(build) => {
       if state.playtests.is_forgetting(build) { fail Rejection.forgetting }

@@ -18,6 +18,9 @@ data Options is cli.Cli {
 }
 
 fn run_listener(address: net.Address, tokens: access.Tokens) {
+  // A client has no way to the data but through `respond`, whose claims say who may do what.
+  claim never uses saved_state.Store except [talk.respond]
+
   has_listened = listener.serve(
     address.host,
     address.port,

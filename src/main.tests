@@ -109,6 +109,29 @@ test "a test machine can't do what's for programmers" {
   })
 }
 
+// What a test machine is told mustn't give away the build, the screens or what's in a list.
+test "a test machine gets the same replies, whatever has been declared" {
+  with_server(() => {
+    sign_in_tester("rig")
+    for line in each("", "BUILD b1", "BUILD b2", "BUILD b1\nSCREEN hub 9\nIGNORE * fog").lines() {
+      expect send("ann", line) == "OK"
+    }
+
+    for (request, reply) in [
+      ("ENTER b1 low s1 1 hub", "OK"),
+      ("USE b1 low s1 hub water fog=1 5 -", "OK"),
+      ("USE b1 low s1 cave water fog=1 5 -", "ERR not_entered"),
+      ("PLAN hub low", "ERR forbidden"),
+      ("PLAN cave high", "ERR forbidden"),
+      ("FORGET b1", "ERR forbidden"),
+      ("HEED water fog", "ERR forbidden"),
+      ("STATUS", "ERR forbidden"),
+    ] {
+      expect send("rig", request) == reply
+    }
+  })
+}
+
 test "machines that start sessions at once are each counted, and a repeat isn't" {
   with_server(() => {
     for i in 0..3 { sign_in_tester("rig-{i}") }

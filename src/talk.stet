@@ -6,12 +6,14 @@ import net
 import tasks
 import server/listener
 import server/rules
+import server/saved_state { Database }
 import server/slots
 import ./access { Caller }
 import ./commands
+import ./playtests { Playtests }
 import ./protocol { Query, Request }
 import ./rejection { Rejection }
-import ./state { database }
+import ./state { database, State }
 import ./units { Name }
 
 const max_line_size = 16_384
@@ -29,6 +31,9 @@ pub const options: listener.Options = listener.Options {
 }
 
 pub fn handle_connection(edit connection: listener.Connection, tokens: access.Tokens) {
+  // Every request is made as the one who signed in.
+  claim before respond(caller, _) { access.Tokens.sign_in(self: tokens) returned caller }
+
   connection.mark_idle()
   greeting = connection.read_line(max_line_size)
   caller = tokens.sign_in(connection.socket, protocol.parse_sign_in(greeting)) catch reason {
@@ -67,6 +72,21 @@ fn is_out_of_room(failure: error.Error) -> Bool {
 }
 
 fn respond(caller: Caller, request: Request) -> Text {
+  // **Access.** Nothing is read for a test machine, and only its reports are written.
+  claim before Database.state(_) { caller.role is :programmer }
+  claim before Database.change(_, _, _) { caller.role is :programmer or request is :report(_) }
+  claim before commands.declare(_, declaration) { request == :declare(declaration) }
+  claim before Playtests.start_forgetting(_, build) { request == :forget(build) }
+
+  // **Reports.** One is recorded as it was sent, under the caller's name, and saved before its OK.
+  claim before Playtests.record(_, sender, report) {
+    sender == caller.name and request == :report(report)
+  }
+
+  claim if succeeds and request is :report(_) {
+    Database.change returned _ and Database.change never failed
+  }
+
   if not caller.role.may_send(request) { fail Rejection.forbidden }
   match request {
     :report(report) => {
@@ -90,6 +110,11 @@ fn respond(caller: Caller, request: Request) -> Text {
 
 // If this is cut short, the build stays out of use until another FORGET finishes the job.
 fn forget(build: Name) {
+  // It returns only when the last batch has been saved.
+  claim if succeeds {
+    last Database<State>.change<Bool>(_, _, _) returned true and Database.change never failed
+  }
+
   database.change(rules.no_caller(), (state, tx) => {
     tx.allow_when_full()
     commands.start_forgetting(edit state, build)
