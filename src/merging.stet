@@ -41,9 +41,28 @@ pub proof fn members_agree(merged: Variant, a: Variant, b: Variant, irrelevant: 
   }
 }
 
+// A variant has just one merged form, so all that are equivalent do merge.
+pub proof fn merged_form_is_unique(
+  a: Variant,
+  b: Variant,
+  variant: Variant,
+  irrelevant: Irrelevant,
+) {
+  require stands_for(a, variant, irrelevant), stands_for(b, variant, irrelevant)
+  claim a == b
+
+  variants.same_settings_are_equal(a.settings, b.settings)
+}
+
 pub spec fn is_group_of(group: Group, reported: [Variant], irrelevant: Irrelevant) -> Bool {
   group.members.size > 0 and every member in group.members {
     member < reported.size and stands_for(group.variant, reported[member], irrelevant)
+  }
+}
+
+pub spec fn are_distinct(groups: [Group]) -> Bool {
+  every j in 0..groups.size {
+    every i in 0..j { groups[i].variant != groups[j].variant }
   }
 }
 
@@ -51,19 +70,47 @@ pub spec fn is_group_of(group: Group, reported: [Variant], irrelevant: Irrelevan
 pub fn merge(reported: [Variant], irrelevant: Irrelevant) -> List<Group> {
   claim every group in result { is_group_of(group, reported, irrelevant) }
 
+  // Each variant is in the one group that stands for it.
+  claim every member in 0..reported.size {
+    any group in result { group.members.has(member) }
+  }
+
+  claim are_distinct(result)
+  claim every group in result {
+    every member, variant in reported {
+      if stands_for(group.variant, variant, irrelevant) { group.members.has(member) }
+    }
+  }
+
   var groups = List<Group>(), positions = Map<Variant, Size>()
+  spec var homes = List<Int>()  // the group of each variant so far
   for member, variant in reported {
     invariant every key, position in positions {
       position < groups.size and groups[position].variant == key
     }
 
+    invariant every position, group in groups { positions.get(group.variant) == position }
+    invariant homes.size == member
+    invariant every earlier, home in homes {
+      0 <= home < groups.size and groups[home].members.has(earlier)
+    }
+
     merged = without_irrelevant(variant, irrelevant)
+    spec homes = homes + [positions.get(merged) else groups.size]
     if positions.get(merged) is some(position) {
       groups[position].members.push(member)
     } else {
       positions[merged] = groups.size
       groups.push(Group { variant: merged, members: [member] })
     }
+  }
+
+  prove every group in groups {
+    every member, variant in reported {
+      if stands_for(group.variant, variant, irrelevant) { group.members.has(member) }
+    }
+  } by {
+    merged_form_is_unique(group.variant, groups[homes[member]].variant, variant, irrelevant)
   }
 
   groups

@@ -2,7 +2,7 @@
 import ./catalog { Catalog, is_from_build }
 import ./chooser
 import ./forecast { Forecast }
-import ./merging { Irrelevant }
+import ./merging { Irrelevant, Scope }
 import ./playtests { Playtests }
 import ./preparation { Preparation }
 import ./rejection { Rejection }
@@ -99,6 +99,11 @@ pub fn plan(state: State, screen: Name, hardware: Name) -> Plan {
 }
 
 fn irrelevant_settings(state: State) -> Irrelevant {
+  // **Merging.** These are just the settings that stand declared.
+  claim every scope: Scope, setting: Name {
+    result.declared.has((scope, setting)) == (state.ignored.row((scope, setting)) is not none)
+  }
+
   var declared = Set<(Text, Text)>()
   for (scope, setting) in state.ignored.all().keys() { declared.add((scope, setting)) }
   Irrelevant { declared }

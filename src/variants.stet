@@ -23,3 +23,19 @@ pub fn Variant.text(self) -> Text {
   if @settings.is_empty() { return "{@shader} -" }
   "{@shader} {@settings.map(setting => "{setting.name}={setting.value}").join(",")}"
 }
+
+pub proof fn same_settings_are_equal(a: [Setting], b: [Setting]) {
+  require every i in 1..a.size { a[i - 1].name < a[i].name }
+  require every i in 1..b.size { b[i - 1].name < b[i].name }
+  require every setting in a { b.has(setting) }
+  require every setting in b { a.has(setting) }
+  claim a == b
+
+  prove every i in 1..a.size { a[0].name < a[i].name }
+  prove every i in 1..b.size { b[0].name < b[i].name }
+
+  if a.size > 0 and b.size > 0 {
+    prove a[0] == b[0]
+    same_settings_are_equal(a[1..], b[1..])
+  }
+}
