@@ -2,7 +2,7 @@
 import bitset { BitSet }
 import ./chooser { Demand }
 import ./merging { Group, Irrelevant }
-import ./playtests { Measured, Playtests }
+import ./playtests { Measured, Playtests, Reported }
 import ./preparation { Workload }
 import ./units { Micros, Name }
 import ./variants { Variant }
@@ -12,7 +12,20 @@ pub type Catalog {
   pub readonly hardware: Name,
   pub readonly groups: List<Group>,  // A group's position is its variant's number in `work`.
   pub readonly work: Frozen<Workload>,
-  positions: Map<Text, Size>,  // each reported variant's group, by its text
+  positions: Map<Text, Size>,  // each reported variant's position, by its text
+  homes: List<Size>,           // each reported variant's group, by its position
+}
+
+// The number of the merged variant for a reported variant's text.
+pub fn Catalog.number_of(self, text: Str) -> Size? { @homes.get(try @positions.get(text)) }
+
+// Whether a demand has each variant that a level was seen to use.
+pub spec fn Catalog.covers(self, demand: Demand, playtests: Playtests, level: Name) -> Bool {
+  every text: Text {
+    if playtests.saw_use(@build, @hardware, level, text) {
+      @number_of(text) is some(number) and demand.variants.has(number)
+    }
+  }
 }
 
 // Whether a merged variant stands for one that was reported for this build and hardware class.
@@ -24,8 +37,8 @@ pub spec fn is_from_build(
   irrelevant: Irrelevant,
 ) -> Bool {
   any text: Text {
-    playtests.recorded(build, hardware, text) is some(variant)
-      and merging.stands_for(merged, variant, irrelevant)
+    playtests.recorded(build, hardware, text) is some(measured)
+      and merging.stands_for(merged, measured.variant, irrelevant)
   }
 }
 
@@ -39,19 +52,53 @@ pub fn Catalog.new(
     is_from_build(group.variant, playtests, build, hardware, irrelevant)
   }
 
-  reported = playtests.variants_of(build, hardware)
-  groups = merging.merge(reported.map(measured => measured.variant), irrelevant)
+  claim result.build == build and result.hardware == hardware
+  claim every text: Text {
+    if playtests.recorded(build, hardware, text) is some(measured) {
+      result.number_of(text) is some(number)
+        and result.groups.get(number) is some(group)
+        and merging.stands_for(group.variant, measured.variant, irrelevant)
+    }
+  }
 
-  var positions = Map<Text, Size>()
-  for position, group in groups {
-    for member in group.members { positions[reported[member].variant.text()] = position }
+  Reported { variants: reported, positions } = playtests.variants_of(build, hardware)
+  groups = merging.merge(reported.map(measured => measured.variant), irrelevant)
+  homes = homes_of(groups, reported.size)
+  prove every member, measured in reported {
+    groups.get(homes[member]) is some(group)
+      and merging.stands_for(group.variant, measured.variant, irrelevant)
   }
 
   work = workload_of(groups, reported, piece => {
     playtests.piece_time(build, hardware, piece) else panic("a piece is saved with its variant")
   })
 
-  Catalog { build, hardware, groups, work: Frozen.of(work), positions }
+  Catalog { build, hardware, groups, work: Frozen.of(work), positions, homes }
+}
+
+// Returns the position of each member's group.
+fn homes_of(groups: [Group], members: Size) -> List<Size> {
+  claim result.size == members
+  claim every group in groups {
+    every member in group.members { member < members and is_home(groups, result[member], member) }
+  }
+
+  var homes = List.filled(members, Size(0))
+  for position, group in groups {
+    invariant every earlier in groups[..position] {
+      every member in earlier.members {
+        member < members and is_home(groups, homes[member], member)
+      }
+    }
+
+    for member in group.members { homes[member] = position }
+  }
+
+  homes
+}
+
+spec fn is_home(groups: [Group], position: Int, member: Size) -> Bool {
+  groups.get(position) is some(group) and group.members.has(member)
 }
 
 // A group needs every piece that any of its members does. The slowest of their own times becomes
@@ -82,13 +129,10 @@ fn workload_of(groups: [Group], reported: [Measured], time_of: fn(Name) -> Micro
 // Returns the share of a level's sessions that first used each variant and each piece there. A
 // session counts once, even if it used several members of a group, or several users of a piece.
 pub fn Catalog.demand_in(self, playtests: Playtests, level: Name) -> Demand {
-  var variant_users = Map<Size, BitSet>(), piece_users = Map<Size, BitSet>()
-  playtests.each_first_use(@build, @hardware, level, (text, users) => {
-    variant = @positions.get(text) else panic("a first use is saved with its variant")
-    variant_users.get_or_insert(variant, BitSet()).add_all(users)
-  })
+  claim @covers(result, playtests, level)
 
-  var demand = Demand {}
+  variant_users = playtests.first_users_by(@build, @hardware, level, text => @number_of(text))
+  var demand = Demand {}, piece_users = Map<Size, BitSet>()
   visitors = playtests.visitors_of(@build, @hardware, level).count()
   for variant, users in variant_users {
     demand.variants[variant] = units.chance_of(users.count(), visitors)

@@ -11,6 +11,8 @@ pub type Forecast { pub readonly demand: Demand = Demand {}, places: Map<Size, P
 pub fn Forecast.new() -> Forecast { Forecast {} }
 
 pub fn of_level(level: Name, take demand: Demand) -> Forecast {
+  claim identical(result.demand, old demand)
+
   var places = Map<Size, Place>()
   for variant, chance in demand.variants { places[variant] = Place { level, chance } }
   Forecast { demand, places }
@@ -18,6 +20,11 @@ pub fn of_level(level: Name, take demand: Demand) -> Forecast {
 
 // Adds a forecast for somewhere that a player gets to with the chance `reach`.
 pub fn Forecast.add(edit self, other: Forecast, reach: Chance) {
+  claim every variant: Size {
+    @demand.variants.has(variant)
+      == ((old @demand.variants).has(variant) or other.demand.variants.has(variant))
+  }
+
   add_chances(edit @demand.variants, other.demand.variants, reach)
   add_chances(edit @demand.pieces, other.demand.pieces, reach)
   for variant, place in other.places {
@@ -30,6 +37,10 @@ pub fn Forecast.add(edit self, other: Forecast, reach: Chance) {
 // A first use happens in only one level, so the chances add. They're estimates from different sets
 // of sessions, though, and their sum can pass certainty.
 fn add_chances(edit totals: Map<Size, Chance>, chances: Map<Size, Chance>, reach: Chance) {
+  claim every key: Size {
+    totals.has(key) == ((old totals).has(key) or chances.has(key))
+  }
+
   for key, chance in chances {
     edit total = totals.get_or_insert(key, 0)
     total = min(total + both(reach, chance), certain)

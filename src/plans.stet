@@ -62,6 +62,19 @@ pub fn plan(state: State, screen: Name, hardware: Name) -> Plan {
     }
   }
 
+  // **Stutters.** All that its levels were seen to use is in the list, or among the stutters.
+  claim if succeeds {
+    every covered in result.levels {
+      every text: Text {
+        if state.playtests.saw_use(result.build, hardware, covered.reach.level, text)
+            and state.playtests.recorded(result.build, hardware, text) is some(measured) {
+          has_entry(result.prepare, measured.variant, irrelevant_settings(state))
+            or has_entry(result.stutters, measured.variant, irrelevant_settings(state))
+        }
+      }
+    }
+  }
+
   build = state.build else fail Rejection.no_build
   allowance = state.screens.get(screen)?.allowance else fail Rejection.no_screen
   if not state.playtests.has_sessions(build, hardware) { fail Rejection.no_reports }
@@ -98,6 +111,10 @@ pub fn plan(state: State, screen: Name, hardware: Name) -> Plan {
   }
 }
 
+spec fn has_entry(entries: [Entry], variant: Variant, irrelevant: Irrelevant) -> Bool {
+  any entry in entries { merging.stands_for(entry.variant, variant, irrelevant) }
+}
+
 fn irrelevant_settings(state: State) -> Irrelevant {
   // **Merging.** These are just the settings that stand declared.
   claim every scope: Scope, setting: Name {
@@ -117,8 +134,17 @@ fn forecast_for(
   playtests: Playtests,
   edit by_level: Map<Name, Forecast>,
 ) -> Forecast {
+  proved require are_complete(by_level, catalog, playtests)
+  claim are_complete(by_level, catalog, playtests)
+  claim every reach in outlook.levels { catalog.covers(result.demand, playtests, reach.level) }
+
   var total = Forecast()
-  for reach in outlook.levels {
+  for at, reach in outlook.levels {
+    invariant are_complete(by_level, catalog, playtests)
+    invariant every earlier in outlook.levels[..at] {
+      catalog.covers(total.demand, playtests, earlier.level)
+    }
+
     in_level = by_level.get_or_insert_by(reach.level, () => {
       forecast.of_level(reach.level, catalog.demand_in(playtests, reach.level))
     })
@@ -129,10 +155,20 @@ fn forecast_for(
   total
 }
 
+spec fn are_complete(
+  by_level: Map<Name, Forecast>,
+  catalog: Catalog,
+  playtests: Playtests,
+) -> Bool {
+  every level, in_level in by_level { catalog.covers(in_level.demand, playtests, level) }
+}
+
 fn entries_of(list: Preparation, catalog: Catalog, own: Forecast, ahead: Forecast) -> List<Entry> {
   claim result.sum(entry => entry.time) == list.spent
-  claim every entry in result {
-    any group in catalog.groups { group.variant == entry.variant }
+  claim result.size == list.chosen.size
+  claim every at, choice in list.chosen {
+    catalog.groups.get(choice.variant)?.variant == result[at].variant
+      and result[at].time == choice.charge
   }
 
   var entries = List<Entry>()
@@ -145,6 +181,11 @@ fn entries_of(list: Preparation, catalog: Catalog, own: Forecast, ahead: Forecas
 }
 
 fn stutters_after(list: Preparation, catalog: Catalog, own: Forecast) -> List<Entry> {
+  claim every variant, _ in own.demand.variants {
+    (any choice in list.chosen { choice.variant == variant })
+      or any entry in result { catalog.groups.get(variant)?.variant == entry.variant }
+  }
+
   chosen = Set.of(list.chosen.map(choice => choice.variant))
   var stutters = List<Entry>()
   for variant in own.demand.variants.keys().sorted() {

@@ -201,24 +201,37 @@ pub fn Playtests.forget_some(edit self, build: Name, limit: Size) -> Bool {
 
 // ## Reading
 
-// The variant that's recorded under this text, for this build and hardware class.
-pub spec fn Playtests.recorded(self, build: Name, hardware: Name, text: Text) -> Variant? {
-  @variants.row((build, hardware, text))?.variant
-}
+// The variants of one build and hardware class, in the order of their texts, and where each text
+// is.
+pub data Reported { variants: List<Measured>, positions: Map<Text, Size> }
 
-// Returns each variant that was reported, in the order of their texts.
-pub fn Playtests.variants_of(self, build: Name, hardware: Name) -> List<Measured> {
-  claim every measured in result {
-    any text: Text { @recorded(build, hardware, text) == measured.variant }
+pub fn Playtests.variants_of(self, build: Name, hardware: Name) -> Reported {
+  claim every measured in result.variants {
+    any text: Text { @recorded(build, hardware, text) == measured }
   }
 
-  var found = List<Measured>()
+  claim every text: Text {
+    if @recorded(build, hardware, text) is some(measured) {
+      result.positions.get(text) is some(position) and result.variants.get(position) == measured
+    }
+  }
+
+  var found = List<Measured>(), positions = Map<Text, Size>()
   for row in @variants.all().under((build, hardware)) {
-    prove @recorded(build, hardware, row.key().2) == row.value().variant
+    invariant every text: Text {
+      if @recorded(build, hardware, text) is some(measured) {
+        _rest.rows_left().has((build, hardware, text))
+          or (positions.get(text) is some(position) and found.get(position) == measured)
+      }
+    }
+
+    (_, _, key) = row.key()
+    prove @recorded(build, hardware, key) == row.value()
+    positions[key] = found.size
     found.push(row.value())
   }
 
-  found
+  Reported { variants: found, positions }
 }
 
 // Returns the slowest time that was reported for a piece.
@@ -226,18 +239,33 @@ pub fn Playtests.piece_time(self, build: Name, hardware: Name, piece: Name) -> M
   @pieces.get((build, hardware, piece))?.slowest
 }
 
-// Visits the text of each variant that was first used in a level, with the sessions that did so.
-pub fn Playtests.each_first_use(
+// Returns the sessions that first used each variant in a level. Variants whose texts have the same
+// `key_of` count as one.
+pub fn Playtests.first_users_by<K: Key + Copy + Owned>(
   self,
   build: Name,
   hardware: Name,
   level: Name,
-  visit: fn(Str, BitSet),
-) {
-  for row in @first_users.all().under((build, hardware, level)) {
-    (_, _, _, text) = row.key()
-    visit(text, row.value().numbers)
+  key_of: fn(Str) -> K?,
+) -> Map<K, BitSet> {
+  claim every text: Text {
+    if @saw_use(build, hardware, level, text) { key_of(text) is some(key) and result.has(key) }
   }
+
+  var users = Map<K, BitSet>()
+  for row in @first_users.all().under((build, hardware, level)) {
+    invariant every text: Text {
+      if @saw_use(build, hardware, level, text) {
+        _rest.rows_left().has((build, hardware, level, text))
+          or (key_of(text) is some(key) and users.has(key))
+      }
+    }
+
+    key = key_of(row.key().3) else panic("a first use is saved with its variant")
+    users.get_or_insert(key, BitSet()).add_all(row.value().numbers)
+  }
+
+  users
 }
 
 pub fn Playtests.visitors_of(self, build: Name, hardware: Name, level: Name) -> BitSet {

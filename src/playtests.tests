@@ -59,14 +59,9 @@ fn playtests_after(lines: [Str]) -> Playtests {
 }
 
 fn first_uses(playtests: Playtests, level: Name) -> List<Text> {
-  var found = List<Text>()
-  playtests.each_first_use(
-    "b1",
-    "low",
-    level,
-    (text, users) => found.push("{text} by {users.list()}"),
-  )
-  found
+  playtests
+    .first_users_by("b1", "low", level, text => some("{text}"))
+    .map((text, users) => "{text} by {users.list()}")
 }
 
 test "a variant keeps its slowest times and all its pieces, and each session counts once" {
@@ -77,11 +72,12 @@ test "a variant keeps its slowest times and all its pieces, and each session cou
     "USE b1 low s1 hub water fog=1,rain=0 50 vs=30",
     "USE b1 low s2 hub water rain=0,fog=1 40 vs=0,fs=7",
   ])
-  [water] = playtests.variants_of("b1", "low")[..] else panic("there should be one variant")
+  [water] =
+    playtests.variants_of("b1", "low").variants[..] else panic("there should be one variant")
   expect water.own_time == 50 and water.pieces == ["vs", "fs"]
   expect playtests.piece_time("b1", "low", "vs") == 30
   expect first_uses(playtests, "hub") == ["water fog=1,rain=0 by [0, 1]"]
-  expect playtests.variants_of("b1", "high").is_empty()
+  expect playtests.variants_of("b1", "high").variants.is_empty()
 }
 
 test "a first use has to be in a level that its own session entered" {
@@ -94,6 +90,6 @@ test "a report that would give a variant too many pieces changes nothing" {
   pieces = List.filled_by(max_pieces, i => "p{i}=1").join(",")
   var playtests = playtests_after(["ENTER b1 low s1 1 hub", "USE b1 low s1 hub water - 5 {pieces}"])
   expect report(edit playtests, "USE b1 low s1 hub water - 9 p0=9,more=1") fails :full
-  expect playtests.variants_of("b1", "low")[0].own_time == 5
+  expect playtests.variants_of("b1", "low").variants[0].own_time == 5
   expect playtests.piece_time("b1", "low", "p0") == 1
 }

@@ -1,6 +1,16 @@
 // What the claims in playtests.stet and state.stet mean. None of this runs.
 part of playtests
 
+// The variant that's recorded under this text, for this build and hardware class.
+pub spec fn Playtests.recorded(self, build: Name, hardware: Name, text: Text) -> Measured? {
+  @variants.row((build, hardware, text))
+}
+
+// Whether any session first used the variant with this text in this level.
+pub spec fn Playtests.saw_use(self, build: Name, hardware: Name, level: Name, text: Text) -> Bool {
+  @first_users.row((build, hardware, level, text)) is not none
+}
+
 // Whether all that a report says is in the tables.
 pub spec fn Playtests.holds(self, sender: Str, report: Report) -> Bool {
   Session { build, hardware, name } = report.session
@@ -166,4 +176,19 @@ spec fn Playtests.has_no_rows(self, build: Name) -> Bool {
 pub proof fn kept_rows_hold_report(now: Playtests, was: Playtests, sender: Str, report: Report) {
   require now.keeps_rows(was, report.session.build), was.holds(sender, report)
   claim now.holds(sender, report)
+}
+
+// A first use that's stored is one that a plan has to account for.
+pub proof fn held_first_use_was_seen(
+  playtests: Playtests,
+  sender: Str,
+  report: Report,
+  text: Text,
+) {
+  require playtests.holds(sender, report)
+  claim if report.event is :first_use(first_use) and text == first_use.variant.text() {
+    playtests.saw_use(report.session.build, report.session.hardware, first_use.level, text)
+      and playtests.recorded(report.session.build, report.session.hardware, text)?.variant
+        == first_use.variant
+  }
 }
