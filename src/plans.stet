@@ -75,12 +75,30 @@ pub fn plan(state: State, screen: Name, hardware: Name) -> Plan {
     }
   }
 
+  // Its levels include its own, and each that a route went on to before another screen.
+  claim if succeeds { has_level(result, screen) }
+  claim if succeeds {
+    every route in state.playtests.routes(result.build) {
+      every from: Int, to: Int {
+        if routes.is_stretch(route, screens_of(state), from, to) and route[from] == screen {
+          has_level(result, route[to])
+        }
+      }
+    }
+  }
+
+  // It's only refused for something that's missing.
+  claim succeeds
+    == (state.build is some(build)
+      and state.screens.row(screen) is not none
+      and state.playtests.has_sessions(build, hardware))
+
   build = state.build else fail Rejection.no_build
   allowance = state.screens.get(screen)?.allowance else fail Rejection.no_screen
   if not state.playtests.has_sessions(build, hardware) { fail Rejection.no_reports }
 
   catalog = Catalog(state.playtests, build, hardware, irrelevant_settings(state))
-  learned = routes.learn(state.playtests.routes(build), Set.of(state.screens.all().keys()))
+  learned = routes.learn(state.playtests.routes(build), screens_of(state))
   outlook = learned.outlook(screen)
   var by_level = Map<Name, Forecast>()
   own = forecast_for(outlook, catalog, state.playtests, edit by_level)
@@ -113,6 +131,16 @@ pub fn plan(state: State, screen: Name, hardware: Name) -> Plan {
 
 spec fn has_entry(entries: [Entry], variant: Variant, irrelevant: Irrelevant) -> Bool {
   any entry in entries { merging.stands_for(entry.variant, variant, irrelevant) }
+}
+
+spec fn has_level(made: Plan, level: Name) -> Bool {
+  any covered in made.levels { covered.reach.level == level }
+}
+
+fn screens_of(state: State) -> Set<Name> {
+  claim every level: Name { result.has(level) == (state.screens.row(level) is not none) }
+
+  Set.of(state.screens.all().keys())
 }
 
 fn irrelevant_settings(state: State) -> Irrelevant {

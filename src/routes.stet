@@ -18,21 +18,75 @@ pub type Routes {
   counts: Map<Name, Map<Name, Int>>,
 }
 
+// Whether a route has a screen at `from`, and no other from there up to and including `to`.
+pub spec fn is_stretch(route: [Name], screens: Set<Name>, from: Int, to: Int) -> Bool {
+  0 <= from <= to < route.size
+    and screens.has(route[from])
+    and every at in from + 1..to + 1 { not screens.has(route[at]) }
+}
+
+pub spec fn Routes.answers_for(self, screen: Name, level: Name) -> Bool {
+  has_leg(@counts, screen, level) and (level == screen or not @screens.has(level))
+}
+
+spec fn has_leg(counts: Map<Name, Map<Name, Int>>, screen: Name, level: Name) -> Bool {
+  counts.get(screen) is some(levels) and levels.has(level)
+}
+
 pub fn learn(routes: [List<Name>], take screens: Set<Name>) -> Routes {
-  var counts = Map<Name, Map<Name, Int>>()
-  for route in routes {
-    for (screen, level) in legs_of(route, screens) {
-      counts.get_or_insert(screen, Map()).increment(level)
+  claim every route in routes {
+    every from: Int, to: Int {
+      if is_stretch(route, old screens, from, to) { result.answers_for(route[from], route[to]) }
     }
+  }
+
+  var counts = Map<Name, Map<Name, Int>>()
+  for at, route in routes {
+    invariant every earlier in routes[..at] {
+      every from: Int, to: Int {
+        if is_stretch(earlier, screens, from, to) { has_leg(counts, earlier[from], earlier[to]) }
+      }
+    }
+
+    count_legs(edit counts, legs_of(route, screens))
   }
 
   Routes { screens, counts }
 }
 
+fn count_legs(edit counts: Map<Name, Map<Name, Int>>, legs: Set<(Name, Name)>) {
+  claim every screen: Name, level: Name {
+    has_leg(counts, screen, level)
+      == (has_leg(old counts, screen, level) or legs.has((screen, level)))
+  }
+
+  for leg in legs {
+    invariant every screen: Name, level: Name {
+      has_leg(counts, screen, level)
+        == (has_leg(old counts, screen, level)
+          or (legs.has((screen, level)) and not _rest.has((screen, level))))
+    }
+
+    counts.get_or_insert(leg.0, Map()).increment(leg.1)
+  }
+}
+
 // Pairs each level of a route with the last screen before it, and each screen with itself.
 fn legs_of(route: [Name], screens: Set<Name>) -> Set<(Name, Name)> {
+  claim every from: Int, to: Int {
+    if is_stretch(route, screens, from, to) { result.has((route[from], route[to])) }
+  }
+
   var legs = Set<(Name, Name)>(), last_screen: Name? = none
-  for level in route {
+  for at, level in route {
+    invariant every from: Int {
+      if is_stretch(route, screens, from, at - 1) { last_screen == route[from] }
+    }
+
+    invariant every from: Int, to: Int {
+      if to < at and is_stretch(route, screens, from, to) { legs.has((route[from], route[to])) }
+    }
+
     if last_screen is some(screen) { legs.add((screen, level)) }
     if screens.has(level) {
       legs.add((level, level))
@@ -44,6 +98,12 @@ fn legs_of(route: [Name], screens: Set<Name>) -> Set<(Name, Name)> {
 }
 
 pub fn Routes.outlook(self, screen: Name) -> Outlook {
+  claim every level: Name {
+    if level == screen or @answers_for(screen, level) {
+      any reach in result.levels { reach.level == level }
+    }
+  }
+
   var outlook = Outlook { levels: [Reach { level: screen, chance: certain }], next_screens: [] }
   counts = @counts.get(screen) else return outlook
   sessions = counts.get(screen) else panic("a screen is paired with itself")
