@@ -4,6 +4,7 @@ import ./chooser { Demand }
 import ./merging { Group, Irrelevant }
 import ./playtests { Measured, Playtests, Reported }
 import ./preparation { Workload }
+import ./prices { Price, Source }
 import ./units { Micros, Name }
 import ./variants { Variant }
 
@@ -12,8 +13,9 @@ pub type Catalog {
   pub readonly hardware: Name,
   pub readonly groups: List<Group>,  // A group's position is its variant's number in `work`.
   pub readonly work: Frozen<Workload>,
-  positions: Map<Text, Size>,  // each reported variant's position, by its text
-  homes: List<Size>,           // each reported variant's group, by its position
+  pub readonly prices: ProofOnly<List<Price>>,  // what each piece of `work` is
+  positions: Map<Text, Size>,                   // each reported variant's position, by its text
+  homes: List<Size>,                            // each reported variant's group, by its position
 }
 
 // The number of the merged variant for a reported variant's text.
@@ -52,6 +54,9 @@ pub fn Catalog.new(
     is_from_build(group.variant, playtests, build, hardware, irrelevant)
   }
 
+  claim Source { playtests, build, hardware, irrelevant }.is_workload(
+    result.work, result.groups, result.prices,
+  )
   claim result.build == build and result.hardware == hardware
   claim every text: Text {
     if playtests.recorded(build, hardware, text) is some(measured) {
@@ -69,11 +74,13 @@ pub fn Catalog.new(
       and merging.stands_for(group.variant, measured.variant, irrelevant)
   }
 
-  work = workload_of(groups, reported, piece => {
-    playtests.piece_time(build, hardware, piece) else panic("a piece is saved with its variant")
+  spec source = Source { playtests, build, hardware, irrelevant }
+  prove every group in groups { source.has_members(group, reported) }
+  (work, price_list) = prices.workload_of(groups, reported, proof_only(source), piece => {
+    playtests.piece_time(build, hardware, piece)
   })
 
-  Catalog { build, hardware, groups, work: Frozen.of(work), positions, homes }
+  Catalog { build, hardware, groups, work: Frozen.of(work), prices: price_list, positions, homes }
 }
 
 // Returns the position of each member's group.
@@ -99,31 +106,6 @@ fn homes_of(groups: [Group], members: Size) -> List<Size> {
 
 spec fn is_home(groups: [Group], position: Int, member: Size) -> Bool {
   groups.get(position) is some(group) and group.members.has(member)
-}
-
-// A group needs every piece that any of its members does. The slowest of their own times becomes
-// one more piece, which no other group shares.
-fn workload_of(groups: [Group], reported: [Measured], time_of: fn(Name) -> Micros) -> Workload {
-  var times = List<Micros>(), needs = List<List<Size>>(), numbers = Map<Name, Size>()
-  for group in groups {
-    var needed = List<Size>(), own_time: Micros = 0
-    for member in group.members {
-      own_time = max(own_time, reported[member].own_time)
-      for piece in reported[member].pieces {
-        number = numbers.get_or_insert(piece, times.size)
-        if number == times.size { times.push(time_of(piece)) }
-        needed.push(number)
-      }
-    }
-
-    needed.push(times.size)
-    times.push(own_time)
-    needed.sort()
-    needed.dedup()
-    needs.push(needed)
-  }
-
-  Workload { times, needs }
 }
 
 // Returns the share of a level's sessions that first used each variant and each piece there. A

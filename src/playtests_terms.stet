@@ -6,6 +6,10 @@ pub spec fn Playtests.recorded(self, build: Name, hardware: Name, text: Text) ->
   @variants.row((build, hardware, text))
 }
 
+pub spec fn Playtests.recorded_time(self, build: Name, hardware: Name, piece: Name) -> Micros? {
+  @pieces.row((build, hardware, piece))?.slowest
+}
+
 // Whether any session first used the variant with this text in this level.
 pub spec fn Playtests.saw_use(self, build: Name, hardware: Name, level: Name, text: Text) -> Bool {
   @first_users.row((build, hardware, level, text)) is not none
