@@ -1,10 +1,13 @@
 // Puts together the plan for one loading screen on one hardware class.
+part plans_terms
+
 import ./catalog { Catalog, is_from_build }
 import ./chooser
 import ./forecast { Forecast }
 import ./merging { Irrelevant, Scope }
 import ./playtests { Playtests }
-import ./preparation { Preparation }
+import ./preparation { Choice, Preparation }
+import ./prices { Part, Price, Source }
 import ./rejection { Rejection }
 import ./routes { Outlook, Reach }
 import ./state { State }
@@ -34,6 +37,7 @@ pub data Plan {
   next_screens: List<Reach>,
   prepare: List<Entry>,   // in the order to prepare them
   stutters: List<Entry>,  // the worst first
+  prices: ProofOnly<List<Price>>,
 }
 
 // A screen's own levels come first, and any time that's left goes to what the next screens can't
@@ -47,6 +51,21 @@ pub fn plan(state: State, screen: Name, hardware: Name) -> Plan {
 
   claim if succeeds {
     result.loading_time == result.prepare.sum(entry => entry.time)
+  }
+
+  // **Shared pieces.** Up to any line, the list's times add up to the reported times of what those
+  // lines need, each counted once.
+  claim if succeeds {
+    is_charged_once(
+      Source {
+        playtests: state.playtests,
+        build: result.build,
+        hardware,
+        irrelevant: irrelevant_settings(state),
+      },
+      result.prices,
+      result.prepare,
+    )
   }
 
   // **Builds.** All that's in the list was reported for the current build, on this hardware class.
@@ -113,6 +132,13 @@ pub fn plan(state: State, screen: Name, hardware: Name) -> Plan {
 
   empty = Preparation(catalog.work, allowance)
   list = chooser.fill(chooser.fill(empty, own.demand), ahead.demand)
+  prepare = entries_of(list, catalog, own, ahead)
+  proof entries_are_charged_once(
+    Source { playtests: state.playtests, build, hardware, irrelevant: irrelevant_settings(state) },
+    catalog,
+    list,
+    prepare,
+  )
   Plan {
     build,
     allowance,
@@ -124,17 +150,10 @@ pub fn plan(state: State, screen: Name, hardware: Name) -> Plan {
       sessions: state.playtests.visitors_of(build, hardware, reach.level).count(),
     }),
     next_screens: outlook.next_screens,
-    prepare: entries_of(list, catalog, own, ahead),
+    prepare,
     stutters: stutters_after(list, catalog, own),
+    prices: catalog.prices,
   }
-}
-
-spec fn has_entry(entries: [Entry], variant: Variant, irrelevant: Irrelevant) -> Bool {
-  any entry in entries { merging.stands_for(entry.variant, variant, irrelevant) }
-}
-
-spec fn has_level(made: Plan, level: Name) -> Bool {
-  any covered in made.levels { covered.reach.level == level }
 }
 
 fn screens_of(state: State) -> Set<Name> {
@@ -183,21 +202,9 @@ fn forecast_for(
   total
 }
 
-spec fn are_complete(
-  by_level: Map<Name, Forecast>,
-  catalog: Catalog,
-  playtests: Playtests,
-) -> Bool {
-  every level, in_level in by_level { catalog.covers(in_level.demand, playtests, level) }
-}
-
 fn entries_of(list: Preparation, catalog: Catalog, own: Forecast, ahead: Forecast) -> List<Entry> {
   claim result.sum(entry => entry.time) == list.spent
-  claim result.size == list.chosen.size
-  claim every at, choice in list.chosen {
-    catalog.groups.get(choice.variant)?.variant == result[at].variant
-      and result[at].time == choice.charge
-  }
+  claim are_entries_of(result, list, catalog)
 
   var entries = List<Entry>()
   for choice in list.chosen {

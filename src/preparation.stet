@@ -14,7 +14,7 @@ fn is_set_below(pieces: [Size], limit: Int) -> Bool {
 // `charge` is the time for those of the variant's pieces that no earlier one in the list needs.
 pub data Choice { variant: Size, charge: Int }
 
-spec fn is_needed(work: Workload, chosen: [Choice], piece: Int) -> Bool {
+pub spec fn is_needed(work: Workload, chosen: [Choice], piece: Int) -> Bool {
   any choice in chosen {
     work.needs.get(choice.variant) is some(pieces) and any each in pieces { each == piece }
   }
@@ -39,6 +39,9 @@ pub type Preparation {
   // **Shared pieces.** The charges add up to the time of the list's pieces, each counted once.
   claim @spent == loading_time(@work, @chosen)
   claim @spent == @chosen.sum(choice => choice.charge)
+  claim every count in 0..=@chosen.size {
+    @chosen[..count].sum(choice => choice.charge) == loading_time(@work, @chosen[..count])
+  }
 
   claim @is_paid.size == @work.times.size
   claim every piece in 0..@is_paid.size { @is_paid[piece] == is_needed(@work, @chosen, piece) }
