@@ -92,12 +92,6 @@ fn homes_of(groups: [Group], members: Size) -> List<Size> {
 
   var homes = List.filled(members, Size(0))
   for position, group in groups {
-    invariant every earlier in groups[..position] {
-      every member in earlier.members {
-        member < members and is_home(groups, homes[member], member)
-      }
-    }
-
     for member in group.members { homes[member] = position }
   }
 

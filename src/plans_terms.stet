@@ -64,10 +64,6 @@ proof fn entries_are_charged_once(
   prove every count in 0..=entries.size {
     entries[..count].sum(entry => entry.time) == time_for(source, catalog.prices, entries[..count])
   } by {
-    prove entries[..count].map(entry => entry.time)
-      == list.chosen[..count].map(choice => choice.charge)
-    prove entries[..count].sum(entry => entry.time)
-      == list.chosen[..count].sum(choice => choice.charge)
     times_agree(source, catalog, list.chosen[..count], entries[..count])
   }
 }

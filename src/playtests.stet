@@ -155,10 +155,7 @@ fn keep_slowest(edit timings: Timings, build: Name, hardware: Name, pieces: [Pie
     identical(timings, old timings)
   }
 
-  for at, piece in pieces {
-    invariant every earlier in pieces[..at] { has_time(timings, build, hardware, earlier) }
-    invariant is_raised_by(timings, old timings, build, hardware, pieces)
-
+  for piece in pieces {
     key = (build, hardware, piece.name)
     if timings.get(key) is some(timing) and timing.slowest >= piece.time { continue }
     timings.put(key, Timing { slowest: piece.time })

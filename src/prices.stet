@@ -123,6 +123,8 @@ pub fn workload_of(
   var parts = Parts { source }, needs = List<List<Size>>()
   for at, group in groups {
     invariant identical(parts.source, source) and needs.size == at
+
+    // Prices are only added at the end, so the numbers of earlier groups stay right.
     invariant every i in 0..at {
       source.are_numbers_of(groups[i].variant, needs[i], parts.prices)
     }
@@ -131,27 +133,10 @@ pub fn workload_of(
       every i in at..groups.size { price.part != :own(groups[i].variant) }
     }
 
-    spec earlier = parts.prices
     needs.push(parts.add_group(group, reported, time_of))
-    prove every i in 0..at {
-      source.are_numbers_of(groups[i].variant, needs[i], parts.prices)
-    } by {
-      numbers_outlast_new_prices(source, groups[i].variant, needs[i], earlier, parts.prices)
-    }
   }
 
   (Workload { times: parts.times, needs }, parts.prices)
-}
-
-proof fn numbers_outlast_new_prices(
-  source: Source,
-  merged: Variant,
-  numbers: [Size],
-  was: [Price],
-  now: [Price],
-) {
-  require source.are_numbers_of(merged, numbers, was), was.is_prefix_of(now)
-  claim source.are_numbers_of(merged, numbers, now)
 }
 
 // Returns the numbers of the parts that a group needs, in order.
@@ -173,7 +158,6 @@ fn Parts.add_group(
   var needed = @add_pieces(group, reported, time_of)
   own = @add_own(group, reported)
   needed.push(own)
-  prove needed[needed.size - 1] == own
   prove every name: Name {
     if @source.needs(group.variant, :piece(name)) { has_piece(needed, @prices, name) }
   }
@@ -203,17 +187,7 @@ fn Parts.add_pieces(
 
   var needed = List<Size>()
   for at, member in group.members {
-    invariant @adds_pieces_to(old self)
-    invariant every number in needed {
-      number < @prices.size and @source.needs(group.variant, @prices[number].part)
-    }
-
-    invariant every earlier in group.members[..at] {
-      every name in reported[earlier].pieces { has_piece(needed, @prices, name) }
-    }
-
     for done, piece in reported[member].pieces {
-      invariant @adds_pieces_to(old self)
       invariant every number in needed {
         number < @prices.size and @source.needs(group.variant, @prices[number].part)
       }

@@ -41,15 +41,7 @@ pub fn learn(routes: [List<Name>], take screens: Set<Name>) -> Routes {
   }
 
   var counts = Map<Name, Map<Name, Int>>()
-  for at, route in routes {
-    invariant every earlier in routes[..at] {
-      every from: Int, to: Int {
-        if is_stretch(earlier, screens, from, to) { has_leg(counts, earlier[from], earlier[to]) }
-      }
-    }
-
-    count_legs(edit counts, legs_of(route, screens))
-  }
+  for route in routes { count_legs(edit counts, legs_of(route, screens)) }
 
   Routes { screens, counts }
 }

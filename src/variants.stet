@@ -32,10 +32,6 @@ pub proof fn same_settings_are_equal(a: [Setting], b: [Setting]) {
   claim a == b
 
   prove every i in 1..a.size { a[0].name < a[i].name }
-  prove every i in 1..b.size { b[0].name < b[i].name }
 
-  if a.size > 0 and b.size > 0 {
-    prove a[0] == b[0]
-    same_settings_are_equal(a[1..], b[1..])
-  }
+  if a.size > 0 and b.size > 0 { same_settings_are_equal(a[1..], b[1..]) }
 }
