@@ -82,6 +82,7 @@ pub fn Playtests.record(edit self, sender: Str, report: Report) {
   }
 
   claim if fails { identical(self, old self) }
+  claim identical(@forgetting, old @forgetting)
 
   if @is_forgetting(report.session.build) { fail Rejection.forgetting }
   match report.event {

@@ -75,8 +75,14 @@ fn respond(caller: Caller, request: Request) -> Text {
   // **Access.** Nothing is read for a test machine, and only its reports are written.
   claim before Database.state(_) { caller.role is :programmer }
   claim before Database.change(_, _, _) { caller.role is :programmer or request is :report(_) }
-  claim before commands.declare(_, declaration) { request == :declare(declaration) }
-  claim before Playtests.start_forgetting(_, build) { request == :forget(build) }
+  claim before commands.answer(_, query) { caller.role is :programmer and request == :query(query) }
+  claim before commands.declare(_, declaration) {
+    caller.role is :programmer and request == :declare(declaration)
+  }
+
+  claim before Playtests.start_forgetting(_, build) {
+    caller.role is :programmer and request == :forget(build)
+  }
 
   // **Reports.** One is recorded as it was sent, under the caller's name, and saved before its OK.
   claim before Playtests.record(_, sender, report) {
@@ -86,6 +92,8 @@ fn respond(caller: Caller, request: Request) -> Text {
   claim if succeeds and request is :report(_) {
     Database.change returned _ and Database.change never failed
   }
+
+  claim if succeeds and request is :forget(build) { forget(build) returned _ }
 
   if not caller.role.may_send(request) { fail Rejection.forbidden }
   match request {
