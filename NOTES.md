@@ -19,6 +19,7 @@ SPEC.md is a short brief. These are the guesses that the owner is likeliest to w
 
 ## Other rules
 - Reports are accepted for any build, so one can be played before it's made current, or after.
+- A sender is the name that its token has in TESTERS or PROGRAMMERS, so machines that share a name have to call their sessions different things.
 - Routes come from the current build's sessions on all hardware. Compile times and first uses come only from the hardware class that's asked about.
 - Screens and irrelevant settings carry over from build to build, and a screen has one allowance for all hardware. A screen can't be removed, but its allowance can be 0.
 - A merged variant costs the slowest own time of its members, plus every piece that any of them was reported with.

@@ -80,21 +80,27 @@ A name has up to 128 letters, digits and `_-./:+`, and a time is an hour at most
 On a small machine, a plan for a build of 250,000 variants took about a second. One with a million in a single level took 12 seconds and 1.7 GB. A plan is given up after two minutes of work.
 
 ## What's proved, and what's tested
-Proved:
-- The times in a plan's list add up to no more than its screen's allowance.
-- A list's time is the sum of the pieces that its variants need, each counted once. Working out each merged variant's pieces and times from the reports is only tested, and so is copying the list into the plan.
-- Variants that merge are of one shader, and differ only in settings that are in the set of irrelevant ones. Reading that set from the declarations is only tested, and so is that all such variants do merge.
-- Each variant in a list stands for one that's stored under the current build and the hardware class that was asked for. Storing a report under its own build is only tested.
+The proofs are about parsed requests, the stored tables and the plan before it's written out. Parsing a line and wording a reply are only tested. The proofs cover calls that return, so they don't rule out a panic, and they take the store's and the token check's word for what those do.
 
-Checked on every write: the current build is never one that's being forgotten.
+| Rule | Proved | Where the proof stops |
+|-|-|-|
+| Allowance | The times in a plan's list add up to no more than the allowance that's stored for its screen. A plan is refused only for want of a build, a screen or a session. | An empty list would fit too. That a list is well chosen, has no variant twice and has no room for more is only tested. So are the limits on a plan's time and memory. |
+| Shared pieces | Each `prepare` line is charged the slowest stored own time of the variants that it stands for, plus the stored time of each of their pieces that no earlier line needs. A report brings in no time or piece but its own, and lowers no time. | The times on `stutter` lines are only tested. |
+| Merging | Variants merge exactly when they're of one shader and differ only in settings that stand declared irrelevant. Each stored variant is in one merged variant. IGNORE, HEED, SCREEN and BUILD each change just the declaration that they name. | Variants are stored under their text. That no two have the same text is tested, and checked on every report. |
+| Builds | A report is stored under its own build and hardware class, and changes no other's rows. Each variant in a list stands for one that's stored under the current build and the hardware class that was asked for. | That a plan is made from one recent snapshot is only tested. |
+| Stutters | Each variant that was first used in one of a plan's levels is in its list or among its stutters. Its levels include the screen's own, and each level without a screen that a route went on to before the next screen. | Putting the stored steps together into routes is only tested. So are all chances, the likeliest level, the order of the lines and the use of spare time. |
+| Reports | A report that's accepted is in the tables under its sender's name, and sending it again changes nothing. One that's refused changes nothing. No change loses a report unless its build is being forgotten. `OK` for a report or a FORGET comes only after the store has confirmed a save. | That a valid new report is accepted, that it's part of that save and that it survives a crash are only tested. So is that each session has a number of its own. |
+| Forgetting | Only a FORGET of a build starts to forget it. A build that's being forgotten is released only when none of its rows is left, and other builds' reports are kept. The current build is never one that's being forgotten, which is also checked on every write. | That FORGET comes to an end is only tested. |
+| Access | A caller's name and role come from the list that has its token. For a test machine, the server runs no query, declaration or FORGET, and saves only when it sends a report. | Reading the two lists from TESTERS and PROGRAMMERS is only tested. So is that a test machine's replies don't depend on what was declared. |
 
-The rest is only tested. Generated playtests compare plans with a plain model, which also checks that no stutter is hidden and that nothing more would fit. Simulations cover crashes, a bad disk, repeats and clients that race. Examples cover the chances, the routes, who may do what and the wording of replies. test/run.py runs a playtest on the built server, and slow/quotas.py fills it with variants, steps and screens.
+Generated playtests compare every screen's plan with a plain model, for its times, routes, chances, stutters and spare time. Simulations cover crashes, a bad disk, repeats, clients that race and a FORGET of several batches. Examples cover the choice of a list, who may do what and the wording of replies. test/run.py runs a playtest on the built server, and slow/quotas.py fills it with variants, steps and screens.
 
 ## The code
 | In src/ | |
 |-|-|
 | main, talk, access, protocol, commands | Connections, sign-in, and the requests and their replies |
 | state, playtests | What's saved |
-| variants, merging, catalog | Merging variants, and working out their costs and chances |
+| variants, merging, prices, catalog | Merging variants, and working out their costs and chances |
 | routes, forecast | Where players go after a screen, and what they'll need there |
 | preparation, chooser, plans | A list's accounts, choosing what goes in it, and the whole plan |
+| playtests_terms, plans_terms | What the claims in playtests and plans mean |
