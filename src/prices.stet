@@ -122,8 +122,6 @@ pub fn workload_of(
 
   var parts = Parts { source }, needs = List<List<Size>>()
   for at, group in groups {
-    invariant identical(parts.source, source) and needs.size == at
-
     // Prices are only added at the end, so the numbers of earlier groups stay right.
     invariant every i in 0..at {
       source.are_numbers_of(groups[i].variant, needs[i], parts.prices)
