@@ -231,6 +231,30 @@ test "a sure thing in a level that few reach isn't the likeliest, and no chance 
     .ends_with("stutter fire - time=100 chance=100.00% level=hub merged=1")
 }
 
+test "a player who meets a merged variant in two levels doesn't make it likelier than another" {
+  var state = state_after_playing(
+    ["hub 100"],
+    ["rock - 100 -"],
+    ["hub: rock, yard:", "hub: rock, yard:", "hub: rock", "hub:", "hub:"],
+  )
+  expect send(edit state, "IGNORE water debug") == "OK"
+  for session in ["s0", "s1"] {
+    expect send(edit state, "USE b1 low {session} hub water debug=0 100 -") == "OK"
+    expect send(edit state, "USE b1 low {session} yard water debug=1 100 -") == "OK"
+  }
+
+  expect answer(state, :plan("hub", "low")).lines()[4..] == [
+    "prepare rock - time=100 chance=60.00% level=hub merged=1",
+    "stutter water - time=100 chance=40.00% level=hub merged=2",
+  ]
+}
+
+test "a piece that a player needs in two levels stalls the game once" {
+  shaders = ["rock - 0 vs=1000", "fire - 0 vs=0"]
+  state = state_after_playing(["hub 0"], shaders, ["hub: rock, yard: fire", "hub:"])
+  expect answer(state, :plan("hub", "low")).contains("stutter_before=500 stutter_after=500")
+}
+
 test "the worst stutter is the one with the most time to expect, and not the longest or likeliest" {
   shaders = ["long - 100 -", "likely - 10 -", "worst - 60 -"]
   state = state_after_playing(["hub 0"], shaders, [
