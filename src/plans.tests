@@ -269,6 +269,13 @@ fn check_plans(take world: World) {
   }
 }
 
+fn World.start_all_in_hub(edit self) {
+  for edit run in @runs {
+    (run.build, run.is_low_end) = (Build.b2, true)
+    run.stays.insert(0, Stay { level: :hub, first_uses: [] })
+  }
+}
+
 test "each screen's plan has the times, routes, chances and stutters of a plain model" (
   world: World,
 ) {
@@ -276,10 +283,31 @@ test "each screen's plan has the times, routes, chances and stutters of a plain 
 
   // Generated runs are mostly on other builds or hardware, or never see the hub.
   var busy = copy world
-  for edit run in busy.runs {
-    (run.build, run.is_low_end) = (Build.b2, true)
-    run.stays.insert(0, Stay { level: :hub, first_uses: [] })
+  busy.start_all_in_hub()
+  check_plans(busy)
+}
+
+// If the hub is the only screen and every session starts there, a plan has nothing to estimate. Its
+// figures are then plain averages over the sessions, however their first uses fall into levels.
+test "a plan for whole sessions expects the stutter that those sessions had" (sample: World) {
+  var world = World { ..sample, cave: none, boss: none }
+  world.runs.push(Run { build: :b2, is_low_end: true, stays: [] })
+  world.start_all_in_hub()
+
+  made = plan(world.state(), "hub", "low")
+  (listed, jobs) = (names_of(made.prepare), world.jobs())
+  sessions = world.runs.map(run => {
+    run.stays.flat_map(stay => stay.first_uses.map(used => world.name_of(used)))
+  })
+
+  // Each level's part of a chance is rounded up three times, by less than a millionth.
+  for entry in made.prepare + made.stutters {
+    users = sessions.count(names => names.has(entry.variant.text()))
+    expect 0 <= entry.chance - share(users, sessions.size) <= 3 * Level.all.size
   }
 
-  check_plans(busy)
+  stalls_before = sessions.sum(names => time_for(jobs, names))
+  stalls_after = sessions.sum(names => time_for(jobs, listed + names) - made.loading_time)
+  expect made.stutter_before - stalls_before / sessions.size is 0 | 1
+  expect made.stutter_after - stalls_after / sessions.size is 0 | 1
 }
