@@ -24,6 +24,7 @@ SPEC.md is a short brief. These are the guesses that the owner is likeliest to w
 - Screens and irrelevant settings carry over from build to build, and a screen has one allowance for all hardware. A screen can't be removed, but its allowance can be 0.
 - A merged variant costs the slowest own time of its members, plus every piece that any of them was reported with.
 - A chance is a share of sessions, so a player who returns to a level counts once, and one who's still playing counts as having stopped there.
+- A player who needs a merged variant or a piece in several of a screen's levels counts only in the first of them that the plan lists.
 - A plan looks only one screen ahead. Its `stutter` lines are for its own levels, and take no credit for what an earlier screen may have prepared.
 - A plan is made from the data as it was when work on it began, and names that build.
 - Two queries are worked on at once. Another waits up to a minute, and then gets `ERR busy`.

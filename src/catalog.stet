@@ -5,7 +5,7 @@ import ./merging { Group, Irrelevant }
 import ./playtests { Measured, Playtests, Reported }
 import ./preparation { Workload }
 import ./prices { Price, Source }
-import ./units { Micros, Name }
+import ./units { Chance, Micros, Name }
 import ./variants { Variant }
 
 pub type Catalog {
@@ -102,22 +102,44 @@ spec fn is_home(groups: [Group], position: Int, member: Size) -> Bool {
   groups.get(position) is some(group) and group.members.has(member)
 }
 
+// The sessions that other levels have already counted toward each variant and each piece.
+pub type Counted { variants: Map<Size, BitSet> = Map(), pieces: Map<Size, BitSet> = Map() }
+
+pub fn Counted.new() -> Counted { Counted {} }
+
 // Returns the share of a level's sessions that first used each variant and each piece there. A
-// session counts once, even if it used several members of a group, or several users of a piece.
-pub fn Catalog.demand_in(self, playtests: Playtests, level: Name) -> Demand {
+// session may use several members of a group, or several users of a piece, here and in other
+// levels. It only stalls for the first, so it counts once.
+pub fn Catalog.demand_in(self, playtests: Playtests, level: Name, edit counted: Counted) -> Demand {
   claim @covers(result, playtests, level)
 
   variant_users = playtests.first_users_by(@build, @hardware, level, text => @number_of(text))
-  var demand = Demand {}, piece_users = Map<Size, BitSet>()
-  visitors = playtests.visitors_of(@build, @hardware, level).count()
+  var piece_users = Map<Size, BitSet>()
   for variant, users in variant_users {
-    demand.variants[variant] = units.chance_of(users.count(), visitors)
     for piece in @work.needs[variant] { piece_users.get_or_insert(piece, BitSet()).add_all(users) }
   }
 
-  for piece, users in piece_users {
-    demand.pieces[piece] = units.chance_of(users.count(), visitors)
+  visitors = playtests.visitors_of(@build, @hardware, level).count()
+  Demand {
+    variants: count_new_users(variant_users, visitors, edit counted.variants),
+    pieces: count_new_users(piece_users, visitors, edit counted.pieces),
+  }
+}
+
+// Adds each key's users to `counted`, and returns the share of the visitors that were new to it.
+fn count_new_users(
+  take users_of: Map<Size, BitSet>,
+  visitors: Size,
+  edit counted: Map<Size, BitSet>,
+) -> Map<Size, Chance> {
+  claim every key: Size { result.has(key) == (old users_of).has(key) }
+
+  var chances = Map<Size, Chance>()
+  for key, users in take users_of {
+    edit known = counted.get_or_insert(key, BitSet())
+    chances[key] = units.chance_of(users.count() - users.count_shared(known), visitors)
+    known.add_all(users)
   }
 
-  demand
+  chances
 }

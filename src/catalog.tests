@@ -38,12 +38,14 @@ test "a merged variant has its members' slowest time and all their pieces" {
 
 test "a session counts once toward a merged variant or a shared piece" {
   playtests = sample_playtests()
-  demand = sample_catalog(playtests).demand_in(playtests, "hub")
+  var counted = Counted()
+  demand = sample_catalog(playtests).demand_in(playtests, "hub", edit counted)
   expect demand.variants == Map.of_pairs([(0, 500_000), (1, 250_000)])
   expect demand.pieces == Map.of_pairs([(0, 500_000), (1, 500_000), (2, 250_000), (3, 250_000)])
 }
 
 test "a level that nobody has entered needs nothing" {
   playtests = sample_playtests()
-  expect sample_catalog(playtests).demand_in(playtests, "boss") == Demand {}
+  var counted = Counted()
+  expect sample_catalog(playtests).demand_in(playtests, "boss", edit counted) == Demand {}
 }

@@ -225,7 +225,7 @@ test "a sure thing in a level that few reach isn't the likeliest, and no chance 
   state = state_after_playing(
     ["hub 0"],
     ["fire - 100 -"],
-    ["hub: fire, yard: fire", "hub: fire", "hub: fire", "hub:, well:", "well: fire"],
+    ["hub: fire, well:", "hub: fire", "hub: fire", "hub:, yard: fire", "well: fire"],
   )
   expect answer(state, :plan("hub", "low"))
     .ends_with("stutter fire - time=100 chance=100.00% level=hub merged=1")

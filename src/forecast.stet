@@ -34,7 +34,7 @@ pub fn Forecast.add(edit self, other: Forecast, reach: Chance) {
   }
 }
 
-// A first use happens in only one level, so the chances add. They're estimates from different sets
+// A session is counted in only one level, so the chances add. They're estimates from different sets
 // of sessions, though, and their sum can pass certainty.
 fn add_chances(edit totals: Map<Size, Chance>, chances: Map<Size, Chance>, reach: Chance) {
   claim every key: Size {

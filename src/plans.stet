@@ -1,7 +1,7 @@
 // Puts together the plan for one loading screen on one hardware class.
 part plans_terms
 
-import ./catalog { Catalog, is_from_build }
+import ./catalog { Catalog, Counted, is_from_build }
 import ./chooser
 import ./forecast { Forecast }
 import ./merging { Irrelevant, Scope }
@@ -119,13 +119,12 @@ pub fn plan(state: State, screen: Name, hardware: Name) -> Plan {
   catalog = Catalog(state.playtests, build, hardware, irrelevant_settings(state))
   learned = routes.learn(state.playtests.routes(build), screens_of(state))
   outlook = learned.outlook(screen)
-  var by_level = Map<Name, Forecast>()
-  own = forecast_for(outlook, catalog, state.playtests, edit by_level)
+  own = forecast_for(outlook, catalog, state.playtests)
 
   var ahead = Forecast()
   for next in outlook.next_screens {
     next_allowance = state.screens.get(next.level)?.allowance else panic("it's one of the screens")
-    var left = forecast_for(learned.outlook(next.level), catalog, state.playtests, edit by_level)
+    var left = forecast_for(learned.outlook(next.level), catalog, state.playtests)
     left.remove_prepared(chooser.fill(Preparation(catalog.work, next_allowance), left.demand))
     ahead.add(left, next.chance)
   }
@@ -173,30 +172,18 @@ fn irrelevant_settings(state: State) -> Irrelevant {
   Irrelevant { declared }
 }
 
-// What players will need from a screen until the next one. A streamed level can follow several
-// screens, so `by_level` keeps each level's forecast for the next call.
-fn forecast_for(
-  outlook: Outlook,
-  catalog: Catalog,
-  playtests: Playtests,
-  edit by_level: Map<Name, Forecast>,
-) -> Forecast {
-  proved require are_complete(by_level, catalog, playtests)
-  claim are_complete(by_level, catalog, playtests)
+// What players will need from a screen until the next one.
+fn forecast_for(outlook: Outlook, catalog: Catalog, playtests: Playtests) -> Forecast {
   claim every reach in outlook.levels { catalog.covers(result.demand, playtests, reach.level) }
 
-  var total = Forecast()
+  var total = Forecast(), counted = Counted()
   for at, reach in outlook.levels {
-    invariant are_complete(by_level, catalog, playtests)
     invariant every earlier in outlook.levels[..at] {
       catalog.covers(total.demand, playtests, earlier.level)
     }
 
-    in_level = by_level.get_or_insert_by(reach.level, () => {
-      forecast.of_level(reach.level, catalog.demand_in(playtests, reach.level))
-    })
-
-    total.add(in_level, reach.chance)
+    demand = catalog.demand_in(playtests, reach.level, edit counted)
+    total.add(forecast.of_level(reach.level, demand), reach.chance)
   }
 
   total

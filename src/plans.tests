@@ -110,10 +110,10 @@ fn World.reach(self, screen: Level, level: Level) -> Int {
   }
 }
 
+// The screen's own level comes first, and then the likeliest.
 fn World.levels_from(self, screen: Level) -> List<Level> {
-  Level.all.filter(level => {
-    level == screen or (@allowance(level) is none and @reach(screen, level) > 0)
-  })
+  streamed = Level.all.filter(level => @allowance(level) is none and @reach(screen, level) > 0)
+  [screen] + streamed.sorted_by(level => (-@reach(screen, level), level.name))
 }
 
 fn World.screens_after(self, screen: Level) -> List<Level> {
@@ -128,13 +128,17 @@ fn World.visitors(self, level: Level) -> List<Run> {
   })
 }
 
-// The chance that a player at a screen goes on to use any of these merged variants in a level.
-fn World.chance_in(self, screen: Level, level: Level, names: [Text]) -> Int {
-  visitors = @visitors(level)
-  users = visitors.count(run => run.stays.any(stay => {
+fn World.uses_any(self, run: Run, level: Level, names: [Text]) -> Bool {
+  run.stays.any(stay => {
     stay.level == level and stay.first_uses.any(used => names.has(@name_of(used)))
-  }))
+  })
+}
 
+// The chance that a player at a screen goes on to use any of these merged variants in a level, and
+// in none that's listed before it.
+fn World.chance_in(self, screen: Level, level: Level, names: [Text]) -> Int {
+  (visitors, levels) = (@visitors(level), @levels_from(screen))
+  users = visitors.count(run => levels.first_where(it => @uses_any(run, it, names)) == level)
   if users == 0 { 0 } else { both(@reach(screen, level), share(users, visitors.size)) }
 }
 

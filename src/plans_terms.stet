@@ -9,15 +9,6 @@ spec fn has_level(made: Plan, level: Name) -> Bool {
   any covered in made.levels { covered.reach.level == level }
 }
 
-// Whether each level's forecast has all that the level was seen to use.
-spec fn are_complete(
-  by_level: Map<Name, Forecast>,
-  catalog: Catalog,
-  playtests: Playtests,
-) -> Bool {
-  every level, in_level in by_level { catalog.covers(in_level.demand, playtests, level) }
-}
-
 spec fn is_needed_by(source: Source, entries: [Entry], part: Part) -> Bool {
   any entry in entries { source.needs(entry.variant, part) }
 }
