@@ -1,15 +1,43 @@
 #!/usr/bin/env python3
-"""Fills the built server's memory with one build's reports, and makes room by forgetting it."""
+"""Fills the built server's memory with each kind of large row, and makes room by forgetting it."""
 from itertools import count, product
 from string import ascii_letters
 
 from client import PROGRAMMER, TESTER, exchange, send_all, start_server
 
-MOST_SETTINGS = ",".join([f"{a}{b}=1" for a, b in product(ascii_letters, repeat=2)][:819])
+NAME = "n" * 128
+SESSION = f"{NAME} {NAME} {NAME}"
+MOST_SETTINGS = [f"{a}{b}=1" for a, b in product(ascii_letters, repeat=2)][:819]
+LONGEST_SETTINGS = ",".join(f"{i:0119}={'v' * 120}" for i in range(17))
 
 
-def many_settings(i):
-    yield f"USE b1 low s1 hub shader{i} {MOST_SETTINGS} 1 -"
+def most_settings(i):
+    yield f"USE {SESSION} hub shader{i} {','.join(MOST_SETTINGS)} 1 -"
+
+
+def some_settings(i):
+    yield f"USE {SESSION} hub shader{i} {','.join(MOST_SETTINGS[:50])} 1 -"
+
+
+def shared_pieces(i):
+    yield f"USE {SESSION} hub shader{i} - 1 " + ",".join(f"{p:0128}=1" for p in range(64))
+
+
+def unshared_pieces(i):
+    yield f"USE {SESSION} hub shader{i} - 1 " + ",".join(f"{i * 64 + p:0128}=1" for p in range(64))
+
+
+def first_uses(i):
+    yield from steps(i)
+    yield f"USE {SESSION} {i:0128} {NAME} {LONGEST_SETTINGS} 1 -"
+
+
+def steps(i):
+    yield f"ENTER {SESSION} {i + 2} {i:0128}"
+
+
+def sessions(i):
+    yield f"ENTER {NAME} {i // 10_000:0128} {i:0128} 1 {i:0128}"
 
 
 def fill(reports_of):
@@ -23,10 +51,12 @@ def fill(reports_of):
 
 server = start_server(STET_MEMORY="40M")
 try:
-    send_all(TESTER, ["ENTER b1 low s1 1 hub"])
-    fill(many_settings)
-    send_all(PROGRAMMER, ["FORGET b1"])
-    assert exchange(PROGRAMMER, ["STATUS"]) == ["OK 0"]
+    for kind in most_settings, some_settings, shared_pieces, unshared_pieces, first_uses, steps, sessions:
+        print(kind.__name__, flush=True)
+        send_all(TESTER, [f"ENTER {SESSION} 1 hub"])
+        fill(kind)
+        send_all(PROGRAMMER, [f"FORGET {NAME}"])
+        assert exchange(PROGRAMMER, ["STATUS"]) == ["OK 0"]
     send_all(TESTER, ["ENTER b2 low s1 1 hub"])
 finally:
     server.terminate()
