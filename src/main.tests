@@ -244,7 +244,7 @@ test "whatever fails, sending FORGET again finishes the job" {
   })
 }
 
-// Leaves b1 outdated, with 66 rows for each shader. A FORGET removes 5,000 in each batch.
+// Leaves b1 outdated, with 66 rows for each shader. A FORGET removes up to 500 in each batch.
 fn outdate_large_build(shaders: Size) {
   begin_playtest()
   for shader in 0..shaders {
@@ -275,7 +275,7 @@ test "FORGET replies only when the last batch is gone from the disk" {
 
 test "two FORGETs of a large build at once both finish it, and another build's report is kept" {
   with_server(() => {
-    outdate_large_build(76)
+    outdate_large_build(8)
     sign_in_programmer("bo")
     forget = "FORGET b1\nSTATUS"
     (first, second, reported) = simulate(
@@ -298,7 +298,7 @@ test "two FORGETs of a large build at once both finish it, and another build's r
 
 test "whatever fails between its batches, a build is whole, marked as forgetting, or gone" {
   with_server(() => {
-    outdate_large_build(76)
+    outdate_large_build(8)
     reply = simulate(() => send("ann", "FORGET b1"))
 
     sign_in_programmer("retry")
@@ -309,7 +309,7 @@ test "whatever fails between its batches, a build is whole, marked as forgetting
     } else if status.contains("b1") {
       expect reply != "OK"
       expect send("retry", "SCREEN hub 99999\nBUILD b1") == "OK\nOK"
-      expect send("retry", "PLAN hub low").count("\nprepare ") == 76
+      expect send("retry", "PLAN hub low").count("\nprepare ") == 8
     } else {
       expect status == "OK 2\nbuild b2\nscreen hub allowance=100"
     }

@@ -171,7 +171,8 @@ pub fn Playtests.builds_being_forgotten(self) -> List<Name> { @forgetting.all().
 
 pub fn Playtests.start_forgetting(edit self, build: Name) { @forgetting.put(build, Mark {}) }
 
-// Removes up to `limit` of a build's rows, and returns true if the job is done.
+// Removes up to `limit` of a build's rows, and returns true if the job is done. A removal takes
+// memory until it's saved, and there may be little left, so a large row counts as several.
 pub fn Playtests.forget_some(edit self, build: Name, limit: Size) -> Bool {
   // **Forgetting.** It's done only when none of the build's rows is left, and it touches no others.
   claim result == not @is_forgetting(build)
@@ -185,8 +186,22 @@ pub fn Playtests.forget_some(edit self, build: Name, limit: Size) -> Bool {
   if not @is_forgetting(build) { return true }
 
   var left = Int(limit)
-  left -= @first_users.remove_range(:under(build), left).size
-  left -= @variants.remove_range(:under(build), left).size
+  while left > 0 {
+    invariant every other: Name { other == build or @keeps_rows(old self, other) }
+
+    ((_, _, _, text), _) = @first_users.remove_range(:under(build), 1).pop() else break
+    left -= 1 + text.size / 256
+  }
+
+  while left > 0 {
+    invariant every other: Name { other == build or @keeps_rows(old self, other) }
+
+    ((_, _, text), measured) = @variants.remove_range(:under(build), 1).pop() else break
+    left -= 1 + text.size / 256 + measured.pieces.size / 8
+  }
+
+  if left <= 0 { return false }
+
   left -= @pieces.remove_range(:under(build), left).size
   left -= @visitors.remove_range(:under(build), left).size
   left -= @visits.remove_range(:under(build), left).size

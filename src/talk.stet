@@ -17,7 +17,7 @@ import ./state { database, State }
 import ./units { Name }
 
 const max_line_size = 16_384
-const rows_per_removal = 5_000  // Reports wait for each of these changes.
+const rows_per_removal = 500  // These have to fit in the memory that a full server has left.
 
 // A plan holds a whole build's variants in memory, so only a few are worked out at once.
 const max_queries_at_once = 2

@@ -1,6 +1,6 @@
 #!/usr/bin/env python3
 """Fills the built server's memory with each kind of large row, and makes room by forgetting it."""
-from itertools import count, product
+from itertools import product
 from string import ascii_letters
 
 from client import PROGRAMMER, TESTER, exchange, send_all, start_server
@@ -37,25 +37,32 @@ def steps(i):
 
 
 def sessions(i):
-    yield f"ENTER {NAME} {i // 10_000:0128} {i:0128} 1 {i:0128}"
+    yield f"ENTER {NAME} {NAME} {i:0128} 1 {i:0128}"
+
+
+def ballast(i):
+    """Small rows are slow to fill the memory, so another build takes what they leave."""
+    yield f"USE ballast low s1 hub shader{i} {LONGEST_SETTINGS} 1 -"
 
 
 def fill(reports_of):
-    for first in count(0, 200):
+    """Sends enough for several of FORGET's batches. Returns True if that filled the memory."""
+    for first in range(0, 6_000, 200):
         lines = [line for i in range(first, first + 200) for line in reports_of(i)]
         replies = set(exchange(TESTER, lines))
         if "ERR full" in replies:
-            return
+            return True
         assert replies == {"OK"}, replies
+    return False
 
 
 server = start_server(STET_MEMORY="40M")
 try:
     for kind in most_settings, some_settings, shared_pieces, unshared_pieces, first_uses, steps, sessions:
         print(kind.__name__, flush=True)
-        send_all(TESTER, [f"ENTER {SESSION} 1 hub"])
-        fill(kind)
-        send_all(PROGRAMMER, [f"FORGET {NAME}"])
+        send_all(TESTER, [f"ENTER {SESSION} 1 hub", "ENTER ballast low s1 1 hub"])
+        assert fill(kind) or fill(ballast)
+        send_all(PROGRAMMER, [f"FORGET {NAME}", "FORGET ballast"])
         assert exchange(PROGRAMMER, ["STATUS"]) == ["OK 0"]
     send_all(TESTER, ["ENTER b2 low s1 1 hub"])
 finally:
