@@ -75,7 +75,7 @@ On the last two, `chance` is how likely a player is to need the variant, `level`
 Variants are chosen by the expected stutter that they save for each microsecond of loading. The screen's own levels come first, and spare time goes to what the next screens can't fit. The choice is greedy, so a list isn't always the best possible.
 
 ### Limits
-A name has up to 128 letters, digits and `_-./:+`, and a time is an hour at most. A variant has up to 4,096 bytes of settings and 64 pieces, and a line up to 16,384 bytes. A build has up to 10,000 sessions on each hardware class. In all, there's room for 10,000 screens, 100,000 irrelevant settings, 200,000 sessions, 2 million steps, a million variants, 2 million pieces and 4 million pairs of a level and a variant. Past those, or when memory or the disk runs short, the reply is `ERR full`.
+A name has up to 128 letters, digits and `_-./:+`, and a time is an hour at most. A variant has up to 4,096 bytes of settings and 64 pieces, and a line up to 16,384 bytes. A build has up to 10,000 sessions on each hardware class. In all, there's room for 10,000 screens, 100,000 irrelevant settings, 200,000 sessions, 2 million steps, a million variants, 2 million pieces and 4 million pairs of a level and a variant. Past those, or when memory or the disk runs short, the reply is `ERR full`. FORGET makes room in a quota or in memory. It needs disk space itself, so if the disk is full, free some first.
 
 On a small machine, a plan for a build of 250,000 variants took about a second. One with a million in a single level took 12 seconds and 1.7 GB. A plan is given up after two minutes of work.
 

@@ -315,3 +315,24 @@ test "whatever fails between its batches, a build is whole, marked as forgetting
     }
   })
 }
+
+// A removal is logged too, and the store's reserve on the disk holds only about a megabyte of them.
+test "a FORGET that a full disk cuts short is finished once there's room" {
+  with_server(() => {
+    begin_playtest()
+    for shader in 0..200 {
+      pieces = List.filled_by(64, i => "{(shader * 64 + i).zero_pad(128)}=9").join(",")
+      expect send("rig", "USE b1 low s1 hub shader{shader} - 9 {pieces}") == "OK"
+    }
+
+    expect send("ann", "BUILD b2") == "OK"
+    scenarios.main_host().edit_disk(disk => disk.free_bytes = 0)
+    expect send("ann", "FORGET b1") == "ERR full"
+    expect send("ann", "STATUS").ends_with("forgetting b1")
+
+    scenarios.main_host().edit_disk(disk => disk.free_bytes = 100_000_000)
+    expect send("ann", "FORGET b1") == "OK"
+    expect send("ann", "STATUS") == "OK 2\nbuild b2\nscreen hub allowance=100"
+    expect send("rig", "ENTER b2 low s1 1 hub") == "OK"
+  })
+}
