@@ -4,6 +4,7 @@
 Run it in an empty folder, with the program's path in PROGRAM and a free port in PORT.
 """
 import sys
+import time
 from concurrent.futures import ThreadPoolExecutor
 from pathlib import Path
 
@@ -11,6 +12,7 @@ sys.path.insert(0, str(Path(__file__).resolve().parent.parent / "test"))
 from client import PROGRAMMER, TESTER, exchange, send_all, start_server, timed
 
 DOORS = 500
+WORLD = ["world", *(f"field{i}" for i in range(49))]
 
 
 def many_variants(door):
@@ -18,10 +20,28 @@ def many_variants(door):
         yield f"world lit id={i} {1000 + i % 9000} vs{i % 97}=500,fs{i // 4}=3000"
 
 
+def long_variants_that_merge(door):
+    settings = ",".join(f"{i:0119}={'v' * 120}" for i in range(16))
+    for i in range(door, 100_000, DOORS):
+        yield f"world lit debug={i},{settings} 60000 -"
+
+
+def one_variant_of_many_pieces(door):
+    for i in range(door, 15_000, DOORS):
+        yield f"world lit debug={i} 1 " + ",".join(f"p{i}.{p}=1" for p in range(64))
+
+
+def the_same_variants_in_many_levels(door):
+    pieces = ",".join(f"p{p}=1" for p in range(64))
+    for i in range(door, 5_000, DOORS):
+        for level in WORLD:
+            yield f"{level} lit id={i} 1000 {pieces}"
+
+
 def play(build, door, uses):
     """Goes from the hub through a door with a screen, into the open world behind all the doors."""
     session = f"{build} low s{door}"
-    steps = [f"ENTER {session} {i + 1} {level}" for i, level in enumerate(["hub", f"door{door}", "world"])]
+    steps = [f"ENTER {session} {i + 1} {level}" for i, level in enumerate(["hub", f"door{door}", *WORLD])]
     send_all(TESTER, steps + [f"USE {session} {use}" for use in ["hub rock - 40 -", *uses]])
 
 
@@ -31,16 +51,21 @@ def check(kind):
     with ThreadPoolExecutor(16) as machines:
         list(machines.map(lambda door: play(build, door, kind(door)), range(DOORS)))
 
+    start = time.monotonic()
     plan = timed(build, lambda: exchange(PROGRAMMER, ["PLAN hub low"]))
     assert "prepare rock - time=40 chance=100.00% level=hub merged=1" in plan, plan[0]
     assert plan[-1].startswith("prepare lit ")
     assert sum(line.startswith("next ") for line in plan) == DOORS
+    assert time.monotonic() - start < 60, "it's past half of the time that a plan may take"
 
 
 server = start_server()
 try:
     send_all(PROGRAMMER, ["SCREEN hub 3600000000", *(f"SCREEN door{i} {50_000 + i}" for i in range(DOORS))])
     check(many_variants)
+    check(long_variants_that_merge)
+    check(one_variant_of_many_pieces)
+    check(the_same_variants_in_many_levels)
 finally:
     server.terminate()
 assert server.wait(30) == 0
