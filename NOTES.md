@@ -26,6 +26,7 @@ SPEC.md is a short brief. These are the guesses that the owner is likeliest to w
 - A chance is a share of sessions, so a player who returns to a level counts once, and one who's still playing counts as having stopped there.
 - A player who needs a merged variant or a piece in several of a screen's levels counts only in the first of them that the plan lists.
 - A plan looks only one screen ahead. Its `stutter` lines are for its own levels, and take no credit for what an earlier screen may have prepared.
+- Spare time is planned from the likeliest next screens first, with a fixed amount of work: about 80 screens of 50,000 variants each, or 15 of 250,000. The rest still get a `next` line, but nothing is prepared for them.
 - A plan is made from the data as it was when work on it began, and names that build.
 - Two queries are worked on at once. Another waits up to a minute, and then gets `ERR busy`.
 - If a FORGET is cut short, STATUS shows the build as `forgetting`, and it can't be reported to or made current until another FORGET finishes.

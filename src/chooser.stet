@@ -58,6 +58,13 @@ pub fn fill(take start: Preparation, demand: Demand) -> Preparation {
   }
 }
 
+// Roughly how many pieces `fill` weighs. It also copies a flag for every piece of the workload,
+// which is far quicker.
+pub fn effort_to_fill(list: Preparation, demand: Demand) -> Int {
+  weighed = demand.variants.keys().sum(variant => list.work.needs[variant].size)
+  weighed + list.is_paid.size / 1_000
+}
+
 // Returns an offer for each variant that's in demand and not yet in the list.
 fn offers_for(list: Preparation, demand: Demand) -> Map<Size, Offer> {
   var offers = Map<Size, Offer>()

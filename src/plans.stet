@@ -9,10 +9,14 @@ import ./playtests { Playtests }
 import ./preparation { Choice, Preparation }
 import ./prices { Part, Price, Source }
 import ./rejection { Rejection }
-import ./routes { Outlook, Reach }
+import ./routes { Outlook, Reach, Routes }
 import ./state { State }
 import ./units { certain, Chance, Micros, Name }
 import ./variants { Variant }
+
+// Effort is counted in rows and pieces, at about a microsecond each. It's not measured by the
+// clock, so that the same data always gives the same plan.
+const max_effort_ahead = 20_000_000
 
 // One merged variant, either in the list or left to stutter.
 pub data Entry {
@@ -119,15 +123,8 @@ pub fn plan(state: State, screen: Name, hardware: Name) -> Plan {
   catalog = Catalog(state.playtests, build, hardware, irrelevant_settings(state))
   learned = routes.learn(state.playtests.routes(build), screens_of(state))
   outlook = learned.outlook(screen)
-  own = forecast_for(outlook, catalog, state.playtests)
-
-  var ahead = Forecast()
-  for next in outlook.next_screens {
-    next_allowance = state.screens.get(next.level)?.allowance else panic("it's one of the screens")
-    var left = forecast_for(learned.outlook(next.level), catalog, state.playtests)
-    left.remove_prepared(chooser.fill(Preparation(catalog.work, next_allowance), left.demand))
-    ahead.add(left, next.chance)
-  }
+  (own, _) = forecast_for(outlook, catalog, state.playtests)
+  ahead = look_ahead(outlook.next_screens, learned, catalog, state, max_effort_ahead)
 
   empty = Preparation(catalog.work, allowance)
   list = chooser.fill(chooser.fill(empty, own.demand), ahead.demand)
@@ -172,21 +169,48 @@ fn irrelevant_settings(state: State) -> Irrelevant {
   Irrelevant { declared }
 }
 
-// What players will need from a screen until the next one.
-fn forecast_for(outlook: Outlook, catalog: Catalog, playtests: Playtests) -> Forecast {
-  claim every reach in outlook.levels { catalog.covers(result.demand, playtests, reach.level) }
+// What the next screens' own lists would leave to stutter. Each of those takes about as long as a
+// plan, so once `max_effort` is spent, the rest of the screens are left out.
+fn look_ahead(
+  next_screens: [Reach],
+  learned: Routes,
+  catalog: Catalog,
+  state: State,
+  max_effort: Int,
+) -> Forecast {
+  var ahead = Forecast(), effort = 0
+  for next in next_screens {
+    if effort >= max_effort { break }
 
-  var total = Forecast(), counted = Counted()
+    allowance = state.screens.get(next.level)?.allowance else panic("it's one of the screens")
+    empty = Preparation(catalog.work, allowance)
+    var (left, forecast_effort) =
+      forecast_for(learned.outlook(next.level), catalog, state.playtests)
+    effort += forecast_effort + chooser.effort_to_fill(empty, left.demand)
+    left.remove_prepared(chooser.fill(empty, left.demand))
+    ahead.add(left, next.chance)
+  }
+
+  ahead
+}
+
+// What players will need from a screen until the next one, and the effort of working that out.
+fn forecast_for(outlook: Outlook, catalog: Catalog, playtests: Playtests) -> (Forecast, Int) {
+  claim every reach in outlook.levels { catalog.covers(result.0.demand, playtests, reach.level) }
+
+  var total = Forecast(), counted = Counted(), effort = 0
   for at, reach in outlook.levels {
     invariant every earlier in outlook.levels[..at] {
       catalog.covers(total.demand, playtests, earlier.level)
     }
 
     demand = catalog.demand_in(playtests, reach.level, edit counted)
+    rows = playtests.count_variants_in(catalog.build, catalog.hardware, reach.level)
+    effort += rows + demand.pieces.size
     total.add(forecast.of_level(reach.level, demand), reach.chance)
   }
 
-  total
+  (total, effort)
 }
 
 fn entries_of(list: Preparation, catalog: Catalog, own: Forecast, ahead: Forecast) -> List<Entry> {

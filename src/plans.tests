@@ -315,3 +315,22 @@ test "a plan for whole sessions expects the stutter that those sessions had" (sa
   expect made.stutter_before - stalls_before / sessions.size is 0 | 1
   expect made.stutter_after - stalls_after / sessions.size is 0 | 1
 }
+
+test "when the effort runs out, it's the less likely next screens that are left out" {
+  var state = State {}
+  for level in Level.all { run_line(edit state, "SCREEN {level} 0") }
+  for session, level in ["boss", "cave", "cave"] {
+    run_line(edit state, "ENTER b1 low s{session} 1 hub")
+    run_line(edit state, "ENTER b1 low s{session} 2 {level}")
+    run_line(edit state, "USE b1 low s{session} {level} {level}.sky - 9 -")
+  }
+
+  catalog = Catalog(state.playtests, "b1", "low", irrelevant_settings(state))
+  learned = routes.learn(state.playtests.routes("b1"), screens_of(state))
+
+  // Each screen takes 3: one for its row, and two for the variant's own time.
+  (max_effort, expected) = each((0, ""), (1, "cave.sky"), (3, "cave.sky"), (4, "cave.sky boss.sky"))
+  ahead = look_ahead(learned.outlook("hub").next_screens, learned, catalog, state, max_effort)
+  shaders = ahead.demand.variants.map((variant, _) => catalog.groups[variant].variant.shader[..])
+  expect shaders.join(" ") == expected
+}

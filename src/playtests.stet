@@ -281,6 +281,10 @@ pub fn Playtests.first_users_by<K: Key + Copy + Owned>(
   users
 }
 
+pub fn Playtests.count_variants_in(self, build: Name, hardware: Name, level: Name) -> Int {
+  @first_users.count_under((build, hardware, level))
+}
+
 pub fn Playtests.visitors_of(self, build: Name, hardware: Name, level: Name) -> BitSet {
   @visitors.get((build, hardware, level))?.numbers else BitSet()
 }
