@@ -1,4 +1,5 @@
 // These tests run the real main on a simulated network, disk and clock.
+import net
 import tasks
 import server/scenarios { checkpoint, power_loss, send_sigterm, set_disk_fault, start, write_bytes }
 
@@ -11,8 +12,8 @@ const programmer_token = "programmer-token-0123456789"
 // Starts the server, with a programmer signed in on the connection "ann".
 fn with_server(scenario: fn()) {
   settings: List<Text> = [
-    "TESTERS=lab:{tester_token},home:{other_tester_token}",
-    "PROGRAMMERS=ann:{programmer_token}",
+    "TESTERS=lab:{tester_token},home:{other_tester_token},cafe:short-tester",
+    "PROGRAMMERS=ann:{programmer_token},cy:short-coder",
     "--listen",
     "127.0.0.1:8090",
   ]
@@ -92,6 +93,20 @@ test "a client without a known token is turned away before anything runs" {
     greeting = each("STATUS", "AUTH", "AUTH wrong", "AUTH ann", "")
     expect_goodbye("stranger", "{greeting}\nSCREEN cave 1", "ERR token")
     expect send("ann", "STATUS") == "OK 0"
+  })
+}
+
+// Guesses are only limited for short tokens from public addresses.
+fn come_from_public_address() {
+  for _ in 0..1_000 {
+    Net.peer_key.answer_next(net.PeerKey { network: 7, subnet: 7, is_public: true })
+  }
+}
+
+test "a programmer who signs in again and again isn't taken for a guesser" {
+  with_server(() => {
+    come_from_public_address()
+    for i in 0..40 { expect send("cy-{i}", "AUTH short-coder") == "OK programmer" }
   })
 }
 
