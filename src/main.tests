@@ -110,6 +110,23 @@ test "a programmer who signs in again and again isn't taken for a guesser" {
   })
 }
 
+test "only wrong tokens use up an address's 30 guesses, one each" {
+  with_server(() => {
+    come_from_public_address()
+    (token, welcome) = each(("short-tester", "OK tester"), ("short-coder", "OK programmer"))
+    for i in 0..29 {
+      expect send("wrong-{i}", "AUTH guess-{i}") == "ERR token"
+      expect send("right-{i}", "AUTH {token}") == welcome
+    }
+
+    // A guess is given back every 2 seconds, so it takes a few more to be sure that none is left.
+    _ = tasks.map_index(10, i => send("more-{i}", "AUTH guess"))
+    expect send("late", "AUTH {token}") == "ERR token"
+    sign_in_tester("long-token")
+    sign_in_programmer("other-long-token")
+  })
+}
+
 test "a test machine can't do what's for programmers" {
   with_server(() => {
     sign_in_tester("rig")
