@@ -1,5 +1,6 @@
 // Who a client is, and what it may ask for.
 import net
+import server/auth
 import server/auth_throttle
 import server/config
 import ./protocol { Request }
@@ -25,21 +26,28 @@ pub fn tokens_from_env() -> Tokens {
 pub fn Tokens.sign_in(self, socket: net.Conn, token: Str) -> Caller {
   // **Access.** A caller's name and role come from the list that has its token.
   claim if succeeds {
-    any auth_throttle.verify_token_text(_, given, list) returned :valid(name) {
+    any auth.verify_token_text(given, list) returned some(owner) {
       given == token
-        and name == result.name
+        and owner.id == result.name
         and identical(list, if result.role is :programmer { @programmers } else { @testers })
     }
   }
 
-  if auth_throttle.verify_token_text(socket, token, @testers) is :valid(name) {
-    return Caller { name, role: :tester }
-  }
-
-  match auth_throttle.verify_token_text(socket, token, @programmers) {
-    :valid(name) => Caller { name, role: :programmer }
+  // Both lists are searched in one attempt, so that a token is only a guess if neither has it.
+  source = auth_throttle.from_conn(socket).unless_long_token_text(token)
+  match auth_throttle.attempt(source, () => @owner_of(token)) {
+    :valid(caller) => caller
     :invalid | :try_later => fail Rejection.token
   }
+}
+
+fn Tokens.owner_of(self, token: Str) -> Caller? {
+  if auth.verify_token_text(token, @testers) is some(owner) {
+    return Caller { name: owner.id, role: :tester }
+  }
+
+  owner = try auth.verify_token_text(token, @programmers)
+  Caller { name: owner.id, role: :programmer }
 }
 
 pub fn Role.may_send(self, request: Request) -> Bool {
