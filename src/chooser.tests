@@ -41,11 +41,11 @@ type SmallTime = Int where 0 <= it <= 40
 type Percent = Int where 0 <= it <= 100
 type SmallAllowance = Int where 0 <= it <= 150
 
-test "a list fits, has no room for more, and saves as much as any one variant could" (
+// Each mask is a variant, and says which of the pieces it needs.
+fn pieces_and_needs(
   samples: [(SmallTime, Percent); 6],
-  masks: List<[Bool; 6]>,
-  allowance: SmallAllowance,
-) {
+  masks: [[Bool; 6]],
+) -> (List<(Micros, Int)>, List<List<Size>>) {
   var pieces = List<(Micros, Int)>(), needs = List<List<Size>>()
   for (time, percent) in samples { pieces.push((time, percent)) }
   for mask in masks {
@@ -57,6 +57,15 @@ test "a list fits, has no room for more, and saves as much as any one variant co
     needs.push(needed)
   }
 
+  (pieces, needs)
+}
+
+test "a list fits, has no room for more, and saves as much as any one variant could" (
+  samples: [(SmallTime, Percent); 6],
+  masks: List<[Bool; 6]>,
+  allowance: SmallAllowance,
+) {
+  (pieces, needs) = pieces_and_needs(samples, masks)
   (list, _) = choose(pieces, needs, allowance)
   variants = list.chosen.map(choice => choice.variant)
   paid = Set.of(variants.flat_map(variant => copy needs[variant]))
@@ -73,4 +82,27 @@ test "a list fits, has no room for more, and saves as much as any one variant co
       expect paid.union(Set.of(needed)).keys().sum(piece => pieces[piece].0) > allowance
     }
   }
+}
+
+// This works out every offer afresh at each step, where `fill_by_rate` updates them in a heap.
+fn fill_plainly(take list: Preparation, demand: Demand) -> Preparation {
+  loop {
+    best = offers_for(list, demand)
+        .values()
+        .filter(offer => offer.time <= list.allowance - list.spent)
+        .min_by(offer => (-offer.rate(), -offer.time, offer.variant))
+      else return list
+    expect list.add(best.variant)
+  }
+}
+
+test "each step takes the best rate that still fits" (
+  samples: [(SmallTime, Percent); 6],
+  masks: List<[Bool; 6]>,
+  allowance: SmallAllowance,
+) {
+  (pieces, needs) = pieces_and_needs(samples, masks)
+  (list, demand) = choose(pieces, needs, allowance)
+  empty = Preparation(list.work, allowance)
+  expect fill_by_rate(empty, demand).chosen == fill_plainly(empty, demand).chosen
 }
