@@ -84,12 +84,12 @@ The proofs are about parsed requests, the stored tables and the plan before it's
 
 | Rule | Proved | Where the proof stops |
 |-|-|-|
-| Allowance | The times in a plan's list add up to no more than the allowance that's stored for its screen. A plan is refused only for want of a build, a screen or a session. | An empty list would fit too. That a list is well chosen, has no variant twice and has no room for more is only tested. So are the limits on a plan's time and memory. |
+| Allowance | The times in a plan's list add up to no more than the allowance that's stored for its screen, which is the allowance that the plan shows. PLAN is answered with the plan for the screen and hardware class that it names. A plan is refused only for want of a build, a screen or a session. | An empty list would fit too. That a list is well chosen, has no variant twice and has no room for more is only tested. So are the limits on a plan's time and memory. |
 | Shared pieces | Each `prepare` line is charged the slowest stored own time of the variants that it stands for, plus the stored time of each of their pieces that no earlier line needs. A report brings in no time or piece but its own, and lowers no time. | The times on `stutter` lines are only tested. |
 | Merging | Variants merge exactly when they're of one shader and differ only in settings that stand declared irrelevant. Each stored variant is in one merged variant. IGNORE, HEED, SCREEN and BUILD each change just the declaration that they name. | Variants are stored under their text. That no two have the same text is tested, and checked on every report. |
 | Builds | A report is stored under its own build and hardware class, and changes no other's rows. Each variant in a list stands for one that's stored under the current build and the hardware class that was asked for. | That a plan is made from one recent snapshot is only tested. |
 | Stutters | Each variant that was first used in one of a plan's levels is in its list or among its stutters. Its levels include the screen's own, and each level without a screen that a route went on to before the next screen. | Putting the stored steps together into routes is only tested. So are all chances, the likeliest level, the order of the lines and the use of spare time. |
-| Reports | A report that's accepted is in the tables under its sender's name, and sending it again changes nothing. One that's refused changes nothing. No change loses a report unless its build is being forgotten. `OK` for a report or a FORGET comes only after the store has confirmed a save. | That a valid new report is accepted, that it's part of that save and that it survives a crash are only tested. So is that each session has a number of its own. |
+| Reports | A report that's accepted is in the tables under its sender's name, and sending it again changes nothing. One that's refused changes nothing. No change loses a report unless its build is being forgotten. `OK` for a report, a declaration or a FORGET comes only after the store has confirmed a save. | That a valid new report is accepted, that it's part of that save and that it survives a crash are only tested. So is that each session has a number of its own. |
 | Forgetting | Only a FORGET of a build starts to forget it. A build that's being forgotten is released only when none of its rows is left, and other builds' reports are kept. The current build is never one that's being forgotten, which is also checked on every write. | That FORGET comes to an end is only tested. |
 | Access | A caller's name and role come from the list that has its token. For a test machine, the server runs no query, declaration or FORGET, and saves only when it sends a report. | Reading the two lists from TESTERS and PROGRAMMERS is only tested. So is that a test machine's replies don't depend on what was declared. |
 

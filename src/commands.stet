@@ -52,6 +52,13 @@ pub fn start_forgetting(edit state: State, build: Name) {
 }
 
 pub fn answer(state: State, query: Query) -> Text {
+  // The plan that's sent is the one for the screen and the hardware class that were asked for.
+  claim if succeeds and query is :plan(_, _) {
+    any plans.plan(_, screen, hardware) returned made {
+      query == :plan(screen, hardware) and result == describe_plan(made)
+    }
+  }
+
   match query {
     :status => status(state)
     :plan(screen, hardware) => describe_plan(plans.plan(state, screen, hardware))

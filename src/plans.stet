@@ -51,6 +51,7 @@ pub fn plan(state: State, screen: Name, hardware: Name) -> Plan {
   claim if succeeds {
     state.screens.row(screen) is some(declared)
       and result.prepare.sum(entry => entry.time) <= declared.allowance
+      and result.allowance == declared.allowance
   }
 
   claim if succeeds {

@@ -84,12 +84,13 @@ fn respond(caller: Caller, request: Request) -> Text {
     caller.role is :programmer and request == :forget(build)
   }
 
-  // **Reports.** One is recorded as it was sent, under the caller's name, and saved before its OK.
+  // **Reports.** One is recorded as it was sent, under the caller's name.
   claim before Playtests.record(_, sender, report) {
     sender == caller.name and request == :report(report)
   }
 
-  claim if succeeds and request is :report(_) {
+  // Every write is saved before its OK.
+  claim if succeeds and request is :report(_) | :declare(_) {
     Database.change returned _ and Database.change never failed
   }
 
