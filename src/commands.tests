@@ -95,6 +95,21 @@ test "declaring a setting irrelevant merges earlier reports, and heeding it part
   expect send(edit state, "PLAN hub low") == apart
 }
 
+test "a merged variant counts its members from every level, each once" {
+  var state = two_sessions()
+  for line in [
+    "IGNORE water debug",
+    "ENTER b1 low s3 1 lake",
+    "USE b1 low s3 lake water debug=1,fog=1 50 vs=100",
+    "USE b1 low s3 lake water fog=1 50 vs=0",
+  ] {
+    expect send(edit state, line) == "OK"
+  }
+
+  expect send(edit state, "PLAN hub low")
+    .contains("prepare water fog=1 time=160 chance=100.00% level=hub merged=3")
+}
+
 test "a plan has nothing of any other build, whether that was reported earlier or later" {
   var state = two_sessions()
   first = send(edit state, "PLAN hub low")

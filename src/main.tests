@@ -96,6 +96,15 @@ test "a client without a known token is turned away before anything runs" {
   })
 }
 
+test "the server won't start with a token that has both roles" {
+  with_server(() => {
+    send_sigterm()
+    since = checkpoint()
+    start(["PROGRAMMERS=ann:{tester_token}"])
+    expect since.exit_codes() == [2]
+  })
+}
+
 // Guesses are only limited for short tokens from public addresses.
 fn come_from_public_address() {
   for _ in 0..1_000 {
@@ -345,6 +354,16 @@ test "whatever fails between its batches, a build is whole, marked as forgetting
     } else {
       expect status == "OK 2\nbuild b2\nscreen hub allowance=100"
     }
+  })
+}
+
+test "a small build can be forgotten while the disk is full" {
+  with_server(() => {
+    outdate_large_build(8)
+    scenarios.main_host().edit_disk(disk => disk.free_bytes = 0)
+    expect send("rig", "ENTER b2 low s1 1 hub") == "ERR full"
+    expect send("ann", "FORGET b1") == "OK"
+    expect send("ann", "STATUS") == "OK 2\nbuild b2\nscreen hub allowance=100"
   })
 }
 

@@ -45,6 +45,8 @@ test "once a hardware class has all its sessions, those go on and new ones are r
 
   expect enter(edit playtests, "lab", "late", 1, "hub") fails :full
   expect enter(edit playtests, "lab", "s7", 2, "cave") succeeds
+  expect report(edit playtests, "ENTER b1 high late 1 hub") succeeds
+  expect report(edit playtests, "ENTER b2 low late 1 hub") succeeds
 }
 
 fn report(edit playtests: Playtests, line: Str) {
