@@ -6,7 +6,11 @@ SPEC.md is a short brief. These are the guesses that the owner is likeliest to w
 - **Which compile time counts?** The slowest that any machine of the hardware class has reported, so that a list fits on all of them. One freak measurement therefore stays until the next build.
 - **Which builds are outdated?** All but the one that a programmer last declared current. Names of builds aren't compared, so going back to an earlier build is allowed.
 - **May a list rely on an earlier screen's?** No. A player can reach any screen from a saved game, so each list is costed as if nothing were compiled yet.
-- **Is a rare stutter worth any loading time?** Yes, if the allowance has room once the likelier ones are in. To load faster, lower the allowance.
+- **Should a list cover a player who starts there from a saved game?** Only if testers start there too. Only first uses are reported, so a shader that everyone met in the hub isn't in the cave's plan, even if the cave draws it. Likewise, a streamed level's chances are over all its visitors, whichever screen they came from. The alternative is to have machines report a variant once in each level.
+- **What about a level that's played before any screen,** such as a menu? Its stutters are in no plan. Give it a screen with an allowance of 0 to see them. The alternative is for STATUS to list such levels.
+- **Is a time of 0 believed?** Yes, even if it's the only time that a piece was ever reported with, as it would be from a warm driver cache. The alternative is to refuse such a report, or keep the variant out of lists.
+- **Are test machines trusted?** Yes. One can use up the quotas that all share, and its reports can only be removed with the whole build. The alternative is a quota and a FORGET for each sender.
+- **Is a rare stutter worth any loading time?** Yes, if the allowance has room once the likelier ones are in. To load faster, lower the allowance. A rare one in the screen's own levels even comes before a sure one behind the next screen.
 
 ## Rules that must always hold
 1. No list takes longer than its loading screen's allowance.

@@ -42,7 +42,7 @@ After an `OK` for each of the other lines, the plan is:
     stutter fire - time=300000 chance=50.00% level=hub merged=1
 
 ## The protocol
-A request is one line of words, and a client may send many without waiting. The reply is `OK`, `OK n` followed by n lines, or `ERR word`. A write gets its `OK` once it's on disk.
+A request is one line of words, and a client may send many without waiting. It has to read the replies as it goes, since the server hangs up once they've been backed up for a minute. The reply is `OK`, `OK n` followed by n lines, or `ERR word`. A write gets its `OK` once it's on disk.
 
 | Request | From | What it does |
 |-|-|-|
@@ -57,9 +57,11 @@ A request is one line of words, and a client may send many without waiting. The 
 | `STATUS` | programmer | Lists what's declared, and the sessions of each build and hardware class. |
 | `FORGET build` | programmer | Removes an outdated build's reports, to make room. |
 
-A *session* is one run of the game, under a name that the sender doesn't use again for that build and hardware class. It should report each variant the first time that it's drawn, even if a loading screen had prepared it. `settings` is `name=value,…`. `pieces` is `name=time,…`, for the parts that variants can share, such as a vertex stage, and a piece that was already compiled can have a time of 0. Either list is `-` if it's empty. `time` is what the variant took besides its pieces.
+A *session* is one run of the game, under a name that the sender doesn't use again for that build and hardware class. It should report each variant the first time that it's drawn, even if a loading screen had prepared it. `settings` is `name=value,…`. `pieces` is `name=time,…`, for the parts that variants can share, such as a vertex stage. Either list is `-` if it's empty. `time` is what the variant took besides its pieces.
 
-[src/rejection.stet](src/rejection.stet) explains each `ERR` word but `down` and `too_long`. After `ERR down` or no reply, a write may or may not have been saved, so send it again: a repeat never counts twice. The server hangs up after `token`, `unknown`, `too_long` and `down`.
+Send the time that each took to compile, even if that was on a loading screen. A piece can have a time of 0 if an earlier report of the session gave its time. Whatever is only ever reported as 0 is taken to be free, so a list that has it can really take longer than its allowance.
+
+[src/rejection.stet](src/rejection.stet) explains each `ERR` word but `down` and `too_long`. After `ERR down` or no reply, a write may or may not have been saved, so send it again: a repeat never counts twice. The server hangs up after `token`, `unknown`, `too_long` and `down`, and after a `busy` for having too many connections.
 
 ### Reading a plan
 | Line | Meaning |
@@ -77,7 +79,7 @@ Variants are chosen by the expected stutter that they save for each microsecond 
 ### Limits
 A name has up to 128 letters, digits and `_-./:+`, and a time is an hour at most. A variant has up to 4,096 bytes of settings and 64 pieces, and a line up to 16,384 bytes. A build has up to 10,000 sessions on each hardware class. In all, there's room for 10,000 screens, 100,000 irrelevant settings, 200,000 sessions, 2 million steps, a million variants, 2 million pieces and 4 million pairs of a level and a variant. Past those, or when memory or the disk runs short, the reply is `ERR full`. FORGET makes room in a quota or in memory. It needs disk space itself, so if the disk is full, free some first.
 
-On a small machine, a plan for a build of 250,000 variants took about a second. One with a million in a single level took 12 seconds and 1.7 GB. A plan is given up after two minutes of work.
+On a small machine, a plan for a build of 250,000 variants took about a second. One with a million in a single level took 12 seconds and 1.7 GB. Looking ahead to many large screens added up to 20 seconds. A plan is given up after two minutes of work.
 
 ## What's proved, and what's tested
 The proofs are about parsed requests, the stored tables and the plan before it's written out. Parsing a line and wording a reply are only tested. The proofs cover calls that return, so they don't rule out a panic, and they take the store's and the token check's word for what those do.
@@ -85,7 +87,7 @@ The proofs are about parsed requests, the stored tables and the plan before it's
 | Rule | Proved | Where the proof stops |
 |-|-|-|
 | Allowance | The times in a plan's list add up to no more than the allowance that's stored for its screen, which is the allowance that the plan shows. PLAN is answered with the plan for the screen and hardware class that it names. A plan is refused only for want of a build, a screen or a session. | An empty list would fit too. That a list is well chosen, has no variant twice and has no room for more is only tested. So are the limits on a plan's time and memory. |
-| Shared pieces | Each `prepare` line is charged the slowest stored own time of the variants that it stands for, plus the stored time of each of their pieces that no earlier line needs. A report brings in no time or piece but its own, and lowers no time. | The times on `stutter` lines are only tested. |
+| Shared pieces | Each `prepare` line is charged the slowest stored own time of the variants that it stands for, plus the stored time of each of their pieces that no earlier line needs. A report brings in no time or piece but its own, and lowers no time. | The times on `stutter` lines are only tested, and so is that `stutter_before` and `stutter_after` count a piece once. |
 | Merging | Variants merge exactly when they're of one shader and differ only in settings that stand declared irrelevant. Each stored variant is in one merged variant. IGNORE, HEED, SCREEN and BUILD each change just the declaration that they name. | Variants are stored under their text. That no two have the same text is tested, and checked on every report. |
 | Builds | A report is stored under its own build and hardware class, and changes no other's rows. Each variant in a list stands for one that's stored under the current build and the hardware class that was asked for. | That a plan is made from one recent snapshot is only tested. |
 | Stutters | Each variant that was first used in one of a plan's levels is in its list or among its stutters. Its levels include the screen's own, and each level without a screen that a route went on to before the next screen. | Putting the stored steps together into routes is only tested. So are all chances, the likeliest level, the order of the lines and the use of spare time. |
@@ -93,7 +95,7 @@ The proofs are about parsed requests, the stored tables and the plan before it's
 | Forgetting | Only a FORGET of a build starts to forget it. A build that's being forgotten is released only when none of its rows is left, and other builds' reports are kept. The current build is never one that's being forgotten, which is also checked on every write. | That FORGET comes to an end is only tested. |
 | Access | A caller's name and role come from the list that has its token. For a test machine, the server runs no query, declaration or FORGET, and saves only when it sends a report. | Reading the two lists from TESTERS and PROGRAMMERS is only tested. So is that a test machine's replies don't depend on what was declared. |
 
-Generated playtests compare every screen's plan with a plain model, for its times, routes, chances, stutters and spare time. Simulations cover crashes, a bad disk, repeats, clients that race and a FORGET of several batches. Examples cover the choice of a list, who may do what and the wording of replies. test/run.py runs a playtest on the built server, and slow/quotas.py fills it with variants, steps and screens.
+Generated playtests compare every screen's plan with a plain model, for its times, routes, chances, stutters and spare time, and with a replay of the sessions, for the stutter that they had. Simulations cover crashes, a bad disk, repeats, clients that race and a FORGET of several batches. Examples cover the choice of a list, who may do what and the wording of replies. On the built server, test/run.py runs a playtest, and test/full_memory.py forgets builds that have filled the memory. slow/quotas.py fills it with variants, steps and screens, and slow/look_ahead.py times plans with costly next screens.
 
 ## The code
 | In src/ | |
