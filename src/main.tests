@@ -342,6 +342,9 @@ test "whatever fails between its batches, a build is whole, marked as forgetting
     outdate_large_build(8)
     reply = simulate(() => send("ann", "FORGET b1"))
 
+    // If only its connection was lost, the FORGET may still be running.
+    if reply != "OK" { scenarios.wait(10s) }
+
     sign_in_programmer("retry")
     status = send("retry", "STATUS")
     if status.ends_with("forgetting b1") {
