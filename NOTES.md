@@ -1,32 +1,38 @@
 # Notes
 
 ## Open questions
-SPEC.md is a short brief. These are the guesses that the owner is likeliest to want changed.
-
-- **Which compile time counts?** The slowest that any machine of the hardware class has reported, so that a list fits on all of them. One freak measurement therefore stays until the next build.
-- **Which builds are outdated?** All but the one that a programmer last declared current. Names of builds aren't compared, so going back to an earlier build is allowed.
-- **May a list rely on an earlier screen's?** No. A player can reach any screen from a saved game, so each list is costed as if nothing were compiled yet.
-- **Should a list cover a player who starts there from a saved game?** Only if testers start there too. Only first uses are reported, so a shader that everyone met in the hub isn't in the cave's plan, even if the cave draws it. Likewise, a streamed level's chances are over all its visitors, whichever screen they came from. The alternative is to have machines report a variant once in each level.
-- **What about a level that's played before any screen,** such as a menu? Its stutters are in no plan. Give it a screen with an allowance of 0 to see them. The alternative is for STATUS to list such levels.
-- **Is a time of 0 believed?** Yes, even if it's the only time that a piece was ever reported with, as it would be from a warm driver cache. The alternative is to refuse such a report, or keep the variant out of lists.
-- **Are test machines trusted?** Yes. One can use up the quotas that all share, and its reports can only be removed with the whole build. The alternative is a quota and a FORGET for each sender.
-- **Is a rare stutter worth any loading time?** Yes, if the allowance has room once the likelier ones are in. To load faster, lower the allowance. A rare one in the screen's own levels even comes before a sure one behind the next screen.
+- **May a report from before samples were kept join one, if it's sent again?** Yes, once. Old data has only the slowest time and not who sent it, so such a repeat can't be told from a session's first timing. The alternative is to keep every session that began before then out of samples.
 
 ## Rules that must always hold
-1. No list takes longer than its loading screen's allowance.
+1. No list takes longer than its loading screen's allowance, at the times that are charged.
 2. A piece that several shaders share is charged only once in a list.
 3. Variants merge only when they differ in settings that were declared irrelevant.
 4. A shader from an outdated build never enters a current list.
 5. No stutter is hidden: what a screen's levels were seen to use is either in its list or among the stutters that remain.
-6. A report that got `OK` is never lost, and one that's sent again never counts twice.
+6. A report that got `OK` is never lost, and one that's sent again never counts twice, in a sample or anywhere else.
 7. Only a graphics programmer can read a list, or change the build, an allowance or what's irrelevant.
+8. No list has an untimed variant, and one that a screen's levels use is always among its stutters.
+9. What a piece, or a reported variant's own time, is charged is a timing that was really sent for it in that build and hardware class, and is never below its usual time.
 
 ## Other rules
+The owner has decided these:
+- A time of 0 means "not measured". A merged variant is untimed if none of its members has a timing of its own, or if any of its pieces has none.
+- The time charged is the slowest timing that's at most twice the usual time, which is the middle of the first nine sessions' first timings. README.md has the whole rule.
+- A time that was saved before samples were kept is never a freak, and isn't in the sample. A saved 0 is no timing.
+- Every build is outdated but the one that a programmer last declared current. Names of builds aren't compared, so going back to an earlier build is allowed.
+- No list relies on an earlier screen's. A player can reach any screen from a saved game, so each list is costed as if nothing were compiled yet.
+- Rare stutters fill spare time, once the likelier ones are in. To load faster, lower the allowance. A rare one in the screen's own levels even comes before a sure one behind the next screen.
+- A level that's played before any screen, such as a menu, is in no plan. Give it a screen with an allowance of 0 to see its stutters.
+- Test machines are trusted. One can use up the quotas that all share, and its reports can only be removed with the whole build.
+- A sender is the name that its token has in TESTERS or PROGRAMMERS, so machines that share a name share session names.
+- Only first uses are reported, so a shader that everyone met in the hub isn't in the cave's plan, even if the cave draws it. Likewise, a streamed level's chances are over all its visitors, whichever screen they came from.
+
+These follow from the design:
 - Reports are accepted for any build, so one can be played before it's made current, or after.
-- A sender is the name that its token has in TESTERS or PROGRAMMERS, so machines that share a name have to call their sessions different things.
 - Routes come from the current build's sessions on all hardware. Compile times and first uses come only from the hardware class that's asked about.
 - Screens and irrelevant settings carry over from build to build, and a screen has one allowance for all hardware. A screen can't be removed, but its allowance can be 0.
-- A merged variant costs the slowest own time of its members, plus every piece that any of them was reported with.
+- A merged variant costs the slowest own time that any of its members is charged, plus every piece that any of them was reported with.
+- If one report names a piece twice, those are two times from its session, in that order.
 - A chance is a share of sessions, so a player who returns to a level counts once, and one who's still playing counts as having stopped there.
 - A player who needs a merged variant or a piece in several of a screen's levels counts only in the first of them that the plan lists.
 - A plan looks only one screen ahead. Its `stutter` lines are for its own levels, and take no credit for what an earlier screen may have prepared.
