@@ -59,7 +59,7 @@ A request is one line of words, and a client may send many without waiting. It h
 
 A *session* is one run of the game, under a name that the sender doesn't use again for that build and hardware class. It should report each variant the first time that it's drawn, even if a loading screen had prepared it. `settings` is `name=value,…`. `pieces` is `name=time,…`, for the parts that variants can share, such as a vertex stage. Either list is `-` if it's empty. `time` is what the variant took besides its pieces.
 
-Send the time that each took to compile, even if that was on a loading screen. A piece can have a time of 0 if an earlier report of the session gave its time. Whatever is only ever reported as 0 is taken to be free, so a list that has it can really take longer than its allowance.
+Send the time that each took to compile, even if that was on a loading screen. Send 0 for a compile that came from a cache, such as a piece that the session has already compiled, and 1 for something that truly takes no time. A *timing* is a time above 0. A 0 means "not measured", and its report still counts as a first use.
 
 [src/rejection.stet](src/rejection.stet) explains each `ERR` word but `down` and `too_long`. After `ERR down` or no reply, a write may or may not have been saved, so send it again: a repeat never counts twice. The server hangs up after `token`, `unknown`, `too_long` and `down`, and after a `busy` for having too many connections.
 
@@ -70,9 +70,11 @@ Send the time that each took to compile, even if that was on a loading screen. A
 | `level` | A level that this screen answers for: its own, or one with no screen that players go on to. If `sessions` is 0, it hasn't been played on this hardware, so its stutters are unknown. |
 | `next` | A screen that players see next. |
 | `prepare` | A variant to compile, in this order, with its irrelevant settings left out. `time` leaves out the pieces that earlier lines paid for. |
-| `stutter` | A variant that didn't fit, worst first. `time` is the stall that's left once the list's pieces are compiled. |
+| `stutter` | A variant that didn't fit or is untimed, worst first. `time` is the stall that's left once the list's pieces are compiled. |
 
 On the last two, `chance` is how likely a player is to need the variant, `level` is where that's likeliest, and `merged` is how many reported variants it stands for.
+
+A merged variant is *untimed* if none of its members has a timing of its own, or if any of its pieces has none. It never enters a list, even in spare time, until the missing timings arrive. Its `stutter` line ends with `untimed=N`, which counts its pieces that have no timing, plus one if its own time has none. Those add nothing to `time`, `stutter_before` or `stutter_after`, so the real stall may be worse than its place in the order suggests.
 
 Variants are chosen by the expected stutter that they save for each microsecond of loading. The screen's own levels come first, and spare time goes to what the next screens can't fit. The choice is greedy, so a list isn't always the best possible.
 

@@ -38,7 +38,7 @@ fn is_better(a: Bid, b: Bid) -> Bool {
   (-a.rate, -a.time, a.variant) < (-b.rate, -b.time, b.variant)
 }
 
-// Adds variants that are in demand to the end of a list, until no other fits.
+// Adds timed variants that are in demand to the end of a list, until no other fits.
 pub fn fill(take start: Preparation, demand: Demand) -> Preparation {
   claim result.allowance == old start.allowance and result.work == old start.work
 
@@ -65,10 +65,12 @@ pub fn effort_to_fill(list: Preparation, demand: Demand) -> Int {
   weighed + list.is_paid.size / 1_000
 }
 
-// Returns an offer for each variant that's in demand and not yet in the list.
+// Returns an offer for each timed variant that's in demand and not yet in the list.
 fn offers_for(list: Preparation, demand: Demand) -> Map<Size, Offer> {
   var offers = Map<Size, Offer>()
   for variant, _ in demand.variants {
+    if list.work.count_untimed(variant) > 0 { continue }
+
     var saving: i128 = 0
     for piece in list.work.needs[variant] {
       if not list.is_paid[piece] { saving += demand.stutter_of(list, piece) }

@@ -33,8 +33,12 @@ test "once a shared piece is paid for, its other users are weighed by what they 
   expect chosen(pieces, [[0, 1], [0, 2], [3]], 100) == [0, 2]
 }
 
-test "with no allowance, only what's free is chosen" {
-  expect chosen([(1, 100), (0, 10)], [[0], [1]], 0) == [1]
+test "what has no timing isn't taken to be free" {
+  expect chosen([(1, 100), (0, 10)], [[0], [1]], 0).is_empty()
+}
+
+test "an untimed variant isn't chosen even if it would save the most, and keeps out no other" {
+  expect chosen([(90, 100), (0, 100), (20, 10)], [[0, 1], [2]], 100) == [1]
 }
 
 type SmallTime = Int where 0 <= it <= 40
@@ -60,7 +64,7 @@ fn pieces_and_needs(
   (pieces, needs)
 }
 
-test "a list fits, has no room for more, and saves as much as any one variant could" (
+test "a list fits, has no room for more, and saves as much as any one timed variant could" (
   samples: [(SmallTime, Percent); 6],
   masks: List<[Bool; 6]>,
   allowance: SmallAllowance,
@@ -74,6 +78,11 @@ test "a list fits, has no room for more, and saves as much as any one variant co
 
   saved = paid.keys().sum(piece => pieces[piece].0 * pieces[piece].1)
   for variant, needed in needs {
+    if needed.any(piece => pieces[piece].0 == 0) {
+      expect not variants.has(variant)
+      continue
+    }
+
     if needed.sum(piece => pieces[piece].0) <= allowance {
       expect saved >= needed.sum(piece => pieces[piece].0 * pieces[piece].1)
     }

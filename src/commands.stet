@@ -101,8 +101,9 @@ fn describe_plan(plan: Plan) -> Text {
 }
 
 fn describe_entry(entry: Entry) -> Text {
-  Entry { variant, merged, time, chance, level } = entry
-  "{variant.text()} time={time} chance={percent(chance)} level={level} merged={merged}"
+  Entry { variant, merged, time, chance, level, untimed } = entry
+  line = "{variant.text()} time={time} chance={percent(chance)} level={level} merged={merged}"
+  if untimed > 0 { "{line} untimed={untimed}" } else { line }
 }
 
 fn percent(chance: Chance) -> Text { "{(F64(chance) / 10_000.0).to_fixed(2)}%" }

@@ -339,3 +339,90 @@ test "a forgotten build leaves nothing behind, and other builds are kept" {
     prepare rock - time=3 chance=100.00% level=hub merged=1
     """
 }
+
+// ## Timings
+
+// Each report is a session's name, and then the rest of a USE line from its shader on.
+fn report_in_hub(edit state: State, reports: [Str]) {
+  for report in reports {
+    (session, used) = report.cut(' ')
+    expect send(edit state, "ENTER 1 pc {session} 1 hub") == "OK"
+    expect send(edit state, "USE 1 pc {session} hub {used else panic("it has no shader")}") == "OK"
+  }
+}
+
+fn hub_after(reports: [Str]) -> State {
+  var state = state_after(["BUILD 1", "SCREEN hub 100000"])
+  report_in_hub(edit state, reports)
+  state
+}
+
+fn hub_plan(state: State) -> Text { answer(state, :plan("hub", "pc")) }
+
+test "an untimed variant stutters by what's known of it, until its timings arrive" {
+  var state = hub_after(["a rock - 10000 vs=0", "a moss - 0 vs=0", "a fern - 3000 -"])
+  expect hub_plan(state) == """
+    OK 5
+    list build=1 allowance=100000 time=3000 stutter_before=13000 stutter_after=10000
+    level hub chance=100.00% sessions=1
+    prepare fern - time=3000 chance=100.00% level=hub merged=1
+    stutter rock - time=10000 chance=100.00% level=hub merged=1 untimed=1
+    stutter moss - time=0 chance=100.00% level=hub merged=1 untimed=2
+    """
+
+  report_in_hub(edit state, ["b rock - 0 vs=30000"])
+  expect hub_plan(state) == """
+    OK 5
+    list build=1 allowance=100000 time=43000 stutter_before=41500 stutter_after=0
+    level hub chance=100.00% sessions=2
+    prepare rock - time=40000 chance=100.00% level=hub merged=1
+    prepare fern - time=3000 chance=50.00% level=hub merged=1
+    stutter moss - time=0 chance=50.00% level=hub merged=1 untimed=1
+    """
+}
+
+test "a variant is timed by one that it merges with, and not by another build or hardware class" {
+  var state = hub_after(["a water debug=0 0 -", "a water debug=1 8000 -"])
+  apart = hub_plan(state)
+  expect apart.lines()[3..] == [
+    "prepare water debug=1 time=8000 chance=100.00% level=hub merged=1",
+    "stutter water debug=0 time=0 chance=100.00% level=hub merged=1 untimed=1",
+  ]
+
+  for session in ["2 pc a", "1 deck a"] {
+    expect send(edit state, "ENTER {session} 1 hub") == "OK"
+    expect send(edit state, "USE {session} hub water debug=0 7000 -") == "OK"
+  }
+
+  expect hub_plan(state) == apart
+  expect send(edit state, "IGNORE * debug") == "OK"
+  expect hub_plan(state).lines()[3..]
+    == ["prepare water - time=8000 chance=100.00% level=hub merged=2"]
+}
+
+test "any member's untimed piece makes a merged variant untimed, and counts once" {
+  var state = hub_after(["a water debug=0 10 vs=0,fs=0", "a water debug=1 0 vs=0", "a water - 5 -"])
+  expect send(edit state, "IGNORE * debug") == "OK"
+  expect hub_plan(state).lines()[3..]
+    == ["stutter water - time=10 chance=100.00% level=hub merged=3 untimed=2"]
+}
+
+test "spare time doesn't go to an untimed variant" {
+  var state = hub_after([])
+  for line in [
+    "SCREEN cave 0",
+    "ENTER 1 pc a 1 hub",
+    "ENTER 1 pc a 2 cave",
+    "USE 1 pc a cave moss - 0 -",
+    "USE 1 pc a cave fern - 3000 -",
+  ] {
+    expect send(edit state, line) == "OK"
+  }
+
+  expect hub_plan(state).lines()[4..]
+    == ["prepare fern - time=3000 chance=100.00% level=cave merged=1"]
+  expect answer(state, :plan("cave", "pc")).lines()[3..] == [
+    "stutter fern - time=3000 chance=100.00% level=cave merged=1",
+    "stutter moss - time=0 chance=100.00% level=cave merged=1 untimed=1",
+  ]
+}

@@ -25,6 +25,7 @@ pub data Entry {
   time: Int,       // what it adds to the loading screen, or else how long it would stall the game
   chance: Chance,  // that a player will need it
   level: Name,     // where that's likeliest
+  untimed: Size,   // how many of its parts have no timing, and so add nothing to `time`
 }
 
 // A level that the screen answers for, and how many sessions have entered it on this hardware.
@@ -247,7 +248,8 @@ fn stutters_after(list: Preparation, catalog: Catalog, own: Forecast) -> List<En
 fn entry_for(catalog: Catalog, needs: Forecast, variant: Size, time: Int) -> Entry {
   group = catalog.groups[variant]
   (chance, level) = needs.need_for(variant)
-  Entry { variant: group.variant, merged: group.members.size, time, chance, level }
+  untimed = catalog.work.count_untimed(variant)
+  Entry { variant: group.variant, merged: group.members.size, time, chance, level, untimed }
 }
 
 fn to_micros(stutter: i128) -> Int { Int((stutter + certain / 2) / certain) }

@@ -176,6 +176,10 @@ fn time_for(jobs: [Job], names: [Text]) -> Int {
   jobs.sum(job => if job.users.any(user => names.has(user)) { job.slowest } else { 0 })
 }
 
+fn count_untimed(jobs: [Job], name: Str) -> Int {
+  jobs.count(job => job.slowest == 0 and job.users.has(name))
+}
+
 fn World.stutter_after(self, screen: Level, listed: [Text]) -> Int {
   unpaid = @jobs().filter(job => not job.users.any(user => listed.has(user)))
   (unpaid.sum(job => job.slowest * @chance(screen, job.users)) + 500_000) / 1_000_000
@@ -199,12 +203,15 @@ fn World.check_times(self, screen: Level, made: Plan) {
   expect made.prepare.sum(entry => entry.time) == made.loading_time
   for at, entry in made.prepare {
     expect entry.time == time_for(jobs, listed[..at + 1]) - time_for(jobs, listed[..at])
+    expect entry.untimed == 0 and count_untimed(jobs, listed[at]) == 0
   }
 
   expect Set.of(left) == @needed_from(screen).difference(Set.of(listed))
   for entry in made.stutters {
     with_it = time_for(jobs, listed + [entry.variant.text()])
-    expect entry.time == with_it - made.loading_time and with_it > made.allowance
+    expect entry.time == with_it - made.loading_time
+    expect entry.untimed == count_untimed(jobs, entry.variant.text())
+    expect entry.untimed > 0 or with_it > made.allowance
   }
 
   expect 0 <= made.stutter_after <= made.stutter_before
@@ -238,7 +245,7 @@ fn World.check_chances(self, screen: Level, made: Plan) {
 }
 
 // What isn't for a screen's own levels comes last, and would stutter in a next screen's plan. No
-// other such stutter would fit.
+// other such stutter is timed and would fit.
 fn World.check_spare_time(self, screen: Level, made: Plan, state: State) {
   var ahead = Map<Text, Int>()
   for next in @screens_after(screen) {
@@ -254,6 +261,7 @@ fn World.check_spare_time(self, screen: Level, made: Plan, state: State) {
   }
 
   for name, _ in ahead {
+    if count_untimed(@jobs(), name) > 0 { continue }
     expect listed.has(name) or time_for(@jobs(), listed + [name]) > made.allowance
   }
 }

@@ -1,14 +1,19 @@
 // A loading screen's list, and what it costs. Other modules can't write its fields, so however a
-// list is chosen, it fits its allowance.
+// list is chosen, it fits its allowance and has nothing that's untimed.
 import ./units { Micros }
 
 // What there is to compile. Variants and pieces are known by their positions: `times` has each
-// piece's compile time, and `needs` has each variant's pieces.
+// piece's compile time, or 0 if it has no timing, and `needs` has each variant's pieces.
 pub data Workload { times: List<Micros>, needs: List<List<Size>> }
   where every pieces in needs { is_set_below(pieces, times.size) }
 
 fn is_set_below(pieces: [Size], limit: Int) -> Bool {
   (every i in 1..pieces.size { pieces[i - 1] < pieces[i] }) and pieces.all(piece => piece < limit)
+}
+
+// How many of a variant's pieces have no timing. If any has none, its cost is unknown.
+pub fn Workload.count_untimed(self, variant: Size) -> Size {
+  @needs[variant].count(piece => @times[piece] == 0)
 }
 
 // `charge` is the time for those of the variant's pieces that no earlier one in the list needs.
@@ -43,6 +48,11 @@ pub type Preparation {
     @chosen[..count].sum(choice => choice.charge) == loading_time(@work, @chosen[..count])
   }
 
+  // **Untimed.** All that a list needs has a timing.
+  claim every piece, time in @work.times {
+    if is_needed(@work, @chosen, piece) { time > 0 }
+  }
+
   claim @is_paid.size == @work.times.size
   claim every piece in 0..@is_paid.size { @is_paid[piece] == is_needed(@work, @chosen, piece) }
   claim every choice in @chosen { choice.variant < @work.needs.size }
@@ -56,10 +66,12 @@ pub fn Preparation.time_left_for(self, variant: Size) -> Int {
   @work.needs[variant].sum(piece => if @is_paid[piece] { 0 } else { @work.times[piece] })
 }
 
-// Adds a variant to the end of the list, or returns false if it doesn't fit.
+// Adds a variant to the end of the list, or returns false if it's untimed or doesn't fit.
 pub fn Preparation.add(edit self, variant: Size) -> Bool {
   require variant < @work.needs.size
-  claim result == (old @spent + (old self).time_left_for(variant) <= @allowance)
+  claim result
+    == (@work.count_untimed(variant) == 0
+      and old @spent + (old self).time_left_for(variant) <= @allowance)
   claim if result {
     @chosen.size == old @chosen.size + 1 and @chosen.last()?.variant == variant
   } else {
@@ -67,7 +79,7 @@ pub fn Preparation.add(edit self, variant: Size) -> Bool {
   }
 
   charge = @time_left_for(variant)
-  if charge > @allowance - @spent { return false }
+  if @work.count_untimed(variant) > 0 or charge > @allowance - @spent { return false }
 
   proof paid_time_is_loading_time(@work, @chosen, @is_paid)
   pay_for(@work.times, @work.needs[variant], edit @is_paid)

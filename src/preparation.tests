@@ -17,3 +17,10 @@ test "a variant that's a microsecond over is left out, and pays for nothing" {
   expect not list.add(1)
   expect list.spent == 70 and list.time_left_for(1) == 30
 }
+
+test "a variant with an untimed piece is refused, however much room there is" {
+  work = Workload { times: [50, 0, 0], needs: [[0, 1, 2], [0]] }
+  var list = Preparation(Frozen.of(work), 1_000)
+  expect work.count_untimed(0) == 2 and not list.add(0)
+  expect list.spent == 0 and list.add(1)
+}
