@@ -5,13 +5,8 @@ part playtests_terms
 import bitset { BitSet }
 import server/store
 import ./rejection { Rejection }
-import ./units { Micros, Name }
+import ./units { Micros, Name, SessionNumber }
 import ./variants { Variant }
-
-// The sessions of one build on one hardware class are numbered from 0, so that a set of them takes
-// a bit for each.
-const max_sessions = 10_000
-type SessionNumber = Int where 0 <= it < max_sessions
 
 pub const max_pieces = 64  // of one variant
 

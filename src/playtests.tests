@@ -41,7 +41,7 @@ test "two senders may use the same name for a session" {
 
 test "once a hardware class has all its sessions, those go on and new ones are refused" {
   var playtests = Playtests()
-  for i in 0..max_sessions { enter(edit playtests, "lab", "s{i}", 1, "hub") }
+  for i in 0..units.max_sessions { enter(edit playtests, "lab", "s{i}", 1, "hub") }
 
   expect enter(edit playtests, "lab", "late", 1, "hub") fails :full
   expect enter(edit playtests, "lab", "s7", 2, "cave") succeeds

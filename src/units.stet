@@ -15,6 +15,11 @@ pub fn is_name(text: Str) -> Bool {
 // A compile time or an allowance, in microseconds. It's an hour at most.
 pub type Micros = Int where 0 <= it <= 3_600_000_000
 
+// The sessions of one build on one hardware class are numbered from 0, so that a set of them takes
+// a bit for each.
+pub const max_sessions = 10_000
+pub type SessionNumber = Int where 0 <= it < max_sessions
+
 // A probability, in millionths.
 pub const certain = 1_000_000
 pub type Chance = Int where 0 <= it <= certain
