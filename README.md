@@ -78,6 +78,17 @@ A merged variant is *untimed* if none of its members has a timing of its own, or
 
 Variants are chosen by the expected stutter that they save for each microsecond of loading. The screen's own levels come first, and spare time goes to what the next screens can't fit. The choice is greedy, so a list isn't always the best possible.
 
+### Which time is charged
+This applies separately to each piece, and to each variant's own time before merging, within one build and hardware class.
+
+- The first nine sessions to send a timing for it are its *sample*, each with the first timing that it sent. Their further timings for it are ignored.
+- The *usual* time is the sample's middle timing, or the slower of the middle two. A timing of more than twice that is a *freak*.
+- The time charged is the slowest that isn't a freak, among the sample and all timings from later sessions. So while the sample grows, the charge can fall as well as rise.
+
+The rule has limits. Two timings can't reveal a freak, so have at least three sessions time each shader. And a machine that's more than twice as slow as the usual one is taken for a freak, so a list can really overrun its screen there. Split a hardware class whose machines differ more than twofold.
+
+Data from a release that kept no samples still opens, and its samples start empty. A saved time above 0 is never a freak, so it counts until the next build, and a saved 0 is no timing. That release can't open the data afterwards, so copy the folder first if you may want to go back.
+
 ### Limits
 A name has up to 128 letters, digits and `_-./:+`, and a time is an hour at most. A variant has up to 4,096 bytes of settings and 64 pieces, and a line up to 16,384 bytes. A build has up to 10,000 sessions on each hardware class. In all, there's room for 10,000 screens, 100,000 irrelevant settings, 200,000 sessions, 2 million steps, a million variants, 2 million pieces and 4 million pairs of a level and a variant. Past those, or when memory or the disk runs short, the reply is `ERR full`. FORGET makes room in a quota or in memory. It needs disk space itself, so if the disk is full, free some first.
 
@@ -104,6 +115,7 @@ Generated playtests compare every screen's plan with a plain model, for its time
 |-|-|
 | main, talk, access, protocol, commands | Connections, sign-in, and the requests and their replies |
 | state, playtests | What's saved |
+| timings | Samples, freaks and the time that's charged |
 | variants, merging, prices, catalog | Merging variants, and working out their costs and chances |
 | routes, forecast | Where players go after a screen, and what they'll need there |
 | preparation, chooser, plans | A list's accounts, choosing what goes in it, and the whole plan |

@@ -426,3 +426,78 @@ test "spare time doesn't go to an untimed variant" {
     "stutter moss - time=0 chance=100.00% level=cave merged=1 untimed=1",
   ]
 }
+
+// The reports are all of one variant, which fits.
+fn expect_cost(state: State, time: Int) {
+  expect hub_plan(state).lines()[3..]
+    == ["prepare rock - time={time} chance=100.00% level=hub merged=1"]
+}
+
+fn time_rock(edit state: State, sessions: Str, times: [Int]) {
+  for i, time in times { report_in_hub(edit state, ["{sessions}{i} rock - {time} -"]) }
+}
+
+test "a timing of more than twice the usual time isn't charged" {
+  (times, cost) = each<(List<Int>, Int)>(
+    ([10_000, 20_000, 40_000], 40_000),
+    ([10_000, 20_000, 40_001], 20_000),
+    ([10_000, 20_000, 50_000, 100_000], 100_000),
+  )
+  var state = hub_after([])
+  time_rock(edit state, "s", times)
+  expect_cost(state, cost)
+}
+
+test "a session's first timing counts, and neither a 0 nor its further timings do" {
+  var state = hub_after(["a rock - 0 -", "a rock - 10000 -", "a rock - 15000 -"])
+  expect_cost(state, 10_000)
+  report_in_hub(edit state, ["b rock - 0 -", "c rock - 0 -", "d rock - 0 -"])
+  expect_cost(state, 10_000)
+}
+
+test "sessions after the ninth can raise the charge to twice the usual time, and no further" {
+  var state = hub_after([])
+  time_rock(edit state, "early", List.filled(9, 10_000))
+  time_rock(edit state, "tenth", [20_001])
+  expect_cost(state, 10_000)
+  time_rock(edit state, "eleventh", [20_000])
+  expect_cost(state, 20_000)
+  time_rock(edit state, "late", List.filled(20, 30_000))
+  expect_cost(state, 20_000)
+}
+
+test "a piece has one sample, whichever variants it's reported with" {
+  state = hub_after([
+    "a rock - 10000 vs=30000",
+    "a water - 5000 vs=0",
+    "b water - 5000 vs=900000",
+    "c rock - 10000 vs=31000",
+  ])
+  expect hub_plan(state).contains(" time=46000 ") and hub_plan(state).count("\nprepare ") == 2
+}
+
+test "a session that times a piece again, even in the same report, is in its sample once" {
+  state = hub_after([
+    "a rock - 1 vs=0,vs=10,vs=15",
+    "b rock - 1 vs=900,vs=900",
+    "b rock - 1 vs=901",
+    "c rock - 1 vs=11",
+  ])
+  expect_cost(state, 1 + 11)
+}
+
+test "each member of a merged variant has a sample of its own" {
+  var state = hub_after(["a rock debug=1 900 -", "a rock - 10 -", "b rock - 10 -", "c rock - 10 -"])
+  expect send(edit state, "IGNORE * debug") == "OK"
+  expect hub_plan(state).ends_with("prepare rock - time=900 chance=100.00% level=hub merged=2")
+
+  report_in_hub(edit state, ["b rock debug=1 15 -", "c rock debug=1 14 -"])
+  expect hub_plan(state).ends_with("prepare rock - time=15 chance=100.00% level=hub merged=2")
+}
+
+test "a forgotten build's samples start afresh" {
+  var state = hub_after(["a rock - 10 vs=10", "b rock - 10 vs=10"])
+  for line in ["BUILD 2", "FORGET 1", "BUILD 1"] { expect send(edit state, line) == "OK" }
+  report_in_hub(edit state, ["a rock - 500 vs=400"])
+  expect_cost(state, 900)
+}

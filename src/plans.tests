@@ -149,21 +149,39 @@ fn World.chance(self, screen: Level, names: [Text]) -> Int {
 // ## Times
 
 // Something to compile, and the merged variants that need it.
-data Job { slowest: Int, users: List<Text> }
+data Job { time: Int, users: List<Text> }
+
+// What a piece or a reported variant is charged, given the time that each use has for it.
+fn World.charge(self, time_in: fn(Use) -> Time?) -> Int {
+  sent = @runs
+    .filter(run => run.build is :b2 and run.is_low_end)
+    .map(run => run.stays.flat_map(stay => stay.first_uses.filter_map(used => time_in(used))))
+    .map(times => times.filter(time => time > 0))
+    .filter(times => not times.is_empty())
+  sample = sent.first_items(9).map(times => times[0]).sorted()
+  usual = sample.get(sample.size / 2) else return 0
+  later = sent[sample.size..].flat_map(times => copy times)
+  (sample + later).filter(time => time <= 2 * usual).max() else panic("the usual time is no freak")
+}
+
+fn Use.is_same_variant(self, other: Use) -> Bool {
+  (@shader, @fog, @debug) == (other.shader, other.fog, other.debug)
+}
 
 // There's a job for each merged variant's own time, and one for each shared piece.
 fn World.jobs(self) -> List<Job> {
   var jobs = Map<Text, Job>()
   for used in @uses_in(Level.all) {
     name = @name_of(used)
-    for (key, time) in [
-      (name, some(used.own_time)),
-      ("p0", used.pieces[0]),
-      ("p1", used.pieces[1]),
-    ] {
-      micros = time else continue
-      edit job = jobs.get_or_insert(key, Job { slowest: 0, users: [] })
-      job.slowest = max(job.slowest, micros)
+    own_time = @charge(other => if other.is_same_variant(used) { other.own_time } else { none })
+    var parts: List<(Text, Int)> = [(name, own_time)]
+    for i, time in used.pieces {
+      if time is not none { parts.push(("p{i}", @charge(other => other.pieces[i]))) }
+    }
+
+    for (key, time) in parts {
+      edit job = jobs.get_or_insert(key, Job { time: 0, users: [] })
+      job.time = max(job.time, time)
       _ = job.users.push_unique(name)
     }
   }
@@ -171,18 +189,18 @@ fn World.jobs(self) -> List<Job> {
   jobs.values()
 }
 
-// How long it takes to compile these merged variants, at the slowest times that were seen.
+// How long it takes to compile these merged variants, at the times that they're charged.
 fn time_for(jobs: [Job], names: [Text]) -> Int {
-  jobs.sum(job => if job.users.any(user => names.has(user)) { job.slowest } else { 0 })
+  jobs.sum(job => if job.users.any(user => names.has(user)) { job.time } else { 0 })
 }
 
 fn count_untimed(jobs: [Job], name: Str) -> Int {
-  jobs.count(job => job.slowest == 0 and job.users.has(name))
+  jobs.count(job => job.time == 0 and job.users.has(name))
 }
 
 fn World.stutter_after(self, screen: Level, listed: [Text]) -> Int {
   unpaid = @jobs().filter(job => not job.users.any(user => listed.has(user)))
-  (unpaid.sum(job => job.slowest * @chance(screen, job.users)) + 500_000) / 1_000_000
+  (unpaid.sum(job => job.time * @chance(screen, job.users)) + 500_000) / 1_000_000
 }
 
 // ## Checks

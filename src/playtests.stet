@@ -5,6 +5,7 @@ part playtests_terms
 import bitset { BitSet }
 import server/store
 import ./rejection { Rejection }
+import ./timings { Timings }
 import ./units { Micros, Name, SessionNumber }
 import ./variants { Variant }
 
@@ -29,11 +30,21 @@ data Progress { number: SessionNumber, steps: Size = 0 }
 data Visit { level: Name }
 data Sessions { numbers: BitSet }
 data Mark {}
-data Timing { slowest: Micros }
-type Timings = store.Table<(Name, Name, Name), Timing>
+type PieceTable = store.Table<(Name, Name, Name), Timings>
 
-// The slowest own time that was reported for a variant, and every piece that it was reported with.
-pub data Measured { variant: Variant, own_time: Micros = 0, pieces: List<Name> = [] }
+// The timings of a variant's own time, and every piece that it was reported with.
+pub data Measured { variant: Variant, own: Timings = Timings(), pieces: List<Name> = [] }
+
+pub Measured is store.Row {
+  version = 2
+  fn upgrade(take old: MeasuredV1) -> Measured {
+    own = timings.saved_before_samples(old.own_time)
+    Measured { variant: old.variant, own, pieces: old.pieces }
+  }
+}
+
+data MeasuredV1 { variant: Variant, own_time: Micros = 0, pieces: List<Name> = [] }
+pub MeasuredV1 is store.Row
 
 pub type Playtests {
   // By build, hardware class, and the names of the sender and the session.
@@ -45,7 +56,7 @@ pub type Playtests {
   // By build, hardware class and the variant's text.
   variants: store.Table<(Name, Name, Text), Measured> = store.Table(max_rows: 1_000_000),
   // By build, hardware class and name.
-  pieces: store.Table<(Name, Name, Name), Timing> = store.Table(max_rows: 2_000_000),
+  pieces: store.Table<(Name, Name, Name), Timings> = store.Table(max_rows: 2_000_000),
   // Who first used a variant in a level, by build, hardware class, level and the variant's text.
   first_users: store.Table<(Name, Name, Name, Text), Sessions> = store.Table(max_rows: 4_000_000),
   // The builds that are being removed. What's left of their rows may not agree with each other.
@@ -120,13 +131,13 @@ fn Playtests.add_first_use(edit self, sender: Str, session: Session, first_use: 
   known = @variants.get((build, hardware, text))
   var measured = known else Measured { variant }
   if measured.variant != variant { panic("different variants have different texts") }
-  measured.own_time = max(measured.own_time, own_time)
+  measured.own.add(number, own_time)
   add_names(edit measured.pieces, pieces)
   if measured.pieces.size > max_pieces { fail Rejection.full }
 
   // Most reports repeat what's known, so a row is only written if it changes.
   if known != measured { @variants.put((build, hardware, text), measured) }
-  keep_slowest(edit @pieces, build, hardware, pieces)
+  add_times(edit @pieces, build, hardware, number, pieces)
 
   var numbers = @first_users.get((build, hardware, level, text))?.numbers else BitSet()
   if numbers.add(number) {
@@ -144,17 +155,25 @@ fn add_names(edit names: List<Name>, pieces: [Piece]) {
   for piece in pieces { _ = names.push_unique(piece.name) }
 }
 
-fn keep_slowest(edit timings: Timings, build: Name, hardware: Name, pieces: [Piece]) {
-  claim every piece in pieces { has_time(timings, build, hardware, piece) }
-  claim is_raised_by(timings, old timings, build, hardware, pieces)
-  claim if every piece in pieces { has_time(old timings, build, hardware, piece) } {
-    identical(timings, old timings)
+fn add_times(
+  edit rows: PieceTable,
+  build: Name,
+  hardware: Name,
+  number: SessionNumber,
+  pieces: [Piece],
+) {
+  claim every piece in pieces { has_time(rows, build, hardware, number, piece) }
+  claim adds_only_times_of(rows, old rows, build, hardware, pieces)
+  claim if every piece in pieces { has_time(old rows, build, hardware, number, piece) } {
+    identical(rows, old rows)
   }
 
   for piece in pieces {
     key = (build, hardware, piece.name)
-    if timings.get(key) is some(timing) and timing.slowest >= piece.time { continue }
-    timings.put(key, Timing { slowest: piece.time })
+    known = rows.get(key)
+    var heard = known else Timings()
+    heard.add(number, piece.time)
+    if known != heard { rows.put(key, heard) }
   }
 }
 
@@ -242,9 +261,9 @@ pub fn Playtests.variants_of(self, build: Name, hardware: Name) -> Reported {
   Reported { variants: found, positions }
 }
 
-// Returns the slowest time that was reported for a piece.
+// Returns the time that a piece is charged, which is 0 if it has no timing.
 pub fn Playtests.piece_time(self, build: Name, hardware: Name, piece: Name) -> Micros? {
-  @pieces.get((build, hardware, piece))?.slowest
+  @pieces.read((build, hardware, piece), known => known.charge())
 }
 
 // Returns the sessions that first used each variant in a level. Variants whose texts have the same

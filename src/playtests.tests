@@ -76,7 +76,7 @@ test "a variant keeps its slowest times and all its pieces, and each session cou
   ])
   [water] =
     playtests.variants_of("b1", "low").variants[..] else panic("there should be one variant")
-  expect water.own_time == 50 and water.pieces == ["vs", "fs"]
+  expect water.own.charge() == 50 and water.pieces == ["vs", "fs"]
   expect playtests.piece_time("b1", "low", "vs") == 30
   expect first_uses(playtests, "hub") == ["water fog=1,rain=0 by [0, 1]"]
   expect playtests.variants_of("b1", "high").variants.is_empty()
@@ -92,6 +92,6 @@ test "a report that would give a variant too many pieces changes nothing" {
   pieces = List.filled_by(max_pieces, i => "p{i}=1").join(",")
   var playtests = playtests_after(["ENTER b1 low s1 1 hub", "USE b1 low s1 hub water - 5 {pieces}"])
   expect report(edit playtests, "USE b1 low s1 hub water - 9 p0=9,more=1") fails :full
-  expect playtests.variants_of("b1", "low").variants[0].own_time == 5
+  expect playtests.variants_of("b1", "low").variants[0].own.charge() == 5
   expect playtests.piece_time("b1", "low", "p0") == 1
 }

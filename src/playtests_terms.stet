@@ -6,8 +6,9 @@ pub spec fn Playtests.recorded(self, build: Name, hardware: Name, text: Text) ->
   @variants.row((build, hardware, text))
 }
 
+// The time that a piece is charged, which is 0 if it has no timing.
 pub spec fn Playtests.recorded_time(self, build: Name, hardware: Name, piece: Name) -> Micros? {
-  @pieces.row((build, hardware, piece))?.slowest
+  @pieces.row((build, hardware, piece))?.charge()
 }
 
 // Whether any session first used the variant with this text in this level.
@@ -39,10 +40,10 @@ spec fn Playtests.holds_first_use(
     and has_session(@first_users.row((build, hardware, first_use.level, text)), number)
     and @variants.row((build, hardware, text)) is some(measured)
     and measured.variant == first_use.variant
-    and measured.own_time >= first_use.own_time
+    and measured.own.has_heard(number, first_use.own_time)
     and measured.pieces.size <= max_pieces
     and every piece in first_use.pieces {
-      measured.pieces.has(piece.name) and has_time(@pieces, build, hardware, piece)
+      measured.pieces.has(piece.name) and has_time(@pieces, build, hardware, number, piece)
     }
 }
 
@@ -75,25 +76,28 @@ spec fn Playtests.has_same_rows(self, was: Playtests, build: Name, hardware: Nam
     })
 }
 
-spec fn has_time(timings: Timings, build: Name, hardware: Name, piece: Piece) -> Bool {
-  timings.row((build, hardware, piece.name)) is some(timing) and timing.slowest >= piece.time
+spec fn has_time(rows: PieceTable, build: Name, hardware: Name, number: Int, piece: Piece) -> Bool {
+  rows.row((build, hardware, piece.name)) is some(known) and known.has_heard(number, piece.time)
 }
 
-// Whether each row is as it was, or else has a slower time that's given in `pieces`.
-spec fn is_raised_by(
-  timings: Timings,
-  was: Timings,
+spec fn holds_time(row: Timings?, time: Int) -> Bool { row is some(known) and known.holds(time) }
+
+// Whether each row is as it was, or else is for one of `pieces`, and has no new timing but theirs.
+spec fn adds_only_times_of(
+  rows: PieceTable,
+  was: PieceTable,
   build: Name,
   hardware: Name,
   pieces: [Piece],
 ) -> Bool {
-  every key: (Name, Name, Name) {
-    timings.row(key) == was.row(key) or any piece in pieces {
-      key == (build, hardware, piece.name)
-        and timings.row(key)?.slowest == piece.time
-        and not has_time(was, build, hardware, piece)
+  (every key: (Name, Name, Name) {
+    rows.row(key) == was.row(key) or any piece in pieces { key == (build, hardware, piece.name) }
+  })
+    and every key: (Name, Name, Name), time: Int {
+      if holds_time(rows.row(key), time) and not holds_time(was.row(key), time) {
+        any piece in pieces { key == (build, hardware, piece.name) and piece.time == time }
+      }
     }
-  }
 }
 
 // Whether every time and piece in the tables is from `was` or from this report.
@@ -102,13 +106,17 @@ spec fn Playtests.has_only_costs_of(self, was: Playtests, report: Report) -> Boo
   :first_use(first_use) =
     report.event else return identical(@variants, was.variants) and identical(@pieces, was.pieces)
 
-  is_raised_by(@pieces, was.pieces, build, hardware, first_use.pieces)
+  adds_only_times_of(@pieces, was.pieces, build, hardware, first_use.pieces)
     and every key: (Name, Name, Text) {
       earlier = was.variants.row(key)
       @variants.row(key) == earlier
         or (@variants.row(key) is some(measured)
           and measured.variant == first_use.variant
-          and measured.own_time == max(earlier?.own_time else 0, first_use.own_time)
+          and (every time: Int {
+            if measured.own.holds(time) {
+              holds_time(earlier?.own, time) or time == first_use.own_time
+            }
+          })
           and every name in measured.pieces {
             (earlier is some(known) and known.pieces.has(name))
               or any piece in first_use.pieces { piece.name == name }
@@ -143,7 +151,7 @@ pub spec fn Playtests.keeps_rows(self, was: Playtests, build: Name) -> Bool {
       if was.variants.row(key) is some(earlier) {
         @variants.row(key) is some(now)
           and now.variant == earlier.variant
-          and now.own_time >= earlier.own_time
+          and now.own.keeps(earlier.own)
           and now.pieces.size <= max(earlier.pieces.size, max_pieces)
           and every name in earlier.pieces { now.pieces.has(name) }
       }
@@ -151,7 +159,7 @@ pub spec fn Playtests.keeps_rows(self, was: Playtests, build: Name) -> Bool {
     and (every hardware: Name, name: Name {
       key = (build, hardware, name)
       if was.pieces.row(key) is some(earlier) {
-        @pieces.row(key) is some(now) and now.slowest >= earlier.slowest
+        @pieces.row(key) is some(now) and now.keeps(earlier)
       }
     })
 }

@@ -27,12 +27,12 @@ pub spec fn Source.needs(self, merged: Variant, part: Part) -> Bool {
   }
 }
 
-// Whether this is the slowest time that's stored for the part.
+// Whether this is the piece's charge, or the slowest that any member is charged for its own time.
 spec fn Source.is_right(self, price: Price) -> Bool {
   match price.part {
     :piece(name) => @playtests.recorded_time(@build, @hardware, name) == price.time
-    :own(merged) => (any text: Text { @member(merged, text)?.own_time == price.time })
-      and every text: Text { (@member(merged, text)?.own_time else 0) <= price.time }
+    :own(merged) => (any text: Text { @member(merged, text)?.own.charge() == price.time })
+      and every text: Text { (@member(merged, text)?.own.charge() else 0) <= price.time }
   }
 }
 
@@ -240,21 +240,21 @@ fn Parts.add_own(edit self, group: Group, reported: [Measured]) -> Size {
 
 fn slowest_own_time(group: Group, reported: [Measured]) -> Micros {
   claim every member in group.members {
-    member < reported.size and reported[member].own_time <= result
+    member < reported.size and reported[member].own.charge() <= result
   }
 
   claim group.members.size == 0
-    or any member in group.members { reported.get(member)?.own_time == result }
+    or any member in group.members { reported.get(member)?.own.charge() == result }
 
   var slowest: Micros = 0
   for at, member in group.members {
     invariant if at == 0 {
       slowest == 0
     } else {
-      any earlier in group.members[..at] { reported.get(earlier)?.own_time == slowest }
+      any earlier in group.members[..at] { reported.get(earlier)?.own.charge() == slowest }
     }
 
-    slowest = max(slowest, reported[member].own_time)
+    slowest = max(slowest, reported[member].own.charge())
   }
 
   slowest

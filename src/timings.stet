@@ -1,5 +1,6 @@
 // Decides what one piece, or one reported variant's own time, is charged. A timing is a time above
 // 0, and 0 means "not measured".
+import server/store
 import ./units { Micros, SessionNumber }
 
 const sample_size = 9
@@ -16,11 +17,23 @@ pub type Timings {
 }
   claim @sample.size <= sample_size
   claim every first in @sample { first.time > 0 }
+  // allow(slow-guard): a sample has nine timings at most
   claim every j in 0..@sample.size {
     every i in 0..j {
       @sample[i].time <= @sample[j].time and @sample[i].session != @sample[j].session
     }
   }
+
+pub Timings is store.Row {
+  version = 2
+  fn upgrade(take old: TimingsV1) -> Timings { saved_before_samples(old.slowest) }
+}
+
+data TimingsV1 { slowest: Micros }
+pub TimingsV1 is store.Row
+
+// Earlier releases saved only the slowest time, and not who sent it. It's never a freak.
+pub fn saved_before_samples(slowest: Micros) -> Timings { Timings { settled: slowest } }
 
 pub fn Timings.new() -> Timings { Timings {} }
 
@@ -45,4 +58,31 @@ fn Timings.is_freak(self, time: Micros) -> Bool {
 
   usual = @sample[@sample.size / 2].time
   time > 2 * usual
+}
+
+// ## Terms for the claims
+
+// Whether this time from this session has been taken into account, so that it can't add anything.
+pub spec fn Timings.has_heard(self, session: Int, time: Int) -> Bool {
+  time == 0
+    or @has_sampled(session)
+    or (@sample.size == 9 and (time <= @settled or time > 2 * @usual()))
+}
+
+spec fn Timings.has_sampled(self, session: Int) -> Bool {
+  any first in @sample { first.session == session }
+}
+
+spec fn Timings.usual(self) -> Int { @sample.get(@sample.size / 2)?.time else 0 }
+
+// Whether this has lost nothing that `was` had heard.
+pub spec fn Timings.keeps(self, was: Timings) -> Bool {
+  @settled >= was.settled
+    and (every first in was.sample { @sample.has(first) })
+    and (was.sample.size < 9 or @sample == was.sample)
+}
+
+// Whether a timing is one of those that the charge is chosen from.
+pub spec fn Timings.holds(self, time: Int) -> Bool {
+  time > 0 and (time == @settled or any first in @sample { first.time == time })
 }

@@ -44,6 +44,14 @@ test "every timing of a later session counts, unless it's a freak" {
   }
 }
 
+test "a time from before samples is never a freak, and has no say in the usual time" {
+  var timings = saved_before_samples(50)
+  for (session, time, charge) in [(0, 10, 50), (1, 10, 50), (2, 60, 50), (3, 70, 70)] {
+    timings.add(session, time)
+    expect timings.charge() == charge
+  }
+}
+
 type FewSessions = Int where 0 <= it < 14
 type SmallTime = Int where 0 <= it <= 60
 data Sent { session: FewSessions, time: SmallTime }
