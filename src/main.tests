@@ -238,6 +238,78 @@ test "whatever fails, a confirmed report is kept, and one that's sent again coun
   })
 }
 
+// Signs in "rig", whose sessions a and b time rock at 20000 and 400000.
+fn time_rock_twice() {
+  sign_in_tester("rig")
+  expect send("ann", "BUILD 1\nSCREEN hub 100000") == "OK\nOK"
+  for (session, time) in [("a", 20_000), ("b", 400_000)] {
+    expect send("rig", "ENTER 1 pc {session} 1 hub") == "OK"
+    expect send("rig", "USE 1 pc {session} hub rock - {time} -") == "OK"
+  }
+}
+
+const plan_without_freak = """
+  OK 3
+  list build=1 allowance=100000 time=22000 stutter_before=22000 stutter_after=0
+  level hub chance=100.00% sessions=3
+  prepare rock - time=22000 chance=100.00% level=hub merged=1
+  """
+
+test "a third timing reveals a freak, which stays one after a crash and repeats" {
+  with_server(() => {
+    time_rock_twice()
+    expect send("ann", "PLAN hub pc")
+      .ends_with("stutter rock - time=400000 chance=100.00% level=hub merged=1")
+    expect send("rig", "ENTER 1 pc c 1 hub\nUSE 1 pc c hub rock - 22000 -") == "OK\nOK"
+    expect send("ann", "PLAN hub pc") == plan_without_freak
+
+    scenarios.kill()
+    start([])
+    sign_in_programmer("reader")
+    sign_in_tester("retry")
+    for _ in 0..3 {
+      expect send("retry", "USE 1 pc b hub rock - 400000 -") == "OK"
+    }
+
+    expect send("reader", "PLAN hub pc") == plan_without_freak
+  })
+}
+
+// If the freak were in the sample twice, it would be the usual time.
+test "whatever fails, a timing that's sent again is in the sample once" {
+  with_server(() => {
+    time_rock_twice()
+    expect send("rig", "ENTER 1 pc c 1 hub\nUSE 1 pc c hub rock - 22000 -") == "OK\nOK"
+    expect send("rig", "ENTER 1 pc d 1 hub\nUSE 1 pc d hub rock - 21000 -") == "OK\nOK"
+    expect send("rig", "ENTER 1 pc e 1 hub") == "OK"
+    report = "USE 1 pc e hub rock - 500000 -"
+    _ = simulate(() => send("rig", report))
+
+    sign_in_programmer("reader")
+    sign_in_tester("retry")
+    expect send("retry", report) == "OK"
+    expect send("reader", "PLAN hub pc")
+      .ends_with("prepare rock - time=22000 chance=100.00% level=hub merged=1")
+  })
+}
+
+test "senders that time a shader at once are each in its sample, and a repeat isn't" {
+  with_server(() => {
+    for connection in ["lab", "retry"] { sign_in_tester(connection) }
+    expect send("home", "AUTH {other_tester_token}") == "OK tester"
+    expect send("ann", "BUILD 1\nSCREEN hub 100000") == "OK\nOK"
+    replies = simulate(
+      only: [],
+      () => tasks.map(
+        [("lab", 400_000), ("retry", 400_000), ("home", 20_000), ("ann", 22_000)],
+        ((sender, time)) => send(sender, "ENTER 1 pc a 1 hub\nUSE 1 pc a hub rock - {time} -"),
+      ),
+    )
+    expect replies.all(reply => reply == "OK\nOK")
+    expect send("ann", "PLAN hub pc") == plan_without_freak
+  })
+}
+
 test "a plan that races with a new build and a late report is all of one build" {
   with_server(() => {
     begin_playtest()

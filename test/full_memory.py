@@ -27,6 +27,13 @@ def unshared_pieces(i):
     yield f"USE {SESSION} hub shader{i} - 1 " + ",".join(f"{i * 64 + p:0128}=1" for p in range(64))
 
 
+def full_samples(i):
+    pieces = ",".join(f"{i * 64 + p:0128}=3600000000" for p in range(64))
+    for s in range(10):
+        yield f"ENTER {NAME} {NAME} s{s} 1 hub"
+        yield f"USE {NAME} {NAME} s{s} hub shader{i} - 3600000000 {pieces}"
+
+
 def first_uses(i):
     yield from steps(i)
     yield f"USE {SESSION} {i:0128} {NAME} {LONGEST_SETTINGS} 1 -"
@@ -58,7 +65,9 @@ def fill(reports_of):
 
 server = start_server(STET_MEMORY="40M")
 try:
-    for kind in most_settings, some_settings, shared_pieces, unshared_pieces, first_uses, steps, sessions:
+    for kind in (
+        most_settings, some_settings, shared_pieces, unshared_pieces, full_samples, first_uses, steps, sessions
+    ):
         print(kind.__name__, flush=True)
         send_all(TESTER, [f"ENTER {SESSION} 1 hub", "ENTER ballast low s1 1 hub"])
         assert fill(kind) or fill(ballast)

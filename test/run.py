@@ -62,8 +62,9 @@ def check_largest_report():
     settings = ",".join(f"{i:0119}={'v' * 120}" for i in range(17))
     pieces = ",".join(f"{i:0128}={hour}" for i in range(64))
     assert len(settings) == 4096
-    session = f"{name} {name} {name}"
-    send_all(TESTER, [f"ENTER {session} 1 {name}", f"USE {session} {name} {name} {settings} {hour} {pieces}"])
+    for number in range(10):  # a full sample, and a later session
+        session = f"{name} {name} {number:0128}"
+        send_all(TESTER, [f"ENTER {session} 1 {name}", f"USE {session} {name} {name} {settings} {hour} {pieces}"])
     send_all(PROGRAMMER, [f"BUILD {name}", f"SCREEN {name} {hour}"])
     plan = exchange(PROGRAMMER, [f"PLAN {name} {name}"])
     assert plan[-1].startswith(f"stutter {name} {settings} time={65 * hour} "), plan
