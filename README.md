@@ -61,6 +61,8 @@ A *session* is one run of the game, under a name that the sender doesn't use aga
 
 Send the time that each took to compile, even if that was on a loading screen. Send 0 for a compile that came from a cache, such as a piece that the session has already compiled, and 1 for something that truly takes no time. A *timing* is a time above 0. A 0 means "not measured", and its report still counts as a first use.
 
+Only first uses are reported, so a shader that testers always meet early is missing from later screens' plans. To cover players who load a saved game, start a few sessions from a saved game at each screen, with nothing compiled.
+
 [src/rejection.stet](src/rejection.stet) explains each `ERR` word but `down` and `too_long`. After `ERR down` or no reply, a write may or may not have been saved, so send it again: a repeat never counts twice. The server hangs up after `token`, `unknown`, `too_long` and `down`, and after a `busy` for having too many connections.
 
 ### Reading a plan
@@ -100,15 +102,17 @@ The proofs are about parsed requests, the stored tables and the plan before it's
 | Rule | Proved | Where the proof stops |
 |-|-|-|
 | Allowance | The times in a plan's list add up to no more than the allowance that's stored for its screen, which is the allowance that the plan shows. PLAN is answered with the plan for the screen and hardware class that it names. A plan is refused only for want of a build, a screen or a session. | An empty list would fit too. That a list is well chosen, has no variant twice and has no room for more is only tested. So are the limits on a plan's time and memory. |
-| Shared pieces | Each `prepare` line is charged the slowest stored own time of the variants that it stands for, plus the stored time of each of their pieces that no earlier line needs. A report brings in no time or piece but its own, and lowers no time. | The times on `stutter` lines are only tested, and so is that `stutter_before` and `stutter_after` count a piece once. |
+| Shared pieces | Each `prepare` line's time is the slowest own time that's charged to a variant that it stands for, plus the charge for each of their pieces that no earlier line needs. A report brings in no timing or piece but its own, and takes none away. | The times on `stutter` lines are only tested, and so is that `stutter_before` and `stutter_after` count a piece once. |
+| Timings | A charge is one of the timings that are stored for that piece or variant, and is never below the usual time. It's the slowest of them that isn't a freak. A session's first timing joins the sample if it has fewer than nine, and nothing leaves it. A session is in a sample once, and its further timings are ignored. A later session's timing is kept just if it's no freak, and the slowest such. | That these steps add up to the rule over a whole history of reports is only tested. So is converting the data that was saved before samples were kept. |
+| Untimed | No list has an untimed variant, so one that a plan's levels use is among its stutters. A stutter is marked as untimed exactly when it is. | The number after `untimed=` is only tested, and so is that a variant gets into a list once it's timed. |
 | Merging | Variants merge exactly when they're of one shader and differ only in settings that stand declared irrelevant. Each stored variant is in one merged variant. IGNORE, HEED, SCREEN and BUILD each change just the declaration that they name. | Variants are stored under their text. That no two have the same text is tested, and checked on every report. |
 | Builds | A report is stored under its own build and hardware class, and changes no other's rows. Each variant in a list stands for one that's stored under the current build and the hardware class that was asked for. | That a plan is made from one recent snapshot is only tested. |
 | Stutters | Each variant that was first used in one of a plan's levels is in its list or among its stutters. Its levels include the screen's own, and each level without a screen that a route went on to before the next screen. | Putting the stored steps together into routes is only tested. So are all chances, the likeliest level, the order of the lines and the use of spare time. |
-| Reports | A report that's accepted is in the tables under its sender's name, and sending it again changes nothing. One that's refused changes nothing. No change loses a report unless its build is being forgotten. `OK` for a report, a declaration or a FORGET comes only after the store has confirmed a save. | That a valid new report is accepted, that it's part of that save and that it survives a crash are only tested. So is that each session has a number of its own. |
+| Reports | A report that's accepted is in the tables under its sender's name, and sending it again changes nothing. One that's refused changes nothing. No change loses a report unless its build is being forgotten. `OK` for a report, a declaration or a FORGET comes only after the store has confirmed a save. | That a valid new report is accepted, that it's part of that save and that it survives a crash are only tested. So is that each session has a number of its own. A report from before samples were kept isn't in one, so sending it again can add it, once. |
 | Forgetting | Only a FORGET of a build starts to forget it. A build that's being forgotten is released only when none of its rows is left, and other builds' reports are kept. The current build is never one that's being forgotten, which is also checked on every write. | That FORGET comes to an end is only tested. |
 | Access | A caller's name and role come from the list that has its token. For a test machine, the server runs no query, declaration or FORGET, and saves only when it sends a report. | Reading the two lists from TESTERS and PROGRAMMERS is only tested. So is that a test machine's replies don't depend on what was declared. |
 
-Generated playtests compare every screen's plan with a plain model, for its times, routes, chances, stutters and spare time, and with a replay of the sessions, for the stutter that they had. Simulations cover crashes, a bad disk, repeats, clients that race and a FORGET of several batches. Examples cover the choice of a list, who may do what and the wording of replies. On the built server, test/run.py runs a playtest, and test/full_memory.py forgets builds that have filled the memory. slow/quotas.py fills it with variants, steps and screens, and slow/look_ahead.py times plans with costly next screens.
+Generated playtests compare every screen's plan with a plain model, for its times, routes, chances, stutters and spare time, and with a replay of the sessions, for the stutter that they had. Generated histories of timings compare each charge with a plain model too. Simulations cover crashes, a bad disk, repeats, clients that race and a FORGET of several batches. Examples cover the choice of a list, who may do what and the wording of replies. On the built server, test/run.py runs a playtest, test/old_data.py opens an earlier release's data, and test/full_memory.py forgets builds that have filled the memory. slow/quotas.py fills it with variants, steps and screens, and slow/look_ahead.py times plans with costly next screens.
 
 ## The code
 | In src/ | |

@@ -59,7 +59,7 @@ pub fn plan(state: State, screen: Name, hardware: Name) -> Plan {
     result.loading_time == result.prepare.sum(entry => entry.time)
   }
 
-  // **Shared pieces.** Up to any line, the list's times add up to the reported times of what those
+  // **Shared pieces.** Up to any line, the list's times add up to the charged times of what those
   // lines need, each counted once.
   claim if succeeds {
     is_charged_once(
@@ -72,6 +72,22 @@ pub fn plan(state: State, screen: Name, hardware: Name) -> Plan {
       result.prices,
       result.prepare,
     )
+  }
+
+  // **Untimed.** All that's in the list is timed, and a stutter is marked just if it isn't.
+  claim if succeeds {
+    every entry in result.prepare { entry.untimed == 0 }
+  }
+
+  claim if succeeds {
+    source = Source {
+      playtests: state.playtests,
+      build: result.build,
+      hardware,
+      irrelevant: irrelevant_settings(state),
+    }
+
+    are_marked(source, result.prepare) and are_marked(source, result.stutters)
   }
 
   // **Builds.** All that's in the list was reported for the current build, on this hardware class.
@@ -131,12 +147,19 @@ pub fn plan(state: State, screen: Name, hardware: Name) -> Plan {
   empty = Preparation(catalog.work, allowance)
   list = chooser.fill(chooser.fill(empty, own.demand), ahead.demand)
   prepare = entries_of(list, catalog, own, ahead)
-  proof entries_are_charged_once(
-    Source { playtests: state.playtests, build, hardware, irrelevant: irrelevant_settings(state) },
-    catalog,
-    list,
-    prepare,
-  )
+  stutters = stutters_after(list, catalog, own)
+
+  spec source = Source {
+    playtests: state.playtests,
+    build,
+    hardware,
+    irrelevant: irrelevant_settings(state),
+  }
+
+  proof entries_are_charged_once(source, catalog, list, prepare)
+  proof counts_mark_untimed(source, catalog, prepare)
+  proof counts_mark_untimed(source, catalog, stutters)
+
   Plan {
     build,
     allowance,
@@ -149,7 +172,7 @@ pub fn plan(state: State, screen: Name, hardware: Name) -> Plan {
     }),
     next_screens: outlook.next_screens,
     prepare,
-    stutters: stutters_after(list, catalog, own),
+    stutters,
     prices: catalog.prices,
   }
 }
@@ -217,7 +240,10 @@ fn forecast_for(outlook: Outlook, catalog: Catalog, playtests: Playtests) -> (Fo
 
 fn entries_of(list: Preparation, catalog: Catalog, own: Forecast, ahead: Forecast) -> List<Entry> {
   claim result.sum(entry => entry.time) == list.spent
-  claim are_entries_of(result, list, catalog)
+  claim are_entries_of(result, list, catalog) and have_counts(result, catalog)
+  claim if list.work == catalog.work {
+    every entry in result { entry.untimed == 0 }
+  }
 
   var entries = List<Entry>()
   for choice in list.chosen {
@@ -229,6 +255,7 @@ fn entries_of(list: Preparation, catalog: Catalog, own: Forecast, ahead: Forecas
 }
 
 fn stutters_after(list: Preparation, catalog: Catalog, own: Forecast) -> List<Entry> {
+  claim have_counts(result, catalog)
   claim every variant, _ in own.demand.variants {
     (any choice in list.chosen { choice.variant == variant })
       or any entry in result { catalog.groups.get(variant)?.variant == entry.variant }

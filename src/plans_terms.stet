@@ -34,6 +34,35 @@ spec fn is_charged_once(source: Source, price_list: [Price], entries: [Entry]) -
     }
 }
 
+// Whether just the untimed entries say so.
+spec fn are_marked(source: Source, entries: [Entry]) -> Bool {
+  opaque
+  every entry in entries { (entry.untimed == 0) == source.is_timed(entry.variant) }
+}
+
+// Whether each entry has the count of its merged variant's untimed parts.
+spec fn have_counts(entries: [Entry], catalog: Catalog) -> Bool {
+  every entry in entries {
+    any at, group in catalog.groups {
+      group.variant == entry.variant
+        and at < catalog.work.needs.size
+        and entry.untimed == catalog.work.count_untimed(at)
+    }
+  }
+}
+
+proof fn counts_mark_untimed(source: Source, catalog: Catalog, entries: [Entry]) {
+  require source.is_workload(catalog.work, catalog.groups, catalog.prices)
+  require have_counts(entries, catalog)
+  claim are_marked(source, entries)
+
+  prove every at, group in catalog.groups {
+    (catalog.work.count_untimed(at) == 0) == source.is_timed(group.variant)
+  } by {
+    prices.untimed_parts_agree(source, catalog.work, catalog.groups, catalog.prices, at)
+  }
+}
+
 // Whether there's an entry for each choice, with its variant and its charge.
 spec fn are_entries_of(entries: [Entry], list: Preparation, catalog: Catalog) -> Bool {
   entries.size == list.chosen.size and every at, choice in list.chosen {

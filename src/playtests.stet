@@ -163,6 +163,7 @@ fn add_times(
   pieces: [Piece],
 ) {
   claim every piece in pieces { has_time(rows, build, hardware, number, piece) }
+  claim keeps_times(rows, old rows)
   claim adds_only_times_of(rows, old rows, build, hardware, pieces)
   claim if every piece in pieces { has_time(old rows, build, hardware, number, piece) } {
     identical(rows, old rows)

@@ -80,6 +80,12 @@ spec fn has_time(rows: PieceTable, build: Name, hardware: Name, number: Int, pie
   rows.row((build, hardware, piece.name)) is some(known) and known.has_heard(number, piece.time)
 }
 
+spec fn keeps_times(rows: PieceTable, was: PieceTable) -> Bool {
+  every key: (Name, Name, Name) {
+    if was.row(key) is some(earlier) { rows.row(key) is some(now) and now.keeps(earlier) }
+  }
+}
+
 spec fn holds_time(row: Timings?, time: Int) -> Bool { row is some(known) and known.holds(time) }
 
 // Whether each row is as it was, or else is for one of `pieces`, and has no new timing but theirs.

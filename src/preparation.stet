@@ -13,6 +13,9 @@ fn is_set_below(pieces: [Size], limit: Int) -> Bool {
 
 // How many of a variant's pieces have no timing. If any has none, its cost is unknown.
 pub fn Workload.count_untimed(self, variant: Size) -> Size {
+  require variant < @needs.size
+  claim never panics
+
   @needs[variant].count(piece => @times[piece] == 0)
 }
 

@@ -27,6 +27,16 @@ pub spec fn Source.needs(self, merged: Variant, part: Part) -> Bool {
   }
 }
 
+// Whether one of a merged variant's members has a timing of its own, and each of its pieces has
+// one.
+pub spec fn Source.is_timed(self, merged: Variant) -> Bool {
+  (any text: Text { (@member(merged, text)?.own.charge() else 0) > 0 }) and every name: Name {
+    if @needs(merged, :piece(name)) {
+      (@playtests.recorded_time(@build, @hardware, name) else 0) > 0
+    }
+  }
+}
+
 // Whether this is the piece's charge, or the slowest that any member is charged for its own time.
 spec fn Source.is_right(self, price: Price) -> Bool {
   match price.part {
@@ -72,6 +82,26 @@ pub spec fn Source.is_workload(self, work: Workload, groups: [Group], prices: [P
     and (every number, price in prices { work.times[number] == price.time })
     and work.needs.size == groups.size
     and every at, group in groups { @are_numbers_of(group.variant, work.needs[at], prices) }
+}
+
+// A workload has a time of 0 for just the parts that make a merged variant untimed.
+pub proof fn untimed_parts_agree(
+  source: Source,
+  work: Workload,
+  groups: [Group],
+  prices: [Price],
+  at: Size,
+) {
+  require source.is_workload(work, groups, prices), at < groups.size
+  claim (work.count_untimed(at) == 0) == source.is_timed(groups[at].variant)
+
+  spec merged = groups[at].variant
+  prove source.are_numbers_of(merged, work.needs[at], prices)
+  prove source.needs(merged, :own(merged))
+  prove (work.count_untimed(at) == 0) == every number in work.needs[at] { prices[number].time > 0 }
+  prove if source.is_timed(merged) {
+    every number in work.needs[at] { prices[number].time > 0 }
+  }
 }
 
 // ## Making a workload

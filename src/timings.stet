@@ -38,6 +38,25 @@ pub fn saved_before_samples(slowest: Micros) -> Timings { Timings { settled: slo
 pub fn Timings.new() -> Timings { Timings {} }
 
 pub fn Timings.add(edit self, session: SessionNumber, time: Micros) {
+  claim @has_heard(session, time) and @keeps(old self)
+  claim every other: Int {
+    not @holds(other) or (old self).holds(other) or other == time
+  }
+
+  // **Repeats.** A session is in the sample once, and no other time counts twice either.
+  claim if (old self).has_heard(session, time) { identical(self, old self) }
+
+  // **Timings.** Any other joins the sample if there's room, and otherwise is no freak.
+  claim if not (old self).has_heard(session, time) {
+    if old @sample.size < 9 {
+      @sample.has(Sampled { session, time })
+        and @sample.size == old @sample.size + 1
+        and @settled == old @settled
+    } else {
+      @settled == time
+    }
+  }
+
   if time == 0 or @sample.any(first => first.session == session) { return }
 
   if @sample.size < sample_size {
@@ -49,6 +68,15 @@ pub fn Timings.add(edit self, session: SessionNumber, time: Micros) {
 
 // Returns the slowest timing that isn't a freak, or 0 if there's no timing.
 pub fn Timings.charge(self) -> Micros {
+  // **Timings.** It's a timing that was sent, and is never below the usual time.
+  claim if @sample.is_empty() and @settled == 0 { result == 0 } else { @holds(result) }
+  claim result >= @usual()
+
+  // It's no freak, and only a freak is slower.
+  claim result == @settled or result <= 2 * @usual()
+  claim result >= @settled
+    and every first in @sample { first.time <= result or first.time > 2 * @usual() }
+
   max(@settled, @sample.last_where(first => not @is_freak(first.time))?.time else 0)
 }
 
@@ -77,6 +105,10 @@ spec fn Timings.usual(self) -> Int { @sample.get(@sample.size / 2)?.time else 0 
 
 // Whether this has lost nothing that `was` had heard.
 pub spec fn Timings.keeps(self, was: Timings) -> Bool {
+  opaque
+
+  claim if self == was { result }
+
   @settled >= was.settled
     and (every first in was.sample { @sample.has(first) })
     and (was.sample.size < 9 or @sample == was.sample)
@@ -85,4 +117,11 @@ pub spec fn Timings.keeps(self, was: Timings) -> Bool {
 // Whether a timing is one of those that the charge is chosen from.
 pub spec fn Timings.holds(self, time: Int) -> Bool {
   time > 0 and (time == @settled or any first in @sample { first.time == time })
+}
+
+// **Timings.** However wild the others are, more than half of a sample fits in what's charged.
+pub proof fn charge_covers_most(timings: Timings) {
+  claim every at, first in timings.sample {
+    if 2 * at <= timings.sample.size { first.time <= timings.charge() }
+  }
 }
