@@ -157,6 +157,8 @@ pub fn plan(state: State, screen: Name, hardware: Name) -> Plan {
   }
 
   proof entries_are_charged_once(source, catalog, list, prepare)
+
+  // Both kinds of line get their counts from the workload, whose zeros are what has no timing.
   proof counts_mark_untimed(source, catalog, prepare)
   proof counts_mark_untimed(source, catalog, stutters)
 

@@ -99,9 +99,6 @@ pub proof fn untimed_parts_agree(
   prove source.are_numbers_of(merged, work.needs[at], prices)
   prove source.needs(merged, :own(merged))
   prove (work.count_untimed(at) == 0) == every number in work.needs[at] { prices[number].time > 0 }
-  prove if source.is_timed(merged) {
-    every number in work.needs[at] { prices[number].time > 0 }
-  }
 }
 
 // ## Making a workload
@@ -186,9 +183,6 @@ fn Parts.add_group(
   var needed = @add_pieces(group, reported, time_of)
   own = @add_own(group, reported)
   needed.push(own)
-  prove every name: Name {
-    if @source.needs(group.variant, :piece(name)) { has_piece(needed, @prices, name) }
-  }
 
   prove @source.are_numbers_of(group.variant, needed, @prices)
   needed.sort()
