@@ -87,7 +87,7 @@ This applies separately to each piece, and to each variant's own time before mer
 - The *usual* time is the sample's middle timing, or the slower of the middle two. A timing of more than twice that is a *freak*.
 - The time charged is the slowest that isn't a freak, among the sample and all timings from later sessions. So while the sample grows, the charge can fall as well as rise.
 
-The rule has limits. Two timings can't reveal a freak, so have at least three sessions time each shader. And a machine that's more than twice as slow as the usual one is taken for a freak, so a list can really overrun its screen there. Split a hardware class whose machines differ more than twofold.
+The rule has limits. Two timings can't reveal a freak, so have at least three sessions time each shader. And a machine that's more than twice as slow as the usual one is taken for a freak, so a list can really overrun its screen there. Split a hardware class whose machines differ more than twofold. The same harm comes from a cache hit that's sent as a small time and not as 0: if most of a full sample are such, every real timing is a freak until the next build.
 
 Data from a release that kept no samples still opens, and its samples start empty. A saved time above 0 is never a freak, so it counts until the next build, and a saved 0 is no timing. That release can't open the data afterwards, so copy the folder first if you may want to go back.
 
