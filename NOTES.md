@@ -1,24 +1,28 @@
 # Notes
 
 ## Open questions
-- **May a report from before samples were kept join one, if it's sent again?** Yes, once. Old data has only the slowest time and not who sent it, so such a repeat can't be told from a session's first timing. The alternative is to keep every session that began before then out of samples.
+None.
 
 ## Rules that must always hold
 1. No list takes longer than its loading screen's allowance, at the times that are charged.
 2. A piece that several shaders share is charged only once in a list.
 3. Variants merge only when they differ in settings that were declared irrelevant.
-4. A shader from an outdated build never enters a current list.
-5. No stutter is hidden: what a screen's levels were seen to use is either in its list or among the stutters that remain.
+4. A shader from an outdated build never enters a current list. Each variant in a list stands for one that was reported for the current build, or for a lender where its shader is unchanged, and so is the current build's own.
+5. No stutter is hidden: what a screen's levels were seen to use is either in its list or among the stutters that remain. That includes what a lender saw, unless the shader is gone.
 6. A report that got `OK` is never lost, and one that's sent again never counts twice, in a sample or anywhere else.
-7. Only a graphics programmer can read a list, or change the build, an allowance or what's irrelevant.
+7. Only a graphics programmer can read a list, or change the build, an allowance, what's irrelevant, a fingerprint or a build's lenders.
 8. No list has an untimed variant, and one that a screen's levels use is always among its stutters.
-9. What a piece, or a reported variant's own time, is charged is a timing that was really sent for it in that build and hardware class, and is never below its usual time.
+9. What a piece, or a reported variant's own time, is charged is a timing that was really sent for it on that hardware class, for the current build or for something unchanged in a lender. It's never below the usual time in the build that it's taken from.
+10. Borrowing changes no report. Take it back, and the plan is as if nothing had been borrowed.
 
 ## Other rules
 The owner has decided these:
 - A time of 0 means "not measured". A merged variant is untimed if none of its members has a timing of its own, or if any of its pieces has none.
 - The time charged is the slowest timing that's at most twice the usual time, which is the middle of the first nine sessions' first timings. README.md has the whole rule.
 - A time that was saved before samples were kept is never a freak, and isn't in the sample. A saved 0 is no timing.
+- A report from before samples were kept joins one, once, if it's sent again. Old data doesn't say who sent its time, so such a repeat can't be told from a session's first timing.
+- Each build keeps its own samples, and a charge comes from one of them: the first with three timings, or else the first with any. The current build is tried before its lenders.
+- Fingerprints are trusted. A lender's shader is unchanged if both builds have the same fingerprint for it, gone if the current build has neither a fingerprint nor a report of it on that hardware class, and otherwise changed.
 - Every build is outdated but the one that a programmer last declared current. Names of builds aren't compared, so going back to an earlier build is allowed.
 - No list relies on an earlier screen's. A player can reach any screen from a saved game, so each list is costed as if nothing were compiled yet.
 - Rare stutters fill spare time, once the likelier ones are in. To load faster, lower the allowance. A rare one in the screen's own levels even comes before a sure one behind the next screen.
@@ -29,7 +33,11 @@ The owner has decided these:
 
 These follow from the design:
 - Reports are accepted for any build, so one can be played before it's made current, or after.
-- Routes come from the current build's sessions on all hardware. Compile times and first uses come only from the hardware class that's asked about.
+- Routes come from the sessions of the current build and its lenders, on all hardware. Compile times and first uses come only from the hardware class that's asked about.
+- A lender needn't have any reports or fingerprints, and needn't be older than the build that borrows from it.
+- A TIME is a report of its shader, so a lender counts and lends a shader that it only timed, and a shader that the current build only timed isn't gone.
+- A piece's timings that an unchanged shader lends apply to every variant that has the piece, even one of a new or changed shader.
+- A time that was saved before samples were kept counts as a timing when a build is chosen for a charge, but not toward the three.
 - Screens and irrelevant settings carry over from build to build, and a screen has one allowance for all hardware. A screen can't be removed, but its allowance can be 0.
 - A merged variant costs the slowest own time that any of its members is charged, plus every piece that any of them was reported with.
 - If one report names a piece twice, those are two times from its session, in that order.
@@ -39,5 +47,5 @@ These follow from the design:
 - Spare time is planned from the likeliest next screens first, with a fixed amount of work: about 80 screens of 50,000 variants each, or 15 of 250,000. The rest still get a `next` line, but nothing is prepared for them.
 - A plan is made from the data as it was when work on it began, and names that build.
 - Two queries are worked on at once. Another waits up to a minute, and then gets `ERR busy`.
-- If a FORGET is cut short, STATUS shows the build as `forgetting`, and it can't be reported to or made current until another FORGET finishes.
+- If a FORGET is cut short, STATUS shows the build as `forgetting`, and it can't be reported to, made current or named in SHADER or BORROW until another FORGET finishes. Until then, STATUS also shows what's left of its own fingerprints and lenders.
 - A connection that's silent for an hour is closed.
