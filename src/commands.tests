@@ -19,9 +19,13 @@ fn respond(edit state: State, line: Str) -> Text {
   "OK"
 }
 
+fn send_all(edit state: State, lines: [Str]) {
+  for line in lines { expect send(edit state, line) == "OK" }
+}
+
 fn state_after(lines: [Str]) -> State {
   var state = State {}
-  for line in lines { expect send(edit state, line) == "OK" }
+  send_all(edit state, lines)
   state
 }
 
@@ -315,6 +319,7 @@ test "a build that's partly forgotten can't be reported to or made current" {
 
   expect send(edit state, "BUILD b1") == "ERR forgetting"
   expect send(edit state, "ENTER b1 low s3 1 hub") == "ERR forgetting"
+  expect send(edit state, "TIME b1 low s3 rock - 5 -") == "ERR forgetting"
   expect status(state).ends_with("forgetting b1")
 }
 
@@ -500,4 +505,28 @@ test "a forgotten build's samples start afresh" {
   for line in ["BUILD 2", "FORGET 1", "BUILD 1"] { expect send(edit state, line) == "OK" }
   report_in_hub(edit state, ["a rock - 500 vs=400"])
   expect_cost(state, 900)
+}
+
+test "a TIME times a variant, and is no first use" {
+  var state = hub_after(["a rock - 0 vs=0"])
+  send_all(edit state, ["TIME 1 pc farm rock - 10 vs=30", "TIME 1 pc farm moss - 5 -"])
+  expect hub_plan(state) == """
+    OK 3
+    list build=1 allowance=100000 time=40 stutter_before=40 stutter_after=0
+    level hub chance=100.00% sessions=1
+    prepare rock - time=40 chance=100.00% level=hub merged=1
+    """
+  expect status(state).ends_with("reports 1 pc sessions=2")
+}
+
+test "a session is in a sample once, whether it sends TIME or USE" {
+  var state = hub_after(["a rock - 900 -", "b rock - 10 -"])
+  send_all(edit state, ["TIME 1 pc a rock - 900 -", "TIME 1 pc farm rock - 11 -"])
+  expect_cost(state, 11)
+}
+
+test "a build that has only been timed has a plan, with nothing in it" {
+  var state = hub_after([])
+  send_all(edit state, ["TIME 1 pc farm rock - 10 -"])
+  expect hub_plan(state).lines()[2..] == ["level hub chance=100.00% sessions=0"]
 }

@@ -162,6 +162,7 @@ test "a test machine gets the same replies, whatever has been declared" {
       ("ENTER b1 low s1 1 hub", "OK"),
       ("USE b1 low s1 hub water fog=1 5 -", "OK"),
       ("USE b1 low s1 cave water fog=1 5 -", "ERR not_entered"),
+      ("TIME b1 low farm water fog=1 5 -", "OK"),
       ("PLAN hub low", "ERR forbidden"),
       ("PLAN cave high", "ERR forbidden"),
       ("FORGET b1", "ERR forbidden"),

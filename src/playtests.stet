@@ -20,10 +20,14 @@ pub data Session { build: Name, hardware: Name, name: Name }
 // A part that variants can share, such as a vertex stage, and how long it took to compile.
 pub data Piece { name: Name, time: Micros }
 
-// `own_time` is what the variant took besides its pieces.
-pub data FirstUse { level: Name, variant: Variant, own_time: Micros, pieces: List<Piece> }
+// What a variant took to compile. `own_time` is what it took besides its pieces.
+pub data Compile { variant: Variant, own_time: Micros, pieces: List<Piece> }
 
-pub type Event = enter(step: Step, level: Name) | first_use(FirstUse)
+pub type Event =
+  | enter(step: Step, level: Name)
+  | first_use(level: Name, compile: Compile)
+  | time(Compile)
+
 pub data Report { session: Session, event: Event }
 
 data Progress { number: SessionNumber, steps: Size = 0 }
@@ -93,7 +97,8 @@ pub fn Playtests.record(edit self, sender: Str, report: Report) {
   if @is_forgetting(report.session.build) { fail Rejection.forgetting }
   match report.event {
     :enter(step, level) => @enter(sender, report.session, step, level)
-    :first_use(first_use) => @add_first_use(sender, report.session, first_use)
+    :first_use(level, compile) => @add_first_use(sender, report.session, level, compile)
+    :time(compile) => @add_timing(sender, report.session, compile)
   }
 }
 
@@ -121,13 +126,45 @@ fn Playtests.next_session(self, build: Name, hardware: Name) -> Progress {
   Progress { number }
 }
 
-fn Playtests.add_first_use(edit self, sender: Str, session: Session, first_use: FirstUse) {
+fn Playtests.add_first_use(
+  edit self,
+  sender: Str,
+  session: Session,
+  level: Name,
+  compile: Compile,
+) {
   Session { build, hardware, name } = session
-  FirstUse { level, variant, own_time, pieces } = first_use
   number = @sessions.get((build, hardware, sender, name))?.number else fail Rejection.not_entered
   if not @visitors_of(build, hardware, level).has(number) { fail Rejection.not_entered }
 
-  text = variant.text()
+  text = compile.variant.text()
+  @add_compile(build, hardware, number, text, compile)
+
+  var numbers = @first_users.get((build, hardware, level, text))?.numbers else BitSet()
+  if numbers.add(number) {
+    @first_users.put((build, hardware, level, text), Sessions { numbers })
+  }
+}
+
+// This may be a session's first report, and then it starts with no steps.
+fn Playtests.add_timing(edit self, sender: Str, session: Session, compile: Compile) {
+  Session { build, hardware, name } = session
+  known = @sessions.get((build, hardware, sender, name))
+  progress = known else @next_session(build, hardware)
+  @add_compile(build, hardware, progress.number, compile.variant.text(), compile)
+  if known is none { @sessions.put((build, hardware, sender, name), progress) }
+}
+
+// `text` is the variant's.
+fn Playtests.add_compile(
+  edit self,
+  build: Name,
+  hardware: Name,
+  number: SessionNumber,
+  text: Text,
+  compile: Compile,
+) {
+  Compile { variant, own_time, pieces } = compile
   known = @variants.get((build, hardware, text))
   var measured = known else Measured { variant }
   if measured.variant != variant { panic("different variants have different texts") }
@@ -138,11 +175,6 @@ fn Playtests.add_first_use(edit self, sender: Str, session: Session, first_use: 
   // Most reports repeat what's known, so a row is only written if it changes.
   if known != measured { @variants.put((build, hardware, text), measured) }
   add_times(edit @pieces, build, hardware, number, pieces)
-
-  var numbers = @first_users.get((build, hardware, level, text))?.numbers else BitSet()
-  if numbers.add(number) {
-    @first_users.put((build, hardware, level, text), Sessions { numbers })
-  }
 }
 
 fn add_names(edit names: List<Name>, pieces: [Piece]) {

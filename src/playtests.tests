@@ -44,7 +44,10 @@ test "once a hardware class has all its sessions, those go on and new ones are r
   for i in 0..units.max_sessions { enter(edit playtests, "lab", "s{i}", 1, "hub") }
 
   expect enter(edit playtests, "lab", "late", 1, "hub") fails :full
+  expect report(edit playtests, "TIME b1 low late water - 5 -") fails :full
+  expect playtests.variants_of("b1", "low").variants.is_empty()
   expect enter(edit playtests, "lab", "s7", 2, "cave") succeeds
+  expect report(edit playtests, "TIME b1 low s7 water - 5 -") succeeds
   expect report(edit playtests, "ENTER b1 high late 1 hub") succeeds
   expect report(edit playtests, "ENTER b2 low late 1 hub") succeeds
 }
@@ -94,4 +97,25 @@ test "a report that would give a variant too many pieces changes nothing" {
   expect report(edit playtests, "USE b1 low s1 hub water - 9 p0=9,more=1") fails :full
   expect playtests.variants_of("b1", "low").variants[0].own.charge() == 5
   expect playtests.piece_time("b1", "low", "p0") == 1
+}
+
+test "a TIME that's refused doesn't start its session" {
+  pieces = List.filled_by(max_pieces, i => "p{i}=1").join(",")
+  var playtests = playtests_after(["TIME b1 low s1 water - 5 {pieces}"])
+  expect report(edit playtests, "TIME b1 low s2 water - 9 more=1") fails :full
+  expect playtests.session_counts().values() == [1]
+}
+
+test "a session that began with a TIME has no route until its first step, and is counted once" {
+  var playtests = playtests_after(["TIME b1 low s1 water - 5 -", "ENTER b1 low s2 1 cave"])
+  expect playtests.routes("b1") == [["cave"]]
+  expect report(edit playtests, "USE b1 low s1 hub water - 5 -") fails :not_entered
+  expect enter(edit playtests, "lab", "s1", 2, "hub") fails :gap
+
+  enter(edit playtests, "lab", "s1", 1, "hub")
+  report(edit playtests, "TIME b1 low s1 rock - 5 -")
+  enter(edit playtests, "lab", "s1", 2, "cave")
+  expect playtests.routes("b1") == [["hub", "cave"], ["cave"]]
+  expect playtests.session_counts().values() == [2]
+  expect first_uses(playtests, "hub").is_empty()
 }

@@ -23,26 +23,33 @@ pub spec fn Playtests.holds(self, sender: Str, report: Report) -> Bool {
   match report.event {
     :enter(step, level) => step <= progress.steps
       and @visits.row((build, hardware, progress.number, step))?.level == level
-    :first_use(first_use) =>
-      @holds_first_use(build, hardware, progress.number, first_use, first_use.variant.text())
+    :first_use(level, compile) => has_session(
+      @visitors.row((build, hardware, level)),
+      progress.number,
+    )
+      and has_session(
+        @first_users.row((build, hardware, level, compile.variant.text())),
+        progress.number,
+      )
+      and @holds_compile(build, hardware, progress.number, compile, compile.variant.text())
+    :time(compile) =>
+      @holds_compile(build, hardware, progress.number, compile, compile.variant.text())
   }
 }
 
-spec fn Playtests.holds_first_use(
+spec fn Playtests.holds_compile(
   self,
   build: Name,
   hardware: Name,
   number: SessionNumber,
-  first_use: FirstUse,
+  compile: Compile,
   text: Text,
 ) -> Bool {
-  has_session(@visitors.row((build, hardware, first_use.level)), number)
-    and has_session(@first_users.row((build, hardware, first_use.level, text)), number)
-    and @variants.row((build, hardware, text)) is some(measured)
-    and measured.variant == first_use.variant
-    and measured.own.has_heard(number, first_use.own_time)
+  @variants.row((build, hardware, text)) is some(measured)
+    and measured.variant == compile.variant
+    and measured.own.has_heard(number, compile.own_time)
     and measured.pieces.size <= max_pieces
-    and every piece in first_use.pieces {
+    and every piece in compile.pieces {
       measured.pieces.has(piece.name) and has_time(@pieces, build, hardware, number, piece)
     }
 }
@@ -109,23 +116,25 @@ spec fn adds_only_times_of(
 // Whether every time and piece in the tables is from `was` or from this report.
 spec fn Playtests.has_only_costs_of(self, was: Playtests, report: Report) -> Bool {
   Session { build, hardware, .. } = report.session
-  :first_use(first_use) =
-    report.event else return identical(@variants, was.variants) and identical(@pieces, was.pieces)
+  compile = match report.event {
+    :enter(_, _) => return identical(@variants, was.variants) and identical(@pieces, was.pieces)
+    :first_use(_, sent) | :time(sent) => sent
+  }
 
-  adds_only_times_of(@pieces, was.pieces, build, hardware, first_use.pieces)
+  adds_only_times_of(@pieces, was.pieces, build, hardware, compile.pieces)
     and every key: (Name, Name, Text) {
       earlier = was.variants.row(key)
       @variants.row(key) == earlier
         or (@variants.row(key) is some(measured)
-          and measured.variant == first_use.variant
+          and measured.variant == compile.variant
           and (every time: Int {
             if measured.own.holds(time) {
-              holds_time(earlier?.own, time) or time == first_use.own_time
+              holds_time(earlier?.own, time) or time == compile.own_time
             }
           })
           and every name in measured.pieces {
             (earlier is some(known) and known.pieces.has(name))
-              or any piece in first_use.pieces { piece.name == name }
+              or any piece in compile.pieces { piece.name == name }
           })
     }
 }
@@ -204,9 +213,9 @@ pub proof fn held_first_use_was_seen(
   text: Text,
 ) {
   require playtests.holds(sender, report)
-  claim if report.event is :first_use(first_use) and text == first_use.variant.text() {
-    playtests.saw_use(report.session.build, report.session.hardware, first_use.level, text)
+  claim if report.event is :first_use(level, compile) and text == compile.variant.text() {
+    playtests.saw_use(report.session.build, report.session.hardware, level, text)
       and playtests.recorded(report.session.build, report.session.hardware, text)?.variant
-        == first_use.variant
+        == compile.variant
   }
 }

@@ -1,6 +1,6 @@
 // Parses a line into a request. README.md lists the commands.
 import ./merging { Scope }
-import ./playtests { FirstUse, Piece, Report, Session, Step }
+import ./playtests { Compile, Piece, Report, Session, Step }
 import ./rejection { Rejection }
 import ./units { Micros, Name }
 import ./variants { Setting, Variant }
@@ -34,12 +34,11 @@ pub fn parse(line: [u8]) -> Request {
     })
     ["USE", build, hardware, session, level, shader, settings, own_time, pieces] => :report(Report {
       session: parse_session(build, hardware, session),
-      event: :first_use(FirstUse {
-        level: parse_name(level),
-        variant: parse_variant(shader, settings),
-        own_time: parse_micros(own_time),
-        pieces: parse_pieces(pieces),
-      }),
+      event: :first_use(parse_name(level), parse_compile(shader, settings, own_time, pieces)),
+    })
+    ["TIME", build, hardware, session, shader, settings, own_time, pieces] => :report(Report {
+      session: parse_session(build, hardware, session),
+      event: :time(parse_compile(shader, settings, own_time, pieces)),
     })
     ["BUILD", build] => :declare(:build(parse_name(build)))
     ["SCREEN", level, allowance] => :declare(:screen(parse_name(level), parse_micros(allowance)))
@@ -54,11 +53,20 @@ pub fn parse(line: [u8]) -> Request {
 }
 
 fn is_command(word: Str) -> Bool {
-  word is "ENTER" | "USE" | "BUILD" | "SCREEN" | "IGNORE" | "HEED" | "FORGET" | "STATUS" | "PLAN"
+  word is "ENTER" | "USE" | "TIME" | "BUILD" | "SCREEN" | "IGNORE" | "HEED" | "FORGET" | "STATUS"
+    | "PLAN"
 }
 
 fn parse_session(build: Str, hardware: Str, name: Str) -> Session {
   Session { build: parse_name(build), hardware: parse_name(hardware), name: parse_name(name) }
+}
+
+fn parse_compile(shader: Str, settings: Str, own_time: Str, pieces: Str) -> Compile {
+  Compile {
+    variant: parse_variant(shader, settings),
+    own_time: parse_micros(own_time),
+    pieces: parse_pieces(pieces),
+  }
 }
 
 fn parse_variant(shader: Str, word: Str) -> Variant {

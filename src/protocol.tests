@@ -10,8 +10,8 @@ test "a variant's text reads back as that variant, so no other has it" (
 ) {
   variant = variants.variant_of(shader, settings.first_items(15)) else return
   expect parse("USE b1 low s1 hub {variant.text()} 5 -")
-      is :report(Report { event: :first_use(first_use), .. })
-    and first_use.variant == variant
+      is :report(Report { event: :first_use(_, compile), .. })
+    and compile.variant == variant
 }
 
 test "a malformed or oversized argument is refused" {
@@ -32,10 +32,14 @@ test "a malformed or oversized argument is refused" {
     "USE b1 low s1 hub water - 3600000001 -",
     "USE b1 low s1 hub water - 5 vs=fast",
     "USE b1 low s1 hub water - 5 {many_pieces}",
+    "TIME b1 low s1 water fog 5 -",
+    "TIME b1 low s1 water - 3600000001 -",
+    "TIME b1 low s1 water - 5 {many_pieces}",
   ]
   for line in lines { expect parse(line) fails :bad }
 }
 
 expect parse("USE b1 low s1 hub water - 3600000000 -") succeeds
 expect parse("USE b1 low s1 hub water - 5") fails :args
+expect parse("TIME b1 low s1 hub water - 5 -") fails :args
 expect parse("use b1 low s1 hub water - 5 -") fails :unknown
