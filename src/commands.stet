@@ -43,12 +43,26 @@ pub fn declare(edit state: State, declaration: Declaration) {
       if scope != "*" and state.ignored.has(("*", setting)) { fail Rejection.ignored_everywhere }
       state.ignored.remove((scope, setting))
     }
+    :shader(build, shader, fingerprint) => {
+      if state.playtests.is_forgetting(build) { fail Rejection.forgetting }
+      state.borrowing.set_fingerprint(build, shader, fingerprint)
+    }
   }
 }
 
 pub fn start_forgetting(edit state: State, build: Name) {
   if state.build == build { fail Rejection.current }
   state.playtests.start_forgetting(build)
+}
+
+// Removes up to `limit` of a build's rows, and returns true if the job is done.
+pub fn forget_some(edit state: State, build: Name, limit: Size) -> Bool {
+  // Another client may have finished the job, and then any rows are new ones.
+  if not state.playtests.is_forgetting(build) { return true }
+
+  // The reports go last, since the build is released with the last of them.
+  left = state.borrowing.forget_some(build, limit)
+  left > 0 and state.playtests.forget_some(build, left)
 }
 
 pub fn answer(state: State, query: Query) -> Text {
@@ -78,6 +92,10 @@ fn status(state: State) -> Text {
   }
 
   for build in state.playtests.builds_being_forgotten() { lines.push("forgetting {build}") }
+  for build, count in state.borrowing.shader_counts() {
+    lines.push("shaders {build} count={count}")
+  }
+
   listing(lines)
 }
 

@@ -11,7 +11,7 @@ fn respond(edit state: State, line: Str) -> Text {
     :declare(declaration) => declare(edit state, declaration)
     :forget(build) => {
       start_forgetting(edit state, build)
-      while not state.playtests.forget_some(build, 2) {}
+      while not forget_some(edit state, build, 2) {}
     }
     :query(query) => return answer(state, query)
   }
@@ -529,4 +529,32 @@ test "a build that has only been timed has a plan, with nothing in it" {
   var state = hub_after([])
   send_all(edit state, ["TIME 1 pc farm rock - 10 -"])
   expect hub_plan(state).lines()[2..] == ["level hub chance=100.00% sessions=0"]
+}
+
+// ## Fingerprints and lenders
+
+test "a fingerprint replaces an earlier one, and can be taken back" {
+  var state =
+    state_after(["SHADER 2 rock r1", "SHADER 10 rock r1", "SHADER 2 rock r2", "SHADER 2 moss m"])
+  expect state.borrowing.fingerprint("2", "rock") == "r2"
+  expect status(state) == "OK 2\nshaders 10 count=1\nshaders 2 count=2"
+
+  send_all(edit state, ["SHADER 10 rock -", "SHADER 2 moss -", "SHADER 2 fern -"])
+  expect status(state) == "OK 1\nshaders 2 count=1"
+}
+
+test "a build's fingerprints are forgotten with it, and it takes no new ones meanwhile" {
+  var state = state_after(["SHADER 1 a x", "SHADER 1 b x", "SHADER 1 c x", "SHADER 10 a x"])
+  start_forgetting(edit state, "1")
+  expect not forget_some(edit state, "1", 2)
+  expect send(edit state, "SHADER 1 a {each("y", "-")}") == "ERR forgetting"
+  expect status(state) == "OK 3\nforgetting 1\nshaders 1 count=1\nshaders 10 count=1"
+
+  send_all(edit state, ["FORGET 1"])
+  expect status(state) == "OK 1\nshaders 10 count=1"
+
+  // This is a second client's FORGET, which was overtaken.
+  send_all(edit state, ["SHADER 1 a y"])
+  expect forget_some(edit state, "1", 100)
+  expect state.borrowing.fingerprint("1", "a") == "y"
 }

@@ -17,6 +17,7 @@ pub type Declaration =
   | screen(level: Name, allowance: Micros)
   | ignore(scope: Scope, setting: Name)
   | heed(scope: Scope, setting: Name)
+  | shader(build: Name, shader: Name, fingerprint: Name?)
 
 // Returns the token in a connection's first line.
 pub fn parse_sign_in(line: [u8]) -> Text {
@@ -44,6 +45,8 @@ pub fn parse(line: [u8]) -> Request {
     ["SCREEN", level, allowance] => :declare(:screen(parse_name(level), parse_micros(allowance)))
     ["IGNORE", scope, setting] => :declare(:ignore(parse_scope(scope), parse_name(setting)))
     ["HEED", scope, setting] => :declare(:heed(parse_scope(scope), parse_name(setting)))
+    ["SHADER", build, shader, fingerprint] =>
+      :declare(:shader(parse_name(build), parse_name(shader), parse_fingerprint(fingerprint)))
     ["FORGET", build] => :forget(parse_name(build))
     ["STATUS"] => :query(:status)
     ["PLAN", screen, hardware] => :query(:plan(parse_name(screen), parse_name(hardware)))
@@ -53,8 +56,8 @@ pub fn parse(line: [u8]) -> Request {
 }
 
 fn is_command(word: Str) -> Bool {
-  word is "ENTER" | "USE" | "TIME" | "BUILD" | "SCREEN" | "IGNORE" | "HEED" | "FORGET" | "STATUS"
-    | "PLAN"
+  word is "ENTER" | "USE" | "TIME" | "BUILD" | "SCREEN" | "IGNORE" | "HEED" | "SHADER" | "FORGET"
+    | "STATUS" | "PLAN"
 }
 
 fn parse_session(build: Str, hardware: Str, name: Str) -> Session {
@@ -88,6 +91,10 @@ fn parse_pairs(word: Str) -> List<(Name, Str)> {
     (name, value) = pair.cut('=')
     (parse_name(name), value else fail Rejection.bad)
   })
+}
+
+fn parse_fingerprint(word: Str) -> Name? {
+  if word == "-" { none } else { parse_name(word) }
 }
 
 fn parse_name(word: Str) -> Name { Name.of(word) else fail Rejection.bad }

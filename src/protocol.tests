@@ -32,6 +32,8 @@ test "a malformed or oversized argument is refused" {
     "USE b1 low s1 hub water - 3600000001 -",
     "USE b1 low s1 hub water - 5 vs=fast",
     "USE b1 low s1 hub water - 5 {many_pieces}",
+    "SHADER b1 water a=b",
+    "SHADER b1 * w1",
     "TIME b1 low s1 water fog 5 -",
     "TIME b1 low s1 water - 3600000001 -",
     "TIME b1 low s1 water - 5 {many_pieces}",
@@ -42,4 +44,5 @@ test "a malformed or oversized argument is refused" {
 expect parse("USE b1 low s1 hub water - 3600000000 -") succeeds
 expect parse("USE b1 low s1 hub water - 5") fails :args
 expect parse("TIME b1 low s1 hub water - 5 -") fails :args
+expect parse("SHADER b1 water") fails :args
 expect parse("use b1 low s1 hub water - 5 -") fails :unknown

@@ -1,6 +1,7 @@
 // The stored data.
 import server/saved_state
 import server/store
+import ./borrowing { Borrowing }
 import ./merging { Scope }
 import ./playtests { Playtests }
 import ./units { Micros, Name }
@@ -16,6 +17,7 @@ pub type State {
   // The irrelevant settings. Reports keep all of theirs, so a declaration can be taken back.
   pub ignored: store.Table<(Scope, Name), Ignored> = store.Table(max_rows: 100_000),
   pub playtests: Playtests = Playtests(),
+  pub borrowing: Borrowing = Borrowing(),
 }
 
 pub State is store.Tables

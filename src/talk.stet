@@ -132,7 +132,7 @@ fn forget(build: Name) {
   loop {
     is_done = database.change(rules.no_caller(), (state, tx) => {
       tx.allow_when_full()
-      state.playtests.forget_some(build, rows_per_removal)
+      commands.forget_some(edit state, build, rows_per_removal)
     })
 
     if is_done { return }
