@@ -3,11 +3,23 @@
 import server/store
 import ./units { Name }
 
+pub const max_lenders = 8  // of one build
+
 data Fingerprint { name: Name }
+data Lenders { builds: List<Name> }  // best first
+data LenderIndexes { lender: store.Index<Name> }
+
+LenderIndexes is store.Indexes<Name, Lenders> {
+  fn add_keys(edit self, _borrower: Name, lenders: Lenders) {
+    for build in lenders.builds { @lender.add(build) }
+  }
+}
 
 pub type Borrowing {
   // By build and shader.
   fingerprints: store.Table<(Name, Name), Fingerprint> = store.Table(max_rows: 1_000_000),
+  // By the build that borrows.
+  lenders: store.Table<Name, Lenders, store.InMemory, LenderIndexes> = store.Table(),
 }
 
 pub Borrowing is store.Tables
@@ -35,10 +47,40 @@ pub fn Borrowing.shader_counts(self) -> Map<Name, Int> {
   counts
 }
 
+// ## Lenders
+
+// This may still have a build that's being forgotten, which `State.lenders_of` leaves out.
+pub fn Borrowing.declared_lenders(self, build: Name) -> List<Name> {
+  @lenders.get(build)?.builds else []
+}
+
+pub fn Borrowing.set_lenders(edit self, build: Name, lenders: [Name]) {
+  if lenders.is_empty() {
+    @lenders.remove(build)
+  } else {
+    @lenders.put(build, Lenders { builds: copy lenders })
+  }
+}
+
+pub fn Borrowing.borrowers(self) -> List<Name> { @lenders.all().keys() }
+
 // ## Forgetting
 
 // Removes a build from up to `limit` rows, and returns how much of the limit is left. If any is,
-// the job is done.
+// the job is done. Any number of builds may borrow from it, so their lists are edited in batches
+// too.
 pub fn Borrowing.forget_some(edit self, build: Name, limit: Size) -> Size {
-  limit - @fingerprints.remove_range(:under(build), limit).size
+  @lenders.remove(build)
+
+  // A list has an entry in the index for each lender, so it counts as several rows.
+  var left = Int(limit)
+  while left > 0 {
+    borrower = @lenders.all_with_key(it => it.lender, build).limit(1).keys().pop() else break
+    lenders = @declared_lenders(borrower)
+    @set_lenders(borrower, lenders.filter(lender => lender != build))
+    left -= 1 + lenders.size
+  }
+
+  if left <= 0 { return 0 }
+  left - @fingerprints.remove_range(:under(build), left).size
 }

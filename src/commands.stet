@@ -47,6 +47,13 @@ pub fn declare(edit state: State, declaration: Declaration) {
       if state.playtests.is_forgetting(build) { fail Rejection.forgetting }
       state.borrowing.set_fingerprint(build, shader, fingerprint)
     }
+    :borrow(build, lenders) => {
+      if ([build] + lenders).any(named => state.playtests.is_forgetting(named)) {
+        fail Rejection.forgetting
+      }
+
+      state.borrowing.set_lenders(build, lenders)
+    }
   }
 }
 
@@ -94,6 +101,11 @@ fn status(state: State) -> Text {
   for build in state.playtests.builds_being_forgotten() { lines.push("forgetting {build}") }
   for build, count in state.borrowing.shader_counts() {
     lines.push("shaders {build} count={count}")
+  }
+
+  for build in state.borrowing.borrowers() {
+    lenders = state.lenders_of(build)
+    if not lenders.is_empty() { lines.push("borrow {build} {lenders.join(",")}") }
   }
 
   listing(lines)

@@ -558,3 +558,30 @@ test "a build's fingerprints are forgotten with it, and it takes no new ones mea
   expect forget_some(edit state, "1", 100)
   expect state.borrowing.fingerprint("1", "a") == "y"
 }
+
+test "a list of lenders keeps its order, replaces an earlier one, and can be taken back" {
+  var state =
+    state_after(["BORROW 2 1", "BORROW 10 h,g,f,e,d,c,b,a", "SHADER 3 a x", "BORROW 2 3,10"])
+  expect status(state) == "OK 3\nshaders 3 count=1\nborrow 10 h,g,f,e,d,c,b,a\nborrow 2 3,10"
+
+  send_all(edit state, ["BORROW 10 -", "BORROW 4 -"])
+  expect status(state) == "OK 2\nshaders 3 count=1\nborrow 2 3,10"
+}
+
+test "a build is off every list from the start of its FORGET, and stays off" {
+  var state = state_after(["BORROW 1 0", "BORROW 2 1", "BORROW 3 2,1,0", "BORROW 4 1,10"])
+  start_forgetting(edit state, "1")
+  for _ in 0..each(0..4) {
+    expect status(state).ends_with("borrow 3 2,0\nborrow 4 10")
+    expect not status(state).contains("borrow 2") and not forget_some(edit state, "1", 1)
+  }
+
+  for line in ["BORROW 1 0", "BORROW 1 -", "BORROW 3 1", "BORROW 3 2,1"] {
+    expect send(edit state, line) == "ERR forgetting"
+  }
+
+  send_all(edit state, ["FORGET 1"])
+  expect status(state) == "OK 2\nborrow 3 2,0\nborrow 4 10"
+  expect state.borrowing.borrowers() == ["3", "4"]
+  expect send(edit state, "BORROW 2 1") == "OK"
+}

@@ -141,7 +141,7 @@ test "a test machine can't do what's for programmers" {
     sign_in_tester("rig")
     for request in [
       "BUILD b1", "SCREEN cave 1", "IGNORE * fog", "HEED * fog", "FORGET b1", "STATUS",
-      "PLAN cave low", "SHADER b1 rock r1",
+      "PLAN cave low", "SHADER b1 rock r1", "BORROW b2 b1",
     ] {
       expect send("rig", request) == "ERR forbidden"
     }

@@ -1,4 +1,5 @@
 // Parses a line into a request. README.md lists the commands.
+import ./borrowing
 import ./merging { Scope }
 import ./playtests { Compile, Piece, Report, Session, Step }
 import ./rejection { Rejection }
@@ -18,6 +19,7 @@ pub type Declaration =
   | ignore(scope: Scope, setting: Name)
   | heed(scope: Scope, setting: Name)
   | shader(build: Name, shader: Name, fingerprint: Name?)
+  | borrow(build: Name, lenders: List<Name>)
 
 // Returns the token in a connection's first line.
 pub fn parse_sign_in(line: [u8]) -> Text {
@@ -47,6 +49,8 @@ pub fn parse(line: [u8]) -> Request {
     ["HEED", scope, setting] => :declare(:heed(parse_scope(scope), parse_name(setting)))
     ["SHADER", build, shader, fingerprint] =>
       :declare(:shader(parse_name(build), parse_name(shader), parse_fingerprint(fingerprint)))
+    ["BORROW", build, lenders] =>
+      :declare(:borrow(parse_name(build), parse_lenders(build, lenders)))
     ["FORGET", build] => :forget(parse_name(build))
     ["STATUS"] => :query(:status)
     ["PLAN", screen, hardware] => :query(:plan(parse_name(screen), parse_name(hardware)))
@@ -56,8 +60,8 @@ pub fn parse(line: [u8]) -> Request {
 }
 
 fn is_command(word: Str) -> Bool {
-  word is "ENTER" | "USE" | "TIME" | "BUILD" | "SCREEN" | "IGNORE" | "HEED" | "SHADER" | "FORGET"
-    | "STATUS" | "PLAN"
+  word is "ENTER" | "USE" | "TIME" | "BUILD" | "SCREEN" | "IGNORE" | "HEED" | "SHADER" | "BORROW"
+    | "FORGET" | "STATUS" | "PLAN"
 }
 
 fn parse_session(build: Str, hardware: Str, name: Str) -> Session {
@@ -95,6 +99,15 @@ fn parse_pairs(word: Str) -> List<(Name, Str)> {
 
 fn parse_fingerprint(word: Str) -> Name? {
   if word == "-" { none } else { parse_name(word) }
+}
+
+fn parse_lenders(borrower: Str, word: Str) -> List<Name> {
+  if word == "-" { return [] }
+
+  lenders = word.split(',').map(lender => parse_name(lender))
+  if lenders.size > borrowing.max_lenders { fail Rejection.bad }
+  if Set.of(lenders).size < lenders.size or lenders.has(borrower) { fail Rejection.bad }
+  lenders
 }
 
 fn parse_name(word: Str) -> Name { Name.of(word) else fail Rejection.bad }

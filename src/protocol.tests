@@ -34,6 +34,10 @@ test "a malformed or oversized argument is refused" {
     "USE b1 low s1 hub water - 5 {many_pieces}",
     "SHADER b1 water a=b",
     "SHADER b1 * w1",
+    "BORROW b2 b1,b2",
+    "BORROW b2 b1,b0,b1",
+    "BORROW b2 b1,",
+    "BORROW b2 a,b,c,d,e,f,g,h,i",
     "TIME b1 low s1 water fog 5 -",
     "TIME b1 low s1 water - 3600000001 -",
     "TIME b1 low s1 water - 5 {many_pieces}",
@@ -45,4 +49,5 @@ expect parse("USE b1 low s1 hub water - 3600000000 -") succeeds
 expect parse("USE b1 low s1 hub water - 5") fails :args
 expect parse("TIME b1 low s1 hub water - 5 -") fails :args
 expect parse("SHADER b1 water") fails :args
+expect parse("BORROW b2 b1 b0") fails :args
 expect parse("use b1 low s1 hub water - 5 -") fails :unknown

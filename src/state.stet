@@ -40,6 +40,11 @@ pub State is saved_state.Stored {
   }
 }
 
+// Best first. A build is off every list from the start of its FORGET, before the rows say so.
+pub fn State.lenders_of(self, build: Name) -> List<Name> {
+  @borrowing.declared_lenders(build).filter(lender => not @playtests.is_forgetting(lender))
+}
+
 spec fn State.keeps_current(self) -> Bool {
   if @build is some(build) { not @playtests.is_marked(build) }
 }
