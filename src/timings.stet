@@ -4,6 +4,7 @@ import server/store
 import ./units { Micros, SessionNumber }
 
 const sample_size = 9
+const trusted_sample_size = 3  // the fewest timings that can reveal a freak
 
 // The first timing that a session sent.
 pub data Sampled { session: SessionNumber, time: Micros }
@@ -86,6 +87,13 @@ fn Timings.is_freak(self, time: Micros) -> Bool {
 
   usual = @sample[@sample.size / 2].time
   time > 2 * usual
+}
+
+// Chooses which build's timings of one thing to charge by. The best build comes first.
+pub fn preferred(offers: [Timings]) -> Timings {
+  offers.first_where(offer => offer.sample.size >= trusted_sample_size)
+    else offers.first_where(offer => offer.charge() > 0)
+    else Timings()
 }
 
 // ## Terms for the claims

@@ -52,6 +52,28 @@ test "a time from before samples is never a freak, and has no say in the usual t
   }
 }
 
+// Each list has one build's times.
+fn charge_among(builds: [List<Micros>]) -> Micros {
+  preferred(builds.map(times => timings_of(times))).charge()
+}
+
+test charge_among {
+  [[], [0]]                         => 0
+  [[0], [], [7], [9, 9]]            => 7
+  [[50, 50], [10, 11]]              => 50
+  [[50, 50], [10, 11, 12]]          => 12
+  [[50, 50, 0], [5], [10, 11, 900]] => 11
+  [[50, 50, 50], [10, 11, 12, 13]]  => 50
+  [[], [20, 20, 20], [9, 9, 9, 9]]  => 20
+}
+
+test "a time from before samples is a timing, but isn't one of the three" {
+  var saved = saved_before_samples(50)
+  expect preferred([saved, timings_of([10, 10])]).charge() == 50
+  for session in 0..2 { saved.add(session, 50) }
+  expect preferred([saved, timings_of([10, 10, 10])]).charge() == 10
+}
+
 type FewSessions = Int where 0 <= it < 14
 type SmallTime = Int where 0 <= it <= 60
 data Sent { session: FewSessions, time: SmallTime }
