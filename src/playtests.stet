@@ -265,6 +265,8 @@ pub fn Playtests.forget_some(edit self, build: Name, limit: Size) -> Bool {
 // is.
 pub data Reported { variants: List<Measured>, positions: Map<Text, Size> }
 
+pub fn Reported.get(self, text: Str) -> Measured? { @variants.get(try @positions.get(text)) }
+
 pub fn Playtests.variants_of(self, build: Name, hardware: Name) -> Reported {
   claim every measured in result.variants {
     any text: Text { @recorded(build, hardware, text) == measured }
@@ -297,6 +299,11 @@ pub fn Playtests.variants_of(self, build: Name, hardware: Name) -> Reported {
 // Returns the time that a piece is charged, which is 0 if it has no timing.
 pub fn Playtests.piece_time(self, build: Name, hardware: Name, piece: Name) -> Micros? {
   @pieces.read((build, hardware, piece), known => known.charge())
+}
+
+// They're empty if the piece wasn't reported.
+pub fn Playtests.piece_timings(self, build: Name, hardware: Name, piece: Name) -> Timings {
+  @pieces.get((build, hardware, piece)) else Timings()
 }
 
 // Returns the sessions that first used each variant in a level. Variants whose texts have the same

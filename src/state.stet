@@ -45,6 +45,9 @@ pub fn State.lenders_of(self, build: Name) -> List<Name> {
   @borrowing.declared_lenders(build).filter(lender => not @playtests.is_forgetting(lender))
 }
 
+// The builds whose reports go into a build's plans, best first.
+pub fn State.builds_for(self, build: Name) -> List<Name> { [build] + @lenders_of(build) }
+
 spec fn State.keeps_current(self) -> Bool {
   if @build is some(build) { not @playtests.is_marked(build) }
 }
