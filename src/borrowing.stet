@@ -84,3 +84,9 @@ pub fn Borrowing.forget_some(edit self, build: Name, limit: Size) -> Size {
   if left <= 0 { return 0 }
   left - @fingerprints.remove_range(:under(build), left).size
 }
+
+// ## Terms for the claims
+
+pub spec fn Borrowing.stored_fingerprint(self, build: Name, shader: Name) -> Name? {
+  @fingerprints.row((build, shader))?.name
+}

@@ -1,16 +1,17 @@
-// One build's variants on one hardware class, merged and numbered for planning.
+// A pool's variants, merged and numbered for planning.
 import bitset { BitSet }
 import ./chooser { Demand }
 import ./merging { Group, Irrelevant }
-import ./playtests { Measured, Playtests, Reported }
+import ./playtests { Playtests }
+import ./pool { Borrowed, Pool }
 import ./preparation { Workload }
 import ./prices { Price, Source }
 import ./units { Chance, Micros, Name }
-import ./variants { Variant }
 
 pub type Catalog {
-  pub readonly build: Name,
+  pub readonly builds: List<Name>,
   pub readonly hardware: Name,
+  pub readonly borrowed: List<Borrowed>,
   pub readonly groups: List<Group>,  // A group's position is its variant's number in `work`.
   pub readonly work: Frozen<Workload>,
   pub readonly prices: ProofOnly<List<Price>>,  // what each piece of `work` is
@@ -18,55 +19,34 @@ pub type Catalog {
   homes: List<Size>,                            // each reported variant's group, by its position
 }
 
-// The number of the merged variant for a reported variant's text.
+// The number of the merged variant for a reported variant's text. A shader that's gone has none.
 pub fn Catalog.number_of(self, text: Str) -> Size? { @homes.get(try @positions.get(text)) }
 
-// Whether a demand has each variant that a level was seen to use.
+// Whether a demand has each of this catalog's variants that a level was seen to use.
 pub spec fn Catalog.covers(self, demand: Demand, playtests: Playtests, level: Name) -> Bool {
-  every text: Text {
-    if playtests.saw_use(@build, @hardware, level, text) {
-      @number_of(text) is some(number) and demand.variants.has(number)
+  every build in @builds {
+    every text: Text {
+      if playtests.saw_use(build, @hardware, level, text) and @number_of(text) is some(number) {
+        demand.variants.has(number)
+      }
     }
   }
 }
 
-// Whether a merged variant stands for one that was reported for this build and hardware class.
-pub spec fn is_from_build(
-  merged: Variant,
-  playtests: Playtests,
-  build: Name,
-  hardware: Name,
-  irrelevant: Irrelevant,
-) -> Bool {
-  any text: Text {
-    playtests.recorded(build, hardware, text) is some(measured)
-      and merging.stands_for(merged, measured.variant, irrelevant)
-  }
-}
-
-pub fn Catalog.new(
-  playtests: Playtests,
-  build: Name,
-  hardware: Name,
-  irrelevant: Irrelevant,
-) -> Catalog {
-  claim every group in result.groups {
-    is_from_build(group.variant, playtests, build, hardware, irrelevant)
-  }
-
-  claim Source { playtests, build, hardware, irrelevant }.is_workload(
+pub fn Catalog.new(playtests: Playtests, take pool: Pool, irrelevant: Irrelevant) -> Catalog {
+  claim Source { playtests, pool: old pool, irrelevant }.is_workload(
     result.work, result.groups, result.prices,
   )
-  claim result.build == build and result.hardware == hardware
+  claim result.builds == old pool.builds and result.hardware == old pool.hardware
   claim every text: Text {
-    if playtests.recorded(build, hardware, text) is some(measured) {
+    if (old pool).reported.get(text) is some(measured) {
       result.number_of(text) is some(number)
         and result.groups.get(number) is some(group)
         and merging.stands_for(group.variant, measured.variant, irrelevant)
     }
   }
 
-  Reported { variants: reported, positions } = playtests.variants_of(build, hardware)
+  reported = pool.reported.variants
   groups = merging.merge(reported.map(measured => measured.variant), irrelevant)
   homes = homes_of(groups, reported.size)
   prove every member, measured in reported {
@@ -74,13 +54,22 @@ pub fn Catalog.new(
       and merging.stands_for(group.variant, measured.variant, irrelevant)
   }
 
-  spec source = Source { playtests, build, hardware, irrelevant }
+  spec source = Source { playtests, pool, irrelevant }
   prove every group in groups { source.has_members(group, reported) }
   (work, price_list) = prices.workload_of(groups, reported, proof_only(source), piece => {
-    playtests.piece_time(build, hardware, piece)
+    pool.piece_time(playtests, piece)
   })
 
-  Catalog { build, hardware, groups, work: Frozen.of(work), prices: price_list, positions, homes }
+  Catalog {
+    builds: pool.builds,
+    hardware: pool.hardware,
+    borrowed: pool.borrowed,
+    groups,
+    work: Frozen.of(work),
+    prices: price_list,
+    positions: pool.reported.positions,
+    homes,
+  }
 }
 
 // Returns the position of each member's group.
@@ -102,8 +91,11 @@ spec fn is_home(groups: [Group], position: Int, member: Size) -> Bool {
   groups.get(position) is some(group) and group.members.has(member)
 }
 
-// The sessions that other levels have already counted toward each variant and each piece.
-pub type Counted { variants: Map<Size, BitSet> = Map(), pieces: Map<Size, BitSet> = Map() }
+// The sessions of one build that other levels have already counted toward each variant and piece.
+type Seen { variants: Map<Size, BitSet> = Map(), pieces: Map<Size, BitSet> = Map() }
+
+// Each build numbers its own sessions, so they're counted a build at a time.
+pub type Counted { by_build: Map<Name, Seen> = Map() }
 
 pub fn Counted.new() -> Counted { Counted {} }
 
@@ -113,33 +105,54 @@ pub fn Counted.new() -> Counted { Counted {} }
 pub fn Catalog.demand_in(self, playtests: Playtests, level: Name, edit counted: Counted) -> Demand {
   claim @covers(result, playtests, level)
 
-  variant_users = playtests.first_users_by(@build, @hardware, level, text => @number_of(text))
-  var piece_users = Map<Size, BitSet>()
-  for variant, users in variant_users {
-    for piece in @work.needs[variant] { piece_users.get_or_insert(piece, BitSet()).add_all(users) }
+  var variant_counts = Map<Size, Size>(), piece_counts = Map<Size, Size>()
+  for build in @builds {
+    variant_users = playtests.first_users_by(build, @hardware, level, text => @number_of(text))
+    var piece_users = Map<Size, BitSet>()
+    for variant, users in variant_users {
+      for piece in @work.needs[variant] {
+        piece_users.get_or_insert(piece, BitSet()).add_all(users)
+      }
+    }
+
+    edit seen = counted.by_build.get_or_insert(build, Seen {})
+    count_new_users(variant_users, edit seen.variants, edit variant_counts)
+    count_new_users(piece_users, edit seen.pieces, edit piece_counts)
   }
 
-  visitors = playtests.visitors_of(@build, @hardware, level).count()
+  visitors = @count_visitors(playtests, level)
   Demand {
-    variants: count_new_users(variant_users, visitors, edit counted.variants),
-    pieces: count_new_users(piece_users, visitors, edit counted.pieces),
+    variants: shares_of(variant_counts, visitors),
+    pieces: shares_of(piece_counts, visitors),
   }
 }
 
-// Adds each key's users to `counted`, and returns the share of the visitors that were new to it.
+pub fn Catalog.count_visitors(self, playtests: Playtests, level: Name) -> Size {
+  @builds.sum(build => playtests.visitors_of(build, @hardware, level).count())
+}
+
+// Adds each key's users to `seen`, and the number that were new to it to `counts`.
 fn count_new_users(
   take users_of: Map<Size, BitSet>,
-  visitors: Size,
-  edit counted: Map<Size, BitSet>,
-) -> Map<Size, Chance> {
-  claim every key: Size { result.has(key) == (old users_of).has(key) }
-
-  var chances = Map<Size, Chance>()
-  for key, users in take users_of {
-    edit known = counted.get_or_insert(key, BitSet())
-    chances[key] = units.chance_of(users.count() - users.count_shared(known), visitors)
-    known.add_all(users)
+  edit seen: Map<Size, BitSet>,
+  edit counts: Map<Size, Size>,
+) {
+  claim every key: Size {
+    counts.has(key) == ((old counts).has(key) or (old users_of).has(key))
   }
 
+  for key, users in take users_of {
+    edit known = seen.get_or_insert(key, BitSet())
+    counts.get_or_insert(key, 0) += users.count() - users.count_shared(known)
+    known.add_all(users)
+  }
+}
+
+fn shares_of(counts: Map<Size, Size>, visitors: Size) -> Map<Size, Chance> {
+  claim every key: Size { result.has(key) == counts.has(key) }
+
+  var chances = Map<Size, Chance>()
+  chances.reserve(counts.size)
+  for key, count in counts { chances[key] = units.chance_of(count, visitors) }
   chances
 }

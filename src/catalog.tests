@@ -1,4 +1,5 @@
 import ./protocol
+import ./state { State }
 
 fn sample_playtests() -> Playtests {
   var playtests = Playtests()
@@ -24,7 +25,9 @@ fn sample_playtests() -> Playtests {
 }
 
 fn sample_catalog(playtests: Playtests) -> Catalog {
-  Catalog(playtests, "b1", "low", Irrelevant { declared: Set.of([("water", "debug")]) })
+  Catalog(playtests, Pool(State { playtests: copy playtests }, "b1", "low"), Irrelevant {
+    declared: Set.of([("water", "debug")]),
+  })
 }
 
 test "a merged variant has its members' slowest time and all their pieces" {

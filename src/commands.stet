@@ -1,6 +1,7 @@
 // Carries out requests on a State, and words the replies. Nothing here waits.
 import ./merging { Scope }
 import ./plans { Entry, Plan }
+import ./pool { Borrowed }
 import ./protocol { Declaration, Query }
 import ./rejection { Rejection }
 import ./state { Ignored, Screen, State }
@@ -116,6 +117,11 @@ fn describe_plan(plan: Plan) -> Text {
     "list build={plan.build} allowance={plan.allowance} time={plan.loading_time}"
       + " stutter_before={plan.stutter_before} stutter_after={plan.stutter_after}",
   ]
+  for borrowed in plan.borrowed {
+    Borrowed { lender, unchanged, changed, gone } = borrowed
+    lines.push("borrowed {lender} unchanged={unchanged} changed={changed} gone={gone}")
+  }
+
   for covered in plan.levels {
     reach = covered.reach
     lines.push("level {reach.level} chance={percent(reach.chance)} sessions={covered.sessions}")

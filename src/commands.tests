@@ -585,3 +585,151 @@ test "a build is off every list from the start of its FORGET, and stays off" {
   expect state.borrowing.borrowers() == ["3", "4"]
   expect send(edit state, "BORROW 2 1") == "OK"
 }
+
+// ## Borrowing
+
+// In build 2, rock is unchanged, water has changed and fire is gone.
+fn borrowing_after(lines: [Str]) -> State {
+  var state = state_after([
+    "SCREEN hub 100000",
+    "ENTER 1 pc a 1 hub",
+    "USE 1 pc a hub rock - 10000 vs=30000",
+    "USE 1 pc a hub water fog=1 20000 old=5000",
+    "USE 1 pc a hub fire - 7000 -",
+    "ENTER 1 pc b 1 hub",
+    "USE 1 pc b hub rock - 12000 vs=31000",
+    "SHADER 1 rock r1",
+    "SHADER 1 water w1",
+    "SHADER 1 fire f1",
+    "BUILD 2",
+    "BORROW 2 1",
+    "SHADER 2 rock r1",
+    "SHADER 2 water w2",
+  ])
+  send_all(edit state, lines)
+  state
+}
+
+const borrowed_plan = """
+  OK 5
+  list build=2 allowance=100000 time=43000 stutter_before=43000 stutter_after=0
+  borrowed 1 unchanged=1 changed=1 gone=1
+  level hub chance=100.00% sessions=2
+  prepare rock - time=43000 chance=100.00% level=hub merged=1
+  stutter water fog=1 time=0 chance=50.00% level=hub merged=1 untimed=1
+  """
+
+fn expect_rock_prepared(state: State, time: Int) {
+  expect hub_plan(state).contains("\nprepare rock - time={time} chance=100.00% level=hub merged=1")
+}
+
+test "a build with no reports of its own gets a plan from its lender's" {
+  var state = borrowing_after([])
+  expect hub_plan(state) == borrowed_plan
+  expect status(state).ends_with("\nshaders 1 count=3\nshaders 2 count=2\nborrow 2 1")
+  expect send(edit state, "PLAN hub deck") == "ERR no_reports"
+
+  send_all(edit state, ["BORROW 2 -"])
+  expect send(edit state, "PLAN hub pc") == "ERR no_reports"
+}
+
+test "a changed shader is prepared once it's timed again, with the chance that it had" {
+  timing = "TIME 2 pc farm water fog=1 25000 new=6000"
+  state = borrowing_after([timing, timing, timing])
+  expect hub_plan(state) == """
+    OK 5
+    list build=2 allowance=100000 time=74000 stutter_before=58500 stutter_after=0
+    borrowed 1 unchanged=1 changed=1 gone=1
+    level hub chance=100.00% sessions=2
+    prepare rock - time=43000 chance=100.00% level=hub merged=1
+    prepare water fog=1 time=31000 chance=50.00% level=hub merged=1
+    """
+  expect status(state).contains("\nreports 2 pc sessions=1\n")
+}
+
+test "a charge is from the first build with three timings, or else the first with any" {
+  var state = borrowing_after([])
+  for (line, time) in [
+    ("TIME 2 pc c rock - 50000 vs=0", 81_000),
+    ("TIME 1 pc c rock - 11000 vs=0", 43_000),
+    ("TIME 2 pc d rock - 50000 vs=0", 43_000),
+    ("TIME 2 pc e rock - 50000 vs=0", 81_000),
+  ] {
+    send_all(edit state, [line])
+    expect_rock_prepared(state, time)
+  }
+}
+
+test "routes and chances come from every build's sessions, which are distinct whatever their names" {
+  state = borrowing_after([
+    "ENTER 2 pc a 1 hub",
+    "USE 2 pc a hub fire - 9000 -",
+    "ENTER 1 deck z 1 hub",
+    "ENTER 1 deck z 2 yard",
+  ])
+  expect hub_plan(state).lines()[2..] == [
+    "borrowed 1 unchanged=1 changed=2 gone=0",
+    "level hub chance=100.00% sessions=3",
+    "level yard chance=25.00% sessions=0",
+    "prepare rock - time=43000 chance=66.67% level=hub merged=1",
+    "prepare fire - time=9000 chance=66.67% level=hub merged=1",
+    "stutter water fog=1 time=0 chance=33.33% level=hub merged=1 untimed=1",
+  ]
+}
+
+test "a shader lends its timings just while both builds have the same fingerprint" {
+  var state = borrowing_after(["SHADER 2 rock r2", "TIME 2 pc farm rock - 9000 vs=0"])
+  changed = hub_plan(state)
+  expect not changed.contains("prepare")
+  expect changed.lines()[4]
+    == "stutter rock - time=9000 chance=100.00% level=hub merged=1 untimed=1"
+
+  send_all(edit state, ["SHADER 2 rock r1"])
+  expect_rock_prepared(state, 40_000)
+  send_all(edit state, ["SHADER 2 rock -"])
+  expect hub_plan(state) == changed
+}
+
+test "a lender's own lenders don't count" {
+  var state = borrowing_after(["SHADER 3 rock r1", "SHADER 3 water w1", "BUILD 3", "BORROW 3 2"])
+  expect send(edit state, "PLAN hub pc") == "ERR no_reports"
+
+  send_all(edit state, ["BORROW 3 2,1"])
+  expect hub_plan(state).lines()[1..] == [
+    "list build=3 allowance=100000 time=68000 stutter_before=55500 stutter_after=0",
+    "borrowed 2 unchanged=0 changed=0 gone=0",
+    "borrowed 1 unchanged=2 changed=0 gone=1",
+    "level hub chance=100.00% sessions=2",
+    "prepare rock - time=43000 chance=100.00% level=hub merged=1",
+    "prepare water fog=1 time=25000 chance=50.00% level=hub merged=1",
+  ]
+
+  send_all(edit state, ["BUILD 2"])
+  expect hub_plan(state) == borrowed_plan
+}
+
+test "a changed shader's variant is timed by one of the current build's that it merges with" {
+  var state = borrowing_after(["TIME 2 pc farm water fog=0 4000 -"])
+  expect hub_plan(state) == borrowed_plan
+
+  send_all(edit state, ["IGNORE water fog"])
+  expect hub_plan(state).lines()[5..]
+    == ["prepare water - time=4000 chance=50.00% level=hub merged=2"]
+}
+
+test "a bad list of lenders changes nothing, and a forgotten lender doesn't come back" {
+  var state = borrowing_after([])
+  for lenders in ["2", "1,1", "a,b,c,d,e,f,g,h,i"] {
+    expect send(edit state, "BORROW 2 {lenders}") == "ERR bad"
+  }
+
+  expect hub_plan(state) == borrowed_plan
+
+  start_forgetting(edit state, "1")
+  expect send(edit state, "PLAN hub pc") == "ERR no_reports"
+  send_all(edit state, ["FORGET 1"])
+  expect status(state).ends_with("allowance=100000\nshaders 2 count=2")
+  expect send(edit state, "PLAN hub pc") == "ERR no_reports"
+  send_all(edit state, ["ENTER 1 pc a 1 hub"])
+  expect send(edit state, "PLAN hub pc") == "ERR no_reports"
+}

@@ -1,11 +1,12 @@
 // Puts together the plan for one loading screen on one hardware class.
 part plans_terms
 
-import ./catalog { Catalog, Counted, is_from_build }
+import ./catalog { Catalog, Counted }
 import ./chooser
 import ./forecast { Forecast }
 import ./merging { Irrelevant, Scope }
 import ./playtests { Playtests }
+import ./pool { Borrowed, Borrower, Pool }
 import ./preparation { Choice, Preparation }
 import ./prices { Part, Price, Source }
 import ./rejection { Rejection }
@@ -33,6 +34,7 @@ pub data Coverage { reach: Reach, sessions: Size }
 
 pub data Plan {
   build: Name,
+  borrowed: List<Borrowed>,
   allowance: Micros,
   loading_time: Int,
   // The microseconds of stutter that a player can expect in `levels`, without the list and with it.
@@ -65,8 +67,7 @@ pub fn plan(state: State, screen: Name, hardware: Name) -> Plan {
     is_charged_once(
       Source {
         playtests: state.playtests,
-        build: result.build,
-        hardware,
+        pool: Pool(state, result.build, hardware),
         irrelevant: irrelevant_settings(state),
       },
       result.prices,
@@ -82,35 +83,40 @@ pub fn plan(state: State, screen: Name, hardware: Name) -> Plan {
   claim if succeeds {
     source = Source {
       playtests: state.playtests,
-      build: result.build,
-      hardware,
+      pool: Pool(state, result.build, hardware),
       irrelevant: irrelevant_settings(state),
     }
 
     are_marked(source, result.prepare) and are_marked(source, result.stutters)
   }
 
-  // **Builds.** All that's in the list was reported for the current build, on this hardware class.
+  // **Builds.** All that's in the list was reported on this hardware class, for the current build
+  // or for a lender where its shader is unchanged.
   claim if succeeds {
+    borrower = Borrower { state, build: result.build, hardware }
     state.build == result.build and every entry in result.prepare {
-      is_from_build(
+      is_current(
         entry.variant,
-        state.playtests,
-        result.build,
-        hardware,
+        borrower,
+        state.builds_for(result.build),
         irrelevant_settings(state),
       )
     }
   }
 
-  // **Stutters.** All that its levels were seen to use is in the list, or among the stutters.
+  // **Stutters.** All that its levels were seen to use is in the list, or among the stutters,
+  // unless only a lender saw it and its shader is gone.
   claim if succeeds {
+    borrower = Borrower { state, build: result.build, hardware }
     every covered in result.levels {
-      every text: Text {
-        if state.playtests.saw_use(result.build, hardware, covered.reach.level, text)
-            and state.playtests.recorded(result.build, hardware, text) is some(measured) {
-          has_entry(result.prepare, measured.variant, irrelevant_settings(state))
-            or has_entry(result.stutters, measured.variant, irrelevant_settings(state))
+      every from in state.builds_for(result.build) {
+        every text: Text {
+          if state.playtests.saw_use(from, hardware, covered.reach.level, text)
+              and borrower.recorded(from, text) is some(measured)
+              and not borrower.is_gone(measured.variant.shader) {
+            has_entry(result.prepare, measured.variant, irrelevant_settings(state))
+              or has_entry(result.stutters, measured.variant, irrelevant_settings(state))
+          }
         }
       }
     }
@@ -119,10 +125,12 @@ pub fn plan(state: State, screen: Name, hardware: Name) -> Plan {
   // Its levels include its own, and each that a route went on to before another screen.
   claim if succeeds { has_level(result, screen) }
   claim if succeeds {
-    every route in state.playtests.routes(result.build) {
-      every from: Int, to: Int {
-        if routes.is_stretch(route, screens_of(state), from, to) and route[from] == screen {
-          has_level(result, route[to])
+    every played in state.builds_for(result.build) {
+      every route in state.playtests.routes(played) {
+        every from: Int, to: Int {
+          if routes.is_stretch(route, screens_of(state), from, to) and route[from] == screen {
+            has_level(result, route[to])
+          }
         }
       }
     }
@@ -132,14 +140,25 @@ pub fn plan(state: State, screen: Name, hardware: Name) -> Plan {
   claim succeeds
     == (state.build is some(build)
       and state.screens.row(screen) is not none
-      and state.playtests.has_sessions(build, hardware))
+      and any played in state.builds_for(build) { state.playtests.has_sessions(played, hardware) })
 
   build = state.build else fail Rejection.no_build
   allowance = state.screens.get(screen)?.allowance else fail Rejection.no_screen
-  if not state.playtests.has_sessions(build, hardware) { fail Rejection.no_reports }
+  builds = state.builds_for(build)
+  if not builds.any(played => state.playtests.has_sessions(played, hardware)) {
+    fail Rejection.no_reports
+  }
 
-  catalog = Catalog(state.playtests, build, hardware, irrelevant_settings(state))
-  learned = routes.learn(state.playtests.routes(build), screens_of(state))
+  pooled = Pool(state, build, hardware)
+  spec source = Source {
+    playtests: state.playtests,
+    pool: pooled,
+    irrelevant: irrelevant_settings(state),
+  }
+
+  catalog = Catalog(state.playtests, pooled, irrelevant_settings(state))
+  learned =
+    routes.learn(builds.flat_map(played => state.playtests.routes(played)), screens_of(state))
   outlook = learned.outlook(screen)
   (own, _) = forecast_for(outlook, catalog, state.playtests)
   ahead = look_ahead(outlook.next_screens, learned, catalog, state, max_effort_ahead)
@@ -149,13 +168,6 @@ pub fn plan(state: State, screen: Name, hardware: Name) -> Plan {
   prepare = entries_of(list, catalog, own, ahead)
   stutters = stutters_after(list, catalog, own)
 
-  spec source = Source {
-    playtests: state.playtests,
-    build,
-    hardware,
-    irrelevant: irrelevant_settings(state),
-  }
-
   proof entries_are_charged_once(source, catalog, list, prepare)
 
   // Both kinds of line get their counts from the workload, whose zeros are what has no timing.
@@ -164,13 +176,14 @@ pub fn plan(state: State, screen: Name, hardware: Name) -> Plan {
 
   Plan {
     build,
+    borrowed: catalog.borrowed,
     allowance,
     loading_time: list.spent,
     stutter_before: to_micros(own.demand.stutter_after(empty)),
     stutter_after: to_micros(own.demand.stutter_after(list)),
     levels: outlook.levels.map(reach => Coverage {
       reach,
-      sessions: state.playtests.visitors_of(build, hardware, reach.level).count(),
+      sessions: catalog.count_visitors(state.playtests, reach.level),
     }),
     next_screens: outlook.next_screens,
     prepare,
@@ -232,7 +245,8 @@ fn forecast_for(outlook: Outlook, catalog: Catalog, playtests: Playtests) -> (Fo
     }
 
     demand = catalog.demand_in(playtests, reach.level, edit counted)
-    rows = playtests.count_variants_in(catalog.build, catalog.hardware, reach.level)
+    rows =
+      catalog.builds.sum(build => playtests.count_variants_in(build, catalog.hardware, reach.level))
     effort += rows + demand.pieces.size
     total.add(forecast.of_level(reach.level, demand), reach.chance)
   }

@@ -351,7 +351,7 @@ test "when the effort runs out, it's the less likely next screens that are left 
     run_line(edit state, "USE b1 low s{session} {level} {level}.sky - 9 -")
   }
 
-  catalog = Catalog(state.playtests, "b1", "low", irrelevant_settings(state))
+  catalog = Catalog(state.playtests, Pool(state, "b1", "low"), irrelevant_settings(state))
   learned = routes.learn(state.playtests.routes("b1"), screens_of(state))
 
   // Each screen takes 3: one for its row, and two for the variant's own time.

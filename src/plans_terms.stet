@@ -5,6 +5,22 @@ spec fn has_entry(entries: [Entry], variant: Variant, irrelevant: Irrelevant) ->
   any entry in entries { merging.stands_for(entry.variant, variant, irrelevant) }
 }
 
+// Whether a merged variant stands for one that one of `builds` reported, of a shader that the
+// borrower has.
+spec fn is_current(
+  merged: Variant,
+  borrower: Borrower,
+  builds: [Name],
+  irrelevant: Irrelevant,
+) -> Bool {
+  any from in builds {
+    any text: Text {
+      borrower.owned(from, text) is some(measured)
+        and merging.stands_for(merged, measured.variant, irrelevant)
+    }
+  }
+}
+
 spec fn has_level(made: Plan, level: Name) -> Bool {
   any covered in made.levels { covered.reach.level == level }
 }

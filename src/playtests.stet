@@ -307,7 +307,7 @@ pub fn Playtests.piece_timings(self, build: Name, hardware: Name, piece: Name) -
 }
 
 // Returns the sessions that first used each variant in a level. Variants whose texts have the same
-// `key_of` count as one.
+// `key_of` count as one, and those that have none are left out.
 pub fn Playtests.first_users_by<K: Key + Copy + Owned>(
   self,
   build: Name,
@@ -316,20 +316,23 @@ pub fn Playtests.first_users_by<K: Key + Copy + Owned>(
   key_of: fn(Str) -> K?,
 ) -> Map<K, BitSet> {
   claim every text: Text {
-    if @saw_use(build, hardware, level, text) { key_of(text) is some(key) and result.has(key) }
+    if @saw_use(build, hardware, level, text) and key_of(text) is some(key) { result.has(key) }
   }
 
   var users = Map<K, BitSet>()
   for row in @first_users.all().under((build, hardware, level)) {
     invariant every text: Text {
-      if @saw_use(build, hardware, level, text) {
-        _rest.rows_left().has((build, hardware, level, text))
-          or (key_of(text) is some(key) and users.has(key))
+      if @saw_use(build, hardware, level, text) and key_of(text) is some(key) {
+        _rest.rows_left().has((build, hardware, level, text)) or users.has(key)
       }
     }
 
-    key = key_of(row.key().3) else panic("a first use is saved with its variant")
-    users.get_or_insert(key, BitSet()).add_all(row.value().numbers)
+    (_, _, _, used) = row.key()
+    if key_of(used) is some(key) {
+      users.get_or_insert(key, BitSet()).add_all(row.value().numbers)
+    } else if not @variants.has((build, hardware, used)) {
+      panic("a first use is saved with its variant")
+    }
   }
 
   users

@@ -1,5 +1,7 @@
 // Puts a build's reports on one hardware class together with what its lenders lend. A pool is made
 // afresh for each plan, and nothing of it is saved.
+part pool_terms
+
 import ./playtests { Measured, Playtests, Reported }
 import ./state { State }
 import ./timings { Timings }

@@ -1,22 +1,23 @@
 // Works out what each merged variant costs to compile, from what was reported.
 import ./merging { Group, Irrelevant }
 import ./playtests { Measured, Playtests }
+import ./pool { Pool }
 import ./preparation { Workload }
 import ./units { Micros, Name }
 import ./variants { Variant }
 
 // ## What the reports say that things cost
 
-// The reports of one build on one hardware class, and what's irrelevant in them.
-pub spec data Source { playtests: Playtests, build: Name, hardware: Name, irrelevant: Irrelevant }
+// The reports that go into one plan, and what's irrelevant in them.
+pub spec data Source { playtests: Playtests, pool: Pool, irrelevant: Irrelevant }
 
 // Something to compile: a piece that was reported by name, or what a merged variant takes besides.
 pub type Part = piece(Name) | own(Variant)
 pub data Price { part: Part, time: Micros }
 
-// What's stored under this text, if `merged` stands for it.
+// What's pooled under this text, if `merged` stands for it.
 pub spec fn Source.member(self, merged: Variant, text: Text) -> Measured? {
-  measured = try @playtests.recorded(@build, @hardware, text)
+  measured = try @pool.reported.get(text)
   if merging.stands_for(merged, measured.variant, @irrelevant) { measured } else { none }
 }
 
@@ -31,16 +32,14 @@ pub spec fn Source.needs(self, merged: Variant, part: Part) -> Bool {
 // one.
 pub spec fn Source.is_timed(self, merged: Variant) -> Bool {
   (any text: Text { (@member(merged, text)?.own.charge() else 0) > 0 }) and every name: Name {
-    if @needs(merged, :piece(name)) {
-      (@playtests.recorded_time(@build, @hardware, name) else 0) > 0
-    }
+    if @needs(merged, :piece(name)) { (@pool.charged_time(@playtests, name) else 0) > 0 }
   }
 }
 
 // Whether this is the piece's charge, or the slowest that any member is charged for its own time.
 spec fn Source.is_right(self, price: Price) -> Bool {
   match price.part {
-    :piece(name) => @playtests.recorded_time(@build, @hardware, name) == price.time
+    :piece(name) => @pool.charged_time(@playtests, name) == price.time
     :own(merged) => (any text: Text { @member(merged, text)?.own.charge() == price.time })
       and every text: Text { (@member(merged, text)?.own.charge() else 0) <= price.time }
   }
@@ -63,7 +62,7 @@ pub spec fn Source.are_numbers_of(self, merged: Variant, numbers: [Size], prices
     }
 }
 
-// Whether a group's members are just the stored variants that it stands for.
+// Whether a group's members are just the pooled variants that it stands for.
 pub spec fn Source.has_members(self, group: Group, reported: [Measured]) -> Bool {
   group.members.size > 0
     and (every member in group.members {
@@ -130,9 +129,7 @@ spec fn Parts.adds_pieces_to(self, was: Parts) -> Bool {
 }
 
 spec fn Source.has_times(self, time_of: fn(Name) -> Micros?) -> Bool {
-  every name: Name {
-    time_of(name) == @playtests.recorded_time(@build, @hardware, name)
-  }
+  every name: Name { time_of(name) == @pool.charged_time(@playtests, name) }
 }
 
 // A group needs every piece that any of its members does. The slowest of their own times becomes
