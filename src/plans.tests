@@ -3,7 +3,8 @@ import ./commands
 import ./protocol
 
 // There are few of everything, so that reports often overlap.
-type Build = b1 | b2
+type Build = b0 | b1 | b2
+type Print = first | second
 type Level = hub | yard | cave | boss
 type Shader = rock | water
 type Time = Int where 0 <= it <= 30
@@ -12,15 +13,31 @@ type Allowance = Int where 0 <= it <= 120
 // A shared piece is used if it has a time.
 data Use { shader: Shader, fog: Bool, debug: Bool, own_time: Time, pieces: [Time?; 2] }
 data Stay { level: Level, first_uses: List<Use> }
-data Run { build: Build, is_low_end: Bool, stays: List<Stay> }
 
-// The hub always has a screen, and the yard never does.
+// What's in `timed` is sent with TIME, before the run enters a level.
+data Run { build: Build, is_low_end: Bool, timed: List<Use> = [], stays: List<Stay> }
+
+// The hub always has a screen, and the yard never does. The current build is b2.
 data World {
   runs: List<Run>,
   hub: Allowance,
   cave: Allowance?,
   boss: Allowance?,
   ignores_water_debug: Bool,
+  borrows_from: [Bool; 2],  // by build
+  prefers_b1: Bool,
+  fingerprints: [[Print?; 2]; 3],  // by build and shader
+}
+
+fn World.lenders(self) -> List<Build> {
+  order: List<Build> = if @prefers_b1 { [:b1, :b0] } else { [:b0, :b1] }
+  order.filter(build => @borrows_from[Int(build)])
+}
+
+fn World.builds(self) -> List<Build> { [Build.b2] + @lenders() }
+
+fn World.fingerprint(self, build: Build, shader: Shader) -> Print? {
+  @fingerprints[Int(build)][Int(shader)]
 }
 
 fn World.allowance(self, level: Level) -> Allowance? {
@@ -40,6 +57,20 @@ fn run_line(edit state: State, line: Str) {
   }
 }
 
+fn list_of(items: [Text]) -> Text {
+  if items.is_empty() { "-" } else { items.join(",") }
+}
+
+// The words of a report, from its shader on.
+fn Use.words(self) -> Text {
+  var pieces = List<Text>()
+  for i, time in @pieces {
+    if time is some(micros) { pieces.push("p{i}={micros}") }
+  }
+
+  "{@shader} fog={@fog},debug={@debug} {@own_time} {list_of(pieces)}"
+}
+
 fn World.state(self) -> State {
   var state = State {}
   run_line(edit state, "BUILD b2")
@@ -49,19 +80,21 @@ fn World.state(self) -> State {
 
   if @ignores_water_debug { run_line(edit state, "IGNORE water debug") }
 
+  run_line(edit state, "BORROW b2 {list_of(@lenders().map(build => "{build}"))}")
+  run_line(edit state, "BORROW b1 b0")
+  for build in Build.all {
+    for shader in Shader.all {
+      run_line(edit state, "SHADER {build} {shader} {@fingerprint(build, shader)?.name else "-"}")
+    }
+  }
+
   for number, run in @runs {
     session = "{run.build} {if run.is_low_end { "low" } else { "high" }} s{number}"
+    for used in run.timed { run_line(edit state, "TIME {session} {used.words()}") }
     for step, stay in run.stays {
       run_line(edit state, "ENTER {session} {step + 1} {stay.level}")
       for used in stay.first_uses {
-        var pieces = List<Text>()
-        for i, time in used.pieces {
-          if time is some(micros) { pieces.push("p{i}={micros}") }
-        }
-
-        piece_list: Text = if pieces.is_empty() { "-" } else { pieces.join(",") }
-        variant = "{used.shader} fog={used.fog},debug={used.debug}"
-        run_line(edit state, "USE {session} {stay.level} {variant} {used.own_time} {piece_list}")
+        run_line(edit state, "USE {session} {stay.level} {used.words()}")
       }
     }
   }
@@ -74,12 +107,43 @@ fn World.name_of(self, used: Use) -> Text {
   "{used.shader} debug={used.debug},fog={used.fog}"
 }
 
-// What the current build was seen to use in these levels, on low-end hardware.
+// ## Borrowing
+
+fn Run.reports(self) -> List<Use> { @timed + @stays.flat_map(stay => copy stay.first_uses) }
+
+fn World.low_end_runs(self, build: Build) -> List<Run> {
+  @runs.filter(run => run.build == build and run.is_low_end)
+}
+
+fn World.reports_of(self, build: Build) -> List<Use> {
+  @low_end_runs(build).flat_map(run => run.reports())
+}
+
+fn World.is_unchanged(self, lender: Build, shader: Shader) -> Bool {
+  @fingerprint(lender, shader) is not none
+    and @fingerprint(lender, shader) == @fingerprint(:b2, shader)
+}
+
+fn World.is_gone(self, shader: Shader) -> Bool {
+  @fingerprint(:b2, shader) is none and not @reports_of(:b2).any(used => used.shader == shader)
+}
+
+// The reports whose variants are in the current build's plans.
+fn World.reports(self) -> List<Use> {
+  @builds().flat_map(build => @reports_of(build)).filter(used => not @is_gone(used.shader))
+}
+
+// Those of a build's reports whose pieces and timings count too.
+fn World.costed_reports(self, build: Build) -> List<Use> {
+  @reports_of(build).filter(used => build is :b2 or @is_unchanged(build, used.shader))
+}
+
+// What was seen to be used in these levels, on low-end hardware.
 fn World.uses_in(self, levels: [Level]) -> List<Use> {
   @runs
-    .filter(run => run.build is :b2 and run.is_low_end)
+    .filter(run => @builds().has(run.build) and run.is_low_end)
     .flat_map(run => run.stays.filter(stay => levels.has(stay.level)))
-    .flat_map(stay => copy stay.first_uses)
+    .flat_map(stay => stay.first_uses.filter(used => not @is_gone(used.shader)))
 }
 
 // ## Chances
@@ -102,7 +166,9 @@ fn World.goes_on(self, run: Run, screen: Level, level: Level) -> Bool {
 // The chance of getting to a level from a screen, on any hardware.
 fn World.reach(self, screen: Level, level: Level) -> Int {
   if level == screen { return 1_000_000 }
-  saw = @runs.filter(run => run.build is :b2 and run.stays.any(stay => stay.level == screen))
+  saw = @runs.filter(
+    run => @builds().has(run.build) and run.stays.any(stay => stay.level == screen)
+  )
   if saw.is_empty() {
     0
   } else {
@@ -124,7 +190,7 @@ fn World.screens_after(self, screen: Level) -> List<Level> {
 
 fn World.visitors(self, level: Level) -> List<Run> {
   @runs.filter(run => {
-    run.build is :b2 and run.is_low_end and run.stays.any(stay => stay.level == level)
+    @builds().has(run.build) and run.is_low_end and run.stays.any(stay => stay.level == level)
   })
 }
 
@@ -151,15 +217,21 @@ fn World.chance(self, screen: Level, names: [Text]) -> Int {
 // Something to compile, and the merged variants that need it.
 data Job { time: Int, users: List<Text> }
 
-// What a piece or a reported variant is charged, given the time that each use has for it.
+// What a piece or a reported variant is charged, given the time that each report has for it.
 fn World.charge(self, time_in: fn(Use) -> Time?) -> Int {
-  sent = @runs
-    .filter(run => run.build is :b2 and run.is_low_end)
-    .map(run => run.stays.flat_map(stay => stay.first_uses.filter_map(used => time_in(used))))
-    .map(times => times.filter(time => time > 0))
-    .filter(times => not times.is_empty())
+  by_build = @builds()
+    .filter(build => @costed_reports(build).any(used => time_in(used) is not none))
+    .map(build => {
+      @low_end_runs(build)
+        .map(run => run.reports().filter_map(used => time_in(used)).filter(time => time > 0))
+        .filter(times => not times.is_empty())
+    })
+
+  sent = by_build.first_where(sessions => sessions.size >= 3)
+    else by_build.first_where(sessions => sessions.size >= 1)
+    else return 0
   sample = sent.first_items(9).map(times => times[0]).sorted()
-  usual = sample.get(sample.size / 2) else return 0
+  usual = sample[sample.size / 2]
   later = sent[sample.size..].flat_map(times => copy times)
   (sample + later).filter(time => time <= 2 * usual).max() else panic("the usual time is no freak")
 }
@@ -168,15 +240,22 @@ fn Use.is_same_variant(self, other: Use) -> Bool {
   (@shader, @fog, @debug) == (other.shader, other.fog, other.debug)
 }
 
+fn one_for_each_variant(reports: [Use]) -> List<Use> {
+  Map.of(reports, used => ((used.shader, used.fog, used.debug), used)).values()
+}
+
 // There's a job for each merged variant's own time, and one for each shared piece.
 fn World.jobs(self) -> List<Job> {
   var jobs = Map<Text, Job>()
-  for used in @uses_in(Level.all) {
+  costed = @builds().flat_map(build => @costed_reports(build))
+  for used in one_for_each_variant(@reports()) {
     name = @name_of(used)
     own_time = @charge(other => if other.is_same_variant(used) { other.own_time } else { none })
     var parts: List<(Text, Int)> = [(name, own_time)]
-    for i, time in used.pieces {
-      if time is not none { parts.push(("p{i}", @charge(other => other.pieces[i]))) }
+    for i in 0..used.pieces.size {
+      if costed.any(other => other.is_same_variant(used) and other.pieces[i] is not none) {
+        parts.push(("p{i}", @charge(other => other.pieces[i])))
+      }
     }
 
     for (key, time) in parts {
@@ -236,6 +315,23 @@ fn World.check_times(self, screen: Level, made: Plan) {
   expect if left.is_empty() { made.stutter_after == 0 } else { true }
 }
 
+fn World.check_borrowing(self, made: Plan) {
+  expect made.borrowed == @lenders().map(lender => {
+    shaders = Shader.all.filter(shader => @reports_of(lender).any(used => used.shader == shader))
+    unchanged = shaders.count(shader => @is_unchanged(lender, shader))
+    gone = shaders.count(shader => @is_gone(shader))
+    Borrowed { lender: lender.name, unchanged, changed: shaders.size - unchanged - gone, gone }
+  })
+
+  reported = one_for_each_variant(@reports()).map(used => @name_of(used))
+  for entry in made.prepare + made.stutters {
+    expect entry.merged == reported.count(name => name == entry.variant.text())
+  }
+
+  costed = @builds().flat_map(build => @costed_reports(build)).map(used => @name_of(used))
+  expect names_of(made.prepare).all(name => costed.has(name))
+}
+
 fn World.check_routes(self, screen: Level, made: Plan) {
   expect made.levels.map(it => "{it.reach.level} {it.reach.chance} {it.sessions}").sorted()
     == @levels_from(screen).map(it => "{it} {@reach(screen, it)} {@visitors(it).size}").sorted()
@@ -293,6 +389,7 @@ fn check_plans(take world: World) {
   for screen in Level.all.filter(level => world.allowance(level) is not none) {
     made = plan(state, screen.name, "low")
     world.check_times(screen, made)
+    world.check_borrowing(made)
     world.check_routes(screen, made)
     world.check_chances(screen, made)
     world.check_spare_time(screen, made, state)
@@ -301,9 +398,19 @@ fn check_plans(take world: World) {
 
 fn World.start_all_in_hub(edit self) {
   for edit run in @runs {
-    (run.build, run.is_low_end) = (Build.b2, true)
+    run.is_low_end = true
     run.stays.insert(0, Stay { level: :hub, first_uses: [] })
   }
+}
+
+fn World.play_only_b2(edit self) {
+  for edit run in @runs { run.build = :b2 }
+}
+
+// Generated builds seldom agree on a fingerprint, so here rock is unchanged.
+fn World.borrow_from_all(edit self) {
+  @borrows_from = [true, true]
+  for edit prints in @fingerprints { prints[Int(Shader.rock)] = :first }
 }
 
 test "each screen's plan has the times, routes, chances and stutters of a plain model" (
@@ -314,7 +421,37 @@ test "each screen's plan has the times, routes, chances and stutters of a plain 
   // Generated runs are mostly on other builds or hardware, or never see the hub.
   var busy = copy world
   busy.start_all_in_hub()
+  busy.play_only_b2()
   check_plans(busy)
+}
+
+test "so has a plan that borrows from every other build" (sample: World) {
+  var world = copy sample
+  world.start_all_in_hub()
+  world.borrow_from_all()
+  check_plans(world)
+}
+
+test "once borrowing is taken back, each build's plans are as if nothing had been borrowed" (
+  sample: World,
+) {
+  var world = copy sample
+  world.runs.extend(Build.all.map(build => Run { build, is_low_end: true, stays: [] }))
+  world.start_all_in_hub()
+
+  var never_borrowed =
+    World { ..world, borrows_from: [false, false], fingerprints: [[none; 2]; 3] }.state()
+  world.borrow_from_all()
+  var taken_back = world.state()
+  for build in Build.all {
+    for line in ["BORROW {build} -", "BUILD {build}"] {
+      run_line(edit never_borrowed, line)
+      run_line(edit taken_back, line)
+    }
+
+    expect commands.answer(taken_back, :plan("hub", "low"))
+      == commands.answer(never_borrowed, :plan("hub", "low"))
+  }
 }
 
 // If the hub is the only screen and every session starts there, a plan has nothing to estimate. Its
@@ -323,6 +460,7 @@ test "a plan for whole sessions expects the stutter that those sessions had" (sa
   var world = World { ..sample, cave: none, boss: none }
   world.runs.push(Run { build: :b2, is_low_end: true, stays: [] })
   world.start_all_in_hub()
+  if each(false, true) { world.borrow_from_all() } else { world.play_only_b2() }
 
   made = plan(world.state(), "hub", "low")
   (listed, jobs) = (names_of(made.prepare), world.jobs())
