@@ -463,3 +463,144 @@ test "a FORGET that a full disk cuts short is finished once there's room" {
     expect send("rig", "ENTER b2 low s1 1 hub") == "OK"
   })
 }
+
+// ## Borrowing
+
+// Signs in "rig". Build 2 is current, and has build 1's rock, a changed water and no fire.
+fn borrow_from_playtest() {
+  sign_in_tester("rig")
+  for (connection, line) in [
+    ("ann", "SCREEN hub 100000"),
+    ("rig", "ENTER 1 pc a 1 hub"),
+    ("rig", "USE 1 pc a hub rock - 10000 vs=30000"),
+    ("rig", "USE 1 pc a hub water fog=1 20000 old=5000"),
+    ("rig", "USE 1 pc a hub fire - 7000 -"),
+    ("rig", "ENTER 1 pc b 1 hub"),
+    ("rig", "USE 1 pc b hub rock - 12000 vs=31000"),
+    ("ann", "SHADER 1 rock r1"),
+    ("ann", "SHADER 1 water w1"),
+    ("ann", "SHADER 1 fire f1"),
+    ("ann", "BUILD 2"),
+    ("ann", "BORROW 2 1"),
+    ("ann", "SHADER 2 rock r1"),
+    ("ann", "SHADER 2 water w2"),
+  ] {
+    expect send(connection, line) == "OK"
+  }
+}
+
+const borrowed_plan = """
+  OK 5
+  list build=2 allowance=100000 time=43000 stutter_before=43000 stutter_after=0
+  borrowed 1 unchanged=1 changed=1 gone=1
+  level hub chance=100.00% sessions=2
+  prepare rock - time=43000 chance=100.00% level=hub merged=1
+  stutter water fog=1 time=0 chance=50.00% level=hub merged=1 untimed=1
+  """
+
+test "fingerprints and lenders survive a crash, and a test machine can't change them" {
+  with_server(() => {
+    borrow_from_playtest()
+    expect send("rig", "SHADER 2 rock r2\nBORROW 2 -") == "ERR forbidden\nERR forbidden"
+
+    if each(true, false) { scenarios.kill() } else { power_loss() }
+    start([])
+    sign_in_programmer("after")
+    expect send("after", "PLAN hub pc") == borrowed_plan
+    expect send("after", "STATUS").ends_with("shaders 1 count=3\nshaders 2 count=2\nborrow 2 1")
+  })
+}
+
+test "whatever fails, a confirmed TIME, SHADER or BORROW is kept, and a repeat counts once" {
+  with_server(() => {
+    borrow_from_playtest()
+    (request, effect) = each(
+      ("TIME 2 pc farm water fog=1 25000 new=6000", "prepare water fog=1 time=31000 "),
+      ("SHADER 2 water w1", "prepare water fog=1 time=25000 "),
+      ("BORROW 2 0,1", "borrowed 0 "),
+    )
+    reply = simulate(() => send("ann", request))
+
+    sign_in_programmer("retry")
+    plan = send("retry", "PLAN hub pc")
+    expect plan.contains(effect) or (reply != "OK" and plan == borrowed_plan)
+
+    expect send("retry", request) == "OK"
+    expect send("retry", "PLAN hub pc").contains(effect)
+    expect send("retry", "STATUS").count("reports 2 pc sessions=1\n") == request.count("TIME")
+  })
+}
+
+test "a session that's begun by a TIME and an ENTER at once is one session" {
+  with_server(() => {
+    borrow_from_playtest()
+    for connection in ["farm", "other"] { sign_in_tester(connection) }
+    replies = simulate(
+      only: [],
+      () => tasks.all(
+        () => send("rig", "ENTER 2 pc a 1 hub\nENTER 2 pc a 2 yard"),
+        () => send("farm", "TIME 2 pc a water fog=1 25000 -"),
+        () => send("other", "TIME 2 pc b water fog=1 26000 -"),
+      ),
+    )
+    expect replies == ("OK\nOK", "OK", "OK")
+    expect send("rig", "ENTER 2 pc a 3 hub") == "OK"
+    expect send("ann", "STATUS").contains("reports 2 pc sessions=2\n")
+    expect send("ann", "PLAN hub pc").contains("prepare water fog=1 time=26000 chance=33.33% ")
+  })
+}
+
+test "a plan that races with a lender's FORGET has all of it or none, and no new list keeps it" {
+  with_server(() => {
+    borrow_from_playtest()
+    for shader in 0..8 {  // so that the FORGET takes two batches
+      pieces = List.filled_by(64, i => "p{shader}.{i}=9").join(",")
+      expect send("rig", "TIME 1 deck farm shader{shader} - 9 {pieces}") == "OK"
+    }
+
+    for connection in ["bo", "cy"] { sign_in_programmer(connection) }
+    (forgot, plan, borrowed) = simulate(
+      only: [],
+      () => tasks.all(
+        () => send("ann", "FORGET 1"),
+        () => send("bo", "PLAN hub pc"),
+        () => send("cy", "BORROW 3 0,1"),
+      ),
+    )
+    expect forgot == "OK" and (plan == borrowed_plan or plan == "ERR no_reports")
+
+    // The BORROW came before the FORGET, during it or after it.
+    status = send("ann", "STATUS").trim_prefix("OK 3\n").trim_prefix("OK 4\n")
+    lists = status.strip_prefix("build 2\nscreen hub allowance=100000\nshaders 2 count=2")
+    expect (borrowed, lists else status) is ("OK", "\nborrow 3 0")
+      | ("ERR forgetting", "")
+      | ("OK", "\nborrow 3 0,1")
+  })
+}
+
+test "whatever fails, a lender is whole or off every list, and a second FORGET leaves nothing" {
+  with_server(() => {
+    borrow_from_playtest()
+    for borrower in 0..60 {  // so that the lists take two batches
+      expect send("ann", "BORROW b{borrower} a,b,c,1,d,e,f,g") == "OK"
+    }
+
+    reply = simulate(() => send("ann", "FORGET 1"))
+
+    // If only its connection was lost, the FORGET may still be running.
+    if reply != "OK" { scenarios.wait(10s) }
+
+    sign_in_programmer("retry")
+    (status, plan) = (send("retry", "STATUS"), send("retry", "PLAN hub pc"))
+    if plan == borrowed_plan {
+      expect reply != "OK" and status.count(" a,b,c,1,d,e,f,g") == 60
+    } else {
+      expect plan == "ERR no_reports" and status.count(" a,b,c,d,e,f,g") == 60
+    }
+
+    expect send("retry", "FORGET 1") == "OK"
+    after = send("retry", "STATUS")
+    expect after.starts_with("OK 63\nbuild 2\nscreen hub allowance=100000\nshaders 2 count=2\n")
+    expect after.count(" a,b,c,d,e,f,g") == 60
+  })
+}

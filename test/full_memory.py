@@ -7,6 +7,8 @@ from client import PROGRAMMER, TESTER, exchange, send_all, start_server
 
 NAME = "n" * 128
 SESSION = f"{NAME} {NAME} {NAME}"
+OTHER_LENDERS = [f"{i:0128}" for i in range(7)]
+DECLARATIONS = ("SHADER", "BORROW")
 MOST_SETTINGS = [f"{a}{b}=1" for a, b in product(ascii_letters, repeat=2)][:819]
 LONGEST_SETTINGS = ",".join(f"{i:0119}={'v' * 120}" for i in range(17))
 
@@ -47,6 +49,18 @@ def sessions(i):
     yield f"ENTER {NAME} {NAME} {i:0128} 1 {i:0128}"
 
 
+def timings(i):
+    yield f"TIME {NAME} {NAME} {i:0128} shader{i} {LONGEST_SETTINGS} 1 -"
+
+
+def fingerprints(i):
+    yield f"SHADER {NAME} {i:0128} {NAME}"
+
+
+def lists_of_lenders(i):
+    yield f"BORROW b{i:0127} {','.join([NAME, *OTHER_LENDERS])}"
+
+
 def ballast(i):
     """Small rows are slow to fill the memory, so another build takes what they leave."""
     yield f"USE ballast low s1 hub shader{i} {LONGEST_SETTINGS} 1 -"
@@ -56,7 +70,7 @@ def fill(reports_of):
     """Sends enough for several of FORGET's batches. Returns True if that filled the memory."""
     for first in range(0, 6_000, 200):
         lines = [line for i in range(first, first + 200) for line in reports_of(i)]
-        replies = set(exchange(TESTER, lines))
+        replies = set(exchange(PROGRAMMER if lines[0].startswith(DECLARATIONS) else TESTER, lines))
         if "ERR full" in replies:
             return True
         assert replies == {"OK"}, replies
@@ -66,12 +80,14 @@ def fill(reports_of):
 server = start_server(STET_MEMORY="40M")
 try:
     for kind in (
-        most_settings, some_settings, shared_pieces, unshared_pieces, full_samples, first_uses, steps, sessions
+        most_settings, some_settings, shared_pieces, unshared_pieces, full_samples, first_uses, steps, sessions,
+        timings, fingerprints, lists_of_lenders,
     ):
         print(kind.__name__, flush=True)
         send_all(TESTER, [f"ENTER {SESSION} 1 hub", "ENTER ballast low s1 1 hub"])
         assert fill(kind) or fill(ballast)
         send_all(PROGRAMMER, [f"FORGET {NAME}", "FORGET ballast"])
+        send_all(PROGRAMMER, [f"FORGET {lender}" for lender in OTHER_LENDERS])
         assert exchange(PROGRAMMER, ["STATUS"]) == ["OK 0"]
     send_all(TESTER, ["ENTER b2 low s1 1 hub"])
 finally:

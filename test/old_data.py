@@ -62,6 +62,10 @@ try:
     report("f", "fern - 5000 -")
     assert time_of("fern") == 5_000
 
+    # A new build can borrow the saved times.
+    send_all(PROGRAMMER, ["SHADER 1 rock r1", "SHADER 2 rock r1", "BORROW 2 1", "BUILD 2"])
+    assert time_of("rock") == 80_000
+
     before = plan()
     server.kill()
     server.wait()

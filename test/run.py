@@ -69,6 +69,21 @@ def check_largest_report():
     plan = exchange(PROGRAMMER, [f"PLAN {name} {name}"])
     assert plan[-1].startswith(f"stutter {name} {settings} time={65 * hour} "), plan
 
+    # A build with the most lenders gets the same stutter from the last of them.
+    borrower, lenders = "b" * 128, ",".join([*(f"{i:0128}" for i in range(7)), name])
+    send_all(PROGRAMMER, [f"SHADER {build} {name} {name}" for build in (name, borrower)])
+    send_all(PROGRAMMER, [f"BORROW {borrower} {lenders}", f"BUILD {borrower}"])
+    send_all(TESTER, [f"TIME {borrower} {name} {name} {name} {settings} {hour} {pieces}"])
+    assert exchange(PROGRAMMER, [f"PLAN {name} {name}"])[-1] == plan[-1]
+
+
+def check_borrowing(plans):
+    """A build whose only shader is unchanged gets its lender's plans."""
+    send_all(PROGRAMMER, ["SHADER b2 lit l1", "SHADER b3 lit l1", "BORROW b3 b2", "BUILD b3"])
+    for borrowed, plan in zip(timed(f"{len(screens)} borrowed plans", fetch_plans), plans):
+        assert borrowed[1:3] == [plan[1].replace("=b2 ", "=b3 "), "borrowed b2 unchanged=1 changed=0 gone=0"]
+        assert borrowed[3:] == plan[2:]
+
 
 def fetch_plans():
     return [exchange(PROGRAMMER, [f"PLAN {screen} low"]) for screen in screens]
@@ -97,6 +112,7 @@ try:
     timed(f"{len(sessions[0])} reports again", lambda: send_all(TESTER, sessions[0]))
     assert fetch_plans() == plans
 
+    check_borrowing(plans)
     check_largest_report()
     timed("forgetting", lambda: send_all(PROGRAMMER, ["FORGET b2"]))
 finally:
