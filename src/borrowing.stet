@@ -11,6 +11,10 @@ data LenderIndexes { lender: store.Index<Name> }
 
 LenderIndexes is store.Indexes<Name, Lenders> {
   fn add_keys(edit self, _borrower: Name, lenders: Lenders) {
+    claim every build: Name {
+      @lender.has(build) == ((old @lender).has(build) or lenders.builds.has(build))
+    }
+
     for build in lenders.builds { @lender.add(build) }
   }
 }
@@ -70,11 +74,17 @@ pub fn Borrowing.borrowers(self) -> List<Name> { @lenders.all().keys() }
 // the job is done. Any number of builds may borrow from it, so their lists are edited in batches
 // too.
 pub fn Borrowing.forget_some(edit self, build: Name, limit: Size) -> Size {
+  // **Forgetting.** It's done only when no row names the build, and other builds lose nothing else.
+  claim if result > 0 { @has_no_trace_of(build) }
+  claim @keeps_all_but(old self, build)
+
   @lenders.remove(build)
 
   // A list has an entry in the index for each lender, so it counts as several rows.
   var left = Int(limit)
   while left > 0 {
+    invariant @keeps_all_but(old self, build) and @lenders.row(build) is none
+
     borrower = @lenders.all_with_key(it => it.lender, build).limit(1).keys().pop() else break
     lenders = @declared_lenders(borrower)
     @set_lenders(borrower, lenders.filter(lender => lender != build))
@@ -89,4 +99,26 @@ pub fn Borrowing.forget_some(edit self, build: Name, limit: Size) -> Size {
 
 pub spec fn Borrowing.stored_fingerprint(self, build: Name, shader: Name) -> Name? {
   @fingerprints.row((build, shader))?.name
+}
+
+pub spec fn Borrowing.stored_lenders(self, build: Name) -> [Name] {
+  @lenders.row(build)?.builds else []
+}
+
+pub spec fn Borrowing.has_no_trace_of(self, build: Name) -> Bool {
+  @lenders.row(build) is none
+    and (every shader: Name { @fingerprints.row((build, shader)) is none })
+    and every other: Name { not @stored_lenders(other).has(build) }
+}
+
+// Whether every other build has the fingerprints that it had in `was`, and all its other lenders.
+pub spec fn Borrowing.keeps_all_but(self, was: Borrowing, build: Name) -> Bool {
+  (every other: Name, shader: Name {
+    other == build or @stored_fingerprint(other, shader) == was.stored_fingerprint(other, shader)
+  })
+    and every other: Name, lender: Name {
+      other == build
+        or lender == build
+        or @stored_lenders(other).has(lender) == was.stored_lenders(other).has(lender)
+    }
 }

@@ -33,18 +33,24 @@ pub spec fn Catalog.covers(self, demand: Demand, playtests: Playtests, level: Na
   }
 }
 
-pub fn Catalog.new(playtests: Playtests, take pool: Pool, irrelevant: Irrelevant) -> Catalog {
-  claim Source { playtests, pool: old pool, irrelevant }.is_workload(
-    result.work, result.groups, result.prices,
-  )
-  claim result.builds == old pool.builds and result.hardware == old pool.hardware
-  claim every text: Text {
-    if (old pool).reported.get(text) is some(measured) {
-      result.number_of(text) is some(number)
-        and result.groups.get(number) is some(group)
+// Whether it's for a pool's builds, and each of the pool's variants is in a group that stands for
+// it.
+pub spec fn Catalog.has_all_of(self, pool: Pool, irrelevant: Irrelevant) -> Bool {
+  @builds == pool.builds and @hardware == pool.hardware and every text: Text {
+    if pool.reported.get(text) is some(measured) {
+      @number_of(text) is some(number)
+        and @groups.get(number) is some(group)
         and merging.stands_for(group.variant, measured.variant, irrelevant)
     }
   }
+}
+
+pub fn Catalog.new(playtests: Playtests, take pool: Pool, irrelevant: Irrelevant) -> Catalog {
+  proved require pool.reported.has_all_texts()
+  claim Source { playtests, pool: old pool, irrelevant }.is_workload(
+    result.work, result.groups, result.prices,
+  )
+  claim result.has_all_of(old pool, irrelevant)
 
   reported = pool.reported.variants
   groups = merging.merge(reported.map(measured => measured.variant), irrelevant)
@@ -142,6 +148,10 @@ fn count_new_users(
   }
 
   for key, users in take users_of {
+    invariant every other: Size {
+      if (old counts).has(other) { counts.has(other) }
+    }
+
     edit known = seen.get_or_insert(key, BitSet())
     counts.get_or_insert(key, 0) += users.count() - users.count_shared(known)
     known.add_all(users)

@@ -33,6 +33,29 @@ pub fn declare(edit state: State, declaration: Declaration) {
     }
   }
 
+  claim every build: Name, shader: Name {
+    if succeeds
+        and declaration is :shader(of, named, fingerprint)
+        and of == build
+        and named == shader {
+      state.borrowing.stored_fingerprint(build, shader) == fingerprint
+    } else {
+      state.borrowing.stored_fingerprint(build, shader)
+        == (old state).borrowing.stored_fingerprint(build, shader)
+    }
+  }
+
+  claim every build: Name {
+    if succeeds and declaration is :borrow(borrower, lenders) and borrower == build {
+      state.borrowing.stored_lenders(build) == lenders
+    } else {
+      state.borrowing.stored_lenders(build) == (old state).borrowing.stored_lenders(build)
+    }
+  }
+
+  // **Borrowing.** No declaration changes a report.
+  claim identical(state.playtests, old state.playtests)
+
   match declaration {
     :build(build) => {
       if state.playtests.is_forgetting(build) { fail Rejection.forgetting }
@@ -65,6 +88,9 @@ pub fn start_forgetting(edit state: State, build: Name) {
 
 // Removes up to `limit` of a build's rows, and returns true if the job is done.
 pub fn forget_some(edit state: State, build: Name, limit: Size) -> Bool {
+  claim result == not state.playtests.is_forgetting(build)
+  claim state.borrowing.keeps_all_but(old state.borrowing, build)
+
   // Another client may have finished the job, and then any rows are new ones.
   if not state.playtests.is_forgetting(build) { return true }
 

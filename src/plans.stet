@@ -2,7 +2,7 @@
 part plans_terms
 
 import ./catalog { Catalog, Counted }
-import ./chooser
+import ./chooser { Demand }
 import ./forecast { Forecast }
 import ./merging { Irrelevant, Scope }
 import ./playtests { Playtests }
@@ -104,33 +104,39 @@ pub fn plan(state: State, screen: Name, hardware: Name) -> Plan {
     }
   }
 
+  // **Timings.** Each charge is a timing that was sent on this hardware class, for the current
+  // build or for something unchanged in a lender.
+  claim if succeeds {
+    borrower = Borrower { state, build: result.build, hardware }
+    every price in result.prices {
+      price.time == 0
+        or was_sent(price, borrower, state.builds_for(result.build), irrelevant_settings(state))
+    }
+  }
+
   // **Stutters.** All that its levels were seen to use is in the list, or among the stutters,
   // unless only a lender saw it and its shader is gone.
   claim if succeeds {
     borrower = Borrower { state, build: result.build, hardware }
     every covered in result.levels {
-      every from in state.builds_for(result.build) {
-        every text: Text {
-          if state.playtests.saw_use(from, hardware, covered.reach.level, text)
-              and borrower.recorded(from, text) is some(measured)
-              and not borrower.is_gone(measured.variant.shader) {
-            has_entry(result.prepare, measured.variant, irrelevant_settings(state))
-              or has_entry(result.stutters, measured.variant, irrelevant_settings(state))
-          }
-        }
-      }
+      hides_nothing_in(
+        covered.reach.level,
+        result.prepare,
+        result.stutters,
+        borrower,
+        state.builds_for(result.build),
+        irrelevant_settings(state),
+      )
     }
   }
 
   // Its levels include its own, and each that a route went on to before another screen.
   claim if succeeds { has_level(result, screen) }
   claim if succeeds {
-    every played in state.builds_for(result.build) {
-      every route in state.playtests.routes(played) {
-        every from: Int, to: Int {
-          if routes.is_stretch(route, screens_of(state), from, to) and route[from] == screen {
-            has_level(result, route[to])
-          }
+    every route in routes_of(state.playtests, state.builds_for(result.build)) {
+      every from: Int, to: Int {
+        if routes.is_stretch(route, screens_of(state), from, to) and route[from] == screen {
+          has_level(result, route[to])
         }
       }
     }
@@ -157,8 +163,7 @@ pub fn plan(state: State, screen: Name, hardware: Name) -> Plan {
   }
 
   catalog = Catalog(state.playtests, pooled, irrelevant_settings(state))
-  learned =
-    routes.learn(builds.flat_map(played => state.playtests.routes(played)), screens_of(state))
+  learned = routes.learn(routes_of(state.playtests, builds), screens_of(state))
   outlook = learned.outlook(screen)
   (own, _) = forecast_for(outlook, catalog, state.playtests)
   ahead = look_ahead(outlook.next_screens, learned, catalog, state, max_effort_ahead)
@@ -173,6 +178,25 @@ pub fn plan(state: State, screen: Name, hardware: Name) -> Plan {
   // Both kinds of line get their counts from the workload, whose zeros are what has no timing.
   proof counts_mark_untimed(source, catalog, prepare)
   proof counts_mark_untimed(source, catalog, stutters)
+
+  spec borrower = Borrower { state, build, hardware }
+  prove every reach in outlook.levels {
+    hides_nothing_in(reach.level, prepare, stutters, borrower, builds, source.irrelevant)
+  } by {
+    covered_level_is_shown(source, borrower, catalog, own.demand, reach.level, prepare, stutters)
+  }
+
+  prove every entry in prepare {
+    is_current(entry.variant, borrower, builds, source.irrelevant)
+  } by {
+    timed_entry_is_current(source, borrower, prepare, entry)
+  }
+
+  prove every price in catalog.prices {
+    price.time == 0 or was_sent(price, borrower, builds, source.irrelevant)
+  } by {
+    right_price_was_sent(source, borrower, price)
+  }
 
   Plan {
     build,
@@ -190,6 +214,23 @@ pub fn plan(state: State, screen: Name, hardware: Name) -> Plan {
     stutters,
     prices: catalog.prices,
   }
+}
+
+fn routes_of(playtests: Playtests, builds: [Name]) -> List<List<Name>> {
+  claim every build in builds {
+    every route in playtests.routes(build) { result.has(route) }
+  }
+
+  var taken = List<List<Name>>()
+  for at, build in builds {
+    invariant every earlier in builds[..at] {
+      every route in playtests.routes(earlier) { taken.has(route) }
+    }
+
+    taken.append(playtests.routes(build))
+  }
+
+  taken
 }
 
 fn screens_of(state: State) -> Set<Name> {

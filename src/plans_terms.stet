@@ -5,6 +5,27 @@ spec fn has_entry(entries: [Entry], variant: Variant, irrelevant: Irrelevant) ->
   any entry in entries { merging.stands_for(entry.variant, variant, irrelevant) }
 }
 
+// Whether there's an entry for each variant that any of `builds` first used in a level, unless its
+// shader is gone.
+spec fn hides_nothing_in(
+  level: Name,
+  prepare: [Entry],
+  stutters: [Entry],
+  borrower: Borrower,
+  builds: [Name],
+  irrelevant: Irrelevant,
+) -> Bool {
+  opaque
+  every from in builds {
+    every text: Text {
+      if borrower.state.playtests.saw_use(from, borrower.hardware, level, text)
+          and borrower.variant(from, text) is some(variant) {
+        has_entry(prepare, variant, irrelevant) or has_entry(stutters, variant, irrelevant)
+      }
+    }
+  }
+}
+
 // Whether a merged variant stands for one that one of `builds` reported, of a shader that the
 // borrower has.
 spec fn is_current(
@@ -17,6 +38,20 @@ spec fn is_current(
     any text: Text {
       borrower.owned(from, text) is some(measured)
         and merging.stands_for(merged, measured.variant, irrelevant)
+    }
+  }
+}
+
+// Whether a price is one of the timings of its part, among those that the borrower may go by.
+spec fn was_sent(price: Price, borrower: Borrower, builds: [Name], irrelevant: Irrelevant) -> Bool {
+  any from in builds {
+    match price.part {
+      :piece(name) => borrower.piece_timings(from, name) is some(sent) and sent.holds(price.time)
+      :own(merged) => any text: Text {
+        borrower.owned(from, text) is some(measured)
+          and merging.stands_for(merged, measured.variant, irrelevant)
+          and measured.own.holds(price.time)
+      }
     }
   }
 }
@@ -116,4 +151,68 @@ proof fn times_agree(source: Source, catalog: Catalog, chosen: [Choice], entries
   prove every number, price in catalog.prices {
     is_needed_by(source, entries, price.part) == preparation.is_needed(catalog.work, chosen, number)
   }
+}
+
+proof fn timed_entry_is_current(
+  source: Source,
+  borrower: Borrower,
+  entries: [Entry],
+  entry: Entry,
+) {
+  require borrower.is_pool(source.pool),
+    are_marked(source, entries),
+    entries.has(entry),
+    entry.untimed == 0
+  claim is_current(entry.variant, borrower, source.pool.builds, source.irrelevant)
+
+  prove source.is_timed(entry.variant)
+  prove every text: Text {
+    if (source.member(entry.variant, text)?.own.charge() else 0) > 0 {
+      is_current(entry.variant, borrower, source.pool.builds, source.irrelevant)
+    }
+  } by {
+    pool.own_charge_was_sent(borrower, source.pool, text)
+  }
+}
+
+proof fn right_price_was_sent(source: Source, borrower: Borrower, price: Price) {
+  require borrower.is_pool(source.pool),
+    identical(source.playtests, borrower.state.playtests),
+    source.is_right(price)
+  claim price.time == 0 or was_sent(price, borrower, source.pool.builds, source.irrelevant)
+
+  match price.part {
+    :piece(name) => pool.piece_charge_was_sent(borrower, source.pool, name)
+    :own(merged) => {
+      prove every text: Text {
+        if price.time > 0 and source.member(merged, text)?.own.charge() == price.time {
+          was_sent(price, borrower, source.pool.builds, source.irrelevant)
+        }
+      } by {
+        pool.own_charge_was_sent(borrower, source.pool, text)
+      }
+    }
+  }
+}
+
+proof fn covered_level_is_shown(
+  source: Source,
+  borrower: Borrower,
+  catalog: Catalog,
+  demand: Demand,
+  level: Name,
+  prepare: [Entry],
+  stutters: [Entry],
+) {
+  require borrower.is_pool(source.pool), catalog.has_all_of(source.pool, source.irrelevant)
+  require catalog.hardware == borrower.hardware,
+    catalog.covers(demand, borrower.state.playtests, level)
+  require every variant, _ in demand.variants {
+    (any entry in prepare { catalog.groups.get(variant)?.variant == entry.variant })
+      or any entry in stutters { catalog.groups.get(variant)?.variant == entry.variant }
+  }
+
+  claim hides_nothing_in(level, prepare, stutters, borrower, source.pool.builds, source.irrelevant)
+
+  pool.variants_are_pooled(borrower, source.pool)
 }

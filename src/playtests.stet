@@ -267,16 +267,18 @@ pub data Reported { variants: List<Measured>, positions: Map<Text, Size> }
 
 pub fn Reported.get(self, text: Str) -> Measured? { @variants.get(try @positions.get(text)) }
 
+pub spec fn Reported.has_all_texts(self) -> Bool {
+  every measured in @variants {
+    any text: Text { @get(text) == measured }
+  }
+}
+
 pub fn Playtests.variants_of(self, build: Name, hardware: Name) -> Reported {
   claim every measured in result.variants {
     any text: Text { @recorded(build, hardware, text) == measured }
   }
 
-  claim every text: Text {
-    if @recorded(build, hardware, text) is some(measured) {
-      result.positions.get(text) is some(position) and result.variants.get(position) == measured
-    }
-  }
+  claim every text: Text { result.get(text) == @recorded(build, hardware, text) }
 
   var found = List<Measured>(), positions = Map<Text, Size>()
   for row in @variants.all().under((build, hardware)) {
@@ -285,6 +287,10 @@ pub fn Playtests.variants_of(self, build: Name, hardware: Name) -> Reported {
         _rest.rows_left().has((build, hardware, text))
           or (positions.get(text) is some(position) and found.get(position) == measured)
       }
+    }
+
+    invariant every text, position in positions {
+      position < found.size and @recorded(build, hardware, text) == found[position]
     }
 
     (_, _, key) = row.key()

@@ -11,6 +11,10 @@ pub spec fn Playtests.recorded_time(self, build: Name, hardware: Name, piece: Na
   @pieces.row((build, hardware, piece))?.charge()
 }
 
+pub spec fn Playtests.recorded_timings(self, build: Name, hardware: Name, piece: Name) -> Timings? {
+  @pieces.row((build, hardware, piece))
+}
+
 // Whether any session first used the variant with this text in this level.
 pub spec fn Playtests.saw_use(self, build: Name, hardware: Name, level: Name, text: Text) -> Bool {
   @first_users.row((build, hardware, level, text)) is not none

@@ -37,7 +37,7 @@ pub spec fn Source.is_timed(self, merged: Variant) -> Bool {
 }
 
 // Whether this is the piece's charge, or the slowest that any member is charged for its own time.
-spec fn Source.is_right(self, price: Price) -> Bool {
+pub spec fn Source.is_right(self, price: Price) -> Bool {
   match price.part {
     :piece(name) => @pool.charged_time(@playtests, name) == price.time
     :own(merged) => (any text: Text { @member(merged, text)?.own.charge() == price.time })

@@ -49,8 +49,7 @@ pub fn parse(line: [u8]) -> Request {
     ["HEED", scope, setting] => :declare(:heed(parse_scope(scope), parse_name(setting)))
     ["SHADER", build, shader, fingerprint] =>
       :declare(:shader(parse_name(build), parse_name(shader), parse_fingerprint(fingerprint)))
-    ["BORROW", build, lenders] =>
-      :declare(:borrow(parse_name(build), parse_lenders(build, lenders)))
+    ["BORROW", build, lenders] => :declare(parse_borrow(parse_name(build), lenders))
     ["FORGET", build] => :forget(parse_name(build))
     ["STATUS"] => :query(:status)
     ["PLAN", screen, hardware] => :query(:plan(parse_name(screen), parse_name(hardware)))
@@ -101,13 +100,13 @@ fn parse_fingerprint(word: Str) -> Name? {
   if word == "-" { none } else { parse_name(word) }
 }
 
-fn parse_lenders(borrower: Str, word: Str) -> List<Name> {
-  if word == "-" { return [] }
+fn parse_borrow(build: Name, word: Str) -> Declaration {
+  if word == "-" { return :borrow(build, []) }
 
   lenders = word.split(',').map(lender => parse_name(lender))
   if lenders.size > borrowing.max_lenders { fail Rejection.bad }
-  if Set.of(lenders).size < lenders.size or lenders.has(borrower) { fail Rejection.bad }
-  lenders
+  if Set.of(lenders).size < lenders.size or lenders.has(build) { fail Rejection.bad }
+  :borrow(build, lenders)
 }
 
 fn parse_name(word: Str) -> Name { Name.of(word) else fail Rejection.bad }

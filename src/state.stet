@@ -36,12 +36,24 @@ pub State is saved_state.Stored {
       proved require every build: Name {
         before.playtests.is_marked(build) or after.playtests.keeps_rows(before.playtests, build)
       }
+
+      // **Forgetting.** A build is only released once it has no fingerprint, and is in no list.
+      proved require every build: Name {
+        if before.playtests.is_marked(build) and not after.playtests.is_marked(build) {
+          after.borrowing.has_no_trace_of(build)
+        }
+      }
     }
   }
 }
 
 // Best first. A build is off every list from the start of its FORGET, before the rows say so.
 pub fn State.lenders_of(self, build: Name) -> List<Name> {
+  claim every lender: Name {
+    result.has(lender)
+      == (@borrowing.stored_lenders(build).has(lender) and not @playtests.is_marked(lender))
+  }
+
   @borrowing.declared_lenders(build).filter(lender => not @playtests.is_forgetting(lender))
 }
 

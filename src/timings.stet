@@ -91,12 +91,34 @@ fn Timings.is_freak(self, time: Micros) -> Bool {
 
 // Chooses which build's timings of one thing to charge by. The best build comes first.
 pub fn preferred(offers: [Timings]) -> Timings {
+  claim offers.is_empty() or is_best_charge(result.charge(), offers.size, at => offers.get(at))
+
   offers.first_where(offer => offer.sample.size >= trusted_sample_size)
     else offers.first_where(offer => offer.charge() > 0)
     else Timings()
 }
 
 // ## Terms for the claims
+
+// Whether `time` is the charge of the first of `count` builds that has three timings in its sample,
+// or failing that of the first with any timing, or else is 0.
+pub spec fn is_best_charge(time: Int, count: Int, offer_at: fn(Int) -> Timings?) -> Bool {
+  any best in 0..count {
+    time == (offer_at(best)?.charge() else 0)
+      and (every at in 0..count { weight(offer_at(at)) <= weight(offer_at(best)) })
+      and every at in 0..best { weight(offer_at(at)) < weight(offer_at(best)) }
+  }
+}
+
+spec fn weight(offer: Timings?) -> Int {
+  timings = offer else return 0
+  if timings.sample.size >= 3 { 2 } else if timings.charge() > 0 { 1 } else { 0 }
+}
+
+// Whether `is_best_charge` can't tell two offers apart.
+pub spec fn are_alike(a: Timings?, b: Timings?) -> Bool {
+  weight(a) == weight(b) and (a?.charge() else 0) == (b?.charge() else 0)
+}
 
 // Whether this time from this session has been taken into account, so that it can't add anything.
 pub spec fn Timings.has_heard(self, session: Int, time: Int) -> Bool {
