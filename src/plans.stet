@@ -222,14 +222,7 @@ fn routes_of(playtests: Playtests, builds: [Name]) -> List<List<Name>> {
   }
 
   var taken = List<List<Name>>()
-  for at, build in builds {
-    invariant every earlier in builds[..at] {
-      every route in playtests.routes(earlier) { taken.has(route) }
-    }
-
-    taken.append(playtests.routes(build))
-  }
-
+  for build in builds { taken.append(playtests.routes(build)) }
   taken
 }
 

@@ -165,13 +165,10 @@ proof fn timed_entry_is_current(
     entry.untimed == 0
   claim is_current(entry.variant, borrower, source.pool.builds, source.irrelevant)
 
-  prove source.is_timed(entry.variant)
   prove every text: Text {
     if (source.member(entry.variant, text)?.own.charge() else 0) > 0 {
       is_current(entry.variant, borrower, source.pool.builds, source.irrelevant)
     }
-  } by {
-    pool.own_charge_was_sent(borrower, source.pool, text)
   }
 }
 
@@ -188,8 +185,6 @@ proof fn right_price_was_sent(source: Source, borrower: Borrower, price: Price) 
         if price.time > 0 and source.member(merged, text)?.own.charge() == price.time {
           was_sent(price, borrower, source.pool.builds, source.irrelevant)
         }
-      } by {
-        pool.own_charge_was_sent(borrower, source.pool, text)
       }
     }
   }
@@ -213,6 +208,4 @@ proof fn covered_level_is_shown(
   }
 
   claim hides_nothing_in(level, prepare, stutters, borrower, source.pool.builds, source.irrelevant)
-
-  pool.variants_are_pooled(borrower, source.pool)
 }

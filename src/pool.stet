@@ -29,23 +29,7 @@ pub fn Pool.new(state: State, build: Name, hardware: Name) -> Pool {
   spec borrower = Borrower { state, build, hardware }
   builds = state.builds_for(build)
   own = state.playtests.variants_of(build, hardware)
-  if builds.size == 1 {
-    prove every text: Text { borrower.is_pooled(builds, text, own.get(text)) } by {
-      own_variant_is_pooled(borrower, builds, text)
-    }
-
-    prove every piece: Name {
-      borrower.is_piece_charge(
-        builds,
-        piece,
-        state.playtests.recorded_time(build, hardware, piece) else 0,
-      )
-    } by {
-      unlent_piece_is_own(borrower, builds, piece)
-    }
-
-    return Pool { build, hardware, builds, reported: own }
-  }
+  if builds.size == 1 { return Pool { build, hardware, builds, reported: own } }
 
   own_shaders = Set.of(own.variants.map(measured => measured.variant.shader))
   loans = builds[1..].map(lender => Loan(state, build, lender, hardware, own_shaders))
@@ -294,7 +278,6 @@ fn lent_times(
     }
   } by {
     no_loan_has_piece(lending, loans, piece)
-    unlent_piece_is_own(lending.borrower, lending.builds, piece)
   }
 
   times

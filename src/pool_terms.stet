@@ -163,42 +163,12 @@ proof fn unreported_text_is_not_pooled(lending: Lending, own: Reported, loans: [
   require lending.has_own(own), lending.has_loans(loans)
   require own.get(text) is none, every loan in loans { loan.reported.get(text) is none }
   claim lending.is_pooled(text, none)
-
-  prove every at in 1..lending.builds.size { lending.builds[at] == loans[at - 1].lender }
-}
-
-proof fn own_variant_is_pooled(borrower: Borrower, builds: [Name], text: Text) {
-  require builds.size == 1, builds[0] == borrower.build
-  claim borrower.is_pooled(builds, text, borrower.recorded(borrower.build, text))
 }
 
 proof fn no_loan_has_piece(lending: Lending, loans: [Loan], piece: Name) {
   require lending.has_loans(loans), every loan in loans { not loan.pieces.has(piece) }
   claim every at in 1..lending.builds.size {
     lending.borrower.piece_timings(lending.builds[at], piece) is none
-  }
-
-  prove every at in 1..lending.builds.size { lending.builds[at] == loans[at - 1].lender }
-}
-
-proof fn unlent_piece_is_own(borrower: Borrower, builds: [Name], piece: Name) {
-  require builds.size > 0, builds[0] == borrower.build
-  require every at in 1..builds.size { borrower.piece_timings(builds[at], piece) is none }
-  claim borrower.is_piece_charge(
-    builds,
-    piece,
-    borrower.piece_timings(builds[0], piece)?.charge() else 0,
-  )
-}
-
-pub proof fn own_charge_was_sent(borrower: Borrower, made: Pool, text: Text) {
-  require borrower.is_pool(made)
-  claim if made.reported.get(text) is some(pooled) and pooled.own.charge() > 0 {
-    any from in made.builds {
-      borrower.owned(from, text) is some(sent)
-        and sent.variant == pooled.variant
-        and sent.own.holds(pooled.own.charge())
-    }
   }
 }
 
@@ -207,18 +177,6 @@ pub proof fn piece_charge_was_sent(borrower: Borrower, made: Pool, piece: Name) 
   claim if made.charged_time(borrower.state.playtests, piece) is some(time) and time > 0 {
     any from in made.builds {
       borrower.piece_timings(from, piece) is some(sent) and sent.holds(time)
-    }
-  }
-}
-
-pub proof fn variants_are_pooled(borrower: Borrower, made: Pool) {
-  require borrower.is_pool(made)
-  claim every from in made.builds {
-    every text: Text {
-      if borrower.recorded(from, text) is some(measured)
-          and not borrower.is_gone(measured.variant.shader) {
-        made.reported.get(text) is some(pooled) and pooled.variant == measured.variant
-      }
     }
   }
 }
