@@ -58,7 +58,11 @@ pub fn State.lenders_of(self, build: Name) -> List<Name> {
 }
 
 // The builds whose reports go into a build's plans, best first.
-pub fn State.builds_for(self, build: Name) -> List<Name> { [build] + @lenders_of(build) }
+pub fn State.builds_for(self, build: Name) -> List<Name> {
+  claim result.first() == build and result[1..] == @lenders_of(build)
+
+  [build] + @lenders_of(build)
+}
 
 spec fn State.keeps_current(self) -> Bool {
   if @build is some(build) { not @playtests.is_marked(build) }
