@@ -41,6 +41,33 @@ After an `OK` for each of the other lines, the plan is:
     prepare moss - time=80000 chance=50.00% level=cave merged=1
     stutter fire - time=300000 chance=50.00% level=hub merged=1
 
+### A nightly build
+A new build can borrow from earlier playtests, so it has good lists before anyone has played it.
+
+1. Send a fingerprint for **every** shader in the build, such as a hash of its code and all its pieces' code. The builds that will lend need theirs too, so do this for each build. To go on from the example above, say that build 413 has only rock and water.
+
+       SHADER 412 rock 5e0c
+       SHADER 412 water 91ab
+       SHADER 413 rock 5e0c
+       SHADER 413 water d7f2
+
+2. Name the builds to borrow from, best first, and make the new one current. A lender's own lenders don't count, so name the builds that were really played or timed.
+
+       BORROW 413 412
+       BUILD 413
+
+3. Ask for each screen's plan on each hardware class. Here rock is prepared at once. Water has changed, so it keeps its chance but is untimed.
+
+       PLAN hub laptop
+
+4. Have a build machine of that class compile each variant whose line has `untimed=`, and report it. Three sessions are enough to reveal a freak.
+
+       TIME 413 laptop farm1 water fog=1 58000 world.vs=69000
+       TIME 413 laptop farm2 water fog=1 57000 world.vs=70000
+       TIME 413 laptop farm3 water fog=1 59000 world.vs=69500
+
+5. Ask for the plans again, and ship their lists. FORGET the builds that no longer lend, to make room.
+
 ## The protocol
 A request is one line of words, and a client may send many without waiting. It has to read the replies as it goes, since the server hangs up once they've been backed up for a minute. The reply is `OK`, `OK n` followed by n lines, or `ERR word`. A write gets its `OK` once it's on disk.
 
@@ -49,13 +76,16 @@ A request is one line of words, and a client may send many without waiting. It h
 | `AUTH token` | anyone | Signs in, and has to come first. The reply is `OK tester` or `OK programmer`. |
 | `ENTER build hardware session step level` | either | Reports that a session entered a level. Steps count from 1. |
 | `USE build hardware session level shader settings time pieces` | either | Reports a first use, in a level that the session has entered. |
+| `TIME build hardware session shader settings time pieces` | either | Reports a compile as USE does, with no level and no first use. It needs no ENTER, and its session counts as any other. |
 | `BUILD build` | programmer | Makes a build current, and all others outdated. |
 | `SCREEN level allowance` | programmer | Gives a level a loading screen, or changes its allowance. |
 | `IGNORE shader setting` | programmer | Declares a setting irrelevant, for one shader or for `*`. |
 | `HEED shader setting` | programmer | Takes that back. Both also apply to earlier reports. |
+| `SHADER build shader fingerprint` | programmer | Says that a build has a shader. The fingerprint is a name that changes with its code or any of its pieces' code. It replaces any earlier one, and `-` takes it back. |
+| `BORROW build other,…` | programmer | Gives a build up to eight *lenders*, best first, in place of any earlier ones. `-` gives none. More than eight, a repeat or the build itself gets `ERR bad`. |
 | `PLAN level hardware` | programmer | Gives the plan for a level's screen. |
-| `STATUS` | programmer | Lists what's declared, and the sessions of each build and hardware class. |
-| `FORGET build` | programmer | Removes an outdated build's reports, to make room. |
+| `STATUS` | programmer | Lists what's declared, and the sessions of each build and hardware class. It ends with `shaders build count=N` for each build that has fingerprints, and then `borrow build other,…` for each that has lenders. |
+| `FORGET build` | programmer | Removes an outdated build's reports, fingerprints and list of lenders, to make room. From its start, the build is off every other's list. |
 
 A *session* is one run of the game, under a name that the sender doesn't use again for that build and hardware class. It should report each variant the first time that it's drawn, even if a loading screen had prepared it. `settings` is `name=value,…`. `pieces` is `name=time,…`, for the parts that variants can share, such as a vertex stage. Either list is `-` if it's empty. `time` is what the variant took besides its pieces.
 
@@ -69,12 +99,13 @@ Only first uses are reported, so a shader that testers always meet early is miss
 | Line | Meaning |
 |-|-|
 | `list` | How long the list takes, and the stutter that a player can expect before the next screen, without the list and with it. |
+| `borrowed` | A lender, and how many of the shaders that it reported on this hardware are unchanged, changed and gone. |
 | `level` | A level that this screen answers for: its own, or one with no screen that players go on to. If `sessions` is 0, it hasn't been played on this hardware, so its stutters are unknown. |
 | `next` | A screen that players see next. |
 | `prepare` | A variant to compile, in this order, with its irrelevant settings left out. `time` leaves out the pieces that earlier lines paid for. |
 | `stutter` | A variant that didn't fit or is untimed, worst first. `time` is the stall that's left once the list's pieces are compiled. |
 
-On the last two, `chance` is how likely a player is to need the variant, `level` is where that's likeliest, and `merged` is how many reported variants it stands for.
+On the last two, `chance` is how likely a player is to need the variant, `level` is where that's likeliest, and `merged` is how many reported variants it stands for, however many builds reported each.
 
 A merged variant is *untimed* if none of its members has a timing of its own, or if any of its pieces has none. It never enters a list, even in spare time, until the missing timings arrive. Its `stutter` line ends with `untimed=N`, which counts its pieces that have no timing, plus one if its own time has none. Those add nothing to `time`, `stutter_before` or `stutter_after`, so the real stall may be worse than its place in the order suggests.
 
@@ -91,36 +122,56 @@ The rule has limits. Two timings can't reveal a freak, so have at least three se
 
 Data from a release that kept no samples still opens, and its samples start empty. A saved time above 0 is never a freak, so it counts until the next build, and a saved 0 is no timing. That release can't open the data afterwards, so copy the folder first if you may want to go back.
 
-### Limits
-A name has up to 128 letters, digits and `_-./:+`, and a time is an hour at most. A variant has up to 4,096 bytes of settings and 64 pieces, and a line up to 16,384 bytes. A build has up to 10,000 sessions on each hardware class. In all, there's room for 10,000 screens, 100,000 irrelevant settings, 200,000 sessions, 2 million steps, a million variants, 2 million pieces and 4 million pairs of a level and a variant. Past those, or when memory or the disk runs short, the reply is `ERR full`. FORGET makes room in a quota or in memory. It needs disk space itself, so if the disk is full, free some first.
+### Borrowing
+Routes, chances and `sessions` come from the sessions of the current build and its lenders together. Different builds' sessions are distinct, whatever their names. Each shader that a lender reported on the plan's hardware class is one of these:
 
-On a small machine, a plan for a build of 250,000 variants took about a second. One with a million in a single level took 12 seconds and 1.7 GB. Looking ahead to many large screens added up to 20 seconds. A plan is given up after two minutes of work.
+| The shader is | When | It lends |
+|-|-|-|
+| unchanged | Both builds have the same fingerprint for it. | Its variants, with their first uses, own timings and pieces, and all that lender's timings of those pieces |
+| gone | The current build has no fingerprint for it, and no report of it on that hardware class. | Nothing |
+| changed | Otherwise | Its variants and their first uses. They're untimed until they're timed again. |
+
+Each build keeps its own samples. A piece, or a reported variant's own time, takes its charge from one build: the first with three or more timings in its sample, or failing that the first with any timing. The current build is tried first, and then in order those that lend its timings. Merging comes after that. Borrowing changes no report, so after `BORROW build -` the plan is as if nothing had been borrowed.
+
+Borrowing has limits.
+- Fingerprints are trusted. If one stays the same though the code changed, the old times are charged, and a list can really overrun its screen. If one is never sent, the shader counts as gone, and its stutters aren't shown until the current build reports it.
+- While older builds lend, new content looks rarer than it is, because their sessions count among those that didn't meet it.
+- Removed levels linger in routes and plans, along with their shaders that the build still has. Drop the older lenders once the newer builds have been played enough.
+
+Data from a release without borrowing still opens. That release can't open data that has fingerprints or lenders.
+
+### Limits
+A name has up to 128 letters, digits and `_-./:+`, and a time is an hour at most. A variant has up to 4,096 bytes of settings and 64 pieces, and a line up to 16,384 bytes. A build has up to 10,000 sessions on each hardware class. In all, there's room for 10,000 screens, 100,000 irrelevant settings, 200,000 sessions, 2 million steps, a million fingerprints, a million variants, 2 million pieces and 4 million pairs of a level and a variant. Past those, or when memory or the disk runs short, the reply is `ERR full`. FORGET makes room in a quota or in memory. It needs disk space itself, so if the disk is full, free some first.
+
+On a small machine, a plan for a build of 250,000 variants took about a second. One with a million in a single level took 12 seconds and 1.7 GB, and a million borrowed from eight lenders took 16 seconds. Looking ahead to many large screens added up to 20 seconds. A plan is given up after two minutes of work.
 
 ## What's proved, and what's tested
 The proofs are about parsed requests, the stored tables and the plan before it's written out. Parsing a line and wording a reply are only tested. The proofs cover calls that return, so they don't rule out a panic, and they take the store's and the token check's word for what those do.
 
 | Rule | Proved | Where the proof stops |
 |-|-|-|
-| Allowance | The times in a plan's list add up to no more than the allowance that's stored for its screen, which is the allowance that the plan shows. PLAN is answered with the plan for the screen and hardware class that it names. A plan is refused only for want of a build, a screen or a session. | An empty list would fit too. That a list is well chosen, has no variant twice and has no room for more is only tested. So are the limits on a plan's time and memory. |
+| Allowance | The times in a plan's list add up to no more than the allowance that's stored for its screen, which is the allowance that the plan shows. PLAN is answered with the plan for the screen and hardware class that it names. A plan is refused only for want of a build, a screen, or a session of the build or a lender. | An empty list would fit too. That a list is well chosen, has no variant twice and has no room for more is only tested. So are the limits on a plan's time and memory. |
 | Shared pieces | Each `prepare` line's time is the slowest own time that's charged to a variant that it stands for, plus the charge for each of their pieces that no earlier line needs. A report brings in no timing or piece but its own, and takes none away. | The times on `stutter` lines are only tested, and so is that `stutter_before` and `stutter_after` count a piece once. |
-| Timings | A charge is one of the timings that are stored for that piece or variant, and is never below the usual time. It's the slowest of them that isn't a freak. A session's first timing joins the sample if it has fewer than nine, and nothing leaves it. A session is in a sample once, and its further timings are ignored. A later session's timing is kept just if it's no freak, and the slowest such. | That these steps add up to the rule over a whole history of reports is only tested. So is converting the data that was saved before samples were kept. |
+| Timings | Within a build, a charge is one of the timings that are stored for that piece or variant, and is never below the usual time. It's the slowest of them that isn't a freak. A session's first timing joins the sample if it has fewer than nine, and nothing leaves it. A session is in a sample once, and its further timings are ignored. A later session's timing is kept just if it's no freak, and the slowest such. | That these steps add up to the rule over a whole history of reports is only tested. So is converting the data that was saved before samples were kept. |
 | Untimed | No list has an untimed variant, so one that a plan's levels use is among its stutters. A stutter is marked as untimed exactly when it is. | The number after `untimed=` is only tested, and so is that a variant gets into a list once it's timed. |
-| Merging | Variants merge exactly when they're of one shader and differ only in settings that stand declared irrelevant. Each stored variant is in one merged variant. IGNORE, HEED, SCREEN and BUILD each change just the declaration that they name. | Variants are stored under their text. That no two have the same text is tested, and checked on every report. |
-| Builds | A report is stored under its own build and hardware class, and changes no other's rows. Each variant in a list stands for one that's stored under the current build and the hardware class that was asked for. | That a plan is made from one recent snapshot is only tested. |
-| Stutters | Each variant that was first used in one of a plan's levels is in its list or among its stutters. Its levels include the screen's own, and each level without a screen that a route went on to before the next screen. | Putting the stored steps together into routes is only tested. So are all chances, the likeliest level, the order of the lines and the use of spare time. |
-| Reports | A report that's accepted is in the tables under its sender's name, and sending it again changes nothing. One that's refused changes nothing. No change loses a report unless its build is being forgotten. `OK` for a report, a declaration or a FORGET comes only after the store has confirmed a save. | That a valid new report is accepted, that it's part of that save and that it survives a crash are only tested. So is that each session has a number of its own. A report from before samples were kept isn't in one, so sending it again can add it, once. |
-| Forgetting | Only a FORGET of a build starts to forget it. A build that's being forgotten is released only when none of its rows is left, and other builds' reports are kept. The current build is never one that's being forgotten, which is also checked on every write. | That FORGET comes to an end is only tested. |
+| Merging | Variants merge exactly when they're of one shader and differ only in settings that stand declared irrelevant. Each variant of the build, and each that's lent, is in one merged variant. IGNORE, HEED, SCREEN, BUILD, SHADER and BORROW each change just the declaration that they name. | Variants are stored under their text. That no two have the same text is tested, and checked on every report. |
+| Builds | A report is stored under its own build and hardware class, and changes no other's rows. Each variant in a list stands for one that's stored under the hardware class that was asked for, and under the current build or a lender with the same fingerprint for its shader. | That a plan is made from one recent snapshot is only tested. |
+| Borrowing | A plan is made from just the variants and pieces that the build reported and its lenders lend, and each charge is from the build that the rule above picks. So every charge is a timing that's stored on that hardware class, for the current build or for something unchanged in a lender. The lenders are the declared ones that aren't being forgotten. No declaration changes a report. | That lenders are tried in their declared order, the numbers on `borrowed` lines, `merged` and `sessions` are only tested. So is that the whole plan is as before once borrowing is taken back. |
+| Stutters | Each variant that the build or a lender first used in one of a plan's levels is in its list or among its stutters, unless its shader is gone. Its levels include the screen's own, and each level without a screen that a route went on to before the next screen. | Putting the stored steps together into routes is only tested. So are all chances, the likeliest level, the order of the lines and the use of spare time. |
+| Reports | A report that's accepted is in the tables under its sender's name, and sending it again changes nothing. One that's refused changes nothing. No change loses a report unless its build is being forgotten. `OK` for a report, a declaration or a FORGET comes only after the store has confirmed a save. | That a valid new report is accepted, that it's part of that save and that it survives a crash are only tested. So is that each session has a number of its own, and that a TIME adds no step or first use. A report from before samples were kept isn't in one, so sending it again can add it, once. |
+| Forgetting | Only a FORGET of a build starts to forget it. A build that's being forgotten is released only when none of its reports or fingerprints is left, it has no lenders and it's on no list. Other builds' reports, fingerprints and other lenders are kept. The current build is never one that's being forgotten, which is also checked on every write. | That FORGET comes to an end is only tested, and so is that SHADER and BORROW are refused meanwhile. |
 | Access | A caller's name and role come from the list that has its token. For a test machine, the server runs no query, declaration or FORGET, and saves only when it sends a report. | Reading the two lists from TESTERS and PROGRAMMERS is only tested. So is that a test machine's replies don't depend on what was declared. |
 
-Generated playtests compare every screen's plan with a plain model, for its times, routes, chances, stutters and spare time, and with a replay of the sessions, for the stutter that they had. Generated histories of timings compare each charge with a plain model too. Simulations cover crashes, a bad disk, repeats, clients that race and a FORGET of several batches. Examples cover the choice of a list, who may do what and the wording of replies. On the built server, test/run.py runs a playtest, test/old_data.py opens an earlier release's data, and test/full_memory.py forgets builds that have filled the memory. slow/quotas.py fills it with variants, steps and screens, and slow/look_ahead.py times plans with costly next screens.
+Generated playtests compare every screen's plan with a plain model, for its times, routes, chances, stutters, spare time and what it borrows, and with a replay of the sessions, for the stutter that they had. Generated histories of timings compare each charge with a plain model too. Simulations cover crashes, a bad disk, repeats, clients that race and a FORGET of several batches. Examples cover the choice of a list, who may do what and the wording of replies. On the built server, test/run.py runs a playtest, test/old_data.py opens an earlier release's data, and test/full_memory.py forgets builds that have filled the memory. slow/quotas.py fills it with variants, steps and screens, slow/look_ahead.py times plans with costly next screens, and slow/borrowing.py times plans with eight lenders and a million fingerprints.
 
 ## The code
 | In src/ | |
 |-|-|
 | main, talk, access, protocol, commands | Connections, sign-in, and the requests and their replies |
-| state, playtests | What's saved |
+| state, playtests, borrowing | What's saved |
 | timings | Samples, freaks and the time that's charged |
+| pool | Putting a build's reports together with what its lenders lend |
 | variants, merging, prices, catalog | Merging variants, and working out their costs and chances |
 | routes, forecast | Where players go after a screen, and what they'll need there |
 | preparation, chooser, plans | A list's accounts, choosing what goes in it, and the whole plan |
-| playtests_terms, plans_terms | What the claims in playtests and plans mean |
+| playtests_terms, pool_terms, plans_terms | What the claims in playtests, pool and plans mean |
