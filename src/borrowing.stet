@@ -5,25 +5,23 @@ import ./units { Name }
 
 pub const max_lenders = 8  // of one build
 
+// A position in a list of lenders, where the best is 0.
+pub type Rank = Int where 0 <= it < max_lenders
+
 data Fingerprint { name: Name }
-data Lenders { builds: List<Name> }  // best first
+data Lender { build: Name }
 data LenderIndexes { lender: store.Index<Name> }
 
-LenderIndexes is store.Indexes<Name, Lenders> {
-  fn add_keys(edit self, _borrower: Name, lenders: Lenders) {
-    claim every build: Name {
-      @lender.has(build) == ((old @lender).has(build) or lenders.builds.has(build))
-    }
-
-    for build in lenders.builds { @lender.add(build) }
-  }
+LenderIndexes is store.Indexes<(Name, Rank), Lender> {
+  fn add_keys(edit self, _key: (Name, Rank), lender: Lender) { @lender.add(lender.build) }
 }
 
 pub type Borrowing {
   // By build and shader.
   fingerprints: store.Table<(Name, Name), Fingerprint> = store.Table(max_rows: 1_000_000),
-  // By the build that borrows.
-  lenders: store.Table<Name, Lenders, store.InMemory, LenderIndexes> = store.Table(),
+  // By the build that borrows, and rank. Each lender has a row of its own, so that FORGET only has
+  // to remove rows. Rewriting whole lists would take memory that a full server doesn't have.
+  lenders: store.Table<(Name, Rank), Lender, store.InMemory, LenderIndexes> = store.Table(),
 }
 
 pub Borrowing is store.Tables
@@ -55,40 +53,62 @@ pub fn Borrowing.shader_counts(self) -> Map<Name, Int> {
 
 // This may still have a build that's being forgotten, which `State.lenders_of` leaves out.
 pub fn Borrowing.declared_lenders(self, build: Name) -> List<Name> {
-  @lenders.get(build)?.builds else []
+  claim every lender: Name { result.has(lender) == @lists(build, lender) }
+
+  var found = List<Name>()
+  for rank in 0..max_lenders {
+    if @lenders.get((build, rank)) is some(lender) { found.push(lender.build) }
+  }
+
+  found
 }
 
 pub fn Borrowing.set_lenders(edit self, build: Name, lenders: [Name]) {
-  if lenders.is_empty() {
-    @lenders.remove(build)
-  } else {
-    @lenders.put(build, Lenders { builds: copy lenders })
+  require lenders.size <= max_lenders
+  claim identical(@fingerprints, old @fingerprints)
+  claim every other: Name, rank: Rank {
+    if other == build {
+      @stored_lender(other, rank) == lenders.get(rank)
+    } else {
+      @stored_lender(other, rank) == (old self).stored_lender(other, rank)
+    }
+  }
+
+  for rank in 0..max_lenders {
+    if lenders.get(rank) is some(lender) {
+      @lenders.put((build, rank), Lender { build: lender })
+    } else {
+      @lenders.remove((build, rank))
+    }
   }
 }
 
-pub fn Borrowing.borrowers(self) -> List<Name> { @lenders.all().keys() }
+// The builds that have any lenders, in order of name.
+pub fn Borrowing.borrowers(self) -> List<Name> {
+  var builds = @lenders.all().map(row => row.key().0)
+  builds.dedup()
+  builds
+}
 
 // ## Forgetting
 
-// Removes a build from up to `limit` rows, and returns how much of the limit is left. If any is,
-// the job is done. Any number of builds may borrow from it, so their lists are edited in batches
+// Removes up to `limit` of the rows that name a build, and returns how much of the limit is left.
+// If any is, the job is done. Any number of builds may borrow from it, so those rows go in batches
 // too.
 pub fn Borrowing.forget_some(edit self, build: Name, limit: Size) -> Size {
   // **Forgetting.** It's done only when no row names the build, and other builds lose nothing else.
   claim if result > 0 { @has_no_trace_of(build) }
   claim @keeps_all_but(old self, build)
 
-  @lenders.remove(build)
+  @set_lenders(build, [])
 
-  // A list has an entry in the index for each lender, so it counts as several rows.
   var left = Int(limit)
   while left > 0 {
-    invariant @keeps_all_but(old self, build) and @lenders.row(build) is none
+    invariant @keeps_all_but(old self, build) and @has_no_lenders(build)
 
-    borrower = @lenders.all_with_key(it => it.lender, build).limit(1).keys().pop() else break
-    lenders = @declared_lenders(borrower)
-    @set_lenders(borrower, lenders.filter(lender => lender != build))
-    left -= 1 + lenders.size
+    key = @lenders.all_with_key(it => it.lender, build).limit(1).keys().pop() else break
+    @lenders.remove(key)
+    left -= 2  // for the row, and its entry in the index
   }
 
   if left <= 0 { return 0 }
@@ -101,14 +121,22 @@ pub spec fn Borrowing.stored_fingerprint(self, build: Name, shader: Name) -> Nam
   @fingerprints.row((build, shader))?.name
 }
 
-pub spec fn Borrowing.stored_lenders(self, build: Name) -> [Name] {
-  @lenders.row(build)?.builds else []
+pub spec fn Borrowing.stored_lender(self, build: Name, rank: Rank) -> Name? {
+  @lenders.row((build, rank))?.build
+}
+
+pub spec fn Borrowing.lists(self, build: Name, lender: Name) -> Bool {
+  any rank: Rank { @stored_lender(build, rank) == lender }
+}
+
+spec fn Borrowing.has_no_lenders(self, build: Name) -> Bool {
+  every rank: Rank { @stored_lender(build, rank) is none }
 }
 
 pub spec fn Borrowing.has_no_trace_of(self, build: Name) -> Bool {
-  @lenders.row(build) is none
-    and (every shader: Name { @fingerprints.row((build, shader)) is none })
-    and every other: Name { not @stored_lenders(other).has(build) }
+  @has_no_lenders(build)
+    and (every shader: Name { @stored_fingerprint(build, shader) is none })
+    and every other: Name { not @lists(other, build) }
 }
 
 // Whether every other build has the fingerprints that it had in `was`, and all its other lenders.
@@ -116,9 +144,9 @@ pub spec fn Borrowing.keeps_all_but(self, was: Borrowing, build: Name) -> Bool {
   (every other: Name, shader: Name {
     other == build or @stored_fingerprint(other, shader) == was.stored_fingerprint(other, shader)
   })
-    and every other: Name, lender: Name {
-      other == build
-        or lender == build
-        or @stored_lenders(other).has(lender) == was.stored_lenders(other).has(lender)
+    and every other: Name, rank: Rank {
+      @stored_lender(other, rank) == was.stored_lender(other, rank)
+        or (@stored_lender(other, rank) is none
+          and (other == build or was.stored_lender(other, rank) == build))
     }
 }

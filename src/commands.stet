@@ -1,4 +1,5 @@
 // Carries out requests on a State, and words the replies. Nothing here waits.
+import ./borrowing { Rank }
 import ./merging { Scope }
 import ./plans { Entry, Plan }
 import ./pool { Borrowed }
@@ -45,11 +46,11 @@ pub fn declare(edit state: State, declaration: Declaration) {
     }
   }
 
-  claim every build: Name {
+  claim every build: Name, rank: Rank {
     if succeeds and declaration is :borrow(borrower, lenders) and borrower == build {
-      state.borrowing.stored_lenders(build) == lenders
+      state.borrowing.stored_lender(build, rank) == lenders.get(rank)
     } else {
-      state.borrowing.stored_lenders(build) == (old state).borrowing.stored_lenders(build)
+      state.borrowing.stored_lender(build, rank) == (old state).borrowing.stored_lender(build, rank)
     }
   }
 

@@ -581,8 +581,8 @@ test "a plan that races with a lender's FORGET has all of it or none, and no new
 test "whatever fails, a lender is whole or off every list, and a second FORGET leaves nothing" {
   with_server(() => {
     borrow_from_playtest()
-    for borrower in 0..60 {  // so that the lists take two batches
-      expect send("ann", "BORROW b{borrower} a,b,c,1,d,e,f,g") == "OK"
+    for borrower in 0..260 {  // so that the lists take two batches
+      expect send("ann", "BORROW b{borrower} a,1,b") == "OK"
     }
 
     reply = simulate(() => send("ann", "FORGET 1"))
@@ -593,14 +593,14 @@ test "whatever fails, a lender is whole or off every list, and a second FORGET l
     sign_in_programmer("retry")
     (status, plan) = (send("retry", "STATUS"), send("retry", "PLAN hub pc"))
     if plan == borrowed_plan {
-      expect reply != "OK" and status.count(" a,b,c,1,d,e,f,g") == 60
+      expect reply != "OK" and status.count(" a,1,b") == 260
     } else {
-      expect plan == "ERR no_reports" and status.count(" a,b,c,d,e,f,g") == 60
+      expect plan == "ERR no_reports" and status.count(" a,b") == 260
     }
 
     expect send("retry", "FORGET 1") == "OK"
     after = send("retry", "STATUS")
-    expect after.starts_with("OK 63\nbuild 2\nscreen hub allowance=100000\nshaders 2 count=2\n")
-    expect after.count(" a,b,c,d,e,f,g") == 60
+    expect after.starts_with("OK 263\nbuild 2\nscreen hub allowance=100000\nshaders 2 count=2\n")
+    expect after.count(" a,b") == 260
   })
 }

@@ -50,8 +50,7 @@ pub State is saved_state.Stored {
 // Best first. A build is off every list from the start of its FORGET, before the rows say so.
 pub fn State.lenders_of(self, build: Name) -> List<Name> {
   claim every lender: Name {
-    result.has(lender)
-      == (@borrowing.stored_lenders(build).has(lender) and not @playtests.is_marked(lender))
+    result.has(lender) == (@borrowing.lists(build, lender) and not @playtests.is_marked(lender))
   }
 
   @borrowing.declared_lenders(build).filter(lender => not @playtests.is_forgetting(lender))
