@@ -579,6 +579,7 @@ test "a plan that races with a lender's FORGET has all of it or none, and no new
 }
 
 test "whatever fails, a lender is whole or off every list, and a second FORGET leaves nothing" {
+  set_time_limit(120s)
   with_server(() => {
     borrow_from_playtest()
     for borrower in 0..260 {  // so that the lists take two batches
