@@ -1,7 +1,8 @@
 # Notes
 
 ## Open questions
-None.
+1. What should happen to a pinned variant that doesn't fit its screen, or is untimed? The ticket has a list start with all of them, but rules 1 and 8 forbid that, and they come first. So it's left out, and the pinned variants after it are still tried. PIN and SCREEN aren't refused for it.
+2. Should a plan show such a variant? It has a `stutter` line if the screen's own levels were seen to use it, as any other would. Otherwise it has no line, since the ticket gives none, though a player who loads a saved game may stall on it.
 
 ## Rules that must always hold
 1. No list takes longer than its loading screen's allowance, at the times that are charged.
@@ -10,10 +11,12 @@ None.
 4. A shader from an outdated build never enters a current list. Each variant in a list stands for one that was reported for the current build, or for a lender where its shader is unchanged, and so is the current build's own.
 5. No stutter is hidden: what a screen's levels were seen to use is either in its list or among the stutters that remain. That includes what a lender saw, unless the shader is gone.
 6. A report that got `OK` is never lost, and one that's sent again never counts twice, in a sample or anywhere else.
-7. Only a graphics programmer can read a list, or change the build, an allowance, what's irrelevant, a fingerprint or a build's lenders.
+7. Only a graphics programmer can read a list, or change the build, an allowance, what's irrelevant, a fingerprint, a build's lenders or a pin.
 8. No list has an untimed variant, and one that a screen's levels use is always among its stutters.
 9. What a piece, or a reported variant's own time, is charged is a timing that was really sent for it on that hardware class, for the current build or for something unchanged in a lender. It's never below the usual time in the build that it's taken from.
 10. Borrowing changes no report. Take it back, and the plan is as if nothing had been borrowed.
+11. In a list, every pinned variant comes before every other, and no variant appears twice.
+12. Pins change no report. Take them back, and the plans are as if there had been none.
 
 ## Other rules
 The owner has decided these:
@@ -25,11 +28,12 @@ The owner has decided these:
 - Fingerprints are trusted. A lender's shader is unchanged if both builds have the same fingerprint for it, gone if the current build has neither a fingerprint nor a report of it on that hardware class, and otherwise changed.
 - Every build is outdated but the one that a programmer last declared current. Names of builds aren't compared, so going back to an earlier build is allowed.
 - No list relies on an earlier screen's. A player can reach any screen from a saved game, so each list is costed as if nothing were compiled yet.
-- Rare stutters fill spare time, once the likelier ones are in. To load faster, lower the allowance. A rare one in the screen's own levels even comes before a sure one behind the next screen.
+- A screen's list starts with the merged variants of the shaders that are pinned to it, whether or not anyone met them in its levels. Pins are for every build and hardware class.
+- Rare stutters fill spare time, once the pinned variants and the likelier stutters are in. To load faster, lower the allowance. A rare one in the screen's own levels even comes before a sure one behind the next screen.
 - A level that's played before any screen, such as a menu, is in no plan. Give it a screen with an allowance of 0 to see its stutters.
 - Test machines are trusted. One can use up the quotas that all share, and its reports can only be removed with the whole build.
 - A sender is the name that its token has in TESTERS or PROGRAMMERS, so machines that share a name share session names.
-- Only first uses are reported, so a shader that everyone met in the hub isn't in the cave's plan, even if the cave draws it. Likewise, a streamed level's chances are over all its visitors, whichever screen they came from.
+- Only first uses are reported, so a shader that everyone met in the hub isn't in the cave's plan unless it's pinned there, even if the cave draws it. Likewise, a streamed level's chances are over all its visitors, whichever screen they came from.
 
 These follow from the design:
 - Reports are accepted for any build, so one can be played before it's made current, or after.
@@ -43,8 +47,10 @@ These follow from the design:
 - If one report names a piece twice, those are two times from its session, in that order.
 - A chance is a share of sessions, so a player who returns to a level counts once, and one who's still playing counts as having stopped there.
 - A player who needs a merged variant or a piece in several of a screen's levels counts only in the first of them that the plan lists.
+- A pin isn't a report or a fingerprint, so it doesn't keep a lender's shader from being gone.
+- A pin is for its own screen. An earlier screen's spare time goes to a pinned variant only if it's among the next screen's stutters, and that line has no `pinned=yes`.
 - A plan looks only one screen ahead. Its `stutter` lines are for its own levels, and take no credit for what an earlier screen may have prepared.
-- Spare time is planned from the likeliest next screens first, with a fixed amount of work: about 80 screens of 50,000 variants each, or 15 of 250,000. The rest still get a `next` line, but nothing is prepared for them.
+- Spare time is planned from the likeliest next screens first, with a fixed amount of work: about 80 screens of 50,000 variants each, or 15 of 250,000. Their pinned variants count toward that. The rest still get a `next` line, but nothing is prepared for them.
 - A plan is made from the data as it was when work on it began, and names that build.
 - Two queries are worked on at once. Another waits up to a minute, and then gets `ERR busy`.
 - If a FORGET is cut short, STATUS shows the build as `forgetting`, and it can't be reported to, made current or named in SHADER or BORROW until another FORGET finishes. Until then, STATUS also shows what's left of its own fingerprints and lenders.
