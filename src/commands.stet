@@ -5,7 +5,7 @@ import ./plans { Entry, Plan }
 import ./pool { Borrowed }
 import ./protocol { Declaration, Query }
 import ./rejection { Rejection }
-import ./state { Ignored, Screen, State }
+import ./state { Ignored, Pin, Screen, State }
 import ./units { Chance, Name }
 
 pub fn declare(edit state: State, declaration: Declaration) {
@@ -79,6 +79,14 @@ pub fn declare(edit state: State, declaration: Declaration) {
 
       state.borrowing.set_lenders(build, lenders)
     }
+    :pin(level, shader) => {
+      if not state.screens.has(level) { fail Rejection.no_screen }
+      state.pins.put((level, shader), Pin {})
+    }
+    :unpin(level, shader) => {
+      if not state.screens.has(level) { fail Rejection.no_screen }
+      state.pins.remove((level, shader))
+    }
   }
 }
 
@@ -136,6 +144,7 @@ fn status(state: State) -> Text {
     if not lenders.is_empty() { lines.push("borrow {build} {lenders.join(",")}") }
   }
 
+  for (level, shader) in state.pins.all().keys() { lines.push("pin {level} {shader}") }
   listing(lines)
 }
 

@@ -733,3 +733,57 @@ test "a bad list of lenders changes nothing, and a forgotten lender doesn't come
   send_all(edit state, ["ENTER 1 pc a 1 hub"])
   expect send(edit state, "PLAN hub pc") == "ERR no_reports"
 }
+
+// ## Pins
+
+// Hero is only met in the hub, and the cave's screen has room for moss and lava.
+fn pins_after(lines: [Str]) -> State {
+  var state = state_after([
+    "BUILD 1",
+    "SCREEN hub 100000",
+    "SCREEN cave 60000",
+    "ENTER 1 pc a 1 hub",
+    "USE 1 pc a hub hero skin=1 10000 vs=20000",
+    "USE 1 pc a hub hero skin=0 5000 vs=0",
+    "ENTER 1 pc a 2 cave",
+    "USE 1 pc a cave moss - 15000 vs=0",
+    "USE 1 pc a cave lava - 22000 -",
+    "ENTER 1 pc b 1 cave",
+    "USE 1 pc b cave moss - 15000 vs=20000",
+  ])
+  send_all(edit state, lines)
+  state
+}
+
+test "a pin needs a screen, and neither a refusal nor a repeat changes anything" {
+  var state = pins_after([])
+  before = status(state)
+  expect send(edit state, "PIN yard hero") == "ERR no_screen"
+  expect send(edit state, "UNPIN yard hero") == "ERR no_screen"
+  expect send(edit state, "PIN cave *") == "ERR bad"
+  expect send(edit state, "UNPIN cave hero") == "OK"
+  expect status(state) == before
+
+  send_all(edit state, ["PIN cave hero", "PIN cave hero", "UNPIN hub hero"])
+  expect status(state).ends_with("sessions=2\npin cave hero")
+  send_all(edit state, ["UNPIN cave hero"])
+  expect status(state) == before
+}
+
+test "the status ends with the pins, by level and then shader, and they outlast a build" {
+  var state = pins_after(["PIN hub moss", "PIN cave lava", "PIN cave hero", "BUILD 2", "FORGET 1"])
+  expect status(state).ends_with("=100000\npin cave hero\npin cave lava\npin hub moss")
+
+  send_all(edit state, [
+    "BORROW 2 1", "SCREEN cave+ 0", "PIN cave+ a", "PIN cave hero.2", "PIN cave Z",
+  ])
+  expect status(state).lines()[5..] == [
+    "borrow 2 1",
+    "pin cave Z",
+    "pin cave hero",
+    "pin cave hero.2",
+    "pin cave lava",
+    "pin cave+ a",
+    "pin hub moss",
+  ]
+}

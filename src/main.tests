@@ -141,7 +141,7 @@ test "a test machine can't do what's for programmers" {
     sign_in_tester("rig")
     for request in [
       "BUILD b1", "SCREEN cave 1", "IGNORE * fog", "HEED * fog", "FORGET b1", "STATUS",
-      "PLAN cave low", "SHADER b1 rock r1", "BORROW b2 b1",
+      "PLAN cave low", "SHADER b1 rock r1", "BORROW b2 b1", "PIN cave hero", "UNPIN cave hero",
     ] {
       expect send("rig", request) == "ERR forbidden"
     }
@@ -167,6 +167,8 @@ test "a test machine gets the same replies, whatever has been declared" {
       ("PLAN cave high", "ERR forbidden"),
       ("FORGET b1", "ERR forbidden"),
       ("HEED water fog", "ERR forbidden"),
+      ("PIN hub water", "ERR forbidden"),
+      ("UNPIN hub water", "ERR forbidden"),
       ("STATUS", "ERR forbidden"),
     ] {
       expect send("rig", request) == reply

@@ -20,6 +20,8 @@ pub type Declaration =
   | heed(scope: Scope, setting: Name)
   | shader(build: Name, shader: Name, fingerprint: Name?)
   | borrow(build: Name, lenders: List<Name>)
+  | pin(level: Name, shader: Name)
+  | unpin(level: Name, shader: Name)
 
 // Returns the token in a connection's first line.
 pub fn parse_sign_in(line: [u8]) -> Text {
@@ -50,6 +52,8 @@ pub fn parse(line: [u8]) -> Request {
     ["SHADER", build, shader, fingerprint] =>
       :declare(:shader(parse_name(build), parse_name(shader), parse_fingerprint(fingerprint)))
     ["BORROW", build, lenders] => :declare(parse_borrow(parse_name(build), lenders))
+    ["PIN", level, shader] => :declare(:pin(parse_name(level), parse_name(shader)))
+    ["UNPIN", level, shader] => :declare(:unpin(parse_name(level), parse_name(shader)))
     ["FORGET", build] => :forget(parse_name(build))
     ["STATUS"] => :query(:status)
     ["PLAN", screen, hardware] => :query(:plan(parse_name(screen), parse_name(hardware)))
@@ -60,7 +64,7 @@ pub fn parse(line: [u8]) -> Request {
 
 fn is_command(word: Str) -> Bool {
   word is "ENTER" | "USE" | "TIME" | "BUILD" | "SCREEN" | "IGNORE" | "HEED" | "SHADER" | "BORROW"
-    | "FORGET" | "STATUS" | "PLAN"
+    | "PIN" | "UNPIN" | "FORGET" | "STATUS" | "PLAN"
 }
 
 fn parse_session(build: Str, hardware: Str, name: Str) -> Session {

@@ -38,6 +38,8 @@ test "a malformed or oversized argument is refused" {
     "BORROW b2 b1,b0,b1",
     "BORROW b2 b1,",
     "BORROW b2 a,b,c,d,e,f,g,h,i",
+    "PIN cave *",
+    "UNPIN * hero",
     "TIME b1 low s1 water fog 5 -",
     "TIME b1 low s1 water - 3600000001 -",
     "TIME b1 low s1 water - 5 {many_pieces}",
@@ -50,4 +52,6 @@ expect parse("USE b1 low s1 hub water - 5") fails :args
 expect parse("TIME b1 low s1 hub water - 5 -") fails :args
 expect parse("SHADER b1 water") fails :args
 expect parse("BORROW b2 b1 b0") fails :args
+expect parse("PIN cave") fails :args
+expect parse("UNPIN cave hero skin=1") fails :args
 expect parse("use b1 low s1 hub water - 5 -") fails :unknown

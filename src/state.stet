@@ -8,6 +8,7 @@ import ./units { Micros, Name }
 
 pub data Screen { allowance: Micros }
 pub data Ignored {}
+pub data Pin {}
 
 pub type State {
   // The current build. All the others are outdated.
@@ -16,6 +17,8 @@ pub type State {
   pub screens: store.Table<Name, Screen> = store.Table(max_rows: 10_000),
   // The irrelevant settings. Reports keep all of theirs, so a declaration can be taken back.
   pub ignored: store.Table<(Scope, Name), Ignored> = store.Table(max_rows: 100_000),
+  // By the screen's level, and the shader that's pinned to it.
+  pub pins: store.Table<(Name, Name), Pin> = store.Table(max_rows: 100_000),
   pub playtests: Playtests = Playtests(),
   pub borrowing: Borrowing = Borrowing(),
 }
