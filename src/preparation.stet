@@ -1,5 +1,6 @@
 // A loading screen's list, and what it costs. Other modules can't write its fields, so however a
-// list is chosen, it fits its allowance and has nothing that's untimed.
+// list is chosen, it fits its allowance, and has nothing that's untimed and nothing twice.
+import bitset { BitSet }
 import ./units { Micros }
 
 // What there is to compile. Variants and pieces are known by their positions: `times` has each
@@ -39,7 +40,8 @@ pub type Preparation {
   pub readonly allowance: Micros,
   pub readonly chosen: List<Choice> = [],
   pub readonly spent: Int = 0,
-  pub readonly is_paid: List<Bool>,  // for each piece
+  pub readonly is_paid: List<Bool>,        // for each piece
+  pub readonly listed: BitSet = BitSet(),  // the variants in `chosen`
 }
   // **Allowance.** No list exceeds its allowance.
   claim 0 <= @spent <= @allowance
@@ -69,11 +71,13 @@ pub fn Preparation.time_left_for(self, variant: Size) -> Int {
   @work.needs[variant].sum(piece => if @is_paid[piece] { 0 } else { @work.times[piece] })
 }
 
-// Adds a variant to the end of the list, or returns false if it's untimed or doesn't fit.
+// Adds a variant to the end of the list, or returns false if it's already there, is untimed or
+// doesn't fit.
 pub fn Preparation.add(edit self, variant: Size) -> Bool {
   require variant < @work.needs.size
   claim result
-    == (@work.count_untimed(variant) == 0
+    == (not (old self).listed.has(variant)
+      and @work.count_untimed(variant) == 0
       and old @spent + (old self).time_left_for(variant) <= @allowance)
   claim if result {
     @chosen.size == old @chosen.size + 1 and @chosen.last()?.variant == variant
@@ -81,12 +85,15 @@ pub fn Preparation.add(edit self, variant: Size) -> Bool {
     identical(self, old self)
   }
 
+  if @listed.has(variant) { return false }
+
   charge = @time_left_for(variant)
   if @work.count_untimed(variant) > 0 or charge > @allowance - @spent { return false }
 
   proof paid_time_is_loading_time(@work, @chosen, @is_paid)
   pay_for(@work.times, @work.needs[variant], edit @is_paid)
   @chosen.push(Choice { variant, charge })
+  @listed.add(variant)
   @spent += charge
   true
 }

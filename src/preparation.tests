@@ -24,3 +24,9 @@ test "a variant with an untimed piece is refused, however much room there is" {
   expect work.count_untimed(0) == 2 and not list.add(0)
   expect list.spent == 0 and list.add(1)
 }
+
+test "a variant that's already in the list is refused, though it would be free" {
+  var list = sample(100)
+  expect list.add(1) and not list.add(1)
+  expect list.chosen == [Choice { variant: 1, charge: 80 }]
+}
