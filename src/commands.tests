@@ -787,3 +787,157 @@ test "the status ends with the pins, by level and then shader, and they outlast 
     "pin hub moss",
   ]
 }
+
+fn cave_plan(state: State) -> Text { answer(state, :plan("cave", "pc")) }
+
+const pinned_plan = """
+  OK 6
+  list build=1 allowance=60000 time=50000 stutter_before=46000 stutter_after=11000
+  level cave chance=100.00% sessions=2
+  prepare hero skin=0 time=25000 chance=0.00% level=cave merged=1 pinned=yes
+  prepare hero skin=1 time=10000 chance=0.00% level=cave merged=1 pinned=yes
+  prepare moss - time=15000 chance=100.00% level=cave merged=1
+  stutter lava - time=22000 chance=50.00% level=cave merged=1
+  """
+
+const unpinned_plan = """
+  OK 4
+  list build=1 allowance=60000 time=57000 stutter_before=46000 stutter_after=0
+  level cave chance=100.00% sessions=2
+  prepare moss - time=35000 chance=100.00% level=cave merged=1
+  prepare lava - time=22000 chance=50.00% level=cave merged=1
+  """
+
+test "a list starts with a pinned shader that nobody met there, until one UNPIN" {
+  var state = pins_after([])
+  expect cave_plan(state) == unpinned_plan
+  send_all(edit state, ["PIN cave hero", "PIN cave hero"])
+  expect cave_plan(state) == pinned_plan
+  send_all(edit state, ["UNPIN cave hero"])
+  expect cave_plan(state) == unpinned_plan
+}
+
+test "a pinned variant that the screen's levels use keeps its chance, and is listed once" {
+  var state = pins_after(["PIN cave lava"])
+  expect cave_plan(state).lines()[1..] == [
+    "list build=1 allowance=60000 time=57000 stutter_before=46000 stutter_after=0",
+    "level cave chance=100.00% sessions=2",
+    "prepare lava - time=22000 chance=50.00% level=cave merged=1 pinned=yes",
+    "prepare moss - time=35000 chance=100.00% level=cave merged=1",
+  ]
+
+  send_all(edit state, ["PIN cave hero"])
+  expect cave_plan(state).lines()[1..] == [
+    "list build=1 allowance=60000 time=57000 stutter_before=46000 stutter_after=15000",
+    "level cave chance=100.00% sessions=2",
+    "prepare hero skin=0 time=25000 chance=0.00% level=cave merged=1 pinned=yes",
+    "prepare hero skin=1 time=10000 chance=0.00% level=cave merged=1 pinned=yes",
+    "prepare lava - time=22000 chance=50.00% level=cave merged=1 pinned=yes",
+    "stutter moss - time=15000 chance=100.00% level=cave merged=1",
+  ]
+}
+
+test "a pinned variant names the streamed level that uses it, but not a level behind the next screen" {
+  state = pins_after([
+    "SCREEN cave 0",
+    "ENTER 1 pc c 1 hub",
+    "ENTER 1 pc c 2 yard",
+    "USE 1 pc c yard fern - 100 -",
+    "PIN hub fern",
+    "PIN hub lava",
+  ])
+  expect hub_plan(state).lines()[5..7] == [
+    "prepare fern - time=100 chance=50.00% level=yard merged=1 pinned=yes",
+    "prepare lava - time=22000 chance=0.00% level=hub merged=1 pinned=yes",
+  ]
+  expect hub_plan(state).count(" lava ") == 1
+}
+
+test "a pinned shader's variants are merged" {
+  expect cave_plan(pins_after(["PIN cave hero", "IGNORE hero skin"])).lines()[1..] == [
+    "list build=1 allowance=60000 time=45000 stutter_before=46000 stutter_after=11000",
+    "level cave chance=100.00% sessions=2",
+    "prepare hero - time=30000 chance=0.00% level=cave merged=2 pinned=yes",
+    "prepare moss - time=15000 chance=100.00% level=cave merged=1",
+    "stutter lava - time=22000 chance=50.00% level=cave merged=1",
+  ]
+}
+
+test "pinned variants are in byte order of shader, and then of the settings that their lines show" {
+  var state = pins_after(["IGNORE * debug", "PIN cave fx.2", "PIN cave fx", "PIN cave Z"])
+  in_order = [
+    "Z -", "fx +=1", "fx -", "fx a.b=1", "fx a=1+", "fx a=1,b=1", "fx q=10", "fx q=9", "fx.2 -",
+  ]
+  for variant in in_order.reversed() { send_all(edit state, ["TIME 1 pc farm {variant} 1 -"]) }
+  send_all(edit state, ["TIME 1 pc farm fx debug=1,q=9 1 -"])
+
+  pinned = cave_plan(state)
+    .lines()
+    .filter(line => line.ends_with(" pinned=yes"))
+    .map(line => "{line.cut_text(" time=").0}")
+  expect pinned == in_order.map(variant => "prepare {variant}")
+}
+
+test "a pin adds nothing until its shader has a variant on that hardware class, even from a TIME" {
+  var state = pins_after(["PIN cave fade"])
+  expect cave_plan(state) == unpinned_plan
+
+  send_all(edit state, ["TIME 1 pc farm fade - 2000 -"])
+  expect cave_plan(state).lines()[1..] == [
+    "list build=1 allowance=60000 time=59000 stutter_before=46000 stutter_after=0",
+    "level cave chance=100.00% sessions=2",
+    "prepare fade - time=2000 chance=0.00% level=cave merged=1 pinned=yes",
+    "prepare moss - time=35000 chance=100.00% level=cave merged=1",
+    "prepare lava - time=22000 chance=50.00% level=cave merged=1",
+  ]
+
+  send_all(edit state, ["ENTER 1 deck z 1 cave"])
+  expect answer(state, :plan("cave", "deck")).lines()[2..]
+    == ["level cave chance=100.00% sessions=1"]
+}
+
+test "a pinned shader comes from a lender, but not once it has changed or gone" {
+  var state = pins_after([
+    "PIN cave hero",
+    "SHADER 1 hero h",
+    "SHADER 2 hero h",
+    "SHADER 1 moss m",
+    "SHADER 2 moss m",
+    "BORROW 2 1",
+    "BUILD 2",
+  ])
+  expect cave_plan(state).lines()[1]
+    == "list build=2 allowance=60000 time=50000 stutter_before=35000 stutter_after=0"
+  expect cave_plan(state).lines()[4..] == pinned_plan.lines()[3..6]
+
+  send_all(edit state, ["SHADER 2 hero {each("h2", "-")}"])
+  expect cave_plan(state).lines()[4..]
+    == ["prepare moss - time=35000 chance=100.00% level=cave merged=1"]
+}
+
+test "a pinned variant that doesn't fit is left out, and doesn't keep out those after it" {
+  var state = pins_after(["PIN cave hero", "PIN cave lava", "PIN cave moss", "SCREEN cave 50000"])
+  expect cave_plan(state).lines()[3..] == [
+    "prepare hero skin=0 time=25000 chance=0.00% level=cave merged=1 pinned=yes",
+    "prepare hero skin=1 time=10000 chance=0.00% level=cave merged=1 pinned=yes",
+    "prepare moss - time=15000 chance=100.00% level=cave merged=1 pinned=yes",
+    "stutter lava - time=22000 chance=50.00% level=cave merged=1",
+  ]
+
+  send_all(edit state, ["SCREEN cave 24999"])
+  expect cave_plan(state).lines()[3..] == [
+    "prepare lava - time=22000 chance=50.00% level=cave merged=1 pinned=yes",
+    "stutter moss - time=35000 chance=100.00% level=cave merged=1",
+  ]
+}
+
+test "a pinned variant that's untimed is left out, and is a stutter if the screen's levels use it" {
+  state = pins_after([
+    "PIN cave hero",
+    "USE 1 pc a hub hero cape=1 0 -",
+    "USE 1 pc b cave hero cape=2 5 fs=0",
+  ])
+  expect cave_plan(state).lines()[3..]
+    == pinned_plan.lines()[3..]
+      + ["stutter hero cape=2 time=5 chance=50.00% level=cave merged=1 untimed=1"]
+}

@@ -5,6 +5,7 @@ import ./catalog { Catalog, Counted }
 import ./chooser { Demand }
 import ./forecast { Forecast }
 import ./merging { Irrelevant, Scope }
+import ./pins { Pins }
 import ./playtests { Playtests }
 import ./pool { Borrowed, Borrower, Pool }
 import ./preparation { Choice, Preparation }
@@ -22,11 +23,12 @@ const max_effort_ahead = 20_000_000
 // One merged variant, either in the list or left to stutter.
 pub data Entry {
   variant: Variant,
-  merged: Size,    // how many reported variants it stands for
-  time: Int,       // what it adds to the loading screen, or else how long it would stall the game
+  merged: Size,  // how many reported variants it stands for
+  time: Int,  // what it adds to the loading screen, or else how long it would stall the game
   chance: Chance,  // that a player will need it
-  level: Name,     // where that's likeliest
-  untimed: Size,   // how many of its parts have no timing, and so add nothing to `time`
+  level: Name,  // where that's likeliest
+  untimed: Size,  // how many of its parts have no timing, and so add nothing to `time`
+  is_pinned: Bool = false,  // whether a pin put it in the list
 }
 
 // A level that the screen answers for, and how many sessions have entered it on this hardware.
@@ -47,8 +49,9 @@ pub data Plan {
   prices: ProofOnly<List<Price>>,
 }
 
-// A screen's own levels come first, and any time that's left goes to what the next screens can't
-// fit. In that order, each screen's list is sure to have what an earlier one counted on it for.
+// A screen's pins come first, then its own levels, and any time that's left goes to what the next
+// screens can't fit. In that order, each screen's list is sure to have what an earlier one counted
+// on it for.
 pub fn plan(state: State, screen: Name, hardware: Name) -> Plan {
   // **Allowance.** The times in the list add up to no more than this screen's allowance.
   claim if succeeds {
@@ -163,14 +166,16 @@ pub fn plan(state: State, screen: Name, hardware: Name) -> Plan {
   }
 
   catalog = Catalog(state.playtests, pooled, irrelevant_settings(state))
+  all_pins = Pins(state, catalog.groups)
   learned = routes.learn(routes_of(state.playtests, builds), screens_of(state))
   outlook = learned.outlook(screen)
   (own, _) = forecast_for(outlook, catalog, state.playtests)
   ahead = look_ahead(outlook.next_screens, learned, catalog, state, max_effort_ahead)
 
   empty = Preparation(catalog.work, allowance)
-  list = chooser.fill(chooser.fill(empty, own.demand), ahead.demand)
-  prepare = entries_of(list, catalog, own, ahead)
+  start = pins.start_list(empty, all_pins.variants_for(screen))
+  list = chooser.fill(chooser.fill(start, own.demand), ahead.demand)
+  prepare = entries_of(list, start.chosen.size, screen, catalog, own, ahead)
   stutters = stutters_after(list, catalog, own)
 
   proof entries_are_charged_once(source, catalog, list, prepare)
@@ -288,7 +293,15 @@ fn forecast_for(outlook: Outlook, catalog: Catalog, playtests: Playtests) -> (Fo
   (total, effort)
 }
 
-fn entries_of(list: Preparation, catalog: Catalog, own: Forecast, ahead: Forecast) -> List<Entry> {
+// The first `pinned_count` of the list's choices are its pins.
+fn entries_of(
+  list: Preparation,
+  pinned_count: Size,
+  screen: Name,
+  catalog: Catalog,
+  own: Forecast,
+  ahead: Forecast,
+) -> List<Entry> {
   claim result.sum(entry => entry.time) == list.spent
   claim are_entries_of(result, list, catalog) and have_counts(result, catalog)
   claim if list.work == catalog.work {
@@ -296,9 +309,17 @@ fn entries_of(list: Preparation, catalog: Catalog, own: Forecast, ahead: Forecas
   }
 
   var entries = List<Entry>()
-  for choice in list.chosen {
-    needs = if own.demand.variants.has(choice.variant) { own } else { ahead }
-    entries.push(entry_for(catalog, needs, choice.variant, choice.charge))
+  for at, choice in list.chosen {
+    is_pinned = at < pinned_count
+    need: (Chance, Name) = if own.demand.variants.has(choice.variant) {
+      own.need_for(choice.variant)
+    } else if is_pinned {
+      (0, screen)
+    } else {
+      ahead.need_for(choice.variant)
+    }
+
+    entries.push(Entry { ..entry_for(catalog, need, choice.variant, choice.charge), is_pinned })
   }
 
   entries
@@ -315,16 +336,16 @@ fn stutters_after(list: Preparation, catalog: Catalog, own: Forecast) -> List<En
   var stutters = List<Entry>()
   for variant in own.demand.variants.keys().sorted() {
     if chosen.has(variant) { continue }
-    stutters.push(entry_for(catalog, own, variant, list.time_left_for(variant)))
+    stutters.push(entry_for(catalog, own.need_for(variant), variant, list.time_left_for(variant)))
   }
 
   stutters.sort_by(entry => -i128(entry.time) * entry.chance)
   stutters
 }
 
-fn entry_for(catalog: Catalog, needs: Forecast, variant: Size, time: Int) -> Entry {
+fn entry_for(catalog: Catalog, take need: (Chance, Name), variant: Size, time: Int) -> Entry {
   group = catalog.groups[variant]
-  (chance, level) = needs.need_for(variant)
+  (chance, level) = take need
   untimed = catalog.work.count_untimed(variant)
   Entry { variant: group.variant, merged: group.members.size, time, chance, level, untimed }
 }
