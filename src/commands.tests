@@ -941,3 +941,24 @@ test "a pinned variant that's untimed is left out, and is a stutter if the scree
     == pinned_plan.lines()[3..]
       + ["stutter hero cape=2 time=5 chance=50.00% level=cave merged=1 untimed=1"]
 }
+
+test "spare time goes to what the next screen's pins crowd out of its list" {
+  var state = pins_after([])
+  before = hub_plan(state)
+  expect before.contains(" time=35000 ")
+
+  send_all(edit state, ["PIN cave hero"])
+  expect hub_plan(state)
+    == before.replace("OK 5", "OK 6").replace(" time=35000 ", " time=57000 ")
+      + "\nprepare lava - time=22000 chance=50.00% level=cave merged=1"
+  expect not hub_plan(state).contains("pinned")
+}
+
+test "spare time goes to a next screen's pin that doesn't fit there only if it's a stutter there" {
+  state =
+    pins_after(["TIME 1 pc farm fade - 2000 -", "SCREEN cave 0", "PIN cave fade", "PIN cave lava"])
+  expect hub_plan(state).lines()[6..] == [
+    "prepare moss - time=15000 chance=100.00% level=cave merged=1",
+    "prepare lava - time=22000 chance=50.00% level=cave merged=1",
+  ]
+}

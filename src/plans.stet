@@ -170,7 +170,7 @@ pub fn plan(state: State, screen: Name, hardware: Name) -> Plan {
   learned = routes.learn(routes_of(state.playtests, builds), screens_of(state))
   outlook = learned.outlook(screen)
   (own, _) = forecast_for(outlook, catalog, state.playtests)
-  ahead = look_ahead(outlook.next_screens, learned, catalog, state, max_effort_ahead)
+  ahead = look_ahead(outlook.next_screens, learned, catalog, all_pins, state, max_effort_ahead)
 
   empty = Preparation(catalog.work, allowance)
   start = pins.start_list(empty, all_pins.variants_for(screen))
@@ -254,6 +254,7 @@ fn look_ahead(
   next_screens: [Reach],
   learned: Routes,
   catalog: Catalog,
+  all_pins: Pins,
   state: State,
   max_effort: Int,
 ) -> Forecast {
@@ -262,11 +263,13 @@ fn look_ahead(
     if effort >= max_effort { break }
 
     allowance = state.screens.get(next.level)?.allowance else panic("it's one of the screens")
-    empty = Preparation(catalog.work, allowance)
+    pinned = all_pins.variants_for(next.level)
+    start = pins.start_list(Preparation(catalog.work, allowance), pinned)
     var (left, forecast_effort) =
       forecast_for(learned.outlook(next.level), catalog, state.playtests)
-    effort += forecast_effort + chooser.effort_to_fill(empty, left.demand)
-    left.remove_prepared(chooser.fill(empty, left.demand))
+    effort += pinned.sum(variant => catalog.work.needs[variant].size)
+    effort += forecast_effort + chooser.effort_to_fill(start, left.demand)
+    left.remove_prepared(chooser.fill(start, left.demand))
     ahead.add(left, next.chance)
   }
 

@@ -492,9 +492,19 @@ test "when the effort runs out, it's the less likely next screens that are left 
   catalog = Catalog(state.playtests, Pool(state, "b1", "low"), irrelevant_settings(state))
   learned = routes.learn(state.playtests.routes("b1"), screens_of(state))
 
-  // Each screen takes 3: one for its row, and two for the variant's own time.
-  (max_effort, expected) = each((0, ""), (1, "cave.sky"), (3, "cave.sky"), (4, "cave.sky boss.sky"))
-  ahead = look_ahead(learned.outlook("hub").next_screens, learned, catalog, state, max_effort)
+  // Each screen takes 3: one for its row, and two for the variant's own time. A pin takes 1 more.
+  (is_pinned, max_effort, expected) = each(
+    (false, 0, ""),
+    (false, 1, "cave.sky"),
+    (false, 3, "cave.sky"),
+    (false, 4, "cave.sky boss.sky"),
+    (true, 4, "cave.sky"),
+    (true, 5, "cave.sky boss.sky"),
+  )
+  if is_pinned { run_line(edit state, "PIN cave boss.sky") }
+
+  next_screens = learned.outlook("hub").next_screens
+  ahead = look_ahead(next_screens, learned, catalog, Pins(state, catalog.groups), state, max_effort)
   shaders = ahead.demand.variants.map((variant, _) => catalog.groups[variant].variant.shader[..])
   expect shaders.join(" ") == expected
 }
