@@ -27,6 +27,7 @@ data World {
   borrows_from: [Bool; 2],  // by build
   prefers_b1: Bool,
   fingerprints: [[Print?; 2]; 3],  // by build and shader
+  pins: [[Bool; 2]; 4],            // by level and shader
 }
 
 fn World.lenders(self) -> List<Build> {
@@ -48,6 +49,13 @@ fn World.allowance(self, level: Level) -> Allowance? {
     :boss => @boss
   }
 }
+
+// Only a level with a screen can have any.
+fn World.pinned_to(self, level: Level) -> List<Shader> {
+  Shader.all.filter(shader => @allowance(level) is not none and @pins[Int(level)][Int(shader)])
+}
+
+fn World.without_pins(self) -> World { World { ..self, pins: [[false; 2]; 4] } }
 
 fn run_line(edit state: State, line: Str) {
   match protocol.parse(line) {
@@ -76,6 +84,7 @@ fn World.state(self) -> State {
   run_line(edit state, "BUILD b2")
   for level in Level.all {
     if @allowance(level) is some(allowance) { run_line(edit state, "SCREEN {level} {allowance}") }
+    for shader in @pinned_to(level) { run_line(edit state, "PIN {level} {shader}") }
   }
 
   if @ignores_water_debug { run_line(edit state, "IGNORE water debug") }
@@ -358,8 +367,32 @@ fn World.check_chances(self, screen: Level, made: Plan) {
   expect made.stutter_after == @stutter_after(screen, names_of(made.prepare))
 }
 
-// What isn't for a screen's own levels comes last, and would stutter in a next screen's plan. No
-// other such stutter is timed and would fit.
+// The list starts with the pinned shaders' variants, in order, but for those that are untimed or
+// would overrun the allowance. The rest of it has none of them.
+fn World.check_pins(self, screen: Level, made: Plan) {
+  (shaders, jobs) = (@pinned_to(screen), @jobs())
+  wanted = @reports().filter(used => shaders.has(used.shader)).map(used => @name_of(used))
+  var first = List<Text>()
+  for name in Set.of(wanted).keys().sorted() {
+    if count_untimed(jobs, name) == 0 and time_for(jobs, first + [name]) <= made.allowance {
+      first.push(name)
+    }
+  }
+
+  expect names_of(made.prepare.first_items(first.size)) == first
+  for at, entry in made.prepare {
+    expect entry.is_pinned == (at < first.size)
+      and entry.is_pinned == wanted.has(entry.variant.text())
+    if entry.is_pinned and not @needed_from(screen).has(entry.variant.text()) {
+      expect entry.chance == 0 and entry.level == screen.name
+    }
+  }
+
+  expect not made.stutters.any(entry => entry.is_pinned)
+}
+
+// What isn't pinned or for a screen's own levels comes last, and would stutter in a next screen's
+// plan. No other such stutter is timed and would fit.
 fn World.check_spare_time(self, screen: Level, made: Plan, state: State) {
   var ahead = Map<Text, Int>()
   for next in @screens_after(screen) {
@@ -369,7 +402,8 @@ fn World.check_spare_time(self, screen: Level, made: Plan, state: State) {
   }
 
   (listed, needed) = (names_of(made.prepare), @needed_from(screen))
-  for entry in made.prepare[listed.count(name => needed.has(name))..] {
+  for_itself = made.prepare.count(entry => entry.is_pinned or needed.has(entry.variant.text()))
+  for entry in made.prepare[for_itself..] {
     expect not needed.has(entry.variant.text())
     expect ahead.get(entry.variant.text()).map(chance => min(chance, 1_000_000)) == entry.chance
   }
@@ -384,7 +418,11 @@ fn check_plans(take world: World) {
   // There's no plan without a session.
   idle = Stay { level: :cave, first_uses: [] }
   world.runs.push(Run { build: :b2, is_low_end: true, stays: [idle] })
+  check_each_screen(world.without_pins())
+  check_each_screen(world)
+}
 
+fn check_each_screen(world: World) {
   state = world.state()
   for screen in Level.all.filter(level => world.allowance(level) is not none) {
     made = plan(state, screen.name, "low")
@@ -392,6 +430,7 @@ fn check_plans(take world: World) {
     world.check_borrowing(made)
     world.check_routes(screen, made)
     world.check_chances(screen, made)
+    world.check_pins(screen, made)
     world.check_spare_time(screen, made, state)
   }
 }
@@ -451,6 +490,26 @@ test "once borrowing is taken back, each build's plans are as if nothing had bee
 
     expect commands.answer(taken_back, :plan("hub", "low"))
       == commands.answer(never_borrowed, :plan("hub", "low"))
+  }
+}
+
+test "once pins are taken back, the plans are as if there had been none" (sample: World) {
+  var world = copy sample
+  world.runs.push(Run { build: :b2, is_low_end: true, stays: [] })
+  world.start_all_in_hub()
+  world.borrow_from_all()
+
+  screens = Level.all.filter(level => world.allowance(level) is not none)
+  never_pinned = world.without_pins().state()
+  var taken_back = world.state()
+  for screen in screens {
+    for shader in world.pinned_to(screen) { run_line(edit taken_back, "UNPIN {screen} {shader}") }
+  }
+
+  expect commands.answer(taken_back, :status) == commands.answer(never_pinned, :status)
+  for screen in screens {
+    expect commands.answer(taken_back, :plan(screen.name, "low"))
+      == commands.answer(never_pinned, :plan(screen.name, "low"))
   }
 }
 
