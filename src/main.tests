@@ -607,3 +607,88 @@ test "whatever fails, a lender is whole or off every list, and a second FORGET l
     expect after.count(" a,b") == 260
   })
 }
+
+// ## Pins
+
+// Signs in "rig". Hero is only met in the hub, and the cave's screen has room for moss and lava.
+fn meet_hero_in_hub() {
+  sign_in_tester("rig")
+  expect send("ann", "BUILD 1\nSCREEN hub 100000\nSCREEN cave 60000") == "OK\nOK\nOK"
+  for line in [
+    "ENTER 1 pc a 1 hub",
+    "USE 1 pc a hub hero skin=1 10000 vs=20000",
+    "USE 1 pc a hub hero skin=0 5000 vs=0",
+    "ENTER 1 pc a 2 cave",
+    "USE 1 pc a cave moss - 15000 vs=0",
+    "USE 1 pc a cave lava - 22000 -",
+    "ENTER 1 pc b 1 cave",
+    "USE 1 pc b cave moss - 15000 vs=20000",
+  ] {
+    expect send("rig", line) == "OK"
+  }
+}
+
+const pinned_plan = """
+  OK 6
+  list build=1 allowance=60000 time=50000 stutter_before=46000 stutter_after=11000
+  level cave chance=100.00% sessions=2
+  prepare hero skin=0 time=25000 chance=0.00% level=cave merged=1 pinned=yes
+  prepare hero skin=1 time=10000 chance=0.00% level=cave merged=1 pinned=yes
+  prepare moss - time=15000 chance=100.00% level=cave merged=1
+  stutter lava - time=22000 chance=50.00% level=cave merged=1
+  """
+
+test "a pin survives a crash, and a test machine can't take it back" {
+  with_server(() => {
+    meet_hero_in_hub()
+    before = send("ann", "PLAN cave pc")
+    expect send("ann", "PIN cave hero\nPIN cave hero") == "OK\nOK"
+    expect send("rig", "UNPIN cave hero\nPIN cave lava") == "ERR forbidden\nERR forbidden"
+
+    if each(true, false) { scenarios.kill() } else { power_loss() }
+    start([])
+    sign_in_programmer("after")
+    expect send("after", "PLAN cave pc") == pinned_plan
+    expect send("after", "UNPIN cave hero") == "OK"
+    expect send("after", "PLAN cave pc") == before
+  })
+}
+
+test "whatever fails, a confirmed PIN or UNPIN is kept, and can be sent again" {
+  with_server(() => {
+    meet_hero_in_hub()
+    unpinned_plan = send("ann", "PLAN cave pc")
+    (earlier, before, request, after) = each<(Str, Str, Str, Str)>(
+      ("UNPIN cave hero", unpinned_plan, "PIN cave hero", pinned_plan),
+      ("PIN cave hero", pinned_plan, "UNPIN cave hero", unpinned_plan),
+    )
+    expect send("ann", earlier) == "OK"
+    reply = simulate(() => send("ann", request))
+
+    sign_in_programmer("retry")
+    plan = send("retry", "PLAN cave pc")
+    expect plan == after or (reply != "OK" and plan == before)
+
+    expect send("retry", request) == "OK"
+    expect send("retry", "PLAN cave pc") == after
+  })
+}
+
+test "programmers who pin at once make one pin each at most, and a racing plan has all or none" {
+  with_server(() => {
+    meet_hero_in_hub()
+    before = send("ann", "PLAN cave pc")
+    for connection in ["bo", "cy"] { sign_in_programmer(connection) }
+    (plan, first, second) = simulate(
+      only: [],
+      () => tasks.all(
+        () => send("ann", "PLAN cave pc"),
+        () => send("bo", "PIN cave hero\nPIN hub moss"),
+        () => send("cy", "PIN cave hero\nUNPIN hub hero"),
+      ),
+    )
+    expect first == "OK\nOK" and second == "OK\nOK"
+    expect plan == before or plan == pinned_plan
+    expect send("ann", "STATUS").ends_with("sessions=2\npin cave hero\npin hub moss")
+  })
+}

@@ -66,6 +66,10 @@ try:
     send_all(PROGRAMMER, ["SHADER 1 rock r1", "SHADER 2 rock r1", "BORROW 2 1", "BUILD 2"])
     assert time_of("rock") == 80_000
 
+    # Its screen takes a pin.
+    send_all(PROGRAMMER, ["PIN hub rock"])
+    assert plan()[4].startswith("prepare rock ") and plan()[4].endswith(" pinned=yes"), plan()
+
     before = plan()
     server.kill()
     server.wait()
