@@ -51,8 +51,15 @@ def check(kind):
     with ThreadPoolExecutor(16) as machines:
         list(machines.map(lambda door: play(build, door, kind(door)), range(DOORS)))
 
+    check_plan(build)
+    send_all(PROGRAMMER, [f"PIN door{i} lit" for i in range(DOORS)])
+    check_plan(f"{build}, pinned")
+    send_all(PROGRAMMER, [f"UNPIN door{i} lit" for i in range(DOORS)])
+
+
+def check_plan(title):
     start = time.monotonic()
-    plan = timed(build, lambda: exchange(PROGRAMMER, ["PLAN hub low"]))
+    plan = timed(title, lambda: exchange(PROGRAMMER, ["PLAN hub low"]))
     assert "prepare rock - time=40 chance=100.00% level=hub merged=1" in plan, plan[0]
     assert plan[-1].startswith("prepare lit ")
     assert sum(line.startswith("next ") for line in plan) == DOORS

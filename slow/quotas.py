@@ -48,6 +48,12 @@ try:
     assert timed("reports", lambda: report(too_many_variants)) == {"OK": 1_000_016, "ERR full": 16}
     assert plan()[0] == "OK 1000002"
 
+    # Every one of them is pinned.
+    send_all(PROGRAMMER, ["PIN hub lit"])
+    lines = plan()
+    assert lines[0] == "OK 1000002" and lines[3].startswith("prepare lit id=0 ") and lines[3].endswith(" pinned=yes")
+    send_all(PROGRAMMER, ["UNPIN hub lit"])
+
     # With too little memory for that plan, it's refused, and the server carries on.
     server.terminate()
     assert server.wait(30) == 0
@@ -60,6 +66,10 @@ try:
     server = start_server()
     send_all(PROGRAMMER, [f"SCREEN level{i} 50000" for i in range(9_999)])
     assert timed("reports", lambda: report(a_screen_for_each_session)) == {"OK": 2_300_000}
+    assert sum(line.startswith("next ") for line in plan()) == 9_999
+
+    # Each next screen has all 300,000 variants pinned.
+    send_all(PROGRAMMER, [f"PIN level{i} lit" for i in range(9_999)])
     assert sum(line.startswith("next ") for line in plan()) == 9_999
 finally:
     server.terminate()
