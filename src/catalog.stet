@@ -50,7 +50,7 @@ pub fn Catalog.new(playtests: Playtests, take pool: Pool, irrelevant: Irrelevant
   claim Source { playtests, pool: old pool, irrelevant }.is_workload(
     result.work, result.groups, result.prices,
   )
-  claim result.has_all_of(old pool, irrelevant)
+  claim result.has_all_of(old pool, irrelevant) and merging.are_distinct(result.groups)
 
   reported = pool.reported.variants
   groups = merging.merge(reported.map(measured => measured.variant), irrelevant)

@@ -54,7 +54,21 @@ pub fn declare(edit state: State, declaration: Declaration) {
     }
   }
 
-  // **Borrowing.** No declaration changes a report.
+  claim every level: Name, shader: Name {
+    if succeeds and declaration == :pin(level, shader) {
+      state.is_pinned(level, shader)
+    } else if succeeds and declaration == :unpin(level, shader) {
+      not state.is_pinned(level, shader)
+    } else {
+      state.is_pinned(level, shader) == (old state).is_pinned(level, shader)
+    }
+  }
+
+  claim if declaration is :pin(level, _) | :unpin(level, _) {
+    succeeds == (state.screens.row(level) is not none)
+  }
+
+  // **Borrowing, pins.** No declaration changes a report.
   claim identical(state.playtests, old state.playtests)
 
   match declaration {

@@ -78,6 +78,9 @@ pub fn plan(state: State, screen: Name, hardware: Name) -> Plan {
     )
   }
 
+  // **Pins.** No variant appears twice.
+  claim if succeeds { has_no_repeat(result.prepare) }
+
   // **Untimed.** All that's in the list is timed, and a stutter is marked just if it isn't.
   claim if succeeds {
     every entry in result.prepare { entry.untimed == 0 }

@@ -56,6 +56,12 @@ spec fn was_sent(price: Price, borrower: Borrower, builds: [Name], irrelevant: I
   }
 }
 
+spec fn has_no_repeat(entries: [Entry]) -> Bool {
+  every j in 0..entries.size {
+    every i in 0..j { entries[i].variant != entries[j].variant }
+  }
+}
+
 spec fn has_level(made: Plan, level: Name) -> Bool {
   any covered in made.levels { covered.reach.level == level }
 }

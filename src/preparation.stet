@@ -35,6 +35,10 @@ pub spec fn loading_time(work: Workload, chosen: [Choice]) -> Int {
     .sum(piece => if is_needed(work, chosen, piece) { work.times[piece] } else { 0 })
 }
 
+pub spec fn has_variant(chosen: [Choice], variant: Int) -> Bool {
+  any choice in chosen { choice.variant == variant }
+}
+
 pub type Preparation {
   pub readonly work: Frozen<Workload>,
   pub readonly allowance: Micros,
@@ -58,6 +62,12 @@ pub type Preparation {
     if is_needed(@work, @chosen, piece) { time > 0 }
   }
 
+  // **Pins.** No variant appears twice.
+  claim every j in 0..@chosen.size {
+    every i in 0..j { @chosen[i].variant != @chosen[j].variant }
+  }
+
+  claim every variant: Int { @listed.has(variant) == has_variant(@chosen, variant) }
   claim @is_paid.size == @work.times.size
   claim every piece in 0..@is_paid.size { @is_paid[piece] == is_needed(@work, @chosen, piece) }
   claim every choice in @chosen { choice.variant < @work.needs.size }
@@ -80,7 +90,9 @@ pub fn Preparation.add(edit self, variant: Size) -> Bool {
       and @work.count_untimed(variant) == 0
       and old @spent + (old self).time_left_for(variant) <= @allowance)
   claim if result {
-    @chosen.size == old @chosen.size + 1 and @chosen.last()?.variant == variant
+    @chosen.size == old @chosen.size + 1
+      and @chosen.last()?.variant == variant
+      and (old @chosen).is_prefix_of(@chosen)
   } else {
     identical(self, old self)
   }

@@ -66,6 +66,10 @@ pub fn State.builds_for(self, build: Name) -> List<Name> {
   [build] + @lenders_of(build)
 }
 
+pub spec fn State.is_pinned(self, screen: Name, shader: Name) -> Bool {
+  @pins.row((screen, shader)) is not none
+}
+
 spec fn State.keeps_current(self) -> Bool {
   if @build is some(build) { not @playtests.is_marked(build) }
 }
