@@ -40,7 +40,7 @@ fn is_better(a: Bid, b: Bid) -> Bool {
 
 // Adds timed variants that are in demand to the end of a list, until no other fits.
 pub fn fill(take start: Preparation, demand: Demand) -> Preparation {
-  claim result.allowance == old start.allowance and result.work == old start.work
+  claim result.goes_on_from(old start)
 
   offers = offers_for(start, demand)
   by_rate = fill_by_rate(start, demand)
@@ -84,7 +84,7 @@ fn offers_for(list: Preparation, demand: Demand) -> Map<Size, Offer> {
 }
 
 fn fill_by_rate(take list: Preparation, demand: Demand) -> Preparation {
-  claim result.allowance == old list.allowance and result.work == old list.work
+  claim result.goes_on_from(old list)
 
   var offers = offers_for(list, demand), users = Map<Size, List<Size>>()
   for variant, _ in offers {

@@ -78,8 +78,22 @@ pub fn plan(state: State, screen: Name, hardware: Name) -> Plan {
     )
   }
 
-  // **Pins.** No variant appears twice.
-  claim if succeeds { has_no_repeat(result.prepare) }
+  // **Pins.** Every pinned variant comes before every other, and no variant appears twice.
+  claim if succeeds {
+    has_pins_first(result.prepare, state, screen) and has_no_repeat(result.prepare)
+  }
+
+  // A pinned variant is only left out if it's untimed, or wouldn't fit beside the other pinned
+  // ones.
+  claim if succeeds {
+    source = Source {
+      playtests: state.playtests,
+      pool: Pool(state, result.build, hardware),
+      irrelevant: irrelevant_settings(state),
+    }
+
+    drops_no_pin(source, result.prices, result.prepare, result.allowance, state, screen)
+  }
 
   // **Untimed.** All that's in the list is timed, and a stutter is marked just if it isn't.
   claim if succeeds {
@@ -182,6 +196,9 @@ pub fn plan(state: State, screen: Name, hardware: Name) -> Plan {
   stutters = stutters_after(list, catalog, own)
 
   proof entries_are_charged_once(source, catalog, list, prepare)
+  proof entries_have_no_repeat(catalog, list, prepare)
+  proof pins_come_first(state, screen, catalog, start, list, prepare)
+  proof no_pin_is_dropped(source, state, screen, catalog, start, list, prepare)
 
   // Both kinds of line get their counts from the workload, whose zeros are what has no timing.
   proof counts_mark_untimed(source, catalog, prepare)
@@ -310,6 +327,7 @@ fn entries_of(
 ) -> List<Entry> {
   claim result.sum(entry => entry.time) == list.spent
   claim are_entries_of(result, list, catalog) and have_counts(result, catalog)
+  claim every at, entry in result { entry.is_pinned == (at < pinned_count) }
   claim if list.work == catalog.work {
     every entry in result { entry.untimed == 0 }
   }

@@ -57,9 +57,75 @@ spec fn was_sent(price: Price, borrower: Borrower, builds: [Name], irrelevant: I
 }
 
 spec fn has_no_repeat(entries: [Entry]) -> Bool {
+  opaque
   every j in 0..entries.size {
     every i in 0..j { entries[i].variant != entries[j].variant }
   }
+}
+
+// Whether just the entries of the screen's pinned shaders are marked, and they come first.
+spec fn has_pins_first(entries: [Entry], state: State, screen: Name) -> Bool {
+  opaque
+  (every entry in entries {
+    entry.is_pinned == state.is_pinned(screen, entry.variant.shader)
+  })
+    and every j in 0..entries.size {
+      every i in 0..j { entries[i].is_pinned or not entries[j].is_pinned }
+    }
+}
+
+// Whether each pooled variant of the screen's pinned shaders is listed, untimed or too long.
+spec fn drops_no_pin(
+  source: Source,
+  price_list: [Price],
+  entries: [Entry],
+  allowance: Int,
+  state: State,
+  screen: Name,
+) -> Bool {
+  opaque
+  every text: Text {
+    if source.pool.reported.get(text) is some(measured)
+        and state.is_pinned(screen, measured.variant.shader) {
+      any merged: Variant {
+        merging.stands_for(merged, measured.variant, source.irrelevant)
+          and is_listed_or_excused(source, price_list, entries, allowance, merged)
+      }
+    }
+  }
+}
+
+spec fn is_listed_or_excused(
+  source: Source,
+  price_list: [Price],
+  entries: [Entry],
+  allowance: Int,
+  merged: Variant,
+) -> Bool {
+  (any entry in entries { entry.variant == merged })
+    or not source.is_timed(merged)
+    or time_with_pins(source, price_list, entries, merged) > allowance
+}
+
+// The time that the pinned entries would take together with one more merged variant.
+spec fn time_with_pins(
+  source: Source,
+  price_list: [Price],
+  entries: [Entry],
+  merged: Variant,
+) -> Int {
+  range_list(0, price_list.size).sum(number => {
+    if is_needed_with_pins(source, entries, merged, price_list[number].part) {
+      price_list[number].time
+    } else {
+      0
+    }
+  })
+}
+
+spec fn is_needed_with_pins(source: Source, entries: [Entry], merged: Variant, part: Part) -> Bool {
+  source.needs(merged, part)
+    or any entry in entries { entry.is_pinned and source.needs(entry.variant, part) }
 }
 
 spec fn has_level(made: Plan, level: Name) -> Bool {
@@ -214,4 +280,91 @@ proof fn covered_level_is_shown(
   }
 
   claim hides_nothing_in(level, prepare, stutters, borrower, source.pool.builds, source.irrelevant)
+}
+
+proof fn entries_have_no_repeat(catalog: Catalog, list: Preparation, entries: [Entry]) {
+  require merging.are_distinct(catalog.groups), are_entries_of(entries, list, catalog)
+  claim has_no_repeat(entries)
+}
+
+// Whether a list has only a screen's pinned variants, and all of those that it can.
+spec fn is_start(start: Preparation, state: State, screen: Name, catalog: Catalog) -> Bool {
+  (every choice in start.chosen {
+    pins.is_pinned(state, catalog.groups, screen, choice.variant)
+  })
+    and every number: Size {
+      if pins.is_pinned(state, catalog.groups, screen, number) {
+        preparation.has_variant(start.chosen, number) or start.shuts_out(number)
+      }
+    }
+}
+
+proof fn pins_come_first(
+  state: State,
+  screen: Name,
+  catalog: Catalog,
+  start: Preparation,
+  list: Preparation,
+  entries: [Entry],
+) {
+  require is_start(start, state, screen, catalog), list.goes_on_from(start)
+  require are_entries_of(entries, list, catalog)
+  require every at, entry in entries { entry.is_pinned == (at < start.chosen.size) }
+  claim has_pins_first(entries, state, screen)
+
+  prove every at, choice in list.chosen {
+    pins.is_pinned(state, catalog.groups, screen, choice.variant) == (at < start.chosen.size)
+  } by {
+    if start.shuts_out(choice.variant) { preparation.stays_shut_out(start, list, choice.variant) }
+  }
+}
+
+proof fn no_pin_is_dropped(
+  source: Source,
+  state: State,
+  screen: Name,
+  catalog: Catalog,
+  start: Preparation,
+  list: Preparation,
+  entries: [Entry],
+) {
+  require source.is_workload(catalog.work, catalog.groups, catalog.prices)
+  require catalog.has_all_of(source.pool, source.irrelevant), start.work == catalog.work
+  require is_start(start, state, screen, catalog), list.goes_on_from(start)
+  require are_entries_of(entries, list, catalog)
+  require every at, entry in entries { entry.is_pinned == (at < start.chosen.size) }
+  claim drops_no_pin(source, catalog.prices, entries, list.allowance, state, screen)
+
+  prove every number, group in catalog.groups {
+    if state.is_pinned(screen, group.variant.shader) {
+      is_listed_or_excused(source, catalog.prices, entries, list.allowance, group.variant)
+    }
+  } by {
+    prove pins.is_pinned(state, catalog.groups, screen, number)
+    prices.untimed_parts_agree(source, catalog.work, catalog.groups, catalog.prices, number)
+    times_with_pins_agree(source, catalog, start.chosen, entries, number)
+  }
+}
+
+proof fn times_with_pins_agree(
+  source: Source,
+  catalog: Catalog,
+  pinned: [Choice],
+  entries: [Entry],
+  variant: Size,
+) {
+  require source.is_workload(catalog.work, catalog.groups, catalog.prices)
+  require variant < catalog.groups.size, pinned.size <= entries.size
+  require every at, entry in entries { entry.is_pinned == (at < pinned.size) }
+  require every at, choice in pinned {
+    catalog.groups.get(choice.variant)?.variant == entries[at].variant
+  }
+
+  claim time_with_pins(source, catalog.prices, entries, catalog.groups[variant].variant)
+    == preparation.time_with(catalog.work, pinned, variant)
+
+  prove every number, price in catalog.prices {
+    is_needed_with_pins(source, entries, catalog.groups[variant].variant, price.part)
+      == preparation.is_needed(catalog.work, pinned + [Choice { variant, charge: 0 }], number)
+  }
 }

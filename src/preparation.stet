@@ -39,6 +39,22 @@ pub spec fn has_variant(chosen: [Choice], variant: Int) -> Bool {
   any choice in chosen { choice.variant == variant }
 }
 
+// How long a list would take with one more variant.
+pub spec fn time_with(work: Workload, chosen: [Choice], variant: Size) -> Int {
+  loading_time(work, chosen + [Choice { variant, charge: 0 }])
+}
+
+// Whether a variant is untimed, or would take this list past its allowance.
+pub spec fn Preparation.shuts_out(self, variant: Size) -> Bool {
+  variant < @work.needs.size
+    and (@work.count_untimed(variant) > 0 or time_with(@work, @chosen, variant) > @allowance)
+}
+
+// Whether this is `start`, with perhaps some more variants at the end.
+pub spec fn Preparation.goes_on_from(self, start: Preparation) -> Bool {
+  @work == start.work and @allowance == start.allowance and start.chosen.is_prefix_of(@chosen)
+}
+
 pub type Preparation {
   pub readonly work: Frozen<Workload>,
   pub readonly allowance: Micros,
@@ -97,8 +113,11 @@ pub fn Preparation.add(edit self, variant: Size) -> Bool {
     identical(self, old self)
   }
 
+  claim result or has_variant(@chosen, variant) or @shuts_out(variant)
+
   if @listed.has(variant) { return false }
 
+  proof time_left_is_what_it_adds(self, variant)
   charge = @time_left_for(variant)
   if @work.count_untimed(variant) > 0 or charge > @allowance - @spent { return false }
 
@@ -155,4 +174,67 @@ proof fn paid_time_is_loading_time(work: Workload, chosen: [Choice], is_paid: [B
   require is_paid.size == work.times.size
   require every piece in 0..is_paid.size { is_paid[piece] == is_needed(work, chosen, piece) }
   claim paid_time(work.times, is_paid) == loading_time(work, chosen)
+}
+
+proof fn time_left_is_what_it_adds(list: Preparation, variant: Size) {
+  require variant < list.work.needs.size
+  claim time_with(list.work, list.chosen, variant)
+    == list.spent
+      + list.work.needs[variant].sum(piece => time_if_unpaid(list.work.times, list.is_paid, piece))
+
+  paid_time_is_loading_time(list.work, list.chosen, list.is_paid)
+  unpaid_pieces_add_up(list.work.times, list.is_paid, list.work.needs[variant])
+}
+
+spec fn time_if_unpaid(times: [Micros], is_paid: [Bool], piece: Int) -> Int {
+  if is_paid.get(piece) == true { 0 } else { times.get(piece) else 0 }
+}
+
+spec fn time_if_paid_or_among(times: [Micros], is_paid: [Bool], pieces: [Size], piece: Int) -> Int {
+  if is_paid.get(piece) == true or any each in pieces { each == piece } {
+    times.get(piece) else 0
+  } else {
+    0
+  }
+}
+
+proof fn unpaid_pieces_add_up(times: [Micros], is_paid: [Bool], pieces: [Size]) {
+  require every i in 1..pieces.size { pieces[i - 1] < pieces[i] }
+  require every piece in pieces { piece < times.size }
+  claim range_list(0, times.size).sum(piece => time_if_paid_or_among(times, is_paid, pieces, piece))
+    == paid_time(times, is_paid) + pieces.sum(piece => time_if_unpaid(times, is_paid, piece))
+
+  if pieces.last() is some(last) {
+    spec earlier = pieces[..pieces.size - 1]
+    unpaid_pieces_add_up(times, is_paid, earlier)
+    sum_differs_at(
+      range_list(0, times.size),
+      last,
+      piece => time_if_paid_or_among(times, is_paid, earlier, piece),
+      piece => time_if_paid_or_among(times, is_paid, pieces, piece),
+    )
+  }
+}
+
+// What doesn't fit now never will, since whatever pays for its pieces uses up as much room.
+pub proof fn stays_shut_out(start: Preparation, list: Preparation, variant: Size) {
+  require list.goes_on_from(start), start.shuts_out(variant)
+  claim list.shuts_out(variant) and not has_variant(list.chosen, variant)
+
+  spec work = list.work
+  spec one = [Choice { variant, charge: 0 }]
+  sum_le(
+    range_list(0, work.times.size),
+    piece => if is_needed(work, start.chosen + one, piece) {
+      work.times.get(piece) else 0
+    } else {
+      0
+    },
+    piece => if is_needed(work, list.chosen + one, piece) {
+      work.times.get(piece) else 0
+    } else {
+      0
+    },
+  )
+  prove if has_variant(list.chosen, variant) { time_with(work, list.chosen, variant) == list.spent }
 }
