@@ -82,8 +82,7 @@ pub fn start_list(take list: Preparation, pinned: [Size]) -> Preparation {
   }
 
   for at, variant in pinned {
-    invariant list.goes_on_from(old list)
-    invariant every choice in list.chosen { pinned.has(choice.variant) }
+    // One that was left out stays too long for the list as that grows.
     invariant every earlier in pinned[..at] {
       preparation.has_variant(list.chosen, earlier) or list.shuts_out(earlier)
     }

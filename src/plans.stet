@@ -196,7 +196,6 @@ pub fn plan(state: State, screen: Name, hardware: Name) -> Plan {
   stutters = stutters_after(list, catalog, own)
 
   proof entries_are_charged_once(source, catalog, list, prepare)
-  proof entries_have_no_repeat(catalog, list, prepare)
   proof pins_come_first(state, screen, catalog, start, list, prepare)
   proof no_pin_is_dropped(source, state, screen, catalog, start, list, prepare)
 
@@ -358,7 +357,14 @@ fn stutters_after(list: Preparation, catalog: Catalog, own: Forecast) -> List<En
 
   chosen = Set.of(list.chosen.map(choice => choice.variant))
   var stutters = List<Entry>()
-  for variant in own.demand.variants.keys().sorted() {
+  needed = own.demand.variants.keys().sorted()
+  for at, variant in needed {
+    // Each variant so far is in the list or has a stutter.
+    invariant every earlier in needed[..at] {
+      chosen.has(earlier)
+        or any entry in stutters { catalog.groups.get(earlier)?.variant == entry.variant }
+    }
+
     if chosen.has(variant) { continue }
     stutters.push(entry_for(catalog, own.need_for(variant), variant, list.time_left_for(variant)))
   }

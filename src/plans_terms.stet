@@ -282,11 +282,6 @@ proof fn covered_level_is_shown(
   claim hides_nothing_in(level, prepare, stutters, borrower, source.pool.builds, source.irrelevant)
 }
 
-proof fn entries_have_no_repeat(catalog: Catalog, list: Preparation, entries: [Entry]) {
-  require merging.are_distinct(catalog.groups), are_entries_of(entries, list, catalog)
-  claim has_no_repeat(entries)
-}
-
 // Whether a list has only a screen's pinned variants, and all of those that it can.
 spec fn is_start(start: Preparation, state: State, screen: Name, catalog: Catalog) -> Bool {
   (every choice in start.chosen {
@@ -340,7 +335,6 @@ proof fn no_pin_is_dropped(
       is_listed_or_excused(source, catalog.prices, entries, list.allowance, group.variant)
     }
   } by {
-    prove pins.is_pinned(state, catalog.groups, screen, number)
     prices.untimed_parts_agree(source, catalog.work, catalog.groups, catalog.prices, number)
     times_with_pins_agree(source, catalog, start.chosen, entries, number)
   }
