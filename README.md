@@ -68,6 +68,32 @@ A new build can borrow from earlier playtests, so it has good lists before anyon
 
 5. Ask for the plans again, and ship their lists. FORGET the builds that no longer lend, to make room.
 
+### Players who load a saved game
+Testers meet the hero in the hub, so no report says that the cave draws it too. On a fresh server, send:
+
+    BUILD 1
+    SCREEN hub 100000
+    SCREEN cave 100000
+    ENTER 1 pc run1 1 hub
+    USE 1 pc run1 hub hero skin=0 5000 vs=20000
+    USE 1 pc run1 hub hero skin=1 10000 vs=0
+    ENTER 1 pc run1 2 cave
+    USE 1 pc run1 cave moss - 15000 -
+
+The cave's list is just moss. A player who loads a saved game there has nothing compiled, and stalls for 35 ms on the hero, though the screen had time to spare. So pin the hero to that screen, and to any other that a saved game can start at:
+
+    PIN cave hero
+    PLAN cave pc
+
+The list now starts with the hero's variants, in this build and later ones:
+
+    OK 5
+    list build=1 allowance=100000 time=50000 stutter_before=15000 stutter_after=0
+    level cave chance=100.00% sessions=1
+    prepare hero skin=0 time=25000 chance=0.00% level=cave merged=1 pinned=yes
+    prepare hero skin=1 time=10000 chance=0.00% level=cave merged=1 pinned=yes
+    prepare moss - time=15000 chance=100.00% level=cave merged=1
+
 ## The protocol
 A request is one line of words, and a client may send many without waiting. It has to read the replies as it goes, since the server hangs up once they've been backed up for a minute. The reply is `OK`, `OK n` followed by n lines, or `ERR word`. A write gets its `OK` once it's on disk.
 
@@ -83,15 +109,17 @@ A request is one line of words, and a client may send many without waiting. It h
 | `HEED shader setting` | programmer | Takes that back. Both also apply to earlier reports. |
 | `SHADER build shader fingerprint` | programmer | Says that a build has a shader. The fingerprint is a name that changes with its code or any of its pieces' code. It replaces any earlier one, and `-` takes it back. |
 | `BORROW build other,…` | programmer | Gives a build up to eight *lenders*, best first, in place of any earlier ones. `-` gives none. More than eight, a repeat or the build itself gets `ERR bad`. |
+| `PIN level shader` | programmer | Pins a shader to a level's screen, for every build and hardware class. Pinning it again changes nothing. |
+| `UNPIN level shader` | programmer | Takes that back, if it was pinned. Both get `ERR no_screen` if the level has no screen. |
 | `PLAN level hardware` | programmer | Gives the plan for a level's screen. |
-| `STATUS` | programmer | Lists what's declared, and the sessions of each build and hardware class. It ends with `shaders build count=N` for each build that has fingerprints, and then `borrow build other,…` for each that has lenders. |
+| `STATUS` | programmer | Lists what's declared, and the sessions of each build and hardware class. It ends with `shaders build count=N` for each build that has fingerprints, `borrow build other,…` for each that has lenders, and then `pin level shader` for each pin, by level and then shader. |
 | `FORGET build` | programmer | Removes an outdated build's reports, fingerprints and list of lenders, to make room. From its start, the build is off every other's list. |
 
 A *session* is one run of the game, under a name that the sender doesn't use again for that build and hardware class. It should report each variant the first time that it's drawn, even if a loading screen had prepared it. `settings` is `name=value,…`. `pieces` is `name=time,…`, for the parts that variants can share, such as a vertex stage. Either list is `-` if it's empty. `time` is what the variant took besides its pieces.
 
 Send the time that each took to compile, even if that was on a loading screen. Send 0 for a compile that came from a cache, such as a piece that the session has already compiled, and 1 for something that truly takes no time. A *timing* is a time above 0. A 0 means "not measured", and its report still counts as a first use.
 
-Only first uses are reported, so a shader that testers always meet early is missing from later screens' plans. To cover players who load a saved game, start a few sessions from a saved game at each screen, with nothing compiled.
+Only first uses are reported, so a shader that testers always meet early is missing from later screens' plans. To cover players who load a saved game, pin the shaders that you know they'll need. To find any others, start a few sessions from a saved game at each screen, with nothing compiled.
 
 [src/rejection.stet](src/rejection.stet) explains each `ERR` word but `down` and `too_long`. After `ERR down` or no reply, a write may or may not have been saved, so send it again: a repeat never counts twice. The server hangs up after `token`, `unknown`, `too_long` and `down`, and after a `busy` for having too many connections.
 
@@ -102,14 +130,24 @@ Only first uses are reported, so a shader that testers always meet early is miss
 | `borrowed` | A lender, and how many of the shaders that it reported on this hardware are unchanged, changed and gone. |
 | `level` | A level that this screen answers for: its own, or one with no screen that players go on to. If `sessions` is 0, it hasn't been played on this hardware, so its stutters are unknown. |
 | `next` | A screen that players see next. |
-| `prepare` | A variant to compile, in this order, with its irrelevant settings left out. `time` leaves out the pieces that earlier lines paid for. |
+| `prepare` | A variant to compile, in this order, with its irrelevant settings left out. `time` leaves out the pieces that earlier lines paid for. It ends with `pinned=yes` if its shader is pinned to this screen. |
 | `stutter` | A variant that didn't fit or is untimed, worst first. `time` is the stall that's left once the list's pieces are compiled. |
 
 On the last two, `chance` is how likely a player is to need the variant, `level` is where that's likeliest, and `merged` is how many reported variants it stands for, however many builds reported each.
 
 A merged variant is *untimed* if none of its members has a timing of its own, or if any of its pieces has none. It never enters a list, even in spare time, until the missing timings arrive. Its `stutter` line ends with `untimed=N`, which counts its pieces that have no timing, plus one if its own time has none. Those add nothing to `time`, `stutter_before` or `stutter_after`, so the real stall may be worse than its place in the order suggests.
 
-Variants are chosen by the expected stutter that they save for each microsecond of loading. The screen's own levels come first, and spare time goes to what the next screens can't fit. The choice is greedy, so a list isn't always the best possible.
+Variants are chosen by the expected stutter that they save for each microsecond of loading. After its pins, the screen's own levels come first, and spare time goes to what the next screens' own lists, with their pins, leave to stutter. The choice is greedy, so a list isn't always the best possible.
+
+### Pins
+A screen's list starts with the merged variants of its pinned shaders: all those on the plan's hardware class, from any level, a TIME or a lender. They're in byte order of shader, and then of settings as the line shows them. If the screen's own levels weren't seen to use one, its `chance` is `0.00%` and its `level` is the screen's. Pins change no report and no `stutter_before`, so after UNPIN the plans are as if there had been none.
+
+Pins have limits.
+- A pinned variant that doesn't fit the allowance is left out, and those after it are still tried. So is one that's untimed, as a lender's changed shader is until it's timed again. It only gets a `stutter` line if the screen's own levels were seen to use it, so check that the `pinned=yes` lines have all that you expect.
+- A shader that has no variants adds nothing, and so does a misspelled name.
+- Pins are taken however rare their variants are, so they can crowd out a sure stutter. Watch `stutter_after`.
+
+Data from a release without pins still opens. That release can't open data that has any.
 
 ### Which time is charged
 This applies separately to each piece, and to each variant's own time before merging, within one build and hardware class.
@@ -141,7 +179,7 @@ Borrowing has limits.
 Data from a release without borrowing still opens. That release can't open data that has fingerprints or lenders.
 
 ### Limits
-A name has up to 128 letters, digits and `_-./:+`, and a time is an hour at most. A variant has up to 4,096 bytes of settings and 64 pieces, and a line up to 16,384 bytes. A build has up to 10,000 sessions on each hardware class. In all, there's room for 10,000 screens, 100,000 irrelevant settings, 200,000 sessions, 2 million steps, a million fingerprints, a million variants, 2 million pieces and 4 million pairs of a level and a variant. Past those, or when memory or the disk runs short, the reply is `ERR full`. FORGET makes room in a quota or in memory. It needs disk space itself, so if the disk is full, free some first.
+A name has up to 128 letters, digits and `_-./:+`, and a time is an hour at most. A variant has up to 4,096 bytes of settings and 64 pieces, and a line up to 16,384 bytes. A build has up to 10,000 sessions on each hardware class. In all, there's room for 10,000 screens, 100,000 irrelevant settings, 100,000 pins, 200,000 sessions, 2 million steps, a million fingerprints, a million variants, 2 million pieces and 4 million pairs of a level and a variant. Past those, or when memory or the disk runs short, the reply is `ERR full`. UNPIN makes room for a pin, and FORGET makes room for reports and fingerprints, or in memory. It needs disk space itself, so if the disk is full, free some first.
 
 On a small machine, a plan for a build of 250,000 variants took about a second. One with a million in a single level took 12 seconds and 1.7 GB, and a million borrowed from eight lenders took 16 seconds. Looking ahead to many large screens added up to 20 seconds. A plan is given up after two minutes of work.
 
@@ -150,19 +188,20 @@ The proofs are about parsed requests, the stored tables and the plan before it's
 
 | Rule | Proved | Where the proof stops |
 |-|-|-|
-| Allowance | The times in a plan's list add up to no more than the allowance that's stored for its screen, which is the allowance that the plan shows. PLAN is answered with the plan for the screen and hardware class that it names. A plan is refused only for want of a build, a screen, or a session of the build or a lender. | An empty list would fit too. That a list is well chosen, has no variant twice and has no room for more is only tested. So are the limits on a plan's time and memory. |
+| Allowance | The times in a plan's list add up to no more than the allowance that's stored for its screen, which is the allowance that the plan shows. PLAN is answered with the plan for the screen and hardware class that it names. A plan is refused only for want of a build, a screen, or a session of the build or a lender. | An empty list would fit too. That a list is well chosen and has no room for more is only tested. So are the limits on a plan's time and memory. |
 | Shared pieces | Each `prepare` line's time is the slowest own time that's charged to a variant that it stands for, plus the charge for each of their pieces that no earlier line needs. A report brings in no timing or piece but its own, and takes none away. | The times on `stutter` lines are only tested, and so is that `stutter_before` and `stutter_after` count a piece once. |
 | Timings | Within a build, a charge is one of the timings that are stored for that piece or variant, and is never below the usual time. It's the slowest of them that isn't a freak. A session's first timing joins the sample if it has fewer than nine, and nothing leaves it. A session is in a sample once, and its further timings are ignored. A later session's timing is kept just if it's no freak, and the slowest such. | That these steps add up to the rule over a whole history of reports is only tested. So is converting the data that was saved before samples were kept. |
 | Untimed | No list has an untimed variant, so one that a plan's levels use is among its stutters. A stutter is marked as untimed exactly when it is. | The number after `untimed=` is only tested, and so is that a variant gets into a list once it's timed. |
-| Merging | Variants merge exactly when they're of one shader and differ only in settings that stand declared irrelevant. Each variant of the build, and each that's lent, is in one merged variant. IGNORE, HEED, SCREEN, BUILD, SHADER and BORROW each change just the declaration that they name. | Variants are stored under their text. That no two have the same text is tested, and checked on every report. |
+| Merging | Variants merge exactly when they're of one shader and differ only in settings that stand declared irrelevant. Each variant of the build, and each that's lent, is in one merged variant. IGNORE, HEED, SCREEN, BUILD, SHADER, BORROW, PIN and UNPIN each change just the declaration that they name. | Variants are stored under their text. That no two have the same text is tested, and checked on every report. |
 | Builds | A report is stored under its own build and hardware class, and changes no other's rows. Each variant in a list stands for one that's stored under the hardware class that was asked for, and under the current build or a lender with the same fingerprint for its shader. | That a plan is made from one recent snapshot is only tested. |
 | Borrowing | A plan is made from just the variants and pieces that the build reported and its lenders lend, and each charge is from the build that the rule above picks. So every charge is a timing that's stored on that hardware class, for the current build or for something unchanged in a lender. The lenders are the declared ones that aren't being forgotten. No declaration changes a report. | That lenders are tried in their declared order, the numbers on `borrowed` lines, `merged` and `sessions` are only tested. So is that the whole plan is as before once borrowing is taken back. |
+| Pins | In a list, every variant of a shader that's pinned to its screen comes before every other, and just those are marked as pinned. No variant appears twice. A pinned shader's variant that the build reported or a lender lends is in the list, unless it's untimed or wouldn't fit beside the pinned ones that are. PIN and UNPIN change no report. | The order among pinned variants, and so which are left out when not all fit, is only tested. So are their `chance` and `level`, the next screens' pins, the quota, and that plans are as before once pins are taken back. |
 | Stutters | Each variant that the build or a lender first used in one of a plan's levels is in its list or among its stutters, unless its shader is gone. Its levels include the screen's own, and each level without a screen that a route went on to before the next screen. | Putting the stored steps together into routes is only tested. So are all chances, the likeliest level, the order of the lines and the use of spare time. |
 | Reports | A report that's accepted is in the tables under its sender's name, and sending it again changes nothing. One that's refused changes nothing. No change loses a report unless its build is being forgotten. `OK` for a report, a declaration or a FORGET comes only after the store has confirmed a save. | That a valid new report is accepted, that it's part of that save and that it survives a crash are only tested. So is that each session has a number of its own, and that a TIME adds no step or first use. A report from before samples were kept isn't in one, so sending it again can add it, once. |
 | Forgetting | Only a FORGET of a build starts to forget it. A build that's being forgotten is released only when none of its reports or fingerprints is left, it has no lenders and it's on no list. Other builds' reports, fingerprints and other lenders are kept. The current build is never one that's being forgotten, which is also checked on every write. | That FORGET comes to an end is only tested, and so is that SHADER and BORROW are refused meanwhile. |
 | Access | A caller's name and role come from the list that has its token. For a test machine, the server runs no query, declaration or FORGET, and saves only when it sends a report. | Reading the two lists from TESTERS and PROGRAMMERS is only tested. So is that a test machine's replies don't depend on what was declared. |
 
-Generated playtests compare every screen's plan with a plain model, for its times, routes, chances, stutters, spare time and what it borrows, and with a replay of the sessions, for the stutter that they had. Generated histories of timings compare each charge with a plain model too. Simulations cover crashes, a bad disk, repeats, clients that race and a FORGET of several batches. Examples cover the choice of a list, who may do what and the wording of replies. On the built server, test/run.py runs a playtest, test/old_data.py opens an earlier release's data, and test/full_memory.py forgets builds that have filled the memory. slow/quotas.py fills it with variants, steps and screens, slow/look_ahead.py times plans with costly next screens, and slow/borrowing.py times plans with eight lenders and a million fingerprints.
+Generated playtests compare every screen's plan with a plain model, for its times, routes, chances, stutters, pins, spare time and what it borrows, and with a replay of the sessions, for the stutter that they had. Generated histories of timings compare each charge with a plain model too. Simulations cover crashes, a bad disk, repeats, clients that race and a FORGET of several batches. Examples cover the choice of a list, who may do what and the wording of replies. On the built server, test/run.py runs a playtest, test/old_data.py opens an earlier release's data, test/many_pins.py fills the quota of pins, and test/full_memory.py forgets builds that have filled the memory. slow/quotas.py fills it with variants, steps and screens, slow/look_ahead.py times plans with costly next screens, and slow/borrowing.py times plans with eight lenders and a million fingerprints.
 
 ## The code
 | In src/ | |
@@ -173,5 +212,5 @@ Generated playtests compare every screen's plan with a plain model, for its time
 | pool | Putting a build's reports together with what its lenders lend |
 | variants, merging, prices, catalog | Merging variants, and working out their costs and chances |
 | routes, forecast | Where players go after a screen, and what they'll need there |
-| preparation, chooser, plans | A list's accounts, choosing what goes in it, and the whole plan |
+| preparation, pins, chooser, plans | A list's accounts, its pinned variants, choosing the rest, and the whole plan |
 | playtests_terms, pool_terms, plans_terms | What the claims in playtests, pool and plans mean |
