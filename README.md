@@ -184,23 +184,55 @@ A name has up to 128 letters, digits and `_-./:+`, and a time is an hour at most
 On a small machine, a plan for a build of 250,000 variants took about a second. One with a million in a single level took 12 seconds and 1.7 GB, and a million borrowed from eight lenders took 16 seconds. Looking ahead to many large screens added up to 20 seconds. A plan is given up after two minutes of work.
 
 ## What's proved, and what's tested
-The proofs are about parsed requests, the stored tables and the plan before it's written out. Parsing a line and wording a reply are only tested. The proofs cover calls that return, so they don't rule out a panic, and they take the store's and the token check's word for what those do.
+These gaps apply to every rule below.
+- Reading a line and wording a reply are only tested.
+- The proofs don't rule out a panic, and they trust the libraries that store data and check tokens.
+- The proofs say what an accepted write does to the data. It's only tested that a valid one is accepted, is saved and survives a crash.
+- Times are the ones that the server charges. A real screen can still overrun, as "Which time is charged" and "Borrowing" explain.
 
-| Rule | Proved | Where the proof stops |
-|-|-|-|
-| Allowance | The times in a plan's list add up to no more than the allowance that's stored for its screen, which is the allowance that the plan shows. PLAN is answered with the plan for the screen and hardware class that it names. A plan is refused only for want of a build, a screen, or a session of the build or a lender. | An empty list would fit too. That a list is well chosen and has no room for more is only tested. So are the limits on a plan's time and memory. |
-| Shared pieces | Each `prepare` line's time is the slowest own time that's charged to a variant that it stands for, plus the charge for each of their pieces that no earlier line needs. A report brings in no timing or piece but its own, and takes none away. | The times on `stutter` lines are only tested, and so is that `stutter_before` and `stutter_after` count a piece once. |
-| Timings | Within a build, a charge is one of the timings that are stored for that piece or variant, and is never below the usual time. It's the slowest of them that isn't a freak. A session's first timing joins the sample if it has fewer than nine, and nothing leaves it. A session is in a sample once, and its further timings are ignored. A later session's timing is kept just if it's no freak, and the slowest such. | That these steps add up to the rule over a whole history of reports is only tested. So is converting the data that was saved before samples were kept. |
-| Untimed | No list has an untimed variant, so one that a plan's levels use is among its stutters. A stutter is marked as untimed exactly when it is. | The number after `untimed=` is only tested, and so is that a variant gets into a list once it's timed. |
-| Merging | Variants merge exactly when they're of one shader and differ only in settings that stand declared irrelevant. Each variant of the build, and each that's lent, is in one merged variant. IGNORE, HEED, SCREEN, BUILD, SHADER, BORROW, PIN and UNPIN each change just the declaration that they name. | Variants are stored under their text. That no two have the same text is tested, and checked on every report. |
-| Builds | A report is stored under its own build and hardware class, and changes no other's rows. Each variant in a list stands for one that's stored under the hardware class that was asked for, and under the current build or a lender with the same fingerprint for its shader. | That a plan is made from one recent snapshot is only tested. |
-| Borrowing | A plan is made from just the variants and pieces that the build reported and its lenders lend, and each charge is from the build that the rule above picks. So every charge is a timing that's stored on that hardware class, for the current build or for something unchanged in a lender. The lenders are the declared ones that aren't being forgotten. No declaration changes a report. | That lenders are tried in their declared order, the numbers on `borrowed` lines, `merged` and `sessions` are only tested. So is that the whole plan is as before once borrowing is taken back. |
-| Pins | In a list, every variant of a shader that's pinned to its screen comes before every other, and just those are marked as pinned. No variant appears twice. A pinned shader's variant that the build reported or a lender lends is in the list, unless it's untimed or wouldn't fit beside the pinned ones that are. PIN and UNPIN change no report. | The order among pinned variants, and so which are left out when not all fit, is only tested. So are their `chance` and `level`, the next screens' pins, the quota, and that plans are as before once pins are taken back. |
-| Stutters | Each variant that the build or a lender first used in one of a plan's levels is in its list or among its stutters, unless its shader is gone. Its levels include the screen's own, and each level without a screen that a route went on to before the next screen. | Putting the stored steps together into routes is only tested. So are all chances, the likeliest level, the order of the lines and the use of spare time. |
-| Reports | A report that's accepted is in the tables under its sender's name, and sending it again changes nothing. One that's refused changes nothing. No change loses a report unless its build is being forgotten. `OK` for a report, a declaration or a FORGET comes only after the store has confirmed a save. | That a valid new report is accepted, that it's part of that save and that it survives a crash are only tested. So is that each session has a number of its own, and that a TIME adds no step or first use. A report from before samples were kept isn't in one, so sending it again can add it, once. |
-| Forgetting | Only a FORGET of a build starts to forget it. A build that's being forgotten is released only when none of its reports or fingerprints is left, it has no lenders and it's on no list. Other builds' reports, fingerprints and other lenders are kept. The current build is never one that's being forgotten, which is also checked on every write. | That FORGET comes to an end is only tested, and so is that SHADER and BORROW are refused meanwhile. |
-| Access | A caller's name and role come from the list that has its token. For a test machine, the server runs no query, declaration or FORGET, and saves only when it sends a report. | Reading the two lists from TESTERS and PROGRAMMERS is only tested. So is that a test machine's replies don't depend on what was declared. |
+### Proved of plans
+**Allowance.** A list's times add up to no more than its screen's allowance, and the plan shows that allowance. PLAN gets the plan for the screen and hardware class that it names. A plan needs no more data than a current build, a screen, and a session of the build or a lender on that class.
+- Only tested: that a list is well chosen and has no room for more, since an empty list would fit too.
+- Nothing is proved about time or memory, so PLAN can still get `ERR busy`, `ERR too_slow` or `ERR full`.
 
+**Shared pieces.** A piece is charged once in a list. A `prepare` line's time is the slowest own time among the variants that it merges, plus each of their pieces that no earlier line needs.
+
+**Stutters.** Every variant that was first used in one of a plan's levels is in its list or among its stutters. That includes what a lender saw, unless the shader is gone. A plan's levels include the screen's own, and each that a route went on to before the next screen.
+- Only tested: putting reported steps together into routes, and how much stutter a plan expects. That's every `chance`, `level` and `sessions`, the times on `stutter` lines, `stutter_before` and `stutter_after`. So are the order of the lines and the use of spare time.
+
+**Untimed.** No list has an untimed variant. A stutter is marked as untimed exactly when it is.
+- Only tested: the number after `untimed=`, and that a variant gets into a list once it's timed.
+
+**Merging.** Variants merge exactly when they're of one shader, and differ only in settings that are now declared irrelevant. Each variant that the build reported or a lender lends is in one merged variant.
+- Only tested: the number after `merged=`. That two different variants are never stored as one is tested, and checked on every report.
+
+**Builds.** Each variant in a list stands for one that was reported on the plan's hardware class, either for the current build or for a lender with the same fingerprint for its shader.
+- Only tested: that a plan uses the data of a single, recent moment.
+
+**Borrowing.** A plan uses just the variants and pieces that the build reported and its lenders lend. Its lenders are the declared ones that aren't being forgotten. Every charge is a timing from that hardware class, for the current build or for something unchanged in a lender. It's from the first of those builds with three timings, or else the first with any, and the current build is tried first.
+- Only tested: that lenders are tried in the declared order, the numbers on `borrowed` lines, and that a plan is as before once borrowing is taken back.
+
+**Pins.** In a list, the pinned variants come before all others, and just those are marked as pinned. No variant appears twice. A pinned shader's variant is left out only if it's untimed, or wouldn't fit beside the pinned ones that are in the list.
+- Only tested: the order among pinned variants, and so which are left out when not all fit. So are the next screens' pins, the quota, and that plans are as before once pins are taken back.
+
+### Proved of the data
+**Reports.** An accepted report is stored under its own sender, build and hardware class, and changes no other build's or class's reports. It adds no timing or piece but its own. Sending it again changes nothing, and nor does a refused report. No report is lost unless its build is being forgotten. A write gets `OK` only after the store has confirmed a save.
+- Only tested: that two sessions are never taken for one, and that a report adds no step or first use but its own.
+- One exception: a report from before samples were kept isn't in a sample, so sending it again can add it, once.
+
+**Timings.** Within a build, a charge is the slowest stored timing that isn't a freak, and is never below the usual time. A session's first timing joins the sample if that has fewer than nine, and stays there. Its further timings are ignored. Once the sample is full, a later session's timing is kept only if it's the slowest from those sessions that isn't a freak.
+- Only tested: that these steps add up to the rule over a whole history of reports, and converting data from before samples were kept.
+
+**Declarations.** BUILD, SCREEN, IGNORE, HEED, SHADER, BORROW, PIN and UNPIN each change just what they name, and never a report.
+- Only tested: what STATUS shows.
+
+**Forgetting.** Only a FORGET of a build starts to forget it. The build stays marked as `forgetting` until its reports, fingerprints and list of lenders are gone, and it's on no other build's list. Other builds keep their reports, fingerprints and other lenders. The current build can't be forgotten, which is also checked on every write.
+- Only tested: that FORGET finishes before its `OK`, that it leaves screens and pins alone, and that SHADER and BORROW are refused meanwhile.
+
+**Access.** A caller's name and role come from the list that has its token. For a test machine, the server runs no PLAN, STATUS, declaration or FORGET, and saves only when it sends a report.
+- Only tested: reading the lists from TESTERS and PROGRAMMERS, and that a test machine's replies don't depend on what was declared.
+
+### The tests
 Generated playtests compare every screen's plan with a plain model, for its times, routes, chances, stutters, pins, spare time and what it borrows, and with a replay of the sessions, for the stutter that they had. Generated histories of timings compare each charge with a plain model too. Simulations cover crashes, a bad disk, repeats, clients that race and a FORGET of several batches. Examples cover the choice of a list, who may do what and the wording of replies. On the built server, test/run.py runs a playtest, test/old_data.py opens an earlier release's data, test/many_pins.py fills the quota of pins, and test/full_memory.py forgets builds that have filled the memory. slow/quotas.py fills it with variants, steps and screens, slow/look_ahead.py times plans with costly next screens, and slow/borrowing.py times plans with eight lenders and a million fingerprints.
 
 ## The code
