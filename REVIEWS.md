@@ -1,5 +1,82 @@
 # Reviews
 
+## 2027-01-09, second review, at 6300335
+**Two bugs were found.** In both, a plan misjudges what players will need, and prepares the wrong shader with no sign. Each input is for a fresh server, and every write gets `OK`.
+
+### Bug 1: spare time counts a player once for each next screen
+Two players each leave a hub by both of its doors, which lead to one streamed yard. Both need `sure`, and only one needs `rare`.
+
+    BUILD 1
+    SCREEN hub 50000
+    SCREEN east 10000
+    SCREEN west 10000
+    ENTER 1 pc a 1 hub
+    ENTER 1 pc a 2 east
+    ENTER 1 pc a 3 yard
+    ENTER 1 pc a 4 hub
+    ENTER 1 pc a 5 west
+    ENTER 1 pc a 6 yard
+    (the same six ENTERs for session b)
+    USE 1 pc a yard sure - 49000 -
+    USE 1 pc b yard sure - 49000 -
+    USE 1 pc a yard rare - 50000 -
+    PLAN hub pc
+
+**The right answer** is `prepare sure - time=49000 chance=100.00% level=yard merged=1`. NOTES.md says that "a chance is a share of sessions, so a player who returns to a level counts once". So `rare` has a chance of 50% and saves 25000, against 49000 for `sure`. The server gives this answer if the players take the east door both times.
+
+**The program** gives `prepare rare - time=50000 chance=100.00% level=yard merged=1`, and every player stalls on `sure`. With ten doors, it does the same for a shader that one player in ten needs.
+
+It also happens with no shared level. Keep those screens, and have five sessions each go hub, east, hub, west. Three use `rock - 50000 -` in east, so rock saves 30000 and should be prepared in both of these cases:
+- After `IGNORE water debug`, two of them use `water debug=0 50000 -` in east and `water debug=1 50000 -` in west. Water's chance is 40%, but the list is `prepare water - time=50000 chance=80.00% level=east merged=2`.
+- Instead, two of them use `fern - 1000 vs=48000` in east and `moss - 1000 vs=0` in west. The list is fern and moss, which save only 20000.
+
+### Bug 2: a sure stall all but drops out of the expected stutter
+The cave's one player goes on to two streamed levels, and needs the piece `vs` in both. Nine other players reach one of those levels from the hub.
+
+    BUILD 1
+    SCREEN hub 0
+    SCREEN cave 510000
+    ENTER 1 pc s0 1 hub
+    ENTER 1 pc s0 2 field
+    (the same two ENTERs for sessions s1 to s8)
+    ENTER 1 pc a 1 cave
+    ENTER 1 pc a 2 grotto
+    ENTER 1 pc a 3 field
+    USE 1 pc a cave drip - 60000 -
+    USE 1 pc a grotto moss - 1000 vs=500000
+    USE 1 pc a field fern - 1000 vs=0
+    PLAN cave pc
+
+**The right answer** prepares moss, and has a `stutter_before` of at least 561000. README.md calls that "the stutter that a player can expect", and the plan itself says that every player needs both moss (501000) and drip (60000). The server gives such an answer before the last USE, and also after it if `field` is called `meadow`. One more first use can't mean less stutter.
+
+**The program** prepares only drip. It says that 51100 of stutter is left, while it lists a certain stall of ten times that:
+
+    OK 7
+    list build=1 allowance=510000 time=60000 stutter_before=111100 stutter_after=51100
+    level cave chance=100.00% sessions=1
+    level field chance=100.00% sessions=10
+    level grotto chance=100.00% sessions=1
+    prepare drip - time=60000 chance=100.00% level=cave merged=1
+    stutter moss - time=501000 chance=100.00% level=grotto merged=1
+    stutter fern - time=501000 chance=10.00% level=field merged=1
+
+Two rules in NOTES.md meet here: a player "counts only in the first" level that the plan lists, and "a streamed level's chances are over all its visitors". The plan keeps to both. It's counted as a bug because it contradicts itself, and because a level's name decides the list.
+
+### What else was tried
+All of this was on the built server, and showed no other bug.
+
+- **The choice of a list.** In 3,000 random plans of one level, with eight variants and shared pieces, each step took the best rate that fitted, or was a first step that took the largest saving. The lists saved 98.7% of the best possible on average, and 61% at worst.
+- **Upgrades.** The three earlier releases (b449828, 5002143 and 0d2aac2) each saved a small playtest, and were stopped or killed. This one gave the same plan and STATUS from their folders. After new writes, each old release refused the folder, and left its data as it was.
+- **Failed writes.** With a limit on file size, writes got `ERR full`, at 0.1 s each, and queries went on. Writes worked once it was lifted, and after a kill the rows numbered just those that got `OK`. A disk that's really full wasn't tried.
+- **`ERR too_slow` and `ERR busy`.** They came after two minutes and one minute, as documented. A report was accepted meanwhile, the next plan worked, and a shutdown during such a plan took 3 s.
+- **Clients.** More silent strangers than the server has file descriptors, 60 wrong tokens before a right one, a 17 MB plan read over 84 s, half a line left waiting, tabs, CRLF, a blank line and one that's too long.
+
+### For the owner to decide
+These are besides the first review's eight.
+
+1. **Merging can make a sure stutter look rare.** Take bug 2's routes, with 99 players from the hub. Session a uses `moss q=0` in grotto, which has a chance of 100%, and `moss q=1` in field. After `IGNORE moss q`, the merged moss has a chance of 1%. The same two rules in NOTES.md ask for this. Should a merged variant be at least as likely as each of its members?
+2. **A mistaken IGNORE can cost a screen its plan.** A screen has 4,000 streamed levels, each with 100 variants of one shader, and each variant has a piece of its own. Its plan takes 2 s. After an IGNORE that merges them all, it gets `ERR too_slow`, and two such plans at once make STATUS get `ERR busy`. With 1,000 levels it takes 9 s. HEED undoes it.
+
 ## 2027-01-09, at b10a764
 **No bug was found.** All of this was tried on the built server.
 
