@@ -345,6 +345,83 @@ test "a forgotten build leaves nothing behind, and other builds are kept" {
     """
 }
 
+// ## Counting players
+
+// Has each of the sessions enter each of the levels, in build 1.
+fn walk(edit state: State, sessions: Str, levels: Str, hardware: Str = "pc") {
+  for session in sessions.words() {
+    for step, level in levels.words().list() {
+      send_all(edit state, ["ENTER 1 {hardware} {session} {step + 1} {level}"])
+    }
+  }
+}
+
+// The cave's one player goes on to the grotto, and then to a level that nine reach from the hub.
+fn cave_before(crowded: Str) -> State {
+  var state = state_after(["BUILD 1", "SCREEN hub 0", "SCREEN cave 510000"])
+  walk(edit state, "s0 s1 s2 s3 s4 s5 s6 s7 s8", "hub {crowded}")
+  walk(edit state, "a", "cave grotto {crowded}")
+  state
+}
+
+test "a sure stall stays sure if its piece is also needed in a crowded level, whatever that's called" {
+  crowded = each("field", "meadow")
+  var state = cave_before(crowded)
+  send_all(edit state, [
+    "USE 1 pc a cave drip - 60000 -",
+    "USE 1 pc a grotto moss - 1000 vs=500000",
+    "USE 1 pc a {crowded} fern - 1000 vs=0",
+  ])
+
+  streamed: List<Text> = [
+    "level {crowded} chance=100.00% sessions=10",
+    "level grotto chance=100.00% sessions=1",
+  ]
+  expect cave_plan(state) == """
+    OK 7
+    list build=1 allowance=510000 time=502000 stutter_before=561100 stutter_after=60000
+    level cave chance=100.00% sessions=1
+    {streamed.sorted().join("\n")}
+    prepare moss - time=501000 chance=100.00% level=grotto merged=1
+    prepare fern - time=1000 chance=10.00% level={crowded} merged=1
+    stutter drip - time=60000 chance=100.00% level=cave merged=1
+    """
+}
+
+test "a sure variant stays sure when it merges with one from a crowded level" {
+  var state = cave_before("field")
+  send_all(edit state, [
+    "USE 1 pc a grotto moss q=0 1000 -",
+    "USE 1 pc a field moss q=1 1000 -",
+    "IGNORE moss q",
+  ])
+  expect cave_plan(state).contains(" stutter_before=1000 ")
+  expect cave_plan(state).lines()[5..]
+    == ["prepare moss - time=1000 chance=100.00% level=grotto merged=2"]
+}
+
+// Each session is worth a third in both levels, though the yard's chance is rounded up.
+test "a player who's worth as much in two levels counts in the first that the plan lists" {
+  var state = state_after(["BUILD 1", "SCREEN hub 0"])
+  walk(edit state, "a b", "hub yard")
+  walk(edit state, "c", "hub")
+  send_all(edit state, ["USE 1 pc a yard moss - 9 -", "USE 1 pc a hub moss - 9 -"])
+  expect hub_plan(state).lines()[4..] == ["stutter moss - time=9 chance=33.33% level=hub merged=1"]
+}
+
+// A session in the grotto is worth as much as five in the field.
+test "of two levels where a variant is as likely, its line names the first that the plan lists" {
+  var state = cave_before("field")
+  send_all(edit state, ["USE 1 pc a grotto moss - 9 -"])
+  walk(edit state, "b", "grotto")
+  for session in ["s0", "s1", "s2", "s3", "s4"] {
+    send_all(edit state, ["USE 1 pc {session} field moss - 9 -"])
+  }
+
+  expect cave_plan(state).lines()[5..]
+    == ["prepare moss - time=9 chance=100.00% level=field merged=1"]
+}
+
 // ## Timings
 
 // Each report is a session's name, and then the rest of a USE line from its shader on.
