@@ -162,6 +162,9 @@ fn share(count: Int, total: Int) -> Int { (count * 1_000_000 + total - 1) / tota
 
 fn both(a: Int, b: Int) -> Int { (a * b + 999_999) / 1_000_000 }
 
+// Each level's part of a chance is rounded up three times, by less than a millionth.
+const rounding = 3 * Level.all.size
+
 // Whether a run entered `level` after `screen`, with no other screen between them.
 fn World.goes_on(self, run: Run, screen: Level, level: Level) -> Bool {
   any to in 0..run.stays.size {
@@ -527,10 +530,9 @@ test "a plan for whole sessions expects the stutter that those sessions had" (sa
     run.stays.flat_map(stay => stay.first_uses.map(used => world.name_of(used)))
   })
 
-  // Each level's part of a chance is rounded up three times, by less than a millionth.
   for entry in made.prepare + made.stutters {
     users = sessions.count(names => names.has(entry.variant.text()))
-    expect 0 <= entry.chance - share(users, sessions.size) <= 3 * Level.all.size
+    expect 0 <= entry.chance - share(users, sessions.size) <= rounding
   }
 
   stalls_before = sessions.sum(names => time_for(jobs, names))
@@ -538,6 +540,85 @@ test "a plan for whole sessions expects the stutter that those sessions had" (sa
   expect made.stutter_before - stalls_before / sessions.size is 0 | 1
   expect made.stutter_after - stalls_after / sessions.size is 0 | 1
 }
+
+// ## What has to hold however players are counted
+
+// The hub is the only screen, and every session gets to every level. Each level in turn also has a
+// crowd, of sessions that enter no other, so a session is worth less there.
+fn World.with_uneven_levels(self) -> World {
+  var world = World { ..self, cave: none, boss: none }
+  world.runs.push(Run { build: :b2, is_low_end: true, stays: [] })
+  world.start_all_in_hub()
+  world.play_only_b2()
+  for edit run in world.runs {
+    run.stays.append(Level.all.map(level => Stay { level, first_uses: [] }))
+  }
+
+  crowded = Stay { level: each(Level.all), first_uses: [] }
+  world.runs.grow_by(9, Run { build: :b2, is_low_end: true, stays: [crowded] })
+  world
+}
+
+fn World.hub_plan(self) -> Plan { plan(@state(), "hub", "low") }
+
+// For the variants of the hub's own levels, whether or not they're in its list.
+fn World.hub_chances(self) -> Map<Text, Int> {
+  made = @without_pins().hub_plan()
+  Map.of(made.prepare + made.stutters, entry => (entry.variant.text(), Int(entry.chance)))
+}
+
+test "a plan expects at least as much stutter as any one of its stutters gives" (sample: World) {
+  var world = sample.with_uneven_levels()
+
+  // One lost stall is easily hidden among the others, unless it's a piece that dwarfs them.
+  if each(false, true) {
+    world.hub = 0
+    for edit run in world.runs {
+      for edit stay in run.stays {
+        for edit used in stay.first_uses { used = Use { ..used, own_time: 1, pieces: [30, none] } }
+      }
+    }
+  }
+
+  made = world.hub_plan()
+  for entry in made.stutters {
+    expect made.stutter_after + 1 >= entry.time * entry.chance / certain
+  }
+}
+
+test "a merged variant is at least as likely as each of its members" (sample: World) {
+  apart = World { ..sample.with_uneven_levels(), ignores_water_debug: false }
+  merged = World { ..apart, ignores_water_debug: true }
+  (before, after) = (apart.hub_chances(), merged.hub_chances())
+  for used in apart.uses_in(apart.levels_from(:hub)) {
+    member = before.get(apart.name_of(used)) else panic("it's in the plan")
+    expect after.get(merged.name_of(used)) is some(chance) and chance + rounding >= member
+  }
+}
+
+test "no chance depends on what the levels are called" (sample: World) {
+  world = sample.with_uneven_levels()
+  var renamed = copy world
+  for edit run in renamed.runs {
+    for edit stay in run.stays {
+      stay.level = match stay.level {
+        :hub => :hub
+        :yard => :boss
+        :cave => :cave
+        :boss => :yard
+      }
+    }
+  }
+
+  after = renamed.hub_chances()
+  for name, before in world.hub_chances() {
+    expect after.get(name) is some(chance) and (chance - before).abs() <= rounding
+  }
+
+  expect (renamed.hub_plan().stutter_before - world.hub_plan().stutter_before).abs() <= 1
+}
+
+// ## Effort
 
 test "when the effort runs out, it's the less likely next screens that are left out" {
   var state = State {}
