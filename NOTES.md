@@ -17,6 +17,8 @@
 10. Borrowing changes no report. Take it back, and the plan is as if nothing had been borrowed.
 11. In a list, every pinned variant comes before every other, and no variant appears twice.
 12. Pins change no report. Take them back, and the plans are as if there had been none.
+13. A player counts once toward any chance, however many levels they pass through.
+14. In a screen's own levels, a merged variant is at least as likely as each of its members, and `stutter_after` is at least any stutter's `time` multiplied by its `chance`, apart from rounding.
 
 ## Other rules
 The owner has decided these:
@@ -46,7 +48,7 @@ These follow from the design:
 - A merged variant costs the slowest own time that any of its members is charged, plus every piece that any of them was reported with.
 - If one report names a piece twice, those are two times from its session, in that order.
 - A chance is a share of sessions, so a player who returns to a level counts once, and one who's still playing counts as having stopped there.
-- A player who needs a merged variant or a piece in several of a screen's levels counts only in the first of them that the plan lists.
+- What a session is worth is compared before any rounding, so 66.67% over two sessions ties with 100% over three.
 - A pin isn't a report or a fingerprint, so it doesn't keep a lender's shader from being gone.
 - A pin is for its own screen. An earlier screen's spare time goes to a pinned variant only if it's among the next screen's stutters, and that line has no `pinned=yes`.
 - A plan looks only one screen ahead. Its `stutter` lines are for its own levels, and take no credit for what an earlier screen may have prepared.

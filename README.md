@@ -135,6 +135,8 @@ Only first uses are reported, so a shader that testers always meet early is miss
 
 On the last two, `chance` is how likely a player is to need the variant, `level` is where that's likeliest, and `merged` is how many reported variants it stands for, however many builds reported each.
 
+Each of a level's sessions is *worth* that level's `chance` divided by its `sessions`, and a variant's or a piece's chance is the total worth of those that needed it, up to 100%. One that needed it in several of a screen's levels counts once, where it's worth most, or on a tie in the first that the plan lists.
+
 A merged variant is *untimed* if none of its members has a timing of its own, or if any of its pieces has none. It never enters a list, even in spare time, until the missing timings arrive. Its `stutter` line ends with `untimed=N`, which counts its pieces that have no timing, plus one if its own time has none. Those add nothing to `time`, `stutter_before` or `stutter_after`, so the real stall may be worse than its place in the order suggests.
 
 Variants are chosen by the expected stutter that they save for each microsecond of loading. After its pins, the screen's own levels come first, and spare time goes to what the next screens' own lists, with their pins, leave to stutter. The choice is greedy, so a list isn't always the best possible.

@@ -3,8 +3,9 @@ import ./chooser { Demand }
 import ./preparation { Preparation }
 import ./units { certain, Chance, Name }
 
-// The level where a variant is likeliest to be first used, and the chance of that.
-data Place { level: Name, chance: Chance }
+// The level where a variant is likeliest to be first used, and the chance of that. `position` is
+// where the plan lists it, or the next screen that it's behind, and the first wins a tie.
+data Place { level: Name, chance: Chance, position: Size = 0 }
 
 pub type Forecast { pub readonly demand: Demand = Demand {}, places: Map<Size, Place> = Map() }
 
@@ -19,7 +20,7 @@ pub fn of_level(level: Name, take demand: Demand) -> Forecast {
 }
 
 // Adds a forecast for somewhere that a player gets to with the chance `reach`.
-pub fn Forecast.add(edit self, other: Forecast, reach: Chance) {
+pub fn Forecast.add(edit self, other: Forecast, reach: Chance, position: Size) {
   claim every variant: Size {
     @demand.variants.has(variant)
       == ((old @demand.variants).has(variant) or other.demand.variants.has(variant))
@@ -29,8 +30,11 @@ pub fn Forecast.add(edit self, other: Forecast, reach: Chance) {
   add_chances(edit @demand.pieces, other.demand.pieces, reach)
   for variant, place in other.places {
     chance = both(reach, place.chance)
-    if @places.get(variant) is some(best) and best.chance >= chance { continue }
-    @places[variant] = Place { level: place.level, chance }
+    if @places.get(variant) is some(best) and (-best.chance, best.position) < (-chance, position) {
+      continue
+    }
+
+    @places[variant] = Place { level: place.level, chance, position }
   }
 }
 

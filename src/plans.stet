@@ -34,6 +34,12 @@ pub data Entry {
 // A level that the screen answers for, and how many sessions have entered it on this hardware.
 pub data Coverage { reach: Reach, sessions: Size }
 
+// Each of a level's sessions is worth its chance divided by their number. Chances are rounded, and
+// that would break ties, so this goes by the counts that they come from.
+fn Coverage.is_worth_more(self, other: Coverage) -> Bool {
+  @reach.count * other.sessions > other.reach.count * @sessions
+}
+
 pub data Plan {
   build: Name,
   borrowed: List<Borrowed>,
@@ -229,10 +235,7 @@ pub fn plan(state: State, screen: Name, hardware: Name) -> Plan {
     loading_time: list.spent,
     stutter_before: to_micros(own.demand.stutter_after(empty)),
     stutter_after: to_micros(own.demand.stutter_after(list)),
-    levels: outlook.levels.map(reach => Coverage {
-      reach,
-      sessions: catalog.count_visitors(state.playtests, reach.level),
-    }),
+    levels: coverage_of(outlook, catalog, state.playtests),
     next_screens: outlook.next_screens,
     prepare,
     stutters,
@@ -278,7 +281,7 @@ fn look_ahead(
   max_effort: Int,
 ) -> Forecast {
   var ahead = Forecast(), effort = 0
-  for next in next_screens {
+  for position, next in next_screens {
     if effort >= max_effort { break }
 
     allowance = state.screens.get(next.level)?.allowance else panic("it's one of the screens")
@@ -289,27 +292,40 @@ fn look_ahead(
     effort += pinned.sum(variant => catalog.work.needs[variant].size)
     effort += forecast_effort + chooser.effort_to_fill(start, left.demand)
     left.remove_prepared(chooser.fill(start, left.demand))
-    ahead.add(left, next.chance)
+    ahead.add(left, next.chance, position)
   }
 
   ahead
+}
+
+fn coverage_of(outlook: Outlook, catalog: Catalog, playtests: Playtests) -> List<Coverage> {
+  outlook.levels.map(reach => Coverage {
+    reach,
+    sessions: catalog.count_visitors(playtests, reach.level),
+  })
 }
 
 // What players will need from a screen until the next one, and the effort of working that out.
 fn forecast_for(outlook: Outlook, catalog: Catalog, playtests: Playtests) -> (Forecast, Int) {
   claim every reach in outlook.levels { catalog.covers(result.0.demand, playtests, reach.level) }
 
+  // A session counts in the first of these where it needs something, so where it's worth most.
+  levels = coverage_of(outlook, catalog, playtests)
+  var order = List.filled_by(levels.size, position => Size(position))
+  order.sort_with((a, b) => levels[a].is_worth_more(levels[b]))
+
   var total = Forecast(), counted = Counted(), effort = 0
-  for at, reach in outlook.levels {
-    invariant every earlier in outlook.levels[..at] {
-      catalog.covers(total.demand, playtests, earlier.level)
+  for at, position in order {
+    invariant every earlier in order[..at] {
+      catalog.covers(total.demand, playtests, outlook.levels[earlier].level)
     }
 
+    reach = outlook.levels[position]
     demand = catalog.demand_in(playtests, reach.level, edit counted)
     rows =
       catalog.builds.sum(build => playtests.count_variants_in(build, catalog.hardware, reach.level))
     effort += rows + demand.pieces.size
-    total.add(forecast.of_level(reach.level, demand), reach.chance)
+    total.add(forecast.of_level(reach.level, demand), reach.chance, position)
   }
 
   (total, effort)

@@ -175,17 +175,20 @@ fn World.goes_on(self, run: Run, screen: Level, level: Level) -> Bool {
   }
 }
 
-// The chance of getting to a level from a screen, on any hardware.
+// The numbers of the runs that got to a level from a screen, on any hardware.
+fn World.travelers(self, screen: Level, level: Level) -> List<Int> {
+  List.filled_by(@runs.size, number => number).filter(number => {
+    run = @runs[number]
+    saw = @builds().has(run.build) and run.stays.any(stay => stay.level == screen)
+    saw and (level == screen or @goes_on(run, screen, level))
+  })
+}
+
+// The chance of getting to a level from a screen.
 fn World.reach(self, screen: Level, level: Level) -> Int {
   if level == screen { return 1_000_000 }
-  saw = @runs.filter(
-    run => @builds().has(run.build) and run.stays.any(stay => stay.level == screen)
-  )
-  if saw.is_empty() {
-    0
-  } else {
-    share(saw.count(run => @goes_on(run, screen, level)), saw.size)
-  }
+  saw = @travelers(screen, screen).size
+  if saw == 0 { 0 } else { share(@travelers(screen, level).size, saw) }
 }
 
 // The screen's own level comes first, and then the likeliest.
@@ -212,11 +215,25 @@ fn World.uses_any(self, run: Run, level: Level, names: [Text]) -> Bool {
   })
 }
 
-// The chance that a player at a screen goes on to use any of these merged variants in a level, and
-// in none that's listed before it.
+// A level's chance, before rounding, divided by its sessions. It's one division, so ties are exact.
+fn World.worth(self, screen: Level, level: Level) -> F64 {
+  F64(@travelers(screen, level).size) / F64(@travelers(screen, screen).size * @visitors(level).size)
+}
+
+// Of a screen's levels where a run used any of these merged variants, the one where it's worth
+// most, or the first of those.
+fn World.counts_in(self, run: Run, screen: Level, names: [Text]) -> Level? {
+  needed_in = @levels_from(screen).filter(level => @uses_any(run, level, names))
+  needed_in.first_where(
+    level => not needed_in.any(it => @worth(screen, it) > @worth(screen, level))
+  )
+}
+
+// The chance that a player at a screen goes on to use any of these merged variants, and counts in
+// this level.
 fn World.chance_in(self, screen: Level, level: Level, names: [Text]) -> Int {
-  (visitors, levels) = (@visitors(level), @levels_from(screen))
-  users = visitors.count(run => levels.first_where(it => @uses_any(run, it, names)) == level)
+  visitors = @visitors(level)
+  users = visitors.count(run => @counts_in(run, screen, names) == level)
   if users == 0 { 0 } else { both(@reach(screen, level), share(users, visitors.size)) }
 }
 
@@ -359,10 +376,8 @@ fn World.check_chances(self, screen: Level, made: Plan) {
     if not needed.has(name) { continue }
 
     expect entry.chance == @chance(screen, [name])
-    named = Level.from_name(entry.level) else panic("it isn't a level")
-    expect @levels_from(screen).has(named)
-    expect @levels_from(screen).map(level => @chance_in(screen, level, [name])).max()
-      == @chance_in(screen, named, [name])
+    likeliest = @levels_from(screen).sorted_by(level => -@chance_in(screen, level, [name]))[0]
+    expect entry.level == likeliest.name
   }
 
   expect made.stutters.map(entry => -entry.time * entry.chance).is_sorted()
@@ -472,6 +487,10 @@ test "so has a plan that borrows from every other build" (sample: World) {
   world.start_all_in_hub()
   world.borrow_from_all()
   check_plans(world)
+}
+
+test "so has a plan where a session is worth more in some levels than in others" (sample: World) {
+  check_each_screen(sample.with_uneven_levels())
 }
 
 test "once borrowing is taken back, each build's plans are as if nothing had been borrowed" (

@@ -3,7 +3,8 @@
 import ./units { certain, Chance, Name }
 
 // The share of the sessions that saw a screen which went on to this level, before any other screen.
-pub data Reach { level: Name, chance: Chance }
+// `count` is how many those are.
+pub data Reach { level: Name, chance: Chance, count: Int }
 
 // Both lists have the likeliest first.
 pub data Outlook {
@@ -96,12 +97,13 @@ pub fn Routes.outlook(self, screen: Name) -> Outlook {
     }
   }
 
-  var outlook = Outlook { levels: [Reach { level: screen, chance: certain }], next_screens: [] }
-  counts = @counts.get(screen) else return outlook
+  own = Reach { level: screen, chance: certain, count: 0 }
+  counts = @counts.get(screen) else return Outlook { levels: [own], next_screens: [] }
   sessions = counts.get(screen) else panic("a screen is paired with itself")
 
+  var outlook = Outlook { levels: [Reach { ..own, count: sessions }], next_screens: [] }
   var onward =
-    counts.map((level, count) => Reach { level, chance: units.chance_of(count, sessions) })
+    counts.map((level, count) => Reach { level, chance: units.chance_of(count, sessions), count })
   onward.sort_by(reach => (-reach.chance, reach.level[..]))
   for reach in onward {
     if reach.level == screen { continue }
