@@ -422,6 +422,123 @@ test "of two levels where a variant is as likely, its line names the first that 
     == ["prepare moss - time=9 chance=100.00% level=field merged=1"]
 }
 
+fn hub_with_doors() -> State {
+  state_after(["BUILD 1", "SCREEN hub 50000", "SCREEN east 10000", "SCREEN west 10000"])
+}
+
+fn hub_list(state: State) -> List<Text> {
+  hub_plan(state).lines().filter_map(line => line.strip_prefix("prepare ").map(rest => "{rest}"))
+}
+
+const both_doors = "hub east yard hub west yard"
+
+// In the yard, both players need sure, and only a needs rare.
+fn yard_after(route_of_a: Str, route_of_b: Str) -> State {
+  var state = hub_with_doors()
+  walk(edit state, "a", route_of_a)
+  walk(edit state, "b", route_of_b)
+  send_all(edit state, [
+    "USE 1 pc a yard sure - 49000 -",
+    "USE 1 pc b yard sure - 49000 -",
+    "USE 1 pc a yard rare - 50000 -",
+  ])
+  state
+}
+
+fn expect_yard_chances(edit state: State, sure: Str, rare: Str) {
+  send_all(edit state, ["SCREEN hub 99000"])
+  expect hub_list(state) == [
+    "sure - time=49000 chance={sure} level=yard merged=1",
+    "rare - time=50000 chance={rare} level=yard merged=1",
+  ]
+}
+
+test "spare time counts a player once, though they get to a level through two doors" {
+  var state = yard_after(both_doors, both_doors)
+  expect hub_list(state) == ["sure - time=49000 chance=100.00% level=yard merged=1"]
+  expect_yard_chances(edit state, "100.00%", "50.00%")
+
+  walk(edit state, "c d", "hub")
+  expect_yard_chances(edit state, "50.00%", "25.00%")
+}
+
+test "players who take different doors to a level add up" {
+  // Going on from the east to the west isn't leaving the hub by both.
+  var state = yard_after(each("hub east yard", "hub east yard west yard"), "hub west yard")
+  expect_yard_chances(edit state, "100.00%", "50.00%")
+}
+
+test "spare time counts only the doors whose lists leave a variant" {
+  var state = yard_after("hub east yard", both_doors)
+  send_all(edit state, ["SCREEN east 99000"])
+  expect_yard_chances(edit state, "50.00%", "25.00%")
+
+  // The north's player is a, so the west and the north add up.
+  send_all(edit state, [
+    "SCREEN north 0",
+    "ENTER 1 pc a 4 hub",
+    "ENTER 1 pc a 5 north",
+    "ENTER 1 pc a 6 yard",
+  ])
+  expect_yard_chances(edit state, "100.00%", "50.00%")
+}
+
+// All five players take both doors, and three of them need rock in the east.
+fn both_doors_after(lines: [Str]) -> State {
+  var state = hub_with_doors()
+  walk(edit state, "a b c d e", "hub east hub west")
+  for session in ["a", "b", "c"] {
+    send_all(edit state, ["USE 1 pc {session} east rock - 50000 -"])
+  }
+
+  send_all(edit state, lines)
+  state
+}
+
+const prepared_rock = "rock - time=50000 chance=60.00% level=east merged=1"
+
+test "spare time counts a player once toward a merged variant that's behind two doors" {
+  var state = both_doors_after([
+    "IGNORE water debug",
+    "USE 1 pc d east water debug=0 50000 -",
+    "USE 1 pc d west water debug=1 50000 -",
+    "USE 1 pc e east water debug=0 50000 -",
+    "USE 1 pc e west water debug=1 50000 -",
+  ])
+  expect hub_list(state) == [prepared_rock]
+
+  send_all(edit state, ["SCREEN hub 100000"])
+  expect hub_list(state) == [prepared_rock, "water - time=50000 chance=40.00% level=east merged=2"]
+}
+
+test "spare time counts a player once toward a piece that's behind two doors" {
+  state = both_doors_after([
+    "USE 1 pc d east fern - 1000 vs=48000",
+    "USE 1 pc d west moss - 1000 vs=0",
+    "USE 1 pc e east fern - 1000 vs=48000",
+    "USE 1 pc e west moss - 1000 vs=0",
+  ])
+  expect hub_list(state) == [prepared_rock]
+}
+
+test "players who take both doors add up if they need a variant behind different ones" {
+  state = both_doors_after(["USE 1 pc d west rock - 50000 -"])
+  expect hub_list(state) == ["rock - time=50000 chance=80.00% level=east merged=1"]
+}
+
+// No session on this hardware saw the hub, so nothing says whether x and y stand for one player.
+test "spare time gives no chance above the share of the players who take the doors" {
+  var state = hub_with_doors()
+  walk(edit state, "a", "hub east hub west", hardware: "deck")
+  walk(edit state, "b", "hub", hardware: "deck")
+  for (session, level) in [("x", "east"), ("y", "west")] {
+    walk(edit state, session, level)
+    send_all(edit state, ["USE 1 pc {session} {level} rock - 50000 -"])
+  }
+
+  expect hub_list(state) == ["rock - time=50000 chance=50.00% level=east merged=1"]
+}
+
 // ## Timings
 
 // Each report is a session's name, and then the rest of a USE line from its shader on.
