@@ -637,6 +637,57 @@ test "no chance depends on what the levels are called" (sample: World) {
   expect (renamed.hub_plan().stutter_before - world.hub_plan().stutter_before).abs() <= 1
 }
 
+// From the hub through one of its two doors, perhaps on to the yard that's behind both, and back.
+data Trip { is_to_boss: Bool, at_door: List<Use>, in_yard: List<Use>? }
+data Player { build: Build, trips: List<Trip> }
+
+fn Player.run(self) -> Run {
+  hub = Stay { level: :hub, first_uses: [] }
+  var stays: List<Stay> = [hub]
+  for trip in @trips {
+    stays.push(Stay {
+      level: if trip.is_to_boss { :boss } else { :cave },
+      first_uses: trip.at_door,
+    })
+
+    if trip.in_yard is some(first_uses) { stays.push(Stay { level: :yard, first_uses }) }
+    stays.push(hub)
+  }
+
+  Run { build: @build, is_low_end: true, stays }
+}
+
+// The next screens prepare nothing, and every session starts at the hub, so the routes settle every
+// chance. A plan doesn't show its pieces' chances, so this asks `look_ahead`.
+test "spare time goes by the share of whole sessions that needed each variant and piece" (
+  sample: World,
+  players: List<Player>,
+) {
+  var world = World { ..sample, runs: players.map(player => player.run()), cave: 0, boss: 0 }
+  world.borrow_from_all()
+
+  state = world.state()
+  catalog = Catalog(state.playtests, Pool(state, "b2", "low"), irrelevant_settings(state))
+  learned = routes.learn(routes_of(state.playtests, catalog.builds), screens_of(state))
+  all_pins = Pins(state, catalog.groups)
+  next_screens = learned.outlook("hub").next_screens
+  ahead = look_ahead(next_screens, learned, catalog, all_pins, state, max_effort_ahead).demand
+
+  var users_of_piece = Map<Size, List<Text>>()
+  for variant, group in catalog.groups {
+    name = group.variant.text()
+    world.expect_share_of_runs(ahead.variants.get(variant), [name])
+    for piece in catalog.work.needs[variant] { users_of_piece.get_or_insert(piece, []).push(name) }
+  }
+
+  for piece, names in users_of_piece { world.expect_share_of_runs(ahead.pieces.get(piece), names) }
+}
+
+fn World.expect_share_of_runs(self, chance: Chance?, names: [Text]) {
+  users = @runs.count(run => Level.all.any(level => @uses_any(run, level, names)))
+  expect chance is some(given) and 0 <= given - share(users, @runs.size) <= rounding
+}
+
 // ## Effort
 
 test "when the effort runs out, it's the less likely next screens that are left out" {
