@@ -17,7 +17,7 @@
 10. Borrowing changes no report. Take it back, and the plan is as if nothing had been borrowed.
 11. In a list, every pinned variant comes before every other, and no variant appears twice.
 12. Pins change no report. Take them back, and the plans are as if there had been none.
-13. A player counts once toward any chance, however many levels they pass through.
+13. A player counts once toward any chance, however many levels or doors they pass through.
 14. In a screen's own levels, a merged variant is at least as likely as each of its members, and `stutter_after` is at least any stutter's `time` multiplied by its `chance`, apart from rounding.
 
 ## Other rules

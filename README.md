@@ -141,6 +141,16 @@ A merged variant is *untimed* if none of its members has a timing of its own, or
 
 Variants are chosen by the expected stutter that they save for each microsecond of loading. After its pins, the screen's own levels come first, and spare time goes to what the next screens' own lists, with their pins, leave to stutter. The choice is greedy, so a list isn't always the best possible.
 
+### Spare time
+If the list of just one next screen, or *door*, leaves a variant or a piece, its chance there is multiplied by the door's. If several leave it, the rule is the same as in a screen's own levels: a player counts once, where they're worth most.
+
+1. The chance of getting to a level through a door is shared among this screen's players who went that way, or among all who took the door if none did. A player who got there through several of those doors counts in one, and the total is the level's chance.
+2. The level's sessions are each worth a share of that, and one that needed it in several levels counts in one.
+
+The result is never below what one of those doors gives alone, or above the share of players who take any of them. It's the true share of sessions if every session is on this hardware class, comes to each door from this screen and to each level through a door, and no door's list prepares it.
+
+Otherwise it's an estimate, since a level's sessions include those that came another way. Say that a goes hub, east, west, that b goes hub, west, and that both need a piece wherever they go. Then a counts as 50% in the east, and b as only 25%, being one of the west's two sessions, so a sure stall gets 75%. It can also be too high, if different sessions from elsewhere needed it in several levels that the same players visit. Only spare time is affected.
+
 ### Pins
 A screen's list starts with the merged variants of its pinned shaders: all those on the plan's hardware class, from any level, a TIME or a lender. They're in byte order of shader, and then of settings as the line shows them. If the screen's own levels weren't seen to use one, its `chance` is `0.00%` and its `level` is the screen's. Pins change no report and no `stutter_before`, so after UNPIN the plans are as if there had been none.
 
@@ -245,6 +255,6 @@ Generated playtests compare every screen's plan with a plain model, for its time
 | timings | Samples, freaks and the time that's charged |
 | pool | Putting a build's reports together with what its lenders lend |
 | variants, merging, prices, catalog | Merging variants, and working out their costs and chances |
-| routes, forecast | Where players go after a screen, and what they'll need there |
+| routes, forecast, doors | Where players go after a screen, what they'll need there, and counting them once across next screens |
 | preparation, pins, chooser, plans | A list's accounts, its pinned variants, choosing the rest, and the whole plan |
 | playtests_terms, pool_terms, plans_terms | What the claims in playtests, pool and plans mean |

@@ -97,11 +97,23 @@ spec fn is_home(groups: [Group], position: Int, member: Size) -> Bool {
   groups.get(position) is some(group) and group.members.has(member)
 }
 
-// The sessions of one build that other levels have already counted toward each variant and piece.
-type Seen { variants: Map<Size, BitSet> = Map(), pieces: Map<Size, BitSet> = Map() }
+// Some sessions of one build, for each variant and each piece.
+pub data Users { variants: Map<Size, BitSet> = Map(), pieces: Map<Size, BitSet> = Map() }
 
-// Each build numbers its own sessions, so they're counted a build at a time.
-pub type Counted { by_build: Map<Name, Seen> = Map() }
+// The sessions that first used each variant and each piece in a level.
+pub fn Catalog.users_in(self, playtests: Playtests, build: Name, level: Name) -> Users {
+  variants = playtests.first_users_by(build, @hardware, level, text => @number_of(text))
+  var pieces = Map<Size, BitSet>()
+  for variant, users in variants {
+    for piece in @work.needs[variant] { pieces.get_or_insert(piece, BitSet()).add_all(users) }
+  }
+
+  Users { variants, pieces }
+}
+
+// The sessions that other levels have already counted. Each build numbers its own, so they're
+// counted a build at a time.
+pub type Counted { by_build: Map<Name, Users> = Map() }
 
 pub fn Counted.new() -> Counted { Counted {} }
 
@@ -113,17 +125,10 @@ pub fn Catalog.demand_in(self, playtests: Playtests, level: Name, edit counted: 
 
   var variant_counts = Map<Size, Size>(), piece_counts = Map<Size, Size>()
   for build in @builds {
-    variant_users = playtests.first_users_by(build, @hardware, level, text => @number_of(text))
-    var piece_users = Map<Size, BitSet>()
-    for variant, users in variant_users {
-      for piece in @work.needs[variant] {
-        piece_users.get_or_insert(piece, BitSet()).add_all(users)
-      }
-    }
-
-    edit seen = counted.by_build.get_or_insert(build, Seen {})
-    count_new_users(variant_users, edit seen.variants, edit variant_counts)
-    count_new_users(piece_users, edit seen.pieces, edit piece_counts)
+    Users { variants, pieces } = @users_in(playtests, build, level)
+    edit seen = counted.by_build.get_or_insert(build, Users {})
+    count_new_users(variants, edit seen.variants, edit variant_counts)
+    count_new_users(pieces, edit seen.pieces, edit piece_counts)
   }
 
   visitors = @count_visitors(playtests, level)
@@ -135,6 +140,10 @@ pub fn Catalog.demand_in(self, playtests: Playtests, level: Name, edit counted: 
 
 pub fn Catalog.count_visitors(self, playtests: Playtests, level: Name) -> Size {
   @builds.sum(build => playtests.visitors_of(build, @hardware, level).count())
+}
+
+pub fn Catalog.count_rows_in(self, playtests: Playtests, level: Name) -> Int {
+  @builds.sum(build => playtests.count_variants_in(build, @hardware, level))
 }
 
 // Adds each key's users to `seen`, and the number that were new to it to `counts`.

@@ -468,6 +468,38 @@ test "players who take different doors to a level add up" {
   expect_yard_chances(edit state, "100.00%", "50.00%")
 }
 
+// In the east's own plan, a's 100% and the yard's 50% are cut to 100%.
+test "players who take different doors add up, though one door's chances pass certainty" {
+  var state = hub_with_doors()
+  walk(edit state, "a", "hub east yard")
+  walk(edit state, "b", "hub west yard")
+  send_all(edit state, ["USE 1 pc a east rock - 50000 -", "USE 1 pc b yard rock - 50000 -"])
+  expect hub_list(state) == ["rock - time=50000 chance=100.00% level=east merged=1"]
+}
+
+test "where the routes can't settle a chance, a session is only worth its share of a level" {
+  var state = hub_with_doors()
+  walk(edit state, "a", "hub east west")
+  walk(edit state, "b", "hub west")
+  send_all(edit state, ["USE 1 pc a east rock - 50000 -", "USE 1 pc a west rock - 50000 -"])
+  expect hub_list(state) == ["rock - time=50000 chance=50.00% level=east merged=1"]
+
+  // This is README.md's example of the rule's limit.
+  send_all(edit state, ["USE 1 pc b west rock - 50000 -"])
+  expect hub_list(state) == ["rock - time=50000 chance=75.00% level=east merged=1"]
+}
+
+test "a level that only sessions from elsewhere went on to counts once for each player at its doors" {
+  (route_of_a, route_of_b, chance) =
+    each(("hub east", "hub west", "50.00%"), ("hub east hub west", "hub", "25.00%"))
+  var state = hub_with_doors()
+  walk(edit state, "a", route_of_a)
+  walk(edit state, "b", route_of_b)
+  walk(edit state, "z", "east yard west yard")
+  send_all(edit state, ["USE 1 pc z yard rock - 50000 -"])
+  expect hub_list(state) == ["rock - time=50000 chance={chance} level=yard merged=1"]
+}
+
 test "spare time counts only the doors whose lists leave a variant" {
   var state = yard_after("hub east yard", both_doors)
   send_all(edit state, ["SCREEN east 99000"])

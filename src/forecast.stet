@@ -19,7 +19,8 @@ pub fn of_level(level: Name, take demand: Demand) -> Forecast {
   Forecast { demand, places }
 }
 
-// Adds a forecast for somewhere that a player gets to with the chance `reach`.
+// Adds a forecast for somewhere that a player gets to with the chance `reach`. The chances add, so
+// it's for the caller to count each player once.
 pub fn Forecast.add(edit self, other: Forecast, reach: Chance, position: Size) {
   claim every variant: Size {
     @demand.variants.has(variant)
@@ -38,8 +39,7 @@ pub fn Forecast.add(edit self, other: Forecast, reach: Chance, position: Size) {
   }
 }
 
-// A session is counted in only one level, so the chances add. They're estimates from different sets
-// of sessions, though, and their sum can pass certainty.
+// The chances are estimates from different sets of sessions, so their sum can pass certainty.
 fn add_chances(edit totals: Map<Size, Chance>, chances: Map<Size, Chance>, reach: Chance) {
   claim every key: Size {
     totals.has(key) == ((old totals).has(key) or chances.has(key))
@@ -52,6 +52,12 @@ fn add_chances(edit totals: Map<Size, Chance>, chances: Map<Size, Chance>, reach
 }
 
 fn both(a: Chance, b: Chance) -> Chance { (a * b).ceil_div(certain) }
+
+// Replaces the chances of some of its variants and pieces.
+pub fn Forecast.correct(edit self, corrected: Demand) {
+  for variant, chance in corrected.variants { @demand.variants[variant] = chance }
+  for piece, chance in corrected.pieces { @demand.pieces[piece] = chance }
+}
 
 // Drops what a list takes care of.
 pub fn Forecast.remove_prepared(edit self, list: Preparation) {

@@ -3,6 +3,7 @@ part plans_terms
 
 import ./catalog { Catalog, Counted }
 import ./chooser { Demand }
+import ./doors { Doors }
 import ./forecast { Forecast }
 import ./merging { Irrelevant, Scope }
 import ./pins { Pins }
@@ -193,7 +194,7 @@ pub fn plan(state: State, screen: Name, hardware: Name) -> Plan {
   learned = routes.learn(routes_of(state.playtests, builds), screens_of(state))
   outlook = learned.outlook(screen)
   (own, _) = forecast_for(outlook, catalog, state.playtests)
-  ahead = look_ahead(outlook.next_screens, learned, catalog, all_pins, state, max_effort_ahead)
+  ahead = look_ahead(screen, learned, catalog, all_pins, state, max_effort_ahead)
 
   empty = Preparation(catalog.work, allowance)
   start = pins.start_list(empty, all_pins.variants_for(screen))
@@ -273,28 +274,31 @@ fn irrelevant_settings(state: State) -> Irrelevant {
 // What the next screens' own lists would leave to stutter. Each of those takes about as long as a
 // plan, so once `max_effort` is spent, the rest of the screens are left out.
 fn look_ahead(
-  next_screens: [Reach],
+  screen: Name,
   learned: Routes,
   catalog: Catalog,
   all_pins: Pins,
   state: State,
   max_effort: Int,
 ) -> Forecast {
-  var ahead = Forecast(), effort = 0
-  for position, next in next_screens {
+  var ahead = Forecast(), taken = Doors(screen), effort = 0
+  for position, next in learned.outlook(screen).next_screens {
     if effort >= max_effort { break }
 
     allowance = state.screens.get(next.level)?.allowance else panic("it's one of the screens")
     pinned = all_pins.variants_for(next.level)
     start = pins.start_list(Preparation(catalog.work, allowance), pinned)
-    var (left, forecast_effort) =
-      forecast_for(learned.outlook(next.level), catalog, state.playtests)
+    outlook = learned.outlook(next.level)
+    var (left, forecast_effort) = forecast_for(outlook, catalog, state.playtests)
     effort += pinned.sum(variant => catalog.work.needs[variant].size)
     effort += forecast_effort + chooser.effort_to_fill(start, left.demand)
     left.remove_prepared(chooser.fill(start, left.demand))
     ahead.add(left, next.chance, position)
+    taken.add(next.level, outlook.levels, left.demand, learned)
   }
 
+  // So far, a player has counted once for each next screen that they visit.
+  ahead.correct(taken.count_once(learned, catalog, state.playtests))
   ahead
 }
 
@@ -322,9 +326,7 @@ fn forecast_for(outlook: Outlook, catalog: Catalog, playtests: Playtests) -> (Fo
 
     reach = outlook.levels[position]
     demand = catalog.demand_in(playtests, reach.level, edit counted)
-    rows =
-      catalog.builds.sum(build => playtests.count_variants_in(build, catalog.hardware, reach.level))
-    effort += rows + demand.pieces.size
+    effort += catalog.count_rows_in(playtests, reach.level) + demand.pieces.size
     total.add(forecast.of_level(reach.level, demand), reach.chance, position)
   }
 

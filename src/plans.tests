@@ -241,6 +241,47 @@ fn World.chance(self, screen: Level, names: [Text]) -> Int {
   min(@levels_from(screen).sum(level => @chance_in(screen, level, names)), 1_000_000)
 }
 
+// The screen's players who share the chance of getting to a level through a next screen.
+fn World.sharers(self, screen: Level, door: Level, level: Level) -> List<Int> {
+  went = @travelers(screen, door).filter(number => @travelers(door, level).has(number))
+  if went.is_empty() { @travelers(screen, door) } else { went }
+}
+
+fn World.exact_reach(self, screen: Level, level: Level) -> F64 {
+  F64(@travelers(screen, level).size) / F64(@travelers(screen, screen).size)
+}
+
+// The chance of getting to a level through any of these next screens.
+fn World.reach_through(self, screen: Level, doors: [Level], level: Level) -> F64 {
+  @travelers(screen, screen).sum(number => {
+    var most = 0.0
+    for door in doors.filter(door => @levels_from(door).has(level)) {
+      sharers = @sharers(screen, door, level)
+      chance = @exact_reach(screen, door) * @exact_reach(door, level)
+      if sharers.has(number) { most = max(most, chance / F64(sharers.size)) }
+    }
+
+    most
+  })
+}
+
+// The chance of a merged variant that these next screens leave, with each player counted once.
+fn World.chance_through(self, screen: Level, doors: [Level], name: Text) -> Int {
+  total = @runs.filter(run => @builds().has(run.build) and run.is_low_end).sum(run => {
+    var most = 0.0
+    for level in Level.all.filter(level => @uses_any(run, level, [name])) {
+      most = max(most, @reach_through(screen, doors, level) / F64(@visitors(level).size))
+    }
+
+    most
+  })
+
+  // It's rounded up, but not for the error in a float.
+  rounded = (total * 1e6 - 1e-6).ceil().to_int() else panic("it's a chance")
+  players = Set.of(doors.flat_map(door => @travelers(screen, door)))
+  min(rounded, share(players.size, @travelers(screen, screen).size))
+}
+
 // ## Times
 
 // Something to compile, and the merged variants that need it.
@@ -412,18 +453,23 @@ fn World.check_pins(self, screen: Level, made: Plan) {
 // What isn't pinned or for a screen's own levels comes last, and would stutter in a next screen's
 // plan. No other such stutter is timed and would fit.
 fn World.check_spare_time(self, screen: Level, made: Plan, state: State) {
-  var ahead = Map<Text, Int>()
+  var ahead = Map<Text, Int>(), left_by = Map<Text, List<Level>>()
   for next in @screens_after(screen) {
     for entry in plan(state, next.name, "low").stutters {
-      ahead.get_or_insert(entry.variant.text(), 0) += both(@reach(screen, next), entry.chance)
+      ahead[entry.variant.text()] = both(@reach(screen, next), entry.chance)
+      left_by.get_or_insert(entry.variant.text(), []).push(next)
     }
+  }
+
+  for name, doors in left_by {
+    if doors.size > 1 { ahead[name] = @chance_through(screen, doors, name) }
   }
 
   (listed, needed) = (names_of(made.prepare), @needed_from(screen))
   for_itself = made.prepare.count(entry => entry.is_pinned or needed.has(entry.variant.text()))
   for entry in made.prepare[for_itself..] {
     expect not needed.has(entry.variant.text())
-    expect ahead.get(entry.variant.text()).map(chance => min(chance, 1_000_000)) == entry.chance
+    expect ahead.get(entry.variant.text()) == entry.chance
   }
 
   for name, _ in ahead {
@@ -670,8 +716,7 @@ test "spare time goes by the share of whole sessions that needed each variant an
   catalog = Catalog(state.playtests, Pool(state, "b2", "low"), irrelevant_settings(state))
   learned = routes.learn(routes_of(state.playtests, catalog.builds), screens_of(state))
   all_pins = Pins(state, catalog.groups)
-  next_screens = learned.outlook("hub").next_screens
-  ahead = look_ahead(next_screens, learned, catalog, all_pins, state, max_effort_ahead).demand
+  ahead = look_ahead("hub", learned, catalog, all_pins, state, max_effort_ahead).demand
 
   var users_of_piece = Map<Size, List<Text>>()
   for variant, group in catalog.groups {
@@ -686,6 +731,20 @@ test "spare time goes by the share of whole sessions that needed each variant an
 fn World.expect_share_of_runs(self, chance: Chance?, names: [Text]) {
   users = @runs.count(run => Level.all.any(level => @uses_any(run, level, names)))
   expect chance is some(given) and 0 <= given - share(users, @runs.size) <= rounding
+}
+
+// The generated runs come from anywhere, on any hardware, so here the routes don't settle it all.
+test "spare time has the plain model's chances where players take several doors" (
+  sample: World,
+  players: List<Player>,
+) {
+  var world = World { ..sample, hub: 120, cave: sample.cave else 0, boss: each(0, sample.hub) }
+  world.runs.append(players.map(player => player.run()))
+  world.runs.push(Player { build: :b2, trips: [] }.run())
+  world.borrow_from_all()
+
+  state = world.state()
+  world.check_spare_time(:hub, plan(state, "hub", "low"), state)
 }
 
 // ## Effort
@@ -713,8 +772,7 @@ test "when the effort runs out, it's the less likely next screens that are left 
   )
   if is_pinned { run_line(edit state, "PIN cave boss.sky") }
 
-  next_screens = learned.outlook("hub").next_screens
-  ahead = look_ahead(next_screens, learned, catalog, Pins(state, catalog.groups), state, max_effort)
+  ahead = look_ahead("hub", learned, catalog, Pins(state, catalog.groups), state, max_effort)
   shaders = ahead.demand.variants.map((variant, _) => catalog.groups[variant].variant.shader[..])
   expect shaders.join(" ") == expected
 }

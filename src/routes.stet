@@ -13,11 +13,11 @@ pub data Outlook {
 }
 
 // A session counts once however often it goes round, since a shader only stutters the first time.
-pub type Routes {
-  screens: Set<Name>,
-  // For each screen, how many sessions reached each level from it. That includes its own level.
-  counts: Map<Name, Map<Name, Int>>,
-}
+pub type Routes { screens: Set<Name>, legs: Legs }
+
+// For each screen, the numbers of the routes that reached each level from it. That includes its own
+// level.
+type Legs = Map<Name, Map<Name, List<Size>>>
 
 // Whether a route has a screen at `from`, and no other from there up to and including `to`.
 pub spec fn is_stretch(route: [Name], screens: Set<Name>, from: Int, to: Int) -> Bool {
@@ -27,11 +27,11 @@ pub spec fn is_stretch(route: [Name], screens: Set<Name>, from: Int, to: Int) ->
 }
 
 pub spec fn Routes.answers_for(self, screen: Name, level: Name) -> Bool {
-  has_leg(@counts, screen, level) and (level == screen or not @screens.has(level))
+  has_leg(@legs, screen, level) and (level == screen or not @screens.has(level))
 }
 
-spec fn has_leg(counts: Map<Name, Map<Name, Int>>, screen: Name, level: Name) -> Bool {
-  counts.get(screen) is some(levels) and levels.has(level)
+spec fn has_leg(legs: Legs, screen: Name, level: Name) -> Bool {
+  legs.get(screen) is some(levels) and levels.has(level)
 }
 
 pub fn learn(routes: [List<Name>], take screens: Set<Name>) -> Routes {
@@ -41,26 +41,25 @@ pub fn learn(routes: [List<Name>], take screens: Set<Name>) -> Routes {
     }
   }
 
-  var counts = Map<Name, Map<Name, Int>>()
-  for route in routes { count_legs(edit counts, legs_of(route, screens)) }
+  var legs = Legs()
+  for number, route in routes { add_route(edit legs, number, legs_of(route, screens)) }
 
-  Routes { screens, counts }
+  Routes { screens, legs }
 }
 
-fn count_legs(edit counts: Map<Name, Map<Name, Int>>, legs: Set<(Name, Name)>) {
+fn add_route(edit legs: Legs, number: Size, taken: Set<(Name, Name)>) {
   claim every screen: Name, level: Name {
-    has_leg(counts, screen, level)
-      == (has_leg(old counts, screen, level) or legs.has((screen, level)))
+    has_leg(legs, screen, level) == (has_leg(old legs, screen, level) or taken.has((screen, level)))
   }
 
-  for leg in legs {
+  for leg in taken {
     invariant every screen: Name, level: Name {
-      has_leg(counts, screen, level)
-        == (has_leg(old counts, screen, level)
-          or (legs.has((screen, level)) and not _rest.has((screen, level))))
+      has_leg(legs, screen, level)
+        == (has_leg(old legs, screen, level)
+          or (taken.has((screen, level)) and not _rest.has((screen, level))))
     }
 
-    counts.get_or_insert(leg.0, Map()).increment(leg.1)
+    legs.get_or_insert(leg.0, Map()).get_or_insert(leg.1, []).push(number)
   }
 }
 
@@ -98,12 +97,14 @@ pub fn Routes.outlook(self, screen: Name) -> Outlook {
   }
 
   own = Reach { level: screen, chance: certain, count: 0 }
-  counts = @counts.get(screen) else return Outlook { levels: [own], next_screens: [] }
-  sessions = counts.get(screen) else panic("a screen is paired with itself")
+  reached = @legs.get(screen) else return Outlook { levels: [own], next_screens: [] }
+  sessions = reached.get(screen)?.size else panic("a screen is paired with itself")
 
   var outlook = Outlook { levels: [Reach { ..own, count: sessions }], next_screens: [] }
-  var onward =
-    counts.map((level, count) => Reach { level, chance: units.chance_of(count, sessions), count })
+  var onward = reached.map((level, routes) => {
+    Reach { level, chance: units.chance_of(routes.size, sessions), count: routes.size }
+  })
+
   onward.sort_by(reach => (-reach.chance, reach.level[..]))
   for reach in onward {
     if reach.level == screen { continue }
@@ -115,4 +116,10 @@ pub fn Routes.outlook(self, screen: Name) -> Outlook {
   }
 
   outlook
+}
+
+// The numbers of the routes that reached a level in a screen's outlook.
+pub fn Routes.travelers(self, screen: Name, level: Name) -> [Size] {
+  reached = @legs.get(screen) else panic("a route saw the screen")
+  reached.get(level) else panic("a route went on to the level")
 }
