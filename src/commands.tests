@@ -1188,3 +1188,55 @@ test "spare time goes to a next screen's pin that doesn't fit there only if it's
     "prepare lava - time=22000 chance=50.00% level=cave merged=1",
   ]
 }
+
+// Hero is pinned to the cave, but only met in a menu.
+fn hero_in_menu() -> State {
+  var state = state_after(["BUILD 1", "SCREEN cave 49999"])
+  walk(edit state, "a", "menu cave")
+  send_all(edit state, ["USE 1 pc a menu hero - 50000 -", "PIN cave hero"])
+  state
+}
+
+test "a pinned variant that doesn't fit is a stutter, though nobody met it there" {
+  expect cave_plan(hero_in_menu()) == """
+    OK 3
+    list build=1 allowance=49999 time=0 stutter_before=0 stutter_after=0
+    level cave chance=100.00% sessions=1
+    stutter hero - time=50000 chance=0.00% level=cave merged=1 pinned=yes
+    """
+}
+
+test "a pinned shader that has changed is shown as untimed, until it's timed again" {
+  var state = hero_in_menu()
+  send_all(edit state, ["SHADER 1 hero x", "SHADER 2 hero y", "BORROW 2 1", "BUILD 2"])
+  expect cave_plan(state).lines()[4..]
+    == ["stutter hero - time=0 chance=0.00% level=cave merged=1 untimed=1 pinned=yes"]
+
+  send_all(edit state, ["TIME 2 pc farm hero - 40000 -"])
+  expect cave_plan(state).lines()[4..]
+    == ["prepare hero - time=40000 chance=0.00% level=cave merged=1 pinned=yes"]
+}
+
+test "pinned stutters that nobody met there come last, in byte order, and add no stutter" {
+  var state = hero_in_menu()
+  send_all(edit state, [
+    "TIME 1 pc farm hero q=9 70000 -",
+    "TIME 1 pc farm hero q=10 0 vs=0",
+    "TIME 1 pc farm fade - 60000 vs=5",
+    "PIN cave fade",
+    "USE 1 pc a cave hero q=1 80000 -",
+    "USE 1 pc a cave moss - 0 -",
+    "USE 1 pc a cave rock - 10 vs=5",
+  ])
+  expect cave_plan(state).lines()[1..] == [
+    "list build=1 allowance=49999 time=15 stutter_before=80015 stutter_after=80000",
+    "level cave chance=100.00% sessions=1",
+    "prepare rock - time=15 chance=100.00% level=cave merged=1",
+    "stutter hero q=1 time=80000 chance=100.00% level=cave merged=1 pinned=yes",
+    "stutter moss - time=0 chance=100.00% level=cave merged=1 untimed=1",
+    "stutter fade - time=60000 chance=0.00% level=cave merged=1 pinned=yes",
+    "stutter hero - time=50000 chance=0.00% level=cave merged=1 pinned=yes",
+    "stutter hero q=10 time=0 chance=0.00% level=cave merged=1 untimed=1 pinned=yes",
+    "stutter hero q=9 time=70000 chance=0.00% level=cave merged=1 pinned=yes",
+  ]
+}
