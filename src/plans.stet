@@ -102,6 +102,16 @@ pub fn plan(state: State, screen: Name, hardware: Name) -> Plan {
     drops_no_pin(source, result.prices, result.prepare, result.allowance, state, screen)
   }
 
+  // Each variant of a pinned shader is in the list or among the stutters, and has just one line.
+  claim if succeeds {
+    pooled = Pool(state, result.build, hardware)
+    hides_no_pin(result.prepare, result.stutters, pooled, irrelevant_settings(state), state, screen)
+  }
+
+  claim if succeeds {
+    has_no_repeat(result.stutters) and are_apart(result.prepare, result.stutters)
+  }
+
   // **Untimed.** All that's in the list is timed, and a stutter is marked just if it isn't.
   claim if succeeds {
     every entry in result.prepare { entry.untimed == 0 }

@@ -360,6 +360,12 @@ fn World.needed_from(self, screen: Level) -> Set<Text> {
   Set.of(@uses_in(@levels_from(screen)).map(used => @name_of(used)))
 }
 
+// The merged variants of the shaders that are pinned to a screen, in byte order.
+fn World.pinned_variants(self, screen: Level) -> List<Text> {
+  pinned = @reports().filter(used => @pinned_to(screen).has(used.shader))
+  Set.of(pinned.map(used => @name_of(used))).keys().sorted()
+}
+
 fn World.check_times(self, screen: Level, made: Plan) {
   (listed, left, jobs) = (names_of(made.prepare), names_of(made.stutters), @jobs())
   expect Set.of(listed + left).size == listed.size + left.size
@@ -373,7 +379,8 @@ fn World.check_times(self, screen: Level, made: Plan) {
     expect entry.untimed == 0 and count_untimed(jobs, listed[at]) == 0
   }
 
-  expect Set.of(left) == @needed_from(screen).difference(Set.of(listed))
+  wanted = @needed_from(screen).union(Set.of(@pinned_variants(screen)))
+  expect Set.of(left) == wanted.difference(Set.of(listed))
   for entry in made.stutters {
     with_it = time_for(jobs, listed + [entry.variant.text()])
     expect entry.time == with_it - made.loading_time
@@ -427,27 +434,28 @@ fn World.check_chances(self, screen: Level, made: Plan) {
 }
 
 // The list starts with the pinned shaders' variants, in order, but for those that are untimed or
-// would overrun the allowance. The rest of it has none of them.
+// would overrun the allowance. The rest of it has none of them. Those that are left out are
+// stutters, and come last if the screen's levels don't use them.
 fn World.check_pins(self, screen: Level, made: Plan) {
-  (shaders, jobs) = (@pinned_to(screen), @jobs())
-  wanted = @reports().filter(used => shaders.has(used.shader)).map(used => @name_of(used))
+  (wanted, needed, jobs) = (@pinned_variants(screen), @needed_from(screen), @jobs())
   var first = List<Text>()
-  for name in Set.of(wanted).keys().sorted() {
+  for name in wanted {
     if count_untimed(jobs, name) == 0 and time_for(jobs, first + [name]) <= made.allowance {
       first.push(name)
     }
   }
 
   expect names_of(made.prepare.first_items(first.size)) == first
-  for at, entry in made.prepare {
-    expect entry.is_pinned == (at < first.size)
-      and entry.is_pinned == wanted.has(entry.variant.text())
-    if entry.is_pinned and not @needed_from(screen).has(entry.variant.text()) {
+  for at, entry in made.prepare { expect entry.is_pinned == (at < first.size) }
+  for entry in made.prepare + made.stutters {
+    expect entry.is_pinned == wanted.has(entry.variant.text())
+    if entry.is_pinned and not needed.has(entry.variant.text()) {
       expect entry.chance == 0 and entry.level == screen.name
     }
   }
 
-  expect not made.stutters.any(entry => entry.is_pinned)
+  last = wanted.filter(name => not first.has(name) and not needed.has(name))
+  expect names_of(made.stutters.last_items(last.size)) == last
 }
 
 // What isn't pinned or for a screen's own levels comes last, and would stutter in a next screen's
@@ -456,6 +464,7 @@ fn World.check_spare_time(self, screen: Level, made: Plan, state: State) {
   var ahead = Map<Text, Int>(), left_by = Map<Text, List<Level>>()
   for next in @screens_after(screen) {
     for entry in plan(state, next.name, "low").stutters {
+      if not @needed_from(next).has(entry.variant.text()) { continue }
       ahead[entry.variant.text()] = both(@reach(screen, next), entry.chance)
       left_by.get_or_insert(entry.variant.text(), []).push(next)
     }

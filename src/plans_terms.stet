@@ -63,6 +63,36 @@ spec fn has_no_repeat(entries: [Entry]) -> Bool {
   }
 }
 
+spec fn are_apart(prepare: [Entry], stutters: [Entry]) -> Bool {
+  opaque
+  every listed in prepare {
+    every left in stutters { listed.variant != left.variant }
+  }
+}
+
+// Whether each pooled variant of the screen's pinned shaders has an entry, and just the stutters of
+// those shaders are marked.
+spec fn hides_no_pin(
+  prepare: [Entry],
+  stutters: [Entry],
+  pool: Pool,
+  irrelevant: Irrelevant,
+  state: State,
+  screen: Name,
+) -> Bool {
+  opaque
+  (every entry in stutters {
+    entry.is_pinned == state.is_pinned(screen, entry.variant.shader)
+  })
+    and every text: Text {
+      if pool.reported.get(text) is some(measured)
+          and state.is_pinned(screen, measured.variant.shader) {
+        has_entry(prepare, measured.variant, irrelevant)
+          or has_entry(stutters, measured.variant, irrelevant)
+      }
+    }
+}
+
 // Whether just the entries of the screen's pinned shaders are marked, and they come first.
 spec fn has_pins_first(entries: [Entry], state: State, screen: Name) -> Bool {
   opaque
