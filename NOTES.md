@@ -1,8 +1,7 @@
 # Notes
 
 ## Open questions
-1. What should happen to a pinned variant that doesn't fit its screen, or is untimed? The ticket has a list start with all of them, but rules 1 and 8 forbid that, and they come first. So it's left out, and the pinned variants after it are still tried. PIN and SCREEN aren't refused for it.
-2. Should a plan show such a variant? It has a `stutter` line if the screen's own levels were seen to use it, as any other would. Otherwise it has no line, since the ticket gives none, though a player who loads a saved game may stall on it.
+None.
 
 ## Rules that must always hold
 1. No list takes longer than its loading screen's allowance, at the times that are charged.
@@ -19,6 +18,7 @@
 12. Pins change no report. Take them back, and the plans are as if there had been none.
 13. A player counts once toward any chance, however many levels or doors they pass through.
 14. In a screen's own levels, a merged variant is at least as likely as each of its members, and `stutter_after` is at least any stutter's `time` multiplied by its `chance`, apart from rounding.
+15. Every merged variant of a pinned shader is either in its screen's list or among its stutters, once.
 
 ## Other rules
 The owner has decided these:
@@ -31,6 +31,7 @@ The owner has decided these:
 - Every build is outdated but the one that a programmer last declared current. Names of builds aren't compared, so going back to an earlier build is allowed.
 - No list relies on an earlier screen's. A player can reach any screen from a saved game, so each list is costed as if nothing were compiled yet.
 - A screen's list starts with the merged variants of the shaders that are pinned to it, whether or not anyone met them in its levels. Pins are for every build and hardware class.
+- A pinned variant that doesn't fit or is untimed is left out of the list, and later ones are still tried. PIN and SCREEN aren't refused for it.
 - Rare stutters fill spare time, once the pinned variants and the likelier stutters are in. To load faster, lower the allowance. A rare one in the screen's own levels even comes before a sure one behind the next screen.
 - A level that's played before any screen, such as a menu, is in no plan. Give it a screen with an allowance of 0 to see its stutters.
 - Test machines are trusted. One can use up the quotas that all share, and its reports can only be removed with the whole build.
@@ -50,7 +51,7 @@ These follow from the design:
 - A chance is a share of sessions, so a player who returns to a level counts once, and one who's still playing counts as having stopped there.
 - What a session is worth is compared before any rounding, so 66.67% over two sessions ties with 100% over three.
 - A pin isn't a report or a fingerprint, so it doesn't keep a lender's shader from being gone.
-- A pin is for its own screen. An earlier screen's spare time goes to a pinned variant only if it's among the next screen's stutters, and that line has no `pinned=yes`.
+- A pin is for its own screen. An earlier screen's spare time goes to a pinned variant only if the next screen's list leaves it out and that screen's levels were seen to use it, and that line has no `pinned=yes`.
 - A plan looks only one screen ahead. Its `stutter` lines are for its own levels, and take no credit for what an earlier screen may have prepared.
 - Spare time is planned from the likeliest next screens first, with a fixed amount of work: about 80 screens of 50,000 variants each, or 15 of 250,000. Their pinned variants count toward that. The rest still get a `next` line, but nothing is prepared for them.
 - A plan is made from the data as it was when work on it began, and names that build.

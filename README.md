@@ -131,13 +131,13 @@ Only first uses are reported, so a shader that testers always meet early is miss
 | `level` | A level that this screen answers for: its own, or one with no screen that players go on to. If `sessions` is 0, it hasn't been played on this hardware, so its stutters are unknown. |
 | `next` | A screen that players see next. |
 | `prepare` | A variant to compile, in this order, with its irrelevant settings left out. `time` leaves out the pieces that earlier lines paid for. It ends with `pinned=yes` if its shader is pinned to this screen. |
-| `stutter` | A variant that didn't fit or is untimed, worst first. `time` is the stall that's left once the list's pieces are compiled. |
+| `stutter` | A variant that didn't fit or is untimed, worst first. `time` is the stall that's left once the list's pieces are compiled. It too ends with `pinned=yes` if its shader is pinned to this screen. |
 
 On the last two, `chance` is how likely a player is to need the variant, `level` is where that's likeliest, and `merged` is how many reported variants it stands for, however many builds reported each.
 
 Each of a level's sessions is *worth* that level's `chance` divided by its `sessions`, and a variant's or a piece's chance is the total worth of those that needed it, up to 100%. One that needed it in several of a screen's levels counts once, where it's worth most, or on a tie in the first that the plan lists.
 
-A merged variant is *untimed* if none of its members has a timing of its own, or if any of its pieces has none. It never enters a list, even in spare time, until the missing timings arrive. Its `stutter` line ends with `untimed=N`, which counts its pieces that have no timing, plus one if its own time has none. Those add nothing to `time`, `stutter_before` or `stutter_after`, so the real stall may be worse than its place in the order suggests.
+A merged variant is *untimed* if none of its members has a timing of its own, or if any of its pieces has none. It never enters a list, even in spare time, until the missing timings arrive. Its `stutter` line has `untimed=N`, before any `pinned=yes`, which counts its pieces that have no timing, plus one if its own time has none. Those add nothing to `time`, `stutter_before` or `stutter_after`, so the real stall may be worse than its place in the order suggests.
 
 Variants are chosen by the expected stutter that they save for each microsecond of loading. After its pins, the screen's own levels come first, and spare time goes to what the next screens' own lists, with their pins, leave to stutter. The choice is greedy, so a list isn't always the best possible.
 
@@ -154,9 +154,10 @@ Otherwise it's an estimate, since a level's sessions include those that came ano
 ### Pins
 A screen's list starts with the merged variants of its pinned shaders: all those on the plan's hardware class, from any level, a TIME or a lender. They're in byte order of shader, and then of settings as the line shows them. If the screen's own levels weren't seen to use one, its `chance` is `0.00%` and its `level` is the screen's. Pins change no report and no `stutter_before`, so after UNPIN the plans are as if there had been none.
 
+A pinned variant that doesn't fit the allowance is left out, and those after it are still tried. So is one that's untimed, as a lender's changed shader is until it's timed again. Each gets a `stutter` line with `pinned=yes`. Those that the screen's own levels weren't seen to use come last, in byte order of shader and then settings. They add nothing to `stutter_before` or `stutter_after`, and take no earlier screen's spare time.
+
 Pins have limits.
-- A pinned variant that doesn't fit the allowance is left out, and those after it are still tried. So is one that's untimed, as a lender's changed shader is until it's timed again. It only gets a `stutter` line if the screen's own levels were seen to use it, so check that the `pinned=yes` lines have all that you expect.
-- A shader that has no variants adds nothing, and so does a misspelled name.
+- A shader that has no variants adds no line. That goes for one that's gone, and for a misspelled name.
 - Pins are taken however rare their variants are, so they can crowd out a sure stutter. Watch `stutter_after`.
 
 Data from a release without pins still opens. That release can't open data that has any.

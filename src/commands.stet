@@ -188,9 +188,10 @@ fn describe_plan(plan: Plan) -> Text {
 
 fn describe_entry(entry: Entry) -> Text {
   Entry { variant, merged, time, chance, level, untimed, is_pinned } = entry
-  line = "{variant.text()} time={time} chance={percent(chance)} level={level} merged={merged}"
-  if untimed > 0 { return "{line} untimed={untimed}" }
-  if is_pinned { "{line} pinned=yes" } else { line }
+  var line = "{variant.text()} time={time} chance={percent(chance)} level={level} merged={merged}"
+  if untimed > 0 { line.add(" untimed={untimed}") }
+  if is_pinned { line.add(" pinned=yes") }
+  line
 }
 
 fn percent(chance: Chance) -> Text { "{(F64(chance) / 10_000.0).to_fixed(2)}%" }

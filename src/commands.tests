@@ -1136,9 +1136,16 @@ test "a pinned shader comes from a lender, but not once it has changed or gone" 
     == "list build=2 allowance=60000 time=50000 stutter_before=35000 stutter_after=0"
   expect cave_plan(state).lines()[4..] == pinned_plan.lines()[3..6]
 
-  send_all(edit state, ["SHADER 2 hero {each("h2", "-")}"])
-  expect cave_plan(state).lines()[4..]
-    == ["prepare moss - time=35000 chance=100.00% level=cave merged=1"]
+  moss = "prepare moss - time=35000 chance=100.00% level=cave merged=1"
+  send_all(edit state, ["SHADER 2 hero h2"])
+  expect cave_plan(state).lines()[4..] == [
+    moss,
+    "stutter hero skin=0 time=0 chance=0.00% level=cave merged=1 untimed=1 pinned=yes",
+    "stutter hero skin=1 time=0 chance=0.00% level=cave merged=1 untimed=1 pinned=yes",
+  ]
+
+  send_all(edit state, ["SHADER 2 hero -"])
+  expect cave_plan(state).lines()[4..] == [moss]
 }
 
 test "a pinned variant that doesn't fit is left out, and doesn't keep out those after it" {
@@ -1147,25 +1154,29 @@ test "a pinned variant that doesn't fit is left out, and doesn't keep out those 
     "prepare hero skin=0 time=25000 chance=0.00% level=cave merged=1 pinned=yes",
     "prepare hero skin=1 time=10000 chance=0.00% level=cave merged=1 pinned=yes",
     "prepare moss - time=15000 chance=100.00% level=cave merged=1 pinned=yes",
-    "stutter lava - time=22000 chance=50.00% level=cave merged=1",
+    "stutter lava - time=22000 chance=50.00% level=cave merged=1 pinned=yes",
   ]
 
   send_all(edit state, ["SCREEN cave 24999"])
   expect cave_plan(state).lines()[3..] == [
     "prepare lava - time=22000 chance=50.00% level=cave merged=1 pinned=yes",
-    "stutter moss - time=35000 chance=100.00% level=cave merged=1",
+    "stutter moss - time=35000 chance=100.00% level=cave merged=1 pinned=yes",
+    "stutter hero skin=0 time=25000 chance=0.00% level=cave merged=1 pinned=yes",
+    "stutter hero skin=1 time=30000 chance=0.00% level=cave merged=1 pinned=yes",
   ]
 }
 
-test "a pinned variant that's untimed is left out, and is a stutter if the screen's levels use it" {
+test "a pinned variant that's untimed is left out, and is a stutter" {
   state = pins_after([
     "PIN cave hero",
     "USE 1 pc a hub hero cape=1 0 -",
     "USE 1 pc b cave hero cape=2 5 fs=0",
   ])
   expect cave_plan(state).lines()[3..]
-    == pinned_plan.lines()[3..]
-      + ["stutter hero cape=2 time=5 chance=50.00% level=cave merged=1 untimed=1"]
+    == pinned_plan.lines()[3..] + [
+      "stutter hero cape=2 time=5 chance=50.00% level=cave merged=1 untimed=1 pinned=yes",
+      "stutter hero cape=1 time=0 chance=0.00% level=cave merged=1 untimed=1 pinned=yes",
+    ]
 }
 
 test "spare time goes to what the next screen's pins crowd out of its list" {
@@ -1180,7 +1191,7 @@ test "spare time goes to what the next screen's pins crowd out of its list" {
   expect not hub_plan(state).contains("pinned")
 }
 
-test "spare time goes to a next screen's pin that doesn't fit there only if it's a stutter there" {
+test "spare time goes to a next screen's pin that doesn't fit there only if it's used there" {
   state =
     pins_after(["TIME 1 pc farm fade - 2000 -", "SCREEN cave 0", "PIN cave fade", "PIN cave lava"])
   expect hub_plan(state).lines()[6..] == [

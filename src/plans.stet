@@ -29,7 +29,7 @@ pub data Entry {
   chance: Chance,  // that a player will need it
   level: Name,  // where that's likeliest
   untimed: Size,  // how many of its parts have no timing, and so add nothing to `time`
-  is_pinned: Bool = false,  // whether a pin put it in the list
+  is_pinned: Bool = false,  // whether its shader is pinned to the screen
 }
 
 // A level that the screen answers for, and how many sessions have entered it on this hardware.
@@ -52,7 +52,7 @@ pub data Plan {
   levels: List<Coverage>,
   next_screens: List<Reach>,
   prepare: List<Entry>,   // in the order to prepare them
-  stutters: List<Entry>,  // the worst first
+  stutters: List<Entry>,  // the worst first, and last the pinned ones that no level was seen to use
   prices: ProofOnly<List<Price>>,
 }
 
@@ -207,10 +207,11 @@ pub fn plan(state: State, screen: Name, hardware: Name) -> Plan {
   ahead = look_ahead(screen, learned, catalog, all_pins, state, max_effort_ahead)
 
   empty = Preparation(catalog.work, allowance)
-  start = pins.start_list(empty, all_pins.variants_for(screen))
+  pinned = all_pins.variants_for(screen)
+  start = pins.start_list(empty, pinned)
   list = chooser.fill(chooser.fill(start, own.demand), ahead.demand)
   prepare = entries_of(list, start.chosen.size, screen, catalog, own, ahead)
-  stutters = stutters_after(list, catalog, own)
+  stutters = stutters_after(list, pinned, screen, catalog, own)
 
   proof entries_are_charged_once(source, catalog, list, prepare)
   proof pins_come_first(state, screen, catalog, start, list, prepare)
@@ -376,27 +377,35 @@ fn entries_of(
   entries
 }
 
-fn stutters_after(list: Preparation, catalog: Catalog, own: Forecast) -> List<Entry> {
+// What the screen's levels use or its pins ask for, and the list doesn't have.
+fn stutters_after(
+  list: Preparation,
+  pinned: [Size],
+  screen: Name,
+  catalog: Catalog,
+  own: Forecast,
+) -> List<Entry> {
   claim have_counts(result, catalog)
   claim every variant, _ in own.demand.variants {
     (any choice in list.chosen { choice.variant == variant })
       or any entry in result { catalog.groups.get(variant)?.variant == entry.variant }
   }
 
-  chosen = Set.of(list.chosen.map(choice => choice.variant))
-  var stutters = List<Entry>()
-  needed = own.demand.variants.keys().sorted()
-  for at, variant in needed {
-    // Each variant so far is in the list or has a stutter.
-    invariant every earlier in needed[..at] {
-      chosen.has(earlier)
-        or any entry in stutters { catalog.groups.get(earlier)?.variant == entry.variant }
+  var wanted = Set.of(own.demand.variants.keys().sorted())
+  wanted.extend(pinned)
+  all_pinned = Set.of(pinned)
+  var stutters = wanted.keys().filter(variant => not list.listed.has(variant)).map(variant => {
+    need: (Chance, Name) = if own.demand.variants.has(variant) {
+      own.need_for(variant)
+    } else {
+      (0, screen)
     }
 
-    if chosen.has(variant) { continue }
-    stutters.push(entry_for(catalog, own.need_for(variant), variant, list.time_left_for(variant)))
-  }
+    entry = entry_for(catalog, need, variant, list.time_left_for(variant))
+    Entry { ..entry, is_pinned: all_pinned.has(variant) }
+  })
 
+  // The sort is stable, so those that are only here for a pin stay last, and in order.
   stutters.sort_by(entry => -i128(entry.time) * entry.chance)
   stutters
 }

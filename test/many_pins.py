@@ -25,7 +25,8 @@ try:
     # A thousand of them have a variant, and the screen has room for 900.
     send_from_all(TESTER, [f"TIME 1 pc farm {shader} - 1 -" for shader in SHADERS[::100]])
     assert timed("plan", lambda: exchange(PROGRAMMER, [f"PLAN {LEVEL} pc"]))[3:] == [
-        f"prepare {shader} - time=1 chance=0.00% level={LEVEL} merged=1 pinned=yes" for shader in SHADERS[:90_000:100]
+        f"{'prepare' if i < 900 else 'stutter'} {shader} - time=1 chance=0.00% level={LEVEL} merged=1 pinned=yes"
+        for i, shader in enumerate(SHADERS[::100])
     ]
 
     # Only a new pin is refused, on any screen, and an UNPIN makes room for just one of those that race.
