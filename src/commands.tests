@@ -1251,3 +1251,36 @@ test "pinned stutters that nobody met there come last, in byte order, and add no
     "stutter hero q=9 time=70000 chance=0.00% level=cave merged=1 pinned=yes",
   ]
 }
+
+// ## Removing a screen
+
+test "a screen can be removed once it has no pins, and the plans are then as before" {
+  var state = state_after(["BUILD 1", "SCREEN hub 50000"])
+  walk(edit state, "a b", "hub yard")
+  send_all(edit state, [
+    "USE 1 pc a yard grass - 50000 -",
+    "USE 1 pc b yard grass - 50000 -",
+    "USE 1 pc a hub bird - 10000 -",
+  ])
+  before = (hub_plan(state), status(state))
+  expect hub_list(state) == ["grass - time=50000 chance=100.00% level=yard merged=1"]
+  expect hub_plan(state).contains(" stutter_before=55000 stutter_after=5000\n")
+
+  send_all(edit state, ["SCREEN yard 0"])
+  expect hub_list(state) == ["bird - time=10000 chance=50.00% level=hub merged=1"]
+
+  send_all(edit state, ["PIN yard grass"])
+  pinned = status(state)
+  expect send(edit state, "SCREEN yard -") == "ERR pinned"
+  expect status(state) == pinned
+
+  send_all(edit state, ["UNPIN yard grass", "SCREEN yard -", "SCREEN yard -"])
+  expect (hub_plan(state), status(state)) == before
+  expect send(edit state, "PLAN yard pc") == "ERR no_screen"
+  expect send(edit state, "PIN yard grass") == "ERR no_screen"
+}
+
+test "only a screen's own pins keep it from being removed" {
+  state = state_after(["SCREEN yard 0", "SCREEN yard2 0", "PIN yard2 yard", "SCREEN yard -"])
+  expect status(state) == "OK 2\nscreen yard2 allowance=0\npin yard2 yard"
+}

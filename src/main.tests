@@ -142,6 +142,7 @@ test "a test machine can't do what's for programmers" {
     for request in [
       "BUILD b1", "SCREEN cave 1", "IGNORE * fog", "HEED * fog", "FORGET b1", "STATUS",
       "PLAN cave low", "SHADER b1 rock r1", "BORROW b2 b1", "PIN cave hero", "UNPIN cave hero",
+      "SCREEN cave -",
     ] {
       expect send("rig", request) == "ERR forbidden"
     }
@@ -169,6 +170,7 @@ test "a test machine gets the same replies, whatever has been declared" {
       ("HEED water fog", "ERR forbidden"),
       ("PIN hub water", "ERR forbidden"),
       ("UNPIN hub water", "ERR forbidden"),
+      ("SCREEN hub -", "ERR forbidden"),
       ("STATUS", "ERR forbidden"),
     ] {
       expect send("rig", request) == reply
@@ -690,5 +692,48 @@ test "programmers who pin at once make one pin each at most, and a racing plan h
     expect first == "OK\nOK" and second == "OK\nOK"
     expect plan == before or plan == pinned_plan
     expect send("ann", "STATUS").ends_with("sessions=2\npin cave hero\npin hub moss")
+  })
+}
+
+// ## Removing a screen
+
+test "a removed screen stays removed after a crash, and a test machine can't remove one" {
+  with_server(() => {
+    meet_hero_in_hub()
+    expect send("ann", "SCREEN cave -") == "OK"
+    expect send("rig", "SCREEN hub -") == "ERR forbidden"
+    before = send("ann", "PLAN hub pc")
+    expect before.contains("\nlevel cave ")
+
+    if each(true, false) { scenarios.kill() } else { power_loss() }
+    start([])
+    sign_in_programmer("after")
+    expect send("after", "PLAN hub pc") == before
+    expect send("after", "PLAN cave pc") == "ERR no_screen"
+  })
+}
+
+test "whatever fails, a confirmed removal of a screen is kept, and can be sent again" {
+  with_server(() => {
+    expect send("ann", "SCREEN cave 500") == "OK"
+    reply = simulate(() => send("ann", "SCREEN cave -"))
+
+    sign_in_programmer("retry")
+    status = send("retry", "STATUS")
+    expect status == "OK 0" or (reply != "OK" and status == "OK 1\nscreen cave allowance=500")
+    expect send("retry", "SCREEN cave -\nSTATUS") == "OK\nOK 0"
+  })
+}
+
+test "of removing a screen and pinning to it at once, just one succeeds" {
+  with_server(() => {
+    sign_in_programmer("bo")
+    expect send("ann", "SCREEN cave 500") == "OK"
+    (removed, pinned) = simulate(
+      only: [],
+      () => tasks.all(() => send("ann", "SCREEN cave -"), () => send("bo", "PIN cave hero")),
+    )
+    expect (removed, pinned, send("ann", "STATUS")) is ("OK", "ERR no_screen", "OK 0")
+      | ("ERR pinned", "OK", "OK 2\nscreen cave allowance=500\npin cave hero")
   })
 }
