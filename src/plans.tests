@@ -590,6 +590,57 @@ test "once pins are taken back, the plans are as if there had been none" (sample
   }
 }
 
+// There's a case for each declaration that's kept in a table.
+type Mistake =
+  | screen(Level, Allowance)
+  | pin(Level, Shader)
+  | ignore(Shader)
+  | fingerprint(Build, Shader)
+  | borrow
+
+// The lines that make a mistake, and those that put back what the world had declared.
+fn World.lines_for(self, mistake: Mistake) -> (List<Text>, List<Text>) {
+  match mistake {
+    :screen(level, allowance) => {
+      declared = @allowance(level).map(time => "{time}") else "-"
+      (["SCREEN {level} {allowance}"], ["SCREEN {level} {declared}"])
+    }
+    :pin(level, shader) => {
+      (screen, restored) = @lines_for(:screen(level, 0))
+      pin = if @pinned_to(level).has(shader) { "PIN" } else { "UNPIN" }
+      (screen + ["PIN {level} {shader}"], ["{pin} {level} {shader}"] + restored)
+    }
+    :ignore(shader) => (["IGNORE {shader} fog"], ["HEED {shader} fog"])
+    :fingerprint(build, shader) => {
+      declared = @fingerprint(build, shader)?.name else "-"
+      (["SHADER {build} {shader} wrong"], ["SHADER {build} {shader} {declared}"])
+    }
+    :borrow => (["BORROW b2 b1"], ["BORROW b2 {list_of(@lenders().map(build => "{build}"))}"])
+  }
+}
+
+fn answers_of(state: State) -> List<Text> {
+  plans = Level.all.map(level => {
+    commands.answer(state, :plan(level.name, "low")) catch reason { "ERR {reason.name}" }
+  })
+
+  [commands.answer(state, :status)] + plans
+}
+
+test "any mistaken declaration can be taken back, and leaves no trace in a reply" (
+  sample: World,
+  mistake: Mistake,
+) {
+  var world = copy sample
+  world.start_all_in_hub()
+
+  var state = world.state()
+  before = answers_of(state)
+  (made, taken_back) = world.lines_for(mistake)
+  for line in made + taken_back { run_line(edit state, line) }
+  expect answers_of(state) == before
+}
+
 // If the hub is the only screen and every session starts there, a plan has nothing to estimate. Its
 // figures are then plain averages over the sessions, however their first uses fall into levels.
 test "a plan for whole sessions expects the stutter that those sessions had" (sample: World) {
