@@ -10,7 +10,7 @@ None.
 4. A shader from an outdated build never enters a current list. Each variant in a list stands for one that was reported for the current build, or for a lender where its shader is unchanged, and so is the current build's own.
 5. No stutter is hidden: what a screen's levels were seen to use is either in its list or among the stutters that remain. That includes what a lender saw, unless the shader is gone.
 6. A report that got `OK` is never lost, and one that's sent again never counts twice, in a sample or anywhere else.
-7. Only a graphics programmer can read a list, or change the build, an allowance, what's irrelevant, a fingerprint, a build's lenders or a pin.
+7. Only a graphics programmer can read a list, or change the build, a screen, what's irrelevant, a fingerprint, a build's lenders or a pin.
 8. No list has an untimed variant, and one that a screen's levels use is always among its stutters.
 9. What a piece, or a reported variant's own time, is charged is a timing that was really sent for it on that hardware class, for the current build or for something unchanged in a lender. It's never below the usual time in the build that it's taken from.
 10. Borrowing changes no report. Take it back, and the plan is as if nothing had been borrowed.
@@ -19,6 +19,7 @@ None.
 13. A player counts once toward any chance, however many levels or doors they pass through.
 14. In a screen's own levels, a merged variant is at least as likely as each of its members, and `stutter_after` is at least any stutter's `time` multiplied by its `chance`, apart from rounding.
 15. Every merged variant of a pinned shader is either in its screen's list or among its stutters, once.
+16. Removing a screen changes no report, and no pin outlives its screen. Plans, STATUS and the quota are then as if it had never been declared.
 
 ## Other rules
 The owner has decided these:
@@ -45,7 +46,7 @@ These follow from the design:
 - A TIME is a report of its shader, so a lender counts and lends a shader that it only timed, and a shader that the current build only timed isn't gone.
 - A piece's timings that an unchanged shader lends apply to every variant that has the piece, even one of a new or changed shader.
 - A time that was saved before samples were kept counts as a timing when a build is chosen for a charge, but not toward the three.
-- Screens and irrelevant settings carry over from build to build, and a screen has one allowance for all hardware. A screen can't be removed, but its allowance can be 0.
+- Screens and irrelevant settings carry over from build to build, and a screen has one allowance for all hardware.
 - A merged variant costs the slowest own time that any of its members is charged, plus every piece that any of them was reported with.
 - If one report names a piece twice, those are two times from its session, in that order.
 - A chance is a share of sessions, so a player who returns to a level counts once, and one who's still playing counts as having stopped there.

@@ -105,6 +105,7 @@ A request is one line of words, and a client may send many without waiting. It h
 | `TIME build hardware session shader settings time pieces` | either | Reports a compile as USE does, with no level and no first use. It needs no ENTER, and its session counts as any other. |
 | `BUILD build` | programmer | Makes a build current, and all others outdated. |
 | `SCREEN level allowance` | programmer | Gives a level a loading screen, or changes its allowance. |
+| `SCREEN level -` | programmer | Removes a level's screen, if it has one, as if it had never been declared. While the screen has pins, it gets `ERR pinned`. |
 | `IGNORE shader setting` | programmer | Declares a setting irrelevant, for one shader or for `*`. |
 | `HEED shader setting` | programmer | Takes that back. Both also apply to earlier reports. |
 | `SHADER build shader fingerprint` | programmer | Says that a build has a shader. The fingerprint is a name that changes with its code or any of its pieces' code. It replaces any earlier one, and `-` takes it back. |
@@ -192,7 +193,7 @@ Borrowing has limits.
 Data from a release without borrowing still opens. That release can't open data that has fingerprints or lenders.
 
 ### Limits
-A name has up to 128 letters, digits and `_-./:+`, and a time is an hour at most. A variant has up to 4,096 bytes of settings and 64 pieces, and a line up to 16,384 bytes. A build has up to 10,000 sessions on each hardware class. In all, there's room for 10,000 screens, 100,000 irrelevant settings, 100,000 pins, 200,000 sessions, 2 million steps, a million fingerprints, a million variants, 2 million pieces and 4 million pairs of a level and a variant. Past those, or when memory or the disk runs short, the reply is `ERR full`. UNPIN makes room for a pin, and FORGET makes room for reports and fingerprints, or in memory. It needs disk space itself, so if the disk is full, free some first.
+A name has up to 128 letters, digits and `_-./:+`, and a time is an hour at most. A variant has up to 4,096 bytes of settings and 64 pieces, and a line up to 16,384 bytes. A build has up to 10,000 sessions on each hardware class. In all, there's room for 10,000 screens, 100,000 irrelevant settings, 100,000 pins, 200,000 sessions, 2 million steps, a million fingerprints, a million variants, 2 million pieces and 4 million pairs of a level and a variant. Past those, or when memory or the disk runs short, the reply is `ERR full`. `SCREEN level -` makes room for a screen, UNPIN for a pin, and FORGET for reports and fingerprints, or in memory. FORGET needs disk space itself, so if the disk is full, free some first.
 
 On a small machine, a plan for a build of 250,000 variants took about a second. One with a million in a single level took 12 seconds and 1.7 GB, and a million borrowed from eight lenders took 16 seconds. Looking ahead to many large screens added up to 20 seconds. A plan is given up after two minutes of work.
 

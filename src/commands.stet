@@ -68,6 +68,10 @@ pub fn declare(edit state: State, declaration: Declaration) {
     succeeds == (state.screens.row(level) is not none)
   }
 
+  claim if declaration is :screen(level, none) {
+    fails == any shader: Name { state.is_pinned(level, shader) }
+  }
+
   // **Borrowing, pins.** No declaration changes a report.
   claim identical(state.playtests, old state.playtests)
 
@@ -76,7 +80,11 @@ pub fn declare(edit state: State, declaration: Declaration) {
       if state.playtests.is_forgetting(build) { fail Rejection.forgetting }
       state.build = build
     }
-    :screen(level, allowance) => state.screens.put(level, Screen { allowance })
+    :screen(level, some(allowance)) => state.screens.put(level, Screen { allowance })
+    :screen(level, none) => {
+      if state.pins.count_under(level) > 0 { fail Rejection.pinned }
+      state.screens.remove(level)
+    }
     :ignore(scope, setting) => state.ignored.put((scope, setting), Ignored {})
     :heed(scope, setting) => {
       if scope != "*" and state.ignored.has(("*", setting)) { fail Rejection.ignored_everywhere }

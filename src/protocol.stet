@@ -15,7 +15,7 @@ pub type Query = status | plan(screen: Name, hardware: Name)
 // What a graphics programmer tells the server.
 pub type Declaration =
   | build(Name)
-  | screen(level: Name, allowance: Micros)
+  | screen(level: Name, allowance: Micros?)  // With none, the screen is removed.
   | ignore(scope: Scope, setting: Name)
   | heed(scope: Scope, setting: Name)
   | shader(build: Name, shader: Name, fingerprint: Name?)
@@ -46,7 +46,7 @@ pub fn parse(line: [u8]) -> Request {
       event: :time(parse_compile(shader, settings, own_time, pieces)),
     })
     ["BUILD", build] => :declare(:build(parse_name(build)))
-    ["SCREEN", level, allowance] => :declare(:screen(parse_name(level), parse_micros(allowance)))
+    ["SCREEN", level, allowance] => :declare(:screen(parse_name(level), parse_allowance(allowance)))
     ["IGNORE", scope, setting] => :declare(:ignore(parse_scope(scope), parse_name(setting)))
     ["HEED", scope, setting] => :declare(:heed(parse_scope(scope), parse_name(setting)))
     ["SHADER", build, shader, fingerprint] =>
@@ -98,6 +98,10 @@ fn parse_pairs(word: Str) -> List<(Name, Str)> {
     (name, value) = pair.cut('=')
     (parse_name(name), value else fail Rejection.bad)
   })
+}
+
+fn parse_allowance(word: Str) -> Micros? {
+  if word == "-" { none } else { parse_micros(word) }
 }
 
 fn parse_fingerprint(word: Str) -> Name? {

@@ -13,6 +13,7 @@ pub type Rejection =
   | forgetting          // That build's reports are being removed.
   | no_build            // No build has been declared current.
   | no_screen           // That level has no loading screen.
+  | pinned              // A screen can't be removed while it has pins.
   | no_reports          // The current build and its lenders have no session on that hardware class.
   | busy                // The server has too much other work.
   | too_slow            // The answer would take too long to work out.

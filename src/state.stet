@@ -35,6 +35,9 @@ pub State is saved_state.Stored {
     if not tx.skips_proof {
       proved require if before.keeps_current() { after.keeps_current() }
 
+      // **Pins.** None outlives its screen.
+      proved require if before.has_screens_for_pins() { after.has_screens_for_pins() }
+
       // **Reports.** No change loses one, unless its build was already being forgotten.
       proved require every build: Name {
         before.playtests.is_marked(build) or after.playtests.keeps_rows(before.playtests, build)
@@ -74,6 +77,14 @@ spec fn State.keeps_current(self) -> Bool {
   if @build is some(build) { not @playtests.is_marked(build) }
 }
 
-pub proof fn new_state_keeps_current() { claim State {}.keeps_current() }
+spec fn State.has_screens_for_pins(self) -> Bool {
+  every screen: Name, shader: Name {
+    if @is_pinned(screen, shader) { @screens.row(screen) is not none }
+  }
+}
+
+pub proof fn new_state_keeps_rules() {
+  claim State {}.keeps_current() and State {}.has_screens_for_pins()
+}
 
 pub const database = saved_state.Database<State>.new()

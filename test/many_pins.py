@@ -35,6 +35,11 @@ try:
     with ThreadPoolExecutor(8) as programmers:
         replies = programmers.map(lambda i: exchange(PROGRAMMER, [f"PIN cave hero{i}"]), range(8))
         assert sorted(replies) == [["ERR full"]] * 7 + [["OK"]]
+
+    # At the quota of screens, removing one that has no pins makes room for one more.
+    send_from_all(PROGRAMMER, [f"SCREEN level{i} 0" for i in range(9_998)])
+    last = [f"SCREEN {LEVEL} -", "SCREEN yard -", "SCREEN yard 0", "SCREEN level0 -", "SCREEN yard 0", "SCREEN level0 0"]
+    assert exchange(PROGRAMMER, last) == ["ERR pinned", "OK", "ERR full", "OK", "OK", "ERR full"]
 finally:
     server.terminate()
 assert server.wait(30) == 0
