@@ -1252,6 +1252,55 @@ test "pinned stutters that nobody met there come last, in byte order, and add no
   ]
 }
 
+// Players need one of hero's variants, and the other was only timed.
+fn hero_pinned_to(screen: Str, route: Str) -> State {
+  var state = state_after(["BUILD 1", "SCREEN hub 50000", "SCREEN {screen} 50000"])
+  walk(edit state, "a", route)
+  send_all(edit state, [
+    "USE 1 pc a {screen} hero skin=1 50000 -",
+    "TIME 1 pc farm hero skin=0 10000 -",
+    "PIN {screen} hero",
+  ])
+  state
+}
+
+test "a pinned variant that nobody used doesn't take the room of one that players need" {
+  var state = hero_pinned_to("hub", "hub")
+  expect hub_plan(state) == """
+    OK 4
+    list build=1 allowance=50000 time=50000 stutter_before=50000 stutter_after=0
+    level hub chance=100.00% sessions=1
+    prepare hero skin=1 time=50000 chance=100.00% level=hub merged=1 pinned=yes
+    stutter hero skin=0 time=10000 chance=0.00% level=hub merged=1 pinned=yes
+    """
+
+  send_all(edit state, ["SCREEN hub 60000"])
+  expect hub_list(state) == [
+    "hero skin=1 time=50000 chance=100.00% level=hub merged=1 pinned=yes",
+    "hero skin=0 time=10000 chance=0.00% level=hub merged=1 pinned=yes",
+  ]
+}
+
+test "nor does it in the next screen's list, which then leaves nothing for spare time" {
+  expect hub_list(hero_pinned_to("cave", "hub cave")).is_empty()
+}
+
+// Two thirds is rounded up once for the hub's variant, and twice for the one that's in two levels.
+test "pinned variants whose lines show the same chance are in byte order" {
+  var state = state_after(["BUILD 1", "SCREEN hub 100", "PIN hub hero"])
+  walk(edit state, "a b c", "hub yard")
+  send_all(edit state, [
+    "USE 1 pc a hub hero skin=0 10 -",
+    "USE 1 pc b hub hero skin=0 10 -",
+    "USE 1 pc a hub hero skin=1 10 -",
+    "USE 1 pc b yard hero skin=1 10 -",
+  ])
+  expect hub_list(state) == [
+    "hero skin=0 time=10 chance=66.67% level=hub merged=1 pinned=yes",
+    "hero skin=1 time=10 chance=66.67% level=hub merged=1 pinned=yes",
+  ]
+}
+
 // ## Removing a screen
 
 test "a screen can be removed once it has no pins, and the plans are then as before" {
