@@ -162,6 +162,11 @@ fn share(count: Int, total: Int) -> Int { (count * 1_000_000 + total - 1) / tota
 
 fn both(a: Int, b: Int) -> Int { (a * b + 999_999) / 1_000_000 }
 
+// The percentage that a line shows.
+fn shown(chance: Int) -> F64 {
+  (F64(chance) / 10_000.0).to_fixed(2).to_float() else panic("it's a number")
+}
+
 // Each level's part of a chance is rounded up three times, by less than a millionth.
 const rounding = 3 * Level.all.size
 
@@ -718,6 +723,17 @@ test "a merged variant is at least as likely as each of its members" (sample: Wo
   for used in apart.uses_in(apart.levels_from(:hub)) {
     member = before.get(apart.name_of(used)) else panic("it's in the plan")
     expect after.get(merged.name_of(used)) is some(chance) and chance + rounding >= member
+  }
+}
+
+test "a pinned variant never loses its room to a rarer one" (sample: World) {
+  var world = sample.with_uneven_levels()
+  world.pins[Int(Level.hub)] = [true, true]
+
+  (made, jobs) = (world.hub_plan(), world.jobs())
+  for left in made.stutters.filter(entry => entry.untimed == 0) {
+    as_likely = made.prepare.filter(entry => shown(entry.chance) >= shown(left.chance))
+    expect time_for(jobs, names_of(as_likely + [left])) > made.allowance
   }
 }
 
