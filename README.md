@@ -153,7 +153,7 @@ The result is never below what one of those doors gives alone, or above the shar
 Otherwise it's an estimate, since a level's sessions include those that came another way. Say that a goes hub, east, west, that b goes hub, west, and that both need a piece wherever they go. Then a counts as 50% in the east, and b as only 25%, being one of the west's two sessions, so a sure stall gets 75%. It can also be too high, if different sessions from elsewhere needed it in several levels that the same players visit. Only spare time is affected.
 
 ### Pins
-A screen's list starts with the merged variants of its pinned shaders: all those on the plan's hardware class, from any level, a TIME or a lender. They're in byte order of shader, and then of settings as the line shows them. If the screen's own levels weren't seen to use one, its `chance` is `0.00%` and its `level` is the screen's. Pins change no report and no `stutter_before`, so after UNPIN the plans are as if there had been none.
+A screen's list starts with the merged variants of its pinned shaders: all those on the plan's hardware class, from any level, a TIME or a lender. They're tried likeliest first, by the `chance` that their lines show, and then in byte order of shader and of settings as the line shows them. If the screen's own levels weren't seen to use one, its `chance` is `0.00%` and its `level` is the screen's. Pins change no report and no `stutter_before`, so after UNPIN the plans are as if there had been none.
 
 A pinned variant that doesn't fit the allowance is left out, and those after it are still tried. So is one that's untimed, as a lender's changed shader is until it's timed again. Each gets a `stutter` line with `pinned=yes`. Those that the screen's own levels weren't seen to use come last, in byte order of shader and then settings. They add nothing to `stutter_before` or `stutter_after`, and take no earlier screen's spare time.
 

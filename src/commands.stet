@@ -202,7 +202,7 @@ fn describe_entry(entry: Entry) -> Text {
   line
 }
 
-fn percent(chance: Chance) -> Text { "{(F64(chance) / 10_000.0).to_fixed(2)}%" }
+fn percent(chance: Chance) -> Text { "{units.percent(chance)}%" }
 
 fn listing(lines: [Text]) -> Text {
   var reply = "OK {lines.size}"

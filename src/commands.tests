@@ -1056,9 +1056,9 @@ test "a pinned variant that the screen's levels use keeps its chance, and is lis
   expect cave_plan(state).lines()[1..] == [
     "list build=1 allowance=60000 time=57000 stutter_before=46000 stutter_after=15000",
     "level cave chance=100.00% sessions=2",
+    "prepare lava - time=22000 chance=50.00% level=cave merged=1 pinned=yes",
     "prepare hero skin=0 time=25000 chance=0.00% level=cave merged=1 pinned=yes",
     "prepare hero skin=1 time=10000 chance=0.00% level=cave merged=1 pinned=yes",
-    "prepare lava - time=22000 chance=50.00% level=cave merged=1 pinned=yes",
     "stutter moss - time=15000 chance=100.00% level=cave merged=1",
   ]
 }
@@ -1089,7 +1089,7 @@ test "a pinned shader's variants are merged" {
   ]
 }
 
-test "pinned variants are in byte order of shader, and then of the settings that their lines show" {
+test "pins that tie are in byte order of shader, and then of the settings that their lines show" {
   var state = pins_after(["IGNORE * debug", "PIN cave fx.2", "PIN cave fx", "PIN cave Z"])
   in_order = [
     "Z -", "fx +=1", "fx -", "fx a.b=1", "fx a=1+", "fx a=1,b=1", "fx q=10", "fx q=9", "fx.2 -",
@@ -1151,9 +1151,9 @@ test "a pinned shader comes from a lender, but not once it has changed or gone" 
 test "a pinned variant that doesn't fit is left out, and doesn't keep out those after it" {
   var state = pins_after(["PIN cave hero", "PIN cave lava", "PIN cave moss", "SCREEN cave 50000"])
   expect cave_plan(state).lines()[3..] == [
-    "prepare hero skin=0 time=25000 chance=0.00% level=cave merged=1 pinned=yes",
+    "prepare moss - time=35000 chance=100.00% level=cave merged=1 pinned=yes",
+    "prepare hero skin=0 time=5000 chance=0.00% level=cave merged=1 pinned=yes",
     "prepare hero skin=1 time=10000 chance=0.00% level=cave merged=1 pinned=yes",
-    "prepare moss - time=15000 chance=100.00% level=cave merged=1 pinned=yes",
     "stutter lava - time=22000 chance=50.00% level=cave merged=1 pinned=yes",
   ]
 

@@ -207,7 +207,7 @@ pub fn plan(state: State, screen: Name, hardware: Name) -> Plan {
   ahead = look_ahead(screen, learned, catalog, all_pins, state, max_effort_ahead)
 
   empty = Preparation(catalog.work, allowance)
-  pinned = all_pins.variants_for(screen)
+  pinned = all_pins.variants_for(screen, own.demand)
   start = pins.start_list(empty, pinned)
   list = chooser.fill(chooser.fill(start, own.demand), ahead.demand)
   prepare = entries_of(list, start.chosen.size, screen, catalog, own, ahead)
@@ -297,10 +297,10 @@ fn look_ahead(
     if effort >= max_effort { break }
 
     allowance = state.screens.get(next.level)?.allowance else panic("it's one of the screens")
-    pinned = all_pins.variants_for(next.level)
-    start = pins.start_list(Preparation(catalog.work, allowance), pinned)
     outlook = learned.outlook(next.level)
     var (left, forecast_effort) = forecast_for(outlook, catalog, state.playtests)
+    pinned = all_pins.variants_for(next.level, left.demand)
+    start = pins.start_list(Preparation(catalog.work, allowance), pinned)
     effort += pinned.sum(variant => catalog.work.needs[variant].size)
     effort += forecast_effort + chooser.effort_to_fill(start, left.demand)
     left.remove_prepared(chooser.fill(start, left.demand))

@@ -438,13 +438,13 @@ fn World.check_chances(self, screen: Level, made: Plan) {
   expect made.stutter_after == @stutter_after(screen, names_of(made.prepare))
 }
 
-// The list starts with the pinned shaders' variants, in order, but for those that are untimed or
-// would overrun the allowance. The rest of it has none of them. Those that are left out are
-// stutters, and come last if the screen's levels don't use them.
+// The list starts with the pinned shaders' variants, likeliest first, but for those that are
+// untimed or would overrun the allowance. The rest of it has none of them. Those that are left out
+// are stutters, and come last if the screen's levels don't use them.
 fn World.check_pins(self, screen: Level, made: Plan) {
   (wanted, needed, jobs) = (@pinned_variants(screen), @needed_from(screen), @jobs())
   var first = List<Text>()
-  for name in wanted {
+  for name in wanted.sorted_by(name => -shown(@chance(screen, [name]))) {
     if count_untimed(jobs, name) == 0 and time_for(jobs, first + [name]) <= made.allowance {
       first.push(name)
     }

@@ -30,3 +30,6 @@ pub fn chance_of(count: Size, total: Size) -> Chance {
 
   (count * certain).ceil_div(total)
 }
+
+// A chance as a plan's lines show it, without the percent sign.
+pub fn percent(chance: Chance) -> Text { (F64(chance) / 10_000.0).to_fixed(2) }
