@@ -14,8 +14,9 @@ const whole: i128 = 1_000_000_000_000_000_000_000_000
 // `players` are the routes that went from the screen to this door.
 data Door { name: Name, players: BitSet }
 
-// A level's first users of something, in one build. Each build numbers its own sessions.
-data Sighting { build: Size, sessions: BitSet, worth: i128 }
+// A level's first users of something, in one build. Each build numbers its own sessions. There can
+// be millions of these, mostly with a few sessions, so a bit set for each would take too much room.
+data Sighting { build: Size, sessions: List<u16>, worth: i128 }
 
 // A variant or a piece, and the doors whose lists leave it, in order.
 data Need { doors: List<Size> = [], sightings: List<Sighting> = [] }
@@ -71,14 +72,6 @@ pub fn Doors.count_once(
   }
 }
 
-// Adds up what sessions are worth, each only the first time that it's added.
-type Tally { seen: BitSet = BitSet(), total: i128 = 0 }
-
-fn Tally.add(edit self, sessions: BitSet, worth: i128) {
-  @total += worth * (sessions.count() - sessions.count_shared(@seen))
-  @seen.add_all(sessions)
-}
-
 // ## Getting to a level
 
 // The chance of getting to a level through one door, shared among the screen's players who did.
@@ -106,9 +99,14 @@ fn Approach.worth_through(edit self, doors: [Size]) -> i128 {
 
   if @known.get(open) is some(worth) { return worth }
 
-  var players = Tally {}
-  for at in open { players.add(@ways[at].players, @ways[at].worth) }
-  worth = players.total / @visitors
+  var counted = BitSet(), chance: i128 = 0
+  for at in open {
+    way = @ways[at]
+    chance += way.worth * (way.players.count() - way.players.count_shared(counted))
+    counted.add_all(way.players)
+  }
+
+  worth = chance / @visitors
   @known[open] = worth
   worth
 }
@@ -118,11 +116,12 @@ fn Approach.worth_through(edit self, doors: [Size]) -> i128 {
 fn add_sightings(
   edit needs: Map<Size, Need>,
   build: Size,
-  take users: Map<Size, BitSet>,
+  users: Map<Size, BitSet>,
   edit approach: Approach,
 ) {
-  for key, sessions in take users {
+  for key, numbers in users {
     edit need = needs.get(key) else continue
+    sessions = numbers.iter().map(number => u16(number))
     need.sightings.push(Sighting { build, sessions, worth: approach.worth_through(need.doors) })
   }
 }
@@ -150,9 +149,12 @@ fn total_worth(take sightings: List<Sighting>) -> i128 {
 
   var total: i128 = 0
   for of_build in sightings.chunks_by(sighting => sighting.build) {
-    var users = Tally {}
-    for sighting in of_build { users.add(sighting.sessions, sighting.worth) }
-    total += users.total
+    var counted = BitSet()
+    for sighting in of_build {
+      for session in sighting.sessions {
+        if counted.add(session) { total += sighting.worth }
+      }
+    }
   }
 
   total
