@@ -216,6 +216,8 @@ pub fn plan(state: State, screen: Name, hardware: Name) -> Plan {
   proof entries_are_charged_once(source, catalog, list, prepare)
   proof pins_come_first(state, screen, catalog, start, list, prepare)
   proof no_pin_is_dropped(source, state, screen, catalog, start, list, prepare)
+  proof pins_are_shown(source, state, screen, catalog, list, pinned, prepare, stutters)
+  proof lines_are_distinct(catalog, list, pinned, prepare, stutters)
 
   // Both kinds of line get their counts from the workload, whose zeros are what has no timing.
   proof counts_mark_untimed(source, catalog, prepare)
@@ -377,7 +379,19 @@ fn entries_of(
   entries
 }
 
-// What the screen's levels use or its pins ask for, and the list doesn't have.
+// What's in demand and then what's only pinned, each once, unless the list has it.
+fn left_out(list: Preparation, demand: Demand, pinned: [Size]) -> List<Size> {
+  claim every variant: Size {
+    result.has(variant)
+      == ((demand.variants.has(variant) or pinned.has(variant)) and not list.listed.has(variant))
+  }
+
+  claim result.all_distinct(variant => variant)
+
+  wanted = demand.variants.keys().sorted() + pinned
+  Set.of(wanted.filter(variant => not list.listed.has(variant))).keys()
+}
+
 fn stutters_after(
   list: Preparation,
   pinned: [Size],
@@ -391,10 +405,16 @@ fn stutters_after(
       or any entry in result { catalog.groups.get(variant)?.variant == entry.variant }
   }
 
-  var wanted = Set.of(own.demand.variants.keys().sorted())
-  wanted.extend(pinned)
+  claim are_left_out(result, list, pinned, catalog)
+  claim if merging.are_distinct(catalog.groups) { result.all_distinct(entry => entry.variant) }
+
+  left = left_out(list, own.demand, pinned)
   all_pinned = Set.of(pinned)
-  var stutters = wanted.keys().filter(variant => not list.listed.has(variant)).map(variant => {
+  var stutters = List<Entry>()
+  for at, variant in left {
+    invariant stutters.size == at
+      and every earlier, entry in stutters { is_entry_for(entry, left[earlier], pinned, catalog) }
+
     need: (Chance, Name) = if own.demand.variants.has(variant) {
       own.need_for(variant)
     } else {
@@ -402,8 +422,14 @@ fn stutters_after(
     }
 
     entry = entry_for(catalog, need, variant, list.time_left_for(variant))
-    Entry { ..entry, is_pinned: all_pinned.has(variant) }
-  })
+    stutters.push(Entry { ..entry, is_pinned: all_pinned.has(variant) })
+  }
+
+  prove every variant in left {
+    any entry in stutters { is_entry_for(entry, variant, pinned, catalog) }
+  }
+
+  prove if merging.are_distinct(catalog.groups) { stutters.all_distinct(entry => entry.variant) }
 
   // The sort is stable, so those that are only here for a pin stay last, and in order.
   stutters.sort_by(entry => -i128(entry.time) * entry.chance)

@@ -392,3 +392,57 @@ proof fn times_with_pins_agree(
       == preparation.is_needed(catalog.work, pinned + [Choice { variant, charge: 0 }], number)
   }
 }
+
+spec fn is_entry_for(entry: Entry, variant: Size, pinned: [Size], catalog: Catalog) -> Bool {
+  catalog.groups.get(variant)?.variant == entry.variant and entry.is_pinned == pinned.has(variant)
+}
+
+// Whether the entries are for variants that a list doesn't have, including all such in `pinned`.
+spec fn are_left_out(
+  entries: [Entry],
+  list: Preparation,
+  pinned: [Size],
+  catalog: Catalog,
+) -> Bool {
+  opaque
+  (every entry in entries {
+    any variant: Size {
+      is_entry_for(entry, variant, pinned, catalog) and not list.listed.has(variant)
+    }
+  })
+    and every variant in pinned {
+      list.listed.has(variant)
+        or any entry in entries { is_entry_for(entry, variant, pinned, catalog) }
+    }
+}
+
+proof fn pins_are_shown(
+  source: Source,
+  state: State,
+  screen: Name,
+  catalog: Catalog,
+  list: Preparation,
+  pinned: [Size],
+  prepare: [Entry],
+  stutters: [Entry],
+) {
+  require catalog.has_all_of(source.pool, source.irrelevant)
+  require every number: Size {
+    pinned.has(number) == pins.is_pinned(state, catalog.groups, screen, number)
+  }
+
+  require are_entries_of(prepare, list, catalog), are_left_out(stutters, list, pinned, catalog)
+  claim hides_no_pin(prepare, stutters, source.pool, source.irrelevant, state, screen)
+}
+
+proof fn lines_are_distinct(
+  catalog: Catalog,
+  list: Preparation,
+  pinned: [Size],
+  prepare: [Entry],
+  stutters: [Entry],
+) {
+  require merging.are_distinct(catalog.groups), stutters.all_distinct(entry => entry.variant)
+  require are_entries_of(prepare, list, catalog), are_left_out(stutters, list, pinned, catalog)
+  claim has_no_repeat(stutters) and are_apart(prepare, stutters)
+}
