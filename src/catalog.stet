@@ -102,6 +102,12 @@ pub data Users { variants: Map<Size, BitSet> = Map(), pieces: Map<Size, BitSet> 
 
 // The sessions that first used each variant and each piece in a level.
 pub fn Catalog.users_in(self, playtests: Playtests, build: Name, level: Name) -> Users {
+  claim every text: Text {
+    if playtests.saw_use(build, @hardware, level, text) and @number_of(text) is some(number) {
+      result.variants.has(number)
+    }
+  }
+
   variants = playtests.first_users_by(build, @hardware, level, text => @number_of(text))
   var pieces = Map<Size, BitSet>()
   for variant, users in variants {
