@@ -51,6 +51,7 @@ These follow from the design:
 - If one report names a piece twice, those are two times from its session, in that order.
 - A chance is a share of sessions, so a player who returns to a level counts once, and one who's still playing counts as having stopped there.
 - What a session is worth is compared before any rounding, so 66.67% over two sessions ties with 100% over three.
+- Of two variants that would save the same stutter, or the same but for a few millionths of rounding, which one is prepared can depend on the order of their levels, and so on their names.
 - Pinned variants are ranked by their chances to two decimal places, so one that's rare enough to show 0.00% ties with one that nobody used.
 - A pin isn't a report or a fingerprint, so it doesn't keep a lender's shader from being gone.
 - A pin is for its own screen. An earlier screen's spare time goes to a pinned variant only if the next screen's list leaves it out and that screen's levels were seen to use it, and that line has no `pinned=yes`.

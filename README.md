@@ -195,7 +195,7 @@ Data from a release without borrowing still opens. That release can't open data 
 ### Limits
 A name has up to 128 letters, digits and `_-./:+`, and a time is an hour at most. A variant has up to 4,096 bytes of settings and 64 pieces, and a line up to 16,384 bytes. A build has up to 10,000 sessions on each hardware class. In all, there's room for 10,000 screens, 100,000 irrelevant settings, 100,000 pins, 200,000 sessions, 2 million steps, a million fingerprints, a million variants, 2 million pieces and 4 million pairs of a level and a variant. Past those, or when memory or the disk runs short, the reply is `ERR full`. `SCREEN level -` makes room for a screen, UNPIN for a pin, and FORGET for reports and fingerprints, or in memory. FORGET needs disk space itself, so if the disk is full, free some first.
 
-On a small machine, a plan for a build of 250,000 variants took about a second. One with a million in a single level took 12 seconds and 1.7 GB, and a million borrowed from eight lenders took 16 seconds. Looking ahead to many large screens added up to 20 seconds. A plan is given up after two minutes of work.
+On a small machine, a plan for a build of 250,000 variants took about a second. One with a million in a single level took 12 seconds and 1.7 GB, and a million borrowed from eight lenders took 16 seconds. Looking ahead to many large screens added up to 30 seconds. A plan is given up after two minutes of work.
 
 ## What's proved, and what's tested
 These gaps apply to every rule below.
@@ -212,7 +212,7 @@ These gaps apply to every rule below.
 **Shared pieces.** A piece is charged once in a list. A `prepare` line's time is the slowest own time among the variants that it merges, plus each of their pieces that no earlier line needs.
 
 **Stutters.** Every variant that was first used in one of a plan's levels is in its list or among its stutters. That includes what a lender saw, unless the shader is gone. A plan's levels include the screen's own, and each that a route went on to before the next screen.
-- Only tested: putting reported steps together into routes, and how much stutter a plan expects. That's every `chance`, `level` and `sessions`, the times on `stutter` lines, `stutter_before` and `stutter_after`. So are the order of the lines and the use of spare time.
+- Only tested: putting reported steps together into routes, and how much stutter a plan expects. That's every `chance`, `level` and `sessions`, the times on `stutter` lines, `stutter_before` and `stutter_after`. So are the order of the lines, the use of spare time, and that a player counts once toward any chance.
 
 **Untimed.** No list has an untimed variant. A stutter is marked as untimed exactly when it is.
 - Only tested: the number after `untimed=`, and that a variant gets into a list once it's timed.
@@ -226,8 +226,8 @@ These gaps apply to every rule below.
 **Borrowing.** A plan uses just the variants and pieces that the build reported and its lenders lend. Its lenders are the declared ones that aren't being forgotten. Every charge is a timing from that hardware class, for the current build or for something unchanged in a lender. It's from the first of those builds with three timings, or else the first with any, and the current build is tried first.
 - Only tested: that lenders are tried in the declared order, the numbers on `borrowed` lines, and that a plan is as before once borrowing is taken back.
 
-**Pins.** In a list, the pinned variants come before all others, and just those are marked as pinned. No variant appears twice. A pinned shader's variant is left out only if it's untimed, or wouldn't fit beside the pinned ones that are in the list.
-- Only tested: the order among pinned variants, and so which are left out when not all fit. So are the next screens' pins, the quota, and that plans are as before once pins are taken back.
+**Pins.** In a list, the pinned variants come before all others. A pinned shader's variant is left out only if it's untimed, or wouldn't fit beside the pinned ones that are in the list, and it's then among the stutters. No variant has two lines in a plan, and just the pinned shaders' lines are marked as pinned.
+- Only tested: the order among pinned variants, and so which are left out when not all fit. So are the next screens' pins, the quota, that a pin nobody used adds no expected stutter, and that plans are as before once pins are taken back.
 
 ### Proved of the data
 **Reports.** An accepted report is stored under its own sender, build and hardware class, and changes no other build's or class's reports. It adds no timing or piece but its own. Sending it again changes nothing, and nor does a refused report. No report is lost unless its build is being forgotten. A write gets `OK` only after the store has confirmed a save.
@@ -237,8 +237,8 @@ These gaps apply to every rule below.
 **Timings.** Within a build, a charge is the slowest stored timing that isn't a freak, and is never below the usual time. A session's first timing joins the sample if that has fewer than nine, and stays there. Its further timings are ignored. Once the sample is full, a later session's timing is kept only if it's the slowest from those sessions that isn't a freak.
 - Only tested: that these steps add up to the rule over a whole history of reports, and converting data from before samples were kept.
 
-**Declarations.** BUILD, SCREEN, IGNORE, HEED, SHADER, BORROW, PIN and UNPIN each change just what they name, and never a report.
-- Only tested: what STATUS shows.
+**Declarations.** BUILD, SCREEN, IGNORE, HEED, SHADER, BORROW, PIN and UNPIN each change just what they name, and never a report. Removing a screen is refused exactly when it has pins, and no change leaves a pin without its screen.
+- Only tested: what STATUS shows, and that plans and the quota are as before once a screen is removed.
 
 **Forgetting.** Only a FORGET of a build starts to forget it. The build stays marked as `forgetting` until its reports, fingerprints and list of lenders are gone, and it's on no other build's list. Other builds keep their reports, fingerprints and other lenders. The current build can't be forgotten, which is also checked on every write.
 - Only tested: that FORGET finishes before its `OK`, that it leaves screens and pins alone, and that SHADER and BORROW are refused meanwhile.
@@ -247,7 +247,7 @@ These gaps apply to every rule below.
 - Only tested: reading the lists from TESTERS and PROGRAMMERS, and that a test machine's replies don't depend on what was declared.
 
 ### The tests
-Generated playtests compare every screen's plan with a plain model, for its times, routes, chances, stutters, pins, spare time and what it borrows, and with a replay of the sessions, for the stutter that they had. Generated histories of timings compare each charge with a plain model too. Simulations cover crashes, a bad disk, repeats, clients that race and a FORGET of several batches. Examples cover the choice of a list, who may do what and the wording of replies. On the built server, test/run.py runs a playtest, test/old_data.py opens an earlier release's data, test/many_pins.py fills the quota of pins, and test/full_memory.py forgets builds that have filled the memory. slow/quotas.py fills it with variants, steps and screens, slow/look_ahead.py times plans with costly next screens, and slow/borrowing.py times plans with eight lenders and a million fingerprints.
+Generated playtests compare every screen's plan with a plain model, for its times, routes, chances, stutters, pins, spare time and what it borrows, and with a replay of the sessions, for the stutter that they had and the chances behind the next screens. They also check that no stall hides behind a shared piece, a merge or a level's name, that no pinned variant loses its room to a rarer one, and that any declaration but BUILD can be taken back. Generated histories of timings compare each charge with a plain model too. Simulations cover crashes, a bad disk, repeats, clients that race and a FORGET of several batches. Examples cover the choice of a list, who may do what and the wording of replies. On the built server, test/run.py runs a playtest, test/old_data.py opens an earlier release's data, test/many_pins.py fills the quotas of pins and screens, and test/full_memory.py forgets builds that have filled the memory. slow/quotas.py fills it with variants, steps and screens, slow/look_ahead.py times plans with costly next screens, slow/many_doors.py times one whose 10,000 players each take 50 doors, and slow/borrowing.py times plans with eight lenders and a million fingerprints.
 
 ## The code
 | In src/ | |

@@ -3,6 +3,8 @@
 ## 2027-01-09, second review, at 6300335
 **Two bugs were found.** In both, a plan misjudges what players will need, and prepares the wrong shader with no sign. Each input is for a fresh server, and every write gets `OK`.
 
+Both have since been fixed, and the owner's question 1 is settled.
+
 ### Bug 1: spare time counts a player once for each next screen
 Two players each leave a hub by both of its doors, which lead to one streamed yard. Both need `sure`, and only one needs `rare`.
 
@@ -88,7 +90,7 @@ These are besides the first review's eight.
 - **The data folder.** A link to it works. A changed byte, an emptied or missing journal, or one cut short after a clean stop is refused with exit code 4. A journal cut short after a kill opens without its tail, and only the log says so. If the folder is swapped while in use, writes soon get `ERR down`, but one before that got `OK` and wasn't in the new folder. These are the store library's ways.
 
 ### For the owner to decide
-README.md or NOTES.md names each of these gaps, so none counts as a bug. Each was seen, and could hurt a user. The worst are first.
+README.md or NOTES.md names each of these gaps, so none counts as a bug. Each was seen, and could hurt a user. The worst are first. Gaps 1, 3 and 5 have since been closed.
 
 1. **A pinned shader can drop out of a plan with no line.** Hero (50000) is met only in a menu, and pinned to cave, whose list has it. A new build changes hero's fingerprint and borrows from the old one. Cave's plan now has no `prepare` or `stutter` line, and `stutter_after=0`. The nightly steps only time what has `untimed=`, so they never bring hero back, and a saved game stalls again. With `SCREEN cave 49999`, it vanishes too. Should the plan name a pinned variant that it left out? (NOTES.md, open question 2.)
 2. **A list can overrun its screen, though the server was sent times that show it.** None of these plans gives a sign. Should one say when many timings were set aside?
