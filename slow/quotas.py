@@ -54,6 +54,12 @@ try:
     assert lines[0] == "OK 1000002" and lines[3].startswith("prepare lit id=0 ") and lines[3].endswith(" pinned=yes")
     send_all(PROGRAMMER, ["UNPIN hub lit"])
 
+    # They're all pinned to a screen that has no room, and whose level nobody entered.
+    send_all(PROGRAMMER, ["SCREEN cave 0", "PIN cave lit"])
+    lines = timed("plan", lambda: exchange(PROGRAMMER, ["PLAN cave low"]))
+    assert lines[0] == "OK 1000002" and lines[3].startswith("stutter lit id=0 ") and lines[-1].endswith(" pinned=yes")
+    send_all(PROGRAMMER, ["UNPIN cave lit", "SCREEN cave -"])
+
     # With too little memory for that plan, it's refused, and the server carries on.
     server.terminate()
     assert server.wait(30) == 0
