@@ -225,20 +225,18 @@ fn World.worth(self, screen: Level, level: Level) -> F64 {
   F64(@travelers(screen, level).size) / F64(@travelers(screen, screen).size * @visitors(level).size)
 }
 
-// Of a screen's levels where a run used any of these merged variants, the one where it's worth
-// most, or the first of those.
-fn World.counts_in(self, run: Run, screen: Level, names: [Text]) -> Level? {
-  needed_in = @levels_from(screen).filter(level => @uses_any(run, level, names))
-  needed_in.first_where(
-    level => not needed_in.any(it => @worth(screen, it) > @worth(screen, level))
-  )
-}
-
-// The chance that a player at a screen goes on to use any of these merged variants, and counts in
-// this level.
+// The chance that a player at a screen goes on to use any of these merged variants in a level, and
+// in none where they're worth more.
 fn World.chance_in(self, screen: Level, level: Level, names: [Text]) -> Int {
+  // The sort is stable, so a tie goes to the first that's listed.
+  by_worth = @levels_from(screen)
+    .filter(it => not @visitors(it).is_empty())
+    .map(it => (it, @worth(screen, it)))
+    .sorted_by(((_, worth)) => -worth)
+    .map(((it, _)) => it)
+
   visitors = @visitors(level)
-  users = visitors.count(run => @counts_in(run, screen, names) == level)
+  users = visitors.count(run => by_worth.first_where(it => @uses_any(run, it, names)) == level)
   if users == 0 { 0 } else { both(@reach(screen, level), share(users, visitors.size)) }
 }
 
