@@ -58,6 +58,13 @@ test "one shader can't heed a setting that all of them ignore" {
   expect status(state) == "OK 0"
 }
 
+test "a shader's own IGNORE outlasts the one for all shaders" {
+  var state = state_after(["BUILD 1", "IGNORE rock fog", "IGNORE * fog"])
+  expect send(edit state, "HEED rock fog") == "ERR ignored_everywhere"
+  expect send(edit state, "HEED * fog") == "OK"
+  expect status(state) == "OK 2\nbuild 1\nignore rock fog"
+}
+
 // The yard is streamed in after the hub, and one of the two players goes there.
 fn two_sessions() -> State {
   state_after([
@@ -356,6 +363,27 @@ fn walk(edit state: State, sessions: Str, levels: Str, hardware: Str = "pc") {
   }
 }
 
+// The names of several sessions, such as "s0 s1 s2".
+fn crowd(prefix: Str, count: Size) -> Text { List.filled_by(count, i => "{prefix}{i}").join(" ") }
+
+test "a chance of 3.125% or 9.375% is shown rounded up" {
+  var state = state_after(["BUILD 1", "SCREEN hub 0"])
+  walk(edit state, crowd("s", 32), "hub")
+  send_all(edit state, [
+    "USE 1 pc s0 hub rock - 3200 -",
+    "USE 1 pc s1 hub moss - 3200 -",
+    "USE 1 pc s2 hub moss - 3200 -",
+    "USE 1 pc s3 hub moss - 3200 -",
+  ])
+  expect hub_plan(state) == """
+    OK 4
+    list build=1 allowance=0 time=0 stutter_before=400 stutter_after=400
+    level hub chance=100.00% sessions=32
+    stutter moss - time=3200 chance=9.38% level=hub merged=1
+    stutter rock - time=3200 chance=3.13% level=hub merged=1
+    """
+}
+
 // The cave's one player goes on to the grotto, and then to a level that nine reach from the hub.
 fn cave_before(crowded: Str) -> State {
   var state = state_after(["BUILD 1", "SCREEN hub 0", "SCREEN cave 510000"])
@@ -569,6 +597,35 @@ test "spare time gives no chance above the share of the players who take the doo
   }
 
   expect hub_list(state) == ["rock - time=50000 chance=50.00% level=east merged=1"]
+}
+
+test "in spare time, two builds' sessions of one name are two players, and each counts once" {
+  var state = state_after(["BUILD 1", "SCREEN hub 50000", "SCREEN east 0", "SCREEN west 0"])
+  walk(edit state, "a", "hub east hub west")
+  walk(edit state, "b", "hub")
+  send_all(edit state, [
+    "USE 1 pc a east rock - 9000 -",
+    "USE 1 pc a west rock - 9000 -",
+    "ENTER 2 pc a 1 hub",
+    "ENTER 2 pc a 2 west",
+    "USE 2 pc a west rock - 9000 -",
+    "SHADER 1 rock r",
+    "SHADER 2 rock r",
+    "BORROW 2 1",
+    "BUILD 2",
+  ])
+  expect hub_plan(state) == """
+    OK 6
+    list build=2 allowance=50000 time=9000 stutter_before=0 stutter_after=0
+    borrowed 1 unchanged=1 changed=0 gone=0
+    level hub chance=100.00% sessions=3
+    next west chance=66.67%
+    next east chance=33.33%
+    prepare rock - time=9000 chance=66.67% level=west merged=1
+    """
+
+  send_all(edit state, ["BORROW 2 -"])
+  expect hub_list(state) == ["rock - time=9000 chance=100.00% level=west merged=1"]
 }
 
 // ## Timings
@@ -884,6 +941,27 @@ test "a charge is from the first build with three timings, or else the first wit
     send_all(edit state, [line])
     expect_rock_prepared(state, time)
   }
+}
+
+test "a build inherits a lender's bad sample until it has three timings of its own" {
+  var state = state_after([
+    "BUILD 1",
+    "SCREEN hub 1000",
+    "ENTER 1 pc a 1 hub",
+    "USE 1 pc a hub rock - 50 -",
+    "TIME 1 pc b rock - 50 -",
+    "TIME 1 pc c rock - 500000 -",
+    "SHADER 1 rock r",
+    "SHADER 2 rock r",
+    "BORROW 2 1",
+    "BUILD 2",
+    "TIME 2 pc d rock - 500000 -",
+    "TIME 2 pc e rock - 500000 -",
+  ])
+  expect hub_plan(state).ends_with("\nprepare rock - time=50 chance=100.00% level=hub merged=1")
+
+  send_all(edit state, ["TIME 2 pc f rock - 500000 -"])
+  expect hub_plan(state).ends_with("\nstutter rock - time=500000 chance=100.00% level=hub merged=1")
 }
 
 test "routes and chances come from every build's sessions, which are distinct whatever their names" {
@@ -1301,6 +1379,24 @@ test "pinned variants whose lines show the same chance are in byte order" {
   ]
 }
 
+test "a pinned variant that shows 0.00% ties with one that nobody used" {
+  var state = state_after(["BUILD 1", "SCREEN hub 10", "PIN hub hero"])
+  walk(edit state, "a", "hub yard")
+  walk(edit state, crowd("h", 149), "hub")
+  walk(edit state, crowd("y", 149), "yard")
+  send_all(edit state, ["USE 1 pc a yard hero skin=1 10 -", "TIME 1 pc farm hero skin=0 10 -"])
+  expect hub_plan(state).lines().last_items(2) == [
+    "prepare hero skin=0 time=10 chance=0.00% level=hub merged=1 pinned=yes",
+    "stutter hero skin=1 time=10 chance=0.00% level=yard merged=1 pinned=yes",
+  ]
+
+  send_all(edit state, ["USE 1 pc y0 yard hero skin=1 10 -"])
+  expect hub_plan(state).lines().last_items(2) == [
+    "prepare hero skin=1 time=10 chance=0.01% level=yard merged=1 pinned=yes",
+    "stutter hero skin=0 time=10 chance=0.00% level=hub merged=1 pinned=yes",
+  ]
+}
+
 // ## Removing a screen
 
 test "a screen can be removed once it has no pins, and the plans are then as before" {
@@ -1327,6 +1423,26 @@ test "a screen can be removed once it has no pins, and the plans are then as bef
   expect (hub_plan(state), status(state)) == before
   expect send(edit state, "PLAN yard pc") == "ERR no_screen"
   expect send(edit state, "PIN yard grass") == "ERR no_screen"
+}
+
+test "removing a screen brings the one behind it into view" {
+  var state = state_after(["BUILD 1", "SCREEN hub 30000", "SCREEN mid 0", "SCREEN cave 0"])
+  walk(edit state, "a", "hub mid cave")
+  walk(edit state, "b", "hub mid")
+  send_all(edit state, ["USE 1 pc a mid fern - 10000 -", "USE 1 pc a cave moss - 20000 -"])
+  expect hub_plan(state).contains("\nnext mid chance=100.00%\n")
+  expect hub_list(state) == ["fern - time=10000 chance=50.00% level=mid merged=1"]
+
+  send_all(edit state, ["SCREEN mid -"])
+  expect hub_plan(state) == """
+    OK 6
+    list build=1 allowance=30000 time=30000 stutter_before=5000 stutter_after=0
+    level hub chance=100.00% sessions=2
+    level mid chance=100.00% sessions=2
+    next cave chance=50.00%
+    prepare fern - time=10000 chance=50.00% level=mid merged=1
+    prepare moss - time=20000 chance=50.00% level=cave merged=1
+    """
 }
 
 test "only a screen's own pins keep it from being removed" {

@@ -67,6 +67,15 @@ test "a bad argument leaves the connection open, and a line that isn't a command
   })
 }
 
+test "tabs, extra spaces and a carriage return are allowed in a line, but an empty line isn't" {
+  with_server(() => {
+    expect send("ann", "BUILD 1") == "OK"
+    expect send("ann", " SCREEN\thub  5 \r") == "OK"
+    expect send("ann", "STATUS") == "OK 2\nbuild 1\nscreen hub allowance=5"
+    expect_goodbye("ann", "", "ERR unknown")
+  })
+}
+
 test "a write that doesn't fit on the disk is refused, and works once there's room" {
   with_server(() => {
     set_disk_fault(:full)
