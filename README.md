@@ -257,6 +257,6 @@ Generated playtests compare every screen's plan with a plain model, for its time
 | timings | Samples, freaks and the time that's charged |
 | pool | Putting a build's reports together with what its lenders lend |
 | variants, merging, prices, catalog | Merging variants, and working out their costs and chances |
-| routes, forecast, doors | Where players go after a screen, what they'll need there, and counting them once across next screens |
+| routes, forecast | Where players go after a screen, what they'll need there, and counting them once across next screens |
 | preparation, pins, chooser, plans | A list's accounts, its pinned variants, choosing the rest, and the whole plan |
 | playtests_terms, pool_terms, plans_terms | What the claims in playtests, pool and plans mean |

@@ -3,8 +3,7 @@ part plans_terms
 
 import ./catalog { Catalog, Counted }
 import ./chooser { Demand }
-import ./doors { Doors }
-import ./forecast { Forecast }
+import ./forecast { Ahead, Forecast, NextScreens }
 import ./merging { Irrelevant, Scope }
 import ./pins { Pins }
 import ./playtests { Playtests }
@@ -293,26 +292,23 @@ fn look_ahead(
   all_pins: Pins,
   state: State,
   max_effort: Int,
-) -> Forecast {
-  var ahead = Forecast(), taken = Doors(screen), effort = 0
-  for position, next in learned.outlook(screen).next_screens {
+) -> Ahead {
+  var next_screens = NextScreens(screen), effort = 0
+  for next in learned.outlook(screen).next_screens {
     if effort >= max_effort { break }
 
     allowance = state.screens.get(next.level)?.allowance else panic("it's one of the screens")
     outlook = learned.outlook(next.level)
-    var (left, forecast_effort) = forecast_for(outlook, catalog, state.playtests)
+    (left, forecast_effort) = forecast_for(outlook, catalog, state.playtests)
     pinned = all_pins.variants_for(next.level, left.demand)
     start = pins.start_list(Preparation(catalog.work, allowance), pinned)
     effort += pinned.sum(variant => catalog.work.needs[variant].size)
     effort += forecast_effort + chooser.effort_to_fill(start, left.demand)
-    left.remove_prepared(chooser.fill(start, left.demand))
-    ahead.add(left, next.chance, position)
-    taken.add(next.level, outlook.levels, left.demand, learned)
+    list = chooser.fill(start, left.demand)
+    next_screens.add(next, outlook.levels, left, list, learned)
   }
 
-  // So far, a player has counted once for each next screen that they visit.
-  ahead.correct(taken.count_once(learned, catalog, state.playtests))
-  ahead
+  next_screens.finish(learned, catalog, state.playtests)
 }
 
 fn coverage_of(outlook: Outlook, catalog: Catalog, playtests: Playtests) -> List<Coverage> {
@@ -353,7 +349,7 @@ fn entries_of(
   screen: Name,
   catalog: Catalog,
   own: Forecast,
-  ahead: Forecast,
+  ahead: Ahead,
 ) -> List<Entry> {
   claim result.sum(entry => entry.time) == list.spent
   claim are_entries_of(result, list, catalog) and have_counts(result, catalog)
