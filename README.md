@@ -256,7 +256,8 @@ Generated playtests compare every screen's plan with a plain model, for its time
 | state, playtests, borrowing | What's saved |
 | timings | Samples, freaks and the time that's charged |
 | pool | Putting a build's reports together with what its lenders lend |
-| variants, merging, prices, catalog | Merging variants, and working out their costs and chances |
-| routes, forecast | Where players go after a screen, what they'll need there, and counting them once across next screens |
+| variants, merging, prices, catalog | Merging variants, and working out their costs |
+| routes | Where players go after a screen |
+| forecast | The chance that a player needs each variant and piece, with each player counted once |
 | preparation, pins, chooser, plans | A list's accounts, its pinned variants, choosing the rest, and the whole plan |
 | playtests_terms, pool_terms, plans_terms | What the claims in playtests, pool and plans mean |

@@ -6,7 +6,7 @@ import ./playtests { Playtests }
 import ./pool { Borrowed, Pool }
 import ./preparation { Workload }
 import ./prices { Price, Source }
-import ./units { Chance, Micros, Name }
+import ./units { Micros, Name }
 
 pub type Catalog {
   pub readonly builds: List<Name>,
@@ -117,67 +117,10 @@ pub fn Catalog.users_in(self, playtests: Playtests, build: Name, level: Name) ->
   Users { variants, pieces }
 }
 
-// The sessions that other levels have already counted. Each build numbers its own, so they're
-// counted a build at a time.
-pub type Counted { by_build: Map<Name, Users> = Map() }
-
-pub fn Counted.new() -> Counted { Counted {} }
-
-// Returns the share of a level's sessions that first used each variant and each piece there. A
-// session may use several members of a group, or several users of a piece, here and in other
-// levels. It only stalls for the first, so it counts once.
-pub fn Catalog.demand_in(self, playtests: Playtests, level: Name, edit counted: Counted) -> Demand {
-  claim @covers(result, playtests, level)
-
-  var variant_counts = Map<Size, Size>(), piece_counts = Map<Size, Size>()
-  for build in @builds {
-    Users { variants, pieces } = @users_in(playtests, build, level)
-    edit seen = counted.by_build.get_or_insert(build, Users {})
-    count_new_users(variants, edit seen.variants, edit variant_counts)
-    count_new_users(pieces, edit seen.pieces, edit piece_counts)
-  }
-
-  visitors = @count_visitors(playtests, level)
-  Demand {
-    variants: shares_of(variant_counts, visitors),
-    pieces: shares_of(piece_counts, visitors),
-  }
-}
-
 pub fn Catalog.count_visitors(self, playtests: Playtests, level: Name) -> Size {
   @builds.sum(build => playtests.visitors_of(build, @hardware, level).count())
 }
 
 pub fn Catalog.count_rows_in(self, playtests: Playtests, level: Name) -> Int {
   @builds.sum(build => playtests.count_variants_in(build, @hardware, level))
-}
-
-// Adds each key's users to `seen`, and the number that were new to it to `counts`.
-fn count_new_users(
-  take users_of: Map<Size, BitSet>,
-  edit seen: Map<Size, BitSet>,
-  edit counts: Map<Size, Size>,
-) {
-  claim every key: Size {
-    counts.has(key) == ((old counts).has(key) or (old users_of).has(key))
-  }
-
-  for key, users in take users_of {
-    invariant every other: Size {
-      if (old counts).has(other) { counts.has(other) }
-    }
-
-    edit known = seen.get_or_insert(key, BitSet())
-    counts.get_or_insert(key, 0) += users.count() - users.count_shared(known)
-    known.add_all(users)
-  }
-}
-
-fn shares_of(counts: Map<Size, Size>, visitors: Size) -> Map<Size, Chance> {
-  claim every key: Size { result.has(key) == counts.has(key) }
-
-  var chances = Map<Size, Chance>()
-  chances.reserve(counts.size)
-  for key, count in counts { chances[key] = units.chance_of(count, visitors) }
-  chances
 }

@@ -1,4 +1,6 @@
+import ./forecast { Forecast }
 import ./protocol
+import ./routes { Reach }
 import ./state { State }
 
 fn sample_playtests() -> Playtests {
@@ -39,16 +41,17 @@ test "a merged variant has its members' slowest time and all their pieces" {
   expect catalog.work.needs == [[0, 1], [0, 2, 3]]
 }
 
-test "a session counts once toward a merged variant or a shared piece" {
+// What a player who's sure to get to a level will need there.
+fn demand_in(level: Name) -> Demand {
   playtests = sample_playtests()
-  var counted = Counted()
-  demand = sample_catalog(playtests).demand_in(playtests, "hub", edit counted)
+  reach = Reach { level, chance: units.certain, count: 1 }
+  Forecast([reach], sample_catalog(playtests), playtests).demand
+}
+
+test "a session counts once toward a merged variant or a shared piece" {
+  demand = demand_in("hub")
   expect demand.variants == Map.of_pairs([(0, 500_000), (1, 250_000)])
   expect demand.pieces == Map.of_pairs([(0, 500_000), (1, 500_000), (2, 250_000), (3, 250_000)])
 }
 
-test "a level that nobody has entered needs nothing" {
-  playtests = sample_playtests()
-  var counted = Counted()
-  expect sample_catalog(playtests).demand_in(playtests, "boss", edit counted) == Demand {}
-}
+test "a level that nobody has entered needs nothing" { expect demand_in("boss") == Demand {} }

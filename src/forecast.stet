@@ -1,73 +1,153 @@
-// Adds up what several levels will need, each weighted by the chance that a player gets there.
+// Works out the chance that a player at a screen will need each variant and each piece. Each of a
+// level's sessions is worth the chance of getting there, divided by their number. A session only
+// stalls the first time that it needs something, so it counts once, where it's worth most.
 import bitset { BitSet }
-import ./catalog { Catalog }
+import ./catalog { Catalog, Users }
 import ./chooser { Demand }
 import ./playtests { Playtests }
 import ./preparation { Preparation }
 import ./routes { Reach, Routes }
 import ./units { certain, Chance, Name }
 
-// The level where a variant is likeliest to be first used, and the chance of that. `position` is
-// where the plan lists that level, and the first wins a tie.
-data Place { level: Name, chance: Chance, position: Size = 0 }
+// How likely a player is to need a variant, and the level where that's likeliest.
+pub data Need { chance: Chance, level: Name }
 
-pub type Forecast { pub readonly demand: Demand = Demand {}, places: Map<Size, Place> = Map() }
+// This rounds up, as `units.chance_of` does.
+fn both(a: Chance, b: Chance) -> Chance { (a * b).ceil_div(certain) }
 
-pub fn Forecast.new() -> Forecast { Forecast {} }
+// ## In a screen's own levels
 
-pub fn of_level(level: Name, take demand: Demand) -> Forecast {
-  claim identical(result.demand, old demand)
+// A level that the screen answers for, and how many sessions have entered it on this hardware.
+pub data Coverage { reach: Reach, sessions: Size }
 
-  var places = Map<Size, Place>()
-  for variant, chance in demand.variants { places[variant] = Place { level, chance } }
-  Forecast { demand, places }
+// Chances are rounded, and that would break ties, so this goes by the counts that they come from.
+fn Coverage.is_worth_more(self, other: Coverage) -> Bool {
+  @reach.count * other.sessions > other.reach.count * @sessions
 }
 
-// Adds a forecast for somewhere that a player gets to with the chance `reach`. The chances add, so
-// it's for the caller to count each player once.
-pub fn Forecast.add(edit self, other: Forecast, reach: Chance, position: Size) {
-  claim every variant: Size {
-    @demand.variants.has(variant)
-      == ((old @demand.variants).has(variant) or other.demand.variants.has(variant))
-  }
+// What players will need from a screen until the next one.
+pub type Forecast {
+  pub readonly levels: List<Coverage>,  // in the order that a plan lists them
+  pub readonly demand: Demand,
+  pub readonly effort: Int,     // the rows and pieces that it took to work out
+  likeliest: Map<Size, Share>,  // for each variant
+}
 
-  add_chances(edit @demand.variants, other.demand.variants, reach)
-  add_chances(edit @demand.pieces, other.demand.pieces, reach)
-  for variant, place in other.places {
-    chance = both(reach, place.chance)
-    if @places.get(variant) is some(best) and (-best.chance, best.position) < (-chance, position) {
-      continue
+// The part of a variant's chance that's from one level, whose position is in `Forecast.levels`.
+data Share { position: Size, chance: Chance }
+
+// On a tie, it's the level that's listed first.
+fn Share.is_likelier(self, other: Share) -> Bool {
+  (-@chance, @position) < (-other.chance, other.position)
+}
+
+pub fn Forecast.new(reaches: [Reach], catalog: Catalog, playtests: Playtests) -> Forecast {
+  claim result.levels.size == reaches.size
+  claim every at, reach in reaches { result.levels[at].reach == reach }
+  claim every reach in reaches { catalog.covers(result.demand, playtests, reach.level) }
+
+  levels = reaches.map(reach => Coverage {
+    reach,
+    sessions: catalog.count_visitors(playtests, reach.level),
+  })
+
+  // A session counts in the first of these where it needs something, so they have to be in order of
+  // worth. The sort is stable, so a tie goes to the level that's listed first.
+  var by_worth = List.filled_by(levels.size, position => Size(position))
+  by_worth.sort_with((a, b) => levels[a].is_worth_more(levels[b]))
+
+  var demand = Demand {}, likeliest = Map<Size, Share>(), counted = Map<Name, Users>(), effort = 0
+  for at, position in by_worth {
+    invariant every earlier in by_worth[..at] {
+      catalog.covers(demand, playtests, reaches[earlier].level)
     }
 
-    @places[variant] = Place { level: place.level, chance, position }
+    level = levels[position]
+    added = demand_added_by(level, catalog, playtests, edit counted)
+    effort += catalog.count_rows_in(playtests, level.reach.level) + added.pieces.size
+    add_chances(edit demand.variants, added.variants)
+    add_chances(edit demand.pieces, added.pieces)
+    for variant, chance in added.variants {
+      share = Share { position, chance }
+      edit best = likeliest.get_or_insert(variant, share)
+      if share.is_likelier(best) { best = share }
+    }
   }
+
+  Forecast { levels, demand, effort, likeliest }
+}
+
+// Returns none if the screen's levels weren't seen to use the variant.
+pub fn Forecast.need_for(self, variant: Size) -> Need? {
+  chance = try @demand.variants.get(variant)
+  Need { chance, level: @levels[@likeliest[variant].position].reach.level }
+}
+
+// The worth of the sessions that first used each variant and each piece in a level, but for those
+// that are already in `counted`. That's by build, since each build numbers its own sessions.
+fn demand_added_by(
+  level: Coverage,
+  catalog: Catalog,
+  playtests: Playtests,
+  edit counted: Map<Name, Users>,
+) -> Demand {
+  claim catalog.covers(result, playtests, level.reach.level)
+
+  var variant_counts = Map<Size, Size>(), piece_counts = Map<Size, Size>()
+  for build in catalog.builds {
+    Users { variants, pieces } = catalog.users_in(playtests, build, level.reach.level)
+    edit seen = counted.get_or_insert(build, Users {})
+    count_new_users(variants, edit seen.variants, edit variant_counts)
+    count_new_users(pieces, edit seen.pieces, edit piece_counts)
+  }
+
+  Demand { variants: worth_of(variant_counts, level), pieces: worth_of(piece_counts, level) }
+}
+
+// Adds each key's users to `seen`, and the number that were new to it to `counts`.
+fn count_new_users(
+  take users_of: Map<Size, BitSet>,
+  edit seen: Map<Size, BitSet>,
+  edit counts: Map<Size, Size>,
+) {
+  claim every key: Size {
+    counts.has(key) == ((old counts).has(key) or (old users_of).has(key))
+  }
+
+  for key, users in take users_of {
+    invariant every other: Size {
+      if (old counts).has(other) { counts.has(other) }
+    }
+
+    edit known = seen.get_or_insert(key, BitSet())
+    counts.get_or_insert(key, 0) += users.count() - users.count_shared(known)
+    known.add_all(users)
+  }
+}
+
+// What each of these numbers of a level's sessions is worth.
+fn worth_of(counts: Map<Size, Size>, level: Coverage) -> Map<Size, Chance> {
+  claim every key: Size { result.has(key) == counts.has(key) }
+
+  var chances = Map<Size, Chance>()
+  chances.reserve(counts.size)
+  for key, count in counts {
+    chances[key] = both(level.reach.chance, units.chance_of(count, level.sessions))
+  }
+
+  chances
 }
 
 // The chances are estimates from different sets of sessions, so their sum can pass certainty.
-fn add_chances(edit totals: Map<Size, Chance>, chances: Map<Size, Chance>, reach: Chance) {
+fn add_chances(edit totals: Map<Size, Chance>, chances: Map<Size, Chance>) {
   claim every key: Size {
     totals.has(key) == ((old totals).has(key) or chances.has(key))
   }
 
   for key, chance in chances {
     edit total = totals.get_or_insert(key, 0)
-    total = min(total + both(reach, chance), certain)
+    total = min(total + chance, certain)
   }
-}
-
-fn both(a: Chance, b: Chance) -> Chance { (a * b).ceil_div(certain) }
-
-// Drops what a list takes care of.
-fn Forecast.remove_prepared(edit self, list: Preparation) {
-  @demand.pieces.retain((piece, _) => not list.is_paid[piece])
-  for choice in list.chosen { @demand.variants.swap_remove(choice.variant) }
-}
-
-// Returns how likely a variant of this forecast is to be needed, and the likeliest level for that.
-pub fn Forecast.need_for(self, variant: Size) -> (Chance, Name) {
-  chance = @demand.variants.get(variant) else panic("the variant is in the forecast")
-  place = @places.get(variant) else panic("each variant in demand has a place")
-  (chance, place.level)
 }
 
 // ## Behind the next screens
@@ -76,15 +156,12 @@ pub fn Forecast.need_for(self, variant: Size) -> (Chance, Name) {
 // it, and then each of its sessions is worth a share of that, as in a screen's own levels.
 
 // What players will need behind the next screens, that those screens' own lists leave to stutter.
-pub type Ahead { pub readonly demand: Demand, places: Map<Size, PlaceAhead> }
+pub type Ahead { pub readonly demand: Demand, likeliest: Map<Size, Need> }
 
-// The level where a variant is likeliest to be first used. The first next screen wins a tie.
-data PlaceAhead { level: Name, chance: Chance }
-
-pub fn Ahead.need_for(self, variant: Size) -> (Chance, Name) {
-  chance = @demand.variants.get(variant) else panic("a next screen leaves the variant")
-  place = @places.get(variant) else panic("each variant in demand has a place")
-  (chance, place.level)
+// Returns none if no next screen leaves the variant.
+pub fn Ahead.need_for(self, variant: Size) -> Need? {
+  chance = try @demand.variants.get(variant)
+  Need { chance, level: @likeliest[variant].level }
 }
 
 // Certainty, in units so small that a sum of millions of shares only has to be rounded once.
@@ -113,35 +190,42 @@ pub type NextScreens {
   leading_to: Map<Name, List<Size>> = Map(),  // by level
   variants: Map<Size, Leftover> = Map(),
   pieces: Map<Size, Leftover> = Map(),
-  places: Map<Size, PlaceAhead> = Map(),
+  likeliest: Map<Size, Need> = Map(),  // each variant's need in the one level where it's greatest
 }
 
 pub fn NextScreens.new(screen: Name) -> NextScreens { NextScreens { screen } }
 
-// Adds a next screen, with the levels that it answers for, their forecast and its own list.
+// Adds a next screen, with its own forecast and list. The first that's added wins a tie.
 pub fn NextScreens.add(
   edit self,
   next: Reach,
-  levels: [Reach],
-  take left: Forecast,
+  take forecast: Forecast,
   list: Preparation,
   learned: Routes,
 ) {
   number = @added.size
   players = BitSet.of(learned.travelers(@screen, next.level))
   @added.push(NextScreen { name: next.level, players })
-  for reach in levels { @leading_to.get_or_insert(reach.level, []).push(number) }
-
-  left.remove_prepared(list)
-  add_leftovers(edit @variants, left.demand.variants, next.chance, number)
-  add_leftovers(edit @pieces, left.demand.pieces, next.chance, number)
-  for variant, _ in left.demand.variants {
-    place = left.places[variant]
-    chance = both(next.chance, place.chance)
-    if @places.get(variant) is some(best) and best.chance >= chance { continue }
-
-    @places[variant] = PlaceAhead { level: place.level, chance }
+  for level in forecast.levels {
+    @leading_to.get_or_insert(level.reach.level, []).push(number)
   }
+
+  left = left_after(list, take forecast.demand)
+  add_leftovers(edit @variants, left.variants, next.chance, number)
+  add_leftovers(edit @pieces, left.pieces, next.chance, number)
+  for variant, _ in left.variants {
+    share = forecast.likeliest[variant]
+    chance = both(next.chance, share.chance)
+    if @likeliest.get(variant) is some(best) and best.chance >= chance { continue }
+
+    @likeliest[variant] = Need { chance, level: forecast.levels[share.position].reach.level }
+  }
+}
+
+fn left_after(list: Preparation, take demand: Demand) -> Demand {
+  demand.pieces.retain((piece, _) => not list.is_paid[piece])
+  for choice in list.chosen { demand.variants.swap_remove(choice.variant) }
+  demand
 }
 
 fn add_leftovers(
@@ -174,7 +258,7 @@ pub fn NextScreens.finish(
     pieces: chances_of(take @pieces, @screen, @added, learned),
   }
 
-  Ahead { demand, places: take @places }
+  Ahead { demand, likeliest: take @likeliest }
 }
 
 fn chances_of(

@@ -1,9 +1,9 @@
 // Puts together the plan for one loading screen on one hardware class.
 part plans_terms
 
-import ./catalog { Catalog, Counted }
+import ./catalog { Catalog }
 import ./chooser { Demand }
-import ./forecast { Ahead, Forecast, NextScreens }
+import ./forecast { Ahead, Coverage, Forecast, Need, NextScreens }
 import ./merging { Irrelevant, Scope }
 import ./pins { Pins }
 import ./playtests { Playtests }
@@ -11,7 +11,7 @@ import ./pool { Borrowed, Borrower, Pool }
 import ./preparation { Choice, Preparation }
 import ./prices { Part, Price, Source }
 import ./rejection { Rejection }
-import ./routes { Outlook, Reach, Routes }
+import ./routes { Reach, Routes }
 import ./state { State }
 import ./units { certain, Chance, Micros, Name }
 import ./variants { Variant }
@@ -29,15 +29,6 @@ pub data Entry {
   level: Name,  // where that's likeliest
   untimed: Size,  // how many of its parts have no timing, and so add nothing to `time`
   is_pinned: Bool = false,  // whether its shader is pinned to the screen
-}
-
-// A level that the screen answers for, and how many sessions have entered it on this hardware.
-pub data Coverage { reach: Reach, sessions: Size }
-
-// Each of a level's sessions is worth its chance divided by their number. Chances are rounded, and
-// that would break ties, so this goes by the counts that they come from.
-fn Coverage.is_worth_more(self, other: Coverage) -> Bool {
-  @reach.count * other.sessions > other.reach.count * @sessions
 }
 
 pub data Plan {
@@ -202,7 +193,7 @@ pub fn plan(state: State, screen: Name, hardware: Name) -> Plan {
   all_pins = Pins(state, catalog.groups)
   learned = routes.learn(routes_of(state.playtests, builds), screens_of(state))
   outlook = learned.outlook(screen)
-  (own, _) = forecast_for(outlook, catalog, state.playtests)
+  own = Forecast(outlook.levels, catalog, state.playtests)
   ahead = look_ahead(screen, learned, catalog, all_pins, state, max_effort_ahead)
 
   empty = Preparation(catalog.work, allowance)
@@ -248,7 +239,7 @@ pub fn plan(state: State, screen: Name, hardware: Name) -> Plan {
     loading_time: list.spent,
     stutter_before: to_micros(own.demand.stutter_after(empty)),
     stutter_after: to_micros(own.demand.stutter_after(list)),
-    levels: coverage_of(outlook, catalog, state.playtests),
+    levels: own.levels,
     next_screens: outlook.next_screens,
     prepare,
     stutters,
@@ -298,48 +289,16 @@ fn look_ahead(
     if effort >= max_effort { break }
 
     allowance = state.screens.get(next.level)?.allowance else panic("it's one of the screens")
-    outlook = learned.outlook(next.level)
-    (left, forecast_effort) = forecast_for(outlook, catalog, state.playtests)
-    pinned = all_pins.variants_for(next.level, left.demand)
+    own = Forecast(learned.outlook(next.level).levels, catalog, state.playtests)
+    pinned = all_pins.variants_for(next.level, own.demand)
     start = pins.start_list(Preparation(catalog.work, allowance), pinned)
     effort += pinned.sum(variant => catalog.work.needs[variant].size)
-    effort += forecast_effort + chooser.effort_to_fill(start, left.demand)
-    list = chooser.fill(start, left.demand)
-    next_screens.add(next, outlook.levels, left, list, learned)
+    effort += own.effort + chooser.effort_to_fill(start, own.demand)
+    list = chooser.fill(start, own.demand)
+    next_screens.add(next, own, list, learned)
   }
 
   next_screens.finish(learned, catalog, state.playtests)
-}
-
-fn coverage_of(outlook: Outlook, catalog: Catalog, playtests: Playtests) -> List<Coverage> {
-  outlook.levels.map(reach => Coverage {
-    reach,
-    sessions: catalog.count_visitors(playtests, reach.level),
-  })
-}
-
-// What players will need from a screen until the next one, and the effort of working that out.
-fn forecast_for(outlook: Outlook, catalog: Catalog, playtests: Playtests) -> (Forecast, Int) {
-  claim every reach in outlook.levels { catalog.covers(result.0.demand, playtests, reach.level) }
-
-  // A session counts in the first of these where it needs something, so where it's worth most.
-  levels = coverage_of(outlook, catalog, playtests)
-  var order = List.filled_by(levels.size, position => Size(position))
-  order.sort_with((a, b) => levels[a].is_worth_more(levels[b]))
-
-  var total = Forecast(), counted = Counted(), effort = 0
-  for at, position in order {
-    invariant every earlier in order[..at] {
-      catalog.covers(total.demand, playtests, outlook.levels[earlier].level)
-    }
-
-    reach = outlook.levels[position]
-    demand = catalog.demand_in(playtests, reach.level, edit counted)
-    effort += catalog.count_rows_in(playtests, reach.level) + demand.pieces.size
-    total.add(forecast.of_level(reach.level, demand), reach.chance, position)
-  }
-
-  (total, effort)
 }
 
 // The first `pinned_count` of the list's choices are its pins.
@@ -361,13 +320,12 @@ fn entries_of(
   var entries = List<Entry>()
   for at, choice in list.chosen {
     is_pinned = at < pinned_count
-    need: (Chance, Name) = if own.demand.variants.has(choice.variant) {
-      own.need_for(choice.variant)
-    } else if is_pinned {
-      (0, screen)
-    } else {
-      ahead.need_for(choice.variant)
-    }
+    need = own.need_for(choice.variant)
+      else if is_pinned {
+        Need { chance: 0, level: screen }
+      } else {
+        ahead.need_for(choice.variant) else panic("it was chosen for a next screen")
+      }
 
     entries.push(Entry { ..entry_for(catalog, need, choice.variant, choice.charge), is_pinned })
   }
@@ -411,12 +369,7 @@ fn stutters_after(
     invariant stutters.size == at
       and every earlier, entry in stutters { is_entry_for(entry, left[earlier], pinned, catalog) }
 
-    need: (Chance, Name) = if own.demand.variants.has(variant) {
-      own.need_for(variant)
-    } else {
-      (0, screen)
-    }
-
+    need = own.need_for(variant) else Need { chance: 0, level: screen }
     entry = entry_for(catalog, need, variant, list.time_left_for(variant))
     stutters.push(Entry { ..entry, is_pinned: all_pinned.has(variant) })
   }
@@ -432,9 +385,9 @@ fn stutters_after(
   stutters
 }
 
-fn entry_for(catalog: Catalog, take need: (Chance, Name), variant: Size, time: Int) -> Entry {
+fn entry_for(catalog: Catalog, take need: Need, variant: Size, time: Int) -> Entry {
   group = catalog.groups[variant]
-  (chance, level) = take need
+  Need { chance, level } = take need
   untimed = catalog.work.count_untimed(variant)
   Entry { variant: group.variant, merged: group.members.size, time, chance, level, untimed }
 }
