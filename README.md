@@ -261,3 +261,4 @@ Generated playtests compare every screen's plan with a plain model, for its time
 | forecast | The chance that a player needs each variant and piece, with each player counted once |
 | preparation, pins, chooser, plans | A list's accounts, its pinned variants, choosing the rest, and the whole plan |
 | playtests_terms, pool_terms, plans_terms | What the claims in playtests, pool and plans mean |
+| plans_lemmas | Why the claims in plans hold |

@@ -1,5 +1,5 @@
 // Puts together the plan for one loading screen on one hardware class.
-part plans_terms
+part plans_terms, plans_lemmas
 
 import ./catalog { Catalog }
 import ./chooser { Demand }
@@ -50,6 +50,18 @@ pub data Plan {
 // screens can't fit. In that order, each screen's list is sure to have what an earlier one counted
 // on it for.
 pub fn plan(state: State, screen: Name, hardware: Name) -> Plan {
+  // Without a current build, no claim looks at `basis`.
+  spec current = state.build else "none"
+  spec basis = Basis {
+    state,
+    screen,
+    hardware,
+    build: current,
+    builds: state.builds_for(current),
+    pool: Pool(state, current, hardware),
+    irrelevant: irrelevant_settings(state),
+  }
+
   // **Allowance.** The times in the list add up to no more than this screen's allowance.
   claim if succeeds {
     state.screens.row(screen) is some(declared)
@@ -63,104 +75,18 @@ pub fn plan(state: State, screen: Name, hardware: Name) -> Plan {
 
   // **Shared pieces.** Up to any line, the list's times add up to the charged times of what those
   // lines need, each counted once.
-  claim if succeeds {
-    is_charged_once(
-      Source {
-        playtests: state.playtests,
-        pool: Pool(state, result.build, hardware),
-        irrelevant: irrelevant_settings(state),
-      },
-      result.prices,
-      result.prepare,
-    )
-  }
-
-  // **Pins.** Every pinned variant comes before every other, and no variant appears twice.
-  claim if succeeds {
-    has_pins_first(result.prepare, state, screen) and has_no_repeat(result.prepare)
-  }
-
-  // A pinned variant is only left out if it's untimed, or wouldn't fit beside the other pinned
-  // ones.
-  claim if succeeds {
-    source = Source {
-      playtests: state.playtests,
-      pool: Pool(state, result.build, hardware),
-      irrelevant: irrelevant_settings(state),
-    }
-
-    drops_no_pin(source, result.prices, result.prepare, result.allowance, state, screen)
-  }
-
-  // Each variant of a pinned shader is in the list or among the stutters, and has just one line.
-  claim if succeeds {
-    pooled = Pool(state, result.build, hardware)
-    hides_no_pin(result.prepare, result.stutters, pooled, irrelevant_settings(state), state, screen)
-  }
-
-  claim if succeeds {
-    has_no_repeat(result.stutters) and are_apart(result.prepare, result.stutters)
-  }
-
-  // **Untimed.** All that's in the list is timed, and a stutter is marked just if it isn't.
-  claim if succeeds {
-    every entry in result.prepare { entry.untimed == 0 }
-  }
-
-  claim if succeeds {
-    source = Source {
-      playtests: state.playtests,
-      pool: Pool(state, result.build, hardware),
-      irrelevant: irrelevant_settings(state),
-    }
-
-    are_marked(source, result.prepare) and are_marked(source, result.stutters)
-  }
-
-  // **Builds.** All that's in the list was reported on this hardware class, for the current build
-  // or for a lender where its shader is unchanged.
-  claim if succeeds {
-    borrower = Borrower { state, build: result.build, hardware }
-    state.build == result.build and every entry in result.prepare {
-      is_current(
-        entry.variant,
-        borrower,
-        state.builds_for(result.build),
-        irrelevant_settings(state),
-      )
-    }
-  }
-
-  // **Timings.** Each charge is a timing that was sent on this hardware class, for the current
-  // build or for something unchanged in a lender.
-  claim if succeeds {
-    borrower = Borrower { state, build: result.build, hardware }
-    every price in result.prices {
-      price.time == 0
-        or was_sent(price, borrower, state.builds_for(result.build), irrelevant_settings(state))
-    }
-  }
+  claim if succeeds { basis.is_charged_once(result.prepare, result.prices) }
 
   // **Stutters.** All that its levels were seen to use is in the list, or among the stutters,
   // unless only a lender saw it and its shader is gone.
   claim if succeeds {
-    borrower = Borrower { state, build: result.build, hardware }
-    every covered in result.levels {
-      hides_nothing_in(
-        covered.reach.level,
-        result.prepare,
-        result.stutters,
-        borrower,
-        state.builds_for(result.build),
-        irrelevant_settings(state),
-      )
-    }
+    every covered in result.levels { basis.hides_nothing_in(result, covered.reach.level) }
   }
 
   // Its levels include its own, and each that a route went on to before another screen.
   claim if succeeds { has_level(result, screen) }
   claim if succeeds {
-    every route in routes_of(state.playtests, state.builds_for(result.build)) {
+    every route in routes_of(state.playtests, basis.builds) {
       every from: Int, to: Int {
         if routes.is_stretch(route, screens_of(state), from, to) and route[from] == screen {
           has_level(result, route[to])
@@ -168,6 +94,45 @@ pub fn plan(state: State, screen: Name, hardware: Name) -> Plan {
       }
     }
   }
+
+  // No variant has two lines.
+  claim if succeeds {
+    (result.prepare + result.stutters).all_distinct(entry => entry.variant)
+  }
+
+  // **Untimed.** All that's in the list is timed, and a line is marked just if it isn't.
+  claim if succeeds {
+    every entry in result.prepare { entry.untimed == 0 }
+  }
+
+  claim if succeeds {
+    basis.marks_untimed(result.prepare) and basis.marks_untimed(result.stutters)
+  }
+
+  // **Builds.** All that's in the list was reported on this hardware class, for the current build
+  // or for a lender where its shader is unchanged.
+  claim if succeeds {
+    state.build == result.build
+      and every entry in result.prepare { basis.is_current(entry.variant) }
+  }
+
+  // **Timings.** Each charge is a timing that was sent on this hardware class, for the current
+  // build or for something unchanged in a lender.
+  claim if succeeds {
+    every price in result.prices { price.time == 0 or basis.was_sent(price) }
+  }
+
+  // **Pins.** Just the pinned shaders' lines are marked, and in the list they come first.
+  claim if succeeds {
+    basis.marks_pins(result.prepare) and basis.marks_pins(result.stutters)
+  }
+
+  claim if succeeds { has_pins_first(result.prepare) }
+
+  // Each variant of a pinned shader has a line. It's only left out of the list if it's untimed, or
+  // wouldn't fit beside the other pinned ones.
+  claim if succeeds { basis.hides_no_pin(result) }
+  claim if succeeds { basis.drops_no_pin(result) }
 
   // It's only refused for something that's missing.
   claim succeeds
@@ -183,12 +148,6 @@ pub fn plan(state: State, screen: Name, hardware: Name) -> Plan {
   }
 
   pooled = Pool(state, build, hardware)
-  spec source = Source {
-    playtests: state.playtests,
-    pool: pooled,
-    irrelevant: irrelevant_settings(state),
-  }
-
   catalog = Catalog(state.playtests, pooled, irrelevant_settings(state))
   all_pins = Pins(state, catalog.groups)
   learned = routes.learn(routes_of(state.playtests, builds), screens_of(state))
@@ -200,51 +159,31 @@ pub fn plan(state: State, screen: Name, hardware: Name) -> Plan {
   pinned = all_pins.variants_for(screen, own.demand)
   start = pins.start_list(empty, pinned)
   list = chooser.fill(chooser.fill(start, own.demand), ahead.demand)
-  prepare = entries_of(list, start.chosen.size, screen, catalog, own, ahead)
-  stutters = stutters_after(list, pinned, screen, catalog, own)
-
-  proof entries_are_charged_once(source, catalog, list, prepare)
-  proof pins_come_first(state, screen, catalog, start, list, prepare)
-  proof no_pin_is_dropped(source, state, screen, catalog, start, list, prepare)
-  proof pins_are_shown(source, state, screen, catalog, list, pinned, prepare, stutters)
-  proof lines_are_distinct(catalog, list, pinned, prepare, stutters)
-
-  // Both kinds of line get their counts from the workload, whose zeros are what has no timing.
-  proof counts_mark_untimed(source, catalog, prepare)
-  proof counts_mark_untimed(source, catalog, stutters)
-
-  spec borrower = Borrower { state, build, hardware }
-  prove every reach in outlook.levels {
-    hides_nothing_in(reach.level, prepare, stutters, borrower, builds, source.irrelevant)
-  } by {
-    covered_level_is_shown(source, borrower, catalog, own.demand, reach.level, prepare, stutters)
-  }
-
-  prove every entry in prepare {
-    is_current(entry.variant, borrower, builds, source.irrelevant)
-  } by {
-    timed_entry_is_current(source, borrower, prepare, entry)
-  }
-
-  prove every price in catalog.prices {
-    price.time == 0 or was_sent(price, borrower, builds, source.irrelevant)
-  } by {
-    right_price_was_sent(source, borrower, price)
-  }
-
-  Plan {
+  made = Plan {
     build,
-    borrowed: catalog.borrowed,
+    borrowed: copy catalog.borrowed,
     allowance,
     loading_time: list.spent,
     stutter_before: to_micros(own.demand.stutter_after(empty)),
     stutter_after: to_micros(own.demand.stutter_after(list)),
-    levels: own.levels,
+    levels: copy own.levels,
     next_screens: outlook.next_screens,
-    prepare,
-    stutters,
+    prepare: entries_of(list, start.chosen.size, screen, catalog, own, ahead),
+    stutters: stutters_after(list, pinned, screen, catalog, own),
     prices: catalog.prices,
   }
+
+  proof pieces_are_charged_once(basis, catalog, list, made.prepare)
+  proof levels_hide_nothing(basis, catalog, own.demand, made)
+  proof lines_are_distinct(catalog, list, pinned, made)
+  proof untimed_are_marked(basis, catalog, made.prepare)
+  proof untimed_are_marked(basis, catalog, made.stutters)
+  proof timed_entries_are_current(basis, made.prepare)
+  proof prices_were_sent(basis, catalog)
+  proof pins_come_first(basis, catalog, start, list, made.prepare)
+  proof pins_are_shown(basis, catalog, list, pinned, made)
+  proof no_pin_is_dropped(basis, catalog, start, list, made)
+  made
 }
 
 fn routes_of(playtests: Playtests, builds: [Name]) -> List<List<Name>> {
