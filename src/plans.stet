@@ -11,7 +11,7 @@ import ./pool { Borrowed, Borrower, Pool }
 import ./preparation { Choice, Preparation }
 import ./prices { Part, Price, Source }
 import ./rejection { Rejection }
-import ./routes { Reach, Routes }
+import ./routes { Outlook, Reach, Routes }
 import ./state { State }
 import ./units { certain, Chance, Micros, Name }
 import ./variants { Variant }
@@ -141,30 +141,23 @@ pub fn plan(state: State, screen: Name, hardware: Name) -> Plan {
       and any played in state.builds_for(build) { state.playtests.has_sessions(played, hardware) })
 
   build = state.build else fail Rejection.no_build
-  allowance = state.screens.get(screen)?.allowance else fail Rejection.no_screen
-  builds = state.builds_for(build)
-  if not builds.any(played => state.playtests.has_sessions(played, hardware)) {
+  if not state.screens.has(screen) { fail Rejection.no_screen }
+  if not state.builds_for(build).any(played => state.playtests.has_sessions(played, hardware)) {
     fail Rejection.no_reports
   }
 
-  pooled = Pool(state, build, hardware)
-  catalog = Catalog(state.playtests, pooled, irrelevant_settings(state))
-  all_pins = Pins(state, catalog.groups)
-  learned = routes.learn(routes_of(state.playtests, builds), screens_of(state))
-  outlook = learned.outlook(screen)
-  own = Forecast(outlook.levels, catalog, state.playtests)
-  ahead = look_ahead(screen, learned, catalog, all_pins, state, max_effort_ahead)
-
-  empty = Preparation(catalog.work, allowance)
-  pinned = all_pins.variants_for(screen, own.demand)
-  start = pins.start_list(empty, pinned)
+  planner = Planner(state, build, hardware)
+  Draft { outlook, own, pinned, start } = planner.draft(screen)
+  ahead = planner.look_ahead(screen, max_effort_ahead)
   list = chooser.fill(chooser.fill(start, own.demand), ahead.demand)
+
+  catalog = planner.catalog
   made = Plan {
     build,
-    borrowed: copy catalog.borrowed,
-    allowance,
+    borrowed: catalog.borrowed,
+    allowance: list.allowance,
     loading_time: list.spent,
-    stutter_before: to_micros(own.demand.stutter_after(empty)),
+    stutter_before: to_micros(own.demand.stutter_after(planner.empty_list(screen))),
     stutter_after: to_micros(own.demand.stutter_after(list)),
     levels: copy own.levels,
     next_screens: outlook.next_screens,
@@ -184,6 +177,56 @@ pub fn plan(state: State, screen: Name, hardware: Name) -> Plan {
   proof pins_are_shown(basis, catalog, list, pinned, made)
   proof no_pin_is_dropped(basis, catalog, start, list, made)
   made
+}
+
+// ## Choosing a list
+
+// What every screen's list is chosen from, for one build and hardware class.
+type Planner { state: read State, catalog: Catalog, all_pins: Pins, learned: Routes }
+
+fn Planner.new(state: State, build: Name, hardware: Name) -> Planner {
+  catalog = Catalog(state.playtests, Pool(state, build, hardware), irrelevant_settings(state))
+  all_pins = Pins(state, catalog.groups)
+  learned = routes.learn(routes_of(state.playtests, state.builds_for(build)), screens_of(state))
+  Planner { state, catalog, all_pins, learned }
+}
+
+// How far a screen's list gets before anything is chosen for it.
+data Draft {
+  outlook: Outlook,
+  own: Forecast,       // for the screen's own levels
+  pinned: List<Size>,  // in the order that they were tried
+  start: Preparation,  // the list, with those of them that it can have
+}
+
+fn Planner.draft(self, screen: Name) -> Draft {
+  outlook = @learned.outlook(screen)
+  own = Forecast(outlook.levels, @catalog, @state.playtests)
+  pinned = @all_pins.variants_for(screen, own.demand)
+  start = pins.start_list(@empty_list(screen), pinned)
+  Draft { outlook, own, pinned, start }
+}
+
+fn Planner.empty_list(self, screen: Name) -> Preparation {
+  allowance = @state.screens.get(screen)?.allowance else panic("it's one of the screens")
+  Preparation(@catalog.work, allowance)
+}
+
+// What the next screens' own lists would leave to stutter. Each of those takes about as long as a
+// plan, so once `max_effort` is spent, the rest of the screens are left out.
+fn Planner.look_ahead(self, screen: Name, max_effort: Int) -> Ahead {
+  var next_screens = NextScreens(screen), effort = 0
+  for next in @learned.outlook(screen).next_screens {
+    if effort >= max_effort { break }
+
+    Draft { own, pinned, start, .. } = @draft(next.level)
+    effort += pinned.sum(variant => @catalog.work.needs[variant].size)
+    effort += own.effort + chooser.effort_to_fill(start, own.demand)
+    list = chooser.fill(start, own.demand)
+    next_screens.add(next, own, list, @learned)
+  }
+
+  next_screens.finish(@learned, @catalog, @state.playtests)
 }
 
 fn routes_of(playtests: Playtests, builds: [Name]) -> List<List<Name>> {
@@ -213,32 +256,7 @@ fn irrelevant_settings(state: State) -> Irrelevant {
   Irrelevant { declared }
 }
 
-// What the next screens' own lists would leave to stutter. Each of those takes about as long as a
-// plan, so once `max_effort` is spent, the rest of the screens are left out.
-fn look_ahead(
-  screen: Name,
-  learned: Routes,
-  catalog: Catalog,
-  all_pins: Pins,
-  state: State,
-  max_effort: Int,
-) -> Ahead {
-  var next_screens = NextScreens(screen), effort = 0
-  for next in learned.outlook(screen).next_screens {
-    if effort >= max_effort { break }
-
-    allowance = state.screens.get(next.level)?.allowance else panic("it's one of the screens")
-    own = Forecast(learned.outlook(next.level).levels, catalog, state.playtests)
-    pinned = all_pins.variants_for(next.level, own.demand)
-    start = pins.start_list(Preparation(catalog.work, allowance), pinned)
-    effort += pinned.sum(variant => catalog.work.needs[variant].size)
-    effort += own.effort + chooser.effort_to_fill(start, own.demand)
-    list = chooser.fill(start, own.demand)
-    next_screens.add(next, own, list, learned)
-  }
-
-  next_screens.finish(learned, catalog, state.playtests)
-}
+// ## Writing the lines
 
 // The first `pinned_count` of the list's choices are its pins.
 fn entries_of(

@@ -787,10 +787,8 @@ test "spare time goes by the share of whole sessions that needed each variant an
   world.borrow_from_all()
 
   state = world.state()
-  catalog = Catalog(state.playtests, Pool(state, "b2", "low"), irrelevant_settings(state))
-  learned = routes.learn(routes_of(state.playtests, catalog.builds), screens_of(state))
-  all_pins = Pins(state, catalog.groups)
-  ahead = look_ahead("hub", learned, catalog, all_pins, state, max_effort_ahead).demand
+  planner = Planner(state, "b2", "low")
+  (catalog, ahead) = (planner.catalog, planner.look_ahead("hub", max_effort_ahead).demand)
 
   var users_of_piece = Map<Size, List<Text>>()
   for variant, group in catalog.groups {
@@ -832,9 +830,6 @@ test "when the effort runs out, it's the less likely next screens that are left 
     run_line(edit state, "USE b1 low s{session} {level} {level}.sky - 9 -")
   }
 
-  catalog = Catalog(state.playtests, Pool(state, "b1", "low"), irrelevant_settings(state))
-  learned = routes.learn(state.playtests.routes("b1"), screens_of(state))
-
   // Each screen takes 3: one for its row, and two for the variant's own time. A pin takes 1 more.
   (is_pinned, max_effort, expected) = each(
     (false, 0, ""),
@@ -846,7 +841,8 @@ test "when the effort runs out, it's the less likely next screens that are left 
   )
   if is_pinned { run_line(edit state, "PIN cave boss.sky") }
 
-  ahead = look_ahead("hub", learned, catalog, Pins(state, catalog.groups), state, max_effort)
-  shaders = ahead.demand.variants.map((variant, _) => catalog.groups[variant].variant.shader[..])
+  planner = Planner(state, "b1", "low")
+  ahead = planner.look_ahead("hub", max_effort).demand
+  shaders = ahead.variants.map((variant, _) => planner.catalog.groups[variant].variant.shader[..])
   expect shaders.join(" ") == expected
 }
