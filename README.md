@@ -259,6 +259,7 @@ Generated playtests compare every screen's plan with a plain model, for its time
 | variants, merging, prices, catalog | Merging variants, and working out their costs |
 | routes | Where players go after a screen |
 | forecast | The chance that a player needs each variant and piece, with each player counted once |
-| preparation, pins, chooser, plans | A list's accounts, its pinned variants, choosing the rest, and the whole plan |
+| preparation, pins, chooser | A list's accounts, its pinned variants, and choosing the rest |
+| plans, plans_lines | What a plan promises, its steps, and its `prepare` and `stutter` lines |
 | playtests_terms, pool_terms, plans_terms | What the claims in playtests, pool and plans mean |
 | plans_lemmas | Why the claims in plans hold |

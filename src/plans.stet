@@ -1,6 +1,7 @@
 // Puts together the plan for one loading screen on one hardware class.
-part plans_terms, plans_lemmas
+part plans_lines, plans_terms, plans_lemmas
 
+import bitset { BitSet }
 import ./catalog { Catalog }
 import ./chooser { Demand }
 import ./forecast { Ahead, Coverage, Forecast, Need, NextScreens }
@@ -23,12 +24,12 @@ const max_effort_ahead = 20_000_000
 // One merged variant, either in the list or left to stutter.
 pub data Entry {
   variant: Variant,
-  merged: Size,  // how many reported variants it stands for
-  time: Int,  // what it adds to the loading screen, or else how long it would stall the game
-  chance: Chance,  // that a player will need it
-  level: Name,  // where that's likeliest
-  untimed: Size,  // how many of its parts have no timing, and so add nothing to `time`
-  is_pinned: Bool = false,  // whether its shader is pinned to the screen
+  merged: Size,     // how many reported variants it stands for
+  time: Int,        // what it adds to the loading screen, or else how long it would stall the game
+  chance: Chance,   // that a player will need it
+  level: Name,      // where that's likeliest
+  untimed: Size,    // how many of its parts have no timing, and so add nothing to `time`
+  is_pinned: Bool,  // whether its shader is pinned to the screen
 }
 
 pub data Plan {
@@ -149,35 +150,38 @@ pub fn plan(state: State, screen: Name, hardware: Name) -> Plan {
   planner = Planner(state, build, hardware)
   Draft { outlook, own, pinned, start } = planner.draft(screen)
   ahead = planner.look_ahead(screen, max_effort_ahead)
+  spec with_pins = start
   list = chooser.fill(chooser.fill(start, own.demand), ahead.demand)
 
-  catalog = planner.catalog
+  lines = Lines(screen, planner.catalog, own, ahead, pinned)
   made = Plan {
     build,
-    borrowed: catalog.borrowed,
+    borrowed: copy planner.catalog.borrowed,
     allowance: list.allowance,
     loading_time: list.spent,
     stutter_before: to_micros(own.demand.stutter_after(planner.empty_list(screen))),
     stutter_after: to_micros(own.demand.stutter_after(list)),
     levels: copy own.levels,
     next_screens: outlook.next_screens,
-    prepare: entries_of(list, start.chosen.size, screen, catalog, own, ahead),
-    stutters: stutters_after(list, pinned, screen, catalog, own),
-    prices: catalog.prices,
+    prepare: lines.prepare(list),
+    stutters: lines.stutters(list),
+    prices: planner.catalog.prices,
   }
 
-  proof pieces_are_charged_once(basis, catalog, list, made.prepare)
-  proof levels_hide_nothing(basis, catalog, own.demand, made)
-  proof lines_are_distinct(catalog, list, pinned, made)
-  proof untimed_are_marked(basis, catalog, made.prepare)
-  proof untimed_are_marked(basis, catalog, made.stutters)
+  proof pieces_are_charged_once(basis, lines, list, made.prepare)
+  proof levels_hide_nothing(basis, lines, made)
+  proof lines_are_distinct(lines, list, made)
+  proof untimed_are_marked(basis, planner.catalog, made.prepare)
+  proof untimed_are_marked(basis, planner.catalog, made.stutters)
   proof timed_entries_are_current(basis, made.prepare)
-  proof prices_were_sent(basis, catalog)
-  proof pins_come_first(basis, catalog, start, list, made.prepare)
-  proof pins_are_shown(basis, catalog, list, pinned, made)
-  proof no_pin_is_dropped(basis, catalog, start, list, made)
+  proof prices_were_sent(basis, planner.catalog)
+  proof pins_are_shown(basis, lines, list, made)
+  proof pins_come_first(lines, with_pins, list, made.prepare)
+  proof no_pin_is_dropped(basis, lines, with_pins, list, made)
   made
 }
+
+fn to_micros(stutter: i128) -> Int { Int((stutter + certain / 2) / certain) }
 
 // ## Choosing a list
 
@@ -255,98 +259,3 @@ fn irrelevant_settings(state: State) -> Irrelevant {
   for (scope, setting) in state.ignored.all().keys() { declared.add((scope, setting)) }
   Irrelevant { declared }
 }
-
-// ## Writing the lines
-
-// The first `pinned_count` of the list's choices are its pins.
-fn entries_of(
-  list: Preparation,
-  pinned_count: Size,
-  screen: Name,
-  catalog: Catalog,
-  own: Forecast,
-  ahead: Ahead,
-) -> List<Entry> {
-  claim result.sum(entry => entry.time) == list.spent
-  claim are_entries_of(result, list, catalog) and have_counts(result, catalog)
-  claim every at, entry in result { entry.is_pinned == (at < pinned_count) }
-  claim if list.work == catalog.work {
-    every entry in result { entry.untimed == 0 }
-  }
-
-  var entries = List<Entry>()
-  for at, choice in list.chosen {
-    is_pinned = at < pinned_count
-    need = own.need_for(choice.variant)
-      else if is_pinned {
-        Need { chance: 0, level: screen }
-      } else {
-        ahead.need_for(choice.variant) else panic("it was chosen for a next screen")
-      }
-
-    entries.push(Entry { ..entry_for(catalog, need, choice.variant, choice.charge), is_pinned })
-  }
-
-  entries
-}
-
-// What's in demand and then what's only pinned, each once, unless the list has it.
-fn left_out(list: Preparation, demand: Demand, pinned: [Size]) -> List<Size> {
-  claim every variant: Size {
-    result.has(variant)
-      == ((demand.variants.has(variant) or pinned.has(variant)) and not list.listed.has(variant))
-  }
-
-  claim result.all_distinct(variant => variant)
-
-  wanted = demand.variants.keys().sorted() + pinned
-  Set.of(wanted.filter(variant => not list.listed.has(variant))).keys()
-}
-
-fn stutters_after(
-  list: Preparation,
-  pinned: [Size],
-  screen: Name,
-  catalog: Catalog,
-  own: Forecast,
-) -> List<Entry> {
-  claim have_counts(result, catalog)
-  claim every variant, _ in own.demand.variants {
-    (any choice in list.chosen { choice.variant == variant })
-      or any entry in result { catalog.groups.get(variant)?.variant == entry.variant }
-  }
-
-  claim are_left_out(result, list, pinned, catalog)
-  claim if merging.are_distinct(catalog.groups) { result.all_distinct(entry => entry.variant) }
-
-  left = left_out(list, own.demand, pinned)
-  all_pinned = Set.of(pinned)
-  var stutters = List<Entry>()
-  for at, variant in left {
-    invariant stutters.size == at
-      and every earlier, entry in stutters { is_entry_for(entry, left[earlier], pinned, catalog) }
-
-    need = own.need_for(variant) else Need { chance: 0, level: screen }
-    entry = entry_for(catalog, need, variant, list.time_left_for(variant))
-    stutters.push(Entry { ..entry, is_pinned: all_pinned.has(variant) })
-  }
-
-  prove every variant in left {
-    any entry in stutters { is_entry_for(entry, variant, pinned, catalog) }
-  }
-
-  prove if merging.are_distinct(catalog.groups) { stutters.all_distinct(entry => entry.variant) }
-
-  // The sort is stable, so those that are only here for a pin stay last, and in order.
-  stutters.sort_by(entry => -i128(entry.time) * entry.chance)
-  stutters
-}
-
-fn entry_for(catalog: Catalog, take need: Need, variant: Size, time: Int) -> Entry {
-  group = catalog.groups[variant]
-  Need { chance, level } = take need
-  untimed = catalog.work.count_untimed(variant)
-  Entry { variant: group.variant, merged: group.members.size, time, chance, level, untimed }
-}
-
-fn to_micros(stutter: i128) -> Int { Int((stutter + certain / 2) / certain) }

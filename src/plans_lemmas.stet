@@ -17,26 +17,42 @@ spec fn Basis.is_priced_by(self, catalog: Catalog) -> Bool {
   @source().is_workload(catalog.work, catalog.groups, catalog.prices)
 }
 
-spec fn Basis.is_pinned_number(self, catalog: Catalog, number: Int) -> Bool {
-  pins.is_pinned(@state, catalog.groups, @screen, number)
-}
-
-// Whether a list has only the screen's pinned variants, and all of those that it can.
-spec fn Basis.is_start(self, catalog: Catalog, start: Preparation) -> Bool {
-  (every choice in start.chosen { @is_pinned_number(catalog, choice.variant) })
-    and every number: Size {
-      if @is_pinned_number(catalog, number) {
-        preparation.has_variant(start.chosen, number) or start.shuts_out(number)
-      }
-    }
-}
-
-// Whether there's an entry for each choice, with its variant and its charge.
-spec fn are_entries_of(entries: [Entry], list: Preparation, catalog: Catalog) -> Bool {
-  entries.size == list.chosen.size and every at, choice in list.chosen {
-    catalog.groups.get(choice.variant)?.variant == entries[at].variant
-      and entries[at].time == choice.charge
+// Whether the lines have just the screen's pinned variants as their pins.
+spec fn Basis.has_pins(self, lines: Lines) -> Bool {
+  every number: Size {
+    lines.pinned.has(number) == pins.is_pinned(@state, lines.catalog.groups, @screen, number)
   }
+}
+
+// Whether a list has only pinned variants, and all of those that it can.
+spec fn Lines.is_start(self, start: Preparation) -> Bool {
+  (every choice in start.chosen { @pinned.has(choice.variant) }) and every variant in @pinned {
+    preparation.has_variant(start.chosen, variant) or start.shuts_out(variant)
+  }
+}
+
+spec fn Lines.is_entry_for(self, entry: Entry, variant: Size) -> Bool {
+  @catalog.groups.get(variant)?.variant == entry.variant and entry.is_pinned == @pinned.has(variant)
+}
+
+// Whether there's an entry for each choice, with its charge.
+spec fn Lines.are_entries_of(self, entries: [Entry], list: Preparation) -> Bool {
+  entries.size == list.chosen.size and every at, choice in list.chosen {
+    @is_entry_for(entries[at], choice.variant) and entries[at].time == choice.charge
+  }
+}
+
+// Whether the entries are for variants that a list doesn't have, including all such pinned ones.
+spec fn Lines.are_left_out(self, entries: [Entry], list: Preparation) -> Bool {
+  opaque
+  (every entry in entries {
+    any variant: Size {
+      @is_entry_for(entry, variant) and not list.listed.has(variant)
+    }
+  })
+    and every variant in @pinned {
+      list.listed.has(variant) or any entry in entries { @is_entry_for(entry, variant) }
+    }
 }
 
 // Whether each entry has the count of its merged variant's untimed parts.
@@ -50,39 +66,14 @@ spec fn have_counts(entries: [Entry], catalog: Catalog) -> Bool {
   }
 }
 
-spec fn is_entry_for(entry: Entry, variant: Size, pinned: [Size], catalog: Catalog) -> Bool {
-  catalog.groups.get(variant)?.variant == entry.variant and entry.is_pinned == pinned.has(variant)
-}
-
-// Whether the entries are for variants that a list doesn't have, including all such in `pinned`.
-spec fn are_left_out(
-  entries: [Entry],
-  list: Preparation,
-  pinned: [Size],
-  catalog: Catalog,
-) -> Bool {
-  opaque
-  (every entry in entries {
-    any variant: Size {
-      is_entry_for(entry, variant, pinned, catalog) and not list.listed.has(variant)
-    }
-  })
-    and every variant in pinned {
-      list.listed.has(variant)
-        or any entry in entries { is_entry_for(entry, variant, pinned, catalog) }
-    }
-}
-
 // ## Shared pieces
 
-proof fn pieces_are_charged_once(
-  basis: Basis,
-  catalog: Catalog,
-  list: Preparation,
-  entries: [Entry],
-) {
+proof fn pieces_are_charged_once(basis: Basis, lines: Lines, list: Preparation, entries: [Entry]) {
+  spec catalog = lines.catalog
+
   require basis.is_priced_by(catalog), list.work == catalog.work
-  require are_entries_of(entries, list, catalog)
+  require lines.are_entries_of(entries, list)
+
   claim basis.is_charged_once(entries, catalog.prices)
 
   prove every count in 0..=entries.size {
@@ -107,7 +98,10 @@ proof fn times_agree(basis: Basis, catalog: Catalog, chosen: [Choice], entries: 
 
 // ## Stutters
 
-proof fn levels_hide_nothing(basis: Basis, catalog: Catalog, demand: Demand, made: Plan) {
+proof fn levels_hide_nothing(basis: Basis, lines: Lines, made: Plan) {
+  spec catalog = lines.catalog
+  spec demand = lines.own.demand
+
   require basis.has_catalog(catalog)
   require every covered in made.levels {
     catalog.covers(demand, basis.state.playtests, covered.reach.level)
@@ -121,10 +115,10 @@ proof fn levels_hide_nothing(basis: Basis, catalog: Catalog, demand: Demand, mad
   claim every covered in made.levels { basis.hides_nothing_in(made, covered.reach.level) }
 }
 
-proof fn lines_are_distinct(catalog: Catalog, list: Preparation, pinned: [Size], made: Plan) {
-  require merging.are_distinct(catalog.groups), made.stutters.all_distinct(entry => entry.variant)
-  require are_entries_of(made.prepare, list, catalog)
-  require are_left_out(made.stutters, list, pinned, catalog)
+proof fn lines_are_distinct(lines: Lines, list: Preparation, made: Plan) {
+  require merging.are_distinct(lines.catalog.groups)
+  require lines.are_entries_of(made.prepare, list), lines.are_left_out(made.stutters, list)
+  require made.stutters.all_distinct(entry => entry.variant)
   claim (made.prepare + made.stutters).all_distinct(entry => entry.variant)
 }
 
@@ -181,54 +175,41 @@ proof fn right_price_was_sent(basis: Basis, price: Price) {
 
 // ## Pins
 
-proof fn pins_come_first(
-  basis: Basis,
-  catalog: Catalog,
-  start: Preparation,
-  list: Preparation,
-  entries: [Entry],
-) {
-  require basis.is_start(catalog, start), list.goes_on_from(start)
-  require are_entries_of(entries, list, catalog)
-  require every at, entry in entries { entry.is_pinned == (at < start.chosen.size) }
-  claim basis.marks_pins(entries) and has_pins_first(entries)
+proof fn pins_are_shown(basis: Basis, lines: Lines, list: Preparation, made: Plan) {
+  require lines.catalog.has_all_of(basis.pool, basis.irrelevant), basis.has_pins(lines)
+  require lines.are_entries_of(made.prepare, list), lines.are_left_out(made.stutters, list)
+  claim basis.marks_pins(made.prepare) and basis.marks_pins(made.stutters)
+  claim basis.hides_no_pin(made)
+}
+
+// A pinned variant that the start of a list couldn't have doesn't get in later.
+proof fn pins_come_first(lines: Lines, start: Preparation, list: Preparation, entries: [Entry]) {
+  require lines.is_start(start), list.goes_on_from(start), lines.are_entries_of(entries, list)
+  claim every at, entry in entries { entry.is_pinned == (at < start.chosen.size) }
+  claim has_pins_first(entries)
 
   prove every at, choice in list.chosen {
-    basis.is_pinned_number(catalog, choice.variant) == (at < start.chosen.size)
+    lines.pinned.has(choice.variant) == (at < start.chosen.size)
   } by {
     if start.shuts_out(choice.variant) { preparation.stays_shut_out(start, list, choice.variant) }
   }
 }
 
-proof fn pins_are_shown(
-  basis: Basis,
-  catalog: Catalog,
-  list: Preparation,
-  pinned: [Size],
-  made: Plan,
-) {
-  require catalog.has_all_of(basis.pool, basis.irrelevant)
-  require every number: Size {
-    pinned.has(number) == basis.is_pinned_number(catalog, number)
-  }
-
-  require are_entries_of(made.prepare, list, catalog)
-  require are_left_out(made.stutters, list, pinned, catalog)
-  claim basis.marks_pins(made.stutters) and basis.hides_no_pin(made)
-}
-
 proof fn no_pin_is_dropped(
   basis: Basis,
-  catalog: Catalog,
+  lines: Lines,
   start: Preparation,
   list: Preparation,
   made: Plan,
 ) {
+  spec catalog = lines.catalog
+
   require basis.is_priced_by(catalog), catalog.has_all_of(basis.pool, basis.irrelevant)
-  require basis.is_start(catalog, start), start.work == catalog.work, list.goes_on_from(start)
-  require are_entries_of(made.prepare, list, catalog)
+  require basis.has_pins(lines), lines.is_start(start), start.work == catalog.work
+  require list.goes_on_from(start), lines.are_entries_of(made.prepare, list)
   require made.prices == catalog.prices, made.allowance == list.allowance
   require every at, entry in made.prepare { entry.is_pinned == (at < start.chosen.size) }
+
   claim basis.drops_no_pin(made)
 
   prove every number, group in catalog.groups {
