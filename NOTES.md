@@ -37,6 +37,7 @@ These follow from the design:
 - If one report names a piece twice, those are two times from its session, in that order.
 - A chance is a share of sessions, so a player who's still playing counts as having stopped where they are.
 - What a session is worth is compared before any rounding, so 66.67% over two sessions ties with 100% over three.
+- A chance that falls halfway between two that a line can show goes the way of the nearest 64-bit float. So 3.125% is shown as 3.13%, but 1.005% as 1.00%.
 - Of two variants that would save the same stutter, or the same but for a few millionths of rounding, which one is prepared can depend on the order of their levels, and so on their names.
 - A plan looks only one screen ahead. Its spare time goes to a next screen's pinned variant only if that screen's list leaves it out and its levels were seen to use it, and that line has no `pinned=yes`.
 - Spare time is planned from the likeliest next screens first, with a fixed amount of work: about 80 screens of 50,000 variants each, or 15 of 250,000. Their pinned variants count toward that. The rest still get a `next` line, but nothing is prepared for them.

@@ -202,7 +202,10 @@ fn describe_entry(entry: Entry) -> Text {
   line
 }
 
-fn percent(chance: Chance) -> Text { "{units.percent(chance)}%" }
+fn percent(chance: Chance) -> Text {
+  hundredths = units.shown_hundredths(chance)
+  "{hundredths / 100}.{(hundredths % 100).zero_pad(2)}%"
+}
 
 fn listing(lines: [Text]) -> Text {
   var reply = "OK {lines.size}"

@@ -384,6 +384,12 @@ test "a chance of 3.125% or 9.375% is shown rounded up" {
     """
 }
 
+test "every chance is shown as its percentage, in a float, rounds to two places" {
+  for chance in 0..=units.certain {
+    expect percent(chance) == "{(F64(chance) / 10_000.0).to_fixed(2)}%"
+  }
+}
+
 // The cave's one player goes on to the grotto, and then to a level that nine reach from the hub.
 fn cave_before(crowded: Str) -> State {
   var state = state_after(["BUILD 1", "SCREEN hub 0", "SCREEN cave 510000"])

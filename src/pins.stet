@@ -4,7 +4,7 @@ import ./chooser { Demand }
 import ./merging { Group }
 import ./preparation { Preparation }
 import ./state { State }
-import ./units { Chance, Name }
+import ./units { Name }
 
 pub type Pins {
   shaders: Map<Name, List<Name>>,   // those that are pinned to each screen, in byte order
@@ -65,20 +65,18 @@ fn variants_of(shaders: Set<Name>, groups: [Group]) -> Map<Name, List<Size>> {
 }
 
 // The likeliest come first, by what the screen's own levels demand. Ties are in byte order of
-// shader, and then of settings.
+// shader, and then of settings. Equal chances can differ by a few millionths of rounding, so
+// they're compared as lines show them.
 pub fn Pins.variants_for(self, screen: Name, demand: Demand) -> List<Size> {
   claim every number: Size { result.has(number) == @has(screen, number) }
 
   shaders = @shaders.get(screen) else return []
   var ranked = shaders
     .flat_map(shader => @variants.get(shader) else [])
-    .map(number => (number, demand.variants.get(number).map(chance => as_shown(chance)) else 0.0))
+    .map(number => (number, units.shown_hundredths(demand.variants.get(number) else 0)))
   ranked.sort_by(((_, chance)) => -chance)
   ranked.map(((number, _)) => number)
 }
-
-// Equal chances can differ by a few millionths of rounding, so they're compared as lines show them.
-fn as_shown(chance: Chance) -> F64 { units.percent(chance).to_float() else panic("it's a number") }
 
 // A pin doesn't outrank the allowance or make up for a timing. So a variant that doesn't fit or is
 // untimed is left out, and those after it are still tried.

@@ -31,5 +31,12 @@ pub fn chance_of(count: Size, total: Size) -> Chance {
   (count * certain).ceil_div(total)
 }
 
-// A chance as a plan's lines show it, without the percent sign.
-pub fn percent(chance: Chance) -> Text { (F64(chance) / 10_000.0).to_fixed(2) }
+// Rounds a chance to hundredths of a percent, as a plan's lines show it. One that's halfway goes
+// the way of the nearest float, so 3.125% goes up, but 1.005%, whose float is just below it, down.
+pub fn shown_hundredths(chance: Chance) -> Int {
+  if chance % 100 != 50 { return (chance + 50) / 100 }
+
+  // mul_add rounds only once, so the sign of the float's error is exact.
+  float_error = (F64(chance) / 10_000.0).mul_add(10_000.0, -F64(chance))
+  if float_error < 0.0 { chance / 100 } else { chance / 100 + 1 }
+}
