@@ -245,9 +245,10 @@ fn World.chance(self, screen: Level, names: [Text]) -> Int {
 }
 
 // The screen's players who share the chance of getting to a level through a next screen.
-fn World.sharers(self, screen: Level, door: Level, level: Level) -> List<Int> {
-  went = @travelers(screen, door).filter(number => @travelers(door, level).has(number))
-  if went.is_empty() { @travelers(screen, door) } else { went }
+fn World.sharers(self, screen: Level, next: Level, level: Level) -> List<Int> {
+  onward = @travelers(next, level)
+  went = @travelers(screen, next).filter(number => onward.has(number))
+  if went.is_empty() { @travelers(screen, next) } else { went }
 }
 
 fn World.exact_reach(self, screen: Level, level: Level) -> F64 {
@@ -255,25 +256,27 @@ fn World.exact_reach(self, screen: Level, level: Level) -> F64 {
 }
 
 // The chance of getting to a level through any of these next screens.
-fn World.reach_through(self, screen: Level, doors: [Level], level: Level) -> F64 {
-  @travelers(screen, screen).sum(number => {
-    var most = 0.0
-    for door in doors.filter(door => @levels_from(door).has(level)) {
-      sharers = @sharers(screen, door, level)
-      chance = @exact_reach(screen, door) * @exact_reach(door, level)
-      if sharers.has(number) { most = max(most, chance / F64(sharers.size)) }
-    }
+fn World.reach_through(self, screen: Level, next_screens: [Level], level: Level) -> F64 {
+  var most = List.filled(@runs.size, 0.0)  // that each player is worth, through any one of them
+  for next in next_screens.filter(next => @levels_from(next).has(level)) {
+    sharers = @sharers(screen, next, level)
+    chance = @exact_reach(screen, next) * @exact_reach(next, level)
+    for number in sharers { most[number] = max(most[number], chance / F64(sharers.size)) }
+  }
 
-    most
-  })
+  most.sum()
 }
 
 // The chance of a merged variant that these next screens leave, with each player counted once.
-fn World.chance_through(self, screen: Level, doors: [Level], name: Text) -> Int {
+fn World.chance_through(self, screen: Level, next_screens: [Level], name: Text) -> Int {
+  worths = Level.all.map(level => {
+    @reach_through(screen, next_screens, level) / F64(@visitors(level).size)
+  })
+
   total = @runs.filter(run => @builds().has(run.build) and run.is_low_end).sum(run => {
     var most = 0.0
     for level in Level.all.filter(level => @uses_any(run, level, [name])) {
-      most = max(most, @reach_through(screen, doors, level) / F64(@visitors(level).size))
+      most = max(most, worths[Int(level)])
     }
 
     most
@@ -281,7 +284,7 @@ fn World.chance_through(self, screen: Level, doors: [Level], name: Text) -> Int 
 
   // It's rounded up, but not for the error in a float.
   rounded = (total * 1e6 - 1e-6).ceil().to_int() else panic("it's a chance")
-  players = Set.of(doors.flat_map(door => @travelers(screen, door)))
+  players = Set.of(next_screens.flat_map(next => @travelers(screen, next)))
   min(rounded, share(players.size, @travelers(screen, screen).size))
 }
 
@@ -473,8 +476,8 @@ fn World.check_spare_time(self, screen: Level, made: Plan, state: State) {
     }
   }
 
-  for name, doors in left_by {
-    if doors.size > 1 { ahead[name] = @chance_through(screen, doors, name) }
+  for name, next_screens in left_by {
+    if next_screens.size > 1 { ahead[name] = @chance_through(screen, next_screens, name) }
   }
 
   (listed, needed) = (names_of(made.prepare), @needed_from(screen))
