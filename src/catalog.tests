@@ -1,11 +1,10 @@
 import ./forecast { Forecast }
-import ./protocol
+import ./helpers { state_after }
 import ./routes { Reach }
 import ./state { State }
 
-fn sample_playtests() -> Playtests {
-  var playtests = Playtests()
-  for line in [
+fn sample_state() -> State {
+  state_after([
     "ENTER b1 low s1 1 hub",
     "ENTER b1 low s2 1 hub",
     "ENTER b1 low s3 1 hub",
@@ -18,22 +17,16 @@ fn sample_playtests() -> Playtests {
     "USE b1 low s2 hub rock - 20 vs=90",
     "USE b1 low s4 cave rock - 25 vs=90",
     "USE b1 high s1 hub rock - 999 vs=999",
-  ] {
-    :report(report) = protocol.parse(line) else panic("that isn't a report")
-    playtests.record("lab", report)
-  }
-
-  playtests
+  ])
 }
 
-fn sample_catalog(playtests: Playtests) -> Catalog {
-  Catalog(playtests, Pool(State { playtests: copy playtests }, "b1", "low"), Irrelevant {
-    declared: Set.of([("water", "debug")]),
-  })
+fn sample_catalog(state: State) -> Catalog {
+  irrelevant = Irrelevant { declared: Set.of([("water", "debug")]) }
+  Catalog(state.playtests, Pool(state, "b1", "low"), irrelevant)
 }
 
 test "a merged variant has its members' slowest time and all their pieces" {
-  catalog = sample_catalog(sample_playtests())
+  catalog = sample_catalog(sample_state())
   expect catalog.groups.map(group => group.variant.text()) == ["rock -", "water -"]
 
   // The pieces are vs, rock's own time, fs and water's own time.
@@ -43,9 +36,9 @@ test "a merged variant has its members' slowest time and all their pieces" {
 
 // What a player who's sure to get to a level will need there.
 fn demand_in(level: Name) -> Demand {
-  playtests = sample_playtests()
+  state = sample_state()
   reach = Reach { level, chance: units.certain, count: 1 }
-  Forecast([reach], sample_catalog(playtests), playtests).demand
+  Forecast([reach], sample_catalog(state), state.playtests).demand
 }
 
 test "a session counts once toward a merged variant or a shared piece" {

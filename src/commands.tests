@@ -1,33 +1,4 @@
-import ./protocol
-
-// Handles a request as talk.stet does, but without a disk.
-fn send(edit state: State, line: Str) -> Text {
-  respond(edit state, line) catch reason { "ERR {reason.name}" }
-}
-
-fn respond(edit state: State, line: Str) -> Text {
-  match protocol.parse(line) {
-    :report(report) => state.playtests.record("lab", report)
-    :declare(declaration) => declare(edit state, declaration)
-    :forget(build) => {
-      start_forgetting(edit state, build)
-      while not forget_some(edit state, build, 2) {}
-    }
-    :query(query) => return answer(state, query)
-  }
-
-  "OK"
-}
-
-fn send_all(edit state: State, lines: [Str]) {
-  for line in lines { expect send(edit state, line) == "OK" }
-}
-
-fn state_after(lines: [Str]) -> State {
-  var state = State {}
-  send_all(edit state, lines)
-  state
-}
+import ./helpers { cave_plan, hub_plan, send, send_all, state_after }
 
 test "the status shows what was declared and reported" {
   state = state_after([
@@ -97,25 +68,23 @@ test "a plan has the list, and the stutters that would remain" {
 test "declaring a setting irrelevant merges earlier reports, and heeding it parts them again" {
   var state = two_sessions()
   apart = send(edit state, "PLAN hub low")
-  expect send(edit state, "IGNORE water debug") == "OK"
+  send_all(edit state, ["IGNORE water debug"])
   merged = send(edit state, "PLAN hub low")
   expect merged.contains("prepare water fog=1 time=160 chance=100.00% level=hub merged=2")
   expect not merged.contains("debug")
 
-  expect send(edit state, "HEED water debug") == "OK"
+  send_all(edit state, ["HEED water debug"])
   expect send(edit state, "PLAN hub low") == apart
 }
 
 test "a merged variant counts its members from every level, each once" {
   var state = two_sessions()
-  for line in [
+  send_all(edit state, [
     "IGNORE water debug",
     "ENTER b1 low s3 1 lake",
     "USE b1 low s3 lake water debug=1,fog=1 50 vs=100",
     "USE b1 low s3 lake water fog=1 50 vs=0",
-  ] {
-    expect send(edit state, line) == "OK"
-  }
+  ])
 
   expect send(edit state, "PLAN hub low")
     .contains("prepare water fog=1 time=160 chance=100.00% level=hub merged=3")
@@ -124,14 +93,10 @@ test "a merged variant counts its members from every level, each once" {
 test "a plan has nothing of any other build, whether that was reported earlier or later" {
   var state = two_sessions()
   first = send(edit state, "PLAN hub low")
-  for line in ["ENTER b10 low s1 1 hub", "USE b10 low s1 hub rock - 5 vs=7"] {
-    expect send(edit state, line) == "OK"
-  }
+  send_all(edit state, ["ENTER b10 low s1 1 hub", "USE b10 low s1 hub rock - 5 vs=7"])
 
   expect send(edit state, "PLAN hub low") == first
-  for line in ["BUILD b10", "USE b1 low s2 hub rock - 20 vs=100"] {
-    expect send(edit state, line) == "OK"
-  }
+  send_all(edit state, ["BUILD b10", "USE b1 low s2 hub rock - 20 vs=100"])
 
   expect send(edit state, "PLAN hub low") == """
     OK 3
@@ -140,13 +105,13 @@ test "a plan has nothing of any other build, whether that was reported earlier o
     prepare rock - time=12 chance=100.00% level=hub merged=1
     """
 
-  expect send(edit state, "BUILD b1") == "OK"
+  send_all(edit state, ["BUILD b1"])
   expect send(edit state, "PLAN hub low") == first
 }
 
 test "routes are learned from all hardware, and a level that this class hasn't played is shown" {
   var state = two_sessions()
-  expect send(edit state, "ENTER b1 high s1 1 hub") == "OK"
+  send_all(edit state, ["ENTER b1 high s1 1 hub"])
   expect send(edit state, "PLAN hub high") == """
     OK 3
     list build=b1 allowance=200 time=0 stutter_before=0 stutter_after=0
@@ -162,7 +127,7 @@ test "a plan that can't be made says what's missing" {
   state = two_sessions()
   expect send(edit state, "PLAN yard low") == "ERR no_screen"
   expect send(edit state, "PLAN hub high") == "ERR no_reports"
-  expect send(edit state, "BUILD b2") == "OK"
+  send_all(edit state, ["BUILD b2"])
   expect send(edit state, "PLAN hub low") == "ERR no_reports"
 }
 
@@ -180,7 +145,7 @@ fn forked_routes() -> State {
       "ENTER b1 low {session} 2 {level}",
     ]
     for shader in shaders.words() { lines.push("USE b1 low {session} {level} {shader} - 60 -") }
-    for line in lines { expect send(edit state, line) == "OK" }
+    send_all(edit state, lines)
   }
 
   state
@@ -199,14 +164,14 @@ test "spare time goes to what the likeliest next screen can't fit" {
     prepare moss - time=60 chance=66.67% level=cave merged=1
     """
 
-  expect send(edit state, "SCREEN cave 120") == "OK"
+  send_all(edit state, ["SCREEN cave 120"])
   expect send(edit state, "PLAN hub low")
     .ends_with("prepare fire - time=60 chance=33.33% level=boss merged=1")
 }
 
 test "a screen's own levels come before a longer stutter behind the next screen" {
   var state = forked_routes()
-  for line in ["SCREEN hub 99", "SCREEN cave 0"] { expect send(edit state, line) == "OK" }
+  send_all(edit state, ["SCREEN hub 99", "SCREEN cave 0"])
   expect send(edit state, "PLAN hub low")
     .ends_with("%\nprepare rock - time=40 chance=100.00% level=hub merged=1")
 }
@@ -228,7 +193,7 @@ fn state_after_playing(screens: [Str], shaders: [Str], sessions: [Str]) -> State
     }
   }
 
-  state_after(lines.map(line => line[..]))
+  state_after(lines)
 }
 
 test "the chances of a first use in two levels add up, and the likelier level is named" {
@@ -263,10 +228,10 @@ test "a player who meets a merged variant in two levels doesn't make it likelier
     ["rock - 100 -"],
     ["hub: rock, yard:", "hub: rock, yard:", "hub: rock", "hub:", "hub:"],
   )
-  expect send(edit state, "IGNORE water debug") == "OK"
+  send_all(edit state, ["IGNORE water debug"])
   for session in ["s0", "s1"] {
-    expect send(edit state, "USE b1 low {session} hub water debug=0 100 -") == "OK"
-    expect send(edit state, "USE b1 low {session} yard water debug=1 100 -") == "OK"
+    send_all(edit state, ["USE b1 low {session} hub water debug=0 100 -"])
+    send_all(edit state, ["USE b1 low {session} yard water debug=1 100 -"])
   }
 
   expect answer(state, :plan("hub", "low")).lines()[4..] == [
@@ -320,7 +285,7 @@ test "spare time gets no credit for a piece that the next screen's list pays for
 test "a build that's partly forgotten can't be reported to or made current" {
   var state = two_sessions()
   expect send(edit state, "FORGET b1") == "ERR current"
-  expect send(edit state, "BUILD b2") == "OK"
+  send_all(edit state, ["BUILD b2"])
   start_forgetting(edit state, "b1")
   expect not state.playtests.forget_some("b1", 3)
 
@@ -332,15 +297,11 @@ test "a build that's partly forgotten can't be reported to or made current" {
 
 test "a forgotten build leaves nothing behind, and other builds are kept" {
   var state = two_sessions()
-  for line in ["BUILD b10", "ENTER b10 low s1 1 hub", "FORGET b1", "FORGET b1"] {
-    expect send(edit state, line) == "OK"
-  }
+  send_all(edit state, ["BUILD b10", "ENTER b10 low s1 1 hub", "FORGET b1", "FORGET b1"])
 
   expect status(state) == "OK 3\nbuild b10\nscreen hub allowance=200\nreports b10 low sessions=1"
 
-  for line in ["BUILD b1", "ENTER b1 low s2 1 hub", "USE b1 low s2 hub rock - 1 vs=2"] {
-    expect send(edit state, line) == "OK"
-  }
+  send_all(edit state, ["BUILD b1", "ENTER b1 low s2 1 hub", "USE b1 low s2 hub rock - 1 vs=2"])
 
   // This is a second client's FORGET, which was overtaken.
   expect state.playtests.forget_some("b1", 100)
@@ -550,7 +511,7 @@ test "spare time counts only the doors whose lists leave a variant" {
 }
 
 // All five players take both doors, and three of them need rock in the east.
-fn both_doors_after(lines: [Str]) -> State {
+fn both_doors_after(lines: [Text]) -> State {
   var state = hub_with_doors()
   walk(edit state, "a b c d e", "hub east hub west")
   for session in ["a", "b", "c"] {
@@ -640,7 +601,7 @@ test "in spare time, two builds' sessions of one name are two players, and each 
 fn report_in_hub(edit state: State, reports: [Str]) {
   for report in reports {
     (session, used) = report.cut(' ')
-    expect send(edit state, "ENTER 1 pc {session} 1 hub") == "OK"
+    send_all(edit state, ["ENTER 1 pc {session} 1 hub"])
     expect send(edit state, "USE 1 pc {session} hub {used else panic("it has no shader")}") == "OK"
   }
 }
@@ -650,8 +611,6 @@ fn hub_after(reports: [Str]) -> State {
   report_in_hub(edit state, reports)
   state
 }
-
-fn hub_plan(state: State) -> Text { answer(state, :plan("hub", "pc")) }
 
 test "an untimed variant stutters by what's known of it, until its timings arrive" {
   var state = hub_after(["a rock - 10000 vs=0", "a moss - 0 vs=0", "a fern - 3000 -"])
@@ -684,34 +643,32 @@ test "a variant is timed by one that it merges with, and not by another build or
   ]
 
   for session in ["2 pc a", "1 deck a"] {
-    expect send(edit state, "ENTER {session} 1 hub") == "OK"
-    expect send(edit state, "USE {session} hub water debug=0 7000 -") == "OK"
+    send_all(edit state, ["ENTER {session} 1 hub"])
+    send_all(edit state, ["USE {session} hub water debug=0 7000 -"])
   }
 
   expect hub_plan(state) == apart
-  expect send(edit state, "IGNORE * debug") == "OK"
+  send_all(edit state, ["IGNORE * debug"])
   expect hub_plan(state).lines()[3..]
     == ["prepare water - time=8000 chance=100.00% level=hub merged=2"]
 }
 
 test "any member's untimed piece makes a merged variant untimed, and counts once" {
   var state = hub_after(["a water debug=0 10 vs=0,fs=0", "a water debug=1 0 vs=0", "a water - 5 -"])
-  expect send(edit state, "IGNORE * debug") == "OK"
+  send_all(edit state, ["IGNORE * debug"])
   expect hub_plan(state).lines()[3..]
     == ["stutter water - time=10 chance=100.00% level=hub merged=3 untimed=2"]
 }
 
 test "spare time doesn't go to an untimed variant" {
   var state = hub_after([])
-  for line in [
+  send_all(edit state, [
     "SCREEN cave 0",
     "ENTER 1 pc a 1 hub",
     "ENTER 1 pc a 2 cave",
     "USE 1 pc a cave moss - 0 -",
     "USE 1 pc a cave fern - 3000 -",
-  ] {
-    expect send(edit state, line) == "OK"
-  }
+  ])
 
   expect hub_plan(state).lines()[4..]
     == ["prepare fern - time=3000 chance=100.00% level=cave merged=1"]
@@ -782,7 +739,7 @@ test "a session that times a piece again, even in the same report, is in its sam
 
 test "each member of a merged variant has a sample of its own" {
   var state = hub_after(["a rock debug=1 900 -", "a rock - 10 -", "b rock - 10 -", "c rock - 10 -"])
-  expect send(edit state, "IGNORE * debug") == "OK"
+  send_all(edit state, ["IGNORE * debug"])
   expect hub_plan(state).ends_with("prepare rock - time=900 chance=100.00% level=hub merged=2")
 
   report_in_hub(edit state, ["b rock debug=1 15 -", "c rock debug=1 14 -"])
@@ -791,7 +748,7 @@ test "each member of a merged variant has a sample of its own" {
 
 test "a forgotten build's samples start afresh" {
   var state = hub_after(["a rock - 10 vs=10", "b rock - 10 vs=10"])
-  for line in ["BUILD 2", "FORGET 1", "BUILD 1"] { expect send(edit state, line) == "OK" }
+  send_all(edit state, ["BUILD 2", "FORGET 1", "BUILD 1"])
   report_in_hub(edit state, ["a rock - 500 vs=400"])
   expect_cost(state, 900)
 }
@@ -878,7 +835,7 @@ test "a build is off every list from the start of its FORGET, and stays off" {
 // ## Borrowing
 
 // In build 2, rock is unchanged, water has changed and fire is gone.
-fn borrowing_after(lines: [Str]) -> State {
+fn borrowing_after(lines: [Text]) -> State {
   var state = state_after([
     "SCREEN hub 100000",
     "ENTER 1 pc a 1 hub",
@@ -1047,7 +1004,7 @@ test "a bad list of lenders changes nothing, and a forgotten lender doesn't come
 // ## Pins
 
 // Hero is only met in the hub, and the cave's screen has room for moss and lava.
-fn pins_after(lines: [Str]) -> State {
+fn pins_after(lines: [Text]) -> State {
   var state = state_after([
     "BUILD 1",
     "SCREEN hub 100000",
@@ -1097,8 +1054,6 @@ test "the status ends with the pins, by level and then shader, and they outlast 
     "pin hub moss",
   ]
 }
-
-fn cave_plan(state: State) -> Text { answer(state, :plan("cave", "pc")) }
 
 const pinned_plan = """
   OK 6

@@ -1,6 +1,6 @@
 // Plays generated playtests, and checks each plan against a plain list of what was reported.
 import ./commands
-import ./protocol
+import ./helpers { send_all, state_after }
 
 // There are few of everything, so that reports often overlap.
 type Build = b0 | b1 | b2
@@ -57,14 +57,6 @@ fn World.pinned_to(self, level: Level) -> List<Shader> {
 
 fn World.without_pins(self) -> World { World { ..self, pins: [[false; 2]; 4] } }
 
-fn run_line(edit state: State, line: Str) {
-  match protocol.parse(line) {
-    :report(report) => state.playtests.record("lab", report)
-    :declare(declaration) => commands.declare(edit state, declaration)
-    else => panic("that isn't a write")
-  }
-}
-
 fn list_of(items: [Text]) -> Text {
   if items.is_empty() { "-" } else { items.join(",") }
 }
@@ -80,35 +72,32 @@ fn Use.words(self) -> Text {
 }
 
 fn World.state(self) -> State {
-  var state = State {}
-  run_line(edit state, "BUILD b2")
+  var lines: List<Text> = ["BUILD b2"]
   for level in Level.all {
-    if @allowance(level) is some(allowance) { run_line(edit state, "SCREEN {level} {allowance}") }
-    for shader in @pinned_to(level) { run_line(edit state, "PIN {level} {shader}") }
+    if @allowance(level) is some(allowance) { lines.push("SCREEN {level} {allowance}") }
+    for shader in @pinned_to(level) { lines.push("PIN {level} {shader}") }
   }
 
-  if @ignores_water_debug { run_line(edit state, "IGNORE water debug") }
+  if @ignores_water_debug { lines.push("IGNORE water debug") }
 
-  run_line(edit state, "BORROW b2 {list_of(@lenders().map(build => "{build}"))}")
-  run_line(edit state, "BORROW b1 b0")
+  lines.push("BORROW b2 {list_of(@lenders().map(build => "{build}"))}")
+  lines.push("BORROW b1 b0")
   for build in Build.all {
     for shader in Shader.all {
-      run_line(edit state, "SHADER {build} {shader} {@fingerprint(build, shader)?.name else "-"}")
+      lines.push("SHADER {build} {shader} {@fingerprint(build, shader)?.name else "-"}")
     }
   }
 
   for number, run in @runs {
     session = "{run.build} {if run.is_low_end { "low" } else { "high" }} s{number}"
-    for used in run.timed { run_line(edit state, "TIME {session} {used.words()}") }
+    for used in run.timed { lines.push("TIME {session} {used.words()}") }
     for step, stay in run.stays {
-      run_line(edit state, "ENTER {session} {step + 1} {stay.level}")
-      for used in stay.first_uses {
-        run_line(edit state, "USE {session} {stay.level} {used.words()}")
-      }
+      lines.push("ENTER {session} {step + 1} {stay.level}")
+      for used in stay.first_uses { lines.push("USE {session} {stay.level} {used.words()}") }
     }
   }
 
-  state
+  state_after(lines)
 }
 
 fn World.name_of(self, used: Use) -> Text {
@@ -566,11 +555,9 @@ test "once borrowing is taken back, each build's plans are as if nothing had bee
   world.borrow_from_all()
   var taken_back = world.state()
   for build in Build.all {
-    for line in ["BORROW {build} -", "BUILD {build}"] {
-      run_line(edit never_borrowed, line)
-      run_line(edit taken_back, line)
-    }
-
+    lines: List<Text> = ["BORROW {build} -", "BUILD {build}"]
+    send_all(edit never_borrowed, lines)
+    send_all(edit taken_back, lines)
     expect commands.answer(taken_back, :plan("hub", "low"))
       == commands.answer(never_borrowed, :plan("hub", "low"))
   }
@@ -586,7 +573,7 @@ test "once pins are taken back, the plans are as if there had been none" (sample
   never_pinned = world.without_pins().state()
   var taken_back = world.state()
   for screen in screens {
-    for shader in world.pinned_to(screen) { run_line(edit taken_back, "UNPIN {screen} {shader}") }
+    send_all(edit taken_back, world.pinned_to(screen).map(shader => "UNPIN {screen} {shader}"))
   }
 
   expect commands.answer(taken_back, :status) == commands.answer(never_pinned, :status)
@@ -643,7 +630,7 @@ test "any mistaken declaration can be taken back, and leaves no trace in a reply
   var state = world.state()
   before = answers_of(state)
   (made, taken_back) = world.lines_for(mistake)
-  for line in made + taken_back { run_line(edit state, line) }
+  send_all(edit state, made + taken_back)
   expect answers_of(state) == before
 }
 
@@ -825,12 +812,13 @@ test "spare time has the plain model's chances where players take several doors"
 // ## Effort
 
 test "when the effort runs out, it's the less likely next screens that are left out" {
-  var state = State {}
-  for level in Level.all { run_line(edit state, "SCREEN {level} 0") }
+  var state = state_after(Level.all.map(level => "SCREEN {level} 0"))
   for session, level in ["boss", "cave", "cave"] {
-    run_line(edit state, "ENTER b1 low s{session} 1 hub")
-    run_line(edit state, "ENTER b1 low s{session} 2 {level}")
-    run_line(edit state, "USE b1 low s{session} {level} {level}.sky - 9 -")
+    send_all(edit state, [
+      "ENTER b1 low s{session} 1 hub",
+      "ENTER b1 low s{session} 2 {level}",
+      "USE b1 low s{session} {level} {level}.sky - 9 -",
+    ])
   }
 
   // Each screen takes 3: one for its row, and two for the variant's own time. A pin takes 1 more.
@@ -842,7 +830,7 @@ test "when the effort runs out, it's the less likely next screens that are left 
     (true, 4, "cave.sky"),
     (true, 5, "cave.sky boss.sky"),
   )
-  if is_pinned { run_line(edit state, "PIN cave boss.sky") }
+  if is_pinned { send_all(edit state, ["PIN cave boss.sky"]) }
 
   planner = Planner(state, "b1", "low")
   ahead = planner.look_ahead("hub", max_effort).demand

@@ -1,20 +1,4 @@
-import ./commands
-import ./protocol
-
-// Build 3 borrows from 2 and then 1.
-fn state_after(lines: [Str]) -> State {
-  var state = State {}
-  state.borrowing.set_lenders("3", ["2", "1"])
-  for line in lines {
-    match protocol.parse(line) {
-      :report(report) => state.playtests.record("lab", report)
-      :declare(declaration) => commands.declare(edit state, declaration)
-      else => panic("that isn't a write")
-    }
-  }
-
-  state
-}
+import ./helpers { state_after }
 
 // Each variant, with its own time and its pieces as they're charged.
 fn pooled(state: State) -> List<Text> {
@@ -41,6 +25,7 @@ test standing_of {
 
 test "a shader's standing is for one lender and hardware class, and decides what it lends" {
   state = state_after([
+    "BORROW 3 2,1",
     "SHADER 3 rock new",
     "SHADER 2 rock new",
     "SHADER 1 rock old",
@@ -64,6 +49,7 @@ test "a shader's standing is for one lender and hardware class, and decides what
 
 test "an unchanged shader lends all its lender's timings of a piece, to any variant that has it" {
   state = state_after([
+    "BORROW 3 2,1",
     "SHADER 3 rock r",
     "SHADER 1 rock r",
     "TIME 1 pc a gone - 1 vs=10,fs=11",
@@ -76,6 +62,7 @@ test "an unchanged shader lends all its lender's timings of a piece, to any vari
 
 test "a variant has every build's pieces, and each of its parts takes its charge from one build" {
   state = state_after([
+    "BORROW 3 2,1",
     "SHADER 3 rock r",
     "SHADER 2 rock r",
     "SHADER 1 rock r",
