@@ -2,6 +2,7 @@
 import net
 import tasks
 import server/scenarios { checkpoint, power_loss, send_sigterm, set_disk_fault, start, write_bytes }
+import ./samples { borrowed_plan, borrowing_playtest, hero_playtest, pinned_plan }
 
 with scenarios
 
@@ -35,6 +36,15 @@ fn sign_in_tester(connection: Str) {
 // there wasn't one.
 fn send(connection: Str, request: Str) -> Text {
   write_bytes(connection, "{request}\n", 10s).bytes().utf8_lossy().trim_end()
+}
+
+// Signs in "rig", which sends the reports, while "ann" sends the declarations.
+fn send_playtest(lines: [Text]) {
+  sign_in_tester("rig")
+  for line in lines {
+    is_report = line.cut(' ').0 is "ENTER" | "USE" | "TIME"
+    expect send(if is_report { "rig" } else { "ann" }, line) == "OK"
+  }
 }
 
 // Expects the server to answer this and hang up.
@@ -479,41 +489,9 @@ test "a FORGET that a full disk cuts short is finished once there's room" {
 
 // ## Borrowing
 
-// Signs in "rig". Build 2 is current, and has build 1's rock, a changed water and no fire.
-fn borrow_from_playtest() {
-  sign_in_tester("rig")
-  for (connection, line) in [
-    ("ann", "SCREEN hub 100000"),
-    ("rig", "ENTER 1 pc a 1 hub"),
-    ("rig", "USE 1 pc a hub rock - 10000 vs=30000"),
-    ("rig", "USE 1 pc a hub water fog=1 20000 old=5000"),
-    ("rig", "USE 1 pc a hub fire - 7000 -"),
-    ("rig", "ENTER 1 pc b 1 hub"),
-    ("rig", "USE 1 pc b hub rock - 12000 vs=31000"),
-    ("ann", "SHADER 1 rock r1"),
-    ("ann", "SHADER 1 water w1"),
-    ("ann", "SHADER 1 fire f1"),
-    ("ann", "BUILD 2"),
-    ("ann", "BORROW 2 1"),
-    ("ann", "SHADER 2 rock r1"),
-    ("ann", "SHADER 2 water w2"),
-  ] {
-    expect send(connection, line) == "OK"
-  }
-}
-
-const borrowed_plan = """
-  OK 5
-  list build=2 allowance=100000 time=43000 stutter_before=43000 stutter_after=0
-  borrowed 1 unchanged=1 changed=1 gone=1
-  level hub chance=100.00% sessions=2
-  prepare rock - time=43000 chance=100.00% level=hub merged=1
-  stutter water fog=1 time=0 chance=50.00% level=hub merged=1 untimed=1
-  """
-
 test "fingerprints and lenders survive a crash, and a test machine can't change them" {
   with_server(() => {
-    borrow_from_playtest()
+    send_playtest(borrowing_playtest)
     expect send("rig", "SHADER 2 rock r2\nBORROW 2 -") == "ERR forbidden\nERR forbidden"
 
     if each(true, false) { scenarios.kill() } else { power_loss() }
@@ -526,7 +504,7 @@ test "fingerprints and lenders survive a crash, and a test machine can't change 
 
 test "whatever fails, a confirmed TIME, SHADER or BORROW is kept, and a repeat counts once" {
   with_server(() => {
-    borrow_from_playtest()
+    send_playtest(borrowing_playtest)
     (request, effect) = each(
       ("TIME 2 pc farm water fog=1 25000 new=6000", "prepare water fog=1 time=31000 "),
       ("SHADER 2 water w1", "prepare water fog=1 time=25000 "),
@@ -546,7 +524,7 @@ test "whatever fails, a confirmed TIME, SHADER or BORROW is kept, and a repeat c
 
 test "a session that's begun by a TIME and an ENTER at once is one session" {
   with_server(() => {
-    borrow_from_playtest()
+    send_playtest(borrowing_playtest)
     for connection in ["farm", "other"] { sign_in_tester(connection) }
     replies = simulate(
       only: [],
@@ -565,7 +543,7 @@ test "a session that's begun by a TIME and an ENTER at once is one session" {
 
 test "a plan that races with a lender's FORGET has all of it or none, and no new list keeps it" {
   with_server(() => {
-    borrow_from_playtest()
+    send_playtest(borrowing_playtest)
     for shader in 0..8 {  // so that the FORGET takes two batches
       pieces = List.filled_by(64, i => "p{shader}.{i}=9").join(",")
       expect send("rig", "TIME 1 deck farm shader{shader} - 9 {pieces}") == "OK"
@@ -594,7 +572,7 @@ test "a plan that races with a lender's FORGET has all of it or none, and no new
 test "whatever fails, a lender is whole or off every list, and a second FORGET leaves nothing" {
   set_time_limit(120s)
   with_server(() => {
-    borrow_from_playtest()
+    send_playtest(borrowing_playtest)
     for borrower in 0..260 {  // so that the lists take two batches
       expect send("ann", "BORROW b{borrower} a,1,b") == "OK"
     }
@@ -621,37 +599,9 @@ test "whatever fails, a lender is whole or off every list, and a second FORGET l
 
 // ## Pins
 
-// Signs in "rig". Hero is only met in the hub, and the cave's screen has room for moss and lava.
-fn meet_hero_in_hub() {
-  sign_in_tester("rig")
-  expect send("ann", "BUILD 1\nSCREEN hub 100000\nSCREEN cave 60000") == "OK\nOK\nOK"
-  for line in [
-    "ENTER 1 pc a 1 hub",
-    "USE 1 pc a hub hero skin=1 10000 vs=20000",
-    "USE 1 pc a hub hero skin=0 5000 vs=0",
-    "ENTER 1 pc a 2 cave",
-    "USE 1 pc a cave moss - 15000 vs=0",
-    "USE 1 pc a cave lava - 22000 -",
-    "ENTER 1 pc b 1 cave",
-    "USE 1 pc b cave moss - 15000 vs=20000",
-  ] {
-    expect send("rig", line) == "OK"
-  }
-}
-
-const pinned_plan = """
-  OK 6
-  list build=1 allowance=60000 time=50000 stutter_before=46000 stutter_after=11000
-  level cave chance=100.00% sessions=2
-  prepare hero skin=0 time=25000 chance=0.00% level=cave merged=1 pinned=yes
-  prepare hero skin=1 time=10000 chance=0.00% level=cave merged=1 pinned=yes
-  prepare moss - time=15000 chance=100.00% level=cave merged=1
-  stutter lava - time=22000 chance=50.00% level=cave merged=1
-  """
-
 test "a pin survives a crash, and a test machine can't take it back" {
   with_server(() => {
-    meet_hero_in_hub()
+    send_playtest(hero_playtest)
     before = send("ann", "PLAN cave pc")
     expect send("ann", "PIN cave hero\nPIN cave hero") == "OK\nOK"
     expect send("rig", "UNPIN cave hero\nPIN cave lava") == "ERR forbidden\nERR forbidden"
@@ -667,7 +617,7 @@ test "a pin survives a crash, and a test machine can't take it back" {
 
 test "whatever fails, a confirmed PIN or UNPIN is kept, and can be sent again" {
   with_server(() => {
-    meet_hero_in_hub()
+    send_playtest(hero_playtest)
     unpinned_plan = send("ann", "PLAN cave pc")
     (earlier, before, request, after) = each<(Str, Str, Str, Str)>(
       ("UNPIN cave hero", unpinned_plan, "PIN cave hero", pinned_plan),
@@ -687,7 +637,7 @@ test "whatever fails, a confirmed PIN or UNPIN is kept, and can be sent again" {
 
 test "programmers who pin at once make one pin each at most, and a racing plan has all or none" {
   with_server(() => {
-    meet_hero_in_hub()
+    send_playtest(hero_playtest)
     before = send("ann", "PLAN cave pc")
     for connection in ["bo", "cy"] { sign_in_programmer(connection) }
     (plan, first, second) = simulate(
@@ -708,7 +658,7 @@ test "programmers who pin at once make one pin each at most, and a racing plan h
 
 test "a removed screen stays removed after a crash, and a test machine can't remove one" {
   with_server(() => {
-    meet_hero_in_hub()
+    send_playtest(hero_playtest)
     expect send("ann", "SCREEN cave -") == "OK"
     expect send("rig", "SCREEN hub -") == "ERR forbidden"
     before = send("ann", "PLAN hub pc")
