@@ -1,4 +1,4 @@
-import ./helpers { cave_plan, hub_plan, send, send_all, state_after }
+import ./helpers { cave_plan, crowd, hub_plan, play, send, send_all, state_after }
 import ./samples { borrowed_plan, borrowing_playtest, hero_playtest, pinned_plan }
 
 test "the status shows what was declared and reported" {
@@ -40,23 +40,23 @@ test "a shader's own IGNORE outlasts the one for all shaders" {
 // The yard is streamed in after the hub, and one of the two players goes there.
 fn two_sessions() -> State {
   state_after([
-    "BUILD b1",
+    "BUILD 1",
     "SCREEN hub 200",
-    "ENTER b1 low s1 1 hub",
-    "USE b1 low s1 hub rock - 20 vs=100",
-    "USE b1 low s1 hub water debug=0,fog=1 60 vs=0",
-    "ENTER b1 low s1 2 yard",
-    "USE b1 low s1 yard fire - 300 vs=0",
-    "ENTER b1 low s2 1 hub",
-    "USE b1 low s2 hub rock - 20 vs=100",
-    "USE b1 low s2 hub water debug=1,fog=1 50 vs=0",
+    "ENTER 1 pc s1 1 hub",
+    "USE 1 pc s1 hub rock - 20 vs=100",
+    "USE 1 pc s1 hub water debug=0,fog=1 60 vs=0",
+    "ENTER 1 pc s1 2 yard",
+    "USE 1 pc s1 yard fire - 300 vs=0",
+    "ENTER 1 pc s2 1 hub",
+    "USE 1 pc s2 hub rock - 20 vs=100",
+    "USE 1 pc s2 hub water debug=1,fog=1 50 vs=0",
   ])
 }
 
 test "a plan has the list, and the stutters that would remain" {
-  expect answer(two_sessions(), :plan("hub", "low")) == """
+  expect hub_plan(two_sessions()) == """
     OK 7
-    list build=b1 allowance=200 time=180 stutter_before=325 stutter_after=175
+    list build=1 allowance=200 time=180 stutter_before=325 stutter_after=175
     level hub chance=100.00% sessions=2
     level yard chance=50.00% sessions=1
     prepare rock - time=120 chance=100.00% level=hub merged=1
@@ -68,54 +68,53 @@ test "a plan has the list, and the stutters that would remain" {
 
 test "declaring a setting irrelevant merges earlier reports, and heeding it parts them again" {
   var state = two_sessions()
-  apart = send(edit state, "PLAN hub low")
+  apart = hub_plan(state)
   send_all(edit state, ["IGNORE water debug"])
-  merged = send(edit state, "PLAN hub low")
+  merged = hub_plan(state)
   expect merged.contains("prepare water fog=1 time=160 chance=100.00% level=hub merged=2")
   expect not merged.contains("debug")
 
   send_all(edit state, ["HEED water debug"])
-  expect send(edit state, "PLAN hub low") == apart
+  expect hub_plan(state) == apart
 }
 
 test "a merged variant counts its members from every level, each once" {
   var state = two_sessions()
   send_all(edit state, [
     "IGNORE water debug",
-    "ENTER b1 low s3 1 lake",
-    "USE b1 low s3 lake water debug=1,fog=1 50 vs=100",
-    "USE b1 low s3 lake water fog=1 50 vs=0",
+    "ENTER 1 pc s3 1 lake",
+    "USE 1 pc s3 lake water debug=1,fog=1 50 vs=100",
+    "USE 1 pc s3 lake water fog=1 50 vs=0",
   ])
 
-  expect send(edit state, "PLAN hub low")
-    .contains("prepare water fog=1 time=160 chance=100.00% level=hub merged=3")
+  expect hub_plan(state).contains("prepare water fog=1 time=160 chance=100.00% level=hub merged=3")
 }
 
 test "a plan has nothing of any other build, whether that was reported earlier or later" {
   var state = two_sessions()
-  first = send(edit state, "PLAN hub low")
-  send_all(edit state, ["ENTER b10 low s1 1 hub", "USE b10 low s1 hub rock - 5 vs=7"])
+  first = hub_plan(state)
+  send_all(edit state, ["ENTER 10 pc s1 1 hub", "USE 10 pc s1 hub rock - 5 vs=7"])
 
-  expect send(edit state, "PLAN hub low") == first
-  send_all(edit state, ["BUILD b10", "USE b1 low s2 hub rock - 20 vs=100"])
+  expect hub_plan(state) == first
+  send_all(edit state, ["BUILD 10", "USE 1 pc s2 hub rock - 20 vs=100"])
 
-  expect send(edit state, "PLAN hub low") == """
+  expect hub_plan(state) == """
     OK 3
-    list build=b10 allowance=200 time=12 stutter_before=12 stutter_after=0
+    list build=10 allowance=200 time=12 stutter_before=12 stutter_after=0
     level hub chance=100.00% sessions=1
     prepare rock - time=12 chance=100.00% level=hub merged=1
     """
 
-  send_all(edit state, ["BUILD b1"])
-  expect send(edit state, "PLAN hub low") == first
+  send_all(edit state, ["BUILD 1"])
+  expect hub_plan(state) == first
 }
 
 test "routes are learned from all hardware, and a level that this class hasn't played is shown" {
   var state = two_sessions()
-  send_all(edit state, ["ENTER b1 high s1 1 hub"])
-  expect send(edit state, "PLAN hub high") == """
+  send_all(edit state, ["ENTER 1 deck s1 1 hub"])
+  expect send(edit state, "PLAN hub deck") == """
     OK 3
-    list build=b1 allowance=200 time=0 stutter_before=0 stutter_after=0
+    list build=1 allowance=200 time=0 stutter_before=0 stutter_after=0
     level hub chance=100.00% sessions=1
     level yard chance=33.33% sessions=0
     """
@@ -123,41 +122,29 @@ test "routes are learned from all hardware, and a level that this class hasn't p
 
 test "a plan that can't be made says what's missing" {
   var state = State {}
-  expect send(edit state, "PLAN hub low") == "ERR no_build"
+  expect send(edit state, "PLAN hub pc") == "ERR no_build"
 
   state = two_sessions()
-  expect send(edit state, "PLAN yard low") == "ERR no_screen"
-  expect send(edit state, "PLAN hub high") == "ERR no_reports"
-  send_all(edit state, ["BUILD b2"])
-  expect send(edit state, "PLAN hub low") == "ERR no_reports"
+  expect send(edit state, "PLAN yard pc") == "ERR no_screen"
+  expect send(edit state, "PLAN hub deck") == "ERR no_reports"
+  send_all(edit state, ["BUILD 2"])
+  expect send(edit state, "PLAN hub pc") == "ERR no_reports"
 }
 
 // All three players leave the hub, two for the cave and one for the boss.
 fn forked_routes() -> State {
-  var state = state_after(["BUILD b1", "SCREEN hub 100", "SCREEN cave 60", "SCREEN boss 0"])
-  for (session, level, shaders) in [
-    ("s1", "cave", "bat moss"),
-    ("s2", "cave", "bat moss"),
-    ("s3", "boss", "fire"),
-  ] {
-    var lines: List<Text> = [
-      "ENTER b1 low {session} 1 hub",
-      "USE b1 low {session} hub rock - 40 -",
-      "ENTER b1 low {session} 2 {level}",
-    ]
-    for shader in shaders.words() { lines.push("USE b1 low {session} {level} {shader} - 60 -") }
-    send_all(edit state, lines)
-  }
-
+  var state = state_after(["BUILD 1", "SCREEN hub 100", "SCREEN cave 60", "SCREEN boss 0"])
+  play(edit state, "a b", "hub cave", ["hub rock - 40 -", "cave bat - 60 -", "cave moss - 60 -"])
+  play(edit state, "c", "hub boss", ["hub rock - 40 -", "boss fire - 60 -"])
   state
 }
 
 test "spare time goes to what the likeliest next screen can't fit" {
   var state = forked_routes()
-  expect send(edit state, "PLAN cave low").contains("prepare bat")
-  expect send(edit state, "PLAN hub low") == """
+  expect cave_plan(state).contains("prepare bat")
+  expect hub_plan(state) == """
     OK 6
-    list build=b1 allowance=100 time=100 stutter_before=40 stutter_after=0
+    list build=1 allowance=100 time=100 stutter_before=40 stutter_after=0
     level hub chance=100.00% sessions=3
     next cave chance=66.67%
     next boss chance=33.33%
@@ -166,46 +153,23 @@ test "spare time goes to what the likeliest next screen can't fit" {
     """
 
   send_all(edit state, ["SCREEN cave 120"])
-  expect send(edit state, "PLAN hub low")
-    .ends_with("prepare fire - time=60 chance=33.33% level=boss merged=1")
+  expect hub_plan(state).ends_with("prepare fire - time=60 chance=33.33% level=boss merged=1")
 }
 
 test "a screen's own levels come before a longer stutter behind the next screen" {
   var state = forked_routes()
   send_all(edit state, ["SCREEN hub 99", "SCREEN cave 0"])
-  expect send(edit state, "PLAN hub low")
-    .ends_with("%\nprepare rock - time=40 chance=100.00% level=hub merged=1")
-}
-
-// Plays build b1 on low-end hardware. A session is its stays, such as "hub: rock, yard:", and each
-// shader is the rest of a USE line.
-fn state_after_playing(screens: [Str], shaders: [Str], sessions: [Str]) -> State {
-  var lines: List<Text> = ["BUILD b1"]
-  for screen in screens { lines.push("SCREEN {screen}") }
-  for number, session in sessions {
-    for step, stay in session.split(',').list() {
-      (level, used) = stay.trim().cut(':')
-      lines.push("ENTER b1 low s{number} {step + 1} {level}")
-      for name in (used else "").words() {
-        shader = shaders.first_where(shader => shader.starts_with("{name} "))
-          else panic("it isn't one of the shaders")
-        lines.push("USE b1 low s{number} {level} {shader}")
-      }
-    }
-  }
-
-  state_after(lines)
+  expect hub_plan(state).ends_with("%\nprepare rock - time=40 chance=100.00% level=hub merged=1")
 }
 
 test "the chances of a first use in two levels add up, and the likelier level is named" {
-  state = state_after_playing(
-    ["hub 0"],
-    ["fire - 100 vs=100", "moss - 40 -"],
-    ["hub: fire, yard: moss", "hub: moss, yard: fire", "hub: moss, yard: fire", "hub:"],
-  )
-  expect answer(state, :plan("hub", "low")) == """
+  var state = state_after(["BUILD 1", "SCREEN hub 0"])
+  play(edit state, "a", "hub yard", ["hub fire - 100 vs=100", "yard moss - 40 -"])
+  play(edit state, "b c", "hub yard", ["hub moss - 40 -", "yard fire - 100 vs=100"])
+  play(edit state, "d", "hub")
+  expect hub_plan(state) == """
     OK 5
-    list build=b1 allowance=0 time=0 stutter_before=180 stutter_after=180
+    list build=1 allowance=0 time=0 stutter_before=180 stutter_after=180
     level hub chance=100.00% sessions=4
     level yard chance=75.00% sessions=3
     stutter fire - time=200 chance=75.00% level=yard merged=1
@@ -214,48 +178,42 @@ test "the chances of a first use in two levels add up, and the likelier level is
 }
 
 test "a sure thing in a level that few reach isn't the likeliest, and no chance passes certainty" {
-  state = state_after_playing(
-    ["hub 0"],
-    ["fire - 100 -"],
-    ["hub: fire, well:", "hub: fire", "hub: fire", "hub:, yard: fire", "well: fire"],
-  )
-  expect answer(state, :plan("hub", "low"))
-    .ends_with("stutter fire - time=100 chance=100.00% level=hub merged=1")
+  var state = state_after(["BUILD 1", "SCREEN hub 0"])
+  play(edit state, "a", "hub well", ["hub fire - 100 -"])
+  play(edit state, "b c", "hub", ["hub fire - 100 -"])
+  play(edit state, "d", "hub yard", ["yard fire - 100 -"])
+  play(edit state, "e", "well", ["well fire - 100 -"])
+  expect hub_plan(state).ends_with("stutter fire - time=100 chance=100.00% level=hub merged=1")
 }
 
 test "a player who meets a merged variant in two levels doesn't make it likelier than another" {
-  var state = state_after_playing(
-    ["hub 100"],
-    ["rock - 100 -"],
-    ["hub: rock, yard:", "hub: rock, yard:", "hub: rock", "hub:", "hub:"],
-  )
-  send_all(edit state, ["IGNORE water debug"])
-  for session in ["s0", "s1"] {
-    send_all(edit state, ["USE b1 low {session} hub water debug=0 100 -"])
-    send_all(edit state, ["USE b1 low {session} yard water debug=1 100 -"])
-  }
-
-  expect answer(state, :plan("hub", "low")).lines()[4..] == [
+  var state = state_after(["BUILD 1", "SCREEN hub 100", "IGNORE water debug"])
+  play(edit state, "a b", "hub yard", [
+    "hub rock - 100 -",
+    "hub water debug=0 100 -",
+    "yard water debug=1 100 -",
+  ])
+  play(edit state, "c", "hub", ["hub rock - 100 -"])
+  play(edit state, "d e", "hub")
+  expect hub_plan(state).lines()[4..] == [
     "prepare rock - time=100 chance=60.00% level=hub merged=1",
     "stutter water - time=100 chance=40.00% level=hub merged=2",
   ]
 }
 
 test "a piece that a player needs in two levels stalls the game once" {
-  shaders = ["rock - 0 vs=1000", "fire - 0 vs=0"]
-  state = state_after_playing(["hub 0"], shaders, ["hub: rock, yard: fire", "hub:"])
-  expect answer(state, :plan("hub", "low")).contains("stutter_before=500 stutter_after=500")
+  var state = state_after(["BUILD 1", "SCREEN hub 0"])
+  play(edit state, "a", "hub yard", ["hub rock - 0 vs=1000", "yard fire - 0 vs=0"])
+  play(edit state, "b", "hub")
+  expect hub_plan(state).contains("stutter_before=500 stutter_after=500")
 }
 
 test "the worst stutter is the one with the most time to expect, and not the longest or likeliest" {
-  shaders = ["long - 100 -", "likely - 10 -", "worst - 60 -"]
-  state = state_after_playing(["hub 0"], shaders, [
-    "hub: long likely worst",
-    "hub: likely worst",
-    "hub: likely",
-    "hub: likely",
-  ])
-  expect answer(state, :plan("hub", "low")).lines()[3..] == [
+  var state = state_after(["BUILD 1", "SCREEN hub 0"])
+  play(edit state, "a", "hub", ["hub long - 100 -"])
+  play(edit state, "a b", "hub", ["hub worst - 60 -"])
+  play(edit state, "a b c d", "hub", ["hub likely - 10 -"])
+  expect hub_plan(state).lines()[3..] == [
     "stutter worst - time=60 chance=50.00% level=hub merged=1",
     "stutter long - time=100 chance=25.00% level=hub merged=1",
     "stutter likely - time=10 chance=100.00% level=hub merged=1",
@@ -263,11 +221,12 @@ test "the worst stutter is the one with the most time to expect, and not the lon
 }
 
 test "spare time goes to a streamed level behind the next screen" {
-  sessions = ["hub:, cave:, lake: fish", "hub:, cave:"]
-  state = state_after_playing(["hub 50", "cave 0"], ["fish - 50 -"], sessions)
-  expect answer(state, :plan("hub", "low")) == """
+  var state = state_after(["BUILD 1", "SCREEN hub 50", "SCREEN cave 0"])
+  play(edit state, "a", "hub cave lake", ["lake fish - 50 -"])
+  play(edit state, "b", "hub cave")
+  expect hub_plan(state) == """
     OK 4
-    list build=b1 allowance=50 time=50 stutter_before=0 stutter_after=0
+    list build=1 allowance=50 time=50 stutter_before=0 stutter_after=0
     level hub chance=100.00% sessions=2
     next cave chance=100.00%
     prepare fish - time=50 chance=50.00% level=lake merged=1
@@ -276,39 +235,42 @@ test "spare time goes to a streamed level behind the next screen" {
 
 // The cave's list is bat, which pays for vs. So moss would save only its own 10, and fire 60.
 test "spare time gets no credit for a piece that the next screen's list pays for" {
-  shaders = ["bat - 5 vs=90", "moss - 10 vs=90", "fire - 60 -"]
-  state = state_after_playing(["hub 100", "cave 95"], shaders, ["hub:, cave: bat moss fire"])
-  expect answer(state, :plan("cave", "low")).contains("\nprepare bat ")
-  expect answer(state, :plan("hub", "low"))
-    .ends_with("%\nprepare fire - time=60 chance=100.00% level=cave merged=1")
+  var state = state_after(["BUILD 1", "SCREEN hub 100", "SCREEN cave 95"])
+  play(edit state, "a", "hub cave", [
+    "cave bat - 5 vs=90",
+    "cave moss - 10 vs=90",
+    "cave fire - 60 -",
+  ])
+  expect cave_plan(state).contains("\nprepare bat ")
+  expect hub_plan(state).ends_with("%\nprepare fire - time=60 chance=100.00% level=cave merged=1")
 }
 
 test "a build that's partly forgotten can't be reported to or made current" {
   var state = two_sessions()
-  expect send(edit state, "FORGET b1") == "ERR current"
-  send_all(edit state, ["BUILD b2"])
-  start_forgetting(edit state, "b1")
-  expect not state.playtests.forget_some("b1", 3)
+  expect send(edit state, "FORGET 1") == "ERR current"
+  send_all(edit state, ["BUILD 2"])
+  start_forgetting(edit state, "1")
+  expect not state.playtests.forget_some("1", 3)
 
-  expect send(edit state, "BUILD b1") == "ERR forgetting"
-  expect send(edit state, "ENTER b1 low s3 1 hub") == "ERR forgetting"
-  expect send(edit state, "TIME b1 low s3 rock - 5 -") == "ERR forgetting"
-  expect status(state).ends_with("forgetting b1")
+  expect send(edit state, "BUILD 1") == "ERR forgetting"
+  expect send(edit state, "ENTER 1 pc s3 1 hub") == "ERR forgetting"
+  expect send(edit state, "TIME 1 pc s3 rock - 5 -") == "ERR forgetting"
+  expect status(state).ends_with("forgetting 1")
 }
 
 test "a forgotten build leaves nothing behind, and other builds are kept" {
   var state = two_sessions()
-  send_all(edit state, ["BUILD b10", "ENTER b10 low s1 1 hub", "FORGET b1", "FORGET b1"])
+  send_all(edit state, ["BUILD 10", "ENTER 10 pc s1 1 hub", "FORGET 1", "FORGET 1"])
 
-  expect status(state) == "OK 3\nbuild b10\nscreen hub allowance=200\nreports b10 low sessions=1"
+  expect status(state) == "OK 3\nbuild 10\nscreen hub allowance=200\nreports 10 pc sessions=1"
 
-  send_all(edit state, ["BUILD b1", "ENTER b1 low s2 1 hub", "USE b1 low s2 hub rock - 1 vs=2"])
+  send_all(edit state, ["BUILD 1", "ENTER 1 pc s2 1 hub", "USE 1 pc s2 hub rock - 1 vs=2"])
 
   // This is a second client's FORGET, which was overtaken.
-  expect state.playtests.forget_some("b1", 100)
-  expect send(edit state, "PLAN hub low") == """
+  expect state.playtests.forget_some("1", 100)
+  expect hub_plan(state) == """
     OK 3
-    list build=b1 allowance=200 time=3 stutter_before=3 stutter_after=0
+    list build=1 allowance=200 time=3 stutter_before=3 stutter_after=0
     level hub chance=100.00% sessions=1
     prepare rock - time=3 chance=100.00% level=hub merged=1
     """
@@ -316,21 +278,9 @@ test "a forgotten build leaves nothing behind, and other builds are kept" {
 
 // ## Counting players
 
-// Has each of the sessions enter each of the levels, in build 1.
-fn walk(edit state: State, sessions: Str, levels: Str, hardware: Str = "pc") {
-  for session in sessions.words() {
-    for step, level in levels.words().list() {
-      send_all(edit state, ["ENTER 1 {hardware} {session} {step + 1} {level}"])
-    }
-  }
-}
-
-// The names of several sessions, such as "s0 s1 s2".
-fn crowd(prefix: Str, count: Size) -> Text { List.filled_by(count, i => "{prefix}{i}").join(" ") }
-
 test "a chance of 3.125% or 9.375% is shown rounded up" {
   var state = state_after(["BUILD 1", "SCREEN hub 0"])
-  walk(edit state, crowd("s", 32), "hub")
+  play(edit state, crowd("s", 32), "hub")
   send_all(edit state, [
     "USE 1 pc s0 hub rock - 3200 -",
     "USE 1 pc s1 hub moss - 3200 -",
@@ -355,8 +305,8 @@ test "every chance is shown as its percentage, in a float, rounds to two places"
 // The cave's one player goes on to the grotto, and then to a level that nine reach from the hub.
 fn cave_before(crowded: Str) -> State {
   var state = state_after(["BUILD 1", "SCREEN hub 0", "SCREEN cave 510000"])
-  walk(edit state, "s0 s1 s2 s3 s4 s5 s6 s7 s8", "hub {crowded}")
-  walk(edit state, "a", "cave grotto {crowded}")
+  play(edit state, crowd("s", 9), "hub {crowded}")
+  play(edit state, "a", "cave grotto {crowded}")
   state
 }
 
@@ -399,8 +349,8 @@ test "a sure variant stays sure when it merges with one from a crowded level" {
 // Each session is worth a third in both levels, though the yard's chance is rounded up.
 test "a player who's worth as much in two levels counts in the first that the plan lists" {
   var state = state_after(["BUILD 1", "SCREEN hub 0"])
-  walk(edit state, "a b", "hub yard")
-  walk(edit state, "c", "hub")
+  play(edit state, "a b", "hub yard")
+  play(edit state, "c", "hub")
   send_all(edit state, ["USE 1 pc a yard moss - 9 -", "USE 1 pc a hub moss - 9 -"])
   expect hub_plan(state).lines()[4..] == ["stutter moss - time=9 chance=33.33% level=hub merged=1"]
 }
@@ -409,11 +359,8 @@ test "a player who's worth as much in two levels counts in the first that the pl
 test "of two levels where a variant is as likely, its line names the first that the plan lists" {
   var state = cave_before("field")
   send_all(edit state, ["USE 1 pc a grotto moss - 9 -"])
-  walk(edit state, "b", "grotto")
-  for session in ["s0", "s1", "s2", "s3", "s4"] {
-    send_all(edit state, ["USE 1 pc {session} field moss - 9 -"])
-  }
-
+  play(edit state, "b", "grotto")
+  play(edit state, crowd("s", 5), "hub field", ["field moss - 9 -"])
   expect cave_plan(state).lines()[5..]
     == ["prepare moss - time=9 chance=100.00% level=field merged=1"]
 }
@@ -431,8 +378,8 @@ const both_doors = "hub east yard hub west yard"
 // In the yard, both players need sure, and only a needs rare.
 fn yard_after(route_of_a: Str, route_of_b: Str) -> State {
   var state = hub_with_doors()
-  walk(edit state, "a", route_of_a)
-  walk(edit state, "b", route_of_b)
+  play(edit state, "a", route_of_a)
+  play(edit state, "b", route_of_b)
   send_all(edit state, [
     "USE 1 pc a yard sure - 49000 -",
     "USE 1 pc b yard sure - 49000 -",
@@ -454,7 +401,7 @@ test "spare time counts a player once, though they get to a level through two do
   expect hub_list(state) == ["sure - time=49000 chance=100.00% level=yard merged=1"]
   expect_yard_chances(edit state, "100.00%", "50.00%")
 
-  walk(edit state, "c d", "hub")
+  play(edit state, "c d", "hub")
   expect_yard_chances(edit state, "50.00%", "25.00%")
 }
 
@@ -467,16 +414,16 @@ test "players who take different doors to a level add up" {
 // In the east's own plan, a's 100% and the yard's 50% are cut to 100%.
 test "players who take different doors add up, though one door's chances pass certainty" {
   var state = hub_with_doors()
-  walk(edit state, "a", "hub east yard")
-  walk(edit state, "b", "hub west yard")
+  play(edit state, "a", "hub east yard")
+  play(edit state, "b", "hub west yard")
   send_all(edit state, ["USE 1 pc a east rock - 50000 -", "USE 1 pc b yard rock - 50000 -"])
   expect hub_list(state) == ["rock - time=50000 chance=100.00% level=east merged=1"]
 }
 
 test "where the routes can't settle a chance, a session is only worth its share of a level" {
   var state = hub_with_doors()
-  walk(edit state, "a", "hub east west")
-  walk(edit state, "b", "hub west")
+  play(edit state, "a", "hub east west")
+  play(edit state, "b", "hub west")
   send_all(edit state, ["USE 1 pc a east rock - 50000 -", "USE 1 pc a west rock - 50000 -"])
   expect hub_list(state) == ["rock - time=50000 chance=50.00% level=east merged=1"]
 
@@ -489,9 +436,9 @@ test "a level that only sessions from elsewhere went on to counts once for each 
   (route_of_a, route_of_b, chance) =
     each(("hub east", "hub west", "50.00%"), ("hub east hub west", "hub", "25.00%"))
   var state = hub_with_doors()
-  walk(edit state, "a", route_of_a)
-  walk(edit state, "b", route_of_b)
-  walk(edit state, "z", "east yard west yard")
+  play(edit state, "a", route_of_a)
+  play(edit state, "b", route_of_b)
+  play(edit state, "z", "east yard west yard")
   send_all(edit state, ["USE 1 pc z yard rock - 50000 -"])
   expect hub_list(state) == ["rock - time=50000 chance={chance} level=yard merged=1"]
 }
@@ -514,11 +461,8 @@ test "spare time counts only the doors whose lists leave a variant" {
 // All five players take both doors, and three of them need rock in the east.
 fn both_doors_after(lines: [Text]) -> State {
   var state = hub_with_doors()
-  walk(edit state, "a b c d e", "hub east hub west")
-  for session in ["a", "b", "c"] {
-    send_all(edit state, ["USE 1 pc {session} east rock - 50000 -"])
-  }
-
+  play(edit state, "a b c d e", "hub east hub west")
+  play(edit state, "a b c", "hub east", ["east rock - 50000 -"])
   send_all(edit state, lines)
   state
 }
@@ -557,20 +501,17 @@ test "players who take both doors add up if they need a variant behind different
 // No session on this hardware saw the hub, so nothing says whether x and y stand for one player.
 test "spare time gives no chance above the share of the players who take the doors" {
   var state = hub_with_doors()
-  walk(edit state, "a", "hub east hub west", hardware: "deck")
-  walk(edit state, "b", "hub", hardware: "deck")
-  for (session, level) in [("x", "east"), ("y", "west")] {
-    walk(edit state, session, level)
-    send_all(edit state, ["USE 1 pc {session} {level} rock - 50000 -"])
-  }
-
+  play(edit state, "a", "hub east hub west", on: "1 deck")
+  play(edit state, "b", "hub", on: "1 deck")
+  play(edit state, "x", "east", ["east rock - 50000 -"])
+  play(edit state, "y", "west", ["west rock - 50000 -"])
   expect hub_list(state) == ["rock - time=50000 chance=50.00% level=east merged=1"]
 }
 
 test "in spare time, two builds' sessions of one name are two players, and each counts once" {
   var state = state_after(["BUILD 1", "SCREEN hub 50000", "SCREEN east 0", "SCREEN west 0"])
-  walk(edit state, "a", "hub east hub west")
-  walk(edit state, "b", "hub")
+  play(edit state, "a", "hub east hub west")
+  play(edit state, "b", "hub")
   send_all(edit state, [
     "USE 1 pc a east rock - 9000 -",
     "USE 1 pc a west rock - 9000 -",
@@ -598,23 +539,11 @@ test "in spare time, two builds' sessions of one name are two players, and each 
 
 // ## Timings
 
-// Each report is a session's name, and then the rest of a USE line from its shader on.
-fn report_in_hub(edit state: State, reports: [Str]) {
-  for report in reports {
-    (session, used) = report.cut(' ')
-    send_all(edit state, ["ENTER 1 pc {session} 1 hub"])
-    expect send(edit state, "USE 1 pc {session} hub {used else panic("it has no shader")}") == "OK"
-  }
-}
-
-fn hub_after(reports: [Str]) -> State {
-  var state = state_after(["BUILD 1", "SCREEN hub 100000"])
-  report_in_hub(edit state, reports)
-  state
-}
+fn unplayed_hub() -> State { state_after(["BUILD 1", "SCREEN hub 100000"]) }
 
 test "an untimed variant stutters by what's known of it, until its timings arrive" {
-  var state = hub_after(["a rock - 10000 vs=0", "a moss - 0 vs=0", "a fern - 3000 -"])
+  var state = unplayed_hub()
+  play(edit state, "a", "hub", ["hub rock - 10000 vs=0", "hub moss - 0 vs=0", "hub fern - 3000 -"])
   expect hub_plan(state) == """
     OK 5
     list build=1 allowance=100000 time=3000 stutter_before=13000 stutter_after=10000
@@ -624,7 +553,7 @@ test "an untimed variant stutters by what's known of it, until its timings arriv
     stutter moss - time=0 chance=100.00% level=hub merged=1 untimed=2
     """
 
-  report_in_hub(edit state, ["b rock - 0 vs=30000"])
+  play(edit state, "b", "hub", ["hub rock - 0 vs=30000"])
   expect hub_plan(state) == """
     OK 5
     list build=1 allowance=100000 time=43000 stutter_before=41500 stutter_after=0
@@ -636,16 +565,16 @@ test "an untimed variant stutters by what's known of it, until its timings arriv
 }
 
 test "a variant is timed by one that it merges with, and not by another build or hardware class" {
-  var state = hub_after(["a water debug=0 0 -", "a water debug=1 8000 -"])
+  var state = unplayed_hub()
+  play(edit state, "a", "hub", ["hub water debug=0 0 -", "hub water debug=1 8000 -"])
   apart = hub_plan(state)
   expect apart.lines()[3..] == [
     "prepare water debug=1 time=8000 chance=100.00% level=hub merged=1",
     "stutter water debug=0 time=0 chance=100.00% level=hub merged=1 untimed=1",
   ]
 
-  for session in ["2 pc a", "1 deck a"] {
-    send_all(edit state, ["ENTER {session} 1 hub"])
-    send_all(edit state, ["USE {session} hub water debug=0 7000 -"])
+  for on in ["2 pc", "1 deck"] {
+    play(edit state, "a", "hub", ["hub water debug=0 7000 -"], on)
   }
 
   expect hub_plan(state) == apart
@@ -655,25 +584,24 @@ test "a variant is timed by one that it merges with, and not by another build or
 }
 
 test "any member's untimed piece makes a merged variant untimed, and counts once" {
-  var state = hub_after(["a water debug=0 10 vs=0,fs=0", "a water debug=1 0 vs=0", "a water - 5 -"])
+  var state = unplayed_hub()
+  play(edit state, "a", "hub", [
+    "hub water debug=0 10 vs=0,fs=0",
+    "hub water debug=1 0 vs=0",
+    "hub water - 5 -",
+  ])
   send_all(edit state, ["IGNORE * debug"])
   expect hub_plan(state).lines()[3..]
     == ["stutter water - time=10 chance=100.00% level=hub merged=3 untimed=2"]
 }
 
 test "spare time doesn't go to an untimed variant" {
-  var state = hub_after([])
-  send_all(edit state, [
-    "SCREEN cave 0",
-    "ENTER 1 pc a 1 hub",
-    "ENTER 1 pc a 2 cave",
-    "USE 1 pc a cave moss - 0 -",
-    "USE 1 pc a cave fern - 3000 -",
-  ])
-
+  var state = unplayed_hub()
+  send_all(edit state, ["SCREEN cave 0"])
+  play(edit state, "a", "hub cave", ["cave moss - 0 -", "cave fern - 3000 -"])
   expect hub_plan(state).lines()[4..]
     == ["prepare fern - time=3000 chance=100.00% level=cave merged=1"]
-  expect answer(state, :plan("cave", "pc")).lines()[3..] == [
+  expect cave_plan(state).lines()[3..] == [
     "stutter fern - time=3000 chance=100.00% level=cave merged=1",
     "stutter moss - time=0 chance=100.00% level=cave merged=1 untimed=1",
   ]
@@ -686,7 +614,9 @@ fn expect_cost(state: State, time: Int) {
 }
 
 fn time_rock(edit state: State, sessions: Str, times: [Int]) {
-  for i, time in times { report_in_hub(edit state, ["{sessions}{i} rock - {time} -"]) }
+  for i, time in times {
+    play(edit state, "{sessions}{i}", "hub", ["hub rock - {time} -"])
+  }
 }
 
 test "a timing of more than twice the usual time isn't charged" {
@@ -695,20 +625,21 @@ test "a timing of more than twice the usual time isn't charged" {
     ([10_000, 20_000, 40_001], 20_000),
     ([10_000, 20_000, 50_000, 100_000], 100_000),
   )
-  var state = hub_after([])
+  var state = unplayed_hub()
   time_rock(edit state, "s", times)
   expect_cost(state, cost)
 }
 
 test "a session's first timing counts, and neither a 0 nor its further timings do" {
-  var state = hub_after(["a rock - 0 -", "a rock - 10000 -", "a rock - 15000 -"])
+  var state = unplayed_hub()
+  play(edit state, "a", "hub", ["hub rock - 0 -", "hub rock - 10000 -", "hub rock - 15000 -"])
   expect_cost(state, 10_000)
-  report_in_hub(edit state, ["b rock - 0 -", "c rock - 0 -", "d rock - 0 -"])
+  play(edit state, "b c d", "hub", ["hub rock - 0 -"])
   expect_cost(state, 10_000)
 }
 
 test "sessions after the ninth can raise the charge to twice the usual time, and no further" {
-  var state = hub_after([])
+  var state = unplayed_hub()
   time_rock(edit state, "early", List.filled(9, 10_000))
   time_rock(edit state, "tenth", [20_001])
   expect_cost(state, 10_000)
@@ -719,43 +650,44 @@ test "sessions after the ninth can raise the charge to twice the usual time, and
 }
 
 test "a piece has one sample, whichever variants it's reported with" {
-  state = hub_after([
-    "a rock - 10000 vs=30000",
-    "a water - 5000 vs=0",
-    "b water - 5000 vs=900000",
-    "c rock - 10000 vs=31000",
-  ])
+  var state = unplayed_hub()
+  play(edit state, "a", "hub", ["hub rock - 10000 vs=30000", "hub water - 5000 vs=0"])
+  play(edit state, "b", "hub", ["hub water - 5000 vs=900000"])
+  play(edit state, "c", "hub", ["hub rock - 10000 vs=31000"])
   expect hub_plan(state).contains(" time=46000 ") and hub_plan(state).count("\nprepare ") == 2
 }
 
 test "a session that times a piece again, even in the same report, is in its sample once" {
-  state = hub_after([
-    "a rock - 1 vs=0,vs=10,vs=15",
-    "b rock - 1 vs=900,vs=900",
-    "b rock - 1 vs=901",
-    "c rock - 1 vs=11",
-  ])
+  var state = unplayed_hub()
+  play(edit state, "a", "hub", ["hub rock - 1 vs=0,vs=10,vs=15"])
+  play(edit state, "b", "hub", ["hub rock - 1 vs=900,vs=900", "hub rock - 1 vs=901"])
+  play(edit state, "c", "hub", ["hub rock - 1 vs=11"])
   expect_cost(state, 1 + 11)
 }
 
 test "each member of a merged variant has a sample of its own" {
-  var state = hub_after(["a rock debug=1 900 -", "a rock - 10 -", "b rock - 10 -", "c rock - 10 -"])
+  var state = unplayed_hub()
+  play(edit state, "a", "hub", ["hub rock debug=1 900 -", "hub rock - 10 -"])
+  play(edit state, "b c", "hub", ["hub rock - 10 -"])
   send_all(edit state, ["IGNORE * debug"])
   expect hub_plan(state).ends_with("prepare rock - time=900 chance=100.00% level=hub merged=2")
 
-  report_in_hub(edit state, ["b rock debug=1 15 -", "c rock debug=1 14 -"])
+  play(edit state, "b", "hub", ["hub rock debug=1 15 -"])
+  play(edit state, "c", "hub", ["hub rock debug=1 14 -"])
   expect hub_plan(state).ends_with("prepare rock - time=15 chance=100.00% level=hub merged=2")
 }
 
 test "a forgotten build's samples start afresh" {
-  var state = hub_after(["a rock - 10 vs=10", "b rock - 10 vs=10"])
+  var state = unplayed_hub()
+  play(edit state, "a b", "hub", ["hub rock - 10 vs=10"])
   send_all(edit state, ["BUILD 2", "FORGET 1", "BUILD 1"])
-  report_in_hub(edit state, ["a rock - 500 vs=400"])
+  play(edit state, "a", "hub", ["hub rock - 500 vs=400"])
   expect_cost(state, 900)
 }
 
 test "a TIME times a variant, and is no first use" {
-  var state = hub_after(["a rock - 0 vs=0"])
+  var state = unplayed_hub()
+  play(edit state, "a", "hub", ["hub rock - 0 vs=0"])
   send_all(edit state, ["TIME 1 pc farm rock - 10 vs=30", "TIME 1 pc farm moss - 5 -"])
   expect hub_plan(state) == """
     OK 3
@@ -767,13 +699,15 @@ test "a TIME times a variant, and is no first use" {
 }
 
 test "a session is in a sample once, whether it sends TIME or USE" {
-  var state = hub_after(["a rock - 900 -", "b rock - 10 -"])
+  var state = unplayed_hub()
+  play(edit state, "a", "hub", ["hub rock - 900 -"])
+  play(edit state, "b", "hub", ["hub rock - 10 -"])
   send_all(edit state, ["TIME 1 pc a rock - 900 -", "TIME 1 pc farm rock - 11 -"])
   expect_cost(state, 11)
 }
 
 test "a build that has only been timed has a plan, with nothing in it" {
-  var state = hub_after([])
+  var state = unplayed_hub()
   send_all(edit state, ["TIME 1 pc farm rock - 10 -"])
   expect hub_plan(state).lines()[2..] == ["level hub chance=100.00% sessions=0"]
 }
@@ -1187,7 +1121,7 @@ test "spare time goes to a next screen's pin that doesn't fit there only if it's
 // Hero is pinned to the cave, but only met in a menu.
 fn hero_in_menu() -> State {
   var state = state_after(["BUILD 1", "SCREEN cave 49999"])
-  walk(edit state, "a", "menu cave")
+  play(edit state, "a", "menu cave")
   send_all(edit state, ["USE 1 pc a menu hero - 50000 -", "PIN cave hero"])
   state
 }
@@ -1239,7 +1173,7 @@ test "pinned stutters that nobody met there come last, in byte order, and add no
 // Players need one of hero's variants, and the other was only timed.
 fn hero_pinned_to(screen: Str, route: Str) -> State {
   var state = state_after(["BUILD 1", "SCREEN hub 50000", "SCREEN {screen} 50000"])
-  walk(edit state, "a", route)
+  play(edit state, "a", route)
   send_all(edit state, [
     "USE 1 pc a {screen} hero skin=1 50000 -",
     "TIME 1 pc farm hero skin=0 10000 -",
@@ -1272,7 +1206,7 @@ test "nor does it in the next screen's list, which then leaves nothing for spare
 // Two thirds is rounded up once for the hub's variant, and twice for the one that's in two levels.
 test "pinned variants whose lines show the same chance are in byte order" {
   var state = state_after(["BUILD 1", "SCREEN hub 100", "PIN hub hero"])
-  walk(edit state, "a b c", "hub yard")
+  play(edit state, "a b c", "hub yard")
   send_all(edit state, [
     "USE 1 pc a hub hero skin=0 10 -",
     "USE 1 pc b hub hero skin=0 10 -",
@@ -1287,9 +1221,9 @@ test "pinned variants whose lines show the same chance are in byte order" {
 
 test "a pinned variant that shows 0.00% ties with one that nobody used" {
   var state = state_after(["BUILD 1", "SCREEN hub 10", "PIN hub hero"])
-  walk(edit state, "a", "hub yard")
-  walk(edit state, crowd("h", 149), "hub")
-  walk(edit state, crowd("y", 149), "yard")
+  play(edit state, "a", "hub yard")
+  play(edit state, crowd("h", 149), "hub")
+  play(edit state, crowd("y", 149), "yard")
   send_all(edit state, ["USE 1 pc a yard hero skin=1 10 -", "TIME 1 pc farm hero skin=0 10 -"])
   expect hub_plan(state).lines().last_items(2) == [
     "prepare hero skin=0 time=10 chance=0.00% level=hub merged=1 pinned=yes",
@@ -1307,7 +1241,7 @@ test "a pinned variant that shows 0.00% ties with one that nobody used" {
 
 test "a screen can be removed once it has no pins, and the plans are then as before" {
   var state = state_after(["BUILD 1", "SCREEN hub 50000"])
-  walk(edit state, "a b", "hub yard")
+  play(edit state, "a b", "hub yard")
   send_all(edit state, [
     "USE 1 pc a yard grass - 50000 -",
     "USE 1 pc b yard grass - 50000 -",
@@ -1333,8 +1267,8 @@ test "a screen can be removed once it has no pins, and the plans are then as bef
 
 test "removing a screen brings the one behind it into view" {
   var state = state_after(["BUILD 1", "SCREEN hub 30000", "SCREEN mid 0", "SCREEN cave 0"])
-  walk(edit state, "a", "hub mid cave")
-  walk(edit state, "b", "hub mid")
+  play(edit state, "a", "hub mid cave")
+  play(edit state, "b", "hub mid")
   send_all(edit state, ["USE 1 pc a mid fern - 10000 -", "USE 1 pc a cave moss - 20000 -"])
   expect hub_plan(state).contains("\nnext mid chance=100.00%\n")
   expect hub_list(state) == ["fern - time=10000 chance=50.00% level=mid merged=1"]

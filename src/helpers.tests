@@ -33,6 +33,29 @@ pub fn state_after(lines: [Text]) -> State {
   state
 }
 
+// Each of the sessions enters the levels of the route, and then reports the first uses, which are
+// USE lines from the level on. `on` is the build and the hardware class.
+pub fn play(
+  edit state: State,
+  sessions: Str,
+  route: Str,
+  first_uses: [Text] = [],
+  on: Str = "1 pc",
+) {
+  for session in sessions.words() {
+    for step, level in route.words().list() {
+      send_all(edit state, ["ENTER {on} {session} {step + 1} {level}"])
+    }
+
+    send_all(edit state, first_uses.map(used => "USE {on} {session} {used}"))
+  }
+}
+
+// The names of several sessions, such as "s0 s1 s2".
+pub fn crowd(prefix: Str, count: Size) -> Text {
+  List.filled_by(count, i => "{prefix}{i}").join(" ")
+}
+
 pub fn hub_plan(state: State) -> Text { commands.answer(state, :plan("hub", "pc")) }
 
 pub fn cave_plan(state: State) -> Text { commands.answer(state, :plan("cave", "pc")) }
