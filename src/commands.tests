@@ -1,4 +1,6 @@
-import ./helpers { cave_plan, crowd, hub_plan, play, send, send_all, state_after }
+import ./helpers {
+  cave_plan, crowd, entries_of, hub_plan, lines_of, play, send, send_all, state_after,
+}
 import ./samples { borrowed_plan, borrowing_playtest, hero_playtest, pinned_plan }
 
 test "the status shows what was declared and reported" {
@@ -159,7 +161,7 @@ test "spare time goes to what the likeliest next screen can't fit" {
 test "a screen's own levels come before a longer stutter behind the next screen" {
   var state = forked_routes()
   send_all(edit state, ["SCREEN hub 99", "SCREEN cave 0"])
-  expect hub_plan(state).ends_with("%\nprepare rock - time=40 chance=100.00% level=hub merged=1")
+  expect entries_of(hub_plan(state)) == ["prepare rock - time=40 chance=100.00% level=hub merged=1"]
 }
 
 test "the chances of a first use in two levels add up, and the likelier level is named" {
@@ -195,7 +197,7 @@ test "a player who meets a merged variant in two levels doesn't make it likelier
   ])
   play(edit state, "c", "hub", ["hub rock - 100 -"])
   play(edit state, "d e", "hub")
-  expect hub_plan(state).lines()[4..] == [
+  expect entries_of(hub_plan(state)) == [
     "prepare rock - time=100 chance=60.00% level=hub merged=1",
     "stutter water - time=100 chance=40.00% level=hub merged=2",
   ]
@@ -213,7 +215,7 @@ test "the worst stutter is the one with the most time to expect, and not the lon
   play(edit state, "a", "hub", ["hub long - 100 -"])
   play(edit state, "a b", "hub", ["hub worst - 60 -"])
   play(edit state, "a b c d", "hub", ["hub likely - 10 -"])
-  expect hub_plan(state).lines()[3..] == [
+  expect entries_of(hub_plan(state)) == [
     "stutter worst - time=60 chance=50.00% level=hub merged=1",
     "stutter long - time=100 chance=25.00% level=hub merged=1",
     "stutter likely - time=10 chance=100.00% level=hub merged=1",
@@ -242,7 +244,8 @@ test "spare time gets no credit for a piece that the next screen's list pays for
     "cave fire - 60 -",
   ])
   expect cave_plan(state).contains("\nprepare bat ")
-  expect hub_plan(state).ends_with("%\nprepare fire - time=60 chance=100.00% level=cave merged=1")
+  expect entries_of(hub_plan(state))
+    == ["prepare fire - time=60 chance=100.00% level=cave merged=1"]
 }
 
 test "a build that's partly forgotten can't be reported to or made current" {
@@ -342,7 +345,7 @@ test "a sure variant stays sure when it merges with one from a crowded level" {
     "IGNORE moss q",
   ])
   expect cave_plan(state).contains(" stutter_before=1000 ")
-  expect cave_plan(state).lines()[5..]
+  expect entries_of(cave_plan(state))
     == ["prepare moss - time=1000 chance=100.00% level=grotto merged=2"]
 }
 
@@ -352,7 +355,7 @@ test "a player who's worth as much in two levels counts in the first that the pl
   play(edit state, "a b", "hub yard")
   play(edit state, "c", "hub")
   send_all(edit state, ["USE 1 pc a yard moss - 9 -", "USE 1 pc a hub moss - 9 -"])
-  expect hub_plan(state).lines()[4..] == ["stutter moss - time=9 chance=33.33% level=hub merged=1"]
+  expect entries_of(hub_plan(state)) == ["stutter moss - time=9 chance=33.33% level=hub merged=1"]
 }
 
 // A session in the grotto is worth as much as five in the field.
@@ -361,7 +364,7 @@ test "of two levels where a variant is as likely, its line names the first that 
   send_all(edit state, ["USE 1 pc a grotto moss - 9 -"])
   play(edit state, "b", "grotto")
   play(edit state, crowd("s", 5), "hub field", ["field moss - 9 -"])
-  expect cave_plan(state).lines()[5..]
+  expect entries_of(cave_plan(state))
     == ["prepare moss - time=9 chance=100.00% level=field merged=1"]
 }
 
@@ -370,7 +373,7 @@ fn hub_with_doors() -> State {
 }
 
 fn hub_list(state: State) -> List<Text> {
-  hub_plan(state).lines().filter_map(line => line.strip_prefix("prepare ").map(rest => "{rest}"))
+  lines_of(hub_plan(state), "prepare").map(line => "{line.trim_prefix("prepare ")}")
 }
 
 const both_doors = "hub east yard hub west yard"
@@ -568,7 +571,7 @@ test "a variant is timed by one that it merges with, and not by another build or
   var state = unplayed_hub()
   play(edit state, "a", "hub", ["hub water debug=0 0 -", "hub water debug=1 8000 -"])
   apart = hub_plan(state)
-  expect apart.lines()[3..] == [
+  expect entries_of(apart) == [
     "prepare water debug=1 time=8000 chance=100.00% level=hub merged=1",
     "stutter water debug=0 time=0 chance=100.00% level=hub merged=1 untimed=1",
   ]
@@ -579,7 +582,7 @@ test "a variant is timed by one that it merges with, and not by another build or
 
   expect hub_plan(state) == apart
   send_all(edit state, ["IGNORE * debug"])
-  expect hub_plan(state).lines()[3..]
+  expect entries_of(hub_plan(state))
     == ["prepare water - time=8000 chance=100.00% level=hub merged=2"]
 }
 
@@ -591,7 +594,7 @@ test "any member's untimed piece makes a merged variant untimed, and counts once
     "hub water - 5 -",
   ])
   send_all(edit state, ["IGNORE * debug"])
-  expect hub_plan(state).lines()[3..]
+  expect entries_of(hub_plan(state))
     == ["stutter water - time=10 chance=100.00% level=hub merged=3 untimed=2"]
 }
 
@@ -599,9 +602,9 @@ test "spare time doesn't go to an untimed variant" {
   var state = unplayed_hub()
   send_all(edit state, ["SCREEN cave 0"])
   play(edit state, "a", "hub cave", ["cave moss - 0 -", "cave fern - 3000 -"])
-  expect hub_plan(state).lines()[4..]
+  expect entries_of(hub_plan(state))
     == ["prepare fern - time=3000 chance=100.00% level=cave merged=1"]
-  expect cave_plan(state).lines()[3..] == [
+  expect entries_of(cave_plan(state)) == [
     "stutter fern - time=3000 chance=100.00% level=cave merged=1",
     "stutter moss - time=0 chance=100.00% level=cave merged=1 untimed=1",
   ]
@@ -609,7 +612,7 @@ test "spare time doesn't go to an untimed variant" {
 
 // The reports are all of one variant, which fits.
 fn expect_cost(state: State, time: Int) {
-  expect hub_plan(state).lines()[3..]
+  expect entries_of(hub_plan(state))
     == ["prepare rock - time={time} chance=100.00% level=hub merged=1"]
 }
 
@@ -709,7 +712,11 @@ test "a session is in a sample once, whether it sends TIME or USE" {
 test "a build that has only been timed has a plan, with nothing in it" {
   var state = unplayed_hub()
   send_all(edit state, ["TIME 1 pc farm rock - 10 -"])
-  expect hub_plan(state).lines()[2..] == ["level hub chance=100.00% sessions=0"]
+  expect hub_plan(state) == """
+    OK 2
+    list build=1 allowance=100000 time=0 stutter_before=0 stutter_after=0
+    level hub chance=100.00% sessions=0
+    """
 }
 
 // ## Fingerprints and lenders
@@ -840,22 +847,25 @@ test "routes and chances come from every build's sessions, which are distinct wh
     "ENTER 1 deck z 1 hub",
     "ENTER 1 deck z 2 yard",
   ])
-  expect hub_plan(state).lines()[2..] == [
-    "borrowed 1 unchanged=1 changed=2 gone=0",
-    "level hub chance=100.00% sessions=3",
-    "level yard chance=25.00% sessions=0",
-    "prepare rock - time=43000 chance=66.67% level=hub merged=1",
-    "prepare fire - time=9000 chance=66.67% level=hub merged=1",
-    "stutter water fog=1 time=0 chance=33.33% level=hub merged=1 untimed=1",
-  ]
+  expect hub_plan(state) == """
+    OK 7
+    list build=2 allowance=100000 time=52000 stutter_before=34667 stutter_after=0
+    borrowed 1 unchanged=1 changed=2 gone=0
+    level hub chance=100.00% sessions=3
+    level yard chance=25.00% sessions=0
+    prepare rock - time=43000 chance=66.67% level=hub merged=1
+    prepare fire - time=9000 chance=66.67% level=hub merged=1
+    stutter water fog=1 time=0 chance=33.33% level=hub merged=1 untimed=1
+    """
 }
 
 test "a shader lends its timings just while both builds have the same fingerprint" {
   var state = borrowing_after(["SHADER 2 rock r2", "TIME 2 pc farm rock - 9000 vs=0"])
   changed = hub_plan(state)
-  expect not changed.contains("prepare")
-  expect changed.lines()[4]
-    == "stutter rock - time=9000 chance=100.00% level=hub merged=1 untimed=1"
+  expect entries_of(changed) == [
+    "stutter rock - time=9000 chance=100.00% level=hub merged=1 untimed=1",
+    "stutter water fog=1 time=0 chance=50.00% level=hub merged=1 untimed=1",
+  ]
 
   send_all(edit state, ["SHADER 2 rock r1"])
   expect_rock_prepared(state, 40_000)
@@ -868,14 +878,15 @@ test "a lender's own lenders don't count" {
   expect send(edit state, "PLAN hub pc") == "ERR no_reports"
 
   send_all(edit state, ["BORROW 3 2,1"])
-  expect hub_plan(state).lines()[1..] == [
-    "list build=3 allowance=100000 time=68000 stutter_before=55500 stutter_after=0",
-    "borrowed 2 unchanged=0 changed=0 gone=0",
-    "borrowed 1 unchanged=2 changed=0 gone=1",
-    "level hub chance=100.00% sessions=2",
-    "prepare rock - time=43000 chance=100.00% level=hub merged=1",
-    "prepare water fog=1 time=25000 chance=50.00% level=hub merged=1",
-  ]
+  expect hub_plan(state) == """
+    OK 6
+    list build=3 allowance=100000 time=68000 stutter_before=55500 stutter_after=0
+    borrowed 2 unchanged=0 changed=0 gone=0
+    borrowed 1 unchanged=2 changed=0 gone=1
+    level hub chance=100.00% sessions=2
+    prepare rock - time=43000 chance=100.00% level=hub merged=1
+    prepare water fog=1 time=25000 chance=50.00% level=hub merged=1
+    """
 
   send_all(edit state, ["BUILD 2"])
   expect hub_plan(state) == borrowed_plan
@@ -886,8 +897,10 @@ test "a changed shader's variant is timed by one of the current build's that it 
   expect hub_plan(state) == borrowed_plan
 
   send_all(edit state, ["IGNORE water fog"])
-  expect hub_plan(state).lines()[5..]
-    == ["prepare water - time=4000 chance=50.00% level=hub merged=2"]
+  expect entries_of(hub_plan(state)) == [
+    "prepare rock - time=43000 chance=100.00% level=hub merged=1",
+    "prepare water - time=4000 chance=50.00% level=hub merged=2",
+  ]
 }
 
 test "a bad list of lenders changes nothing, and a forgotten lender doesn't come back" {
@@ -933,15 +946,20 @@ test "the status ends with the pins, by level and then shader, and they outlast 
   send_all(edit state, [
     "BORROW 2 1", "SCREEN cave+ 0", "PIN cave+ a", "PIN cave hero.2", "PIN cave Z",
   ])
-  expect status(state).lines()[5..] == [
-    "borrow 2 1",
-    "pin cave Z",
-    "pin cave hero",
-    "pin cave hero.2",
-    "pin cave lava",
-    "pin cave+ a",
-    "pin hub moss",
-  ]
+  expect status(state) == """
+    OK 11
+    build 2
+    screen cave allowance=60000
+    screen cave+ allowance=0
+    screen hub allowance=100000
+    borrow 2 1
+    pin cave Z
+    pin cave hero
+    pin cave hero.2
+    pin cave lava
+    pin cave+ a
+    pin hub moss
+    """
 }
 
 const unpinned_plan = """
@@ -963,22 +981,24 @@ test "a list starts with a pinned shader that nobody met there, until one UNPIN"
 
 test "a pinned variant that the screen's levels use keeps its chance, and is listed once" {
   var state = pins_after(["PIN cave lava"])
-  expect cave_plan(state).lines()[1..] == [
-    "list build=1 allowance=60000 time=57000 stutter_before=46000 stutter_after=0",
-    "level cave chance=100.00% sessions=2",
-    "prepare lava - time=22000 chance=50.00% level=cave merged=1 pinned=yes",
-    "prepare moss - time=35000 chance=100.00% level=cave merged=1",
-  ]
+  expect cave_plan(state) == """
+    OK 4
+    list build=1 allowance=60000 time=57000 stutter_before=46000 stutter_after=0
+    level cave chance=100.00% sessions=2
+    prepare lava - time=22000 chance=50.00% level=cave merged=1 pinned=yes
+    prepare moss - time=35000 chance=100.00% level=cave merged=1
+    """
 
   send_all(edit state, ["PIN cave hero"])
-  expect cave_plan(state).lines()[1..] == [
-    "list build=1 allowance=60000 time=57000 stutter_before=46000 stutter_after=15000",
-    "level cave chance=100.00% sessions=2",
-    "prepare lava - time=22000 chance=50.00% level=cave merged=1 pinned=yes",
-    "prepare hero skin=0 time=25000 chance=0.00% level=cave merged=1 pinned=yes",
-    "prepare hero skin=1 time=10000 chance=0.00% level=cave merged=1 pinned=yes",
-    "stutter moss - time=15000 chance=100.00% level=cave merged=1",
-  ]
+  expect cave_plan(state) == """
+    OK 6
+    list build=1 allowance=60000 time=57000 stutter_before=46000 stutter_after=15000
+    level cave chance=100.00% sessions=2
+    prepare lava - time=22000 chance=50.00% level=cave merged=1 pinned=yes
+    prepare hero skin=0 time=25000 chance=0.00% level=cave merged=1 pinned=yes
+    prepare hero skin=1 time=10000 chance=0.00% level=cave merged=1 pinned=yes
+    stutter moss - time=15000 chance=100.00% level=cave merged=1
+    """
 }
 
 test "a pinned variant names the streamed level that uses it, but not a level behind the next screen" {
@@ -990,21 +1010,24 @@ test "a pinned variant names the streamed level that uses it, but not a level be
     "PIN hub fern",
     "PIN hub lava",
   ])
-  expect hub_plan(state).lines()[5..7] == [
+  expect entries_of(hub_plan(state)) == [
     "prepare fern - time=100 chance=50.00% level=yard merged=1 pinned=yes",
     "prepare lava - time=22000 chance=0.00% level=hub merged=1 pinned=yes",
+    "prepare hero skin=1 time=30000 chance=50.00% level=hub merged=1",
+    "prepare hero skin=0 time=5000 chance=50.00% level=hub merged=1",
+    "prepare moss - time=15000 chance=50.00% level=cave merged=1",
   ]
-  expect hub_plan(state).count(" lava ") == 1
 }
 
 test "a pinned shader's variants are merged" {
-  expect cave_plan(pins_after(["PIN cave hero", "IGNORE hero skin"])).lines()[1..] == [
-    "list build=1 allowance=60000 time=45000 stutter_before=46000 stutter_after=11000",
-    "level cave chance=100.00% sessions=2",
-    "prepare hero - time=30000 chance=0.00% level=cave merged=2 pinned=yes",
-    "prepare moss - time=15000 chance=100.00% level=cave merged=1",
-    "stutter lava - time=22000 chance=50.00% level=cave merged=1",
-  ]
+  expect cave_plan(pins_after(["PIN cave hero", "IGNORE hero skin"])) == """
+    OK 5
+    list build=1 allowance=60000 time=45000 stutter_before=46000 stutter_after=11000
+    level cave chance=100.00% sessions=2
+    prepare hero - time=30000 chance=0.00% level=cave merged=2 pinned=yes
+    prepare moss - time=15000 chance=100.00% level=cave merged=1
+    stutter lava - time=22000 chance=50.00% level=cave merged=1
+    """
 }
 
 test "pins that tie are in byte order of shader, and then of the settings that their lines show" {
@@ -1027,17 +1050,21 @@ test "a pin adds nothing until its shader has a variant on that hardware class, 
   expect cave_plan(state) == unpinned_plan
 
   send_all(edit state, ["TIME 1 pc farm fade - 2000 -"])
-  expect cave_plan(state).lines()[1..] == [
-    "list build=1 allowance=60000 time=59000 stutter_before=46000 stutter_after=0",
-    "level cave chance=100.00% sessions=2",
-    "prepare fade - time=2000 chance=0.00% level=cave merged=1 pinned=yes",
-    "prepare moss - time=35000 chance=100.00% level=cave merged=1",
-    "prepare lava - time=22000 chance=50.00% level=cave merged=1",
-  ]
+  expect cave_plan(state) == """
+    OK 5
+    list build=1 allowance=60000 time=59000 stutter_before=46000 stutter_after=0
+    level cave chance=100.00% sessions=2
+    prepare fade - time=2000 chance=0.00% level=cave merged=1 pinned=yes
+    prepare moss - time=35000 chance=100.00% level=cave merged=1
+    prepare lava - time=22000 chance=50.00% level=cave merged=1
+    """
 
   send_all(edit state, ["ENTER 1 deck z 1 cave"])
-  expect answer(state, :plan("cave", "deck")).lines()[2..]
-    == ["level cave chance=100.00% sessions=1"]
+  expect send(edit state, "PLAN cave deck") == """
+    OK 2
+    list build=1 allowance=60000 time=0 stutter_before=0 stutter_after=0
+    level cave chance=100.00% sessions=1
+    """
 }
 
 test "a pinned shader comes from a lender, but not once it has changed or gone" {
@@ -1050,25 +1077,25 @@ test "a pinned shader comes from a lender, but not once it has changed or gone" 
     "BORROW 2 1",
     "BUILD 2",
   ])
-  expect cave_plan(state).lines()[1]
-    == "list build=2 allowance=60000 time=50000 stutter_before=35000 stutter_after=0"
-  expect cave_plan(state).lines()[4..] == pinned_plan.lines()[3..6]
+  expect lines_of(cave_plan(state), "list")
+    == ["list build=2 allowance=60000 time=50000 stutter_before=35000 stutter_after=0"]
+  expect entries_of(cave_plan(state)) == lines_of(pinned_plan, "prepare")
 
   moss = "prepare moss - time=35000 chance=100.00% level=cave merged=1"
   send_all(edit state, ["SHADER 2 hero h2"])
-  expect cave_plan(state).lines()[4..] == [
+  expect entries_of(cave_plan(state)) == [
     moss,
     "stutter hero skin=0 time=0 chance=0.00% level=cave merged=1 untimed=1 pinned=yes",
     "stutter hero skin=1 time=0 chance=0.00% level=cave merged=1 untimed=1 pinned=yes",
   ]
 
   send_all(edit state, ["SHADER 2 hero -"])
-  expect cave_plan(state).lines()[4..] == [moss]
+  expect entries_of(cave_plan(state)) == [moss]
 }
 
 test "a pinned variant that doesn't fit is left out, and doesn't keep out those after it" {
   var state = pins_after(["PIN cave hero", "PIN cave lava", "PIN cave moss", "SCREEN cave 50000"])
-  expect cave_plan(state).lines()[3..] == [
+  expect entries_of(cave_plan(state)) == [
     "prepare moss - time=35000 chance=100.00% level=cave merged=1 pinned=yes",
     "prepare hero skin=0 time=5000 chance=0.00% level=cave merged=1 pinned=yes",
     "prepare hero skin=1 time=10000 chance=0.00% level=cave merged=1 pinned=yes",
@@ -1076,7 +1103,7 @@ test "a pinned variant that doesn't fit is left out, and doesn't keep out those 
   ]
 
   send_all(edit state, ["SCREEN cave 24999"])
-  expect cave_plan(state).lines()[3..] == [
+  expect entries_of(cave_plan(state)) == [
     "prepare lava - time=22000 chance=50.00% level=cave merged=1 pinned=yes",
     "stutter moss - time=35000 chance=100.00% level=cave merged=1 pinned=yes",
     "stutter hero skin=0 time=25000 chance=0.00% level=cave merged=1 pinned=yes",
@@ -1090,8 +1117,8 @@ test "a pinned variant that's untimed is left out, and is a stutter" {
     "USE 1 pc a hub hero cape=1 0 -",
     "USE 1 pc b cave hero cape=2 5 fs=0",
   ])
-  expect cave_plan(state).lines()[3..]
-    == pinned_plan.lines()[3..] + [
+  expect entries_of(cave_plan(state))
+    == entries_of(pinned_plan) + [
       "stutter hero cape=2 time=5 chance=50.00% level=cave merged=1 untimed=1 pinned=yes",
       "stutter hero cape=1 time=0 chance=0.00% level=cave merged=1 untimed=1 pinned=yes",
     ]
@@ -1112,7 +1139,9 @@ test "spare time goes to what the next screen's pins crowd out of its list" {
 test "spare time goes to a next screen's pin that doesn't fit there only if it's used there" {
   state =
     pins_after(["TIME 1 pc farm fade - 2000 -", "SCREEN cave 0", "PIN cave fade", "PIN cave lava"])
-  expect hub_plan(state).lines()[6..] == [
+  expect entries_of(hub_plan(state)) == [
+    "prepare hero skin=1 time=30000 chance=100.00% level=hub merged=1",
+    "prepare hero skin=0 time=5000 chance=100.00% level=hub merged=1",
     "prepare moss - time=15000 chance=100.00% level=cave merged=1",
     "prepare lava - time=22000 chance=50.00% level=cave merged=1",
   ]
@@ -1138,11 +1167,11 @@ test "a pinned variant that doesn't fit is a stutter, though nobody met it there
 test "a pinned shader that has changed is shown as untimed, until it's timed again" {
   var state = hero_in_menu()
   send_all(edit state, ["SHADER 1 hero x", "SHADER 2 hero y", "BORROW 2 1", "BUILD 2"])
-  expect cave_plan(state).lines()[4..]
+  expect entries_of(cave_plan(state))
     == ["stutter hero - time=0 chance=0.00% level=cave merged=1 untimed=1 pinned=yes"]
 
   send_all(edit state, ["TIME 2 pc farm hero - 40000 -"])
-  expect cave_plan(state).lines()[4..]
+  expect entries_of(cave_plan(state))
     == ["prepare hero - time=40000 chance=0.00% level=cave merged=1 pinned=yes"]
 }
 
@@ -1157,17 +1186,18 @@ test "pinned stutters that nobody met there come last, in byte order, and add no
     "USE 1 pc a cave moss - 0 -",
     "USE 1 pc a cave rock - 10 vs=5",
   ])
-  expect cave_plan(state).lines()[1..] == [
-    "list build=1 allowance=49999 time=15 stutter_before=80015 stutter_after=80000",
-    "level cave chance=100.00% sessions=1",
-    "prepare rock - time=15 chance=100.00% level=cave merged=1",
-    "stutter hero q=1 time=80000 chance=100.00% level=cave merged=1 pinned=yes",
-    "stutter moss - time=0 chance=100.00% level=cave merged=1 untimed=1",
-    "stutter fade - time=60000 chance=0.00% level=cave merged=1 pinned=yes",
-    "stutter hero - time=50000 chance=0.00% level=cave merged=1 pinned=yes",
-    "stutter hero q=10 time=0 chance=0.00% level=cave merged=1 untimed=1 pinned=yes",
-    "stutter hero q=9 time=70000 chance=0.00% level=cave merged=1 pinned=yes",
-  ]
+  expect cave_plan(state) == """
+    OK 9
+    list build=1 allowance=49999 time=15 stutter_before=80015 stutter_after=80000
+    level cave chance=100.00% sessions=1
+    prepare rock - time=15 chance=100.00% level=cave merged=1
+    stutter hero q=1 time=80000 chance=100.00% level=cave merged=1 pinned=yes
+    stutter moss - time=0 chance=100.00% level=cave merged=1 untimed=1
+    stutter fade - time=60000 chance=0.00% level=cave merged=1 pinned=yes
+    stutter hero - time=50000 chance=0.00% level=cave merged=1 pinned=yes
+    stutter hero q=10 time=0 chance=0.00% level=cave merged=1 untimed=1 pinned=yes
+    stutter hero q=9 time=70000 chance=0.00% level=cave merged=1 pinned=yes
+    """
 }
 
 // Players need one of hero's variants, and the other was only timed.
@@ -1225,13 +1255,13 @@ test "a pinned variant that shows 0.00% ties with one that nobody used" {
   play(edit state, crowd("h", 149), "hub")
   play(edit state, crowd("y", 149), "yard")
   send_all(edit state, ["USE 1 pc a yard hero skin=1 10 -", "TIME 1 pc farm hero skin=0 10 -"])
-  expect hub_plan(state).lines().last_items(2) == [
+  expect entries_of(hub_plan(state)) == [
     "prepare hero skin=0 time=10 chance=0.00% level=hub merged=1 pinned=yes",
     "stutter hero skin=1 time=10 chance=0.00% level=yard merged=1 pinned=yes",
   ]
 
   send_all(edit state, ["USE 1 pc y0 yard hero skin=1 10 -"])
-  expect hub_plan(state).lines().last_items(2) == [
+  expect entries_of(hub_plan(state)) == [
     "prepare hero skin=1 time=10 chance=0.01% level=yard merged=1 pinned=yes",
     "stutter hero skin=0 time=10 chance=0.00% level=hub merged=1 pinned=yes",
   ]

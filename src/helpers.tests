@@ -59,3 +59,11 @@ pub fn crowd(prefix: Str, count: Size) -> Text {
 pub fn hub_plan(state: State) -> Text { commands.answer(state, :plan("hub", "pc")) }
 
 pub fn cave_plan(state: State) -> Text { commands.answer(state, :plan("cave", "pc")) }
+
+// The lines of a reply that begin with any of these words, as in `lines_of(plan, "level next")`.
+pub fn lines_of(reply: Str, kinds: Str) -> List<Text> {
+  reply.lines().filter(line => kinds.words().has(line.cut(' ').0)).map(line => "{line}")
+}
+
+// A plan's list, and then its stutters.
+pub fn entries_of(plan: Str) -> List<Text> { lines_of(plan, "prepare stutter") }
