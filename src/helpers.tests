@@ -56,6 +56,8 @@ pub fn crowd(prefix: Str, count: Size) -> Text {
   List.filled_by(count, i => "{prefix}{i}").join(" ")
 }
 
+pub fn status_of(state: State) -> Text { commands.answer(state, :status) }
+
 pub fn hub_plan(state: State) -> Text { commands.answer(state, :plan("hub", "pc")) }
 
 pub fn cave_plan(state: State) -> Text { commands.answer(state, :plan("cave", "pc")) }
@@ -67,3 +69,8 @@ pub fn lines_of(reply: Str, kinds: Str) -> List<Text> {
 
 // A plan's list, and then its stutters.
 pub fn entries_of(plan: Str) -> List<Text> { lines_of(plan, "prepare stutter") }
+
+// The hub's `prepare` lines, without that word.
+pub fn hub_list(state: State) -> List<Text> {
+  lines_of(hub_plan(state), "prepare").map(line => "{line.trim_prefix("prepare ")}")
+}
