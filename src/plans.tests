@@ -483,9 +483,7 @@ fn World.check_spare_time(self, screen: Level, made: Plan, state: State) {
 }
 
 fn check_plans(take world: World) {
-  // There's no plan without a session.
-  idle = Stay { level: :cave, first_uses: [] }
-  world.runs.push(Run { build: :b2, is_low_end: true, stays: [idle] })
+  world.add_idle_run(:b2, :cave)
   check_each_screen(world.without_pins())
   check_each_screen(world)
 }
@@ -502,6 +500,14 @@ fn check_each_screen(world: World) {
     world.check_spare_time(screen, made, state)
   }
 }
+
+// A session that enters one level, and uses nothing.
+fn idle_run(build: Build, level: Level) -> Run {
+  Run { build, is_low_end: true, stays: [Stay { level, first_uses: [] }] }
+}
+
+// A build has no plan without a session on low-end hardware, and a generated world may have none.
+fn World.add_idle_run(edit self, build: Build, level: Level) { @runs.push(idle_run(build, level)) }
 
 fn World.start_all_in_hub(edit self) {
   for edit run in @runs {
@@ -532,14 +538,16 @@ test "each screen's plan has the times, routes, chances and stutters of a plain 
   check_plans(busy)
 }
 
-test "so has a plan that borrows from every other build" (sample: World) {
+test "a plan that borrows from every other build agrees with the plain model" (sample: World) {
   var world = copy sample
   world.start_all_in_hub()
   world.borrow_from_all()
   check_plans(world)
 }
 
-test "so has a plan where a session is worth more in some levels than in others" (sample: World) {
+test "a plan whose levels differ in what a session is worth agrees with the plain model" (
+  sample: World,
+) {
   check_each_screen(sample.with_uneven_levels())
 }
 
@@ -547,8 +555,8 @@ test "once borrowing is taken back, each build's plans are as if nothing had bee
   sample: World,
 ) {
   var world = copy sample
-  world.runs.extend(Build.all.map(build => Run { build, is_low_end: true, stays: [] }))
   world.start_all_in_hub()
+  for build in Build.all { world.add_idle_run(build, :hub) }
 
   var never_borrowed =
     World { ..world, borrows_from: [false, false], fingerprints: [[none; 2]; 3] }.state()
@@ -565,8 +573,8 @@ test "once borrowing is taken back, each build's plans are as if nothing had bee
 
 test "once pins are taken back, the plans are as if there had been none" (sample: World) {
   var world = copy sample
-  world.runs.push(Run { build: :b2, is_low_end: true, stays: [] })
   world.start_all_in_hub()
+  world.add_idle_run(:b2, :hub)
   world.borrow_from_all()
 
   screens = Level.all.filter(level => world.allowance(level) is not none)
@@ -638,8 +646,8 @@ test "any mistaken declaration can be taken back, and leaves no trace in a reply
 // figures are then plain averages over the sessions, however their first uses fall into levels.
 test "a plan for whole sessions expects the stutter that those sessions had" (sample: World) {
   var world = World { ..sample, cave: none, boss: none }
-  world.runs.push(Run { build: :b2, is_low_end: true, stays: [] })
   world.start_all_in_hub()
+  world.add_idle_run(:b2, :hub)
   if each(false, true) { world.borrow_from_all() } else { world.play_only_b2() }
 
   made = plan(world.state(), "hub", "low")
@@ -665,15 +673,14 @@ test "a plan for whole sessions expects the stutter that those sessions had" (sa
 // crowd, of sessions that enter no other, so a session is worth less there.
 fn World.with_uneven_levels(self) -> World {
   var world = World { ..self, cave: none, boss: none }
-  world.runs.push(Run { build: :b2, is_low_end: true, stays: [] })
   world.start_all_in_hub()
+  world.add_idle_run(:b2, :hub)
   world.play_only_b2()
   for edit run in world.runs {
     run.stays.append(Level.all.map(level => Stay { level, first_uses: [] }))
   }
 
-  crowded = Stay { level: each(Level.all), first_uses: [] }
-  world.runs.grow_by(9, Run { build: :b2, is_low_end: true, stays: [crowded] })
+  world.runs.grow_by(9, idle_run(:b2, each(Level.all)))
   world
 }
 
@@ -747,8 +754,9 @@ test "no chance depends on what the levels are called" (sample: World) {
   expect (renamed.hub_plan().stutter_before - world.hub_plan().stutter_before).abs() <= 1
 }
 
-// From the hub through one of its two doors, perhaps on to the yard that's behind both, and back.
-data Trip { is_to_boss: Bool, at_door: List<Use>, in_yard: List<Use>? }
+// From the hub through one of its two next screens, perhaps on to the yard that's behind both, and
+// back.
+data Trip { is_to_boss: Bool, at_screen: List<Use>, in_yard: List<Use>? }
 data Player { build: Build, trips: List<Trip> }
 
 fn Player.run(self) -> Run {
@@ -757,7 +765,7 @@ fn Player.run(self) -> Run {
   for trip in @trips {
     stays.push(Stay {
       level: if trip.is_to_boss { :boss } else { :cave },
-      first_uses: trip.at_door,
+      first_uses: trip.at_screen,
     })
 
     if trip.in_yard is some(first_uses) { stays.push(Stay { level: :yard, first_uses }) }
@@ -796,13 +804,13 @@ fn World.expect_share_of_runs(self, chance: Chance?, names: [Text]) {
 }
 
 // The generated runs come from anywhere, on any hardware, so here the routes don't settle it all.
-test "spare time has the plain model's chances where players take several doors" (
+test "spare time has the plain model's chances where players visit several next screens" (
   sample: World,
   players: List<Player>,
 ) {
   var world = World { ..sample, hub: 120, cave: sample.cave else 0, boss: each(0, sample.hub) }
   world.runs.append(players.map(player => player.run()))
-  world.runs.push(Player { build: :b2, trips: [] }.run())
+  world.add_idle_run(:b2, :hub)
   world.borrow_from_all()
 
   state = world.state()
