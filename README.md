@@ -247,7 +247,7 @@ These gaps apply to every rule below.
 - Only tested: reading the lists from TESTERS and PROGRAMMERS, and that a test machine's replies don't depend on what was declared.
 
 ### The tests
-Generated playtests compare every screen's plan with a plain model, for its times, routes, chances, stutters, pins, spare time and what it borrows, and with a replay of the sessions, for the stutter that they had and the chances behind the next screens. They also check that no stall hides behind a shared piece, a merge or a level's name, that no pinned variant loses its room to a rarer one, and that any declaration but BUILD can be taken back. Generated histories of timings compare each charge with a plain model too. Simulations cover crashes, a bad disk, repeats, clients that race and a FORGET of several batches. Examples cover the choice of a list, who may do what and the wording of replies. On the built server, test/run.py runs a playtest, test/old_data.py opens an earlier release's data, test/many_pins.py fills the quotas of pins and screens, and test/full_memory.py forgets builds that have filled the memory. slow/quotas.py fills it with variants, steps and screens, slow/look_ahead.py times plans with costly next screens, slow/many_doors.py times one whose 10,000 players each take 50 doors, and slow/borrowing.py times plans with eight lenders and a million fingerprints.
+Generated playtests compare every screen's plan with a plain model, for its times, routes, chances, stutters, pins, spare time and what it borrows, and with a replay of the sessions, for the stutter that they had and the chances behind the next screens. They also check that no stall hides behind a shared piece, a merge or a level's name, that no pinned variant loses its room to a rarer one, and that any declaration but BUILD can be taken back. Generated histories of timings compare each charge with a plain model too. Simulations cover crashes, a bad disk, repeats, clients that race and a FORGET of several batches. Examples cover the choice of a list, who may do what and the wording of replies. On the built server, test/run.py runs a playtest, test/old_data.py opens an earlier release's data, test/many_pins.py and test/many_screens.py fill the quotas of pins and screens, and test/full_memory.py forgets builds that have filled the memory. slow/quotas.py fills it with variants, steps and screens, slow/look_ahead.py times plans with costly next screens, slow/many_doors.py times one whose 10,000 players each take 50 doors, and slow/borrowing.py times plans with eight lenders and a million fingerprints.
 
 ## The code
 | In src/ | |

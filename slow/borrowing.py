@@ -4,20 +4,12 @@
 Run it in an empty folder, with the program's path in PROGRAM and a free port in PORT.
 """
 import sys
-import time
-from concurrent.futures import ThreadPoolExecutor
 from pathlib import Path
 
 sys.path.insert(0, str(Path(__file__).resolve().parent.parent / "test"))
-from client import PROGRAMMER, exchange, send_all, start_server, timed
+from client import MACHINES, PROGRAMMER, Server, exchange, send_all, send_from_machines, timed, timed_plan
 
-MACHINES = 16
 LENDERS = [f"old{i}" for i in range(8)]
-
-
-def send_from_all(lines_of):
-    with ThreadPoolExecutor(MACHINES) as machines:
-        list(machines.map(lambda machine: send_all(PROGRAMMER, list(lines_of(machine))), range(MACHINES)))
 
 
 def a_million_fingerprints(machine):
@@ -43,35 +35,24 @@ def many_screens_and_levels(machine):
         yield f"USE {session} door{s} lit{s} - 3000 -"
 
 
-def plan():
-    start = time.monotonic()
-    lines = timed("plan", lambda: exchange(PROGRAMMER, ["PLAN hub low"]))
-    assert time.monotonic() - start < 60, "it's past half of the time that a plan may take"
-    return lines
-
-
 def borrow():
     send_all(PROGRAMMER, [f"BORROW new {','.join(LENDERS)}"])
 
 
-server = start_server()
-try:
+with Server():
     send_all(PROGRAMMER, ["BUILD new", "SCREEN hub 3600000000"])
-    timed("fingerprints", lambda: send_from_all(a_million_fingerprints))
+    timed("fingerprints", lambda: send_from_machines(PROGRAMMER, map(a_million_fingerprints, range(MACHINES))))
     last = ["SHADER new a 1", "SHADER new b 1", "SHADER new a 2", "SHADER new a -", "SHADER new b 1"]
     assert exchange(PROGRAMMER, last) == ["OK", "ERR full", "OK", "OK", "OK"]
     assert "shaders new count=111112" in timed("status", lambda: exchange(PROGRAMMER, ["STATUS"]))
 
     borrow()
-    timed("reports", lambda: send_from_all(a_million_variants))
-    lines = plan()
+    timed("reports", lambda: send_from_machines(PROGRAMMER, map(a_million_variants, range(MACHINES))))
+    lines = timed_plan("hub", "low")
     assert lines[0] == "OK 1000010" and lines[2] == "borrowed old0 unchanged=111111 changed=0 gone=0"
     timed("forgetting", lambda: send_all(PROGRAMMER, [f"FORGET {lender}" for lender in LENDERS]))
 
     borrow()
     send_all(PROGRAMMER, [f"SCREEN door{i} 0" for i in range(2_000)])
-    timed("steps", lambda: send_from_all(many_screens_and_levels))
-    assert sum(line.startswith("next ") for line in plan()) == 2_000
-finally:
-    server.terminate()
-assert server.wait(30) == 0
+    timed("steps", lambda: send_from_machines(PROGRAMMER, map(many_screens_and_levels, range(MACHINES))))
+    assert sum(line.startswith("next ") for line in timed_plan("hub", "low")) == 2_000

@@ -4,12 +4,10 @@
 Run it in an empty folder, with the program's path in PROGRAM and a free port in PORT.
 """
 import sys
-import time
-from concurrent.futures import ThreadPoolExecutor
 from pathlib import Path
 
 sys.path.insert(0, str(Path(__file__).resolve().parent.parent / "test"))
-from client import PROGRAMMER, TESTER, exchange, send_all, start_server, timed
+from client import PROGRAMMER, TESTER, Server, send_all, send_from_machines, timed_plan
 
 DOORS = 500
 WORLD = ["world", *(f"field{i}" for i in range(49))]
@@ -42,14 +40,15 @@ def play(build, door, uses):
     """Goes from the hub through a door with a screen, into the open world behind all the doors."""
     session = f"{build} low s{door}"
     steps = [f"ENTER {session} {i + 1} {level}" for i, level in enumerate(["hub", f"door{door}", *WORLD])]
-    send_all(TESTER, steps + [f"USE {session} {use}" for use in ["hub rock - 40 -", *uses]])
+    yield from steps
+    for use in ["hub rock - 40 -", *uses]:
+        yield f"USE {session} {use}"
 
 
 def check(kind):
     build = kind.__name__
     send_all(PROGRAMMER, [f"BUILD {build}"])
-    with ThreadPoolExecutor(16) as machines:
-        list(machines.map(lambda door: play(build, door, kind(door)), range(DOORS)))
+    send_from_machines(TESTER, (play(build, door, kind(door)) for door in range(DOORS)))
 
     check_plan(build)
     send_all(PROGRAMMER, [f"PIN door{i} lit" for i in range(DOORS)])
@@ -58,21 +57,15 @@ def check(kind):
 
 
 def check_plan(title):
-    start = time.monotonic()
-    plan = timed(title, lambda: exchange(PROGRAMMER, ["PLAN hub low"]))
+    plan = timed_plan("hub", "low", title)
     assert "prepare rock - time=40 chance=100.00% level=hub merged=1" in plan, plan[0]
     assert plan[-1].startswith("prepare lit ")
     assert sum(line.startswith("next ") for line in plan) == DOORS
-    assert time.monotonic() - start < 60, "it's past half of the time that a plan may take"
 
 
-server = start_server()
-try:
+with Server():
     send_all(PROGRAMMER, ["SCREEN hub 3600000000", *(f"SCREEN door{i} {50_000 + i}" for i in range(DOORS))])
     check(many_variants)
     check(long_variants_that_merge)
     check(one_variant_of_many_pieces)
     check(the_same_variants_in_many_levels)
-finally:
-    server.terminate()
-assert server.wait(30) == 0

@@ -3,7 +3,7 @@
 from itertools import product
 from string import ascii_letters
 
-from client import PROGRAMMER, TESTER, exchange, send_all, start_server
+from client import PROGRAMMER, TESTER, Server, exchange, send_all
 
 NAME = "n" * 128
 SESSION = f"{NAME} {NAME} {NAME}"
@@ -77,8 +77,7 @@ def fill(reports_of):
     return False
 
 
-server = start_server(STET_MEMORY="40M")
-try:
+with Server(STET_MEMORY="40M"):
     for kind in (
         most_settings, some_settings, shared_pieces, unshared_pieces, full_samples, first_uses, steps, sessions,
         timings, fingerprints, lists_of_lenders,
@@ -90,6 +89,3 @@ try:
         send_all(PROGRAMMER, [f"FORGET {lender}" for lender in OTHER_LENDERS])
         assert exchange(PROGRAMMER, ["STATUS"]) == ["OK 0"]
     send_all(TESTER, ["ENTER b2 low s1 1 hub"])
-finally:
-    server.terminate()
-assert server.wait(30) == 0

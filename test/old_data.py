@@ -13,7 +13,7 @@ The server of that time made before_samples.tar.gz from these lines:
 import shutil
 from pathlib import Path
 
-from client import PROGRAMMER, TESTER, exchange, send_all, start_server
+from client import PROGRAMMER, TESTER, Server, exchange, send_all
 
 
 def report(sessions, used):
@@ -31,8 +31,7 @@ def time_of(shader):
 
 
 shutil.unpack_archive(Path(__file__).with_name("before_samples.tar.gz"))
-server = start_server()
-try:
+with Server() as server:
     assert plan() == [
         "OK 5",
         "list build=1 allowance=100000 time=81000 stutter_before=81000 stutter_after=0",
@@ -71,10 +70,5 @@ try:
     assert plan()[4].startswith("prepare rock ") and plan()[4].endswith(" pinned=yes"), plan()
 
     before = plan()
-    server.kill()
-    server.wait()
-    server = start_server()
+    server.crash_and_restart()
     assert plan() == before
-finally:
-    server.terminate()
-assert server.wait(30) == 0

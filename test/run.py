@@ -5,9 +5,8 @@
 """
 import random
 import sys
-from concurrent.futures import ThreadPoolExecutor
 
-from client import PROGRAMMER, TESTER, exchange, send_all, start_server, timed
+from client import PROGRAMMER, TESTER, Server, exchange, send_all, send_from_machines, timed
 
 SESSIONS, LEVELS, PER_LEVEL = map(int, sys.argv[1:] or (16, 12, 400))
 ALLOWANCE = PER_LEVEL * 8_000
@@ -91,30 +90,20 @@ def fetch_plans():
 
 screens = [f"level{level}" for level in range(0, LEVELS, 2)]
 sessions = [play(session) for session in range(SESSIONS)]
-server = start_server()
-try:
+with Server() as server:
     send_all(PROGRAMMER, ["BUILD b2", "IGNORE * debug", *(f"SCREEN {s} {ALLOWANCE}" for s in screens)])
     send_all(TESTER, ["ENTER b1 low s0 1 level0", "USE b1 low s0 level0 outdated - 1 -"])
-    with ThreadPoolExecutor(16) as machines:
-        timed(
-            f"{sum(map(len, sessions))} reports",
-            lambda: list(machines.map(lambda lines: send_all(TESTER, lines), sessions)),
-        )
+    timed(f"{sum(map(len, sessions))} reports", lambda: send_from_machines(TESTER, sessions))
 
     plans = timed(f"{len(screens)} plans", fetch_plans)
     for plan in plans:
         check_plan(plan)
 
     # Neither a crash nor a whole session that's sent again changes any plan.
-    server.kill()
-    server.wait()
-    server = timed("restart", start_server)
+    timed("restart", server.crash_and_restart)
     timed(f"{len(sessions[0])} reports again", lambda: send_all(TESTER, sessions[0]))
     assert fetch_plans() == plans
 
     check_borrowing(plans)
     check_largest_report()
     timed("forgetting", lambda: send_all(PROGRAMMER, ["FORGET b2"]))
-finally:
-    server.terminate()
-assert server.wait(30) == 0
