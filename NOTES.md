@@ -23,8 +23,6 @@ The owner has decided these:
 - PIN and SCREEN aren't refused for a pinned variant that doesn't fit or is untimed.
 - A level that's played before any screen, such as a menu, is in no plan. Give it a screen with an allowance of 0 to see its stutters.
 - A streamed level's chances are over all its visitors, whichever screen they came from.
-- Test machines are trusted. One can use up the quotas that all share, and its reports can only be removed with the whole build.
-- A sender is the name that its token has in TESTERS or PROGRAMMERS, so machines that share a name share session names.
 
 These follow from the design:
 - Reports are accepted for any build, so one can be played before it's made current, or after.
@@ -33,15 +31,11 @@ These follow from the design:
 - A lender needn't have any reports or fingerprints, and needn't be older than the build that borrows from it.
 - A TIME is a report of its shader, so a lender counts and lends a shader that it only timed, and a shader that the current build only timed isn't gone. A pin isn't a report or a fingerprint, so it doesn't keep a shader from being gone.
 - A piece's timings that an unchanged shader lends apply to every variant that has the piece, even one of a new or changed shader.
-- A time that was saved before samples were kept counts as a timing when a build is chosen for a charge, but not toward the three.
 - If one report names a piece twice, those are two times from its session, in that order.
 - A chance is a share of sessions, so a player who's still playing counts as having stopped where they are.
 - What a session is worth is compared before any rounding, so 66.67% over two sessions ties with 100% over three.
 - A chance that falls halfway between two that a line can show goes the way of the nearest 64-bit float. So 3.125% is shown as 3.13%, but 1.005% as 1.00%.
 - Of two variants that would save the same stutter, or the same but for a few millionths of rounding, which one is prepared can depend on the order of their levels, and so on their names.
 - A plan looks only one screen ahead. Its spare time goes to a next screen's pinned variant only if that screen's list leaves it out and its levels were seen to use it, and that line has no `pinned=yes`.
-- Spare time is planned from the likeliest next screens first, with a fixed amount of work: about 80 screens of 50,000 variants each, or 15 of 250,000. Their pinned variants count toward that. The rest still get a `next` line, but nothing is prepared for them.
 - A plan is made from the data as it was when work on it began, and names that build.
-- Two queries are worked on at once. Another waits up to a minute, and then gets `ERR busy`.
-- If a FORGET is cut short, STATUS shows the build as `forgetting`, and it can't be reported to, made current or named in SHADER or BORROW until another FORGET finishes. Until then, STATUS also shows what's left of its own fingerprints and lenders.
 - A connection that's silent for an hour is closed.

@@ -95,7 +95,7 @@ The list now starts with the hero's variants, in this build and later ones:
     prepare moss - time=15000 chance=100.00% level=cave merged=1
 
 ## The protocol
-A request is one line of words, and a client may send many without waiting. It has to read the replies as it goes, since the server hangs up once they've been backed up for a minute. The reply is `OK`, `OK n` followed by n lines, or `ERR word`. A write gets its `OK` once it's on disk.
+A request is one line of words, parted by spaces or tabs, and it may end in a carriage return. A client may send many without waiting. It has to read the replies as it goes, since the server hangs up once they've been backed up for a minute. The reply is `OK`, `OK n` followed by n lines, or `ERR word`. A write gets its `OK` once it's on disk.
 
 | Request | From | What it does |
 |-|-|-|
@@ -107,7 +107,7 @@ A request is one line of words, and a client may send many without waiting. It h
 | `SCREEN level allowance` | programmer | Gives a level a loading screen, or changes its allowance. |
 | `SCREEN level -` | programmer | Removes a level's screen, if it has one, as if it had never been declared. While the screen has pins, it gets `ERR pinned`. |
 | `IGNORE shader setting` | programmer | Declares a setting irrelevant, for one shader or for `*`. |
-| `HEED shader setting` | programmer | Takes that back. Both also apply to earlier reports. |
+| `HEED shader setting` | programmer | Takes that back. Both also apply to earlier reports. A shader's own IGNORE outlasts the one for `*`. |
 | `SHADER build shader fingerprint` | programmer | Says that a build has a shader. The fingerprint is a name that changes with its code or any of its pieces' code. It replaces any earlier one, and `-` takes it back. |
 | `BORROW build other,…` | programmer | Gives a build up to eight *lenders*, best first, in place of any earlier ones. `-` gives none. More than eight, a repeat or the build itself gets `ERR bad`. |
 | `PIN level shader` | programmer | Pins a shader to a level's screen, for every build and hardware class. Pinning it again changes nothing. |
@@ -122,7 +122,32 @@ Send the time that each took to compile, even if that was on a loading screen. S
 
 Only first uses are reported, so a shader that testers always meet early is missing from later screens' plans. To cover players who load a saved game, pin the shaders that you know they'll need. To find any others, start a few sessions from a saved game at each screen, with nothing compiled.
 
-[src/rejection.stet](src/rejection.stet) explains each `ERR` word but `down` and `too_long`. After `ERR down` or no reply, a write may or may not have been saved, so send it again: a repeat never counts twice. The server hangs up after `token`, `unknown`, `too_long` and `down`, and after a `busy` for having too many connections.
+### Errors
+A refused request changes nothing, except that a FORGET can be cut short. After `ERR down` or no reply, a write may or may not have been saved, so send it again: a repeat never counts twice.
+
+| `ERR` | Meaning |
+|-|-|
+| `token` | The first line wasn't AUTH with a known token. The server hangs up. |
+| `unknown` | There's no such command, or the line is empty. The server hangs up. |
+| `too_long` | The line has more than 16,384 bytes. The server hangs up. |
+| `args` | The command has the wrong number of arguments. |
+| `bad` | An argument is malformed or out of range. |
+| `forbidden` | Only a programmer may send that. |
+| `gap` | The session's previous step hasn't been reported. |
+| `conflict` | That step was already reported, with another level. |
+| `not_entered` | The session hasn't entered the level that a USE names. |
+| `ignored_everywhere` | One shader can't HEED a setting while it's ignored for `*`. |
+| `current` | The current build can't be forgotten. |
+| `forgetting` | A FORGET of that build is under way, or was cut short. Until one finishes, the build can't be reported to, made current or named in SHADER or BORROW. STATUS shows it as `forgetting`, with what's left of its fingerprints and lenders. |
+| `no_build` | No build has been made current. |
+| `no_screen` | That level has no loading screen. |
+| `no_reports` | The current build and its lenders have no session on that hardware class. |
+| `pinned` | A screen can't be removed while it has pins. |
+| `busy` | Two PLAN or STATUS requests are worked on at once, and this one waited a minute for its turn. Or the server has too many connections, and then it hangs up. |
+| `too_slow` | The answer was given up after two minutes of work. |
+| `full` | A quota, the memory or the disk is used up. See "Limits". |
+| `down` | The server couldn't use its stored data. It hangs up. |
+| `bug` | The server panicked on a PLAN or STATUS, and its log says where. |
 
 ### Reading a plan
 | Line | Meaning |
@@ -161,8 +186,6 @@ Pins have limits.
 - A shader that has no variants adds no line. That goes for one that's gone, and for a misspelled name.
 - Pins are taken however rare their variants are, so they can crowd out a sure stutter. Watch `stutter_after`.
 
-Data from a release without pins still opens. That release can't open data that has any.
-
 ### Which time is charged
 This applies separately to each piece, and to each variant's own time before merging, within one build and hardware class.
 
@@ -170,9 +193,7 @@ This applies separately to each piece, and to each variant's own time before mer
 - The *usual* time is the sample's middle timing, or the slower of the middle two. A timing of more than twice that is a *freak*.
 - The time charged is the slowest that isn't a freak, among the sample and all timings from later sessions. So while the sample grows, the charge can fall as well as rise.
 
-The rule has limits. Two timings can't reveal a freak, so have at least three sessions time each shader. And a machine that's more than twice as slow as the usual one is taken for a freak, so a list can really overrun its screen there. Split a hardware class whose machines differ more than twofold. The same harm comes from a cache hit that's sent as a small time and not as 0: if most of a full sample are such, every real timing is a freak until the next build.
-
-Data from a release that kept no samples still opens, and its samples start empty. A saved time above 0 is never a freak, so it counts until the next build, and a saved 0 is no timing. That release can't open the data afterwards, so copy the folder first if you may want to go back.
+The rule has limits. Two timings can't reveal a freak, so have at least three sessions time each shader. And a machine that's more than twice as slow as the usual one is taken for a freak, so a list can really overrun its screen there. Split a hardware class whose machines differ more than twofold. The same harm comes from a cache hit that's sent as a small time and not as 0: if most of a full sample are such, every real timing in that build is a freak. A build that borrows from it inherits the bad time, until it has three timings of its own. A plan gives no sign of any of this.
 
 ### Borrowing
 Routes, chances and `sessions` come from the sessions of the current build and its lenders together. Different builds' sessions are distinct, whatever their names. Each shader that a lender reported on the plan's hardware class is one of these:
@@ -186,16 +207,28 @@ Routes, chances and `sessions` come from the sessions of the current build and i
 Each build keeps its own samples. A piece, or a reported variant's own time, takes its charge from one build: the first with three or more timings in its sample, or failing that the first with any timing. The current build is tried first, and then in order those that lend its timings. Merging comes after that. Borrowing changes no report, so after `BORROW build -` the plan is as if nothing had been borrowed.
 
 Borrowing has limits.
-- Fingerprints are trusted. If one stays the same though the code changed, the old times are charged, and a list can really overrun its screen. If one is never sent, the shader counts as gone, and its stutters aren't shown until the current build reports it.
+- Fingerprints are trusted. If one stays the same though the code changed, the old times are charged, and a list can really overrun its screen. If one is never sent, the shader counts as gone, and its stutters aren't shown until the current build reports it. So a build with no fingerprints looks free of stutter, and the only sign is `gone=` on the `borrowed` line.
+- A merged variant is timed once any of its members is. So if a changed shader's setting is wrongly ignored, timing a cheap member again hides the cost of the others.
 - While older builds lend, new content looks rarer than it is, because their sessions count among those that didn't meet it.
 - Removed levels linger in routes and plans, along with their shaders that the build still has. Drop the older lenders once the newer builds have been played enough.
-
-Data from a release without borrowing still opens. That release can't open data that has fingerprints or lenders.
 
 ### Limits
 A name has up to 128 letters, digits and `_-./:+`, and a time is an hour at most. A variant has up to 4,096 bytes of settings and 64 pieces, and a line up to 16,384 bytes. A build has up to 10,000 sessions on each hardware class. In all, there's room for 10,000 screens, 100,000 irrelevant settings, 100,000 pins, 200,000 sessions, 2 million steps, a million fingerprints, a million variants, 2 million pieces and 4 million pairs of a level and a variant. Past those, or when memory or the disk runs short, the reply is `ERR full`. `SCREEN level -` makes room for a screen, UNPIN for a pin, and FORGET for reports and fingerprints, or in memory. FORGET needs disk space itself, so if the disk is full, free some first.
 
-On a small machine, a plan for a build of 250,000 variants took about a second. One with a million in a single level took 12 seconds and 1.7 GB, and a million borrowed from eight lenders took 16 seconds. Looking ahead to many large screens added up to 30 seconds. A plan is given up after two minutes of work.
+On a small machine, a plan for a build of 250,000 variants took about a second. One with a million in a single level took 12 seconds, and a million borrowed from eight lenders took 16 seconds. Looking ahead to many large screens added up to 30 seconds.
+
+- **Memory** grows with both variants and sessions. A plan keeps a set of sessions for each variant and each piece, with a bit for every session up to the latest one that used it. A million variants took 1.7 GB with 16 sessions, but 5.7 GB when the last of 10,000 sessions had reported them.
+- **Looking ahead** gets a fixed amount of work, enough for about 80 next screens of 50,000 variants each, or 15 of 250,000. Their pinned variants count toward that. The likeliest screens go first. The rest still get a `next` line, but nothing is prepared for them, and the plan gives no sign of it.
+- **A mistaken IGNORE can make a plan too slow,** if it merges a great many variants that have different pieces and are used in many levels. One that merged 400,000 from 4,000 levels took a plan from 2 seconds to `ERR too_slow`. Two such plans at once make even STATUS get `ERR busy`. HEED undoes it.
+- **Test machines are trusted.** One can use up the quotas that all share, and its reports can only be removed with the whole build.
+- **Machines that share a token's name share session names.** If two of them call a run `run1`, they count as one session, and the second one's timings are ignored, though it gets `OK`.
+
+### The data folder
+Everything is saved in the folder that `--data` names. The server won't start if another is using that folder (exit code 3), or if the data is damaged (exit code 4). But if the journal there is cut short after a crash, it opens without its end, and only the log says so. Don't move or replace the folder while the server runs.
+
+Data from every earlier release still opens. Copy the folder first if you may want to go back, since a release can't open data that has something it doesn't know: samples, fingerprints, lenders or pins. Data from before samples were kept is converted when it's opened.
+- Its samples start empty, and a saved 0 is no timing.
+- A saved time above 0 is never a freak, so it always counts in its own build, and a build that borrows from that one can inherit it. When a build is chosen for a charge, it counts as a timing, but not toward the three.
 
 ## What's proved, and what's tested
 These gaps apply to every rule below.

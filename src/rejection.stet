@@ -1,4 +1,5 @@
 // Why a request was rejected. The client gets "ERR" and the case's name, and nothing has changed.
+// README.md explains each to users.
 pub type Rejection =
   | unknown             // There's no such command.
   | args                // It has the wrong number of arguments.
