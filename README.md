@@ -1,46 +1,74 @@
 # Shaders to Prepare in Advance
 
-A game stutters when it first needs a shader that hasn't been compiled. This TCP server collects first-use reports from playtests, merges equivalent variants and learns the routes that players take. For each loading screen and hardware class, it then gives a list to prepare within the screen's allowance, and the stutters that would remain.
+A game stutters when it first needs a shader, a small graphics program that has to be compiled. Compiling it during a loading screen avoids that, but a screen only has so much time. This server works out which shaders each loading screen should prepare.
 
-## Running it
-    stet build
-    export TESTERS=lab:$(openssl rand -hex 16) PROGRAMMERS=ann:$(openssl rand -hex 16)
-    tmp/main --listen 127.0.0.1:7400 --data data &
+Test machines connect over TCP, and report which levels their players enter and which shaders they first use there. A graphics programmer says how long each loading screen may take, which is its *allowance*, and then asks for its *plan* on one class of hardware. The plan has a list to prepare, and the stutters that would remain.
 
-TESTERS and PROGRAMMERS each hold `name:token` pairs, with commas between. Connections aren't encrypted, so use a network that you trust, or a tunnel.
+A shader with a value for each of its settings is a *variant*. Variants are merged if they differ only in settings that make no difference to what's compiled. They can also share *pieces*, such as a vertex stage, which only have to be compiled once. All times are in microseconds.
 
-In this bash session, two players start in a hub, and one goes on to a cave whose loading screen is too short for its shader. All times are in microseconds.
+## Getting a plan
+Run this in bash, from the top of the project. It builds the server, makes up a token for the test machines and one for a programmer, starts the server with an empty data folder, and connects to it. The server logs that it has no data and no backup, which is fine here.
 
-    exec 3<>/dev/tcp/127.0.0.1/7400
-    cat >&3 <<END
-    AUTH ${PROGRAMMERS#*:}
-    BUILD 412
-    SCREEN hub 250000
-    SCREEN cave 50000
-    IGNORE * debug
-    ENTER 412 laptop run1 1 hub
-    USE 412 laptop run1 hub rock - 20000 world.vs=70000
-    USE 412 laptop run1 hub water fog=1,debug=0 60000 world.vs=0
-    USE 412 laptop run1 hub fire - 300000 -
-    ENTER 412 laptop run2 1 hub
-    USE 412 laptop run2 hub water fog=1,debug=1 55000 world.vs=68000
-    ENTER 412 laptop run2 2 cave
-    USE 412 laptop run2 cave moss - 80000 world.vs=0
-    PLAN hub laptop
-    END
-    head -n 21 <&3
+```bash
+stet build
+export TESTERS=lab:$(openssl rand -hex 16) PROGRAMMERS=ann:$(openssl rand -hex 16)
+tmp/main --listen 127.0.0.1:7400 --data "$(mktemp -d)/data" &
+until exec 3<>/dev/tcp/127.0.0.1/7400; do sleep 1; done 2>/dev/null
+```
 
-After an `OK` for each of the other lines, the plan is:
+Now play both parts. The programmer declares the current build, two loading screens and a setting that doesn't matter. Two players then start in a hub, and one goes on to a cave, whose screen is too short for its shader. The last line asks for the hub's plan on a laptop.
 
-    OK 7
-    list build=412 allowance=250000 time=230000 stutter_before=290000 stutter_after=150000
-    level hub chance=100.00% sessions=2
-    next cave chance=50.00%
-    prepare water fog=1 time=130000 chance=100.00% level=hub merged=2
-    prepare rock - time=20000 chance=50.00% level=hub merged=1
-    prepare moss - time=80000 chance=50.00% level=cave merged=1
-    stutter fire - time=300000 chance=50.00% level=hub merged=1
+```bash
+cat >&3 <<END
+AUTH ${PROGRAMMERS#*:}
+BUILD 412
+SCREEN hub 250000
+SCREEN cave 50000
+IGNORE * debug
+ENTER 412 laptop run1 1 hub
+USE 412 laptop run1 hub rock - 20000 world.vs=70000
+USE 412 laptop run1 hub water fog=1,debug=0 60000 world.vs=0
+USE 412 laptop run1 hub fire - 300000 -
+ENTER 412 laptop run2 1 hub
+USE 412 laptop run2 hub water fog=1,debug=1 55000 world.vs=68000
+ENTER 412 laptop run2 2 cave
+USE 412 laptop run2 cave moss - 80000 world.vs=0
+PLAN hub laptop
+END
+head -n 21 <&3
+```
 
+The server answers `OK programmer`, then `OK` to each of the next twelve lines, and then gives the plan:
+
+```
+OK 7
+list build=412 allowance=250000 time=230000 stutter_before=290000 stutter_after=150000
+level hub chance=100.00% sessions=2
+next cave chance=50.00%
+prepare water fog=1 time=130000 chance=100.00% level=hub merged=2
+prepare rock - time=20000 chance=50.00% level=hub merged=1
+prepare moss - time=80000 chance=50.00% level=cave merged=1
+stutter fire - time=300000 chance=50.00% level=hub merged=1
+```
+
+So the hub's screen should compile water, rock and moss, in that order, which takes 230 ms of its 250 ms. Water's two variants have merged, and it pays for the piece `world.vs`, which rock and moss then get for free. Moss is for the cave, and goes in the hub's spare time. Fire is too long to fit, so half the players will still stall for 300 ms.
+
+Stop the server with `kill $!`. For real use, give `--data` a folder that lasts. TESTERS and PROGRAMMERS each hold `name:token` pairs, with commas between. Connections aren't encrypted, so use a network that you trust, or a tunnel.
+
+## What's proved, and what's only tested
+The compiler proves these of the server's data and the plans that it makes from them:
+- A list's times add up to no more than its screen's allowance, and a shared piece is charged once.
+- Variants merge only if they differ just in settings that were declared irrelevant.
+- Each variant in a list was reported for the current build, or for one that it borrows from where the shader is unchanged.
+- Every variant that a screen's levels were seen to use is in its list or among its stutters, unless the current build no longer has that shader.
+- An accepted report is kept until its build is forgotten, and sending it again changes nothing. There's one exception, for data from an early release.
+- A test machine can only send reports.
+
+It's only tested that a list is well chosen, and that the chances and the expected stutter are right. So are reading a request, wording a reply and surviving a crash. The times are those that were reported, so a real screen can still overrun on a slower machine. "The proofs and tests in full", near the end, has each rule and its gaps.
+
+To run the proofs, use `stet prove`, and for the tests, `stet test --scripts`.
+
+## Two more jobs
 ### A nightly build
 A new build can borrow from earlier playtests, so it has good lists before anyone has played it.
 
@@ -69,7 +97,7 @@ A new build can borrow from earlier playtests, so it has good lists before anyon
 5. Ask for the plans again, and ship their lists. FORGET the builds that no longer lend, to make room.
 
 ### Players who load a saved game
-Testers meet the hero in the hub, so no report says that the cave draws it too. On a fresh server, send:
+Testers meet the hero in the hub, so no report says that the cave draws it too. On a fresh server, sign in as a programmer and send:
 
     BUILD 1
     SCREEN hub 100000
@@ -94,7 +122,8 @@ The list now starts with the hero's variants, in this build and later ones:
     prepare hero skin=1 time=10000 chance=0.00% level=cave merged=1 pinned=yes
     prepare moss - time=15000 chance=100.00% level=cave merged=1
 
-## The protocol
+## Reference
+### Requests
 A request is one line of words, parted by spaces or tabs, and it may end in a carriage return. A client may send many without waiting. It has to read the replies as it goes, since the server hangs up once they've been backed up for a minute. The reply is `OK`, `OK n` followed by n lines, or `ERR word`. A write gets its `OK` once it's on disk.
 
 | Request | From | What it does |
@@ -116,7 +145,7 @@ A request is one line of words, parted by spaces or tabs, and it may end in a ca
 | `STATUS` | programmer | Lists what's declared, and the sessions of each build and hardware class. It ends with `shaders build count=N` for each build that has fingerprints, `borrow build other,…` for each that has lenders, and then `pin level shader` for each pin, by level and then shader. |
 | `FORGET build` | programmer | Removes an outdated build's reports, fingerprints and list of lenders, to make room. From its start, the build is off every other's list. |
 
-A *session* is one run of the game, under a name that the sender doesn't use again for that build and hardware class. It should report each variant the first time that it's drawn, even if a loading screen had prepared it. `settings` is `name=value,…`. `pieces` is `name=time,…`, for the parts that variants can share, such as a vertex stage. Either list is `-` if it's empty. `time` is what the variant took besides its pieces.
+A *session* is one run of the game, under a name that the sender doesn't use again for that build and hardware class. It should report each variant the first time that it's drawn, even if a loading screen had prepared it. `settings` is `name=value,…`. `pieces` is `name=time,…`, for the parts that variants can share. Either list is `-` if it's empty. `time` is what the variant took besides its pieces.
 
 Send the time that each took to compile, even if that was on a loading screen. Send 0 for a compile that came from a cache, such as a piece that the session has already compiled, and 1 for something that truly takes no time. A *timing* is a time above 0. A 0 means "not measured", and its report still counts as a first use.
 
@@ -168,17 +197,17 @@ A merged variant is *untimed* if none of its members has a timing of its own, or
 Variants are chosen by the expected stutter that they save for each microsecond of loading. After its pins, the screen's own levels come first, and spare time goes to what the next screens' own lists, with their pins, leave to stutter. The choice is greedy, so a list isn't always the best possible.
 
 ### Spare time
-If the list of just one next screen, or *door*, leaves a variant or a piece, its chance there is multiplied by the door's. If several leave it, the rule is the same as in a screen's own levels: a player counts once, where they're worth most.
+If the list of just one next screen leaves a variant or a piece to stutter, its chance there is multiplied by that screen's. If several leave it, the rule is the same as in a screen's own levels: a player counts once, where they're worth most.
 
-1. The chance of getting to a level through a door is shared among this screen's players who went that way, or among all who took the door if none did. A player who got there through several of those doors counts in one, and the total is the level's chance.
+1. The chance of getting to a level through a next screen is shared among this screen's players who went that way, or among all who went to that next screen if none did. A player who got there through several of those screens counts in one, and the total is the level's chance.
 2. The level's sessions are each worth a share of that, and one that needed it in several levels counts in one.
 
-The result is never below what one of those doors gives alone, or above the share of players who take any of them. It's the true share of sessions if every session is on this hardware class, comes to each door from this screen and to each level through a door, and no door's list prepares it.
+The result is never below what one of those screens gives alone, or above the share of players who visit any of them. It's the true share of sessions if every session is on this hardware class, comes to each next screen from this one and to each level through one of them, and no next screen's list prepares it.
 
 Otherwise it's an estimate, since a level's sessions include those that came another way. Say that a goes hub, east, west, that b goes hub, west, and that both need a piece wherever they go. Then a counts as 50% in the east, and b as only 25%, being one of the west's two sessions, so a sure stall gets 75%. It can also be too high, if different sessions from elsewhere needed it in several levels that the same players visit. Only spare time is affected.
 
 ### Pins
-A screen's list starts with the merged variants of its pinned shaders: all those on the plan's hardware class, from any level, a TIME or a lender. They're tried likeliest first, by the `chance` that their lines show, and then in byte order of shader and of settings as the line shows them. If the screen's own levels weren't seen to use one, its `chance` is `0.00%` and its `level` is the screen's. Pins change no report and no `stutter_before`, so after UNPIN the plans are as if there had been none.
+A screen's list starts with the merged variants of its pinned shaders: all those on the plan's hardware class, from any level, a TIME or a lender. They're tried likeliest first, by the `chance` that their lines show, and then in byte order of shader and of settings as the line shows them. So one that's rare enough to show `0.00%` ties with one that nobody used. If the screen's own levels weren't seen to use one, its `chance` is `0.00%` and its `level` is the screen's. Pins change no report and no `stutter_before`, so after UNPIN the plans are as if there had been none.
 
 A pinned variant that doesn't fit the allowance is left out, and those after it are still tried. So is one that's untimed, as a lender's changed shader is until it's timed again. Each gets a `stutter` line with `pinned=yes`. Those that the screen's own levels weren't seen to use come last, in byte order of shader and then settings. They add nothing to `stutter_before` or `stutter_after`, and take no earlier screen's spare time.
 
@@ -230,7 +259,7 @@ Data from every earlier release still opens. Copy the folder first if you may wa
 - Its samples start empty, and a saved 0 is no timing.
 - A saved time above 0 is never a freak, so it always counts in its own build, and a build that borrows from that one can inherit it. When a build is chosen for a charge, it counts as a timing, but not toward the three.
 
-## What's proved, and what's tested
+## The proofs and tests in full
 These gaps apply to every rule below.
 - Reading a line and wording a reply are only tested.
 - The proofs don't rule out a panic, and they trust the libraries that store data and check tokens.
@@ -280,12 +309,18 @@ These gaps apply to every rule below.
 - Only tested: reading the lists from TESTERS and PROGRAMMERS, and that a test machine's replies don't depend on what was declared.
 
 ### The tests
-Generated playtests compare every screen's plan with a plain model, for its times, routes, chances, stutters, pins, spare time and what it borrows, and with a replay of the sessions, for the stutter that they had and the chances behind the next screens. They also check that no stall hides behind a shared piece, a merge or a level's name, that no pinned variant loses its room to a rarer one, and that any declaration but BUILD can be taken back. Generated histories of timings compare each charge with a plain model too. Simulations cover crashes, a bad disk, repeats, clients that race and a FORGET of several batches. Examples cover the choice of a list, who may do what and the wording of replies. On the built server, test/run.py runs a playtest, test/old_data.py opens an earlier release's data, test/many_pins.py and test/many_screens.py fill the quotas of pins and screens, and test/full_memory.py forgets builds that have filled the memory. slow/quotas.py fills it with variants, steps and screens, slow/look_ahead.py times plans with costly next screens, slow/many_doors.py times one whose 10,000 players each take 50 doors, and slow/borrowing.py times plans with eight lenders and a million fingerprints.
+- **Generated playtests** compare every screen's plan with a plain model, for its times, routes, chances, stutters, pins, spare time and what it borrows. They compare it with a replay of the sessions too, for the stutter that those had and the chances behind the next screens. They also check that no stall hides behind a shared piece, a merge or a level's name, that no pinned variant loses its room to a rarer one, and that any declaration but BUILD can be taken back.
+- **Generated histories of timings** compare each charge with a plain model.
+- **Simulations** cover crashes, a bad disk, repeats, clients that race and a FORGET of several batches.
+- **Examples** cover the choice of a list, who may do what and the wording of replies.
+- **The scripts in test/** run the built server through a playtest, an earlier release's data, the quotas of pins and screens, and a full memory.
+- **The scripts in slow/** time its plans at the quotas, with costly next screens, with 10,000 players who each visit 50 of them, and with eight lenders. They take minutes, so they're run by hand, as each one's first lines say.
 
 ## The code
 | In src/ | |
 |-|-|
-| main, talk, access, protocol, commands | Connections, sign-in, and the requests and their replies |
+| main, talk, access | Connections and sign-in |
+| protocol, commands, rejection, units | Reading a request, carrying it out and wording the reply |
 | state, playtests, borrowing | What's saved |
 | timings | Samples, freaks and the time that's charged |
 | pool | Putting a build's reports together with what its lenders lend |
@@ -296,3 +331,12 @@ Generated playtests compare every screen's plan with a plain model, for its time
 | plans, plans_lines | What a plan promises, its steps, and its `prepare` and `stutter` lines |
 | playtests_terms, pool_terms, plans_terms | What the claims in playtests, pool and plans mean |
 | plans_lemmas | Why the claims in plans hold |
+
+A module's tests are in the .tests file of the same name. These hold what the tests and scripts share:
+
+| File | |
+|-|-|
+| src/helpers.tests | Sending requests to a State, playing a session and picking lines from a reply |
+| src/samples.tests | Two playtests and their plans, which are also sent through the server |
+| src/worlds.tests, src/plain_model.tests | The generated playtests, and the plain model that plans.tests checks them against |
+| test/client.py | Running the built server, and talking to it from many machines |
