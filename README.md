@@ -60,7 +60,7 @@ The compiler proves these of the server's data and the plans that it makes from 
 - A list's times add up to no more than its screen's allowance, and a shared piece is charged once.
 - Variants merge only if they differ just in settings that were declared irrelevant.
 - Each variant in a list was reported for the current build, or for one that it borrows from where the shader is unchanged.
-- Every variant that a screen's levels were seen to use is in its list or among its stutters, unless the current build no longer has that shader.
+- Every variant that a screen's levels were seen to use is in its list or among its stutters, unless it was only borrowed, and the current build has neither a fingerprint nor a report of that shader.
 - An accepted report is kept until its build is forgotten, and sending it again changes nothing. There's one exception, for data from an early release.
 - A test machine can only send reports.
 
